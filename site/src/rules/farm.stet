@@ -1,0 +1,167 @@
+// The land, the machines on it and all of the grain. Other modules can only change a Farm through
+// these methods, so its claims hold whatever the drivers, the dispatcher or the viewer do.
+import ./grid { Cell, Heading, cell_count }
+import ./machine { Footprint, Kind, Machine, MachineId, fleet_size }
+
+pub const total_grain = 360_000
+
+// A speed is in thousandths of a cell for each tick. Nothing can cross ground where it's 0.
+pub table Ground | top_speed: Int {
+  meadow         | 28
+  track          | 84
+  gate           | 64
+  soil           | 60
+  yard           | 52
+  hedge          | 0
+  wood           | 0
+  water          | 0
+  building       | 0
+}
+
+// `ground` and `crop` have an item for each cell.
+pub type Farm {
+  pub readonly ground: List<Ground>,
+  pub readonly crop: List<Int>,
+  pub readonly machines: List<Machine>,
+  pub readonly silos: Int,
+} where ground.size == cell_count and crop.size == cell_count and machines.size == fleet_size
+  // No grain is ever made or lost.
+  claim @crop.sum() + @machines.sum(machine => machine.grain) + @silos == total_grain
+  // Nothing holds less than no grain, and no machine holds more than fits.
+  claim @silos >= 0
+  claim every grain in @crop { grain >= 0 }
+  claim every machine in @machines { 0 <= machine.grain <= machine.kind.capacity }
+  // There's no standing crop under any part of a cart.
+  claim every machine in @machines {
+    every cell: Cell {
+      if machine.kind == :cart and machine.footprint.covers(cell) { @crop[cell.index()] == 0 }
+    }
+  }
+
+// A farm that's all meadow, with all of its grain in the silos.
+pub fn Farm.new(fleet: [(Kind, Footprint)]) -> Farm {
+  require fleet.size == fleet_size
+
+  Farm {
+    ground: List.filled(cell_count, Ground.meadow),
+    crop: List.filled(cell_count, 0),
+    machines: fleet.map(((kind, footprint)) => Machine { kind, footprint }),
+    silos: total_grain,
+  }
+}
+
+pub fn Farm.ground_at(self, cell: Cell) -> Ground { @ground[cell.index()] }
+
+pub fn Farm.crop_at(self, cell: Cell) -> Int { @crop[cell.index()] }
+
+pub fn Farm.set_ground(edit self, cell: Cell, ground: Ground) { @ground[cell.index()] = ground }
+
+// ## Driving
+
+pub fn Farm.is_open(self, cell: Cell) -> Bool {
+  @ground_at(cell).top_speed > 0 and @crop_at(cell) == 0
+}
+
+// The cell that a step leads to, or none if that or a cell that the step brushes isn't open.
+pub fn Farm.step_from(self, from: Cell, heading: Heading) -> Cell? {
+  to = try from.neighbor(heading)
+  if not @is_open(to) { return none }
+  if from.x == to.x or from.y == to.y { return to }
+  if @is_open(Cell { x: from.x, y: to.y }) and @is_open(Cell { x: to.x, y: from.y }) {
+    to
+  } else {
+    none
+  }
+}
+
+// Moves a machine on by one cell, over open ground. Returns false if the way is shut.
+pub fn Farm.drive(edit self, id: MachineId, heading: Heading) -> Bool {
+  spec before = old @machines[id].footprint
+  claim match (old self).step_from(before.next, heading) {
+    some(to) => result and @machines[id].footprint == before.advanced(to)
+    none => not result and identical(self, old self)
+  }
+
+  to = @step_from(@machines[id].footprint.next, heading) else return false
+  @machines[id].footprint = @machines[id].footprint.advanced(to)
+  true
+}
+
+// Moves a combine or a drill along its row, where there may be crop.
+pub fn Farm.drive_in_row(edit self, id: MachineId, to: Cell) {
+  require @machines[id].kind != :cart
+
+  @machines[id].footprint = @machines[id].footprint.advanced(to)
+}
+
+// ## Moving grain
+
+pub fn Farm.can_sow(self, cell: Cell, grain: Size) -> Bool {
+  grain <= @silos
+    and not @machines.any(machine => machine.kind == :cart and machine.footprint.covers(cell))
+}
+
+// A new crop takes all of its grain out of the silos, which is how the harvest can go on forever.
+pub fn Farm.sow(edit self, cell: Cell, grain: Size) {
+  claim @crop_at(cell) == old @crop_at(cell) + (if old @can_sow(cell, grain) { grain } else { 0 })
+
+  if not @can_sow(cell, grain) { return }
+  @silos -= grain
+  @crop[cell.index()] += grain
+}
+
+// Returns a cell's crop to the silos, for when its field is taken away.
+pub fn Farm.uproot(edit self, cell: Cell) {
+  claim @crop_at(cell) == 0 and @silos == old @silos + old @crop_at(cell)
+
+  @silos += @crop[cell.index()]
+  @crop[cell.index()] = 0
+}
+
+// Cuts as much of the crop under a machine's nose as it has room for.
+pub fn Farm.cut(edit self, id: MachineId) {
+  spec before = old @machines[id]
+  claim @machines[id].grain
+    == before.grain + min(before.room(), (old self).crop_at(before.footprint.cell))
+
+  index = @machines[id].footprint.cell.index()
+  amount = min(@crop[index], @machines[id].room())
+  @crop[index] -= amount
+  @machines[id].grain += amount
+}
+
+// Pours up to `most` from one machine into another.
+pub fn Farm.pour(edit self, from: MachineId, into: MachineId, most: Size) {
+  spec poured = min(most, min(old @machines[from].grain, old @machines[into].room()))
+  claim if from != into { @machines[from].grain == old @machines[from].grain - poured }
+  claim if from != into { @machines[into].grain == old @machines[into].grain + poured }
+
+  amount = min(most, min(@machines[from].grain, @machines[into].room()))
+  @machines[from].grain -= amount
+  @machines[into].grain += amount
+}
+
+// Tips up to `most` from a machine into the silos.
+pub fn Farm.tip(edit self, id: MachineId, most: Size) {
+  claim @silos == old @silos + min(most, old @machines[id].grain)
+
+  amount = min(most, @machines[id].grain)
+  @machines[id].grain -= amount
+  @silos += amount
+}
+
+pub data Tally { standing: Int, in_tanks: Int, in_carts: Int, in_silos: Int }
+
+// The four figures that the page shows.
+pub fn Farm.tally(self) -> Tally {
+  claim result.standing + result.in_tanks + result.in_carts + result.in_silos == total_grain
+
+  var in_tanks = 0, in_carts = 0
+  for id, machine in @machines {
+    invariant in_tanks + in_carts == @machines[..id].sum(counted => counted.grain)
+
+    if machine.kind == :cart { in_carts += machine.grain } else { in_tanks += machine.grain }
+  }
+
+  Tally { standing: @crop.sum(), in_tanks, in_carts, in_silos: @silos }
+}
