@@ -24,6 +24,8 @@ pub table Heading | dx: Int | dy: Int {
 
 pub fn Heading.is_diagonal(self) -> Bool { @dx != 0 and @dy != 0 }
 
+pub fn Heading.reversed(self) -> Heading { heading_of(-@dx, -@dy) }
+
 // How sharp the turn is, in eighths of a circle: 0 is straight on, and 4 is straight back.
 pub fn Heading.turn_to(self, other: Heading) -> Int {
   eighths = (Int(self) - Int(other)).abs()

@@ -1,0 +1,54 @@
+// Predicts where a combine's tank will fill, and chooses where a cart should meet it before then.
+import ./field { Field }
+
+// The most grain that grows in one cell.
+pub const richest_crop = 250
+
+// A cart can't get alongside until the combine is this many cells out of its turn.
+const cells_to_straighten = 2
+
+// A good meeting leaves the cart room to line up, and enough of the row to unload in. It's also a
+// little early, in case the cart is held up.
+const cells_to_line_up = 4
+const cells_to_unload = 6
+const cells_to_spare = 3
+
+// The room that a combine needs in its tank before it takes a step. To finish a row it needs enough
+// to get well into another, so that it never stops where a cart couldn't come alongside.
+pub fn room_needed(field: Field, crop: [Int], step: Int) -> Int {
+  if not field.is_in_row(step) { return 0 }
+  ends_row = field.offset_at(step) == field.length - 1
+  crop[field.cell_at(step).index()]
+    + (if ends_row { cells_to_straighten * richest_crop } else { 0 })
+}
+
+// The first step that a combine won't have room for, or none if it can finish the field.
+pub fn stopping_step(field: Field, crop: [Int], next_step: Int, room: Int) -> Int? {
+  var room_left = room
+  for step in next_step..field.last_step() {
+    if room_left < room_needed(field, crop, step) { return step }
+    room_left -= crop[field.cell_at(step).index()]
+  }
+
+  none
+}
+
+// The last good place to start unloading before the combine stops, or else the stop itself.
+pub fn meeting_step(field: Field, next_step: Int, stop: Int) -> Int {
+  claim if next_step <= stop { next_step <= result <= stop }
+
+  for step in reverse next_step..=(stop - cells_to_spare) {
+    if suits_meeting(field, step) { return step }
+  }
+
+  for step in next_step..stop {
+    if suits_meeting(field, step) { return step }
+  }
+
+  stop
+}
+
+fn suits_meeting(field: Field, step: Int) -> Bool {
+  latest = max(field.length - cells_to_unload, cells_to_straighten)
+  min(cells_to_line_up, latest) <= field.offset_at(step) <= latest
+}
