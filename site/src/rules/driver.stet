@@ -1,0 +1,32 @@
+// What the driver of a machine is doing, and how the machine speeds up and slows down.
+import ./grid { Heading }
+import ./routes { Goal }
+
+pub type Job = idle | parking
+
+// `route` has the steps that are left, with the first step last. `remaining` is how far the nose
+// still has to go through its cell, and `waited` is how long it has been held up by traffic.
+pub data Driver {
+  job: Job = :idle,
+  goal: Goal? = none,
+  route: List<Heading> = [],
+  remaining: Int = 0,
+  speed: Int = 0,
+  waited: Int = 0,
+}
+
+const acceleration = 2
+const deceleration = 4
+
+pub fn Driver.stand_down(edit self) { (@job, @goal, @route) = (:idle, none, []) }
+
+pub fn Driver.has_arrived(self) -> Bool { @route.is_empty() and @remaining == 0 }
+
+// Rolls on for one tick, and returns true if the nose has passed into the next cell. A machine that
+// may not go on brakes to a halt at the edge of that cell.
+pub fn Driver.roll(edit self, limit: Int, may_go_on: Bool) -> Bool {
+  @speed = min(@speed + acceleration, max(limit, @speed - deceleration))
+  if not may_go_on { @speed = min(@speed, min(4 + @remaining / 10, @remaining)) }
+  @remaining -= @speed
+  @remaining < 0
+}
