@@ -1,8 +1,6 @@
 // Predicts where a combine's tank will fill, and chooses where a cart should meet it before then.
+import ./crop { richest_crop }
 import ./field { Field }
-
-// The most grain that grows in one cell.
-pub const richest_crop = 250
 
 // A cart can't get alongside until the combine is this many cells out of its turn.
 const cells_to_straighten = 2

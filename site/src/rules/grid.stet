@@ -46,6 +46,16 @@ pub fn Cell.heading_to(self, other: Cell) -> Heading {
   heading_of((other.x - @x).clamp(-1, 1), (other.y - @y).clamp(-1, 1))
 }
 
+// The cells of a straight line, including both of its ends.
+pub fn Cell.line_to(self, end: Cell) -> List<Cell> {
+  steps = max((end.x - @x).abs(), (end.y - @y).abs())
+  if steps == 0 { return [end] }
+  List.filled_by(steps + 1, k => Cell {
+    x: (@x * (steps - k) + end.x * k + steps / 2) / steps,
+    y: (@y * (steps - k) + end.y * k + steps / 2) / steps,
+  })
+}
+
 table heading_of(dx: Int, dy: Int) -> Heading {
   1  | 1  => :southeast
   0  | 1  => :south

@@ -1,18 +1,31 @@
 // Everything that the simulation knows. It's all in whole numbers, so a run can be repeated
 // exactly.
+import ./crop { Growth, Plot }
 import ./driver { Driver }
 import ./farm { Farm }
+import ./grid { cell_count }
 import ./machine { Footprint, MachineId, fleet_size }
 import ./traffic
 import ./yard
 
 pub const ticks_per_second = 60
 
-// `drivers` has one for each of the farm's machines, and `now` counts ticks.
-pub data World { farm: Farm, drivers: List<Driver>, now: Int = 0 }
+// `drivers` has one for each of the farm's machines, `growth` has one for each cell, and `now`
+// counts ticks.
+pub data World {
+  farm: Farm,
+  drivers: List<Driver>,
+  plots: List<Plot> = [],
+  growth: List<Growth>,
+  now: Int = 0,
+}
 
 pub fn World.new() -> World {
-  World { farm: yard.bare_farm(), drivers: List.filled(fleet_size, Driver {}) }
+  World {
+    farm: yard.bare_farm(),
+    drivers: List.filled(fleet_size, Driver {}),
+    growth: List.filled(cell_count, Growth {}),
+  }
 }
 
 pub fn World.footprint(self, id: MachineId) -> Footprint { @farm.machines[id].footprint }

@@ -1,0 +1,127 @@
+// The changes that the viewer can make to the land.
+import ./crop { Growth, Plot, yield_at }
+import ./farm { Farm, Ground }
+import ./field { Field }
+import ./grid { Area, Cell, Heading }
+import ./machine { fleet_size }
+import ./routes { Survey }
+import ./traffic
+import ./world { World, ticks_per_second }
+import ./yard
+
+pub table Refusal    | reason: Str {
+  too_small          | "Drag out a larger field, so that a combine has room to turn."
+  land_in_use        | "A field can't overlap another field, the yard or the pond."
+  machine_in_the_way | "A machine is in the way. Try again once it has passed."
+  too_little_grain   | "The silos don't hold enough grain to sow that yet."
+}
+
+// A new field ripens in moments, from its first row to its last, so the viewer doesn't have to
+// wait.
+const quick_ripening = 5 * ticks_per_second
+
+// Why a field can't be made between two corners, or none if it can.
+pub fn field_refusal(farm: Farm, corner: Cell, opposite: Cell) -> Refusal? {
+  field = Field.between(corner, opposite) else return :too_small
+  cells = field.area.cells()
+  if not cells.all(cell => can_enclose(farm.ground_at(cell), field.area.surrounds(cell))) {
+    return :land_in_use
+  }
+
+  if cells.any(cell => is_under_machine(farm, cell)) { return :machine_in_the_way }
+  if field.crop_cells().sum(yield_at) > farm.silos { :too_little_grain } else { none }
+}
+
+// Two fields may share a hedge.
+table can_enclose(ground: Ground, is_inside_hedge: Bool) -> Bool {
+  :meadow or :track or :wood | _     => true
+  :hedge or :gate            | false => true
+  _                          | _     => false
+}
+
+fn is_under_machine(farm: Farm, cell: Cell) -> Bool {
+  farm.machines.any(machine => machine.footprint.covers(cell))
+}
+
+pub fn add_field(edit world: World, corner: Cell, opposite: Cell) {
+  if field_refusal(world.farm, corner, opposite) is some(refusal) { fail refusal }
+  field = Field.between(corner, opposite) else fail Refusal.too_small
+
+  for cell in field.area.cells() {
+    world.farm.set_ground(cell, enclosed_ground(world.farm, field.area, cell))
+  }
+
+  cells = field.crop_cells()
+  for delay, cell in cells {
+    world.farm.sow(cell, yield_at(cell))
+    sown_at = world.now + delay
+    world.growth[cell.index()] = Growth { sown_at, ripe_at: sown_at + quick_ripening }
+  }
+
+  world.plots.push(Plot { field, stage: :sown(world.now + cells.size + quick_ripening) })
+  ensure_gate(edit world.farm, field.area)
+  replan(edit world)
+}
+
+// The hedge gets a gate wherever a track runs into the field.
+fn enclosed_ground(farm: Farm, area: Area, cell: Cell) -> Ground {
+  if area.surrounds(cell) { return :soil }
+  match (farm.ground_at(cell), outside_of(area, cell).map(outside => farm.ground_at(outside))) {
+    (:gate, _) | (:track, some(:track)) => :gate
+    else => :hedge
+  }
+}
+
+// The cell just beyond a piece of hedge. It's none at a corner, where a gate would lead nowhere.
+fn outside_of(area: Area, cell: Cell) -> Cell? {
+  for inward in [Heading.east, :south, :west, :north] {
+    if cell.neighbor(inward) is some(inside) and area.surrounds(inside) {
+      return cell.neighbor(inward.reversed())
+    }
+  }
+
+  none
+}
+
+// A field that has no gate gets one on the quickest way to the silos.
+fn ensure_gate(edit farm: Farm, area: Area) {
+  hedge = area.cells().filter(cell => not area.surrounds(cell))
+  if hedge.any(cell => farm.ground_at(cell) == :gate) { return }
+
+  to_silos = Survey(farm, yard.pit)
+  choices =
+    hedge.filter_map(cell => some((cell, try to_silos.ticks_from(try outside_of(area, cell)))))
+  if choices.min_by(((_, ticks)) => ticks) is some((best, _)) { farm.set_ground(best, :gate) }
+}
+
+pub type Change = lay_track | toggle_gate | clear
+
+table changed(ground: Ground, change: Change) -> Ground {
+  :meadow or :wood | :lay_track                 => :track
+  :hedge           | :lay_track or :toggle_gate => :gate
+  :gate            | :toggle_gate or :clear     => :hedge
+  :track or :wood  | :clear                     => :meadow
+  _                | _                          => ground
+}
+
+// Makes a change to each of the cells that it applies to.
+pub fn change_ground(edit world: World, cells: [Cell], change: Change) {
+  affected =
+    cells.filter(cell => changed(world.farm.ground_at(cell), change) != world.farm.ground_at(cell))
+  if affected.any(
+    cell => world.farm.ground_at(cell) == :gate and is_under_machine(world.farm, cell)
+  ) {
+    fail Refusal.machine_in_the_way
+  }
+
+  for cell in affected {
+    world.farm.set_ground(cell, changed(world.farm.ground_at(cell), change))
+  }
+
+  if not affected.is_empty() { replan(edit world) }
+}
+
+// Any change may have opened a quicker way for a driver, or shut the one that they were taking.
+fn replan(edit world: World) {
+  for id in 0..fleet_size { traffic.reroute(edit world, id) }
+}

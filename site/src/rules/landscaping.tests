@@ -1,0 +1,68 @@
+import ./home_farm
+
+const corner = Cell { x: 50, y: 16 }
+const opposite = Cell { x: 65, y: 24 }
+
+fn gates(world: World) -> List<Cell> {
+  Area.between(corner, opposite).cells().filter(cell => world.farm.ground_at(cell) == :gate)
+}
+
+test "a new field is sown from the silos, and has a gate on the side toward them" {
+  var world = World()
+  add_field(edit world, corner, opposite)
+  expect world.farm.crop.count(grain => grain > 0) == 12 * 5
+  expect world.farm.silos == farm.total_grain - world.farm.tally().standing
+  expect gates(world).map(gate => gate.x) == [50]
+}
+
+test "a track makes a gate where it meets a hedge, whichever came first" {
+  var world = World()
+  change_ground(edit world, Cell { x: 55, y: 10 }.line_to(Cell { x: 55, y: 18 }), :lay_track)
+  add_field(edit world, corner, opposite)
+  change_ground(edit world, Cell { x: 60, y: 30 }.line_to(Cell { x: 60, y: 20 }), :lay_track)
+  expect gates(world) == [Cell { x: 55, y: 16 }, Cell { x: 60, y: 24 }]
+  expect world.farm.ground_at(Cell { x: 60, y: 20 }) == :soil
+
+  change_ground(edit world, [Cell { x: 55, y: 16 }], :toggle_gate)
+  expect gates(world) == [Cell { x: 60, y: 24 }]
+}
+
+test "fields may share a hedge, but not overlap each other or the yard" {
+  var world = World()
+  add_field(edit world, corner, opposite)
+  expect add_field(
+    edit world,
+    Cell { x: 50, y: 23 },
+    Cell { x: 65, y: 33 },
+  ) fails Refusal.land_in_use
+  expect add_field(
+    edit world,
+    Cell { x: 20, y: 10 },
+    Cell { x: 31, y: 18 },
+  ) fails Refusal.land_in_use
+  expect add_field(edit world, Cell { x: 50, y: 24 }, Cell { x: 65, y: 33 }) succeeds
+}
+
+test "no hedge is planted on a machine" {
+  var world = World()
+  add_field(edit world, corner, opposite)
+  traffic.send_to(edit world, 6, :parking, routes.Goal { cells: gates(world) })
+  while not world.drivers[6].has_arrived() { world.tick() }
+  expect change_ground(edit world, gates(world), :toggle_gate) fails Refusal.machine_in_the_way
+
+  traffic.send_to(edit world, 6, :parking, routes.Goal { cells: [Cell { x: 5, y: 5 }] })
+  while not world.drivers[6].has_arrived() { world.tick() }
+  expect field_refusal(world.farm, Cell { x: 0, y: 0 }, Cell { x: 12, y: 9 }) == :machine_in_the_way
+}
+
+test "a field isn't made without the grain to sow it" {
+  var world = World()
+  world.farm.sow(Cell { x: 0, y: 0 }, farm.total_grain - 1_000)
+  expect field_refusal(world.farm, corner, opposite) == :too_little_grain
+}
+
+test "every field of the home farm can be reached from the yard" {
+  world = home_farm.new()
+  to_silos = Survey(world.farm, yard.pit)
+  expect world.plots.count(plot => to_silos.ticks_from(plot.field.cell_at(0)) is not none) == 6
+}
