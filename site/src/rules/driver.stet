@@ -1,8 +1,16 @@
 // What the driver of a machine is doing, and how the machine speeds up and slows down.
+import ./field { Field }
 import ./grid { Heading }
 import ./routes { Goal }
 
-pub type Job = idle | parking
+pub type Job = idle | parking | to_field(Field) | working(Field, step: Int)
+
+pub fn Job.field(self) -> Field? {
+  match self {
+    :to_field(field) | :working(field, _) => field
+    else => none
+  }
+}
 
 // `route` has the steps that are left, with the first step last. `remaining` is how far the nose
 // still has to go through its cell, and `waited` is how long it has been held up by traffic.

@@ -3,8 +3,9 @@
 import ./crop { Growth, Plot }
 import ./driver { Driver }
 import ./farm { Farm }
+import ./fieldwork
 import ./grid { cell_count }
-import ./machine { Footprint, MachineId, fleet_size }
+import ./machine { Footprint, Kind, MachineId, fleet_size }
 import ./traffic
 import ./yard
 
@@ -30,10 +31,23 @@ pub fn World.new() -> World {
 
 pub fn World.footprint(self, id: MachineId) -> Footprint { @farm.machines[id].footprint }
 
+pub fn World.ids_of(self, kind: Kind) -> List<MachineId> {
+  var ids = List<MachineId>()
+  for id, machine in @farm.machines {
+    if machine.kind == kind { ids.push(id) }
+  }
+
+  ids
+}
+
 pub fn World.tick(edit self) {
+  if @now % ticks_per_second == 0 { fieldwork.assign_fields(edit self) }
+
   for id in 0..fleet_size {
     match @drivers[id].job {
       :idle | :parking => traffic.follow_route(edit self, id)
+      :to_field(field) => fieldwork.drive_to_field(edit self, id, field)
+      :working(field, step) => fieldwork.work(edit self, id, field, step)
     }
   }
 

@@ -1,0 +1,42 @@
+import ./grid { Heading }
+import ./helpers { await_worker, run_until, with_one_field }
+import ./landscaping
+
+test "a combine drives out to a ripe field, and cuts all of it in alternating rows" {
+  var world = with_one_field(), headings = List<Heading>()
+  id = await_worker(edit world, 0)
+  while world.drivers[id].job is :working(field, step) {
+    if field.offset_at(step) == 5 and headings.size == field.row_at(step) {
+      headings.push(world.footprint(id).heading())
+    }
+
+    world.farm.tip(id, machine.tank_capacity)
+    world.tick()
+  }
+
+  expect headings == [:east, :west, :east, :west, :east, :west]
+  expect world.farm.tally().standing == 0
+  expect world.plots[0].stage is :stubble(_)
+}
+
+test "a combine that no cart comes to stops just where it was forecast to" {
+  var world = with_one_field()
+  id = await_worker(edit world, 0)
+  field = copy world.plots[0].field
+  stop = forecast.stopping_step(field, world.farm.crop, 0, machine.tank_capacity)
+    else panic("it won't stop")
+  world.run(60)
+  expect world.drivers[id].job == :working(field, stop) and world.drivers[id].speed == 0
+}
+
+test "no combine sets out for a field until it has a gate" {
+  var world = with_one_field()
+  gates = world.plots[0].field.area.cells().filter(cell => world.farm.ground_at(cell) == :gate)
+  landscaping.change_ground(edit world, gates, :toggle_gate)
+  world.run(15)
+  expect world.drivers.all(driver => driver.job.field() is none)
+
+  landscaping.change_ground(edit world, gates, :toggle_gate)
+  world.run(2)
+  expect world.drivers.count(driver => driver.job.field() is not none) == 1
+}
