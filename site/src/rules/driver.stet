@@ -1,9 +1,33 @@
 // What the driver of a machine is doing, and how the machine speeds up and slows down.
 import ./field { Field }
 import ./grid { Heading }
+import ./machine { MachineId }
 import ./routes { Goal }
 
-pub type Job = idle | parking | to_field(Field) | working(Field, step: Int)
+// The step of a field's course at which a combine is to start unloading.
+pub data Meeting { combine: MachineId, field: Field, step: Int }
+
+pub fn Meeting.row(self) -> Int { @field.row_at(@step) }
+
+// The step onto the headland at the end of the meeting's row.
+pub fn Meeting.row_end(self) -> Int { (@row() + 1) * @field.steps_per_row() - 1 }
+
+pub type Job =
+  | idle
+  | parking
+  | to_field(Field)
+  | working(Field, step: Int)
+  | to_meeting(Meeting)
+  | alongside(Meeting)
+  | to_silos
+  | tipping
+
+pub fn Job.meeting(self) -> Meeting? {
+  match self {
+    :to_meeting(meeting) | :alongside(meeting) => meeting
+    else => none
+  }
+}
 
 pub fn Job.field(self) -> Field? {
   match self {

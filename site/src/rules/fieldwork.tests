@@ -20,7 +20,7 @@ test "a combine drives out to a ripe field, and cuts all of it in alternating ro
 }
 
 test "a combine that no cart comes to stops just where it was forecast to" {
-  var world = with_one_field()
+  var world = World { ..with_one_field(), carts_on_duty: 0 }
   id = await_worker(edit world, 0)
   field = copy world.plots[0].field
   stop = forecast.stopping_step(field, world.farm.crop, 0, machine.tank_capacity)

@@ -3,10 +3,11 @@ import ./grid { Cell }
 import ./landscaping
 import ./machine { MachineId }
 import ./world { World, ticks_per_second }
+import ./traffic
 
-// Runs the world until something is true of it, which has to happen within five minutes.
+// Runs the world until something is true of it, which has to happen within ten minutes.
 pub fn run_until(edit world: World, is_done: fn(World) -> Bool) {
-  deadline = world.now + 300 * ticks_per_second
+  deadline = world.now + 600 * ticks_per_second
   while not is_done(world) and world.now < deadline { world.tick() }
   expect is_done(world)
 }
@@ -30,4 +31,11 @@ fn worker_in(world: World, field: Field) -> MachineId? {
   MachineId.of(
     try world.drivers.find_where(driver => driver.job is :working(its, _) and its == field)
   )
+}
+
+// Only drives the machines, so that each stays where it arrives and isn't sent home.
+pub fn run_traffic(edit world: World, ticks: Int) {
+  for _ in 0..ticks {
+    for id in 0..machine.fleet_size { traffic.follow_route(edit world, id) }
+  }
 }

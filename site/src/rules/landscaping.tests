@@ -1,3 +1,4 @@
+import ./helpers { run_traffic }
 import ./home_farm
 
 const corner = Cell { x: 50, y: 16 }
@@ -47,11 +48,11 @@ test "no hedge is planted on a machine" {
   var world = World()
   add_field(edit world, corner, opposite)
   traffic.send_to(edit world, 6, :parking, routes.Goal { cells: gates(world) })
-  while not world.drivers[6].has_arrived() { world.tick() }
+  run_traffic(edit world, 60 * ticks_per_second)
   expect change_ground(edit world, gates(world), :toggle_gate) fails Refusal.machine_in_the_way
 
   traffic.send_to(edit world, 6, :parking, routes.Goal { cells: [Cell { x: 5, y: 5 }] })
-  while not world.drivers[6].has_arrived() { world.tick() }
+  run_traffic(edit world, 60 * ticks_per_second)
   expect field_refusal(world.farm, Cell { x: 0, y: 0 }, Cell { x: 12, y: 9 }) == :machine_in_the_way
 }
 

@@ -12,6 +12,9 @@ const cornering_speed = 44
 const ticks_before_detour = ticks_per_second / 2
 const ticks_before_squeezing = 4 * ticks_per_second
 
+// Within this many cells of their goal, a driver waits in line and doesn't look for a way round.
+const longest_queue = 7
+
 // Starts a job that begins with a drive. Returns false, and changes nothing, if there's no way.
 pub fn send(edit world: World, id: MachineId, job: Job, survey: Survey) -> ignorable Bool {
   footprint = world.footprint(id)
@@ -97,7 +100,10 @@ pub fn has_way(edit world: World, id: MachineId) -> Bool {
 
   if world.drivers[id].speed == 0 {
     world.drivers[id].waited += 1
-    if world.drivers[id].waited == ticks_before_detour { reroute(edit world, id) }
+    is_queueing = world.drivers[id].route.size < longest_queue
+    if world.drivers[id].waited == ticks_before_detour and not is_queueing {
+      reroute(edit world, id)
+    }
   }
 
   world.drivers[id].waited > ticks_before_squeezing

@@ -5,7 +5,9 @@ import ./driver { Driver }
 import ./farm { Farm }
 import ./fieldwork
 import ./grid { cell_count }
+import ./haulage
 import ./machine { Footprint, Kind, MachineId, fleet_size }
+import ./rendezvous
 import ./traffic
 import ./yard
 
@@ -18,6 +20,7 @@ pub data World {
   drivers: List<Driver>,
   plots: List<Plot> = [],
   growth: List<Growth>,
+  carts_on_duty: Int = 4,
   now: Int = 0,
 }
 
@@ -40,18 +43,35 @@ pub fn World.ids_of(self, kind: Kind) -> List<MachineId> {
   ids
 }
 
+// Plans are made once a second, on different ticks so that no one frame has all of the work.
 pub fn World.tick(edit self) {
-  if @now % ticks_per_second == 0 { fieldwork.assign_fields(edit self) }
+  match @now % ticks_per_second {
+    0 => fieldwork.assign_fields(edit self)
+    20 => haulage.dispatch_carts(edit self)
+    40 => for id in 0..fleet_size { haulage.head_home(edit self, id) }
+    else => {}
+  }
 
   for id in 0..fleet_size {
-    match @drivers[id].job {
-      :idle | :parking => traffic.follow_route(edit self, id)
-      :to_field(field) => fieldwork.drive_to_field(edit self, id, field)
-      :working(field, step) => fieldwork.work(edit self, id, field, step)
-    }
+    was_busy = @drivers[id].job != :idle
+    @do_job(id)
+    if was_busy { haulage.head_home(edit self, id) }
   }
 
   @now += 1
+}
+
+fn World.do_job(edit self, id: MachineId) {
+  match @drivers[id].job {
+    :idle => traffic.follow_route(edit self, id)
+    :parking => haulage.park(edit self, id)
+    :to_field(field) => fieldwork.drive_to_field(edit self, id, field)
+    :working(field, step) => fieldwork.work(edit self, id, field, step)
+    :to_meeting(meeting) => rendezvous.drive_to_meeting(edit self, id, meeting)
+    :alongside(meeting) => rendezvous.run_alongside(edit self, id, meeting)
+    :to_silos => haulage.drive_to_silos(edit self, id)
+    :tipping => haulage.tip(edit self, id)
+  }
 }
 
 pub fn World.run(edit self, seconds: Int) {

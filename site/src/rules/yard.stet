@@ -24,6 +24,15 @@ pub fn kind_of(id: MachineId) -> Kind {
   }
 }
 
+// The machines of each kind are numbered from 1.
+pub fn number_of(id: MachineId) -> Int {
+  match kind_of(id) {
+    :combine => id + 1
+    :cart => id - combine_count + 1
+    :drill => id - combine_count - cart_count + 1
+  }
+}
+
 fn parked(id: MachineId) -> Footprint {
   x = area.left + 1 + id
   Footprint {

@@ -1,0 +1,105 @@
+// Sends carts out to the combines that need them, and sends the grain home to the silos.
+import ./dispatch { Trip }
+import ./machine { MachineId, tank_capacity }
+import ./rendezvous { Call }
+import ./routes { Survey }
+import ./traffic
+import ./world { World, ticks_per_second }
+import ./yard
+
+const grain_tipped_per_tick = 120
+
+// A cart sets off this much sooner than it strictly has to, for corners and traffic.
+const spare_ticks = 4 * ticks_per_second
+
+// A cart is free if it isn't serving a combine or tipping, and has room for most of a tank.
+fn is_free(world: World, cart: MachineId) -> Bool {
+  yard.number_of(cart) <= world.carts_on_duty
+    and world.drivers[cart].job is :idle | :parking | :to_silos
+    and world.farm.machines[cart].room() >= tank_capacity * 2 / 3
+}
+
+pub fn cart_serving(world: World, combine: MachineId) -> MachineId? {
+  MachineId.of(try world.drivers.find_where(driver => driver.job.meeting()?.combine == combine))
+}
+
+// The plan is made afresh each time, and a cart is only bound to it once it's time to set off.
+pub fn dispatch_carts(edit world: World) {
+  for cart in world.ids_of(:cart) { update_meeting(edit world, cart) }
+
+  free = world.ids_of(:cart).filter(cart => is_free(world, cart))
+  if free.is_empty() { return }
+  for trip in dispatch.choose(possible_trips(world, free)) {
+    call = rendezvous.call_from(world, trip.combine) else panic("a trip was planned without a call")
+    if call.meets_in <= trip.drive_time * 5 / 4 + spare_ticks {
+      answer(edit world, trip.cart, call)
+    }
+  }
+}
+
+fn possible_trips(world: World, free: [MachineId]) -> List<Trip> {
+  var trips = List<Trip>()
+  for combine in world.ids_of(:combine) {
+    if cart_serving(world, combine) is not none { continue }
+    call = rendezvous.call_from(world, combine) else continue
+    survey = Survey(world.farm, call.goal(world))
+    for cart in free {
+      drive_time = survey.ticks_from(world.footprint(cart).next) else continue
+      trips.push(Trip { cart, combine, stops_in: call.stops_in, drive_time })
+    }
+  }
+
+  trips
+}
+
+fn answer(edit world: World, cart: MachineId, call: Call) -> ignorable Bool {
+  goal = call.goal(world)
+  traffic.send_to(edit world, cart, :to_meeting(call.meeting), goal)
+}
+
+// A cart's goal moves when its lane is cut, or when it's late and the combine has gone on.
+fn update_meeting(edit world: World, cart: MachineId) {
+  :to_meeting(meeting) = world.drivers[cart].job else return
+  call = rendezvous.call_from(world, meeting.combine) else return world.drivers[cart].stand_down()
+  if world.drivers[cart].goal == call.goal(world) and meeting == call.meeting { return }
+  if not answer(edit world, cart, call) { world.drivers[cart].stand_down() }
+}
+
+// Sends a machine that has no job to the silos if it has any grain, and otherwise to its bay.
+pub fn head_home(edit world: World, id: MachineId) {
+  if world.drivers[id].job != :idle or waits_in_field(world, id) { return }
+  if world.farm.machines[id].grain > 0 {
+    traffic.send_to(edit world, id, :to_silos, yard.pit)
+  } else if not yard.bay(id).is_met(world.footprint(id).next, world.footprint(id).heading()) {
+    traffic.send_to(edit world, id, :parking, yard.bay(id))
+  }
+}
+
+// A free cart stays on the stubble for as long as a combine is at work there.
+fn waits_in_field(world: World, id: MachineId) -> Bool {
+  world.farm.machines[id].kind == :cart
+    and is_free(world, id)
+    and world.ids_of(:combine).any(
+      combine => world.drivers[combine].job is :working(field, _)
+        and field.area.surrounds(world.footprint(id).tail)
+        and field.area.surrounds(world.footprint(id).next)
+    )
+}
+
+pub fn drive_to_silos(edit world: World, id: MachineId) {
+  traffic.follow_route(edit world, id)
+  if world.drivers[id].job == :to_silos and world.drivers[id].has_arrived() {
+    world.drivers[id].job = :tipping
+  }
+}
+
+pub fn tip(edit world: World, id: MachineId) {
+  world.drivers[id].speed = 0
+  world.farm.tip(id, grain_tipped_per_tick)
+  if world.farm.machines[id].grain == 0 { world.drivers[id].stand_down() }
+}
+
+pub fn park(edit world: World, id: MachineId) {
+  traffic.follow_route(edit world, id)
+  if world.drivers[id].has_arrived() { world.drivers[id].stand_down() }
+}

@@ -1,0 +1,85 @@
+import ./grid { Cell }
+import ./helpers { await_worker, run_until, with_one_field }
+import ./landscaping
+import ./farm
+
+const cart = 6
+
+test "one cart keeps one combine moving, and all the grain ends up back in the silos" {
+  var world = World { ..with_one_field(), carts_on_duty: 1 }
+  combine = await_worker(edit world, 0)
+  while world.drivers[combine].job is :working(_, _) {
+    expect world.drivers[combine].speed > 0
+    world.tick()
+  }
+
+  world.run(60)
+  expect world.farm.silos == farm.total_grain
+  expect world.drivers.all(driver => driver.job == :idle)
+  expect world.farm.machines.all(machine => yard.area.has(machine.footprint.cell))
+}
+
+test "unloading starts on the cut side, shortly before the tank is full" {
+  var world = World { ..with_one_field(), carts_on_duty: 1 }
+  combine = await_worker(edit world, 0)
+  run_until(edit world, later => rendezvous.is_pouring(later, cart))
+  expect world.footprint(cart).cell.y == world.footprint(combine).cell.y - 1
+  expect world.farm.machines[combine].grain > tank_capacity * 2 / 3
+}
+
+test "a combine stops within a quarter of a second of when it was forecast to" {
+  var world = World { ..with_one_field(), carts_on_duty: 0 }
+  combine = await_worker(edit world, 0)
+  world.run(2)
+  expected = world.now + (rendezvous.call_from(world, combine)?.stops_in else panic("no call"))
+  run_until(edit world, later => later.drivers[combine].speed == 0)
+  expect (world.now - expected).abs() <= ticks_per_second / 4
+}
+
+// A combine in a far field has a head start on one that's next to the yard.
+fn with_far_and_near() -> (World, MachineId, MachineId) {
+  var world = World { ..World(), carts_on_duty: 0 }
+  landscaping.add_field(edit world, Cell { x: 0, y: 0 }, Cell { x: 20, y: 9 })
+  far = await_worker(edit world, 0)
+  world.run(10)
+  landscaping.add_field(edit world, Cell { x: 48, y: 16 }, Cell { x: 70, y: 25 })
+  near = await_worker(edit world, 1)
+  world.run(15)
+  (World { ..world, carts_on_duty: 1 }, far, near)
+}
+
+fn first_served(take world: World) -> MachineId? {
+  run_until(edit world, later => later.drivers[cart].job.meeting() is not none)
+  world.drivers[cart].job.meeting()?.combine
+}
+
+test "a free cart goes to the combine that will stop soonest, and not the nearest" {
+  (world, far, _) = with_far_and_near()
+  expect first_served(world) == far
+}
+
+test "a free cart passes over a combine that it can't reach" {
+  (both_open, _, near) = with_far_and_near()
+  var world = both_open
+  gates = world.plots[0].field.area.cells().filter(cell => world.farm.ground_at(cell) == :gate)
+  landscaping.change_ground(edit world, gates, :toggle_gate)
+  expect first_served(world) == near
+}
+
+test "a combine that has stopped is unloaded, whatever the shape of its field" {
+  var world = World { ..World(), carts_on_duty: 0 }
+  landscaping.add_field(
+    edit world,
+    Cell { x: 1, y: 10 },
+    Cell { x: each(10, 11, 13, 14, 16, 19, 25, 46, 70), y: 1 },
+  )
+  combine = await_worker(edit world, 0)
+
+  // The smallest fields can't fill a tank by themselves, so it starts half full.
+  world.farm.sow(world.footprint(combine).cell, tank_capacity / 2)
+  world.farm.cut(combine)
+  world.run(50)
+  expect world.drivers[combine].speed == 0
+  world.carts_on_duty = 1
+  run_until(edit world, later => later.farm.tally().standing == 0)
+}

@@ -1,0 +1,121 @@
+// How a cart meets a combine, and runs beside it while it unloads. The cart's lane is always the
+// row before the combine's, since that's the side that has been cut.
+import ./driver { Meeting }
+import ./field { Field }
+import ./fieldwork { mowing_speed }
+import ./forecast
+import ./grid { Cell }
+import ./machine { MachineId }
+import ./routes { Goal, cell_length }
+import ./traffic
+import ./world { World }
+
+// The trailer is under the spout when the cart's nose is `lead` ahead of the combine's, give or
+// take `slack`.
+const lead = 420
+const slack = 260
+const grain_per_tick = 34
+
+// The two headland cells of a turn are this much shorter than two straight ones.
+const saved_by_turn = 380
+
+// A combine's need for a cart. It's in `row` now, and `stop` is the step that it won't have room
+// for. The times are in ticks from now.
+pub data Call { row: Int, stop: Int, stops_in: Int, meeting: Meeting, meets_in: Int }
+
+// Returns none unless the machine is a combine that will fill before it finishes its field.
+pub fn call_from(world: World, combine: MachineId) -> Call? {
+  :working(field, step) = world.drivers[combine].job else return none
+  stop =
+    try forecast.stopping_step(field, world.farm.crop, step, fieldwork.room_ahead(world, combine))
+  meeting = Meeting { combine, field, step: forecast.meeting_step(field, step, stop) }
+  remaining = world.drivers[combine].remaining
+  Call {
+    row: field.row_at(step),
+    stop,
+    stops_in: (remaining + distance(field, step, stop)) / mowing_speed,
+    meeting,
+    meets_in: (remaining + distance(field, step, meeting.step)) / mowing_speed,
+  }
+}
+
+fn distance(field: Field, from: Int, to: Int) -> Int {
+  (to - from) * cell_length - (field.row_at(to) - field.row_at(from)) * saved_by_turn
+}
+
+// Where a cart should line up, a little short of the meeting. If its lane hasn't been cut yet, it
+// waits farther back in the nearest one that has.
+pub fn Call.goal(self, world: World) -> Goal {
+  row = @meeting.row()
+  run_up = @lane_cells(row - 1, 5, 0)
+  cells = if run_up.all(cell => world.farm.is_open(cell)) {
+    @lane_cells(row - 1, 3, 0)
+  } else {
+    @lane_cells(@row - 1, 6, 4)
+  }
+
+  Goal { cells, heading: @meeting.field.heading_of(row) }
+}
+
+// The part of a lane that's between two distances short of the meeting, and clear of the headland.
+fn Call.lane_cells(self, lane: Int, from: Int, to: Int) -> List<Cell> {
+  farthest = @meeting.field.offset_at(@meeting.step) - 1
+  List.filled_by(
+    from - to + 1,
+    k => @meeting.field.level_with(@meeting.step - min(to + k, farthest), lane),
+  )
+}
+
+pub fn drive_to_meeting(edit world: World, cart: MachineId, meeting: Meeting) {
+  if world.drivers[cart].route.is_empty()
+      and cells_left_in_lane(meeting, world.footprint(cart).next) is some(left) {
+    edit driver = world.drivers[cart]
+    (driver.job, driver.goal) = (:alongside(meeting), none)
+    driver.route = List.filled(left, meeting.field.heading_of(meeting.row()))
+  }
+
+  traffic.follow_route(edit world, cart)
+}
+
+// How far a cell is from the headland at the end of the cart's lane, or none if it isn't in that
+// lane.
+fn cells_left_in_lane(meeting: Meeting, cell: Cell) -> Int? {
+  for left in 0..=meeting.field.length {
+    if meeting.field.level_with(meeting.row_end() - left, meeting.row() - 1) == cell { return left }
+  }
+
+  none
+}
+
+// How far along the field's course a cart's nose is level with.
+fn cart_position(world: World, cart: MachineId, meeting: Meeting) -> Int {
+  (meeting.row_end() - world.drivers[cart].route.size) * cell_length - world.drivers[cart].remaining
+}
+
+// Where a cart has to be to catch the grain, or none once the combine has left the row.
+fn spout_position(world: World, meeting: Meeting) -> Int? {
+  :working(_, step) = world.drivers[meeting.combine].job else return none
+  position = step * cell_length - world.drivers[meeting.combine].remaining + lead
+  if position > meeting.row_end() * cell_length + slack { none } else { position }
+}
+
+pub fn is_pouring(world: World, cart: MachineId) -> Bool {
+  :alongside(meeting) = world.drivers[cart].job else return false
+  spout = spout_position(world, meeting) else return false
+  (spout - cart_position(world, cart, meeting)).abs() <= slack
+}
+
+// Waits at the meeting place or chases the combine, and then keeps pace with it.
+pub fn run_alongside(edit world: World, cart: MachineId, meeting: Meeting) {
+  spout = spout_position(world, meeting) else return world.drivers[cart].stand_down()
+  target = max(spout, meeting.step * cell_length)
+  target_speed = if target == spout { world.drivers[meeting.combine].speed } else { 0 }
+  pace = max(target_speed + (target - cart_position(world, cart, meeting)) / 14, 0)
+  traffic.follow_route(edit world, cart, pace: pace)
+
+  if not is_pouring(world, cart) { return }
+  world.farm.pour(meeting.combine, cart, grain_per_tick)
+  if world.farm.machines[meeting.combine].grain == 0 or world.farm.machines[cart].room() == 0 {
+    world.drivers[cart].stand_down()
+  }
+}
