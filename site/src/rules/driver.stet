@@ -52,6 +52,8 @@ const deceleration = 4
 
 pub fn Driver.stand_down(edit self) { (@job, @goal, @route) = (:idle, none, []) }
 
+pub fn Driver.is_traveling(self) -> Bool { @goal is not none and not @route.is_empty() }
+
 pub fn Driver.has_arrived(self) -> Bool { @route.is_empty() and @remaining == 0 }
 
 // Rolls on for one tick, and returns true if the nose has passed into the next cell. A machine that

@@ -1,18 +1,23 @@
-// Sends combines to the fields that are ripe, and drives them up and down the rows.
-import ./crop { Plot }
+// Sends combines to ripe fields and seed drills to bare ones, and drives them up and down the rows.
+import ./crop { Growth, Plot, Stage, yield_at }
 import ./field { Field }
 import ./forecast
 import ./machine { Kind, MachineId, fleet_size }
 import ./routes { Goal, Survey }
 import ./traffic
-import ./world { World }
+import ./world { World, ticks_per_second }
 
-pub const mowing_speed = 22
+pub const mowing_speed = 20
+pub const sowing_speed = 50
+
+// Stubble lies for a while before it's sown again, and the new crop then takes a while to ripen.
+const resting_ticks = 40 * ticks_per_second
+const ripening_ticks = 30 * ticks_per_second
 
 // Gives each field that's ready for a machine the nearest one that's free.
 pub fn assign_fields(edit world: World) {
   for plot in copy world.plots {
-    kind = machine_needed(plot, world.now) else continue
+    kind = machine_needed(world, plot) else continue
     if world.drivers.any(driver => driver.job.field() == plot.field) { continue }
     free = world.ids_of(kind).filter(id => can_start_field(world, id))
     if free.is_empty() { continue }
@@ -24,9 +29,12 @@ pub fn assign_fields(edit world: World) {
   }
 }
 
-fn machine_needed(plot: Plot, now: Int) -> Kind? {
+fn machine_needed(world: World, plot: Plot) -> Kind? {
+  // Stubble gets no rest if there's much of it, or the combines would soon have nothing to do.
+  is_behind = world.plots.count(other => other.stage is :stubble(_)) > 2
   match plot.stage {
-    :sown(ripe_at) if now >= ripe_at => :combine
+    :sown(ripe_at) if world.now >= ripe_at => :combine
+    :stubble(since) if is_behind or world.now >= since + resting_ticks => :drill
     else => none
   }
 }
@@ -48,12 +56,42 @@ pub fn drive_to_field(edit world: World, id: MachineId, field: Field) {
 
 // Works for one tick. `step` is the step of the field's course that the machine is about to take.
 pub fn work(edit world: World, id: MachineId, field: Field, step: Int) {
+  if world.farm.machines[id].kind == :drill {
+    sow(edit world, id, field, step)
+  } else {
+    mow(edit world, id, field, step)
+  }
+}
+
+// A drill waits if a cart is on the cell that it's sowing, or if the silos have run out.
+fn sow(edit world: World, id: MachineId, field: Field, step: Int) {
+  cell = world.footprint(id).cell
+  needs_seed = field.is_in_row(step - 1)
+  may_go_on =
+    (not needs_seed or world.farm.can_sow(cell, yield_at(cell))) and traffic.has_way(edit world, id)
+  if not world.drivers[id].roll(sowing_speed, may_go_on) { return }
+
+  if needs_seed {
+    world.farm.sow(cell, yield_at(cell))
+    world.growth[cell.index()] = Growth { sown_at: world.now, ripe_at: world.now + ripening_ticks }
+  }
+
+  take_step(edit world, id, field, step + 1)
+  if step + 1 == field.last_step() {
+    finish_field(edit world, id, field, :sown(world.now + ripening_ticks))
+  }
+}
+
+fn mow(edit world: World, id: MachineId, field: Field, step: Int) {
   may_go_on = has_room(world, id, field, step) and traffic.has_way(edit world, id)
   has_crossed = world.drivers[id].roll(mowing_speed, may_go_on)
 
   // A cell counts as standing until the header has been right across it.
   if world.drivers[id].remaining <= 0 { world.farm.cut(id) }
-  if has_crossed { take_step(edit world, id, field, step + 1) }
+  if not has_crossed { return }
+
+  take_step(edit world, id, field, step + 1)
+  if step + 1 == field.last_step() { finish_field(edit world, id, field, :stubble(world.now)) }
 }
 
 // The room that a combine will have left once it has cut the cell that it's in.
@@ -69,12 +107,11 @@ fn take_step(edit world: World, id: MachineId, field: Field, step: Int) {
   world.farm.drive_in_row(id, field.cell_at(step))
   world.drivers[id].remaining += traffic.crossing_length(world.footprint(id))
   world.drivers[id].job = :working(field, step)
-  if step == field.last_step() { finish_field(edit world, id, field) }
 }
 
-fn finish_field(edit world: World, id: MachineId, field: Field) {
+fn finish_field(edit world: World, id: MachineId, field: Field, stage: Stage) {
   world.drivers[id].stand_down()
   for edit plot in world.plots {
-    if plot.field == field { plot.stage = :stubble(world.now) }
+    if plot.field == field { plot.stage = stage }
   }
 }

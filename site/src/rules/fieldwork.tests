@@ -40,3 +40,15 @@ test "no combine sets out for a field until it has a gate" {
   world.run(2)
   expect world.drivers.count(driver => driver.job.field() is not none) == 1
 }
+
+test "a drill sows the stubble again from the silos, and a combine comes back for that crop" {
+  var world = with_one_field()
+  first_crop = copy world.farm.crop
+  run_until(edit world, later => later.plots[0].stage is :stubble(_))
+  run_until(edit world, later => later.plots[0].stage is :sown(_))
+  expect world.farm.crop == first_crop
+
+  id = await_worker(edit world, 0)
+  expect world.farm.machines[id].kind == :combine
+  expect world.growth.all(growth => growth.ripe_at <= world.now)
+}

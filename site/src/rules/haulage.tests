@@ -13,7 +13,7 @@ test "one cart keeps one combine moving, and all the grain ends up back in the s
     world.tick()
   }
 
-  world.run(60)
+  world.run(39)
   expect world.farm.silos == farm.total_grain
   expect world.drivers.all(driver => driver.job == :idle)
   expect world.farm.machines.all(machine => yard.area.has(machine.footprint.cell))

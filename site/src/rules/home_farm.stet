@@ -2,17 +2,18 @@
 import ./farm { Ground }
 import ./grid { Cell, cell_count }
 import ./landscaping
-import ./world { World }
+import ./world { World, ticks_per_second }
 
 fn at(x: Int, y: Int) -> Cell { Cell { x, y } }
 
+// Each field has two corners, and the seconds that it takes to ripen.
 const fields = [
-  (at(25, 17), at(2, 3)),
-  (at(28, 14), at(48, 2)),
-  (at(52, 18), at(74, 4)),
-  (at(14, 24), at(2, 41)),
-  (at(40, 29), at(18, 41)),
-  (at(44, 28), at(55, 42)),
+  (at(25, 17), at(2, 3), 9),
+  (at(28, 14), at(48, 2), 32),
+  (at(52, 18), at(74, 4), 62),
+  (at(14, 24), at(2, 41), 150),
+  (at(40, 29), at(18, 41), 1),
+  (at(44, 28), at(55, 42), 225),
 ]
 
 // Each track is a list of the places where it bends.
@@ -59,7 +60,9 @@ fn add_fields_and_tracks(edit world: World) {
     }
   }
 
-  for (corner, opposite) in fields { landscaping.add_field(edit world, corner, opposite) }
+  for (corner, opposite, seconds) in fields {
+    landscaping.add_field(edit world, corner, opposite, ripening: seconds * ticks_per_second)
+  }
 }
 
 fn add_patch(edit world: World, center: Cell, radius: Int, ground: Ground) {

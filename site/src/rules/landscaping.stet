@@ -43,7 +43,7 @@ fn is_under_machine(farm: Farm, cell: Cell) -> Bool {
   farm.machines.any(machine => machine.footprint.covers(cell))
 }
 
-pub fn add_field(edit world: World, corner: Cell, opposite: Cell) {
+pub fn add_field(edit world: World, corner: Cell, opposite: Cell, ripening: Int = quick_ripening) {
   if field_refusal(world.farm, corner, opposite) is some(refusal) { fail refusal }
   field = Field.between(corner, opposite) else fail Refusal.too_small
 
@@ -55,10 +55,10 @@ pub fn add_field(edit world: World, corner: Cell, opposite: Cell) {
   for delay, cell in cells {
     world.farm.sow(cell, yield_at(cell))
     sown_at = world.now + delay
-    world.growth[cell.index()] = Growth { sown_at, ripe_at: sown_at + quick_ripening }
+    world.growth[cell.index()] = Growth { sown_at, ripe_at: sown_at + ripening }
   }
 
-  world.plots.push(Plot { field, stage: :sown(world.now + cells.size + quick_ripening) })
+  world.plots.push(Plot { field, stage: :sown(world.now + cells.size + ripening) })
   ensure_gate(edit world.farm, field.area)
   replan(edit world)
 }

@@ -25,6 +25,7 @@ pub data Call { row: Int, stop: Int, stops_in: Int, meeting: Meeting, meets_in: 
 
 // Returns none unless the machine is a combine that will fill before it finishes its field.
 pub fn call_from(world: World, combine: MachineId) -> Call? {
+  if world.farm.machines[combine].kind != :combine { return none }
   :working(field, step) = world.drivers[combine].job else return none
   stop =
     try forecast.stopping_step(field, world.farm.crop, step, fieldwork.room_ahead(world, combine))

@@ -70,6 +70,11 @@ type Visit { cell: Cell, heading: Heading, earlier: Heading?, ticks: Int, estima
 
 fn is_sooner(a: Visit, b: Visit) -> Bool { a.estimate < b.estimate }
 
+// A goal that has a heading needs two steps that way, so that the whole machine is straight.
+fn Visit.arrives_at(self, goal: Goal) -> Bool {
+  goal.is_met(@cell, @heading) and goal.is_met(@cell, @earlier else @heading)
+}
+
 // The steps that lead to the goal, with the first step last. This is an A* search over cells and
 // headings, whose estimates come from the survey.
 pub fn Survey.route(
@@ -88,9 +93,9 @@ pub fn Survey.route(
     is_sooner,
   )
   while frontier.pop(is_sooner) is some(visit) {
+    if visit.arrives_at(@goal) { return retrace(came_by, visit) }
     if came_by.has((visit.cell, visit.heading)) { continue }
     came_by[(visit.cell, visit.heading)] = visit.earlier
-    if @goal.is_met(visit.cell, visit.heading) { return retrace(came_by, visit) }
 
     for heading in Heading.all {
       cell = farm.step_from(visit.cell, heading) else continue
@@ -107,11 +112,12 @@ pub fn Survey.route(
 }
 
 fn retrace(came_by: Map<(Cell, Heading), Heading?>, end: Visit) -> List<Heading> {
-  var steps = List<Heading>(), cell = end.cell, heading = end.heading
-  while came_by.get((cell, heading)) is some(some(earlier)) {
+  var steps = List<Heading>(), cell = end.cell, heading = end.heading, before = end.earlier
+  while before is some(earlier) {
     steps.push(heading)
     cell = cell.neighbor(heading.reversed()) else panic("a route came from off the map")
     heading = earlier
+    before = came_by.get((cell, heading)) else none
   }
 
   steps

@@ -4,6 +4,7 @@ import ./grid { Cell }
 import ./machine { Footprint, MachineId, fleet_size }
 import ./routes { Goal, Survey, step_length }
 import ./world { World, ticks_per_second }
+import ./yard
 
 const cornering_speed = 44
 
@@ -37,12 +38,15 @@ pub fn reroute(edit world: World, id: MachineId) {
   if not send_to(edit world, id, driver.job, goal) { world.drivers[id].stand_down() }
 }
 
-// The cells under the machines that won't soon be out of the way.
+// The other machines' bays, and the cells under those that won't soon be out of the way.
 fn obstacles(world: World, id: MachineId) -> List<Cell> {
   var cells = List<Cell>()
   for other, driver in world.drivers {
-    if other == id or (driver.goal is not none and not driver.route.is_empty()) { continue }
-    cells.extend([world.footprint(other).cell, world.footprint(other).last])
+    if other == id { continue }
+    cells.extend([yard.parked(other).cell, yard.parked(other).last])
+    if not driver.is_traveling() {
+      cells.extend([world.footprint(other).cell, world.footprint(other).last])
+    }
   }
 
   cells
@@ -116,14 +120,15 @@ fn is_held_up(world: World, id: MachineId) -> Bool {
     if other == id or (mine.next != theirs.cell and mine.next != theirs.last) { continue }
 
     // Two machines that meet on the road both keep to the right, and pass.
-    is_on_road = world.drivers[other].goal is not none and not world.drivers[other].route.is_empty()
     their_heading = if mine.next == theirs.cell {
       theirs.heading()
     } else {
       theirs.last.heading_to(theirs.cell)
     }
 
-    if not (is_on_road and mine.heading().turn_to(their_heading) > 2) { return true }
+    if not (world.drivers[other].is_traveling() and mine.heading().turn_to(their_heading) > 2) {
+      return true
+    }
   }
 
   false

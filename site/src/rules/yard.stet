@@ -33,7 +33,7 @@ pub fn number_of(id: MachineId) -> Int {
   }
 }
 
-fn parked(id: MachineId) -> Footprint {
+pub fn parked(id: MachineId) -> Footprint {
   x = area.left + 1 + id
   Footprint {
     tail: Cell { x, y: 25 },

@@ -1,0 +1,21 @@
+import ./home_farm
+
+test "on the home farm every field is harvested again and again, and the combines hardly ever stop" {
+  set_time_limit(120s)
+  var world = home_farm.new(), harvests = List.filled(6, 0), working = 0, stopped = 0
+  for _ in 0..15 * 60 * ticks_per_second {
+    world.tick()
+    for k, plot in world.plots {
+      if plot.stage == :stubble(world.now - 1) { harvests[k] += 1 }
+    }
+
+    for driver in world.drivers[..yard.combine_count] {
+      if driver.job is not :working(_, _) { continue }
+      working += 1
+      if driver.speed == 0 { stopped += 1 }
+    }
+  }
+
+  expect harvests.all(count => count >= 2)
+  expect stopped < working / 200
+}
