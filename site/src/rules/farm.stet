@@ -54,6 +54,15 @@ pub fn Farm.ground_at(self, cell: Cell) -> Ground { @ground[cell.index()] }
 
 pub fn Farm.crop_at(self, cell: Cell) -> Int { @crop[cell.index()] }
 
+pub fn Farm.cells_of(self, wanted: Ground) -> List<Cell> {
+  var cells = List<Cell>()
+  for index, ground in @ground {
+    if ground == wanted { cells.push(Cell.from_index(index)) }
+  }
+
+  cells
+}
+
 pub fn Farm.set_ground(edit self, cell: Cell, ground: Ground) { @ground[cell.index()] = ground }
 
 // ## Driving

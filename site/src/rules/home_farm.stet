@@ -4,6 +4,9 @@ import ./grid { Cell, cell_count }
 import ./landscaping
 import ./world { World, ticks_per_second }
 
+// The page opens this long after work began, so that there's already plenty to see.
+pub const opening_seconds = 100
+
 fn at(x: Int, y: Int) -> Cell { Cell { x, y } }
 
 // Each field has two corners, and the seconds that it takes to ripen.
