@@ -40,3 +40,15 @@ test "the farm opens with gold crop, striped stubble, green crop, tracks and a p
 test "without a GPU the page says what it needs" {
   expect open_tab("/").is_visible("This page needs WebGPU.")
 }
+
+test "hedges have gaps at their gates, and the silos show how full they are" {
+  set_time_limit(120s)
+  tab = open_farm()
+
+  // Some bushes are as pale as the grass, but most are darker.
+  hedge = List.filled_by(10, k => color(tab, vec2(8.5 + F32(k), 17.5)))
+  expect hedge.count(bush => is_green(bush) and bush.r < 75) > 5
+  expect not is_green(color(tab, vec2(6.5, 17.2)))
+  (first_silo, last_silo) = (color(tab, vec2(35.1, 17.8)), color(tab, vec2(44.2, 18.5)))
+  expect is_gold(first_silo) and last_silo.b > last_silo.r
+}

@@ -3,7 +3,8 @@ import gpu
 import graphics { RenderPass }
 import math { pi, tau }
 import shading {
-  Quad, Rgb, Rgba, Vec2, cos, floor, fract, noise, random, sin, smoothstep, srgb, vec2,
+  Quad, Rgb, Rgba, Vec2, cos, floor, fract, noise, random, saturate, sin, smoothstep, srgb, vec2,
+  white,
 }
 import ../rules/field { Field }
 import ../rules/fieldwork { sowing_speed }
@@ -11,7 +12,7 @@ import ../rules/grid { cell_count, columns, rows }
 import ../rules/routes { cell_length }
 import ../rules/world { World }
 import ./shapes { box_distance, center_of, detail, middle_of, mottle, unit }
-import ./sky { Sky }
+import ./sky { Sky, shade }
 
 const deep_gold = srgb(0xcf982a)
 const bright_gold = srgb(0xefc24a)
@@ -95,6 +96,13 @@ fn ripeness_at(tiles: gpu.Buffer<Tile>, at: Vec2) -> F32 {
   if across_tile < tile.cut { -1 } else { min(tile.ripeness - across_tile * tile.lag, 1) }
 }
 
+fn crop_shadow(tiles: gpu.Buffer<Tile>, at: Vec2, sky: Sky) -> F32 {
+  (
+    saturate(ripeness_at(tiles, at - sky.shadow * 0.08))
+      + saturate(ripeness_at(tiles, at - sky.shadow * 0.16))
+  ) / 2
+}
+
 fn Patch.color_at(self, at: Vec2, tiles: gpu.Buffer<Tile>, sky: Sky) -> Rgba {
   from_middle = vec2((at - @middle).dot(@along), (at - @middle).dot(@across))
   outside = box_distance(from_middle, @half_size, 0)
@@ -107,6 +115,7 @@ fn Patch.color_at(self, at: Vec2, tiles: gpu.Buffer<Tile>, sky: Sky) -> Rgba {
     @crop(at, place, ripeness, sky)
   } else {
     stubble(at, place, outside + fringe.x, sky)
+      * white.mix(shade, crop_shadow(tiles, at + fringe, sky))
   }
 
   color.with_alpha(

@@ -1,26 +1,64 @@
 // Draws the whole picture, from the ground up.
 import browser
+import gpu
 import graphics { Frame, Texture }
-import shading { Camera2d, black }
+import shading { Camera2d, black, transparent }
 import ../rules/farm { Farm, Ground }
 import ../rules/world { World, ticks_per_second }
+import ./buildings
 import ./fields
-import ./sky { Sky }
+import ./parts { Part }
+import ./sky { Sky, cast_shadows }
 import ./terrain
+import ./trees { Tree }
 
-// What's kept on the GPU between frames. It's made again whenever `ground` is out of date.
-pub type Scene { ground: List<Ground>, chart: Texture }
+// What only has to be made again when the viewer changes the land.
+type Scenery { ground: List<Ground>, chart: Texture, trees: gpu.Buffer<Tree>, gates: List<Part> }
 
-pub fn Scene.new(farm: Farm) -> Scene { Scene { ground: farm.ground, chart: terrain.chart(farm) } }
+fn Scenery.new(farm: Farm) -> Scenery {
+  Scenery {
+    ground: farm.ground,
+    chart: terrain.chart(farm),
+    trees: trees.plant(farm),
+    gates: farm.cells_of(:gate).flat_map(gate => buildings.gate_parts(farm, gate)),
+  }
+}
+
+// What's kept on the GPU between frames.
+pub type Scene { scenery: Scenery }
+
+pub fn Scene.new(farm: Farm) -> Scene { Scene { scenery: Scenery(farm) } }
 
 pub fn Scene.draw(edit self, canvas: HTMLCanvasElement, world: World, view: Camera2d) {
-  if @ground != world.farm.ground { self = Scene(world.farm) }
+  if @scenery.ground != world.farm.ground { @scenery = Scenery(world.farm) }
 
-  frame = Frame.new(canvas)
+  var frame = Frame.new(canvas)
   sky = Sky { time: F32(world.now) / ticks_per_second, pixel_size: view.size.y / F32(frame.height) }
+  solids = gpu.Buffer.of(@all_parts(world))
+  shadows = frame.render_to_texture(
+    frame.width,
+    frame.height,
+    transparent,
+    format: :r8,
+    (edit pass) => {
+      pass.camera = view
+      trees.draw_shadows(edit pass, @scenery.trees, sky)
+      parts.draw_shadows(edit pass, solids, sky)
+    },
+  )
+
   frame.render_to_screen(black, (edit pass) => {
     pass.camera = view
-    terrain.draw(edit pass, @chart, sky)
+    terrain.draw(edit pass, @scenery.chart, sky)
     fields.draw(edit pass, world, sky)
+    cast_shadows(edit pass, shadows)
+    parts.draw(edit pass, solids, sky)
+    trees.draw(edit pass, @scenery.trees, sky)
   })
+}
+
+fn Scene.all_parts(self, world: World) -> List<Part> {
+  var all = @scenery.gates
+  buildings.add_yard(edit all, world.farm)
+  all
 }

@@ -9,7 +9,7 @@ import ../rules/grid { Cell, Heading }
 import ../rules/yard
 import ./shapes {
   between, box_distance, center_of, coverage, curve, detail, line_distance, map_size, middle_of,
-  mottle, size_of,
+  mottle, size_of, unit,
 }
 import ./sky { Sky }
 
@@ -97,7 +97,7 @@ fn track_strokes(farm: Farm, cell: Cell) -> List<Stroke> {
 
 // Where the track leaves a cell in one direction. It doesn't cut a corner that it also goes round.
 fn track_exit(farm: Farm, cell: Cell, heading: Heading) -> Vec2? {
-  to = try cell.neighbor(heading)
+  to = cell.neighbor(heading) else return exit_from_map(farm, cell, heading)
   goes_on = if heading.is_diagonal() {
     is_track(farm, to)
       and not is_track(farm, Cell { x: cell.x, y: to.y })
@@ -107,6 +107,15 @@ fn track_exit(farm: Farm, cell: Cell, heading: Heading) -> Vec2? {
   }
 
   if goes_on { between(cell, to) } else { none }
+}
+
+// A track that runs straight at the edge of the map carries on out of sight.
+fn exit_from_map(farm: Farm, cell: Cell, heading: Heading) -> Vec2? {
+  if heading.is_diagonal() or not is_track(farm, try cell.neighbor(heading.reversed())) {
+    return none
+  }
+
+  center_of(cell) + unit(heading) / 2
 }
 
 fn is_track(farm: Farm, cell: Cell) -> Bool { farm.ground_at(cell) is :track | :gate }
