@@ -2,12 +2,13 @@
 import browser
 import gpu
 import graphics
-import ./camera { Camera }
+import extra/zoomable/buttons
+import ./controls
 import ./picture/scene { Scene }
-import ./rules/home_farm
-import ./rules/world { ticks_per_second }
+import ./session
 
-const tick_ms = 1000.0 / ticks_per_second
+// A hidden tab gets no frames, and the world doesn't try to make up for that time.
+const longest_frame_ms = 100.0
 
 var screen: HTMLCanvasElement? = none
 var has_gpu: Bool? = none
@@ -28,23 +29,14 @@ task find_gpu {
 task play {
   run while @has_gpu == true and @screen is some(canvas)
 
-  var world = home_farm.new()
-  world.run(home_farm.opening_seconds)
-  var scene = Scene(world.farm)
-  var last_frame = await Window.next_frame(), unspent = tick_ms / 4.0
+  var scene = Scene(session.world.farm), last_frame = await Window.next_frame()
   loop {
     now = await Window.next_frame()
-
-    // Ticks are all the same length. A hidden tab gets no frames, so the gap is limited.
-    unspent = min(unspent + now - last_frame, 6.25 * tick_ms)
+    session.advance(min(now - last_frame, longest_frame_ms))
     last_frame = now
-    while unspent >= tick_ms {
-      world.tick()
-      unspent -= tick_ms
-    }
-
     graphics.resize_to_display(canvas)
-    scene.draw(canvas, world, Camera(F64(canvas.client_width), F64(canvas.client_height)).view())
+    controls.resize(canvas.client_width, canvas.client_height)
+    scene.draw(canvas, session.world, session.animation, controls.camera.view())
   }
 }
 
@@ -53,8 +45,20 @@ view Page() {
     <canvas
       role="img"
       aria-label="A farm from the air. Combines mow fields of wheat, and carts take the grain to the silos."
+      tabindex="0"
       on.mount={@screen = element}
+      on.pointerdown={controls.press(event)}
+      on.pointermove={controls.move(event)}
+      on.pointerup={controls.lift(event)}
+      on.pointercancel={controls.cancel(event)}
+      on.wheel.prevent={controls.turn_wheel(event)}
+      on.keydown={controls.press_key(event)}
     ></canvas>
+    <buttons.Buttons
+      can_zoom_in={controls.camera.can_zoom_in()}
+      can_zoom_out={controls.camera.can_zoom_out()}
+      on.zoom={controls.zoom(value)}
+    />
     if @has_gpu == false { <p>"This page needs WebGPU."</p> }
   </main>
 }

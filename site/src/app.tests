@@ -2,6 +2,11 @@
 // the same way, so a second copy of the world says where things ought to be.
 import shading { Vec2, vec2 }
 import test_tabs { BrowserTab, TestColor, css, open_blank_tab, open_tab, wait }
+import ./picture/animation { Animation }
+import ./picture/machines { combine_pose }
+import ./picture/shapes { center_of }
+import ./rules/home_farm
+import ./rules/world { World, ticks_per_second }
 
 with test_tabs
 
@@ -15,6 +20,18 @@ fn open_farm() -> BrowserTab {
   tab
 }
 
+// The world as it is some ticks after the page has opened.
+fn replica(ticks: Int) -> (World, Animation) {
+  var world = home_farm.new()
+  var animation = Animation(world)
+  for _ in 0..home_farm.opening_seconds * ticks_per_second + ticks {
+    world.tick()
+    animation.tick(world)
+  }
+
+  (world, animation)
+}
+
 fn color(tab: BrowserTab, at: Vec2) -> TestColor {
   tab.color_at(css("canvas"), F64(at.x) * 12.0, F64(at.y) * 12.0 + 28.0)
 }
@@ -25,6 +42,17 @@ fn is_stubble(c: TestColor) -> Bool { c.r > c.g > c.b and c.b > 95 and c.g < c.b
 
 fn is_green(c: TestColor) -> Bool { c.g > c.r and c.g > c.b }
 
+fn is_red(c: TestColor) -> Bool { c.r > c.g + 50 and c.g < c.b + 30 }
+
+fn is_blue(c: TestColor) -> Bool { c.b > c.r + 30 }
+
+// Whether there's such a color within a pixel of a place.
+fn shows(tab: BrowserTab, at: Vec2, is_wanted: fn(TestColor) -> Bool) -> Bool {
+  List
+    .filled_by(9, k => at + vec2(F32(k % 3 - 1), F32(k / 3 - 1)) / 12)
+    .any(near => is_wanted(color(tab, near)))
+}
+
 test "the farm opens with gold crop, striped stubble, green crop, tracks and a pond" {
   set_time_limit(120s)
   tab = open_farm()
@@ -33,8 +61,7 @@ test "the farm opens with gold crop, striped stubble, green crop, tracks and a p
   expect is_stubble(pale) and is_stubble(dark) and pale.g > dark.g + 10
   expect is_green(color(tab, vec2(50, 35)))
   expect is_green(color(tab, vec2(65, 30))) and not is_green(color(tab, vec2(65, 22.3)))
-  pond = color(tab, vec2(22.5, 25.5))
-  expect pond.b > pond.r + 30
+  expect is_blue(color(tab, vec2(22.5, 25.5)))
 }
 
 test "without a GPU the page says what it needs" {
@@ -51,4 +78,37 @@ test "hedges have gaps at their gates, and the silos show how full they are" {
   expect not is_green(color(tab, vec2(6.5, 17.2)))
   (first_silo, last_silo) = (color(tab, vec2(35.1, 17.8)), color(tab, vec2(44.2, 18.5)))
   expect is_gold(first_silo) and last_silo.b > last_silo.r
+}
+
+test "every machine is drawn where it is" {
+  set_time_limit(120s)
+  tab = open_farm()
+  (world, animation) = replica(2)
+  for id, machine in world.farm.machines {
+    rig = animation.rigs[id]
+    expect (rig.nose - center_of(machine.footprint.cell)).length() < 1
+    expect match machine.kind {
+      :combine => shows(tab, combine_pose(rig).point(-1, 0), is_red)
+      :cart => shows(tab, rig.point_behind(0.2), is_blue)
+      :drill => shows(tab, rig.point_behind(0.2), is_green)
+    }
+  }
+}
+
+test "the viewer can zoom in, drag the farm about, and go back to the whole of it" {
+  set_time_limit(120s)
+  tab = open_farm()
+  tab.click("Zoom in")
+
+  // The pond is now at (84, 376), and is dragged to the middle of the window.
+  tab.point_at(css("canvas"), 84.0, 376.0)
+  tab.pointer_down()
+  tab.point_at(css("canvas"), 456.0, 292.0)
+  tab.pointer_up()
+  wait(35ms)
+  expect is_blue(tab.color_at(css("canvas"), 456.0, 292.0))
+
+  tab.click("Show all")
+  wait(35ms)
+  expect is_blue(color(tab, vec2(22.5, 25.5)))
 }

@@ -5,8 +5,10 @@ import graphics { Frame, Texture }
 import shading { Camera2d, black, transparent }
 import ../rules/farm { Farm, Ground }
 import ../rules/world { World, ticks_per_second }
+import ./animation { Animation }
 import ./buildings
 import ./fields
+import ./machines
 import ./parts { Part }
 import ./sky { Sky, cast_shadows }
 import ./terrain
@@ -29,12 +31,18 @@ pub type Scene { scenery: Scenery }
 
 pub fn Scene.new(farm: Farm) -> Scene { Scene { scenery: Scenery(farm) } }
 
-pub fn Scene.draw(edit self, canvas: HTMLCanvasElement, world: World, view: Camera2d) {
+pub fn Scene.draw(
+  edit self,
+  canvas: HTMLCanvasElement,
+  world: World,
+  animation: Animation,
+  view: Camera2d,
+) {
   if @scenery.ground != world.farm.ground { @scenery = Scenery(world.farm) }
 
   var frame = Frame.new(canvas)
   sky = Sky { time: F32(world.now) / ticks_per_second, pixel_size: view.size.y / F32(frame.height) }
-  solids = gpu.Buffer.of(@all_parts(world))
+  solids = gpu.Buffer.of(@all_parts(world, animation))
   shadows = frame.render_to_texture(
     frame.width,
     frame.height,
@@ -57,8 +65,14 @@ pub fn Scene.draw(edit self, canvas: HTMLCanvasElement, world: World, view: Came
   })
 }
 
-fn Scene.all_parts(self, world: World) -> List<Part> {
+fn Scene.all_parts(self, world: World, animation: Animation) -> List<Part> {
   var all = @scenery.gates
   buildings.add_yard(edit all, world.farm)
+
+  // The combines have the lowest numbers, and go last so that their augers are over the carts.
+  for id, machine in reverse world.farm.machines {
+    machines.add(edit all, machine, animation.rigs[id])
+  }
+
   all
 }

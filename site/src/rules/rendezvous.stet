@@ -103,7 +103,12 @@ fn spout_position(world: World, meeting: Meeting) -> Int? {
 pub fn is_pouring(world: World, cart: MachineId) -> Bool {
   :alongside(meeting) = world.drivers[cart].job else return false
   spout = spout_position(world, meeting) else return false
-  (spout - cart_position(world, cart, meeting)).abs() <= slack
+  footprint = world.footprint(cart)
+  is_trailer_in_lane =
+    footprint.tail.heading_to(footprint.next) == meeting.field.heading_of(meeting.row())
+  is_trailer_in_lane
+    and spout >= meeting.step * cell_length
+    and (spout - cart_position(world, cart, meeting)).abs() <= slack
 }
 
 // Waits at the meeting place or chases the combine, and then keeps pace with it.

@@ -70,7 +70,7 @@ pub fn follow_route(edit world: World, id: MachineId, pace: Int? = none) {
   }
 }
 
-fn turn_in_cell(footprint: Footprint) -> Int {
+pub fn turn_in_cell(footprint: Footprint) -> Int {
   footprint.last.heading_to(footprint.cell).turn_to(footprint.heading())
 }
 
