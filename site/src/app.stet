@@ -36,6 +36,7 @@ task play {
     last_frame = now
     graphics.resize_to_display(canvas)
     controls.resize(canvas.client_width, canvas.client_height)
+    scene.update(session.world.farm, session.take_new_marks())
     scene.draw(canvas, session.world, session.animation, controls.camera.view())
   }
 }

@@ -16,7 +16,8 @@ fn open_farm() -> BrowserTab {
   tab.add_gpu()
   tab.resize(912, 584)
   tab.visit("/")
-  wait(50ms)
+  wait(35ms)
+  tab.set_gpu_drawing(false)
   tab
 }
 
@@ -34,6 +35,31 @@ fn replica(ticks: Int) -> (World, Animation) {
 
 fn color(tab: BrowserTab, at: Vec2) -> TestColor {
   tab.color_at(css("canvas"), F64(at.x) * 12.0, F64(at.y) * 12.0 + 28.0)
+}
+
+// Zooms in to 48 pixels a cell, and drags a place to the middle of the window.
+fn close_in(tab: BrowserTab, at: Vec2) {
+  for _ in 0..2 { tab.click("Zoom in") }
+  pull = (vec2(38, 22) - at) * 48 / 8
+  for _ in 0..8 {
+    tab.point_at(css("canvas"), 456.0, 292.0)
+    tab.pointer_down()
+    tab.point_at(css("canvas"), 456.0 + F64(pull.x), 292.0 + F64(pull.y))
+    tab.pointer_up()
+  }
+}
+
+// The color at some offset from the place that was closed in on.
+fn close_color(tab: BrowserTab, offset: Vec2) -> TestColor {
+  tab.color_at(css("canvas"), 456.0 + F64(offset.x) * 48.0, 292.0 + F64(offset.y) * 48.0)
+}
+
+// Lets some ticks go by, and only draws the last two, since a test's GPU is slow.
+fn skip(tab: BrowserTab, ticks: Int) {
+  wait(1s * (ticks - 2) / ticks_per_second)
+  tab.set_gpu_drawing(true)
+  wait(34ms)
+  tab.set_gpu_drawing(false)
 }
 
 fn is_gold(c: TestColor) -> Bool { c.r > c.g and c.g > c.b + 70 }
@@ -83,7 +109,7 @@ test "hedges have gaps at their gates, and the silos show how full they are" {
 test "every machine is drawn where it is" {
   set_time_limit(120s)
   tab = open_farm()
-  (world, animation) = replica(2)
+  (world, animation) = replica(1)
   for id, machine in world.farm.machines {
     rig = animation.rigs[id]
     expect (rig.nose - center_of(machine.footprint.cell)).length() < 1
@@ -105,10 +131,20 @@ test "the viewer can zoom in, drag the farm about, and go back to the whole of i
   tab.pointer_down()
   tab.point_at(css("canvas"), 456.0, 292.0)
   tab.pointer_up()
-  wait(35ms)
+  skip(tab, 2)
   expect is_blue(tab.color_at(css("canvas"), 456.0, 292.0))
 
   tab.click("Show all")
-  wait(35ms)
+  skip(tab, 2)
   expect is_blue(color(tab, vec2(22.5, 25.5)))
+}
+
+test "wheel marks remain on a row that was cut a minute ago" {
+  set_time_limit(120s)
+  tab = open_farm()
+  close_in(tab, vec2(28, 31.5))
+  skip(tab, 2)
+  for side in [F32(-1), 1] {
+    expect close_color(tab, vec2(0, 0.22 * side)).g < close_color(tab, vec2(0, 0.38 * side)).g - 12
+  }
 }

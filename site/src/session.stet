@@ -1,5 +1,6 @@
 // The world that the page is showing, and the clock that drives it.
 import ./picture/animation { Animation }
+import ./picture/marks { Mark }
 import ./rules/home_farm
 import ./rules/world { World, ticks_per_second }
 
@@ -24,3 +25,5 @@ fn run(ticks: Int) {
     @animation.tick(@world)
   }
 }
+
+pub fn take_new_marks() -> List<Mark> { @animation.take_new_marks() }

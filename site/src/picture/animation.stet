@@ -1,14 +1,46 @@
 // All that moves in the picture but has no effect on the rules. It follows the world tick by tick.
-import ../rules/machine { fleet_size }
+import ../rules/machine { MachineId, fleet_size }
 import ../rules/world { World }
+import ./marks { Mark }
+import ./parts { Pose }
 import ./rig { Rig }
 
-pub type Animation { pub readonly rigs: List<Rig> }
+const mark_length: F32 = 0.15
+const wheel_offsets: [F32; 2] = [-0.22, 0.22]
+
+// `marked_to` is where each machine's marks have got to, and `new_marks` haven't been drawn yet.
+pub type Animation {
+  pub readonly rigs: List<Rig>,
+  marked_to: List<Pose>,
+  new_marks: List<Mark> = [],
+}
 
 pub fn Animation.new(world: World) -> Animation {
-  Animation { rigs: List.filled_by(fleet_size, id => Rig(world, id)) }
+  rigs = List.filled_by(fleet_size, id => Rig(world, id))
+  Animation { marked_to: rigs.map(rear_axle), rigs }
 }
 
 pub fn Animation.tick(edit self, world: World) {
-  for id in 0..fleet_size { @rigs[id].tick(world, id) }
+  for id in 0..fleet_size {
+    @rigs[id].tick(world, id)
+    if world.drivers[id].speed > 0 { @leave_marks(world, id) }
+  }
 }
+
+fn rear_axle(rig: Rig) -> Pose { rig.section(1.15, 1.25) }
+
+// A drill that's sowing wipes out the marks of the last harvest.
+fn Animation.leave_marks(edit self, world: World, id: MachineId) {
+  (from, to) = (@marked_to[id], rear_axle(@rigs[id]))
+  if (to.at - from.at).length() < mark_length { return }
+  @marked_to[id] = to
+  if world.farm.machines[id].kind == :drill and world.drivers[id].job is :working(_, _) {
+    @new_marks.push(Mark { from: from.point(-mark_length, 0), to: to.at, wipes: true })
+  } else {
+    for right in wheel_offsets {
+      @new_marks.push(Mark { from: from.point(0, right), to: to.point(0, right) })
+    }
+  }
+}
+
+pub fn Animation.take_new_marks(edit self) -> List<Mark> { replace(edit @new_marks, []) }

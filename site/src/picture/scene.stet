@@ -4,11 +4,13 @@ import gpu
 import graphics { Frame, Texture }
 import shading { Camera2d, black, transparent }
 import ../rules/farm { Farm, Ground }
+import ../rules/grid { Cell }
 import ../rules/world { World, ticks_per_second }
 import ./animation { Animation }
 import ./buildings
 import ./fields
 import ./machines
+import ./marks { Mark }
 import ./parts { Part }
 import ./sky { Sky, cast_shadows }
 import ./terrain
@@ -27,9 +29,24 @@ fn Scenery.new(farm: Farm) -> Scenery {
 }
 
 // What's kept on the GPU between frames.
-pub type Scene { scenery: Scenery }
+pub type Scene { scenery: Scenery, wheel_marks: Texture }
 
-pub fn Scene.new(farm: Farm) -> Scene { Scene { scenery: Scenery(farm) } }
+pub fn Scene.new(farm: Farm) -> Scene {
+  Scene { scenery: Scenery(farm), wheel_marks: marks.blank() }
+}
+
+// Brings the lasting parts of the picture up to date. Ground that has been changed loses its marks.
+pub fn Scene.update(edit self, farm: Farm, take new_marks: List<Mark>) {
+  if @scenery.ground != farm.ground {
+    for index, ground in farm.ground {
+      if ground != @scenery.ground[index] { new_marks.push(marks.wipe(Cell.from_index(index))) }
+    }
+
+    @scenery = Scenery(farm)
+  }
+
+  marks.stamp(@wheel_marks, new_marks)
+}
 
 pub fn Scene.draw(
   edit self,
@@ -38,8 +55,6 @@ pub fn Scene.draw(
   animation: Animation,
   view: Camera2d,
 ) {
-  if @scenery.ground != world.farm.ground { @scenery = Scenery(world.farm) }
-
   var frame = Frame.new(canvas)
   sky = Sky { time: F32(world.now) / ticks_per_second, pixel_size: view.size.y / F32(frame.height) }
   solids = gpu.Buffer.of(@all_parts(world, animation))
@@ -59,6 +74,7 @@ pub fn Scene.draw(
     pass.camera = view
     terrain.draw(edit pass, @scenery.chart, sky)
     fields.draw(edit pass, world, sky)
+    marks.draw(edit pass, @wheel_marks)
     cast_shadows(edit pass, shadows)
     parts.draw(edit pass, solids, sky)
     trees.draw(edit pass, @scenery.trees, sky)
