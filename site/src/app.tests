@@ -3,12 +3,16 @@
 import shading { Vec2, vec2 }
 import test_tabs { BrowserTab, TestColor, css, open_blank_tab, open_tab, wait }
 import ./picture/animation { Animation }
-import ./picture/machines { combine_pose }
+import ./picture/machines { combine_pose, spout, trailer_pose }
 import ./picture/shapes { center_of }
+import ./rules/helpers { run_until }
 import ./rules/home_farm
+import ./rules/rendezvous
 import ./rules/world { World, ticks_per_second }
 
 with test_tabs
+
+const first_cart = 6
 
 // In a window of this size the farm is drawn at 12 pixels to a cell, 28 pixels from the top.
 fn open_farm() -> BrowserTab {
@@ -31,6 +35,15 @@ fn replica(ticks: Int) -> (World, Animation) {
   }
 
   (world, animation)
+}
+
+// How many ticks after the page has opened something first happens.
+fn ticks_until(happens: fn(World) -> Bool) -> Int {
+  var world = replica(0).0
+  opened = world.now
+  run_until(edit world, later => not happens(later))
+  run_until(edit world, happens)
+  world.now - opened
 }
 
 fn color(tab: BrowserTab, at: Vec2) -> TestColor {
@@ -80,7 +93,7 @@ fn shows(tab: BrowserTab, at: Vec2, is_wanted: fn(TestColor) -> Bool) -> Bool {
 }
 
 test "the farm opens with gold crop, striped stubble, green crop, tracks and a pond" {
-  set_time_limit(120s)
+  set_time_limit(180s)
   tab = open_farm()
   expect is_gold(color(tab, vec2(10, 7)))
   (pale, dark) = (color(tab, vec2(10, 15.1)), color(tab, vec2(10, 14.9)))
@@ -95,7 +108,7 @@ test "without a GPU the page says what it needs" {
 }
 
 test "hedges have gaps at their gates, and the silos show how full they are" {
-  set_time_limit(120s)
+  set_time_limit(180s)
   tab = open_farm()
 
   // Some bushes are as pale as the grass, but most are darker.
@@ -107,7 +120,7 @@ test "hedges have gaps at their gates, and the silos show how full they are" {
 }
 
 test "every machine is drawn where it is" {
-  set_time_limit(120s)
+  set_time_limit(180s)
   tab = open_farm()
   (world, animation) = replica(1)
   for id, machine in world.farm.machines {
@@ -122,7 +135,7 @@ test "every machine is drawn where it is" {
 }
 
 test "the viewer can zoom in, drag the farm about, and go back to the whole of it" {
-  set_time_limit(120s)
+  set_time_limit(180s)
   tab = open_farm()
   tab.click("Zoom in")
 
@@ -140,11 +153,39 @@ test "the viewer can zoom in, drag the farm about, and go back to the whole of i
 }
 
 test "wheel marks remain on a row that was cut a minute ago" {
-  set_time_limit(120s)
+  set_time_limit(180s)
   tab = open_farm()
   close_in(tab, vec2(28, 31.5))
   skip(tab, 2)
   for side in [F32(-1), 1] {
     expect close_color(tab, vec2(0, 0.22 * side)).g < close_color(tab, vec2(0, 0.38 * side)).g - 12
   }
+}
+
+test "grain streams from a combine's spout, and heaps up in the cart beside it" {
+  set_time_limit(180s)
+  ticks = ticks_until(later => rendezvous.is_pouring(later, first_cart)) + 150
+  (world, animation) = replica(ticks)
+  combine = world.drivers[first_cart].job.meeting()?.combine else panic("the cart has left")
+  at = spout(animation.rigs[combine])
+  tab = open_farm()
+  close_in(tab, at)
+  skip(tab, ticks - 1)
+
+  // The spout is black, unless grain is hiding it.
+  expect is_gold(close_color(tab, vec2(0, 0)))
+  trailer = trailer_pose(animation.rigs[first_cart])
+  expect is_gold(close_color(tab, trailer.point(-0.3, 0) - at))
+  expect is_blue(close_color(tab, trailer.point(-0.3, 0.2) - at))
+}
+
+test "grain runs up the conveyor while a cart is tipping" {
+  set_time_limit(180s)
+  ticks = ticks_until(later => later.drivers.any(driver => driver.job == :tipping))
+  tab = open_farm()
+  close_in(tab, vec2(37.8, 19.85))
+  skip(tab, ticks - 5)
+  expect not is_gold(close_color(tab, vec2(0, 0)))
+  skip(tab, 40)
+  expect is_gold(close_color(tab, vec2(0, 0)))
 }

@@ -1,7 +1,8 @@
 // All that moves in the picture but has no effect on the rules. It follows the world tick by tick.
 import ../rules/machine { MachineId, fleet_size }
-import ../rules/world { World }
+import ../rules/world { World, ticks_per_second }
 import ./marks { Mark }
+import ./motes { Mote, emit }
 import ./parts { Pose }
 import ./rig { Rig }
 
@@ -11,6 +12,7 @@ const wheel_offsets: [F32; 2] = [-0.22, 0.22]
 // `marked_to` is where each machine's marks have got to, and `new_marks` haven't been drawn yet.
 pub type Animation {
   pub readonly rigs: List<Rig>,
+  pub readonly motes: List<Mote> = [],
   marked_to: List<Pose>,
   new_marks: List<Mark> = [],
 }
@@ -24,7 +26,10 @@ pub fn Animation.tick(edit self, world: World) {
   for id in 0..fleet_size {
     @rigs[id].tick(world, id)
     if world.drivers[id].speed > 0 { @leave_marks(world, id) }
+    emit(edit @motes, world, @rigs, id)
   }
+
+  if world.now % ticks_per_second == 0 { @motes.retain(mote => not mote.is_over(world.now)) }
 }
 
 fn rear_axle(rig: Rig) -> Pose { rig.section(1.15, 1.25) }

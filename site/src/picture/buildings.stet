@@ -25,8 +25,12 @@ fn silo_center(silo: Int) -> Vec2 { corner.point(4.6 + F32(silo) * 2.68, 1.2) }
 
 // The way that grain goes from the pit to a silo.
 fn conveyor_to(silo: Int) -> List<Vec2> {
-  foot = pit - vec2(0.75, 0)
+  foot = pit - vec2(0, 0.36)
   [foot, vec2(foot.x, conveyor_y), vec2(silo_center(silo).x, conveyor_y), silo_center(silo)]
+}
+
+pub fn conveyor_in_use(farm: Farm) -> List<Vec2> {
+  conveyor_to(min(farm.silos / silo_capacity, silo_count - 1))
 }
 
 // The silos are open at the top, and fill one after another.

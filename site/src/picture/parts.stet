@@ -99,12 +99,14 @@ fn Part.quad(self, sweep: Vec2, margin: F32) -> Quad {
   }
 }
 
+// A longer shadow has a softer edge.
+fn Part.blur(self, sky: Sky) -> F32 { sky.pixel_size + @top * sky.shadow.length() * 0.25 }
+
 pub fn draw_shadows(edit pass: RenderPass, parts: gpu.Buffer<Part>, sky: Sky) {
-  blur = 0.04 + sky.pixel_size
   pass.draw_quads(
     parts,
     :max,
-    part => part.quad(sky.shadow * part.top, blur),
+    part => part.quad(sky.shadow * part.top, part.blur(sky)),
     (pixel, part) => {
       var nearest: F32 = 1
       for k in 0..7 {
@@ -112,7 +114,7 @@ pub fn draw_shadows(edit pass: RenderPass, parts: gpu.Buffer<Part>, sky: Sky) {
         nearest = min(nearest, part.distance_to(pixel.position_2d() - sky.shadow * height))
       }
 
-      rgba(coverage(nearest, blur), 0, 0, 0)
+      rgba(coverage(nearest, part.blur(sky)), 0, 0, 0)
     },
   )
 }

@@ -11,6 +11,7 @@ import ./buildings
 import ./fields
 import ./machines
 import ./marks { Mark }
+import ./motes
 import ./parts { Part }
 import ./sky { Sky, cast_shadows }
 import ./terrain
@@ -78,6 +79,7 @@ pub fn Scene.draw(
     cast_shadows(edit pass, shadows)
     parts.draw(edit pass, solids, sky)
     trees.draw(edit pass, @scenery.trees, sky)
+    motes.draw(edit pass, animation.motes, world.now, sky)
   })
 }
 
