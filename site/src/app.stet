@@ -3,9 +3,12 @@ import browser
 import gpu
 import graphics
 import extra/zoomable/buttons
+import widgets/tooltips
 import ./controls
+import ./dashboard { Dashboard }
 import ./picture/scene { Scene }
 import ./session
+import ./toolbar { Toolbar }
 
 // A hidden tab gets no frames, and the world doesn't try to make up for that time.
 const longest_frame_ms = 100.0
@@ -32,17 +35,19 @@ task play {
   var scene = Scene(session.world.farm), last_frame = await Window.next_frame()
   loop {
     now = await Window.next_frame()
-    session.advance(min(now - last_frame, longest_frame_ms))
+    frame_ms = min(now - last_frame, longest_frame_ms)
     last_frame = now
+    session.advance(frame_ms)
+    controls.move_camera(canvas.client_width, canvas.client_height, frame_ms)
+
     graphics.resize_to_display(canvas)
-    controls.resize(canvas.client_width, canvas.client_height)
     scene.update(session.world.farm, session.take_new_marks())
     scene.draw(canvas, session.world, session.animation, controls.camera.view())
   }
 }
 
 view Page() {
-  <main>
+  <main class="dark">
     <canvas
       role="img"
       aria-label="A farm from the air. Combines mow fields of wheat, and carts take the grain to the silos."
@@ -55,11 +60,14 @@ view Page() {
       on.wheel.prevent={controls.turn_wheel(event)}
       on.keydown={controls.press_key(event)}
     ></canvas>
+    <Dashboard/>
+    <Toolbar/>
     <buttons.Buttons
       can_zoom_in={controls.camera.can_zoom_in()}
       can_zoom_out={controls.camera.can_zoom_out()}
       on.zoom={controls.zoom(value)}
     />
-    if @has_gpu == false { <p>"This page needs WebGPU."</p> }
+    <tooltips.Tooltips/>
+    if @has_gpu == false { <p class="panel no-gpu">"This page needs WebGPU."</p> }
   </main>
 }

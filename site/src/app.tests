@@ -9,6 +9,7 @@ import ./rules/helpers { run_until }
 import ./rules/home_farm
 import ./rules/rendezvous
 import ./rules/world { World, ticks_per_second }
+import ./status
 
 with test_tabs
 
@@ -188,4 +189,41 @@ test "grain runs up the conveyor while a cart is tipping" {
   expect not is_gold(close_color(tab, vec2(0, 0)))
   skip(tab, 40)
   expect is_gold(close_color(tab, vec2(0, 0)))
+}
+
+test "the dashboard shows where the grain is and what each combine is doing, at any speed" {
+  set_time_limit(180s)
+  tab = open_farm()
+  world = replica(1).0
+  tally = world.farm.tally()
+  figures = [tally.standing, tally.in_tanks, tally.in_carts, tally.in_silos, 360_000].map(
+    grain => grain.with_commas()
+  )
+  expect tab.texts(css("dt")) == ["Standing", "In tanks", "In carts", "In silos", "Total kg"]
+  expect tab.texts(css(".activity")) == world.ids_of(:combine).map(id => status.describe(world, id))
+
+  tab.click("Pause")
+  wait(2s)
+  expect tab.texts(css("dd")) == figures
+
+  // With no carts every tank fills within a minute, which takes 8 seconds at top speed.
+  tab.click("Pause")
+  tab.type("Carts on duty", "0")
+  for speed in [1, 2, 4] { tab.click("Speed {speed}×") }
+  wait(8s)
+  expect tab.texts(css(".activity")).count(text => text == "Full, stopped") == 4
+  expect tab.texts(css("dd")).last() == "360,000"
+}
+
+test "the camera follows the combine whose button is pressed" {
+  set_time_limit(180s)
+  tab = open_farm()
+  tab.click("Pause")
+  tab.click(css(".fleet button:nth-child(6)"))
+  skip(tab, 420)
+
+  // The drone's view has 45 pixels to a cell.
+  body = combine_pose(replica(1).1.rigs[5])
+  tail = (body.point(-1.03, 0.12) - body.at) * 45
+  expect is_red(tab.color_at(css("canvas"), 456.0 + F64(tail.x), 292.0 + F64(tail.y)))
 }

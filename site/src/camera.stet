@@ -9,8 +9,11 @@ const bar_height = 56.0
 // The view can go this many cells past the map, or more if the whole map doesn't fill it.
 const overhang = 5.0
 
-// The closest view has this many cells across the window's shorter side.
+// The closest view and the drone's view have this many cells across the window's shorter side.
 const closest_span = 5.0
+const drone_span = 13.0
+
+const glide_ms = 500.0
 
 // Sizes are in the page's pixels.
 pub type Camera { placement: Placement, pub readonly width: F64, pub readonly height: F64 }
@@ -44,6 +47,16 @@ pub fn Camera.resize(edit self, width: F64, height: F64) {
 pub fn Camera.follow(edit self, motion: Motion) {
   @placement.follow(motion, min_scale: @least_scale(), max_scale: @greatest_scale())
   @look_at(@center(), @placement.scale)
+}
+
+// Eases toward a place. It keeps higher up while that's still far off, as a drone would.
+pub fn Camera.glide(edit self, target: Vec2, ms: F64) {
+  share = 1 - (-ms / glide_ms).exp()
+  wanted_scale = min(@width, @height) / (drone_span + F64((target - @center()).length()))
+  @look_at(
+    @center().mix(target, F32(share)),
+    @placement.scale + (wanted_scale - @placement.scale) * share / 2,
+  )
 }
 
 fn Camera.look_at(edit self, center: Vec2, wanted_scale: F64) {

@@ -1,4 +1,5 @@
 // All that moves in the picture but has no effect on the rules. It follows the world tick by tick.
+import shading { Vec2 }
 import ../rules/machine { MachineId, fleet_size }
 import ../rules/world { World, ticks_per_second }
 import ./marks { Mark }
@@ -49,3 +50,10 @@ fn Animation.leave_marks(edit self, world: World, id: MachineId) {
 }
 
 pub fn Animation.take_new_marks(edit self) -> List<Mark> { replace(edit @new_marks, []) }
+
+// The nearest machine that's within a finger's width of a place.
+pub fn Animation.machine_at(self, at: Vec2) -> MachineId? {
+  (distance, id) =
+    try List.filled_by(fleet_size, k => ((@rigs[k].point_behind(0.7) - at).length(), k)).min()
+  if distance < 1.5 { MachineId.of(id) } else { none }
+}

@@ -1,0 +1,28 @@
+// Says in a few words how a combine is getting on.
+import ./rules/haulage { cart_serving }
+import ./rules/machine { MachineId }
+import ./rules/rendezvous
+import ./rules/world { World, ticks_per_second }
+import ./rules/yard
+
+pub fn describe(world: World, combine: MachineId) -> Text {
+  match world.drivers[combine].job {
+    :working(_, _) => describe_work(world, combine)
+    :to_field(_) => "Off to a field"
+    :to_silos | :tipping | :parking => "Heading home"
+    else => if yard.area.has(world.footprint(combine).cell) { "Parked" } else { "Shut in" }
+  }
+}
+
+fn describe_work(world: World, combine: MachineId) -> Text {
+  if cart_serving(world, combine) is some(cart) and rendezvous.is_pouring(world, cart) {
+    return "Unloading"
+  }
+
+  call = rendezvous.call_from(world, combine) else return "Finishing"
+  if call.stops_in == 0 {
+    "Full, stopped"
+  } else {
+    "Full in {call.stops_in.ceil_div(ticks_per_second)} s"
+  }
+}
