@@ -42,7 +42,7 @@ task play {
 
     graphics.resize_to_display(canvas)
     scene.update(session.world.farm, session.take_new_marks())
-    scene.draw(canvas, session.world, session.animation, controls.camera.view())
+    scene.draw(canvas, session.world, session.animation, controls.inks(), controls.camera.view())
   }
 }
 

@@ -4,6 +4,7 @@ import shading { Vec2, vec2 }
 import test_tabs { BrowserTab, TestColor, css, open_blank_tab, open_tab, wait }
 import ./picture/animation { Animation }
 import ./picture/machines { combine_pose, spout, trailer_pose }
+import ./picture/plans
 import ./picture/shapes { center_of }
 import ./rules/helpers { run_until }
 import ./rules/home_farm
@@ -226,4 +227,21 @@ test "the camera follows the combine whose button is pressed" {
   body = combine_pose(replica(1).1.rigs[5])
   tail = (body.point(-1.03, 0.12) - body.at) * 45
   expect is_red(tab.color_at(css("canvas"), 456.0 + F64(tail.x), 292.0 + F64(tail.y)))
+}
+
+test "the plans mark where each tank will fill and where a cart will meet it, until they're hidden" {
+  set_time_limit(180s)
+  tab = open_farm()
+  world = replica(1).0
+  calls = world.ids_of(:combine).filter_map(id => rendezvous.call_from(world, id))
+  stops = calls.map(call => center_of(call.meeting.field.cell_at(call.stop)))
+  expect stops.count(stop => color(tab, stop).b > 230) == 4
+  meetings = world.drivers.filter_map(driver => driver.job.meeting())
+  expect meetings.count(
+    meeting => shows(tab, plans.meeting_place(meeting) + vec2(0, 0.36), is_blue)
+  ) == 2
+
+  tab.click("Plans")
+  skip(tab, 2)
+  expect stops.all(stop => is_gold(color(tab, stop)))
 }

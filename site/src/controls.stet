@@ -2,11 +2,14 @@
 import extra/gestures { Motion, Pointers }
 import ./camera { Camera }
 import ./drone { Flight }
+import ./picture/overlay { Ink }
+import ./picture/plans
 import ./rules/machine { MachineId }
 import ./session
 
 pub var camera = Camera(1.0, 1.0)
 pub var flight = Flight.grounded
+pub var shows_plans = true
 var pointers = Pointers()
 
 pub fn move_camera(width: Int, height: Int, frame_ms: F64) {
@@ -15,6 +18,12 @@ pub fn move_camera(width: Int, height: Int, frame_ms: F64) {
   if @flight.subject() is some(id) {
     @camera.glide(session.animation.rigs[id].nose, frame_ms * F64(session.speed))
   }
+}
+
+pub fn toggle_plans() { @shows_plans = not @shows_plans }
+
+pub fn inks() -> List<Ink> {
+  if @shows_plans { plans.inks(session.world) } else { [] }
 }
 
 pub fn toggle_tour() {

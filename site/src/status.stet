@@ -1,5 +1,4 @@
 // Says in a few words how a combine is getting on.
-import ./rules/haulage { cart_serving }
 import ./rules/machine { MachineId }
 import ./rules/rendezvous
 import ./rules/world { World, ticks_per_second }
@@ -15,9 +14,7 @@ pub fn describe(world: World, combine: MachineId) -> Text {
 }
 
 fn describe_work(world: World, combine: MachineId) -> Text {
-  if cart_serving(world, combine) is some(cart) and rendezvous.is_pouring(world, cart) {
-    return "Unloading"
-  }
+  if rendezvous.is_unloading(world, combine) { return "Unloading" }
 
   call = rendezvous.call_from(world, combine) else return "Finishing"
   if call.stops_in == 0 {

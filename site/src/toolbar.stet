@@ -22,6 +22,14 @@ view Settings() {
     </button>
     <button
       class="ghost"
+      aria-pressed={controls.shows_plans}
+      data-tip="White marks where each tank will fill, and blue is a cart's way to meet it"
+      on.click={controls.toggle_plans()}
+    >
+      <Icon name={icons.radar}/><span>"Plans"</span>
+    </button>
+    <button
+      class="ghost"
       aria-label="Pause"
       aria-pressed={session.is_paused}
       data-tip="Pause"

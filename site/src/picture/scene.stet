@@ -12,6 +12,7 @@ import ./fields
 import ./machines
 import ./marks { Mark }
 import ./motes
+import ./overlay { Ink }
 import ./parts { Part }
 import ./sky { Sky, cast_shadows }
 import ./terrain
@@ -54,6 +55,7 @@ pub fn Scene.draw(
   canvas: HTMLCanvasElement,
   world: World,
   animation: Animation,
+  inks: [Ink],
   view: Camera2d,
 ) {
   var frame = Frame.new(canvas)
@@ -80,6 +82,7 @@ pub fn Scene.draw(
     parts.draw(edit pass, solids, sky)
     trees.draw(edit pass, @scenery.trees, sky)
     motes.draw(edit pass, animation.motes, world.now, sky)
+    overlay.draw(edit pass, inks, sky.pixel_size)
   })
 }
 

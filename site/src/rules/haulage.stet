@@ -19,10 +19,6 @@ fn is_free(world: World, cart: MachineId) -> Bool {
     and world.farm.machines[cart].room() >= tank_capacity * 2 / 3
 }
 
-pub fn cart_serving(world: World, combine: MachineId) -> MachineId? {
-  MachineId.of(try world.drivers.find_where(driver => driver.job.meeting()?.combine == combine))
-}
-
 // The plan is made afresh each time, and a cart is only bound to it once it's time to set off.
 pub fn dispatch_carts(edit world: World) {
   for cart in world.ids_of(:cart) { update_meeting(edit world, cart) }
@@ -40,7 +36,7 @@ pub fn dispatch_carts(edit world: World) {
 fn possible_trips(world: World, free: [MachineId]) -> List<Trip> {
   var trips = List<Trip>()
   for combine in world.ids_of(:combine) {
-    if cart_serving(world, combine) is not none { continue }
+    if world.cart_serving(combine) is not none { continue }
     call = rendezvous.call_from(world, combine) else continue
     survey = Survey(world.farm, call.goal(world))
     for cart in free {

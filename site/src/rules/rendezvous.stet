@@ -111,6 +111,10 @@ pub fn is_pouring(world: World, cart: MachineId) -> Bool {
     and (spout - cart_position(world, cart, meeting)).abs() <= slack
 }
 
+pub fn is_unloading(world: World, combine: MachineId) -> Bool {
+  world.cart_serving(combine) is some(cart) and is_pouring(world, cart)
+}
+
 // Waits at the meeting place or chases the combine, and then keeps pace with it.
 pub fn run_alongside(edit world: World, cart: MachineId, meeting: Meeting) {
   spout = spout_position(world, meeting) else return world.drivers[cart].stand_down()

@@ -43,6 +43,10 @@ pub fn World.ids_of(self, kind: Kind) -> List<MachineId> {
   ids
 }
 
+pub fn World.cart_serving(self, combine: MachineId) -> MachineId? {
+  MachineId.of(try @drivers.find_where(driver => driver.job.meeting()?.combine == combine))
+}
+
 // Plans are made once a second, on different ticks so that no one frame has all of the work.
 pub fn World.tick(edit self) {
   match @now % ticks_per_second {
