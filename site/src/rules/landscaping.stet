@@ -59,7 +59,7 @@ pub fn add_field(edit world: World, corner: Cell, opposite: Cell, ripening: Int 
   }
 
   world.plots.push(Plot { field, stage: :sown(world.now + cells.size + ripening) })
-  ensure_gate(edit world.farm, field.area)
+  ensure_gate(edit world.farm, field)
   replan(edit world)
 }
 
@@ -83,15 +83,34 @@ fn outside_of(area: Area, cell: Cell) -> Cell? {
   none
 }
 
-// A field that has no gate gets one on the quickest way to the silos.
-fn ensure_gate(edit farm: Farm, area: Area) {
-  hedge = area.cells().filter(cell => not area.surrounds(cell))
-  if hedge.any(cell => farm.ground_at(cell) == :gate) { return }
-
+// A field that can't be reached gets a gate on the quickest way to the silos.
+fn ensure_gate(edit farm: Farm, field: Field) {
   to_silos = Survey(farm, yard.pit)
-  choices =
-    hedge.filter_map(cell => some((cell, try to_silos.ticks_from(try outside_of(area, cell)))))
+  if to_silos.ticks_from(field.cell_at(0)) is not none { return }
+
+  hedge = field.area.cells().filter(cell => not field.area.surrounds(cell))
+  choices = hedge.filter_map(
+    cell => some((cell, try to_silos.ticks_from(try outside_of(field.area, cell))))
+  )
   if choices.min_by(((_, ticks)) => ticks) is some((best, _)) { farm.set_ground(best, :gate) }
+}
+
+// Turns the field around a cell back into meadow, apart from any hedge that another field shares.
+pub fn remove_field(edit world: World, inside: Cell) {
+  index = world.plots.find_where(plot => plot.field.area.surrounds(inside)) else return
+  field = world.plots.remove(index).field
+  for cell in field.area.cells() {
+    world.farm.uproot(cell)
+    if not world.plots.any(plot => plot.field.area.has(cell)) {
+      world.farm.set_ground(cell, :meadow)
+    }
+  }
+
+  for edit driver in world.drivers {
+    if driver.job.field() == field or driver.job.meeting()?.field == field { driver.stand_down() }
+  }
+
+  replan(edit world)
 }
 
 pub type Change = lay_track | toggle_gate | clear

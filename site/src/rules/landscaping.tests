@@ -67,3 +67,51 @@ test "every field of the home farm can be reached from the yard" {
   to_silos = Survey(world.farm, yard.pit)
   expect world.plots.count(plot => to_silos.ticks_from(plot.field.cell_at(0)) is not none) == 6
 }
+
+test "a field whose only gate leads into another field gets one of its own" {
+  var world = World()
+  add_field(edit world, Cell { x: 60, y: 16 }, Cell { x: 75, y: 24 })
+  add_field(edit world, corner, Cell { x: 60, y: 24 })
+  expect gates(world).map(gate => gate.x).sorted() == [50, 60]
+}
+
+test "removing a field returns its grain, and leaves its neighbor's hedge whole" {
+  var world = World()
+  add_field(edit world, corner, opposite)
+  before = copy world.farm
+  add_field(edit world, Cell { x: 50, y: 24 }, Cell { x: 65, y: 33 })
+  remove_field(edit world, Cell { x: 55, y: 30 })
+  expect world.farm == before
+}
+
+type Edit = field(Cell, Cell) | change(Cell, Cell, Change) | remove(Cell) | pause
+type Edits = List<Edit> where it.size <= 12
+
+fn apply(edit world: World, step: Edit) {
+  match step {
+    :field(a, b) => add_field(edit world, a, b)
+    :change(a, b, change) => change_ground(edit world, a.line_to(b), change)
+    :remove(cell) => remove_field(edit world, cell)
+    :pause => world.run(8)
+  }
+}
+
+test "whatever is drawn during a harvest, every machine and all the grain can still get home" (
+  edits: Edits,
+) {
+  set_time_limit(300s)
+  var world = home_farm.new()
+  world.run(42)
+  for step in edits {
+    before = copy world
+    apply(edit world, step) catch _ { expect world == before }
+    world.run(2)
+  }
+
+  for plot in copy world.plots { remove_field(edit world, plot.field.cell_at(0)) }
+  helpers.run_until(
+    edit world,
+    later => later.farm.silos == farm.total_grain
+      and later.farm.machines.all(machine => yard.area.has(machine.footprint.next)),
+  )
+}
