@@ -4,6 +4,8 @@
 html, body { margin: 0; height: 100%; overflow: hidden; background: #22301c; }
 main, canvas { position: fixed; inset: 0; width: 100%; height: 100%; }
 canvas { touch-action: none; cursor: grab; outline-offset: -3px; }
+canvas.drawing { cursor: crosshair; }
+.toasts { --toasts-inset: auto 1rem 4rem auto; }
 
 .panel {
   display: flex;
@@ -42,6 +44,8 @@ dt, .fleet small { font-size: 11px; color: inherit; opacity: 0.75; }
 .tank span { display: block; height: 100%; background: #f0c250; }
 [aria-pressed="true"] .tank span { background: white; }
 
+.hint { flex-basis: 100%; }
+.hint p { width: fit-content; margin: 0 auto; padding: 2px 10px; border-radius: 10px; font-size: 12px; text-align: center; color: #f6efdc; background: rgb(24 28 18 / 0.7); }
 .carts { display: flex; align-items: center; justify-content: end; gap: 8px; width: 150px; margin-right: 8px; white-space: nowrap; }
 .carts input { width: 84px; }
 

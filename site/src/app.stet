@@ -3,12 +3,14 @@ import browser
 import gpu
 import graphics
 import extra/zoomable/buttons
+import widgets/shortcuts
+import widgets/toasts
 import widgets/tooltips
 import ./controls
 import ./dashboard { Dashboard }
 import ./picture/scene { Scene }
 import ./session
-import ./toolbar { Toolbar }
+import ./toolbar { Toolbar, tool_keys }
 
 // A hidden tab gets no frames, and the world doesn't try to make up for that time.
 const longest_frame_ms = 100.0
@@ -47,16 +49,23 @@ task play {
 }
 
 view Page() {
-  <main class="dark">
+  var keys = shortcuts.Listener()
+
+  <main
+    class="dark"
+    on.keydown={if @keys.press(event, tool_keys) is some(tool) { controls.pick(tool) }}
+  >
     <canvas
       role="img"
       aria-label="A farm from the air. Combines mow fields of wheat, and carts take the grain to the silos."
       tabindex="0"
+      class.drawing={controls.tool != :look}
       on.mount={@screen = element}
       on.pointerdown={controls.press(event)}
       on.pointermove={controls.move(event)}
       on.pointerup={controls.lift(event)}
       on.pointercancel={controls.cancel(event)}
+      on.pointerleave={controls.leave()}
       on.wheel.prevent={controls.turn_wheel(event)}
       on.keydown={controls.press_key(event)}
     ></canvas>
@@ -68,6 +77,7 @@ view Page() {
       on.zoom={controls.zoom(value)}
     />
     <tooltips.Tooltips/>
+    <toasts.ToastList/>
     if @has_gpu == false { <p class="panel no-gpu">"This page needs WebGPU."</p> }
   </main>
 }

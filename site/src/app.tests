@@ -77,6 +77,19 @@ fn skip(tab: BrowserTab, ticks: Int) {
   tab.set_gpu_drawing(false)
 }
 
+fn drag(tab: BrowserTab, from: Vec2, to: Vec2) {
+  tab.point_at(css("canvas"), F64(from.x) * 12.0, F64(from.y) * 12.0 + 28.0)
+  tab.pointer_down()
+  tab.point_at(css("canvas"), F64(to.x) * 12.0, F64(to.y) * 12.0 + 28.0)
+}
+
+// The land's own textures are made on the frame after a change, so that one has to be drawn.
+fn let_go(tab: BrowserTab) {
+  tab.set_gpu_drawing(true)
+  tab.pointer_up()
+  skip(tab, 2)
+}
+
 fn is_gold(c: TestColor) -> Bool { c.r > c.g and c.g > c.b + 70 }
 
 fn is_stubble(c: TestColor) -> Bool { c.r > c.g > c.b and c.b > 95 and c.g < c.b + 70 }
@@ -244,4 +257,33 @@ test "the plans mark where each tank will fill and where a cart will meet it, un
   tab.click("Plans")
   skip(tab, 2)
   expect stops.all(stop => is_gold(color(tab, stop)))
+}
+
+test "a field that's drawn is previewed, ripens, and has a combine sent to it" {
+  set_time_limit(180s)
+  tab = open_farm()
+  tab.click("Field")
+  drag(tab, vec2(58.5, 25.5), vec2(72.5, 35.5))
+  skip(tab, 2)
+  expect color(tab, vec2(65, 25.5)).b > 200
+
+  let_go(tab)
+  expect not tab.texts(css(".activity")).has("Off to a field")
+  skip(tab, 8 * ticks_per_second)
+  expect is_gold(color(tab, vec2(65, 30)))
+  expect tab.texts(css(".activity")).has("Off to a field")
+}
+
+test "a track that's drawn appears, and a field that doesn't fit is refused with a reason" {
+  set_time_limit(180s)
+  tab = open_farm()
+  tab.press("t")
+  drag(tab, vec2(65.5, 23.5), vec2(65.5, 33.5))
+  let_go(tab)
+  expect not is_green(color(tab, vec2(65.3, 30)))
+
+  tab.press("f")
+  drag(tab, vec2(50, 25), vec2(70, 35))
+  tab.pointer_up()
+  expect tab.is_visible("A field can't overlap another field, the yard or the pond.")
 }

@@ -1,16 +1,22 @@
 // What the pointer and the keys do to the picture.
+import shading { Vec2 }
 import extra/gestures { Motion, Pointers }
+import widgets/toasts
 import ./camera { Camera }
 import ./drone { Flight }
 import ./picture/overlay { Ink }
 import ./picture/plans
 import ./rules/machine { MachineId }
 import ./session
+import ./sketch { Sketch, Tool }
 
 pub var camera = Camera(1.0, 1.0)
 pub var flight = Flight.grounded
 pub var shows_plans = true
+pub var tool = Tool.look
 var pointers = Pointers()
+var sketch: Sketch? = none
+var hover: Vec2? = none
 
 pub fn move_camera(width: Int, height: Int, frame_ms: F64) {
   @camera.resize(F64(width), F64(height))
@@ -22,8 +28,14 @@ pub fn move_camera(width: Int, height: Int, frame_ms: F64) {
 
 pub fn toggle_plans() { @shows_plans = not @shows_plans }
 
+// It's hard to draw on ground that's moving, so picking a tool also stops the drone.
+pub fn pick(picked: Tool) { (@tool, @sketch, @flight) = (picked, none, :grounded) }
+
 pub fn inks() -> List<Ink> {
-  if @shows_plans { plans.inks(session.world) } else { [] }
+  var drawn = if @shows_plans { plans.inks(session.world) } else { List<Ink>() }
+  preview = if @sketch is none { @hover.map(at => Sketch(@tool, at)) } else { @sketch }
+  if preview is some(shown) { drawn.append(shown.inks(session.world.farm)) }
+  drawn
 }
 
 pub fn toggle_tour() {
@@ -40,20 +52,40 @@ fn steer(motion: Motion) {
   @camera.follow(motion)
 }
 
-pub fn press(event: PointerEvent) { @pointers.press(event) }
+// One pointer draws with the tool. A second finger or another button moves the view instead.
+pub fn press(event: PointerEvent) {
+  @pointers.press(event)
+  is_drawing = @tool != :look and @pointers.count() == 1 and event.button == 0
+  @sketch = if is_drawing { Sketch(@tool, place_of(event)) } else { none }
+}
 
 pub fn move(event: PointerEvent) {
-  if @pointers.move(event) is some(motion) { steer(motion) }
+  (at, moved) = (place_of(event), @pointers.move(event))
+  @hover = if @pointers.count() == 0 { at } else { none }
+  if edit @sketch is some(sketch) {
+    sketch.extend(at)
+  } else if moved is some(motion) {
+    steer(motion)
+  }
 }
 
 pub fn lift(event: PointerEvent) {
-  if not @pointers.lift(event) { return }
-  if session.animation.machine_at(@camera.point_under(event.x, event.y)) is some(id) {
+  is_tap = @pointers.lift(event)
+  if @sketch.take() is some(finished) {
+    session.apply(finished) catch refusal { toasts.show(refusal.reason, kind: :warning) }
+  } else if is_tap and session.animation.machine_at(place_of(event)) is some(id) {
     @flight = :following(id)
   }
 }
 
-pub fn cancel(event: PointerEvent) { @pointers.cancel(event) }
+pub fn cancel(event: PointerEvent) {
+  @pointers.cancel(event)
+  @sketch = none
+}
+
+pub fn leave() { @hover = none }
+
+fn place_of(event: PointerEvent) -> Vec2 { @camera.point_under(event.x, event.y) }
 
 pub fn turn_wheel(event: PointerEvent) { steer(gestures.wheel(event, always_zooms: true)) }
 

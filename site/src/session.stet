@@ -3,6 +3,7 @@ import ./picture/animation { Animation }
 import ./picture/marks { Mark }
 import ./rules/home_farm
 import ./rules/world { World, ticks_per_second }
+import ./sketch { Sketch }
 
 const tick_ms = 1000.0 / ticks_per_second
 
@@ -41,3 +42,5 @@ pub fn change_speed() {
 }
 
 pub fn set_carts_on_duty(count: Int) { @world.carts_on_duty = count }
+
+pub fn apply(sketch: Sketch) { sketch.apply(edit @world) }

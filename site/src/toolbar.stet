@@ -1,11 +1,39 @@
 // The bar along the bottom, which has the viewer's controls.
 import icons { Icon }
+import widgets/shortcuts { Command }
 import ./controls
 import ./rules/yard
 import ./session
+import ./sketch { Tool }
+
+// Each tool's key is its first letter.
+pub const tool_keys: List<Command<Tool>> =
+  Tool.all.map(tool => Command { id: tool, label: tool.label, keys: tool.name.first_bytes(1) })
+
+table icon_of(tool: Tool) -> icons.Drawing {
+  :look  => icons.hand
+  :field => icons.wheat
+  :gate  => icons.fence
+  :track => icons.route
+  :clear => icons.eraser
+}
 
 pub view Toolbar() {
   <footer class="toolbar">
+    <div class="hint"><p>{controls.tool.hint}</p></div>
+    <div class="panel" role="group" aria-label="Tools">
+      for tool in Tool.all {
+        <button
+          class="ghost"
+          aria-pressed={controls.tool == tool}
+          data-tip={tool.label}
+          data-tip-keys={tool.label.first_bytes(1)}
+          on.click={controls.pick(tool)}
+        >
+          <Icon name={icon_of(tool)}/>{tool.label}
+        </button>
+      }
+    </div>
     <Settings/>
   </footer>
 }

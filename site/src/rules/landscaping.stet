@@ -14,6 +14,7 @@ pub table Refusal    | reason: Str {
   land_in_use        | "A field can't overlap another field, the yard or the pond."
   machine_in_the_way | "A machine is in the way. Try again once it has passed."
   too_little_grain   | "The silos don't hold enough grain to sow that yet."
+  no_hedge           | "A gate has to go in a hedge."
 }
 
 // A new field ripens in moments, from its first row to its last, so the viewer doesn't have to

@@ -1,0 +1,108 @@
+// What the viewer is drawing. The land only changes when they let go.
+import shading { Rgb, Vec2, srgb, vec2, white }
+import ./picture/overlay { Ink, line, ring }
+import ./picture/shapes { center_of }
+import ./rules/farm { Farm }
+import ./rules/field { Field }
+import ./rules/grid { Area, Cell, columns, rows }
+import ./rules/landscaping { Refusal }
+import ./rules/world { World }
+
+pub table Tool | label: Str | hint: Str {
+  look         | "Look"     | "Drag to look around, or tap a machine to follow it. There's room for a field of your own."
+  field        | "Field"    | "Drag across a meadow. A combine will start at the corner where you did."
+  gate         | "Gate"     | "Tap a hedge to make a gate, or a gate to close it."
+  track        | "Track"    | "Draw a track. Machines go three times as fast on it as on grass."
+  clear        | "Clear"    | "Drag over tracks, gates or trees to remove them, or tap a field."
+}
+
+const allowed_color = srgb(0xffdc6a)
+const refused_color = srgb(0xff5a48)
+
+// A line isn't extended until the pointer is this far from its end, which keeps it from zigzagging.
+const stride: F32 = 1.9
+
+// `path` is the line that has been drawn from `start`, and `pointer` is the cell under the pointer.
+pub type Sketch { tool: Tool, start: Cell, path: List<Cell>, pointer: Cell }
+
+pub fn Sketch.new(tool: Tool, at: Vec2) -> Sketch {
+  start = cell_under(at)
+  Sketch { tool, start, path: [start], pointer: start }
+}
+
+fn cell_under(at: Vec2) -> Cell {
+  Cell { x: at.x.to_int_clamped(0, columns - 1), y: at.y.to_int_clamped(0, rows - 1) }
+}
+
+pub fn Sketch.extend(edit self, at: Vec2) {
+  @pointer = cell_under(at)
+  if (center_of(@pointer) - center_of(@end())).length() >= stride { @path = @cells() }
+}
+
+fn Sketch.end(self) -> Cell { @path.last() else @start }
+
+fn Sketch.cells(self) -> List<Cell> { @path + @end().line_to(@pointer)[1..] }
+
+pub fn Sketch.apply(self, edit world: World) {
+  match @tool {
+    :look => {}
+    :field => landscaping.add_field(edit world, @start, @pointer)
+    :gate => {
+      hedge = @nearest_hedge(world.farm) else fail Refusal.no_hedge
+      landscaping.change_ground(edit world, [hedge], :toggle_gate)
+    }
+    :track => landscaping.change_ground(edit world, @cells(), :lay_track)
+    :clear => {
+      landscaping.change_ground(edit world, @cells(), :clear)
+      if @cells().size == 1 { landscaping.remove_field(edit world, @pointer) }
+    }
+  }
+}
+
+// A hedge is thin, so a tap just beside one will do.
+fn Sketch.nearest_hedge(self, farm: Farm) -> Cell? {
+  at = center_of(@pointer)
+  Area.between(cell_under(at - 1), cell_under(at + 1))
+    .cells()
+    .filter(cell => farm.ground_at(cell) is :hedge | :gate)
+    .min_by(cell => (center_of(cell) - at).length())
+}
+
+// A preview of what letting go would do.
+pub fn Sketch.inks(self, farm: Farm) -> List<Ink> {
+  match @tool {
+    :look => []
+    :gate => [ring(center_of(@nearest_hedge(farm) else return []), 0.6, allowed_color)]
+    :field if @start != @pointer => @field_inks(farm)
+    :field | :track => @line_inks(allowed_color)
+    :clear => @line_inks(refused_color)
+  }
+}
+
+fn Sketch.line_inks(self, color: Rgb) -> List<Ink> {
+  @cells().map(cell => ring(center_of(cell), 0.3, color))
+}
+
+fn Sketch.field_inks(self, farm: Farm) -> List<Ink> {
+  is_allowed = landscaping.field_refusal(farm, @start, @pointer) is none
+  (from, to) = (center_of(@start), center_of(@pointer))
+  corners = [from, vec2(to.x, from.y), to, vec2(from.x, to.y), from]
+  var inks = List.filled_by(
+    4,
+    k => line(corners[k], corners[k + 1], 0.1, if is_allowed { white } else { refused_color }),
+  )
+  if is_allowed and Field.between(@start, @pointer) is some(field) {
+    for row in 0..field.row_count {
+      inks.push(
+        line(
+          center_of(field.cell(row, 0)),
+          center_of(field.cell(row, field.length - 1)),
+          0.3,
+          allowed_color,
+        )
+      )
+    }
+  }
+
+  inks
+}

@@ -1,0 +1,28 @@
+import ./rules/helpers { with_one_field }
+
+fn draw(edit world: World, tool: Tool, points: [Vec2]) {
+  var sketch = Sketch(tool, points[0])
+  for point in points { sketch.extend(point) }
+  sketch.apply(edit world)
+}
+
+test "a shaky diagonal makes a clean diagonal track, right up to the pointer" {
+  var world = World()
+  draw(edit world, :track, [vec2(1, 1), vec2(2, 1), vec2(2, 2), vec2(3, 3), vec2(3, 4), vec2(4, 4)])
+  expect world.farm.cells_of(:track) == Cell { x: 1, y: 1 }.line_to(Cell { x: 4, y: 4 })
+}
+
+test "a tap beside a hedge makes a gate, and one that's far from any is refused" {
+  var world = with_one_field()
+  draw(edit world, :gate, [vec2(60.5, 15.5)])
+  expect world.farm.ground_at(Cell { x: 60, y: 16 }) == :gate
+  expect draw(edit world, :gate, [vec2(60.5, 13.5)]) fails Refusal.no_hedge
+}
+
+test "a field is cleared by a tap, and not by a drag that strays into it" {
+  var world = with_one_field()
+  draw(edit world, :clear, [vec2(60, 10), vec2(60, 20)])
+  expect world.plots.size == 1
+  draw(edit world, :clear, [vec2(60, 20)])
+  expect world.plots.is_empty()
+}
