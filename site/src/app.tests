@@ -287,3 +287,17 @@ test "a track that's drawn appears, and a field that doesn't fit is refused with
   tab.pointer_up()
   expect tab.is_visible("A field can't overlap another field, the yard or the pond.")
 }
+
+test "at night the farm is dark, apart from the ground in front of the headlights" {
+  set_time_limit(180s)
+  tab = open_farm()
+  for speed in [1, 2, 4] { tab.click("Speed {speed}×") }
+  skip(tab, 1_020)
+  (world, animation) = replica(8 * 1_020)
+  expect color(tab, vec2(65, 32)).g < 80
+  busy = world.ids_of(:combine).filter(id => world.drivers[id].job is :working(_, _))
+  expect not busy.is_empty()
+  for id in busy {
+    expect color(tab, combine_pose(animation.rigs[id]).point(0.4, 0)).g > 130
+  }
+}

@@ -1,14 +1,15 @@
 // Draws the whole picture, from the ground up.
 import browser
 import gpu
-import graphics { Frame, Texture }
+import graphics { Format, Frame, RenderPass, Texture }
 import shading { Camera2d, black, transparent }
 import ../rules/farm { Farm, Ground }
 import ../rules/grid { Cell }
-import ../rules/world { World, ticks_per_second }
+import ../rules/world { World }
 import ./animation { Animation }
 import ./buildings
 import ./fields
+import ./lamps
 import ./machines
 import ./marks { Mark }
 import ./motes
@@ -59,22 +60,14 @@ pub fn Scene.draw(
   view: Camera2d,
 ) {
   var frame = Frame.new(canvas)
-  sky = Sky { time: F32(world.now) / ticks_per_second, pixel_size: view.size.y / F32(frame.height) }
+  sky = Sky(world.now, view.size.y / F32(frame.height))
   solids = gpu.Buffer.of(@all_parts(world, animation))
-  shadows = frame.render_to_texture(
-    frame.width,
-    frame.height,
-    transparent,
-    format: :r8,
-    (edit pass) => {
-      pass.camera = view
-      trees.draw_shadows(edit pass, @scenery.trees, sky)
-      parts.draw_shadows(edit pass, solids, sky)
-    },
-  )
+  shadows = layer(edit frame, view, :r8, (edit pass) => {
+    trees.draw_shadows(edit pass, @scenery.trees, sky)
+    parts.draw_shadows(edit pass, solids, sky)
+  })
 
-  frame.render_to_screen(black, (edit pass) => {
-    pass.camera = view
+  picture = layer(edit frame, view, :rgba16_float, (edit pass) => {
     terrain.draw(edit pass, @scenery.chart, sky)
     fields.draw(edit pass, world, sky)
     marks.draw(edit pass, @wheel_marks)
@@ -82,7 +75,22 @@ pub fn Scene.draw(
     parts.draw(edit pass, solids, sky)
     trees.draw(edit pass, @scenery.trees, sky)
     motes.draw(edit pass, animation.motes, world.now, sky)
+  })
+
+  beams =
+    layer(edit frame, view, :r16_float, (edit pass) => lamps.draw(edit pass, world, animation.rigs))
+  frame.render_to_screen(black, (edit pass) => {
+    pass.camera = view
+    sky.illuminate(edit pass, picture, beams)
     overlay.draw(edit pass, inks, sky.pixel_size)
+  })
+}
+
+// A picture of the same view as the screen's, for a later pass to use.
+fn layer(edit frame: Frame, view: Camera2d, format: Format, draw: fn(edit RenderPass)) -> Texture {
+  frame.render_to_texture(frame.width, frame.height, transparent, format: format, (edit pass) => {
+    pass.camera = view
+    draw(edit pass)
   })
 }
 
