@@ -16,6 +16,6 @@ pub fn yield_at(cell: Cell) -> Size {
 // The ticks at which a cell's crop was sown and will be ripe.
 pub data Growth { sown_at: Int = 0, ripe_at: Int = 0 }
 
-pub type Stage = sown(ripe_at: Int) | stubble(since: Int)
+pub type Stage = sown(ready_at: Int) | stubble(since: Int)
 
 pub data Plot { field: Field, stage: Stage }

@@ -2,8 +2,9 @@
 import ./crop { Growth, Plot, Stage, yield_at }
 import ./field { Field }
 import ./forecast
+import ./grid { Cell }
 import ./machine { Kind, MachineId, fleet_size }
-import ./routes { Goal, Survey }
+import ./routes { Goal, Survey, cell_length }
 import ./traffic
 import ./world { World, ticks_per_second }
 
@@ -12,7 +13,7 @@ pub const sowing_speed = 50
 
 // Stubble lies for a while before it's sown again, and the new crop then takes a while to ripen.
 const resting_ticks = 40 * ticks_per_second
-const ripening_ticks = 30 * ticks_per_second
+const ripening_ticks = 60 * ticks_per_second
 
 // Gives each field that's ready for a machine the nearest one that's free.
 pub fn assign_fields(edit world: World) {
@@ -33,7 +34,7 @@ fn machine_needed(world: World, plot: Plot) -> Kind? {
   // Stubble gets no rest if there's much of it, or the combines would soon have nothing to do.
   is_behind = world.plots.count(other => other.stage is :stubble(_)) > 2
   match plot.stage {
-    :sown(ripe_at) if world.now >= ripe_at => :combine
+    :sown(ready) if world.now >= ready => :combine
     :stubble(since) if is_behind or world.now >= since + resting_ticks => :drill
     else => none
   }
@@ -63,12 +64,11 @@ pub fn work(edit world: World, id: MachineId, field: Field, step: Int) {
   }
 }
 
-// A drill waits if a cart is on the cell that it's sowing, or if the silos have run out.
+// A drill waits if another machine is on the cell that it's sowing, or if the silos have run out.
 fn sow(edit world: World, id: MachineId, field: Field, step: Int) {
   cell = world.footprint(id).cell
   needs_seed = field.is_in_row(step - 1)
-  may_go_on =
-    (not needs_seed or world.farm.can_sow(cell, yield_at(cell))) and traffic.has_way(edit world, id)
+  may_go_on = (not needs_seed or can_sow(world, cell)) and traffic.has_way(edit world, id)
   if not world.drivers[id].roll(sowing_speed, may_go_on) { return }
 
   if needs_seed {
@@ -78,8 +78,24 @@ fn sow(edit world: World, id: MachineId, field: Field, step: Int) {
 
   take_step(edit world, id, field, step + 1)
   if step + 1 == field.last_step() {
-    finish_field(edit world, id, field, :sown(world.now + ripening_ticks))
+    stage = Stage.sown(ready_at(world, field))
+    finish_field(edit world, id, field, stage)
   }
+}
+
+fn can_sow(world: World, cell: Cell) -> Bool {
+  world.farm.can_sow(cell, yield_at(cell))
+    and world.farm.machines.count(machine => machine.footprint.covers(cell)) == 1
+}
+
+// The first tick at which a combine could start a field, and find each cell ripe when it got there.
+pub fn ready_at(world: World, field: Field) -> Int {
+  var latest = world.now
+  for k, cell in field.crop_cells() {
+    latest = max(latest, world.growth[cell.index()].ripe_at - k * cell_length / mowing_speed)
+  }
+
+  latest
 }
 
 fn mow(edit world: World, id: MachineId, field: Field, step: Int) {

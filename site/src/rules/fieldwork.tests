@@ -50,5 +50,25 @@ test "a drill sows the stubble again from the silos, and a combine comes back fo
 
   id = await_worker(edit world, 0)
   expect world.farm.machines[id].kind == :combine
-  expect world.growth.all(growth => growth.ripe_at <= world.now)
+  while world.drivers[id].job is :working(_, _) {
+    expect world.growth[world.footprint(id).cell.index()].ripe_at <= world.now
+    world.tick()
+  }
+}
+
+test "a drill doesn't sow under a machine that's standing on the stubble" {
+  var world = with_one_field()
+  run_until(edit world, later => later.plots[0].stage is :stubble(_))
+  (drill, standing) = (await_worker(edit world, 0), each(0, 6))
+  cell = world.plots[0].field.cell(1, 10)
+  traffic.send_to(edit world, standing, :parking, Goal { cells: [cell] })
+  while not world.drivers[standing].has_arrived() { traffic.follow_route(edit world, standing) }
+
+  for _ in 0..60 * ticks_per_second {
+    if world.drivers[drill].job is :working(field, step) { work(edit world, drill, field, step) }
+  }
+
+  expect world.farm.crop_at(cell) == 0
+  world.run(20)
+  expect world.farm.crop_at(cell) > 0
 }

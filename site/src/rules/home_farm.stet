@@ -11,11 +11,11 @@ fn at(x: Int, y: Int) -> Cell { Cell { x, y } }
 
 // Each field has two corners, and the seconds that it takes to ripen.
 const fields = [
-  (at(25, 17), at(2, 3), 9),
-  (at(28, 14), at(48, 2), 32),
-  (at(52, 18), at(74, 4), 62),
+  (at(25, 17), at(2, 3), 13),
+  (at(28, 14), at(48, 2), 35),
+  (at(52, 18), at(74, 4), 66),
   (at(14, 24), at(2, 41), 150),
-  (at(40, 29), at(18, 41), 1),
+  (at(40, 29), at(18, 41), 4),
   (at(44, 28), at(55, 42), 225),
 ]
 

@@ -2,6 +2,7 @@
 import ./crop { Growth, Plot, yield_at }
 import ./farm { Farm, Ground }
 import ./field { Field }
+import ./fieldwork
 import ./grid { Area, Cell, Heading }
 import ./machine { fleet_size }
 import ./routes { Survey }
@@ -59,7 +60,8 @@ pub fn add_field(edit world: World, corner: Cell, opposite: Cell, ripening: Int 
     world.growth[cell.index()] = Growth { sown_at, ripe_at: sown_at + ripening }
   }
 
-  world.plots.push(Plot { field, stage: :sown(world.now + cells.size + ripening) })
+  plot = Plot { field, stage: :sown(fieldwork.ready_at(world, field)) }
+  world.plots.push(plot)
   ensure_gate(edit world.farm, field)
   replan(edit world)
 }

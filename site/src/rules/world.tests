@@ -9,7 +9,10 @@ test "on the home farm every field is harvested again and again, and the combine
       if plot.stage == :stubble(world.now - 1) { harvests[k] += 1 }
     }
 
-    for driver in world.drivers[..yard.combine_count] {
+    combines = world.drivers[..yard.combine_count]
+    expect world.now < 5 * ticks_per_second
+      or combines.any(driver => driver.job.field() is not none)
+    for driver in combines {
       if driver.job is not :working(_, _) { continue }
       working += 1
       if driver.speed == 0 { stopped += 1 }
