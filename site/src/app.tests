@@ -134,7 +134,7 @@ test "hedges have gaps at their gates, and the silos show how full they are" {
   expect is_gold(first_silo) and last_silo.b > last_silo.r
 }
 
-test "every machine is drawn where it is" {
+test "every machine and gull is drawn where it is" {
   set_time_limit(180s)
   tab = open_farm()
   (world, animation) = replica(1)
@@ -147,6 +147,8 @@ test "every machine is drawn where it is" {
       :drill => shows(tab, rig.point_behind(0.2), is_green)
     }
   }
+
+  expect animation.gulls.all(gull => shows(tab, gull.pose.at, c => min(c.r, c.b) > 170))
 }
 
 test "the viewer can zoom in, drag the farm about, and go back to the whole of it" {

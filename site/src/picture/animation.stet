@@ -2,6 +2,7 @@
 import shading { Vec2 }
 import ../rules/machine { MachineId, fleet_size }
 import ../rules/world { World, ticks_per_second }
+import ./gulls { Gull, flock, fly }
 import ./marks { Mark }
 import ./motes { Mote, emit }
 import ./parts { Pose }
@@ -14,6 +15,7 @@ const wheel_offsets: [F32; 2] = [-0.22, 0.22]
 pub type Animation {
   pub readonly rigs: List<Rig>,
   pub readonly motes: List<Mote> = [],
+  pub readonly gulls: List<Gull> = flock(),
   marked_to: List<Pose>,
   new_marks: List<Mark> = [],
 }
@@ -30,6 +32,7 @@ pub fn Animation.tick(edit self, world: World) {
     emit(edit @motes, world, @rigs, id)
   }
 
+  fly(edit @gulls, world, @rigs)
   if world.now % ticks_per_second == 0 { @motes.retain(mote => not mote.is_over(world.now)) }
 }
 

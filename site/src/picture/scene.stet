@@ -62,9 +62,11 @@ pub fn Scene.draw(
   var frame = Frame.new(canvas)
   sky = Sky(world.now, view.size.y / F32(frame.height))
   solids = gpu.Buffer.of(@all_parts(world, animation))
+  birds = gpu.Buffer.of(animation.gulls.flat_map(gull => gull.parts(world.now)))
   shadows = layer(edit frame, view, :r8, (edit pass) => {
     trees.draw_shadows(edit pass, @scenery.trees, sky)
     parts.draw_shadows(edit pass, solids, sky)
+    parts.draw_shadows(edit pass, birds, sky)
   })
 
   picture = layer(edit frame, view, :rgba16_float, (edit pass) => {
@@ -75,6 +77,7 @@ pub fn Scene.draw(
     parts.draw(edit pass, solids, sky)
     trees.draw(edit pass, @scenery.trees, sky)
     motes.draw(edit pass, animation.motes, world.now, sky)
+    parts.draw(edit pass, birds, sky)
   })
 
   beams =

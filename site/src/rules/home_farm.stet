@@ -9,6 +9,8 @@ pub const opening_seconds = 100
 
 fn at(x: Int, y: Int) -> Cell { Cell { x, y } }
 
+pub const pond = at(22, 25)
+
 // Each field has two corners, and the seconds that it takes to ripen.
 const fields = [
   (at(25, 17), at(2, 3), 13),
@@ -38,7 +40,7 @@ const tracks: List<List<Cell>> = [
 
 pub fn new() -> World {
   var world = World()
-  for (center, radius) in [(at(22, 25), 2), (at(25, 25), 1)] {
+  for (center, radius) in [(pond, 2), (at(25, 25), 1)] {
     add_patch(edit world, center, radius, :water)
   }
 
