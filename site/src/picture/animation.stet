@@ -3,7 +3,7 @@ import shading { Vec2 }
 import ../rules/machine { MachineId, fleet_size }
 import ../rules/world { World, ticks_per_second }
 import ./gulls { Gull, flock, fly }
-import ./marks { Mark }
+import ./marks { Mark, softness_of }
 import ./motes { Mote, emit }
 import ./parts { Pose }
 import ./rig { Rig }
@@ -43,11 +43,12 @@ fn Animation.leave_marks(edit self, world: World, id: MachineId) {
   (from, to) = (@marked_to[id], rear_axle(@rigs[id]))
   if (to.at - from.at).length() < mark_length { return }
   @marked_to[id] = to
-  if world.farm.machines[id].kind == :drill and world.drivers[id].job is :working(_, _) {
+  if world.farm.machines[id].kind == :drill and @rigs[id].spread > 0.5 {
     @new_marks.push(Mark { from: from.point(-mark_length, 0), to: to.at, wipes: true })
   } else {
+    softness = softness_of(world.farm.ground_at(world.footprint(id).last))
     for right in wheel_offsets {
-      @new_marks.push(Mark { from: from.point(0, right), to: to.point(0, right) })
+      @new_marks.push(Mark { from: from.point(0, right), to: to.point(0, right), softness })
     }
   }
 }

@@ -19,7 +19,7 @@ const bright_gold = srgb(0xefc24a)
 const russet = srgb(0xc8862c)
 const young_green = srgb(0x68a044)
 const tall_green = srgb(0xa0b448)
-const earth = srgb(0x6b4a30)
+const earth = srgb(0x7c5838)
 const pale_stubble = srgb(0xdfcd9c)
 const dark_stubble = srgb(0xc2aa78)
 const straw = srgb(0xf0e0ac)
@@ -109,7 +109,7 @@ fn Patch.color_at(self, at: Vec2, tiles: gpu.Buffer<Tile>, sky: Sky) -> Rgba {
 
   // Here x runs along the rows and y counts them.
   place = from_middle + @half_size
-  fringe = (vec2(noise(at * 13), noise(at * 13 + 40)) - 0.5) * 0.07
+  fringe = (vec2(noise(at * 13), noise(at * 13 + 40)) - 0.5) * 0.07 * detail(0.1, sky.pixel_size)
   ripeness = ripeness_at(tiles, at + fringe)
   color = if ripeness >= 0 {
     @crop(at, place, ripeness, sky)
@@ -128,6 +128,15 @@ fn drill_lines(place: Vec2, sky: Sky) -> F32 {
   0.5 - cos(place.y * tau * 6) * 0.5 * detail(0.12, sky.pixel_size)
 }
 
+// Two sets of short streaks that cross, like ears of wheat that lean on each other.
+fn bristles(place: Vec2) -> F32 {
+  stretch = vec2(9, 42)
+  max(
+    noise(place.rotate(vec2(0.93, 0.37)) * stretch),
+    noise(place.rotate(vec2(0.8, -0.6)) * stretch),
+  ) * 1.3 - 0.8
+}
+
 fn Patch.crop(self, at: Vec2, place: Vec2, ripeness: F32, sky: Sky) -> Rgb {
   // This is the same pattern as the yield's, so the deepest gold fills a tank fastest.
   fertility = smoothstep(0.1, 0.9, noise((at - 0.5) * 0.16) * 0.75 + mottle(at * 0.7) * 0.25)
@@ -139,8 +148,8 @@ fn Patch.crop(self, at: Vec2, place: Vec2, ripeness: F32, sky: Sky) -> Rgb {
   gust =
     noise(at.rotate(vec2(0.9, 0.4)) * vec2(0.5, 0.16) - vec2(sky.time * 0.55, 0) + noise(at * 0.4))
   swayed = place + vec2(gust * 0.07, gust * 0.03)
-  ears = (noise(swayed * vec2(19, 27)) - 0.5) * detail(0.08, sky.pixel_size)
-    + (noise(swayed * vec2(3.5, 9)) - 0.5) * 0.45
+  ears = bristles(swayed) * detail(0.07, sky.pixel_size)
+    + (noise((swayed * vec2(3, 8)).rotate(vec2(0.9, 0.5))) - 0.5) * 0.35
   lines = drill_lines(place, sky)
   plants = leaf * (0.8 + ears * 0.45 + lines * 0.12 + smoothstep(0.3, 0.95, gust) * 0.34 * age)
 

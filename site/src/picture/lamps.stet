@@ -11,11 +11,13 @@ import ./shapes { middle_of }
 // A lamp lights the ground all round it out to `glow`, and ahead of it out to `beam`.
 data Lamp { pose: Pose, glow: F32, beam: F32 }
 
-const floodlights: List<Lamp> = [vec2(-4.5, -1), vec2(0, -1.5), vec2(4.5, -1)].map(offset => Lamp {
-  pose: Pose { at: middle_of(yard.area) + offset, forward: vec2(0, 1) },
-  glow: 5,
-  beam: 0.1,
-})
+const floodlights: List<Lamp> = [vec2(-4.5, -1.5), vec2(0, -2), vec2(4.5, -1.5)].map(
+  offset => Lamp {
+    pose: Pose { at: middle_of(yard.area) + offset, forward: vec2(0, 1) },
+    glow: 5,
+    beam: 0.1,
+  }
+)
 
 pub fn draw(edit pass: RenderPass, world: World, rigs: [Rig]) {
   var lamps = floodlights

@@ -2,6 +2,7 @@
 import gpu
 import graphics { RenderPass, Sampler, Texture }
 import shading { Camera2d, Quad, Vec2, gray, noise, rgb, smoothstep, transparent, vec2, white }
+import ../rules/farm { Ground }
 import ../rules/grid { Cell, columns, rows }
 import ./shapes { center_of, map_size }
 
@@ -10,7 +11,14 @@ const rut_tint = rgb(0.42, 0.3, 0.22)
 
 // A wheel has rolled from one place to another, or else a strip a cell wide has been
 // wiped.
-pub data Mark { from: Vec2, to: Vec2, wipes: Bool = false }
+pub data Mark { from: Vec2, to: Vec2, softness: F32 = 0, wipes: Bool = false }
+
+// How deep a mark can get.
+pub table softness_of(ground: Ground) -> F32 {
+  :yard  => 0.16
+  :track => 0.4
+  else   => 1
+}
 
 pub fn wipe(cell: Cell) -> Mark {
   Mark { from: center_of(cell) - vec2(0.5, 0), to: center_of(cell) + vec2(0.5, 0), wipes: true }
@@ -40,7 +48,7 @@ pub fn stamp(texture: Texture, marks: [Mark]) {
       mark => mark.quad(),
       (pixel, mark) => {
         pressure = smoothstep(0.5, 0.25, (pixel.uv.y - 0.5).abs()) * 0.5
-        if mark.wipes { gray(0).opaque() } else { white.with_alpha(pressure) }
+        if mark.wipes { gray(0).opaque() } else { gray(mark.softness).with_alpha(pressure) }
       },
     )
   })

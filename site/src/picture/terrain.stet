@@ -2,7 +2,8 @@
 import gpu
 import graphics { RenderPass, Sampler, Texture }
 import shading {
-  Camera2d, Quad, Rgb, Vec2, exp, floor, fract, noise, rgba, smoothstep, srgb, transparent, vec2,
+  Camera2d, Quad, Rgb, Vec2, exp, floor, fract, noise, rgba, sin, smoothstep, srgb, transparent,
+  vec2,
 }
 import ../rules/farm { Farm }
 import ../rules/grid { Cell, Heading }
@@ -134,12 +135,18 @@ pub fn draw(edit pass: RenderPass, map: Texture, sky: Sky) {
 
 fn grass(at: Vec2, grit: F32, sky: Sky) -> Rgb {
   dryness = mottle(at * 0.17)
-  flowers = smoothstep(0.9, 0.96, noise(at.rotate(vec2(9, 12)))) * smoothstep(0.55, 0.75, dryness)
-    * detail(0.08, sky.pixel_size)
+  flowers = daisies(at) * smoothstep(0.55, 0.75, dryness) * detail(0.08, sky.pixel_size)
   (lush_grass.mix(dry_grass, smoothstep(0.2, 0.85, dryness)) * (1 + grit * 0.24)).mix(
     daisy,
     flowers * 0.7,
   )
+}
+
+fn daisies(at: Vec2) -> F32 {
+  spread = at.rotate(vec2(3.2, 2.4))
+  square = spread.map(floor)
+  stalk = vec2(noise(square), noise(square + 90)) * 0.7 + 0.15
+  smoothstep(0.13, 0.05, (spread - square - stalk).length()) * smoothstep(0.5, 0.7, noise(at * 1.3))
 }
 
 // A track has two pale ruts, with a ragged strip of grass between them.
@@ -169,9 +176,8 @@ fn with_yard(under: Rgb, at: Vec2, grit: F32, sky: Sky) -> Rgb {
 
 fn with_pond(under: Rgb, at: Vec2, charted_depth: F32, sky: Sky) -> Rgb {
   depth = charted_depth - 0.5 + (noise(at * 1.1) - 0.5) * 0.16
-  ripple = noise(at * vec2(3, 7) + vec2(sky.time * 0.5, 0))
-    * noise(at * vec2(4, 9) - vec2(0, sky.time * 0.6))
-  water =
-    shallows.mix(deep_water, smoothstep(0, 0.35, depth)) + smoothstep(0.45, 0.8, ripple) * 0.12
+  ripple = sin(at.dot(vec2(9, 14)) + noise(at * 1.6 + sky.time * 0.2) * 9 - sky.time * 1.5)
+    * noise(at * 1.2 - sky.time * 0.15)
+  water = shallows.mix(deep_water, smoothstep(0, 0.35, depth)) + smoothstep(0.2, 1, ripple) * 0.08
   under.mix(mud, smoothstep(-0.16, -0.03, depth)).mix(water, smoothstep(0, 0.03, depth))
 }

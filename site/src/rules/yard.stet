@@ -4,7 +4,7 @@ import ./grid { Area, Cell }
 import ./machine { Footprint, Kind, MachineId, fleet_size }
 import ./routes { Goal }
 
-pub const area = Area { left: 30, top: 17, right: 45, bottom: 25 }
+pub const area = Area { left: 30, top: 17, right: 45, bottom: 26 }
 pub const buildings = Area { left: 31, top: 17, right: 44, bottom: 19 }
 
 // A machine whose nose is at the edge of this cell has its load over the pit.
