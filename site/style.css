@@ -49,7 +49,14 @@ dt, .fleet small { font-size: 11px; color: inherit; opacity: 0.75; }
 .carts { display: flex; align-items: center; justify-content: end; gap: 8px; width: 150px; margin-right: 8px; white-space: nowrap; }
 .carts input { width: 84px; }
 
+.zoom { position: fixed; inset: auto 0 4px; }
+
+@media (max-width: 1100px) {
+  .zoom { bottom: 150px; }
+}
+
 @media (max-width: 640px) {
+  .carts { width: 132px; font-size: 12px; }
   h1 { display: none; }
   .dashboard .panel:first-child { flex: 1; justify-content: center; font-size: 12px; }
   .toolbar button { padding-inline: 8px; font-size: 12px; }

@@ -71,11 +71,13 @@ view Page() {
     ></canvas>
     <Dashboard/>
     <Toolbar/>
-    <buttons.Buttons
-      can_zoom_in={controls.camera.can_zoom_in()}
-      can_zoom_out={controls.camera.can_zoom_out()}
-      on.zoom={controls.zoom(value)}
-    />
+    <div class="zoom">
+      <buttons.Buttons
+        can_zoom_in={controls.camera.can_zoom_in()}
+        can_zoom_out={controls.camera.can_zoom_out()}
+        on.zoom={controls.zoom(value)}
+      />
+    </div>
     <tooltips.Tooltips/>
     <toasts.ToastList/>
     if @has_gpu == false { <p class="panel no-gpu">"This page needs WebGPU."</p> }

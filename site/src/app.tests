@@ -303,3 +303,14 @@ test "at night the farm is dark, apart from the ground in front of the headlight
     expect color(tab, combine_pose(animation.rigs[id]).point(0.4, 0)).g > 130
   }
 }
+
+test "the controls fit on a phone without covering each other" {
+  set_time_limit(180s)
+  tab = open_tab("/")
+  tab.resize(390, 800)
+  boxes = tab.bounding_boxes(css(".toolbar .panel, .hint")) + [tab.bounding_box("Zoom in")]
+  for k, box in boxes {
+    expect box.x >= 0 and box.x + box.width <= 390
+    expect not boxes[..k].any(other => other.overlaps(box))
+  }
+}

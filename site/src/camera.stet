@@ -7,7 +7,7 @@ import ./rules/grid { columns, rows }
 const bar_height = 56.0
 
 // The view can go this many cells past the map, or more if the whole map doesn't fill it.
-const overhang = 5.0
+const overhang = 8.0
 
 // The closest view and the drone's view have this many cells across the window's shorter side.
 const closest_span = 5.0
@@ -52,7 +52,9 @@ pub fn Camera.follow(edit self, motion: Motion) {
 // Eases toward a place. It keeps higher up while that's still far off, as a drone would.
 pub fn Camera.glide(edit self, target: Vec2, ms: F64) {
   share = 1 - (-ms / glide_ms).exp()
-  wanted_scale = min(@width, @height) / (drone_span + F64((target - @center()).length()))
+  var arrived = copy self
+  arrived.look_at(target, @placement.scale)
+  wanted_scale = min(@width, @height) / (drone_span + F64((arrived.center() - @center()).length()))
   @look_at(
     @center().mix(target, F32(share)),
     @placement.scale + (wanted_scale - @placement.scale) * share / 2,
