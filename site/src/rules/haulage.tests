@@ -1,6 +1,7 @@
 import ./grid { Cell }
-import ./helpers { await_worker, run_until, with_one_field }
+import ./helpers { await_worker, run_traffic, run_until, with_one_field }
 import ./landscaping
+import ./routes { Goal }
 import ./farm
 
 const cart = 6
@@ -82,4 +83,52 @@ test "a combine that has stopped is unloaded, whatever the shape of its field" {
   expect world.drivers[combine].speed == 0
   world.carts_on_duty = 1
   run_until(edit world, later => later.farm.tally().standing == 0)
+}
+
+test "a cart that swings into its lane at the last moment still unloads a stopped combine" {
+  var world = World { ..with_one_field(), carts_on_duty: 0 }
+  combine = await_worker(edit world, 0)
+  world.run(60)
+  meeting = rendezvous.call_from(world, combine)?.meeting else panic("no call")
+  (field, lane) = (meeting.field, meeting.row() - 1)
+
+  turn_in = Goal { cells: [field.level_with(meeting.step - 1, lane)], heading: field.across }
+  traffic.send_to(edit world, cart, :parking, turn_in)
+  world.drivers[cart].route.insert(0, field.heading_of(meeting.row()))
+  run_traffic(edit world, 60 * ticks_per_second)
+  world.carts_on_duty = 1
+  dispatch_carts(edit world)
+  run_until(edit world, later => later.farm.machines[cart].grain > 0)
+}
+
+test "any field is harvested to the end, however its carts are interrupted" (
+  corner: Cell,
+  opposite: Cell,
+  pauses: [u8; 4],
+) {
+  set_time_limit(300s)
+  var world = World()
+  landscaping.add_field(
+    edit world,
+    Cell { x: corner.x % 29, y: corner.y % 20 },
+    Cell { x: 28 - opposite.x % 29, y: 19 - opposite.y % 20 },
+  ) catch :too_small {
+    return
+  }
+
+  _ = await_worker(edit world, 0)
+
+  // The gate is shut for a while, unless there's a cart in it.
+  gates = world.farm.cells_of(:gate)
+  for pause in pauses {
+    world.run(pause % 16)
+    landscaping.change_ground(edit world, gates, :toggle_gate) catch :machine_in_the_way {
+      continue
+    }
+
+    world.run(pause / 16)
+    landscaping.change_ground(edit world, gates, :toggle_gate)
+  }
+
+  run_until(edit world, later => later.plots[0].stage is :stubble(_))
 }

@@ -103,12 +103,12 @@ fn spout_position(world: World, meeting: Meeting) -> Int? {
 pub fn is_pouring(world: World, cart: MachineId) -> Bool {
   :alongside(meeting) = world.drivers[cart].job else return false
   spout = spout_position(world, meeting) else return false
+  is_level = (spout - cart_position(world, cart, meeting)).abs() <= slack
+
+  // A trailer that's still swinging in has to straighten first, but it never will beside a combine that has stopped.
   footprint = world.footprint(cart)
-  is_trailer_in_lane =
-    footprint.tail.heading_to(footprint.next) == meeting.field.heading_of(meeting.row())
-  is_trailer_in_lane
-    and spout >= meeting.step * cell_length
-    and (spout - cart_position(world, cart, meeting)).abs() <= slack
+  is_steady = footprint.tail.heading_to(footprint.next) == footprint.heading() or world.drivers[meeting.combine].speed == 0
+  spout >= meeting.step * cell_length and is_level and is_steady
 }
 
 pub fn is_unloading(world: World, combine: MachineId) -> Bool {
