@@ -48,6 +48,11 @@ fn ticks_until(happens: fn(World) -> Bool) -> Int {
   world.now - opened
 }
 
+fn stops_of(world: World) -> List<Vec2> {
+  calls = world.ids_of(:combine).filter_map(id => rendezvous.call_from(world, id))
+  calls.map(call => center_of(call.meeting.field.cell_at(call.stop)))
+}
+
 fn color(tab: BrowserTab, at: Vec2) -> TestColor {
   tab.color_at(css("canvas"), F64(at.x) * 12.0, F64(at.y) * 12.0 + 28.0)
 }
@@ -229,6 +234,12 @@ test "the dashboard shows where the grain is and what each combine is doing, at 
   wait(8s)
   expect tab.texts(css(".activity")).count(text => text == "Full, stopped") == 4
   expect tab.texts(css("dd")).last() == "360,000"
+
+  // The place where each has stopped is marked in red.
+  skip(tab, 2)
+  var stalled = World { ..world, carts_on_duty: 0 }
+  stalled.run(64)
+  expect stops_of(stalled).count(stop => is_red(color(tab, stop))) == 4
 }
 
 test "the camera follows the combine whose button is pressed" {
@@ -248,8 +259,7 @@ test "the plans mark where each tank will fill and where a cart will meet it, un
   set_time_limit(180s)
   tab = open_farm()
   world = replica(1).0
-  calls = world.ids_of(:combine).filter_map(id => rendezvous.call_from(world, id))
-  stops = calls.map(call => center_of(call.meeting.field.cell_at(call.stop)))
+  stops = stops_of(world)
   expect stops.count(stop => color(tab, stop).b > 230) == 4
   meetings = world.drivers.filter_map(driver => driver.job.meeting())
   expect meetings.count(
@@ -261,7 +271,7 @@ test "the plans mark where each tank will fill and where a cart will meet it, un
   expect stops.all(stop => is_gold(color(tab, stop)))
 }
 
-test "a field that's drawn is previewed, ripens, and has a combine sent to it" {
+test "a field that's drawn is previewed, is sown, ripens, and has a combine sent to it" {
   set_time_limit(180s)
   tab = open_farm()
   tab.click("Field")
@@ -271,7 +281,10 @@ test "a field that's drawn is previewed, ripens, and has a combine sent to it" {
 
   let_go(tab)
   expect not tab.texts(css(".activity")).has("Off to a field")
-  skip(tab, 8 * ticks_per_second)
+  skip(tab, ticks_per_second)
+  earth = color(tab, vec2(65, 30))
+  expect earth.r > earth.g > earth.b and earth.g < 110
+  skip(tab, 7 * ticks_per_second)
   expect is_gold(color(tab, vec2(65, 30)))
   expect tab.texts(css(".activity")).has("Off to a field")
 }
@@ -313,4 +326,29 @@ test "the controls fit on a phone without covering each other" {
     expect box.x >= 0 and box.x + box.width <= 390
     expect not boxes[..k].any(other => other.overlaps(box))
   }
+}
+
+test "a combine has gold before its header, and stubble and dust behind it" {
+  set_time_limit(180s)
+  body = combine_pose(replica(3).1.rigs[0])
+  tab = open_farm()
+  close_in(tab, body.at)
+  skip(tab, 2)
+  expect is_gold(close_color(tab, body.point(0.15, 0) - body.at))
+  expect not is_gold(close_color(tab, body.point(-0.28, 0.4) - body.at))
+  expect close_color(tab, body.forward * -2).b > close_color(tab, body.forward * -8).b + 12
+
+  tab.point_at(css("canvas"), 456.0, 292.0)
+  tab.pointer_down()
+  tab.pointer_up()
+  expect tab.texts(css(".fleet [aria-pressed=true] small")) == ["Combine 1"]
+}
+
+test "the harvest goes on after the GPU has been lost" {
+  set_time_limit(180s)
+  tab = open_farm()
+  tab.lose_gpu(missing_for: 1s)
+  before = tab.texts(css("dd"))
+  skip(tab, 3 * ticks_per_second)
+  expect is_gold(color(tab, vec2(10, 7))) and tab.texts(css("dd")) != before
 }

@@ -105,9 +105,11 @@ pub fn is_pouring(world: World, cart: MachineId) -> Bool {
   spout = spout_position(world, meeting) else return false
   is_level = (spout - cart_position(world, cart, meeting)).abs() <= slack
 
-  // A trailer that's still swinging in has to straighten first, but it never will beside a combine that has stopped.
+  // A trailer that's still swinging in has to straighten first, but it never will beside a combine
+  // that has stopped.
   footprint = world.footprint(cart)
-  is_steady = footprint.tail.heading_to(footprint.next) == footprint.heading() or world.drivers[meeting.combine].speed == 0
+  is_steady = footprint.tail.heading_to(footprint.next) == footprint.heading()
+    or world.drivers[meeting.combine].speed == 0
   spout >= meeting.step * cell_length and is_level and is_steady
 }
 
