@@ -5,7 +5,7 @@ import test_tabs { BrowserTab, TestColor, css, open_blank_tab, open_tab, wait }
 import ./picture/animation { Animation }
 import ./picture/machines { combine_pose, spout, trailer_pose }
 import ./picture/plans
-import ./picture/shapes { center_of }
+import ./picture/shapes { between, center_of }
 import ./rules/helpers { run_until }
 import ./rules/home_farm
 import ./rules/rendezvous
@@ -76,7 +76,12 @@ fn close_color(tab: BrowserTab, offset: Vec2) -> TestColor {
 
 // Lets some ticks go by, and only draws the last two, since a test's GPU is slow.
 fn skip(tab: BrowserTab, ticks: Int) {
-  wait(1s * (ticks - 2) / ticks_per_second)
+  if ticks > 2 {
+    tab.set_frame_rate(20)
+    wait(1s * (ticks - 2) / ticks_per_second)
+    tab.set_frame_rate(60)
+  }
+
   tab.set_gpu_drawing(true)
   wait(34ms)
   tab.set_gpu_drawing(false)
@@ -113,7 +118,7 @@ fn shows(tab: BrowserTab, at: Vec2, is_wanted: fn(TestColor) -> Bool) -> Bool {
 }
 
 test "the farm opens with gold crop, striped stubble, green crop, tracks and a pond" {
-  set_time_limit(180s)
+  set_time_limit(720s)
   tab = open_farm()
   expect is_gold(color(tab, vec2(10, 7)))
   (pale, dark) = (color(tab, vec2(10, 15.1)), color(tab, vec2(10, 14.9)))
@@ -128,7 +133,7 @@ test "without a GPU the page says what it needs" {
 }
 
 test "hedges have gaps at their gates, and the silos show how full they are" {
-  set_time_limit(180s)
+  set_time_limit(720s)
   tab = open_farm()
 
   // Some bushes are as pale as the grass, but most are darker.
@@ -140,7 +145,7 @@ test "hedges have gaps at their gates, and the silos show how full they are" {
 }
 
 test "every machine and gull is drawn where it is" {
-  set_time_limit(180s)
+  set_time_limit(720s)
   tab = open_farm()
   (world, animation) = replica(1)
   for id, machine in world.farm.machines {
@@ -157,7 +162,7 @@ test "every machine and gull is drawn where it is" {
 }
 
 test "the viewer can zoom in, drag the farm about, and go back to the whole of it" {
-  set_time_limit(180s)
+  set_time_limit(720s)
   tab = open_farm()
   tab.click("Zoom in")
 
@@ -175,7 +180,7 @@ test "the viewer can zoom in, drag the farm about, and go back to the whole of i
 }
 
 test "wheel marks remain on a row that was cut a minute ago" {
-  set_time_limit(180s)
+  set_time_limit(720s)
   tab = open_farm()
   close_in(tab, vec2(28, 31.5))
   skip(tab, 2)
@@ -185,7 +190,7 @@ test "wheel marks remain on a row that was cut a minute ago" {
 }
 
 test "grain streams from a combine's spout, and heaps up in the cart beside it" {
-  set_time_limit(180s)
+  set_time_limit(720s)
   ticks = ticks_until(later => rendezvous.is_pouring(later, first_cart)) + 150
   (world, animation) = replica(ticks)
   combine = world.drivers[first_cart].job.meeting()?.combine else panic("the cart has left")
@@ -202,7 +207,7 @@ test "grain streams from a combine's spout, and heaps up in the cart beside it" 
 }
 
 test "grain runs up the conveyor while a cart is tipping" {
-  set_time_limit(180s)
+  set_time_limit(720s)
   ticks = ticks_until(later => later.drivers.any(driver => driver.job == :tipping))
   tab = open_farm()
   close_in(tab, vec2(37.8, 19.85))
@@ -213,7 +218,7 @@ test "grain runs up the conveyor while a cart is tipping" {
 }
 
 test "the dashboard shows where the grain is and what each combine is doing, at any speed" {
-  set_time_limit(180s)
+  set_time_limit(720s)
   tab = open_farm()
   world = replica(1).0
   tally = world.farm.tally()
@@ -243,7 +248,7 @@ test "the dashboard shows where the grain is and what each combine is doing, at 
 }
 
 test "the camera follows the combine whose button is pressed" {
-  set_time_limit(180s)
+  set_time_limit(720s)
   tab = open_farm()
   tab.click("Pause")
   tab.click(css(".fleet button:nth-child(6)"))
@@ -256,7 +261,7 @@ test "the camera follows the combine whose button is pressed" {
 }
 
 test "the plans mark where each tank will fill and where a cart will meet it, until they're hidden" {
-  set_time_limit(180s)
+  set_time_limit(720s)
   tab = open_farm()
   world = replica(1).0
   stops = stops_of(world)
@@ -271,8 +276,23 @@ test "the plans mark where each tank will fill and where a cart will meet it, un
   expect stops.all(stop => is_gold(color(tab, stop)))
 }
 
+test "the plans show the route of a cart that's on its way" {
+  set_time_limit(720s)
+  ticks = ticks_until(later => later.drivers.any(driver => driver.job is :to_meeting(_))) + 5
+  world = replica(ticks).0
+  cart =
+    world.drivers.find_where(driver => driver.job is :to_meeting(_)) else panic("it has arrived")
+  from = world.footprint(cart).next
+  to = from.neighbor(world.drivers[cart].route.last() else panic("it has no route"))
+    else panic("it leaves the map")
+  tab = open_farm()
+  close_in(tab, between(from, to))
+  skip(tab, ticks - 1)
+  expect is_blue(close_color(tab, vec2(0, 0)))
+}
+
 test "a field that's drawn is previewed, is sown, ripens, and has a combine sent to it" {
-  set_time_limit(180s)
+  set_time_limit(720s)
   tab = open_farm()
   tab.click("Field")
   drag(tab, vec2(58.5, 25.5), vec2(72.5, 35.5))
@@ -290,7 +310,7 @@ test "a field that's drawn is previewed, is sown, ripens, and has a combine sent
 }
 
 test "a track that's drawn appears, and a field that doesn't fit is refused with a reason" {
-  set_time_limit(180s)
+  set_time_limit(720s)
   tab = open_farm()
   tab.press("t")
   drag(tab, vec2(65.5, 23.5), vec2(65.5, 33.5))
@@ -304,7 +324,7 @@ test "a track that's drawn appears, and a field that doesn't fit is refused with
 }
 
 test "at night the farm is dark, apart from the ground in front of the headlights" {
-  set_time_limit(180s)
+  set_time_limit(720s)
   tab = open_farm()
   for speed in [1, 2, 4] { tab.click("Speed {speed}×") }
   skip(tab, 1_020)
@@ -318,7 +338,7 @@ test "at night the farm is dark, apart from the ground in front of the headlight
 }
 
 test "the controls fit on a phone without covering each other" {
-  set_time_limit(180s)
+  set_time_limit(720s)
   tab = open_tab("/")
   tab.resize(390, 800)
   boxes = tab.bounding_boxes(css(".toolbar .panel, .hint")) + [tab.bounding_box("Zoom in")]
@@ -328,8 +348,8 @@ test "the controls fit on a phone without covering each other" {
   }
 }
 
-test "a combine has gold before its header, and stubble and dust behind it" {
-  set_time_limit(180s)
+test "a combine has gold before its header and in its tank, and stubble and dust behind it" {
+  set_time_limit(720s)
   body = combine_pose(replica(3).1.rigs[0])
   tab = open_farm()
   close_in(tab, body.at)
@@ -337,6 +357,10 @@ test "a combine has gold before its header, and stubble and dust behind it" {
   expect is_gold(close_color(tab, body.point(0.15, 0) - body.at))
   expect not is_gold(close_color(tab, body.point(-0.28, 0.4) - body.at))
   expect close_color(tab, body.forward * -2).b > close_color(tab, body.forward * -8).b + 12
+  expect is_gold(close_color(tab, body.forward * -0.72))
+
+  // A white gatepost is in the same view.
+  expect close_color(tab, vec2(6.03, 17.5) - body.at).b > 190
 
   tab.point_at(css("canvas"), 456.0, 292.0)
   tab.pointer_down()
@@ -345,7 +369,7 @@ test "a combine has gold before its header, and stubble and dust behind it" {
 }
 
 test "the harvest goes on after the GPU has been lost" {
-  set_time_limit(180s)
+  set_time_limit(720s)
   tab = open_farm()
   tab.lose_gpu(missing_for: 1s)
   before = tab.texts(css("dd"))

@@ -34,41 +34,44 @@ data Stroke { from: Vec2, to: Vec2 }
 // A map for the ground's shader. Red is 1 on the middle of a track and falls to 0 a cell away, and
 // green is the depth of the water.
 pub fn chart(farm: Farm) -> Texture {
-  strokes = gpu.Buffer.of(
-    (farm.cells_of(:track) + farm.cells_of(:gate)).flat_map(cell => track_strokes(farm, cell))
-  )
-  pools = gpu.Buffer.of(farm.cells_of(:water).map(center_of))
-  (width, height) = (grid.columns * texels_per_cell, grid.rows * texels_per_cell)
   graphics.create_texture_by_drawing(
-    width,
-    height,
+    grid.columns * texels_per_cell,
+    grid.rows * texels_per_cell,
     transparent,
     (edit pass) => {
       pass.camera = Camera2d { top_left: Vec2.zero(), size: map_size }
-      pass.draw_quads(
-        strokes,
-        :max,
-        stroke => Quad.square(stroke.from, 1.8),
-        (pixel, stroke) => rgba(
-          1 - line_distance(pixel.position_2d(), stroke.from, stroke.to),
-          0,
-          0,
-          0,
-        ),
-      )
-      pass.draw_quads(
-        pools,
-        :sum,
-        pool => Quad.square(pool, 3),
-        (pixel, pool) => rgba(
-          0,
-          exp(-(pixel.position_2d() - pool).length_squared() * 0.7) * 0.22,
-          0,
-          0,
-        ),
-      )
+      chart_tracks(edit pass, farm)
+      chart_water(edit pass, farm)
     },
     sampler: Sampler { repeats: false, mipmaps: false },
+  )
+}
+
+fn chart_tracks(edit pass: RenderPass, farm: Farm) {
+  cells = farm.cells_of(:track) + farm.cells_of(:gate)
+  strokes = gpu.Buffer.of(cells.flat_map(cell => track_strokes(farm, cell)))
+  pass.draw_quads(
+    strokes,
+    :max,
+    stroke => Quad.square(stroke.from, 1.8),
+    (pixel, stroke) => {
+      nearness = 1 - line_distance(pixel.position_2d(), stroke.from, stroke.to)
+      rgba(nearness, 0, 0, 0)
+    },
+  )
+}
+
+// Each cell of water adds a soft blob, and together they make a smooth shore.
+fn chart_water(edit pass: RenderPass, farm: Farm) {
+  pools = gpu.Buffer.of(farm.cells_of(:water).map(center_of))
+  pass.draw_quads(
+    pools,
+    :sum,
+    pool => Quad.square(pool, 3),
+    (pixel, pool) => {
+      depth = exp(-(pixel.position_2d() - pool).length_squared() * 0.7) * 0.22
+      rgba(0, depth, 0, 0)
+    },
   )
 }
 

@@ -1,5 +1,6 @@
 import ./grid { Cell }
 import ./helpers { await_worker, run_traffic, run_until, with_one_field }
+import ./home_farm
 import ./landscaping
 import ./routes { Goal }
 import ./farm
@@ -32,7 +33,7 @@ test "a combine stops within a quarter of a second of when it was forecast to" {
   var world = World { ..with_one_field(), carts_on_duty: 0 }
   combine = await_worker(edit world, 0)
   world.run(2)
-  expected = world.now + (rendezvous.call_from(world, combine)?.stops_in else panic("no call"))
+  expected = world.now + possible_trips(world, [cart])[0].stops_in
   run_until(edit world, later => later.drivers[combine].speed == 0)
   expect (world.now - expected).abs() <= ticks_per_second / 4
 }
@@ -65,6 +66,38 @@ test "a free cart passes over a combine that it can't reach" {
   gates = world.plots[0].field.area.cells().filter(cell => world.farm.ground_at(cell) == :gate)
   landscaping.change_ground(edit world, gates, :toggle_gate)
   expect first_served(world) == near
+}
+
+// Finds out, with no forecast, which combines that have no cart would stop clearly before this one.
+fn would_stop_before(world: World, served: MachineId) -> List<MachineId> {
+  var without = World { ..world, carts_on_duty: 0 }
+  var stopped_for = List.filled(yard.combine_count, 0)
+  others = world.ids_of(:combine)
+    .filter(id => world.drivers[id].job is :working(_, _) and world.cart_serving(id) is none)
+  without.drivers[world.cart_serving(served) else panic("it has no cart")].stand_down()
+  while stopped_for[served] == 0 {
+    without.tick()
+    for id in others + [served] {
+      if without.drivers[id].job is :working(_, _) and without.drivers[id].speed == 0 {
+        stopped_for[id] += 1
+      }
+    }
+  }
+
+  others.filter(id => stopped_for[id] > ticks_per_second / 4)
+}
+
+test "with too few carts, one never sets off unless there are others left for the more urgent combines" {
+  set_time_limit(120s)
+  var world = World { ..home_farm.new(), carts_on_duty: each(1, 2, 3) }
+  for _ in 0..240 * ticks_per_second {
+    waiting = world.ids_of(:combine).filter(id => world.cart_serving(id) is none)
+    world.tick()
+    for served in waiting.filter(id => world.cart_serving(id) is not none) {
+      expect would_stop_before(world, served).size
+        <= world.ids_of(:cart).count(id => is_free(world, id))
+    }
+  }
 }
 
 test "a combine that has stopped is unloaded, whatever the shape of its field" {
