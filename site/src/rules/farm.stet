@@ -2,8 +2,12 @@
 // these methods, so its claims hold whatever the drivers, the dispatcher or the viewer do.
 import ./grid { Cell, Heading, cell_count }
 import ./machine { Footprint, Kind, Machine, MachineId, fleet_size }
+import ./yard
 
 pub const total_grain = 360_000
+
+// A cart's nose runs ahead of the combine's, by up to this many cells if it's still turning in.
+const spout_reach = 2
 
 // A speed is in thousandths of a cell for each tick. Nothing can cross ground where it's 0.
 pub table Ground | top_speed: Int {
@@ -37,6 +41,42 @@ pub type Farm {
       if machine.kind == :cart and machine.footprint.covers(cell) { @crop[cell.index()] == 0 }
     }
   }
+  // Grain only enters the silos from a machine at the pit, unless a field is being cleared.
+  claim every method except [uproot] {
+    if @silos > old @silos {
+      any id: MachineId { has_tipped(old self, self, id) }
+    }
+  }
+  // Grain only leaves a machine at the pit, or from a combine into a cart that's beside it.
+  claim every method {
+    every id: MachineId {
+      if grain_lost(old self, self, id) > 0 {
+        has_tipped(old self, self, id)
+          or any cart: MachineId { has_poured(old self, self, id, cart) }
+      }
+    }
+  }
+
+spec fn grain_lost(before: Farm, after: Farm, id: MachineId) -> Int {
+  before.machines[id].grain - after.machines[id].grain
+}
+
+spec fn has_tipped(before: Farm, after: Farm, id: MachineId) -> Bool {
+  before.machines[id].footprint.next == yard.past_pit
+    and after.silos == before.silos + grain_lost(before, after, id)
+}
+
+spec fn has_poured(before: Farm, after: Farm, from: MachineId, into: MachineId) -> Bool {
+  is_cart_beside_combine(before.machines[into], before.machines[from])
+    and grain_lost(before, after, from) == -grain_lost(before, after, into)
+}
+
+spec fn is_cart_beside_combine(cart: Machine, combine: Machine) -> Bool {
+  cart.kind == :cart
+    and combine.kind == :combine
+    and -2 <= cart.footprint.next.x - combine.footprint.next.x <= 2
+    and -2 <= cart.footprint.next.y - combine.footprint.next.y <= 2
+}
 
 // A farm that's all meadow, with all of its grain in the silos.
 pub fn Farm.new(fleet: [(Kind, Footprint)]) -> Farm {
@@ -139,24 +179,36 @@ pub fn Farm.cut(edit self, id: MachineId) {
   @machines[id].grain += amount
 }
 
-// Pours up to `most` from one machine into another.
-pub fn Farm.pour(edit self, from: MachineId, into: MachineId, most: Size) {
+// Pours up to `most` from a combine into a cart. Returns false unless the cart is beside it.
+pub fn Farm.pour(edit self, from: MachineId, into: MachineId, most: Size) -> Bool {
   spec poured = min(most, min(old @machines[from].grain, old @machines[into].room()))
-  claim if from != into { @machines[from].grain == old @machines[from].grain - poured }
-  claim if from != into { @machines[into].grain == old @machines[into].grain + poured }
+  claim result == is_cart_beside_combine(old @machines[into], old @machines[from])
+  claim if result { @machines[from].grain == old @machines[from].grain - poured }
+  claim if result { @machines[into].grain == old @machines[into].grain + poured }
+  claim if not result { identical(self, old self) }
+
+  if @machines[from].kind != :combine or @machines[into].kind != :cart { return false }
+  if @machines[from].footprint.next.steps_to(@machines[into].footprint.next) > spout_reach {
+    return false
+  }
 
   amount = min(most, min(@machines[from].grain, @machines[into].room()))
   @machines[from].grain -= amount
   @machines[into].grain += amount
+  true
 }
 
-// Tips up to `most` from a machine into the silos.
-pub fn Farm.tip(edit self, id: MachineId, most: Size) {
-  claim @silos == old @silos + min(most, old @machines[id].grain)
+// Tips up to `most` from a machine into the silos. Returns false unless it's at the pit.
+pub fn Farm.tip(edit self, id: MachineId, most: Size) -> Bool {
+  claim result == (old @machines[id].footprint.next == yard.past_pit)
+  claim if result { @silos == old @silos + min(most, old @machines[id].grain) }
+  claim if not result { identical(self, old self) }
 
+  if @machines[id].footprint.next != yard.past_pit { return false }
   amount = min(most, @machines[id].grain)
   @machines[id].grain -= amount
   @silos += amount
+  true
 }
 
 pub data Tally { standing: Int, in_tanks: Int, in_carts: Int, in_silos: Int }

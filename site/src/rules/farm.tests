@@ -15,14 +15,43 @@ fn lined_up() -> Farm {
   }))
 }
 
-test "grain goes from the crop to a tank, to a cart and to the silos" {
+// The combine has cut 200 kg.
+fn with_grain_in_tank() -> Farm {
   var farm = lined_up()
   farm.sow(Cell { x: 2, y: combine }, 200)
-  farm.sow(Cell { x: 9, y: 9 }, 800)
   farm.cut(combine)
-  farm.pour(combine, cart, 150)
-  farm.tip(cart, 30)
+  farm
+}
+
+fn drive_to(edit farm: Farm, id: MachineId, to: Cell) {
+  while farm.machines[id].footprint.next != to {
+    heading = farm.machines[id].footprint.next.heading_to(to)
+    expect farm.drive(id, heading)
+  }
+}
+
+test "grain goes from the crop to a tank, to a cart and to the silos" {
+  var farm = with_grain_in_tank()
+  farm.sow(Cell { x: 9, y: 30 }, 800)
+  expect farm.pour(combine, cart, 150)
+  drive_to(edit farm, cart, yard.past_pit)
+  expect farm.tip(cart, 30)
   expect farm.tally() == Tally { standing: 800, in_tanks: 50, in_carts: 120, in_silos: 359_030 }
+}
+
+test "nothing is tipped a cell short of the pit" {
+  var farm = with_grain_in_tank()
+  drive_to(edit farm, combine, Cell { ..yard.past_pit, x: yard.past_pit.x - 1 })
+  expect not farm.tip(combine, 30)
+  expect farm.tally().in_tanks == 200
+}
+
+test "nothing is poured into a cart that's three cells away, or into another combine" {
+  var farm = with_grain_in_tank()
+  drive_to(edit farm, cart, each(Cell { x: 6, y: 1 }, Cell { x: 3, y: 3 }))
+  expect not farm.pour(combine, cart, 150)
+  expect not farm.pour(combine, 2, 150)
+  expect farm.machines[combine].grain == 200
 }
 
 test "a cart can't drive into crop, or brush its corner" {

@@ -10,7 +10,6 @@ test "a combine drives out to a ripe field, and cuts all of it in alternating ro
       headings.push(world.footprint(id).heading())
     }
 
-    world.farm.tip(id, machine.tank_capacity)
     world.tick()
   }
 

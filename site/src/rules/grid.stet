@@ -46,9 +46,12 @@ pub fn Cell.heading_to(self, other: Cell) -> Heading {
   heading_of((other.x - @x).clamp(-1, 1), (other.y - @y).clamp(-1, 1))
 }
 
+// How many steps away another cell is, counting a diagonal as one.
+pub fn Cell.steps_to(self, other: Cell) -> Int { max((other.x - @x).abs(), (other.y - @y).abs()) }
+
 // The cells of a straight line, including both of its ends.
 pub fn Cell.line_to(self, end: Cell) -> List<Cell> {
-  steps = max((end.x - @x).abs(), (end.y - @y).abs())
+  steps = @steps_to(end)
   if steps == 0 { return [end] }
   List.filled_by(steps + 1, k => Cell {
     x: (@x * (steps - k) + end.x * k + steps / 2) / steps,

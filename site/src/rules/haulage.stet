@@ -91,7 +91,7 @@ pub fn drive_to_silos(edit world: World, id: MachineId) {
 
 pub fn tip(edit world: World, id: MachineId) {
   world.drivers[id].speed = 0
-  world.farm.tip(id, grain_tipped_per_tick)
+  if not world.farm.tip(id, grain_tipped_per_tick) { panic("a machine tipped away from the pit") }
   if world.farm.machines[id].grain == 0 { world.drivers[id].stand_down() }
 }
 

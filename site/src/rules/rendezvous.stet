@@ -126,7 +126,10 @@ pub fn run_alongside(edit world: World, cart: MachineId, meeting: Meeting) {
   traffic.follow_route(edit world, cart, pace: pace)
 
   if not is_pouring(world, cart) { return }
-  world.farm.pour(meeting.combine, cart, grain_per_tick)
+  if not world.farm.pour(meeting.combine, cart, grain_per_tick) {
+    panic("a combine poured with no cart beside it")
+  }
+
   if world.farm.machines[meeting.combine].grain == 0 or world.farm.machines[cart].room() == 0 {
     world.drivers[cart].stand_down()
   }
