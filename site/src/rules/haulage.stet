@@ -1,6 +1,6 @@
 // Sends carts out to the combines that need them, and sends the grain home to the silos.
 import ./dispatch { Trip }
-import ./machine { MachineId, tank_capacity }
+import ./machine { MachineId, cart_capacity, tank_capacity }
 import ./rendezvous { Call }
 import ./routes { Survey }
 import ./traffic
@@ -12,8 +12,21 @@ const grain_tipped_per_tick = 120
 // A cart sets off this much sooner than it strictly has to, for corners and traffic.
 const spare_ticks = 4 * ticks_per_second
 
-// A cart is free if it isn't serving a combine or tipping, and has room for most of a tank.
+// README.md's meaning of "free". No cart is ever given a field to work.
+spec fn is_free_cart(world: World, id: MachineId) -> Bool {
+  machine = world.farm.machines[id]
+  job = world.drivers[id].job
+  is_on_duty = yard.number_of(id) <= world.carts_on_duty
+  is_busy = job.meeting() is not none or job == :tipping or job.field() is not none
+  machine.kind == :cart
+    and is_on_duty
+    and not is_busy
+    and 3 * (cart_capacity - machine.grain) >= 2 * tank_capacity
+}
+
 fn is_free(world: World, cart: MachineId) -> Bool {
+  claim if world.farm.machines[cart].kind == :cart { result == is_free_cart(world, cart) }
+
   yard.number_of(cart) <= world.carts_on_duty
     and world.drivers[cart].job is :idle | :parking | :to_silos
     and world.farm.machines[cart].room() >= tank_capacity * 2 / 3

@@ -1,5 +1,6 @@
+import ./driver { Job }
 import ./grid { Cell }
-import ./helpers { await_worker, run_traffic, run_until, with_one_field }
+import ./helpers { await_worker, fill_tank, run_traffic, run_until, with_one_field }
 import ./home_farm
 import ./landscaping
 import ./routes { Goal }
@@ -110,8 +111,7 @@ test "a combine that has stopped is unloaded, whatever the shape of its field" {
   combine = await_worker(edit world, 0)
 
   // The smallest fields can't fill a tank by themselves, so it starts half full.
-  world.farm.sow(world.footprint(combine).cell, tank_capacity / 2)
-  world.farm.cut(combine)
+  fill_tank(edit world, combine, tank_capacity / 2)
   world.run(50)
   expect world.drivers[combine].speed == 0
   world.carts_on_duty = 1
@@ -184,4 +184,58 @@ test "a cart that finds its way home shut keeps its load until the gate is open 
   world.farm.set_ground(gate, :gate)
   run_until(edit world, later => later.farm.machines[cart].grain < load)
   expect world.footprint(cart).next == yard.past_pit
+}
+
+// Whether the cart is sent to a combine whose tank is full.
+fn is_sent_out(carts_on_duty: Int, job: Job, load: Size) -> Bool {
+  var world = World { ..with_one_field(), carts_on_duty }
+
+  // The cart is loaded by the combine in the next bay.
+  for part in [load / 2, load - load / 2] {
+    fill_tank(edit world, cart - 1, part)
+    expect world.farm.pour(cart - 1, cart, part)
+  }
+
+  world.drivers[cart].job = job
+  world.drivers[0].job = :working(world.plots[0].field, 5)
+  fill_tank(edit world, 0, tank_capacity)
+  dispatch_carts(edit world)
+  world.cart_serving(0) == cart
+}
+
+test is_sent_out {
+  1, :idle, 0          => true
+  0, :idle, 0          => false
+  1, :parking, 0       => true
+  1, :to_silos, 12_000 => true
+  1, :to_silos, 12_001 => false
+  1, :tipping, 100     => false
+}
+
+test "a cart whose meeting has moved out of its reach is free again" {
+  var world = World { ..with_one_field(), carts_on_duty: 1 }
+  combine = await_worker(edit world, 0)
+  run_until(edit world, later => later.cart_serving(combine) == cart)
+
+  // The meeting moves because the tank will now fill sooner.
+  world.farm.set_ground(world.farm.cells_of(:gate)[0], :hedge)
+  fill_tank(edit world, combine, 3_000)
+  dispatch_carts(edit world)
+  expect world.drivers[cart].job == :idle and is_free(world, cart)
+}
+
+test "a cart is free again as soon as the viewer shuts its way to a meeting" {
+  var world = World { ..with_one_field(), carts_on_duty: 1 }
+  run_until(edit world, later => later.drivers[cart].job is :to_meeting(_))
+  landscaping.change_ground(edit world, world.farm.cells_of(:gate), :toggle_gate)
+  expect world.drivers[cart].job == :idle and is_free(world, cart)
+}
+
+test "a cart is free again if its combine turns out to have room for the rest of the field" {
+  var world = World { ..with_one_field(), carts_on_duty: 1 }
+  combine = await_worker(edit world, 0)
+  run_until(edit world, later => later.cart_serving(combine) == cart)
+  for cell in world.plots[0].field.crop_cells() { world.farm.uproot(cell) }
+  dispatch_carts(edit world)
+  expect world.drivers[cart].job == :idle and is_free(world, cart)
 }

@@ -33,6 +33,12 @@ fn worker_in(world: World, field: Field) -> MachineId? {
   )
 }
 
+// Puts grain from the silos straight into a combine's tank.
+pub fn fill_tank(edit world: World, combine: MachineId, grain: Size) {
+  world.farm.sow(world.footprint(combine).cell, grain)
+  world.farm.cut(combine)
+}
+
 // Only drives the machines, so that each stays where it arrives and isn't sent home.
 pub fn run_traffic(edit world: World, ticks: Int) {
   for _ in 0..ticks {

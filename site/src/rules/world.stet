@@ -22,7 +22,7 @@ pub data World {
   growth: List<Growth>,
   carts_on_duty: Int = 4,
   now: Int = 0,
-}
+} where drivers.size == fleet_size
 
 pub fn World.new() -> World {
   World {

@@ -22,3 +22,7 @@ test "on the home farm every field is harvested again and again, and the combine
   expect harvests.all(count => count >= 2)
   expect stopped < working / 200
 }
+
+test "the carts are numbered from 1, which is the order that they go on duty in" {
+  expect World().ids_of(:cart).map(yard.number_of) == [1, 2, 3, 4, 5, 6]
+}
