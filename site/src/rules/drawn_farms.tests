@@ -1,0 +1,48 @@
+// Farms such as a viewer might draw. They're grown from a seed, since corners that are generated
+// directly seldom make a field that fits.
+import random { Rng }
+import ./grid { Cell, columns, rows }
+import ./landscaping { Change }
+import ./world { World }
+import ./yard
+
+pub fn any_cell(edit rng: Rng) -> Cell { Cell { x: rng.below(columns), y: rng.below(rows) } }
+
+// It has tracks and up to five fields, and no work has begun.
+pub fn drawn_farm(edit rng: Rng) -> World {
+  var world = World()
+  for _ in 0..rng.below(4) { draw_line(edit world, edit rng, :lay_track) }
+  for _ in 0..2 + rng.below(4) { draw_field(edit world, edit rng) }
+
+  world
+}
+
+// Does one of the things that a viewer can.
+pub fn meddle(edit world: World, edit rng: Rng) {
+  match rng.below(10) {
+    0 => draw_field(edit world, edit rng)
+    1 => landscaping.remove_field(edit world, any_cell(edit rng))
+    2 | 3 => draw_line(edit world, edit rng, :lay_track)
+    4 => draw_line(edit world, edit rng, :clear)
+    5 | 6 => world.carts_on_duty = rng.below(yard.cart_count + 1)
+    else => shut_gate(edit world, edit rng)
+  }
+}
+
+// Tries again if it's refused, and in the end gives up.
+fn draw_field(edit world: World, edit rng: Rng) {
+  for _ in 0..50 {
+    landscaping.add_field(edit world, any_cell(edit rng), any_cell(edit rng)) catch _ { continue }
+    return
+  }
+}
+
+fn draw_line(edit world: World, edit rng: Rng, change: Change) {
+  (from, to) = (any_cell(edit rng), any_cell(edit rng))
+  landscaping.change_ground(edit world, from.line_to(to), change) catch :machine_in_the_way {}
+}
+
+fn shut_gate(edit world: World, edit rng: Rng) {
+  gate = rng.choice(world.farm.cells_of(:gate)) else return
+  landscaping.change_ground(edit world, [gate], :toggle_gate) catch :machine_in_the_way {}
+}
