@@ -2,6 +2,8 @@
 import ./farm { Farm }
 import ./grid { Cell, Heading, cell_count }
 
+part proofs/routes
+
 // Distances are in thousandths of a cell.
 pub const cell_length = 1_000
 
@@ -35,26 +37,102 @@ fn step_ticks(farm: Farm, from: Cell, to: Cell, heading: Heading) -> Int {
   half / farm.ground_at(from).top_speed + half / farm.ground_at(to).top_speed
 }
 
+// Whether a machine could step between two cells, without touching crop or anything solid.
+spec fn is_step(farm: Farm, from: Cell, to: Cell) -> Bool {
+  from.steps_to(to) == 1
+    and farm.is_open(from)
+    and farm.is_open(to)
+    and farm.is_open(Cell { x: from.x, y: to.y })
+    and farm.is_open(Cell { x: to.x, y: from.y })
+}
+
+spec fn step_time(farm: Farm, from: Cell, to: Cell) -> Int? {
+  opaque
+
+  if is_step(farm, from, to) { step_ticks(farm, from, to, from.heading_to(to)) } else { none }
+}
+
+// How long it takes to drive through the cells of `way`, which has the first one last. It's none
+// unless they lead to the goal, a step at a time.
+pub spec fn way_time(farm: Farm, goal: Goal, from: Cell, way: [Cell]) -> Int? {
+  if way.size == 0 {
+    return if farm.is_open(from) and goal.cells.has(from) { 0 } else { none }
+  }
+
+  next = way[way.size - 1]
+  (try step_time(farm, from, next)) + (try way_time(farm, goal, next, way[..way.size - 1]))
+}
+
+// Whether `time` is that of the quickest way to the goal, or is none because there's no way.
+pub spec fn is_quickest(farm: Farm, goal: Goal, from: Cell, time: Int?) -> Bool {
+  is_real = time is none or any way: List<Cell> { way_time(farm, goal, from, way) == time }
+  is_real and every way: List<Cell> {
+    if way_time(farm, goal, from, way) is some(other) { time is some(least) and least <= other }
+  }
+}
+
 // How long it takes to reach a goal from every cell, if turning took no time.
-pub type Survey { pub readonly goal: Goal, ticks: List<Int> }
+pub type Survey { pub readonly goal: Goal, ticks: List<Int> } where ticks.size == cell_count
 
 // This is Dijkstra's algorithm, spreading outward from the goal.
 pub fn Survey.new(farm: Farm, goal: Goal) -> Survey {
+  claim result.goal == goal
+  claim every cell: Cell { is_quickest(farm, goal, cell, result.ticks_from(cell)) }
+
   var best = List.filled(cell_count, unreached), frontier = Heap<(Int, Cell)>()
-  for cell in goal.cells.filter(cell => farm.is_open(cell)) {
+  for done, cell in goal.cells {
+    invariant best.size == cell_count
+    invariant every time in best { time == 0 or time == unreached }
+    invariant starts_from(farm, goal.cells[..done], best)
+    invariant has_only_found(frontier.items(), best)
+    invariant every other: Cell {
+      if best[other.index()] == 0 {
+        farm.is_open(other) and goal.cells.has(other) and frontier.items().has((0, other))
+      }
+    }
+
+    if not farm.is_open(cell) { continue }
     best[cell.index()] = 0
     frontier.push((0, cell), (a, b) => a.0 < b.0)
   }
 
   while frontier.pop((a, b) => a.0 < b.0) is some((so_far, from)) {
+    invariant best.size == cell_count
+    invariant is_bounded(best)
+    invariant starts_from(farm, goal.cells, best)
+    invariant has_only_found(frontier.items(), best)
+    invariant every cell: Cell { is_earned(farm, goal, best, cell) }
+    invariant every cell: Cell { is_in_hand(farm, frontier.items(), best, cell) }
+
     if so_far > best[from.index()] { continue }
-    for heading in Heading.all {
+    for tried, heading in Heading.all {
+      invariant best.size == cell_count
+      invariant is_bounded(best)
+      invariant best[from.index()] == so_far and so_far < unreached
+      invariant starts_from(farm, goal.cells, best)
+      invariant has_only_found(frontier.items(), best)
+      invariant every cell: Cell { is_earned(farm, goal, best, cell) }
+      invariant every cell: Cell {
+        cell == from or is_in_hand(farm, frontier.items(), best, cell)
+      }
+
+      invariant every cell: Cell {
+        if Int(from.heading_to(cell)) < tried { is_no_shortcut(farm, best, from, cell) }
+      }
+
+      prove Int(heading) == tried
+      proof steps_agree(farm, from, heading)
       to = farm.step_from(from, heading) else continue
       ticks = so_far + step_ticks(farm, from, to, heading)
+      prove ticks < unreached
       if ticks >= best[to.index()] { continue }
       best[to.index()] = ticks
       frontier.push((ticks, to), (a, b) => a.0 < b.0)
     }
+  }
+
+  prove every cell: Cell { is_quickest(farm, goal, cell, time_in(best, cell)) } by {
+    finished_is_quickest(farm, goal, best, cell)
   }
 
   Survey { goal, ticks: best }
