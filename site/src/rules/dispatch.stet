@@ -18,6 +18,19 @@ pub fn choose(possible: [Trip]) -> List<Trip> {
     }
   }
 
+  // A combine only goes without a nearer cart if that one is needed at least as urgently elsewhere.
+  claim every trip in result {
+    every other in possible {
+      if other.combine == trip.combine
+          and other.stops_in == trip.stops_in
+          and other.drive_time < trip.drive_time {
+        any chosen in result {
+          chosen.cart == other.cart and chosen.stops_in <= trip.stops_in
+        }
+      }
+    }
+  }
+
   // No cart is sent two ways, and no combine gets two carts.
   claim every later in 0..result.size {
     every earlier in 0..later {

@@ -21,6 +21,17 @@ pub type Field {
   pub readonly row_count: Int,
   corner: Cell,
 }
+  // The rows are square to the map, and with their border they fit in the area.
+  claim @length > 0 and @row_count > 0
+  claim (@along is :east | :west and @across is :north | :south)
+    or (@along is :north | :south and @across is :east | :west)
+  claim @area.has(@corner)
+  claim @area.left
+    <= @corner.x + (@length + 3) * @along.dx + (@row_count + 3) * @across.dx
+    <= @area.right
+  claim @area.top
+    <= @corner.y + (@length + 3) * @along.dy + (@row_count + 3) * @across.dy
+    <= @area.bottom
 
 // The rows run the longer way, and the first is nearest to `corner`. Returns none if it's too
 // small.
@@ -62,7 +73,15 @@ pub fn Field.is_in_row(self, step: Int) -> Bool {
   0 <= @offset_at(step) < @length and @row_at(step) < @row_count
 }
 
-pub fn Field.cell_at(self, step: Int) -> Cell { @level_with(step, @row_at(step)) }
+pub fn Field.cell_at(self, step: Int) -> Cell {
+  require 0 <= step <= @last_step()
+
+  // The course never leaves the field or touches its hedge.
+  claim @area.surrounds(result)
+  claim never panics
+
+  @level_with(step, @row_at(step))
+}
 
 // The cell of another row that's level with a step.
 pub fn Field.level_with(self, step: Int, row: Int) -> Cell {

@@ -1,3 +1,4 @@
+import ./crop { yield_at }
 import ./grid { Cell, cell_count }
 
 // It has three rows of 20 cells, which are steps 1 to 20, 23 to 42 and 45 to 64.
@@ -30,4 +31,37 @@ test meeting {
   // The best places have been passed.
   32, 34 => 32
   17, 26 => 26
+}
+
+// The first cell that's left standing, found by cutting the rows one after another.
+fn plain_stop(field: Field, already_cut: Int, room: Int) -> Cell? {
+  var grain = 0
+  for k in already_cut..field.row_count * field.length {
+    (row, along) = (k / field.length, k % field.length)
+    cell = field.cell(row, if row % 2 == 0 { along } else { field.length - 1 - along })
+    grain += yield_at(cell)
+    if grain > room or (along == field.length - 1 and grain + 500 > room) { return cell }
+  }
+
+  none
+}
+
+test "in any field the stop is the plain version's, and is never just after a turn" (
+  a: Cell,
+  b: Cell,
+  progress: u16,
+  tank: u16,
+) {
+  field = Field.between(a, b) else return
+  cells = field.crop_cells()
+  (already_cut, room) = (Int(progress) % cells.size, Int(tank) % 9_001)
+  var standing = List.filled(cell_count, 0)
+  for cell in cells[already_cut..] { standing[cell.index()] = yield_at(cell) }
+
+  next_step = 1 + already_cut + 2 * (already_cut / field.length)
+  stop = stopping_step(field, standing, next_step, room)
+  expect stop.map(step => field.cell_at(step)) == plain_stop(field, already_cut, room)
+  if stop is some(step) and field.row_at(step) > field.row_at(next_step) {
+    expect field.offset_at(step) >= 2
+  }
 }
