@@ -48,7 +48,10 @@ fn distance(field: Field, from: Int, to: Int) -> Int {
 // waits farther back in the nearest one that has.
 pub fn Call.goal(self, world: World) -> Goal {
   row = @meeting.row()
-  run_up = @lane_cells(row - 1, 5, 0)
+
+  // A cart needs two cells to straighten in, and early in a row one of those is the lane's first.
+  turn_in = @meeting.step - min(2, @meeting.field.offset_at(@meeting.step))
+  run_up = @lane_cells(row - 1, 5, 0) + [@meeting.field.level_with(turn_in, row - 1)]
   cells = if run_up.all(cell => world.farm.is_open(cell)) {
     @lane_cells(row - 1, 3, 0)
   } else {
