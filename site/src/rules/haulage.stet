@@ -1,8 +1,8 @@
 // Sends carts out to the combines that need them, and sends the grain home to the silos.
 import ./dispatch { Trip }
-import ./machine { MachineId, cart_capacity, tank_capacity }
+import ./machine { MachineId, cart_capacity, fleet_size, tank_capacity }
 import ./rendezvous { Call }
-import ./routes { Survey }
+import ./routes { Survey, has_way_to, is_quickest }
 import ./traffic
 import ./world { World, ticks_per_second }
 import ./yard
@@ -32,13 +32,24 @@ fn is_free(world: World, cart: MachineId) -> Bool {
     and world.farm.machines[cart].room() >= tank_capacity * 2 / 3
 }
 
+// The call that a cart could answer. The cart has to be free and have a way there, and the combine
+// mustn't have a cart already.
+spec fn open_call(world: World, cart: MachineId, combine: MachineId) -> Call? {
+  call = try rendezvous.call_from(world, combine)
+  is_served = any driver in world.drivers { driver.job.meeting()?.combine == combine }
+  is_in_reach = has_way_to(world.farm, call.goal(world), world.footprint(cart).next)
+  if is_free_cart(world, cart) and is_in_reach and not is_served { call } else { none }
+}
+
+spec fn is_possible(world: World, trip: Trip) -> Bool {
+  open_call(world, trip.cart, trip.combine) is some(call)
+    and trip.stops_in == call.stops_in
+    and is_quickest(world.farm, call.goal(world), world.footprint(trip.cart).next, trip.drive_time)
+}
+
 // The plan is made afresh each time, and a cart is only bound to it once it's time to set off.
 pub fn dispatch_carts(edit world: World) {
-  for cart in world.ids_of(:cart) { update_meeting(edit world, cart) }
-
-  free = world.ids_of(:cart).filter(cart => is_free(world, cart))
-  if free.is_empty() { return }
-  for trip in dispatch.choose(possible_trips(world, free)) {
+  for trip in dispatch.choose(possible_trips(world)) {
     call = rendezvous.call_from(world, trip.combine) else panic("a trip was planned without a call")
     if call.meets_in <= trip.drive_time * 5 / 4 + spare_ticks {
       answer(edit world, trip.cart, call)
@@ -46,16 +57,45 @@ pub fn dispatch_carts(edit world: World) {
   }
 }
 
-fn possible_trips(world: World, free: [MachineId]) -> List<Trip> {
+fn possible_trips(world: World) -> List<Trip> {
+  claim every trip in result { is_possible(world, trip) }
+  claim every combine: MachineId { lists_trips_to(world, combine, result) }
+
+  free = world.ids_of(:cart).filter(cart => is_free(world, cart))
+  prove every cart: MachineId { free.has(cart) == is_free_cart(world, cart) }
   var trips = List<Trip>()
-  for combine in world.ids_of(:combine) {
-    if world.cart_serving(combine) is not none { continue }
-    call = rendezvous.call_from(world, combine) else continue
-    survey = Survey(world.farm, call.goal(world))
-    for cart in free {
-      drive_time = survey.ticks_from(world.footprint(cart).next) else continue
-      trips.push(Trip { cart, combine, stops_in: call.stops_in, drive_time })
+  for combine in 0..fleet_size {
+    invariant every trip in trips { is_possible(world, trip) }
+    invariant every done: MachineId {
+      if done < combine { lists_trips_to(world, done, trips) }
     }
+
+    trips.append(trips_to(world, combine, free))
+  }
+
+  trips
+}
+
+spec fn lists_trips_to(world: World, combine: MachineId, trips: [Trip]) -> Bool {
+  every cart: MachineId {
+    if open_call(world, cart, combine) is not none {
+      any trip in trips { trip.cart == cart and trip.combine == combine }
+    }
+  }
+}
+
+fn trips_to(world: World, combine: MachineId, free: [MachineId]) -> List<Trip> {
+  proved require every cart: MachineId { free.has(cart) == is_free_cart(world, cart) }
+  claim every trip in result { is_possible(world, trip) }
+  claim lists_trips_to(world, combine, result)
+
+  if free.is_empty() or world.cart_serving(combine) is not none { return [] }
+  call = rendezvous.call_from(world, combine) else return []
+  survey = Survey(world.farm, call.goal(world))
+  var trips = List<Trip>()
+  for cart in free {
+    drive_time = survey.ticks_from(world.footprint(cart).next) else continue
+    trips.push(Trip { cart, combine, stops_in: call.stops_in, drive_time })
   }
 
   trips
@@ -67,7 +107,7 @@ fn answer(edit world: World, cart: MachineId, call: Call) -> ignorable Bool {
 }
 
 // A cart's goal moves when its lane is cut, or when it's late and the combine has gone on.
-fn update_meeting(edit world: World, cart: MachineId) {
+pub fn update_meeting(edit world: World, cart: MachineId) {
   :to_meeting(meeting) = world.drivers[cart].job else return
   call = rendezvous.call_from(world, meeting.combine) else return world.drivers[cart].stand_down()
   if world.drivers[cart].goal == call.goal(world) and meeting == call.meeting { return }

@@ -34,7 +34,7 @@ test "a combine stops within a quarter of a second of when it was forecast to" {
   var world = World { ..with_one_field(), carts_on_duty: 0 }
   combine = await_worker(edit world, 0)
   world.run(2)
-  expected = world.now + possible_trips(world, [cart])[0].stops_in
+  expected = world.now + trips_to(world, combine, [cart])[0].stops_in
   run_until(edit world, later => later.drivers[combine].speed == 0)
   expect (world.now - expected).abs() <= ticks_per_second / 4
 }
@@ -220,8 +220,8 @@ test "a cart whose meeting has moved out of its reach is free again" {
   // The meeting moves because the tank will now fill sooner.
   world.farm.set_ground(world.farm.cells_of(:gate)[0], :hedge)
   fill_tank(edit world, combine, 3_000)
-  dispatch_carts(edit world)
-  expect world.drivers[cart].job == :idle and is_free(world, cart)
+  world.run(1)
+  expect is_free(world, cart)
 }
 
 test "a cart is free again as soon as the viewer shuts its way to a meeting" {
@@ -236,6 +236,6 @@ test "a cart is free again if its combine turns out to have room for the rest of
   combine = await_worker(edit world, 0)
   run_until(edit world, later => later.cart_serving(combine) == cart)
   for cell in world.plots[0].field.crop_cells() { world.farm.uproot(cell) }
-  dispatch_carts(edit world)
-  expect world.drivers[cart].job == :idle and is_free(world, cart)
+  world.run(1)
+  expect is_free(world, cart)
 }

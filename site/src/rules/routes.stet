@@ -54,13 +54,17 @@ spec fn step_time(farm: Farm, from: Cell, to: Cell) -> Int? {
 
 // How long it takes to drive through the cells of `way`, which has the first one last. It's none
 // unless they lead to the goal, a step at a time.
-pub spec fn way_time(farm: Farm, goal: Goal, from: Cell, way: [Cell]) -> Int? {
+spec fn way_time(farm: Farm, goal: Goal, from: Cell, way: [Cell]) -> Int? {
   if way.size == 0 {
     return if farm.is_open(from) and goal.cells.has(from) { 0 } else { none }
   }
 
   next = way[way.size - 1]
   (try step_time(farm, from, next)) + (try way_time(farm, goal, next, way[..way.size - 1]))
+}
+
+pub spec fn has_way_to(farm: Farm, goal: Goal, from: Cell) -> Bool {
+  any way: List<Cell> { way_time(farm, goal, from, way) is not none }
 }
 
 // Whether `time` is that of the quickest way to the goal, or is none because there's no way.
@@ -78,6 +82,9 @@ pub type Survey { pub readonly goal: Goal, ticks: List<Int> } where ticks.size =
 pub fn Survey.new(farm: Farm, goal: Goal) -> Survey {
   claim result.goal == goal
   claim every cell: Cell { is_quickest(farm, goal, cell, result.ticks_from(cell)) }
+  claim every cell: Cell {
+    (result.ticks_from(cell) is not none) == has_way_to(farm, goal, cell)
+  }
 
   var best = List.filled(cell_count, unreached), frontier = Heap<(Int, Cell)>()
   for done, cell in goal.cells {

@@ -2,7 +2,7 @@
 import ./driver { Job }
 import ./grid { Cell }
 import ./machine { Footprint, MachineId, fleet_size }
-import ./routes { Goal, Survey, step_length }
+import ./routes { Goal, Survey, has_way_to, step_length }
 import ./world { World, ticks_per_second }
 import ./yard
 
@@ -27,6 +27,16 @@ pub fn send(edit world: World, id: MachineId, job: Job, survey: Survey) -> ignor
 }
 
 pub fn send_to(edit world: World, id: MachineId, job: Job, goal: Goal) -> ignorable Bool {
+  claim if result {
+    world.drivers[id].job == job and world.drivers[id].goal == goal
+  }
+
+  claim if result { has_way_to(world.farm, goal, world.footprint(id).next) }
+  claim world.farm == old world.farm
+  claim every other: MachineId {
+    if other != id or not result { world.drivers[other] == old world.drivers[other] }
+  }
+
   survey = Survey(world.farm, goal)
   send(edit world, id, job, survey)
 }

@@ -35,6 +35,8 @@ pub fn World.new() -> World {
 pub fn World.footprint(self, id: MachineId) -> Footprint { @farm.machines[id].footprint }
 
 pub fn World.ids_of(self, kind: Kind) -> List<MachineId> {
+  claim every id: MachineId { result.has(id) == (@farm.machines[id].kind == kind) }
+
   var ids = List<MachineId>()
   for id, machine in @farm.machines {
     if machine.kind == kind { ids.push(id) }
@@ -51,7 +53,10 @@ pub fn World.cart_serving(self, combine: MachineId) -> MachineId? {
 pub fn World.tick(edit self) {
   match @now % ticks_per_second {
     0 => fieldwork.assign_fields(edit self)
-    20 => haulage.dispatch_carts(edit self)
+    20 => {
+      for cart in @ids_of(:cart) { haulage.update_meeting(edit self, cart) }
+      haulage.dispatch_carts(edit self)
+    }
     40 => for id in 0..fleet_size { haulage.head_home(edit self, id) }
     else => {}
   }
