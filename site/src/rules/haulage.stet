@@ -47,14 +47,101 @@ spec fn is_possible(world: World, trip: Trip) -> Bool {
     and is_quickest(world.farm, call.goal(world), world.footprint(trip.cart).next, trip.drive_time)
 }
 
-// The plan is made afresh each time, and a cart is only bound to it once it's time to set off.
-pub fn dispatch_carts(edit world: World) {
-  for trip in dispatch.choose(possible_trips(world)) {
-    call = rendezvous.call_from(world, trip.combine) else panic("a trip was planned without a call")
-    if call.meets_in <= trip.drive_time * 5 / 4 + spare_ticks {
-      answer(edit world, trip.cart, call)
+spec fn is_sent(world: World, cart: MachineId, call: Call) -> Bool {
+  world.drivers[cart].job == :to_meeting(call.meeting)
+    and world.drivers[cart].goal == call.goal(world)
+}
+
+// The cart could go to the combine, and has either been sent there or been left free to go later.
+spec fn is_kept_for(before: World, after: World, cart: MachineId, combine: MachineId) -> Bool {
+  open_call(before, cart, combine) is some(call)
+    and (is_sent(after, cart, call) or after.drivers[cart] == before.drivers[cart])
+}
+
+// Rule 3. The cart has been sent to a combine that it could go to, and if it could have gone to one
+// that will stop sooner, then another cart is kept for that.
+spec fn is_sent_by_rule(before: World, after: World, cart: MachineId, combine: MachineId) -> Bool {
+  call = open_call(before, cart, combine) else return false
+  is_sent(after, cart, call) and every rival: MachineId {
+    if open_call(before, cart, rival) is some(other) and other.stops_in < call.stops_in {
+      any spare: MachineId { spare != cart and is_kept_for(before, after, spare, rival) }
     }
   }
+}
+
+// Whether a cart has to set off now to be at the meeting in good time.
+fn is_due(call: Call, trip: Trip) -> Bool {
+  claim if trip.drive_time >= 0 and call.meets_in <= trip.drive_time + ticks_per_second { result }
+
+  call.meets_in <= trip.drive_time * 5 / 4 + spare_ticks
+}
+
+spec fn is_carried_out(before: World, after: World, trip: Trip) -> Bool {
+  open_call(before, trip.cart, trip.combine) is some(call)
+    and is_sent(after, trip.cart, call) == is_due(call, trip)
+}
+
+// The plan is made afresh each time, and a cart is only bound to it once it's time to set off.
+pub fn dispatch_carts(edit world: World) {
+  claim world.farm == old world.farm
+  claim every id: MachineId {
+    world.drivers[id] == old world.drivers[id] or any trip in plan_trips(old world) {
+      trip.cart == id and is_sent_by_rule(old world, world, id, trip.combine)
+    }
+  }
+
+  // Each trip of the plan is begun if it's due, unless the search for a route comes back empty.
+  claim Survey.route returned none
+    or every trip in plan_trips(old world) { is_carried_out(old world, world, trip) }
+
+  plan = plan_trips(world)
+  for done, trip in plan {
+    invariant world.farm == old world.farm
+    invariant every id: MachineId {
+      world.drivers[id] == old world.drivers[id] or any k in 0..done { plan[k].cart == id }
+    }
+
+    invariant every k in 0..done { is_kept_for(old world, world, plan[k].cart, plan[k].combine) }
+    invariant Survey.route returned none
+      or every k in 0..done { is_carried_out(old world, world, plan[k]) }
+
+    prove is_possible(old world, trip)
+    prove world.drivers[trip.cart] == old world.drivers[trip.cart]
+    prove world.drivers[trip.combine] == old world.drivers[trip.combine]
+    call = rendezvous.call_from(world, trip.combine) else panic("a trip was planned without a call")
+    prove open_call(old world, trip.cart, trip.combine) == call
+    if is_due(call, trip) { answer(edit world, trip.cart, call) }
+  }
+
+  prove every trip in plan { is_kept_for(old world, world, trip.cart, trip.combine) }
+  prove every trip in plan {
+    world.drivers[trip.cart] == old world.drivers[trip.cart]
+      or is_sent_by_rule(old world, world, trip.cart, trip.combine)
+  }
+}
+
+fn plan_trips(world: World) -> List<Trip> {
+  claim every trip in result { is_possible(world, trip) }
+  claim every later in 0..result.size {
+    every earlier in 0..later {
+      result[earlier].cart != result[later].cart
+        and result[earlier].combine != result[later].combine
+    }
+  }
+
+  // A combine only goes without if every cart that could go to it is needed at least as soon
+  // elsewhere.
+  claim every cart: MachineId {
+    every combine: MachineId {
+      if open_call(world, cart, combine) is some(call) {
+        any trip in result {
+          trip.combine == combine or (trip.cart == cart and trip.stops_in <= call.stops_in)
+        }
+      }
+    }
+  }
+
+  dispatch.choose(possible_trips(world))
 }
 
 fn possible_trips(world: World) -> List<Trip> {

@@ -25,6 +25,10 @@ pub data Call { row: Int, stop: Int, stops_in: Int, meeting: Meeting, meets_in: 
 
 // Returns none unless the machine is a combine that will fill before it finishes its field.
 pub fn call_from(world: World, combine: MachineId) -> Call? {
+  claim if result is some(call) {
+    call.meeting.combine == combine and world.farm.machines[combine].kind == :combine
+  }
+
   if world.farm.machines[combine].kind != :combine { return none }
   :working(field, step) = world.drivers[combine].job else return none
   stop =
