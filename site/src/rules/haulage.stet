@@ -195,6 +195,16 @@ fn answer(edit world: World, cart: MachineId, call: Call) -> ignorable Bool {
 
 // A cart's goal moves when its lane is cut, or when it's late and the combine has gone on.
 pub fn update_meeting(edit world: World, cart: MachineId) {
+  // The cart gives up the job, unless it's bound for the meeting as that's now planned. It only
+  // takes a new goal if it has a way there.
+  spec before = old world.drivers[cart]
+  claim if before.job is :to_meeting(planned) and world.drivers[cart].job != :idle {
+    rendezvous.call_from(old world, planned.combine) is some(latest)
+      and is_sent(world, cart, latest)
+      and (before.goal == latest.goal(world)
+        or has_way_to(world.farm, latest.goal(world), world.footprint(cart).next))
+  }
+
   :to_meeting(meeting) = world.drivers[cart].job else return
   call = rendezvous.call_from(world, meeting.combine) else return world.drivers[cart].stand_down()
   if world.drivers[cart].goal == call.goal(world) and meeting == call.meeting { return }

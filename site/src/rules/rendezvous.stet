@@ -29,6 +29,8 @@ pub fn call_from(world: World, combine: MachineId) -> Call? {
     call.meeting.combine == combine and world.farm.machines[combine].kind == :combine
   }
 
+  claim if result is some(call) { call.meeting.step <= call.stop }
+
   if world.farm.machines[combine].kind != :combine { return none }
   :working(field, step) = world.drivers[combine].job else return none
   stop =

@@ -43,6 +43,9 @@ pub fn send_to(edit world: World, id: MachineId, job: Job, goal: Goal) -> ignora
 
 // Looks afresh for a way to a driver's goal, and gives up the job if there's none.
 pub fn reroute(edit world: World, id: MachineId) {
+  claim if world.drivers[id].goal is some(kept) { has_way_to(world.farm, kept, world.footprint(id).next) }
+  claim world.drivers[id].goal == old world.drivers[id].goal or world.drivers[id].job == :idle
+
   driver = copy world.drivers[id]
   goal = driver.goal else return
   if not send_to(edit world, id, driver.job, goal) { world.drivers[id].stand_down() }
