@@ -1,8 +1,12 @@
+import random
+import ./drawn_farms { drawn_farm, meddle }
 import ./driver { Job }
+import ./fieldwork
 import ./grid { Cell }
 import ./helpers { await_worker, fill_tank, run_traffic, run_until, with_one_field }
 import ./home_farm
 import ./landscaping
+import ./plain
 import ./routes { Goal }
 import ./farm
 
@@ -67,6 +71,24 @@ test "a free cart passes over a combine that it can't reach" {
   gates = world.plots[0].field.area.cells().filter(cell => world.farm.ground_at(cell) == :gate)
   landscaping.change_ground(edit world, gates, :toggle_gate)
   expect first_served(world) == near
+}
+
+test "a cart that's shut in doesn't hide the next one from the dispatcher" {
+  var world = World { ..with_one_field(), carts_on_duty: 2 }
+  landscaping.add_field(
+    edit world,
+    Cell { x: 10, y: 16 },
+    Cell { x: 25, y: 25 },
+    ripening: 1_000_000,
+  )
+  pen = copy world.plots[1].field
+  traffic.send_to(edit world, cart, :idle, Goal { cells: [pen.cell_at(0)] })
+  run_traffic(edit world, 30 * ticks_per_second)
+  gates = world.farm.cells_of(:gate).filter(gate => pen.area.has(gate))
+  landscaping.change_ground(edit world, gates, :toggle_gate)
+
+  run_until(edit world, later => rendezvous.is_pouring(later, cart + 1))
+  expect pen.area.surrounds(world.footprint(cart).next)
 }
 
 // Finds out, with no forecast, which combines that have no cart would stop clearly before this one.
@@ -238,4 +260,72 @@ test "a cart is free again if its combine turns out to have room for the rest of
   for cell in world.plots[0].field.crop_cells() { world.farm.uproot(cell) }
   world.run(1)
   expect is_free(world, cart)
+}
+
+// Lets a combine mow on with no cart, to see how long it lasts. It's none if it needn't stop.
+fn ticks_until_full(take world: World, combine: MachineId) -> Int? {
+  var ticks = 0
+  while world.drivers[combine].job is :working(field, step) {
+    // A driver who has waited this long doesn't stop for traffic.
+    world.drivers[combine].waited = 60 * ticks_per_second
+    fieldwork.work(edit world, combine, field, step)
+    if world.drivers[combine].speed == 0 { return ticks }
+    ticks += 1
+  }
+
+  none
+}
+
+// Judges a round of dispatching, without the dispatcher's forecasts, surveys or list of free carts.
+fn expect_rule_3(before: World) {
+  var after = copy before
+  dispatch_carts(edit after)
+
+  (free, still_free) = (plain.free_carts(before), plain.free_carts(after))
+  sent = before.ids_of(:cart).filter(id => after.drivers[id] != before.drivers[id])
+  left_out = after.ids_of(:combine).filter(id => after.cart_serving(id) is none)
+  for id in sent {
+    served = after.drivers[id].job.meeting()?.combine else panic("it wasn't sent to a combine")
+    expect plain.in_reach(before, served, free).has(id)
+
+    // Each of two forecasts may be out by a quarter of a second.
+    lasts = ticks_until_full(before, served) else panic("it didn't need a cart")
+    passed_over = left_out.filter(
+      other => ticks_until_full(before, other) is some(ticks)
+        and ticks < lasts - ticks_per_second / 2
+        and plain.in_reach(before, other, [id]).has(id)
+    )
+    for other in passed_over {
+      expect plain.in_reach(before, other, still_free).size >= passed_over.size
+    }
+  }
+
+  for id in left_out {
+    if before.drivers[id].speed == 0 and ticks_until_full(before, id) == 0 {
+      expect plain.in_reach(before, id, still_free).is_empty()
+    }
+  }
+}
+
+test "whatever the viewer does, carts go to the reachable combines that would really stop first" (
+  seed: u32,
+) {
+  set_time_limit(600s)
+  var rng = random.new(seed)
+  var world = World { ..drawn_farm(edit rng), carts_on_duty: 2 }
+  world.run(20)
+  for _ in 0..10 {
+    meddle(edit world, edit rng)
+    for id in world.ids_of(:cart) {
+      :to_meeting(meeting) = world.drivers[id].job else continue
+      expect plain.drive_times(world.farm, [meeting.field.cell_at(0)])[world.footprint(id).next
+          .index()]
+        is not none
+    }
+
+    for _ in 0..6 {
+      expect_rule_3(world)
+      world.run(1)
+    }
+  }
 }

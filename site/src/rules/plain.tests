@@ -2,6 +2,8 @@
 // one slip can't change both.
 import ./farm { Farm }
 import ./grid { Cell, cell_count, columns, rows }
+import ./machine { MachineId }
+import ./world { World }
 
 // This is 0 wherever a cart can't go.
 fn speed_at(farm: Farm, x: Int, y: Int) -> Int {
@@ -45,4 +47,20 @@ fn try_each_step(farm: Farm, from: Cell, edit times: List<Int?>) {
       times[from.index()] = min(time, times[from.index()] else time)
     }
   }
+}
+
+pub fn free_carts(world: World) -> List<MachineId> {
+  on_duty = world.ids_of(:cart)[..world.carts_on_duty]
+  on_duty.filter(
+    cart => world.drivers[cart].job is not :to_meeting(_) | :alongside(_) | :tipping
+      and world.farm.machines[cart].grain <= 12_000
+  )
+}
+
+// The carts that can get into the field where a combine is working.
+pub fn in_reach(world: World, combine: MachineId, carts: [MachineId]) -> List<MachineId> {
+  if carts.is_empty() { return [] }
+  field = world.drivers[combine].job.field() else return []
+  times = drive_times(world.farm, [field.cell_at(0)])
+  carts.filter(cart => times[world.footprint(cart).next.index()] is not none)
 }
