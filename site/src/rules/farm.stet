@@ -41,6 +41,11 @@ pub type Farm {
       if machine.kind == :cart and machine.footprint.covers(cell) { @crop[cell.index()] == 0 }
     }
   }
+  // A cart stays a cart, and no machine flattens the crop by driving.
+  claim every method {
+    every id: MachineId { @machines[id].kind == old @machines[id].kind }
+  }
+  claim every method except [sow, uproot, cut] { @crop == old @crop }
   // Grain only enters the silos from a machine at the pit, unless a field is being cleared.
   claim every method except [uproot] {
     if @silos > old @silos {
@@ -215,7 +220,10 @@ pub data Tally { standing: Int, in_tanks: Int, in_carts: Int, in_silos: Int }
 
 // The four figures that the page shows.
 pub fn Farm.tally(self) -> Tally {
-  claim result.standing + result.in_tanks + result.in_carts + result.in_silos == total_grain
+  claim result.standing + result.in_tanks + result.in_carts + result.in_silos == 360_000
+  claim result.standing == @crop.sum() and result.in_silos == @silos
+  claim result.in_carts
+    == @machines.sum(machine => if machine.kind == :cart { machine.grain } else { 0 })
 
   var in_tanks = 0, in_carts = 0
   for id, machine in @machines {

@@ -26,6 +26,10 @@ pub fn Footprint.advanced(self, to: Cell) -> Footprint {
 
 // A diagonal step brushes the two cells beside it, so those count as covered too.
 pub fn Footprint.covers(self, cell: Cell) -> Bool {
+  claim every (from, to) in [(@tail, @last), (@last, @cell), (@cell, @next)] {
+    if (cell.x == from.x or cell.x == to.x) and (cell.y == from.y or cell.y == to.y) { result }
+  }
+
   Area.between(@tail, @last).has(cell)
     or Area.between(@last, @cell).has(cell)
     or Area.between(@cell, @next).has(cell)
