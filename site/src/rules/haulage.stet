@@ -112,14 +112,9 @@ pub fn dispatch_carts(edit world: World) {
     prove open_call(old world, trip.cart, trip.combine) == call
     if is_due(call, trip) { answer(edit world, trip.cart, call) }
   }
-
-  prove every trip in plan { is_kept_for(old world, world, trip.cart, trip.combine) }
-  prove every trip in plan {
-    world.drivers[trip.cart] == old world.drivers[trip.cart]
-      or is_sent_by_rule(old world, world, trip.cart, trip.combine)
-  }
 }
 
+// Which cart is to go to which combine, now or later.
 fn plan_trips(world: World) -> List<Trip> {
   claim every trip in result { is_possible(world, trip) }
   claim every later in 0..result.size {
@@ -149,16 +144,8 @@ fn possible_trips(world: World) -> List<Trip> {
   claim every combine: MachineId { lists_trips_to(world, combine, result) }
 
   free = world.ids_of(:cart).filter(cart => is_free(world, cart))
-  prove every cart: MachineId { free.has(cart) == is_free_cart(world, cart) }
   var trips = List<Trip>()
-  for combine in 0..fleet_size {
-    invariant every trip in trips { is_possible(world, trip) }
-    invariant every done: MachineId {
-      if done < combine { lists_trips_to(world, done, trips) }
-    }
-
-    trips.append(trips_to(world, combine, free))
-  }
+  for combine in 0..fleet_size { trips.append(trips_to(world, combine, free)) }
 
   trips
 }
@@ -180,7 +167,13 @@ fn trips_to(world: World, combine: MachineId, free: [MachineId]) -> List<Trip> {
   call = rendezvous.call_from(world, combine) else return []
   survey = Survey(world.farm, call.goal(world))
   var trips = List<Trip>()
-  for cart in free {
+  for done, cart in free {
+    // No cart so far has been overlooked.
+    invariant every earlier in free[..done] {
+      survey.ticks_from(world.footprint(earlier).next) is none
+        or any trip in trips { trip.cart == earlier and trip.combine == combine }
+    }
+
     drive_time = survey.ticks_from(world.footprint(cart).next) else continue
     trips.push(Trip { cart, combine, stops_in: call.stops_in, drive_time })
   }

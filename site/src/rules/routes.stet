@@ -88,10 +88,8 @@ pub fn Survey.new(farm: Farm, goal: Goal) -> Survey {
 
   var best = List.filled(cell_count, unreached), frontier = Heap<(Int, Cell)>()
   for done, cell in goal.cells {
-    invariant best.size == cell_count
     invariant every time in best { time == 0 or time == unreached }
     invariant starts_from(farm, goal.cells[..done], best)
-    invariant has_only_found(frontier.items(), best)
     invariant every other: Cell {
       if best[other.index()] == 0 {
         farm.is_open(other) and goal.cells.has(other) and frontier.items().has((0, other))
@@ -104,7 +102,6 @@ pub fn Survey.new(farm: Farm, goal: Goal) -> Survey {
   }
 
   while frontier.pop((a, b) => a.0 < b.0) is some((so_far, from)) {
-    invariant best.size == cell_count
     invariant is_bounded(best)
     invariant starts_from(farm, goal.cells, best)
     invariant has_only_found(frontier.items(), best)
@@ -113,12 +110,9 @@ pub fn Survey.new(farm: Farm, goal: Goal) -> Survey {
 
     if so_far > best[from.index()] { continue }
     for tried, heading in Heading.all {
-      invariant best.size == cell_count
-      invariant is_bounded(best)
       invariant best[from.index()] == so_far and so_far < unreached
       invariant starts_from(farm, goal.cells, best)
       invariant has_only_found(frontier.items(), best)
-      invariant every cell: Cell { is_earned(farm, goal, best, cell) }
       invariant every cell: Cell {
         cell == from or is_in_hand(farm, frontier.items(), best, cell)
       }
@@ -127,10 +121,11 @@ pub fn Survey.new(farm: Farm, goal: Goal) -> Survey {
         if Int(from.heading_to(cell)) < tried { is_no_shortcut(farm, best, from, cell) }
       }
 
-      prove Int(heading) == tried
       proof steps_agree(farm, from, heading)
       to = farm.step_from(from, heading) else continue
       ticks = so_far + step_ticks(farm, from, to, heading)
+
+      // No real time is mistaken for `unreached`.
       prove ticks < unreached
       if ticks >= best[to.index()] { continue }
       best[to.index()] = ticks

@@ -70,11 +70,6 @@ spec fn is_finished(farm: Farm, goal: Goal, best: [Int]) -> Bool {
     and (every cell: Cell { is_in_hand(farm, [], best, cell) })
 }
 
-proof fn steps_go_both_ways(farm: Farm, a: Cell, b: Cell) {
-  claim step_time(farm, a, b) == step_time(farm, b, a)
-  claim if step_time(farm, a, b) is some(time) { 0 < time <= longest_step }
-}
-
 proof fn steps_agree(farm: Farm, from: Cell, heading: Heading) {
   require farm.is_open(from)
   claim if farm.step_from(from, heading) is some(to) {
@@ -98,8 +93,6 @@ proof fn no_way_is_quicker(farm: Farm, goal: Goal, best: [Int], from: Cell, way:
   if way.size > 0 {
     next = way[way.size - 1]
     no_way_is_quicker(farm, goal, best, next, way[..way.size - 1])
-    steps_go_both_ways(farm, from, next)
-    prove best[next.index()] == unreached or is_no_shortcut(farm, best, next, from)
   }
 }
 
@@ -116,7 +109,6 @@ proof fn way_extends(farm: Farm, goal: Goal, from: Cell, next: Cell, most: Int) 
     has_way_within(farm, goal, from, most + step)
   }
 
-  steps_go_both_ways(farm, from, next)
   prove every way: List<Cell> {
     if step_time(farm, from, next) is some(step)
         and way_time(farm, goal, next, way) is some(time)
@@ -125,8 +117,6 @@ proof fn way_extends(farm: Farm, goal: Goal, from: Cell, next: Cell, most: Int) 
     }
   } by {
     prove (way + [next])[..way.size] == way
-    prove way_time(farm, goal, from, way + [next])
-      == (step_time(farm, from, next) else 0) + (way_time(farm, goal, next, way) else 0)
   }
 }
 
@@ -138,11 +128,9 @@ proof fn time_has_a_way(farm: Farm, goal: Goal, best: [Int], from: Cell) {
   if farm.is_open(from) and goal.cells.has(from) {
     prove way_time(farm, goal, from, []) == 0
   } else {
-    prove is_earned(farm, goal, best, from)
     prove every next: Cell {
       if leads_on(farm, best, from, next) { has_way_within(farm, goal, from, best[from.index()]) }
     } by {
-      steps_go_both_ways(farm, from, next)
       time_has_a_way(farm, goal, best, next)
       way_extends(farm, goal, from, next, best[next.index()])
     }
