@@ -25,7 +25,8 @@ pub fn meddle(edit world: World, edit rng: Rng) {
     2 | 3 => draw_line(edit world, edit rng, :lay_track)
     4 => draw_line(edit world, edit rng, :clear)
     5 | 6 => world.carts_on_duty = rng.below(yard.cart_count + 1)
-    else => shut_gate(edit world, edit rng)
+    7 => shut_gate(edit world, edit rng)
+    else => shut_in_a_cart(edit world)
   }
 }
 
@@ -45,4 +46,12 @@ fn draw_line(edit world: World, edit rng: Rng, change: Change) {
 fn shut_gate(edit world: World, edit rng: Rng) {
   gate = rng.choice(world.farm.cells_of(:gate)) else return
   landscaping.change_ground(edit world, [gate], :toggle_gate) catch :machine_in_the_way {}
+}
+
+fn shut_in_a_cart(edit world: World) {
+  cells = world.ids_of(:cart).map(cart => world.footprint(cart).tail)
+  areas = world.plots.map(plot => plot.field.area)
+  pen = areas.first_where(area => cells.any(cell => area.surrounds(cell))) else return
+  gates = world.farm.cells_of(:gate).filter(gate => pen.has(gate))
+  landscaping.change_ground(edit world, gates, :toggle_gate) catch :machine_in_the_way {}
 }

@@ -262,6 +262,28 @@ test "a cart is free again if its combine turns out to have room for the rest of
   expect is_free(world, cart)
 }
 
+test "a cart is free again as soon as a new field blocks its way, or its combine's is cleared" {
+  var world = World { ..World(), carts_on_duty: 1 }
+  landscaping.add_field(edit world, Cell { x: 60, y: 16 }, Cell { x: 75, y: 25 })
+  run_until(edit world, later => later.drivers[cart].job is :to_meeting(_))
+  if each(true, false) {
+    landscaping.add_field(edit world, Cell { x: 54, y: 10 }, Cell { x: 59, y: 30 })
+  } else {
+    landscaping.remove_field(edit world, Cell { x: 65, y: 20 })
+  }
+
+  expect world.drivers[cart].job == :idle
+}
+
+test "a cart sets off for a stopped combine within a second of coming on duty" {
+  var world = World { ..with_one_field(), carts_on_duty: 0 }
+  combine = await_worker(edit world, 0)
+  world.run(each(60, 61))
+  world.carts_on_duty = 1
+  world.run(1)
+  expect world.cart_serving(combine) == cart
+}
+
 // Lets a combine mow on with no cart, to see how long it lasts. It's none if it needn't stop.
 fn ticks_until_full(take world: World, combine: MachineId) -> Int? {
   var ticks = 0
@@ -313,7 +335,7 @@ test "whatever the viewer does, carts go to the reachable combines that would re
   set_time_limit(600s)
   var rng = random.new(seed)
   var world = World { ..drawn_farm(edit rng), carts_on_duty: 2 }
-  world.run(20)
+  world.run(35)
   for _ in 0..10 {
     meddle(edit world, edit rng)
     for id in world.ids_of(:cart) {

@@ -43,7 +43,10 @@ pub fn send_to(edit world: World, id: MachineId, job: Job, goal: Goal) -> ignora
 
 // Looks afresh for a way to a driver's goal, and gives up the job if there's none.
 pub fn reroute(edit world: World, id: MachineId) {
-  claim if world.drivers[id].goal is some(kept) { has_way_to(world.farm, kept, world.footprint(id).next) }
+  claim if world.drivers[id].goal is some(kept) {
+    has_way_to(world.farm, kept, world.footprint(id).next)
+  }
+
   claim world.drivers[id].goal == old world.drivers[id].goal or world.drivers[id].job == :idle
 
   driver = copy world.drivers[id]
