@@ -19,18 +19,37 @@ What you draw isn't saved.
 1. **Grain standing, in tanks, in carts and in silos always totals 360,000 kg.** So a new crop takes all of its grain out of the silos, and clearing a field puts it back.
 2. **Carts never drive over standing crop.**
 3. **A free cart goes to the reachable combine that will otherwise have to stop soonest.** A cart is free if it's on duty, isn't serving a combine or tipping, and has room for two thirds of a tank. The plan is made afresh each second, and a cart only sets off when it's time to.
+4. **Grain only leaves a machine at the pit, or from a combine into a cart that's beside it.** Apart from clearing a field, the pit is the only way into the silos.
+5. **A cart whose meeting can no longer be reached is free again.**
+
+The spec leaves parts of rule 3 open, and they're settled like this. A combine only needs one cart, so a cart may pass a more urgent combine if another is kept for it. A tie goes to the shorter drive. A combine only counts once it's at work in its field, and a cart that's taken off duty finishes the trip that it's on.
 
 ### What's proved
 
-- The total never changes, nothing holds less than no grain, and no machine holds more than fits. The four figures that are given to the dashboard add up to that total (rules/farm.stet).
-- No cell that a cart covers has any crop in it. That includes the cells under its trailer, the one that it's about to enter, and those that it brushes on a diagonal (rules/farm.stet).
-- Given a list of the trips that free carts could make, the dispatcher only sends a cart past a more urgent combine if another cart has been chosen for that one. No cart or combine is chosen twice, and no trip is left out unless its cart or its combine has been chosen for another (rules/dispatch.stet).
-- A meeting is never planned for after the forecast stop (rules/forecast.stet).
+The files named here are in rules/. No proof says that a tick ends, or that it never panics.
+
+- **Rule 1.** The total never changes, nothing holds less than no grain, and no machine holds more than fits. Each of the four figures that are given to the dashboard is right (farm.stet).
+- **Rule 2.** No cell that a cart covers has any crop in it, and driving never changes the crop. That includes the cells under its trailer, the one that it's about to enter, and those that it brushes on a diagonal (farm.stet, machine.stet).
+- **Rule 3,** for each round of dispatching (haulage.stet):
+  - It only sends carts that are free, as defined above, and only to a combine that they can reach and that has no cart. If one could have reached a combine that's forecast to stop sooner, another cart is sent there or kept free for it.
+  - No cart or combine is in the plan twice. A combine is only left out if every free cart that could reach it is needed at least as soon elsewhere. It gets the nearest cart that isn't (dispatch.stet).
+  - A cart in the plan sets off once it's due, provided that the round's searches for routes all find one. It's due, at the latest, when it has a second to spare.
+- **"Reachable."** A cart counts as able to reach a combine exactly when there's a way over open ground to the place where it should line up. Its drive is timed by the quickest such way, leaving out turns and traffic (routes.stet). Choosing that place is only tested.
+- **"Soonest."** The forecast stop is the first step of its course that the combine won't have room for. What it cuts before then fits in its tank, and it never stops with 500 kg more room than the next cell needs. A meeting is never planned for after that stop (forecast.stet). Turning that step into a time is only tested.
+- **Rule 5.** When a driver plans again, or its meeting place moves, it gives up the job unless there's a way there (traffic.stet, haulage.stet). That it's made to plan again is only tested.
+
+### What's checked as it runs
+
+**Rule 4** is checked on every call. The farm refuses to tip unless the machine is at the pit, or to pour unless it's from a combine into a cart within two cells. It's proved that none of the farm's methods gets round those checks, and that a request which meets them is carried out (farm.stet). That the drivers never ask for anything else is only tested, and one that did would panic. So would one that tried to drive a cart into crop.
 
 ### What's only tested
 
-- The list that the dispatcher is given, and what's done with its answer: which carts are free, which combines they can reach, when each will stop, and when to set off. The forecasts are compared with what happens when no cart comes.
-- That the nearest cart is chosen, and arrives in time and on the cut side. With four carts on the farm that the page opens with, combines stand still for less than 0.5% of their first 15 minutes of work.
+A "drawn farm" here has random fields and tracks. Most tests then change it as a viewer might (drawn_farms.tests).
+
+- **What rule 3's proofs start from:** which ground is open, how long a step takes, where a cart lines up, how much room the forecast is given, and the time of the stop. Surveys and stops are compared with plain versions. On drawn farms with no carts or traffic, each forecast has the right cell and is within a quarter of a second.
+- **Rule 3 from end to end.** On drawn farms, while gates shut and carts go off duty, the carts that are sent are compared with the order in which the combines would really stop. The plan is made each second.
+- That a route is found wherever there's a way, and ends at its goal. That drivers plan again after each change to the land.
+- That a cart arrives in time and on the cut side. With four carts on the farm that the page opens with, combines stand still for less than 0.5% of their first 15 minutes of work.
 - That fields are cut completely and sown again, and that machines get home after random changes to the land.
 - The picture: that carts are drawn off the crop with the spout over their trailers, that each kind of thing appears where it should, and what the dashboard says.
 
@@ -40,7 +59,7 @@ Machines give way to each other, but that isn't a rule. One that's held up for f
 
 It's all in site/src.
 
-- **rules/** is the simulation, on a grid and in whole numbers. Start with farm.stet, which owns the grain, and world.stet, which runs a tick. haulage.stet and rendezvous.stet are the carts' work.
+- **rules/** is the simulation, on a grid and in whole numbers. Start with farm.stet, which owns the grain, and world.stet, which runs a tick. haulage.stet and rendezvous.stet are the carts' work, and proofs/ has the lemmas about surveys.
 - **picture/** draws it, starting from scene.stet. There are no images, since every shape is cut out of a quad by its shader.
 - The files beside those are the page. session.stet keeps the world, and controls.stet handles the pointer.
 
