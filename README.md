@@ -30,9 +30,9 @@ The files named here are in rules/. No proof says that a tick ends, or that it n
 
 - **Rule 1.** The total never changes, nothing holds less than no grain, and no machine holds more than fits. Each of the four figures that are given to the dashboard is right (farm.stet).
 - **Rule 2.** No cell that a cart covers has any crop in it, and driving never changes the crop. That includes the cells under its trailer, the one that it's about to enter, and those that it brushes on a diagonal (farm.stet, machine.stet).
-- **Rule 3,** for each round of dispatching (haulage.stet):
+- **Rule 3,** for each round of dispatching (haulage.stet, dispatch.stet):
   - It only sends carts that are free, as defined above, and only to a combine that they can reach and that has no cart. If one could have reached a combine that's forecast to stop sooner, another cart is sent there or kept free for it.
-  - No cart or combine is in the plan twice. A combine is only left out if every free cart that could reach it is needed at least as soon elsewhere. It gets the nearest cart that isn't (dispatch.stet).
+  - No cart or combine is in the plan twice. A combine is only left out if every free cart that could reach it is needed at least as soon elsewhere. It gets the nearest cart that isn't.
   - A cart in the plan sets off once it's due, provided that the round's searches for routes all find one. It's due, at the latest, when it has a second to spare.
 - **"Reachable."** A cart counts as able to reach a combine exactly when there's a way over open ground to the place where it should line up. Its drive is timed by the quickest such way, leaving out turns and traffic (routes.stet). Choosing that place is only tested.
 - **"Soonest."** The forecast stop is the first step of its course that the combine won't have room for. What it cuts before then fits in its tank, and it never stops with 500 kg more room than the next cell needs. A meeting is never planned for after that stop (forecast.stet). Turning that step into a time is only tested.
@@ -46,7 +46,7 @@ The files named here are in rules/. No proof says that a tick ends, or that it n
 
 A "drawn farm" here has random fields and tracks. Most tests then change it as a viewer might (drawn_farms.tests).
 
-- **What rule 3's proofs start from:** which ground is open, how long a step takes, where a cart lines up, how much room the forecast is given, and the time of the stop. Surveys and stops are compared with plain versions. On drawn farms with no carts or traffic, each forecast has the right cell and is within a quarter of a second.
+- **What rule 3's proofs start from:** which combines call for a cart, which ground is open, how long a step takes, where a cart lines up, how much room the forecast is given, and the time of the stop. Surveys and stops are compared with plain versions. On drawn farms with no carts or traffic, each forecast has the right cell and is within a quarter of a second.
 - **Rule 3 from end to end.** On drawn farms, while gates shut and carts go off duty, the carts that are sent are compared with the order in which the combines would really stop. The plan is made each second.
 - That a route is found wherever there's a way, and ends at its goal. That drivers plan again after each change to the land.
 - That a cart arrives in time and on the cut side. With four carts on the farm that the page opens with, combines stand still for less than 0.5% of their first 15 minutes of work.

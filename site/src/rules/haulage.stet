@@ -136,6 +136,17 @@ fn plan_trips(world: World) -> List<Trip> {
     }
   }
 
+  // Each gets the nearest cart that isn't.
+  claim every trip in result {
+    every other in possible_trips(world) {
+      if other.combine == trip.combine and other.drive_time < trip.drive_time {
+        any chosen in result {
+          chosen.cart == other.cart and chosen.stops_in <= trip.stops_in
+        }
+      }
+    }
+  }
+
   dispatch.choose(possible_trips(world))
 }
 
