@@ -112,6 +112,13 @@ pub fn dispatch_carts(edit world: World) {
     prove open_call(old world, trip.cart, trip.combine) == call
     if is_due(call, trip) { answer(edit world, trip.cart, call) }
   }
+
+  // Every cart in the plan is still there for its combine, so the others may pass that one by.
+  prove every trip in plan { is_kept_for(old world, world, trip.cart, trip.combine) }
+  prove every trip in plan {
+    world.drivers[trip.cart] == old world.drivers[trip.cart]
+      or is_sent_by_rule(old world, world, trip.cart, trip.combine)
+  }
 }
 
 // Which cart is to go to which combine, now or later.
