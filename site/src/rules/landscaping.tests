@@ -75,6 +75,13 @@ test "a field whose only gate leads into another field gets one of its own" {
   expect gates(world).map(gate => gate.x).sorted() == [50, 60]
 }
 
+test "a field that's drawn across another's only gate doesn't shut that one in" {
+  var world = World()
+  add_field(edit world, Cell { x: 60, y: 16 }, Cell { x: 75, y: 25 })
+  add_field(edit world, Cell { x: 54, y: 10 }, Cell { x: 59, y: 30 })
+  expect Survey(world.farm, yard.pit).ticks_from(world.plots[0].field.cell_at(0)) is not none
+}
+
 test "removing a field returns its grain, and leaves its neighbor's hedge whole" {
   var world = World()
   add_field(edit world, corner, opposite)
