@@ -1,7 +1,7 @@
 // Farms such as a viewer might draw. They're grown from a seed, since corners that are generated
 // directly seldom make a field that fits.
 import random { Rng }
-import ./grid { Cell, columns, rows }
+import ./grid { Area, Cell, columns, rows }
 import ./landscaping { Change }
 import ./world { World }
 import ./yard
@@ -36,6 +36,14 @@ fn draw_field(edit world: World, edit rng: Rng) {
     landscaping.add_field(edit world, any_cell(edit rng), any_cell(edit rng)) catch _ { continue }
     return
   }
+}
+
+// Two corners for a field whose hedge is in line with another's, or right beside that line.
+pub fn corners_beside(area: Area, edit rng: Rng) -> (Cell, Cell)? {
+  x = if rng.below(2) == 0 { area.left - rng.below(2) } else { area.right + rng.below(2) }
+  y = if rng.below(2) == 0 { area.top - rng.below(2) } else { area.bottom + rng.below(2) }
+  (corner, opposite) = (any_cell(edit rng), any_cell(edit rng))
+  (try Cell.at(x, corner.y), try Cell.at(opposite.x, if rng.below(2) == 0 { y } else { opposite.y }))
 }
 
 fn draw_line(edit world: World, edit rng: Rng, change: Change) {

@@ -1,5 +1,8 @@
+import random
+import ./drawn_farms { corners_beside, drawn_farm }
 import ./helpers { run_traffic }
 import ./home_farm
+import ./plain
 
 const corner = Cell { x: 50, y: 16 }
 const opposite = Cell { x: 65, y: 24 }
@@ -80,6 +83,29 @@ test "a field that's drawn across another's only gate doesn't shut that one in" 
   add_field(edit world, Cell { x: 60, y: 16 }, Cell { x: 75, y: 25 })
   add_field(edit world, Cell { x: 54, y: 10 }, Cell { x: 59, y: 30 })
   expect Survey(world.farm, yard.pit).ticks_from(world.plots[0].field.cell_at(0)) is not none
+}
+
+test "a new field never cuts any ground off from the silos, apart from its own hedge and crop" (
+  seed: u32,
+) {
+  set_time_limit(300s)
+  var rng = random.new(seed)
+  var world = drawn_farm(edit rng), before = plain.drive_times(world.farm, [yard.past_pit])
+  for _ in 0..200 {
+    neighbor = rng.choice(world.plots)?.field.area else return
+    (a, b) = corners_beside(neighbor, edit rng) else continue
+    add_field(edit world, a, b) catch _ { continue }
+
+    after = plain.drive_times(world.farm, [yard.past_pit])
+    for index, time in before {
+      cell = Cell.from_index(index)
+      is_planted = Area.between(a, b).has(cell)
+        and (not Area.between(a, b).surrounds(cell) or world.farm.crop_at(cell) > 0)
+      expect time is none or is_planted or after[index] is not none
+    }
+
+    before = after
+  }
 }
 
 test "removing a field returns its grain, and leaves its neighbor's hedge whole" {
