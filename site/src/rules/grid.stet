@@ -73,6 +73,8 @@ table heading_of(dx: Int, dy: Int) -> Heading {
 // A rectangle of cells, which includes all four of its edges.
 pub data Area { left: Column, top: Row, right: Column, bottom: Row }
 
+pub const whole_map = Area { left: 0, top: 0, right: columns - 1, bottom: rows - 1 }
+
 pub fn Area.between(a: Cell, b: Cell) -> Area {
   Area { left: min(a.x, b.x), top: min(a.y, b.y), right: max(a.x, b.x), bottom: max(a.y, b.y) }
 }

@@ -262,17 +262,29 @@ test "a cart is free again if its combine turns out to have room for the rest of
   expect is_free(world, cart)
 }
 
-test "a cart is free again as soon as a new field blocks its way, or its combine's is cleared" {
+// The cart has just set off for a field at the east edge of the map.
+fn with_cart_on_its_way() -> World {
   var world = World { ..World(), carts_on_duty: 1 }
   landscaping.add_field(edit world, Cell { x: 60, y: 16 }, Cell { x: 75, y: 25 })
   run_until(edit world, later => later.drivers[cart].job is :to_meeting(_))
-  if each(true, false) {
-    landscaping.add_field(edit world, Cell { x: 54, y: 10 }, Cell { x: 59, y: 30 })
-  } else {
-    landscaping.remove_field(edit world, Cell { x: 65, y: 20 })
+  world
+}
+
+test "a cart is free again as soon as its combine's field is cleared" {
+  var world = with_cart_on_its_way()
+  landscaping.remove_field(edit world, Cell { x: 65, y: 20 })
+  expect world.drivers[cart].job == :idle
+}
+
+test "a cart finds another way to its meeting as soon as a new field is drawn across the old one" {
+  var world = with_cart_on_its_way()
+  landscaping.add_field(edit world, Cell { x: 54, y: 10 }, Cell { x: 59, y: 30 })
+  var cell = world.footprint(cart).next
+  for heading in reverse world.drivers[cart].route {
+    cell = world.farm.step_from(cell, heading) else panic("the route is shut")
   }
 
-  expect world.drivers[cart].job == :idle
+  expect world.drivers[cart].job is :to_meeting(_) and world.plots[0].field.area.surrounds(cell)
 }
 
 test "a cart sets off for a stopped combine within a second of coming on duty" {

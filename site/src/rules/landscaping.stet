@@ -3,9 +3,9 @@ import ./crop { Growth, Plot, yield_at }
 import ./farm { Farm, Ground }
 import ./field { Field }
 import ./fieldwork
-import ./grid { Area, Cell, Heading }
+import ./grid { Area, Cell, Heading, whole_map }
 import ./machine { fleet_size }
-import ./routes { Survey }
+import ./routes { Goal, Survey }
 import ./traffic
 import ./world { World, ticks_per_second }
 import ./yard
@@ -21,6 +21,8 @@ pub table Refusal    | reason: Str {
 // A new field ripens in moments, from its first row to its last, so the viewer doesn't have to
 // wait.
 const quick_ripening = 5 * ticks_per_second
+
+const straight_headings = [Heading.east, :south, :west, :north]
 
 // Why a field can't be made between two corners, or none if it can.
 pub fn field_refusal(farm: Farm, corner: Cell, opposite: Cell) -> Refusal? {
@@ -48,6 +50,7 @@ fn is_under_machine(farm: Farm, cell: Cell) -> Bool {
 pub fn add_field(edit world: World, corner: Cell, opposite: Cell, ripening: Int = quick_ripening) {
   if field_refusal(world.farm, corner, opposite) is some(refusal) { fail refusal }
   field = Field.between(corner, opposite) else fail Refusal.too_small
+  before = Survey(world.farm, yard.pit)
 
   for cell in field.area.cells() {
     world.farm.set_ground(cell, enclosed_ground(world.farm, field.area, cell))
@@ -62,7 +65,7 @@ pub fn add_field(edit world: World, corner: Cell, opposite: Cell, ripening: Int 
 
   plot = Plot { field, stage: :sown(fieldwork.ready_at(world, field)) }
   world.plots.push(plot)
-  ensure_gate(edit world.farm, field)
+  keep_ways_open(edit world.farm, field.area, before)
   replan(edit world)
 }
 
@@ -77,7 +80,7 @@ fn enclosed_ground(farm: Farm, area: Area, cell: Cell) -> Ground {
 
 // The cell just beyond a piece of hedge. It's none at a corner, where a gate would lead nowhere.
 fn outside_of(area: Area, cell: Cell) -> Cell? {
-  for inward in [Heading.east, :south, :west, :north] {
+  for inward in straight_headings {
     if cell.neighbor(inward) is some(inside) and area.surrounds(inside) {
       return cell.neighbor(inward.reversed())
     }
@@ -86,16 +89,43 @@ fn outside_of(area: Area, cell: Cell) -> Cell? {
   none
 }
 
-// A field that can't be reached gets a gate on the quickest way to the silos.
-fn ensure_gate(edit farm: Farm, field: Field) {
-  to_silos = Survey(farm, yard.pit)
-  if to_silos.ticks_from(field.cell_at(0)) is not none { return }
+// Gives a new field the gates that it needs, so that it can be reached, and so can all the ground
+// that could be `before` it was made.
+fn keep_ways_open(edit farm: Farm, area: Area, before: Survey) {
+  var to_silos = Survey(farm, yard.pit)
+  if to_silos.ticks_from(Cell { x: area.left + 1, y: area.top + 1 }) is none {
+    open_gate_toward(edit farm, area, to_silos)
+    to_silos = Survey(farm, yard.pit)
+  }
 
-  hedge = field.area.cells().filter(cell => not field.area.surrounds(cell))
-  choices = hedge.filter_map(
-    cell => some((cell, try to_silos.ticks_from(try outside_of(field.area, cell))))
-  )
-  if choices.min_by(((_, ticks)) => ticks) is some((best, _)) { farm.set_ground(best, :gate) }
+  // The nearest goes first, so that its gate is where the old way ran.
+  cut_off = whole_map.cells()
+    .filter(cell => before.ticks_from(cell) is not none and to_silos.ticks_from(cell) is none)
+    .sorted_by(cell => before.ticks_from(cell) else panic("it had a way"))
+  for cell in cut_off {
+    if area.has(cell) or to_silos.ticks_from(cell) is not none { continue }
+    to_cell = Survey(farm, Goal { cells: [cell] })
+    open_gate_toward(edit farm, area, to_cell)
+    to_silos = Survey(farm, yard.pit)
+  }
+}
+
+// Opens a field's hedge on the quickest way to a survey's goal, if there's any. A corner is a last
+// resort, since the next piece of hedge has to go too.
+fn open_gate_toward(edit farm: Farm, area: Area, survey: Survey) {
+  var choices = List<(List<Cell>, Int)>()
+  for cell in area.cells() {
+    for inward in straight_headings {
+      outside = cell.neighbor(inward.reversed()) else continue
+      if area.has(outside) { continue }
+      ticks = survey.ticks_from(outside) else continue
+      next = cell.neighbor(inward) else panic("a field is too thin")
+      choices.push((if area.surrounds(next) { [cell] } else { [cell, next] }, ticks))
+    }
+  }
+
+  (gates, _) = choices.min_by(((cells, ticks)) => (cells.size, ticks)) else return
+  for gate in gates { farm.set_ground(gate, :gate) }
 }
 
 // Turns the field around a cell back into meadow, apart from any hedge that another field shares.

@@ -85,6 +85,16 @@ test "a field that's drawn across another's only gate doesn't shut that one in" 
   expect Survey(world.farm, yard.pit).ticks_from(world.plots[0].field.cell_at(0)) is not none
 }
 
+test "ground that can only be reached at a new field's corner gets a gate there" {
+  var world = World()
+  for cell in [Cell { x: 48, y: 16 }, Cell { x: 49, y: 15 }, Cell { x: 49, y: 17 }] {
+    world.farm.set_ground(cell, :water)
+  }
+
+  add_field(edit world, corner, opposite)
+  expect Survey(world.farm, yard.pit).ticks_from(Cell { x: 49, y: 16 }) is not none
+}
+
 test "a new field never cuts any ground off from the silos, apart from its own hedge and crop" (
   seed: u32,
 ) {

@@ -4,17 +4,13 @@ import ./helpers { await_worker, fill_tank }
 import ./landscaping
 import ./machine { tank_capacity }
 import ./world { ticks_per_second }
-import ./yard
 
 test "on a drawn farm with no carts, every forecast of a combine's stop comes true" (seed: u32) {
   set_time_limit(300s)
   var rng = random.new(seed)
   var world = World { ..drawn_farm(edit rng), carts_on_duty: 0 }
 
-  // Only one field is worked, so that no traffic holds the combine up. It can't be one whose gate
-  // has had another's hedge drawn across it, since no combine would come.
-  to_silos = routes.Survey(world.farm, yard.pit)
-  world.plots.retain(plot => to_silos.ticks_from(plot.field.cell_at(0)) is not none)
+  // Only one field is worked, so that no traffic holds the combine up.
   world.plots.truncate(1)
   combine = await_worker(edit world, 0)
   fill_tank(edit world, combine, rng.below(tank_capacity / 2))
