@@ -31,6 +31,20 @@ test "a track makes a gate where it meets a hedge, whichever came first" {
   expect gates(world) == [Cell { x: 60, y: 24 }]
 }
 
+test "a diagonal track can be driven through a copse" {
+  var world = home_farm.new()
+  end = Cell { x: 75, y: 43 }
+  change_ground(edit world, Cell { x: 70, y: 38 }.line_to(end), :lay_track)
+  expect Survey(world.farm, yard.pit).ticks_from(end) is not none
+}
+
+test "a field that's drawn over a diagonal track gets a gate for it" {
+  var world = World()
+  change_ground(edit world, Cell { x: 52, y: 10 }.line_to(Cell { x: 62, y: 20 }), :lay_track)
+  add_field(edit world, corner, opposite)
+  expect gates(world) == [Cell { x: 58, y: 16 }]
+}
+
 test "fields may share a hedge, but not overlap each other or the yard" {
   var world = World()
   add_field(edit world, corner, opposite)
