@@ -1,5 +1,5 @@
 import random
-import ./drawn_farms { corners_beside, drawn_farm }
+import ./drawn_farms { any_cell, corners_beside, drawn_farm }
 import ./helpers { run_traffic }
 import ./home_farm
 import ./plain
@@ -43,6 +43,52 @@ test "a field that's drawn over a diagonal track gets a gate for it" {
   change_ground(edit world, Cell { x: 52, y: 10 }.line_to(Cell { x: 62, y: 20 }), :lay_track)
   add_field(edit world, corner, opposite)
   expect gates(world) == [Cell { x: 58, y: 16 }]
+}
+
+// Whether a machine can get from one cell to the next, straight or round a corner.
+fn can_pass(farm: Farm, from: Cell, to: Cell) -> Bool {
+  [to, Cell { x: from.x, y: to.y }, Cell { x: to.x, y: from.y }].any(
+    via => plain.step_time(farm, from, via.x - from.x, via.y - from.y) is not none
+      and plain.step_time(farm, via, to.x - via.x, to.y - via.y) is not none
+  )
+}
+
+test "a track in any direction can be driven along, whatever trees and hedges it goes through" (
+  seed: u32,
+) {
+  set_time_limit(120s)
+  var rng = random.new(seed)
+  var world = drawn_farm(edit rng)
+  for cell in world.farm.cells_of(:meadow) {
+    if rng.below(2) == 0 { world.farm.set_ground(cell, :wood) }
+  }
+
+  (from, to) = (any_cell(edit rng), any_cell(edit rng))
+  line = from.line_to(to)
+  change_ground(edit world, line, :lay_track)
+  is_off_limits = line.map(cell => world.farm.crop_at(cell) > 0 or yard.buildings.has(cell))
+  for k in 1..line.size {
+    expect is_off_limits[k - 1] or is_off_limits[k] or can_pass(world.farm, line[k - 1], line[k])
+  }
+}
+
+test "a track in any direction has a gate where it enters a field's side, whichever came first" (
+  from: Cell,
+  to: Cell,
+  is_track_first: Bool,
+) {
+  var world = World()
+  (area, line) = (Area.between(corner, opposite), from.line_to(to))
+  if not is_track_first { add_field(edit world, corner, opposite) }
+  change_ground(edit world, line, :lay_track)
+  if is_track_first { add_field(edit world, corner, opposite) }
+
+  for k in 1..line.size {
+    if area.has(line[k - 1]) == area.has(line[k]) { continue }
+    entry = if area.has(line[k]) { line[k] } else { line[k - 1] }
+    is_corner = [corner.x, opposite.x].has(entry.x) and [corner.y, opposite.y].has(entry.y)
+    expect is_corner or gates(world).has(entry)
+  }
 }
 
 test "fields may share a hedge, but not overlap each other or the yard" {
