@@ -22,8 +22,6 @@ pub table Refusal    | reason: Str {
 // wait.
 const quick_ripening = 5 * ticks_per_second
 
-const straight_headings = [Heading.east, :south, :west, :north]
-
 // Why a field can't be made between two corners, or none if it can.
 pub fn field_refusal(farm: Farm, corner: Cell, opposite: Cell) -> Refusal? {
   field = Field.between(corner, opposite) else return :too_small
@@ -69,24 +67,18 @@ pub fn add_field(edit world: World, corner: Cell, opposite: Cell, ripening: Int 
   replan(edit world)
 }
 
-// The hedge gets a gate wherever a track runs into the field.
+// The hedge gets a gate wherever a track runs into it, except at a corner, where one would lead
+// nowhere.
 fn enclosed_ground(farm: Farm, area: Area, cell: Cell) -> Ground {
   if area.surrounds(cell) { return :soil }
-  match (farm.ground_at(cell), outside_of(area, cell).map(outside => farm.ground_at(outside))) {
-    (:gate, _) | (:track, some(:track)) => :gate
+  is_corner = [area.left, area.right].has(cell.x) and [area.top, area.bottom].has(cell.y)
+  outside =
+    Heading.all.filter_map(heading => cell.neighbor(heading)).filter(near => not area.has(near))
+  match farm.ground_at(cell) {
+    :gate => :gate
+    :track if not is_corner and outside.any(near => farm.ground_at(near) == :track) => :gate
     else => :hedge
   }
-}
-
-// The cell just beyond a piece of hedge. It's none at a corner, where a gate would lead nowhere.
-fn outside_of(area: Area, cell: Cell) -> Cell? {
-  for inward in straight_headings {
-    if cell.neighbor(inward) is some(inside) and area.surrounds(inside) {
-      return cell.neighbor(inward.reversed())
-    }
-  }
-
-  none
 }
 
 // Gives a new field the gates that it needs, so that it can be reached, and so can all the ground
@@ -115,7 +107,7 @@ fn keep_ways_open(edit farm: Farm, area: Area, before: Survey) {
 fn open_gate_toward(edit farm: Farm, area: Area, survey: Survey) {
   var choices = List<(List<Cell>, Int)>()
   for cell in area.cells() {
-    for inward in straight_headings {
+    for inward in [Heading.east, :south, :west, :north] {
       outside = cell.neighbor(inward.reversed()) else continue
       if area.has(outside) { continue }
       ticks = survey.ticks_from(outside) else continue
@@ -156,8 +148,9 @@ table changed(ground: Ground, change: Change) -> Ground {
   _                | _                          => ground
 }
 
-// Makes a change to each of the cells that it applies to.
-pub fn change_ground(edit world: World, cells: [Cell], change: Change) {
+// Makes a change to each cell of a line that it applies to.
+pub fn change_ground(edit world: World, line: [Cell], change: Change) {
+  cells = line + (if change == :lay_track { corners_needed(world.farm, line) } else { [] })
   affected =
     cells.filter(cell => changed(world.farm.ground_at(cell), change) != world.farm.ground_at(cell))
   if affected.any(
@@ -171,6 +164,22 @@ pub fn change_ground(edit world: World, cells: [Cell], change: Change) {
   }
 
   if not affected.is_empty() { replan(edit world) }
+}
+
+// No machine fits diagonally between two solid cells, so there a track has to go round by one of
+// them.
+fn corners_needed(farm: Farm, line: [Cell]) -> List<Cell> {
+  var corners = List<Cell>()
+  for k in 1..line.size {
+    (from, to) = (line[k - 1], line[k])
+    if not from.heading_to(to).is_diagonal() { continue }
+    sides = [Cell { x: from.x, y: to.y }, Cell { x: to.x, y: from.y }]
+    if sides.any(side => farm.ground_at(side).top_speed > 0) { continue }
+    corner = sides.first_where(side => changed(farm.ground_at(side), :lay_track).top_speed > 0)
+    corners.push(corner else continue)
+  }
+
+  corners
 }
 
 // Any change may have opened a quicker way for a driver, or shut the one that they were taking.
