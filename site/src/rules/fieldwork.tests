@@ -71,3 +71,16 @@ test "a drill doesn't sow under a machine that's standing on the stubble" {
   world.run(20)
   expect world.farm.crop_at(cell) > 0
 }
+
+test "on a farm with many fields, the newest is sown again like the rest" {
+  set_time_limit(120s)
+  var world = World()
+  for y in [0, 8, 28, 36] {
+    for x in [0, 12, 24, 36, 48] {
+      landscaping.add_field(edit world, Cell { x, y }, Cell { x: x + 9, y: y + 5 })
+    }
+  }
+
+  run_until(edit world, later => later.plots[19].stage is :stubble(_))
+  run_until(edit world, later => later.plots[19].stage is :sown(_))
+}
