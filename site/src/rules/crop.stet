@@ -18,4 +18,11 @@ pub data Growth { sown_at: Int = 0, ripe_at: Int = 0 }
 
 pub type Stage = sown(ready_at: Int) | stubble(since: Int)
 
+// The tick from which a field counts as waiting for its next machine.
+pub fn Stage.waits_from(self) -> Int {
+  match self {
+    :sown(tick) | :stubble(tick) => tick
+  }
+}
+
 pub data Plot { field: Field, stage: Stage }

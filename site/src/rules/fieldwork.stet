@@ -15,9 +15,10 @@ pub const sowing_speed = 50
 const resting_ticks = 40 * ticks_per_second
 const ripening_ticks = 60 * ticks_per_second
 
-// Gives each field that's ready for a machine the nearest one that's free.
+// Gives each field that's ready for a machine the nearest one that's free, starting with the field
+// that has waited longest.
 pub fn assign_fields(edit world: World) {
-  for plot in copy world.plots {
+  for plot in world.plots.sorted_by(waiting => waiting.stage.waits_from()) {
     kind = machine_needed(world, plot) else continue
     if world.drivers.any(driver => driver.job.field() == plot.field) { continue }
     free = world.ids_of(kind).filter(id => can_start_field(world, id))
