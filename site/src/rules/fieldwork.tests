@@ -113,3 +113,23 @@ test "no field gets a combine or a drill while one that has waited longer for it
     }
   }
 }
+
+// Takes each crop straight to the silos, as if it had just been harvested.
+fn reap(edit world: World) {
+  for k, plot in copy world.plots {
+    if plot.stage is not :sown(_) { continue }
+    for cell in plot.field.crop_cells() { world.farm.uproot(cell) }
+    world.plots[k].stage = :stubble(world.now)
+  }
+}
+
+test "two bare fields that need more seed than the farm has don't bring it to a standstill" {
+  set_time_limit(120s)
+  var world = World()
+  for x in [0, 46] {
+    landscaping.add_field(edit world, Cell { x, y: 0 }, Cell { x: x + 29, y: 43 })
+    reap(edit world)
+  }
+
+  run_until(edit world, later => later.plots.any(plot => plot.stage is :sown(_)))
+}
