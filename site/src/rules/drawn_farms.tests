@@ -31,7 +31,7 @@ pub fn meddle(edit world: World, edit rng: Rng) {
 }
 
 // Tries again if it's refused, and in the end gives up.
-fn draw_field(edit world: World, edit rng: Rng) {
+pub fn draw_field(edit world: World, edit rng: Rng) {
   for _ in 0..50 {
     landscaping.add_field(edit world, any_cell(edit rng), any_cell(edit rng)) catch _ { continue }
     return

@@ -1,3 +1,5 @@
+import random
+import ./drawn_farms { draw_field }
 import ./grid { Heading }
 import ./helpers { await_worker, run_until, with_one_field }
 import ./landscaping
@@ -132,4 +134,39 @@ test "two bare fields that need more seed than the farm has don't bring it to a 
   }
 
   run_until(edit world, later => later.plots.any(plot => plot.stage is :sown(_)))
+}
+
+test "however much of the map is fields, each gets sown as long as the crops are brought in" {
+  set_time_limit(600s)
+  var rng = random.new(each(0..12)), world = World()
+
+  // Two fields take up nearly all the room on each side of the yard, and others fill the gaps.
+  (width, height) = if rng.below(2) == 0 { (29, 43) } else { (75, 16) }
+  (dx, dy) = (width - rng.below(2), height - rng.below(2))
+  for (corner, opposite) in [
+    (Cell { x: 0, y: 0 }, Cell { x: dx, y: dy }),
+    (Cell { x: 75, y: 43 }, Cell { x: 75 - dx, y: 43 - dy }),
+  ] {
+    landscaping.add_field(edit world, corner, opposite)
+    reap(edit world)
+  }
+
+  for _ in 0..rng.below(8) {
+    draw_field(edit world, edit rng)
+    reap(edit world)
+  }
+
+  // One drill alone could do it in this many seconds, with a minute to drive to each field.
+  var is_sown = world.plots.map(_ => false)
+  for _ in 0..40 + world.plots.sum(plot => 60 + plot.field.last_step() / 3) {
+    world.run(1)
+    for k, plot in world.plots {
+      if plot.stage is :sown(_) { is_sown[k] = true }
+    }
+
+    if not is_sown.has(false) { break }
+    reap(edit world)
+  }
+
+  expect not is_sown.has(false)
 }
