@@ -13,6 +13,8 @@ pub fn yield_at(cell: Cell) -> Size {
     + (fertility * F32(richest_crop - poorest_crop)).to_int_clamped(0, richest_crop - poorest_crop)
 }
 
+pub fn seed_for(field: Field) -> Int { field.crop_cells().sum(yield_at) }
+
 // The ticks at which a cell's crop was sown and will be ripe.
 pub data Growth { sown_at: Int = 0, ripe_at: Int = 0 }
 

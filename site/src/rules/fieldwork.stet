@@ -1,5 +1,6 @@
 // Sends combines to ripe fields and seed drills to bare ones, and drives them up and down the rows.
-import ./crop { Growth, Plot, Stage, yield_at }
+import ./crop { Growth, Plot, Stage, seed_for, yield_at }
+import ./farm { total_grain }
 import ./field { Field }
 import ./forecast
 import ./grid { Cell }
@@ -22,7 +23,7 @@ pub fn assign_fields(edit world: World) {
     kind = machine_needed(world, plot) else continue
     if world.drivers.any(driver => driver.job.field() == plot.field) { continue }
     free = world.ids_of(kind).filter(id => can_start_field(world, id))
-    if free.is_empty() { continue }
+    if free.is_empty() or (kind == :drill and not has_seed_for(world, plot.field)) { continue }
 
     survey = Survey(world.farm, Goal { cells: [plot.field.cell_at(0)] })
     drives = free.filter_map(id => some((try survey.ticks_from(world.footprint(id).next), id)))
@@ -39,6 +40,13 @@ fn machine_needed(world: World, plot: Plot) -> Kind? {
     :stubble(since) if is_behind or world.now >= since + resting_ticks => :drill
     else => none
   }
+}
+
+// Seed only comes back once its whole field has been sown and cut. So if the drills started on more
+// than the farm's grain would cover, they could wait for each other forever.
+fn has_seed_for(world: World, field: Field) -> Bool {
+  being_sown = world.ids_of(:drill).filter_map(id => world.drivers[id].job.field())
+  being_sown.sum(seed_for) + seed_for(field) <= total_grain
 }
 
 // A combine that's more than half full from its last field goes to the silos first.

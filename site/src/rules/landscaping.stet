@@ -1,5 +1,5 @@
 // The changes that the viewer can make to the land.
-import ./crop { Growth, Plot, yield_at }
+import ./crop { Growth, Plot, seed_for, yield_at }
 import ./farm { Farm, Ground }
 import ./field { Field }
 import ./fieldwork
@@ -31,7 +31,7 @@ pub fn field_refusal(farm: Farm, corner: Cell, opposite: Cell) -> Refusal? {
   }
 
   if cells.any(cell => is_under_machine(farm, cell)) { return :machine_in_the_way }
-  if field.crop_cells().sum(yield_at) > farm.silos { :too_little_grain } else { none }
+  if seed_for(field) > farm.silos { :too_little_grain } else { none }
 }
 
 // Two fields may share a hedge.
