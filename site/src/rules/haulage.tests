@@ -65,6 +65,15 @@ test "a free cart goes to the combine that will stop soonest, and not the neares
   expect first_served(world) == far
 }
 
+test "of two combines that have stopped, a free cart goes to the one that stopped first" {
+  (working, far, near) = with_far_and_near()
+  var world = World { ..working, carts_on_duty: 0 }
+  run_until(edit world, later => later.drivers[far].speed == 0)
+  expect world.drivers[near].speed > 0
+  run_until(edit world, later => later.drivers[near].speed == 0)
+  expect first_served(World { ..world, carts_on_duty: 1 }) == far
+}
+
 test "a free cart passes over a combine that it can't reach" {
   (both_open, _, near) = with_far_and_near()
   var world = both_open
