@@ -372,3 +372,28 @@ test "whatever the viewer does, carts go to the reachable combines that would re
     }
   }
 }
+
+test "on a drawn farm with one cart, no combine is served ahead of one that has stood full longer" (
+  seed: u32,
+) {
+  set_time_limit(600s)
+  var rng = random.new(seed), stood_for = List.filled(yard.combine_count, 0)
+  var world = World { ..drawn_farm(edit rng), carts_on_duty: 0 }
+  for tick in 0..100 * ticks_per_second {
+    if tick == 60 * ticks_per_second { world.carts_on_duty = 1 }
+    was_free = world.drivers[cart].job.meeting() is none
+    world.tick()
+    for id, ticks in copy stood_for {
+      is_standing = world.drivers[id].job is :working(_, _) and world.drivers[id].speed == 0
+      stood_for[id] = if is_standing and world.farm.machines[id].room() < 750 {
+        ticks + 1
+      } else {
+        0
+      }
+    }
+
+    if was_free and world.drivers[cart].job.meeting() is some(meeting) {
+      expect stood_for.all(ticks => ticks <= stood_for[meeting.combine] + ticks_per_second / 2)
+    }
+  }
+}
