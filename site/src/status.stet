@@ -17,7 +17,7 @@ fn describe_work(world: World, combine: MachineId) -> Text {
   if rendezvous.is_unloading(world, combine) { return "Unloading" }
 
   call = rendezvous.call_from(world, combine) else return "Finishing"
-  if call.stops_in == 0 {
+  if call.has_stopped() {
     "Full, stopped"
   } else {
     "Full in {call.stops_in.ceil_div(ticks_per_second)} s"

@@ -42,7 +42,7 @@ fn add_route(edit drawn: List<Ink>, world: World, cart: MachineId) {
 // The mark turns red and sends out ripples once the combine has had to stop there.
 fn add_stop(edit drawn: List<Ink>, call: Call, now: Int) {
   at = center_of(call.meeting.field.cell_at(call.stop))
-  color = if call.stops_in == 0 { alarm_red } else { white }
+  color = if call.has_stopped() { alarm_red } else { white }
   drawn.extend([ring(at, 0.3, color), dot(at, 0.18, color)])
-  if call.stops_in == 0 { drawn.push(ring(at, 0.3 + F32(now % 60) / 50, color)) }
+  if call.has_stopped() { drawn.push(ring(at, 0.3 + F32(now % 60) / 50, color)) }
 }

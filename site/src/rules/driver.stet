@@ -37,7 +37,8 @@ pub fn Job.field(self) -> Field? {
 }
 
 // `route` has the steps that are left, with the first step last. `remaining` is how far the nose
-// still has to go through its cell, and `waited` is how long it has been held up by traffic.
+// still has to go through its cell. `waited` is how long it has been held up by traffic, and
+// `full_for` is how long a combine has stood for want of room.
 pub data Driver {
   job: Job = :idle,
   goal: Goal? = none,
@@ -45,6 +46,7 @@ pub data Driver {
   remaining: Int = 0,
   speed: Int = 0,
   waited: Int = 0,
+  full_for: Int = 0,
 }
 
 const acceleration = 2

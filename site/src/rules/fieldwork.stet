@@ -108,8 +108,11 @@ pub fn ready_at(world: World, field: Field) -> Int {
 }
 
 fn mow(edit world: World, id: MachineId, field: Field, step: Int) {
-  may_go_on = has_room(world, id, field, step) and traffic.has_way(edit world, id)
-  has_crossed = world.drivers[id].roll(mowing_speed, may_go_on)
+  is_full = not has_room(world, id, field, step)
+  may_go_on = not is_full and traffic.has_way(edit world, id)
+  edit driver = world.drivers[id]
+  has_crossed = driver.roll(mowing_speed, may_go_on)
+  driver.full_for = if is_full and driver.speed == 0 { driver.full_for + 1 } else { 0 }
 
   // A cell counts as standing until the header has been right across it.
   if world.drivers[id].remaining <= 0 { world.farm.cut(id) }

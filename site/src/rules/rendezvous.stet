@@ -20,8 +20,10 @@ const grain_per_tick = 34
 const saved_by_turn = 380
 
 // A combine's need for a cart. It's in `row` now, and `stop` is the step that it won't have room
-// for. The times are in ticks from now.
+// for. The times are in ticks from now, so `stops_in` is negative once it has stopped.
 pub data Call { row: Int, stop: Int, stops_in: Int, meeting: Meeting, meets_in: Int }
+
+pub fn Call.has_stopped(self) -> Bool { @stops_in <= 0 }
 
 // Returns none unless the machine is a combine that will fill before it finishes its field.
 pub fn call_from(world: World, combine: MachineId) -> Call? {
@@ -40,7 +42,7 @@ pub fn call_from(world: World, combine: MachineId) -> Call? {
   Call {
     row: field.row_at(step),
     stop,
-    stops_in: (remaining + distance(field, step, stop)) / mowing_speed,
+    stops_in: (remaining + distance(field, step, stop)) / mowing_speed - world.drivers[combine].full_for,
     meeting,
     meets_in: (remaining + distance(field, step, meeting.step)) / mowing_speed,
   }
