@@ -1,7 +1,7 @@
 import random
 import ./drawn_farms { draw_field }
 import ./grid { Heading }
-import ./helpers { await_worker, run_until, with_one_field }
+import ./helpers { await_worker, fill_tank, run_until, with_one_field }
 import ./landscaping
 
 test "a combine drives out to a ripe field, and cuts all of it in alternating rows" {
@@ -28,6 +28,15 @@ test "a combine that no cart comes to stops just where it was forecast to" {
     else panic("it won't stop")
   world.run(60)
   expect world.drivers[id].job == :working(field, stop) and world.drivers[id].speed == 0
+}
+
+test "a combine with just enough room for its field finishes it without a cart" {
+  var world = World { ..World(), carts_on_duty: 0 }
+  landscaping.add_field(edit world, Cell { x: 50, y: 16 }, Cell { x: 63, y: 22 })
+  id = await_worker(edit world, 0)
+  fill_tank(edit world, id, machine.tank_capacity - world.farm.tally().standing)
+  world.run(40)
+  expect world.plots[0].stage is :stubble(_)
 }
 
 test "no combine sets out for a field until it has a gate" {
