@@ -65,3 +65,20 @@ test "in any field the stop is the plain version's, and is never just after a tu
     expect field.offset_at(step) >= 2
   }
 }
+
+test "in any field, a combine is forecast to stop exactly when the rest of the crop won't fit" (
+  a: Cell,
+  b: Cell,
+  progress: u16,
+  spare: i8,
+) {
+  field = Field.between(a, b) else return
+  next_step = Int(progress) % field.last_step()
+  var standing = List.filled(cell_count, 0)
+  for step in next_step..field.last_step() {
+    cell = field.cell_at(step)
+    if field.is_in_row(step) { standing[cell.index()] = yield_at(cell) }
+  }
+
+  expect (stopping_step(field, standing, next_step, standing.sum() + spare) is none) == (spare >= 0)
+}
