@@ -11,12 +11,14 @@ const cells_to_line_up = 4
 const cells_to_unload = 6
 const cells_to_spare = 3
 
-// The room that a combine needs in its tank before it takes a step. To finish a row it needs enough
-// to get well into another, so that it never stops where a cart couldn't come alongside.
+// The room that a combine needs in its tank before it takes a step. To finish any row but the last
+// it needs enough to get well into the next, so that it never stops where a cart couldn't come
+// alongside.
 pub fn room_needed(field: Field, crop: [Int], step: Int) -> Int {
-  ends_row = field.offset_at(step) == field.length - 1
+  turns_next =
+    field.offset_at(step) == field.length - 1 and field.row_at(step) < field.row_count - 1
   crop[field.cell_at(step).index()]
-    + (if ends_row { cells_to_straighten * richest_crop } else { 0 })
+    + (if turns_next { cells_to_straighten * richest_crop } else { 0 })
 }
 
 // The grain on the steps from `from` up to, but not including, `to`.

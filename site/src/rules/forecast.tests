@@ -18,6 +18,8 @@ test stop_with_room {
   // With these it could finish the first row, but only the second gets it safely round the turn.
   4_499  => 20
   4_500  => 25
+  11_999 => 64
+  12_000 => none
   12_500 => none
 }
 
@@ -40,7 +42,8 @@ fn plain_stop(field: Field, already_cut: Int, room: Int) -> Cell? {
     (row, along) = (k / field.length, k % field.length)
     cell = field.cell(row, if row % 2 == 0 { along } else { field.length - 1 - along })
     grain += yield_at(cell)
-    if grain > room or (along == field.length - 1 and grain + 500 > room) { return cell }
+    is_before_turn = along == field.length - 1 and row + 1 < field.row_count
+    if grain > room or (is_before_turn and grain + 500 > room) { return cell }
   }
 
   none
