@@ -1,4 +1,6 @@
+import ./rules/grid { Cell }
 import ./rules/helpers { await_worker, run_until, with_one_field }
+import ./rules/landscaping
 
 test "a combine counts down to its stop, waits there, and unloads once there's a cart" {
   var world = World { ..with_one_field(), carts_on_duty: 0 }
@@ -13,4 +15,23 @@ test "a combine counts down to its stop, waits there, and unloads once there's a
   world.carts_on_duty = 1
   run_until(edit world, later => later.farm.tally().in_carts > 0)
   expect describe(world, combine) == "Unloading"
+}
+
+test "a combine whose field has just been cleared is heading home, and isn't shut in" {
+  var world = with_one_field()
+  combine = await_worker(edit world, 0)
+  landscaping.remove_field(edit world, world.footprint(combine).next)
+  expect describe(world, combine) == "Heading home"
+}
+
+test "a combine that has finished its field is shut in until the gate is opened" {
+  var world = World { ..World(), carts_on_duty: 0 }
+  landscaping.add_field(edit world, Cell { x: 50, y: 16 }, Cell { x: 59, y: 21 })
+  (combine, gates) = (await_worker(edit world, 0), world.farm.cells_of(:gate))
+  world.run(5)
+  landscaping.change_ground(edit world, gates, :toggle_gate)
+  world.run(20)
+  expect describe(world, combine) == "Shut in"
+  landscaping.change_ground(edit world, gates, :toggle_gate)
+  expect describe(world, combine) == "Heading home"
 }
