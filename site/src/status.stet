@@ -1,10 +1,18 @@
 // Says in a few words how a combine is getting on.
 import ./rules/machine { MachineId }
 import ./rules/rendezvous
+import ./rules/routes { Goal, has_way_to }
 import ./rules/world { World, ticks_per_second }
 import ./rules/yard
 
 pub fn describe(world: World, combine: MachineId) -> Text {
+  // One that's idle outside the yard is called shut in exactly when it's cut off from the silos.
+  spec footprint = world.footprint(combine)
+  spec is_cut_off = not has_way_to(world.farm, Goal { cells: [footprint.next] }, yard.past_pit)
+  claim if world.drivers[combine].job == :idle and not yard.area.has(footprint.cell) {
+    (result == "Shut in") == is_cut_off
+  }
+
   match world.drivers[combine].job {
     :working(_, _) => describe_work(world, combine)
     :to_field(_) => "Off to a field"

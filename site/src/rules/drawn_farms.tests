@@ -43,7 +43,10 @@ pub fn corners_beside(area: Area, edit rng: Rng) -> (Cell, Cell)? {
   x = if rng.below(2) == 0 { area.left - rng.below(2) } else { area.right + rng.below(2) }
   y = if rng.below(2) == 0 { area.top - rng.below(2) } else { area.bottom + rng.below(2) }
   (corner, opposite) = (any_cell(edit rng), any_cell(edit rng))
-  (try Cell.at(x, corner.y), try Cell.at(opposite.x, if rng.below(2) == 0 { y } else { opposite.y }))
+  (
+    try Cell.at(x, corner.y),
+    try Cell.at(opposite.x, if rng.below(2) == 0 { y } else { opposite.y }),
+  )
 }
 
 fn draw_line(edit world: World, edit rng: Rng, change: Change) {

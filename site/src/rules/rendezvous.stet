@@ -42,7 +42,8 @@ pub fn call_from(world: World, combine: MachineId) -> Call? {
   Call {
     row: field.row_at(step),
     stop,
-    stops_in: (remaining + distance(field, step, stop)) / mowing_speed - world.drivers[combine].full_for,
+    stops_in: (remaining + distance(field, step, stop)) / mowing_speed
+      - world.drivers[combine].full_for,
     meeting,
     meets_in: (remaining + distance(field, step, meeting.step)) / mowing_speed,
   }
