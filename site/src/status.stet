@@ -1,7 +1,7 @@
 // Says in a few words how a combine is getting on.
 import ./rules/machine { MachineId }
 import ./rules/rendezvous
-import ./rules/routes { Goal, has_way_to }
+import ./rules/routes { Goal, Survey, has_way_to }
 import ./rules/world { World, ticks_per_second }
 import ./rules/yard
 
@@ -17,8 +17,16 @@ pub fn describe(world: World, combine: MachineId) -> Text {
     :working(_, _) => describe_work(world, combine)
     :to_field(_) => "Off to a field"
     :to_silos | :tipping | :parking => "Heading home"
-    else => if yard.area.has(world.footprint(combine).cell) { "Parked" } else { "Shut in" }
+    _ if yard.area.has(world.footprint(combine).cell) => "Parked"
+    else => if is_shut_in(world, combine) { "Shut in" } else { "Heading home" }
   }
+}
+
+// This is asked on every frame. It surveys outward from the combine, which is quick if it's shut
+// in.
+fn is_shut_in(world: World, combine: MachineId) -> Bool {
+  Survey(world.farm, Goal { cells: [world.footprint(combine).next] }).ticks_from(yard.past_pit)
+    is none
 }
 
 fn describe_work(world: World, combine: MachineId) -> Text {
