@@ -376,3 +376,21 @@ test "the harvest goes on after the GPU has been lost" {
   skip(tab, 3 * ticks_per_second)
   expect is_gold(color(tab, vec2(10, 7))) and tab.texts(css("dd")) != before
 }
+
+// The page tries for a GPU again after two seconds. The first frames with that have to be drawn.
+fn lose_gpu_for_a_while(tab: BrowserTab) {
+  tab.lose_gpu(missing_for: 1s)
+  wait(1990ms)
+  tab.set_gpu_drawing(true)
+  wait(70ms)
+  tab.set_gpu_drawing(false)
+}
+
+test "wheel marks remain after the GPU has been lost" {
+  set_time_limit(720s)
+  tab = open_farm()
+  close_in(tab, vec2(28, 31.5))
+  lose_gpu_for_a_while(tab)
+  expect is_stubble(close_color(tab, vec2(0, 0.38)))
+  expect close_color(tab, vec2(0, 0.22)).g < close_color(tab, vec2(0, 0.38)).g - 12
+}
