@@ -394,3 +394,19 @@ test "wheel marks remain after the GPU has been lost" {
   expect is_stubble(close_color(tab, vec2(0, 0.38)))
   expect close_color(tab, vec2(0, 0.22)).g < close_color(tab, vec2(0, 0.38)).g - 12
 }
+
+test "a paused picture is the same after the GPU has been lost, with what the viewer has changed" {
+  set_time_limit(720s)
+  tab = open_farm()
+  tab.click("Pause")
+
+  // Clearing a field wipes out the marks that were in it.
+  tab.press("c")
+  drag(tab, vec2(30, 35), vec2(30, 35))
+  let_go(tab)
+
+  places = List.filled_by(400, k => vec2(F32(k * 37 % 760) / 10, 8 + F32(k) * 0.07))
+  before = places.map(at => color(tab, at))
+  lose_gpu_for_a_while(tab)
+  for k, at in places { expect color(tab, at) == before[k] }
+}
