@@ -34,6 +34,7 @@ task find_gpu {
 task play {
   run while @has_gpu == true and @screen is some(canvas)
 
+  session.rewind_marks()
   var scene = Scene(session.world.farm), last_frame = await Window.next_frame()
   loop {
     now = await Window.next_frame()

@@ -33,7 +33,9 @@ fn run(ticks: Int) {
   }
 }
 
-pub fn take_new_marks() -> List<Mark> { @animation.take_new_marks() }
+pub fn take_new_marks() -> List<Mark> { @animation.trail.take_new() }
+
+pub fn rewind_marks() { @animation.trail.rewind() }
 
 pub fn toggle_pause() { @is_paused = not @is_paused }
 
@@ -43,4 +45,8 @@ pub fn change_speed() {
 
 pub fn set_carts_on_duty(count: Int) { @world.carts_on_duty = count }
 
-pub fn apply(sketch: Sketch) { sketch.apply(edit @world) }
+pub fn apply(sketch: Sketch) {
+  before = copy @world.farm.ground
+  sketch.apply(edit @world)
+  @animation.trail.wipe_changes(before, @world.farm.ground)
+}

@@ -3,7 +3,7 @@ import shading { Vec2 }
 import ../rules/machine { MachineId, fleet_size }
 import ../rules/world { World, ticks_per_second }
 import ./gulls { Gull, flock, fly }
-import ./marks { Mark, softness_of }
+import ./marks { Mark, Trail, softness_of }
 import ./motes { Mote, emit }
 import ./parts { Pose }
 import ./rig { Rig }
@@ -11,13 +11,13 @@ import ./rig { Rig }
 const mark_length: F32 = 0.15
 const wheel_offsets: [F32; 2] = [-0.22, 0.22]
 
-// `marked_to` is where each machine's marks have got to, and `new_marks` haven't been drawn yet.
+// `marked_to` is where each machine's marks have got to.
 pub type Animation {
   pub readonly rigs: List<Rig>,
   pub readonly motes: List<Mote> = [],
   pub readonly gulls: List<Gull> = flock(),
+  pub trail: Trail = Trail(),
   marked_to: List<Pose>,
-  new_marks: List<Mark> = [],
 }
 
 pub fn Animation.new(world: World) -> Animation {
@@ -44,16 +44,14 @@ fn Animation.leave_marks(edit self, world: World, id: MachineId) {
   if (to.at - from.at).length() < mark_length { return }
   @marked_to[id] = to
   if world.farm.machines[id].kind == :drill and @rigs[id].spread > 0.5 {
-    @new_marks.push(Mark { from: from.point(-mark_length, 0), to: to.at, wipes: true })
+    @trail.add(Mark { from: from.point(-mark_length, 0), to: to.at, wipes: true })
   } else {
     softness = softness_of(world.farm.ground_at(world.footprint(id).last))
     for right in wheel_offsets {
-      @new_marks.push(Mark { from: from.point(0, right), to: to.point(0, right), softness })
+      @trail.add(Mark { from: from.point(0, right), to: to.point(0, right), softness })
     }
   }
 }
-
-pub fn Animation.take_new_marks(edit self) -> List<Mark> { replace(edit @new_marks, []) }
 
 // The nearest machine that's within a finger's width of a place.
 pub fn Animation.machine_at(self, at: Vec2) -> MachineId? {

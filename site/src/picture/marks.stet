@@ -7,6 +7,7 @@ import ../rules/grid { Cell, columns, rows }
 import ./shapes { center_of, map_size }
 
 const texels_per_cell = 40
+const marks_kept = 100_000
 const rut_tint = rgb(0.42, 0.3, 0.22)
 
 // A wheel has rolled from one place to another, or else a strip a cell wide has been
@@ -20,7 +21,33 @@ pub table softness_of(ground: Ground) -> F32 {
   else   => 1
 }
 
-pub fn wipe(cell: Cell) -> Mark {
+// The latest marks, oldest first, since a browser may take away the GPU and the texture with it.
+// The first `stamped` of them are on the texture already.
+pub type Trail { marks: List<Mark> = [], stamped: Size = 0 }
+
+pub fn Trail.new() -> Trail { Trail {} }
+
+pub fn Trail.add(edit self, mark: Mark) { @marks.push(mark) }
+
+// Ground that has been changed loses its marks.
+pub fn Trail.wipe_changes(edit self, before: [Ground], after: [Ground]) {
+  for index, ground in after {
+    if ground != before[index] { @marks.push(wipe(Cell.from_index(index))) }
+  }
+}
+
+// Returns the marks that are still to be stamped. It keeps at least `least_kept` of them all.
+pub fn Trail.take_new(edit self, least_kept: Size = marks_kept) -> List<Mark> {
+  unstamped = copy @marks[@stamped..]
+  if @marks.size > 2 * least_kept { @marks.remove_range(0, @marks.size - least_kept) }
+  @stamped = @marks.size
+  unstamped
+}
+
+// For when the texture is blank again.
+pub fn Trail.rewind(edit self) { @stamped = 0 }
+
+fn wipe(cell: Cell) -> Mark {
   Mark { from: center_of(cell) - vec2(0.5, 0), to: center_of(cell) + vec2(0.5, 0), wipes: true }
 }
 

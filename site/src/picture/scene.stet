@@ -4,7 +4,6 @@ import gpu
 import graphics { Format, Frame, RenderPass, Texture }
 import shading { Camera2d, black, transparent }
 import ../rules/farm { Farm, Ground }
-import ../rules/grid { Cell }
 import ../rules/world { World }
 import ./animation { Animation }
 import ./buildings
@@ -38,16 +37,9 @@ pub fn Scene.new(farm: Farm) -> Scene {
   Scene { scenery: Scenery(farm), wheel_marks: marks.blank() }
 }
 
-// Brings the lasting parts of the picture up to date. Ground that has been changed loses its marks.
-pub fn Scene.update(edit self, farm: Farm, take new_marks: List<Mark>) {
-  if @scenery.ground != farm.ground {
-    for index, ground in farm.ground {
-      if ground != @scenery.ground[index] { new_marks.push(marks.wipe(Cell.from_index(index))) }
-    }
-
-    @scenery = Scenery(farm)
-  }
-
+// Brings the lasting parts of the picture up to date.
+pub fn Scene.update(edit self, farm: Farm, new_marks: [Mark]) {
+  if @scenery.ground != farm.ground { @scenery = Scenery(farm) }
   marks.stamp(@wheel_marks, new_marks)
 }
 
