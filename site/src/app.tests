@@ -6,8 +6,10 @@ import ./picture/animation { Animation }
 import ./picture/machines { combine_pose, spout, trailer_pose }
 import ./picture/plans
 import ./picture/shapes { between, center_of }
+import ./rules/grid { Cell }
 import ./rules/helpers { run_until }
 import ./rules/home_farm
+import ./rules/landscaping
 import ./rules/rendezvous
 import ./rules/world { World, ticks_per_second }
 import ./status
@@ -321,6 +323,35 @@ test "a track that's drawn appears, and a field that doesn't fit is refused with
   drag(tab, vec2(50, 25), vec2(70, 35))
   tab.pointer_up()
   expect tab.is_visible("A field can't overlap another field, the yard or the pond.")
+}
+
+fn press_keys(tab: BrowserTab, key: Str, times: Int = 1) {
+  for _ in 0..times { tab.press_in(css("canvas"), key) }
+}
+
+// The cursor starts in the middle of the farm, at (38, 22).
+fn move_cursor(tab: BrowserTab, east: Int, south: Int) {
+  press_keys(tab, if east < 0 { "left" } else { "right" }, times: east.abs())
+  press_keys(tab, if south < 0 { "up" } else { "down" }, times: south.abs())
+}
+
+test "a field can be drawn with only the keyboard, and Escape drops one that's been begun" {
+  set_time_limit(120s)
+  tab = open_tab("/")
+  before = tab.texts(css("dd"))
+  tab.press("f")
+  move_cursor(tab, 20, 3)
+  press_keys(tab, "enter")
+  move_cursor(tab, 14, 10)
+  press_keys(tab, "escape")
+  press_keys(tab, "enter")
+  expect tab.texts(css("dd")) == before
+
+  move_cursor(tab, -14, -10)
+  press_keys(tab, "enter")
+  var world = replica(0).0
+  landscaping.add_field(edit world, Cell { x: 72, y: 35 }, Cell { x: 58, y: 25 })
+  expect tab.texts(css("dd")).first() == world.farm.tally().standing.with_commas()
 }
 
 test "at night the farm is dark, apart from the ground in front of the headlights" {
