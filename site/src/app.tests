@@ -10,8 +10,10 @@ import ./rules/grid { Cell }
 import ./rules/helpers { run_until }
 import ./rules/home_farm
 import ./rules/landscaping
+import ./rules/machine { fleet_size }
 import ./rules/rendezvous
 import ./rules/world { World, ticks_per_second }
+import ./sketch { Tool }
 import ./status
 
 with test_tabs
@@ -352,6 +354,57 @@ test "a field can be drawn with only the keyboard, and Escape drops one that's b
   var world = replica(0).0
   landscaping.add_field(edit world, Cell { x: 72, y: 35 }, Cell { x: 58, y: 25 })
   expect tab.texts(css("dd")).first() == world.farm.tally().standing.with_commas()
+}
+
+// Presses Enter for the last time. As with `let_go`, the next frame has to be drawn.
+fn finish_by_key(tab: BrowserTab) {
+  tab.set_gpu_drawing(true)
+  press_keys(tab, "enter")
+  skip(tab, 2)
+}
+
+test "every tool can be used with only the keyboard" {
+  set_time_limit(720s)
+  tab = open_farm()
+  tab.click("Pause")
+  for tool in reverse Tool.all {
+    tab.press(tool.name.first_bytes(1))
+    match tool {
+      :clear => {
+        move_cursor(tab, 12, 12)
+        press_keys(tab, "enter")
+        before = tab.texts(css("dd"))
+        finish_by_key(tab)
+        expect tab.texts(css("dd")) != before and is_green(color(tab, vec2(50.3, 30)))
+      }
+      :track => {
+        press_keys(tab, "enter")
+        move_cursor(tab, 0, -7)
+        finish_by_key(tab)
+        expect not is_green(color(tab, vec2(50.3, 30)))
+      }
+      :gate => {
+        expect is_green(color(tab, vec2(34.5, 29.7)))
+        move_cursor(tab, -16, 2)
+        finish_by_key(tab)
+        expect not is_green(color(tab, vec2(34.5, 29.7)))
+      }
+      :field => {
+        move_cursor(tab, 12, 0)
+        press_keys(tab, "enter")
+        move_cursor(tab, 10, 6)
+        before = tab.texts(css("dd"))
+        finish_by_key(tab)
+        expect tab.texts(css("dd")) != before
+      }
+      :look => {
+        press_keys(tab, "enter", times: 2)
+        expect tab.texts(css(".fleet [aria-pressed=true] small")) == ["Combine 2"]
+        press_keys(tab, "enter", times: fleet_size - 1)
+        expect tab.texts(css(".fleet [aria-pressed=true] small")) == ["Combine 1"]
+      }
+    }
+  }
 }
 
 test "at night the farm is dark, apart from the ground in front of the headlights" {
