@@ -46,6 +46,8 @@ dt, .fleet small { font-size: 11px; color: inherit; opacity: 0.75; }
 
 .hint { flex-basis: 100%; }
 .hint p { width: fit-content; margin: 0 auto; padding: 2px 10px; border-radius: 10px; font-size: 12px; text-align: center; color: #f6efdc; background: rgb(24 28 18 / 0.7); }
+.hint .keys { display: none; margin-top: 4px; }
+canvas:focus-visible ~ .toolbar .keys { display: block; }
 .carts { display: flex; align-items: center; justify-content: end; gap: 8px; width: 150px; margin-right: 8px; white-space: nowrap; }
 .carts input { width: 84px; }
 

@@ -49,6 +49,12 @@ pub fn Camera.follow(edit self, motion: Motion) {
   @look_at(@center(), @placement.scale)
 }
 
+// Moves no farther than it takes to have a place well inside the view, clear of the bars.
+pub fn Camera.bring_into_view(edit self, at: Vec2) {
+  reach = @view().size * 0.3
+  @look_at(@center().max(at - reach).min(at + reach), @placement.scale)
+}
+
 // Eases toward a place. It keeps higher up while that's still far off, as a drone would.
 pub fn Camera.glide(edit self, target: Vec2, ms: F64) {
   share = 1 - (-ms / glide_ms).exp()
@@ -76,7 +82,7 @@ fn kept_in_sight(middle: F64, map_span: F64, view_span: F64) -> F64 {
   middle.clamp(map_span / 2 - play, map_span / 2 + play)
 }
 
-fn Camera.center(self) -> Vec2 { @point_under(@width / 2, @height / 2) }
+pub fn Camera.center(self) -> Vec2 { @point_under(@width / 2, @height / 2) }
 
 pub fn Camera.point_under(self, x: F64, y: F64) -> Vec2 {
   (east, south) = @placement.point_under(x, y)

@@ -3,10 +3,12 @@ import shading { Vec2 }
 import extra/gestures { Motion, Pointers }
 import widgets/toasts
 import ./camera { Camera }
+import ./cursor { Cursor, heading_for }
 import ./drone { Flight }
 import ./picture/overlay { Ink }
 import ./picture/plans
-import ./rules/machine { MachineId }
+import ./rules/grid { Heading }
+import ./rules/machine { MachineId, fleet_size }
 import ./session
 import ./sketch { Sketch, Tool }
 
@@ -17,6 +19,7 @@ pub var tool = Tool.look
 var pointers = Pointers()
 var sketch: Sketch? = none
 var hover: Vec2? = none
+var key_cursor: Cursor? = none
 
 pub fn move_camera(width: Int, height: Int, frame_ms: F64) {
   @camera.resize(F64(width), F64(height))
@@ -29,10 +32,17 @@ pub fn move_camera(width: Int, height: Int, frame_ms: F64) {
 pub fn toggle_plans() { @shows_plans = not @shows_plans }
 
 // It's hard to draw on ground that's moving, so picking a tool also stops the drone.
-pub fn pick(picked: Tool) { (@tool, @sketch, @flight) = (picked, none, :grounded) }
+pub fn pick(picked: Tool) {
+  (@tool, @sketch, @flight) = (picked, none, :grounded)
+  if edit @key_cursor is some(kept) { kept.drop_sketch() }
+}
 
 pub fn inks() -> List<Ink> {
   var drawn = if @shows_plans { plans.inks(session.world) } else { List<Ink>() }
+  if @tool != :look and @key_cursor is some(shown) {
+    return drawn + shown.inks(@tool, session.world.farm)
+  }
+
   preview = if @sketch is none { @hover.map(at => Sketch(@tool, at)) } else { @sketch }
   if preview is some(shown) { drawn.append(shown.inks(session.world.farm)) }
   drawn
@@ -55,6 +65,7 @@ fn steer(motion: Motion) {
 // One pointer draws with the tool. A second finger or another button moves the view instead.
 pub fn press(event: PointerEvent) {
   @pointers.press(event)
+  @key_cursor = none
   is_drawing = @tool != :look and @pointers.count() == 1 and event.button == 0
   @sketch = if is_drawing { Sketch(@tool, place_of(event)) } else { none }
 }
@@ -72,10 +83,14 @@ pub fn move(event: PointerEvent) {
 pub fn lift(event: PointerEvent) {
   is_tap = @pointers.lift(event)
   if @sketch.take() is some(finished) {
-    session.apply(finished) catch refusal { toasts.show(refusal.reason, kind: :warning) }
+    finish(finished)
   } else if is_tap and session.animation.machine_at(place_of(event)) is some(id) {
     @flight = :following(id)
   }
+}
+
+fn finish(finished: Sketch) {
+  session.apply(finished) catch refusal { toasts.show(refusal.reason, kind: :warning) }
 }
 
 pub fn cancel(event: PointerEvent) {
@@ -90,7 +105,33 @@ fn place_of(event: PointerEvent) -> Vec2 { @camera.point_under(event.x, event.y)
 pub fn turn_wheel(event: PointerEvent) { steer(gestures.wheel(event, always_zooms: true)) }
 
 pub fn press_key(event: KeyEvent) {
-  if gestures.key(event, @camera.width, @camera.height) is some(motion) { steer(motion) }
+  if event.ctrl or event.alt or event.meta { return }
+  match event.key {
+    "Enter" if event.repeat => {}
+    "Enter" if @tool == :look => @flight = :following(((@flight.subject() else -1) + 1) % fleet_size)
+    "Enter" => press_cursor()
+    "Escape" => if edit @key_cursor is some(kept) { kept.drop_sketch() }
+    key if @tool != :look and heading_for(key) is some(heading) => move_cursor(heading)
+    else => if gestures.key(event, @camera.width, @camera.height) is some(motion) { steer(motion) }
+  }
+}
+
+// The first press only shows the cursor, so that nothing is changed unseen.
+fn press_cursor() {
+  var pressed = @key_cursor else return show_cursor(Cursor(@camera.center()))
+  if pressed.press(@tool) is some(finished) { finish(finished) }
+  show_cursor(pressed)
+}
+
+fn move_cursor(heading: Heading) {
+  var moved = @key_cursor else Cursor(@camera.center())
+  moved.step(heading)
+  show_cursor(moved)
+}
+
+fn show_cursor(take shown: Cursor) {
+  @camera.bring_into_view(shown.place())
+  (@key_cursor, @sketch, @flight) = (shown, none, :grounded)
 }
 
 // Zooms about the middle of the window. A scale of 0 goes back to the whole farm.

@@ -30,7 +30,7 @@ pub fn Sketch.new(tool: Tool, at: Vec2) -> Sketch {
   Sketch { tool, start, path: [start], pointer: start }
 }
 
-fn cell_under(at: Vec2) -> Cell {
+pub fn cell_under(at: Vec2) -> Cell {
   Cell { x: at.x.to_int_clamped(0, columns - 1), y: at.y.to_int_clamped(0, rows - 1) }
 }
 

@@ -18,9 +18,18 @@ table icon_of(tool: Tool) -> icons.Drawing {
   :clear => icons.eraser
 }
 
+table keys_hint(tool: Tool) -> Str {
+  :look => "The arrow keys look around, and Enter follows each machine in turn."
+  :gate => "The arrow keys move the cursor, and Enter taps."
+  else => "The arrow keys move the cursor. Enter starts, Enter again finishes, and Escape cancels."
+}
+
 pub view Toolbar() {
   <footer class="toolbar">
-    <div class="hint"><p>{controls.tool.hint}</p></div>
+    <div class="hint">
+      <p>{controls.tool.hint}</p>
+      <p class="keys">{keys_hint(controls.tool)}</p>
+    </div>
     <div class="panel" role="group" aria-label="Tools">
       for tool in Tool.all {
         <button
