@@ -46,6 +46,10 @@ pub type Farm {
     every id: MachineId { @machines[id].kind == old @machines[id].kind }
   }
   claim every method except [sow, uproot, cut] { @crop == old @crop }
+  // No machine jumps, so none gets to the pit or to a combine without driving there.
+  claim every method {
+    every id: MachineId { has_moved_one_step_at_most(old self, self, id) }
+  }
   // Grain only enters the silos from a machine at the pit, unless a field is being cleared.
   claim every method except [uproot] {
     if @silos > old @silos {
@@ -61,6 +65,11 @@ pub type Farm {
       }
     }
   }
+
+spec fn has_moved_one_step_at_most(before: Farm, after: Farm, id: MachineId) -> Bool {
+  (from, to) = (before.machines[id].footprint.next, after.machines[id].footprint.next)
+  -1 <= to.x - from.x <= 1 and -1 <= to.y - from.y <= 1
+}
 
 spec fn grain_lost(before: Farm, after: Farm, id: MachineId) -> Int {
   before.machines[id].grain - after.machines[id].grain
@@ -144,6 +153,7 @@ pub fn Farm.drive(edit self, id: MachineId, heading: Heading) -> Bool {
 // Moves a combine or a drill along its row, where there may be crop.
 pub fn Farm.drive_in_row(edit self, id: MachineId, to: Cell) {
   require @machines[id].kind != :cart
+  require @machines[id].footprint.next.steps_to(to) == 1
 
   @machines[id].footprint = @machines[id].footprint.advanced(to)
 }

@@ -49,6 +49,9 @@ pub fn reroute(edit world: World, id: MachineId) {
 
   claim world.drivers[id].goal == old world.drivers[id].goal or world.drivers[id].job == :idle
 
+  // It never gives up without looking.
+  claim world.drivers[id].job == old world.drivers[id].job or Survey.route returned none
+
   driver = copy world.drivers[id]
   goal = driver.goal else return
   if not send_to(edit world, id, driver.job, goal) { world.drivers[id].stand_down() }
