@@ -1,4 +1,6 @@
 import ./rules/helpers { with_one_field }
+import ./rules/routes { Survey }
+import ./rules/yard
 
 fn draw(edit world: World, tool: Tool, points: [Vec2]) {
   var sketch = Sketch(tool, points[0])
@@ -17,6 +19,18 @@ test "a tap beside a hedge makes a gate, and one that's far from any is refused"
   draw(edit world, :gate, [vec2(60.5, 15.5)])
   expect world.farm.ground_at(Cell { x: 60, y: 16 }) == :gate
   expect draw(edit world, :gate, [vec2(60.5, 13.5)]) fails Refusal.no_hedge
+}
+
+// Whether a machine could get in, after the field's gate has been shut and the Gate tool is tapped.
+fn is_opened_by_tap(cell: Cell) -> Bool {
+  var world = with_one_field()
+  landscaping.change_ground(edit world, world.farm.cells_of(:gate), :toggle_gate)
+  draw(edit world, :gate, [center_of(cell)])
+  Survey(world.farm, yard.pit).ticks_from(world.plots[0].field.cell_at(0)) is not none
+}
+
+test "a tap on the corner of a hedge makes a gate that leads into the field" {
+  expect is_opened_by_tap(Cell { x: 50, y: 16 })
 }
 
 test "a field is cleared by a tap, and not by a drag that strays into it" {
