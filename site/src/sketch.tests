@@ -33,6 +33,13 @@ test "a tap on the corner of a hedge makes a gate that leads into the field" {
   expect is_opened_by_tap(Cell { x: 50, y: 16 })
 }
 
+test "a tap anywhere on or beside a hedge makes a gate that leads into the field" {
+  set_time_limit(120s)
+  around = Area { left: 49, top: 15, right: 74, bottom: 26 }
+  crop = Area { left: 52, top: 18, right: 71, bottom: 23 }
+  expect is_opened_by_tap(each(around.cells().filter(cell => not crop.has(cell))))
+}
+
 test "a field is cleared by a tap, and not by a drag that strays into it" {
   var world = with_one_field()
   draw(edit world, :clear, [vec2(60, 10), vec2(60, 20)])
