@@ -4,7 +4,7 @@ import ./picture/overlay { Ink, line, ring }
 import ./picture/shapes { center_of }
 import ./rules/farm { Farm }
 import ./rules/field { Field }
-import ./rules/grid { Area, Cell, columns, rows }
+import ./rules/grid { Area, Cell, columns, rows, straight_headings }
 import ./rules/landscaping { Refusal }
 import ./rules/world { World }
 
@@ -59,13 +59,27 @@ pub fn Sketch.apply(self, edit world: World) {
   }
 }
 
-// A hedge is thin, so a tap just beside one will do.
+// A hedge is thin, so a tap just beside one will do. A gate in its very corner would lead nowhere,
+// so that goes in the next piece.
 fn Sketch.nearest_hedge(self, farm: Farm) -> Cell? {
-  at = center_of(@pointer)
+  hedge = try nearest_to(@pointer, cell => farm.ground_at(cell) is :hedge | :gate)
+  if farm.ground_at(hedge) == :gate { return hedge }
+  nearest_to(hedge, cell => farm.ground_at(cell) is :hedge | :gate and borders_soil(farm, cell))
+}
+
+// Looks at a cell and its eight neighbors.
+fn nearest_to(middle: Cell, is_wanted: fn(Cell) -> Bool) -> Cell? {
+  at = center_of(middle)
   Area.between(cell_under(at - 1), cell_under(at + 1))
     .cells()
-    .filter(cell => farm.ground_at(cell) is :hedge | :gate)
+    .filter(is_wanted)
     .min_by(cell => (center_of(cell) - at).length())
+}
+
+fn borders_soil(farm: Farm, cell: Cell) -> Bool {
+  straight_headings.any(
+    heading => cell.neighbor(heading).map(near => farm.ground_at(near)) == :soil
+  )
 }
 
 // A preview of what letting go would do.

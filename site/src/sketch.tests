@@ -33,6 +33,13 @@ test "a tap on the corner of a hedge makes a gate that leads into the field" {
   expect is_opened_by_tap(Cell { x: 50, y: 16 })
 }
 
+test "a second tap on a corner shuts the gate that the first one made" {
+  var world = with_one_field()
+  before = copy world.farm
+  for _ in 0..2 { draw(edit world, :gate, [vec2(73.5, 25.5)]) }
+  expect world.farm == before
+}
+
 test "a tap anywhere on or beside a hedge makes a gate that leads into the field" {
   set_time_limit(120s)
   around = Area { left: 49, top: 15, right: 74, bottom: 26 }

@@ -22,6 +22,8 @@ pub table Heading | dx: Int | dy: Int {
   northeast       | 1       | -1
 }
 
+pub const straight_headings = [Heading.east, :south, :west, :north]
+
 pub fn Heading.is_diagonal(self) -> Bool { @dx != 0 and @dy != 0 }
 
 pub fn Heading.reversed(self) -> Heading { heading_of(-@dx, -@dy) }

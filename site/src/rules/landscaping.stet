@@ -3,7 +3,7 @@ import ./crop { Growth, Plot, seed_for, yield_at }
 import ./farm { Farm, Ground }
 import ./field { Field }
 import ./fieldwork
-import ./grid { Area, Cell, Heading, whole_map }
+import ./grid { Area, Cell, Heading, straight_headings, whole_map }
 import ./machine { fleet_size }
 import ./routes { Goal, Survey }
 import ./traffic
@@ -107,7 +107,7 @@ fn keep_ways_open(edit farm: Farm, area: Area, before: Survey) {
 fn open_gate_toward(edit farm: Farm, area: Area, survey: Survey) {
   var choices = List<(List<Cell>, Int)>()
   for cell in area.cells() {
-    for inward in [Heading.east, :south, :west, :north] {
+    for inward in straight_headings {
       outside = cell.neighbor(inward.reversed()) else continue
       if area.has(outside) { continue }
       ticks = survey.ticks_from(outside) else continue
