@@ -8,11 +8,20 @@ A farm at harvest, seen from the air, written in Stet and drawn by WebGPU. Combi
 
 ## What you can do
 
-- **Draw.** Drag out a **Field**, and a combine comes to cut it. Tap a hedge to open or close a **Gate**, draw a **Track** to speed the carts up, or **Clear** any of them. Each tool's key is its first letter.
+- **Draw.** Drag out a **Field**, and a combine comes to cut it. Tap a hedge to open or close a **Gate**, draw a **Track** to speed the carts up, or **Clear** any of them. A new field gets the gates that it needs, so that it cuts nothing off from the silos.
 - **Watch.** Drag, scroll or pinch to look around. Tap a machine to follow it, or let the **Drone** follow each load to the silos. **Plans** marks where each tank will fill in white, and each cart's way to its meeting in blue.
 - **Make trouble.** Take carts off duty, or shut a gate, and see which combine the dispatcher saves first. You can also pause, or run at up to eight times the speed.
+- **Use the keyboard.** Each tool's key is its first letter. Once you've tabbed to the farm, the arrows move a cursor, Enter starts and finishes a drawing, and Escape drops it. With **Look**, the arrows move the view, and Enter follows each machine in turn.
 
-What you draw isn't saved.
+Fields get combines and drills in the order that they've waited. A drill doesn't start on one if that and the field being sown would need more than all the farm's grain.
+
+## Questions for the owner
+
+The spec doesn't settle these.
+
+- **Should what you draw be saved?** It isn't, so a reload goes back to the opening farm, and one tap of Clear takes a field away with no undo. The land could be kept in the browser, with a button to start over.
+- **May machines overlap?** They give way to each other, but one that's held up for four seconds squeezes past, so that traffic never locks up. Otherwise they'd have to reverse or book their way ahead.
+- **Which of two stopped combines comes first?** The one that stopped first does, so that none is left for good. Serving the nearest would save driving.
 
 ## The rules
 
@@ -22,7 +31,7 @@ What you draw isn't saved.
 4. **Grain only leaves a machine at the pit, or from a combine into a cart that's beside it.** Apart from clearing a field, the pit is the only way into the silos.
 5. **A cart whose meeting can no longer be reached is free again.**
 
-The spec leaves parts of rule 3 open, and they're settled like this. A combine only needs one cart, so a cart may pass a more urgent combine if another is kept for it. A tie goes to the shorter drive. A combine only counts once it's at work in its field, and a cart that's taken off duty finishes the trip that it's on.
+The spec leaves parts of rule 3 open, and they're settled like this. A combine only needs one cart, so a cart may pass a more urgent combine if another is kept for it. Combines that have already stopped are taken in the order that they did, and a tie goes to the shorter drive. A combine only counts once it's at work in its field, and a cart that's taken off duty finishes the trip that it's on.
 
 ### What's proved
 
@@ -35,25 +44,26 @@ The files named here are in rules/. No proof says that a tick ends, or that it n
   - No cart or combine is in the plan twice. A combine is only left out if every free cart that could reach it is needed at least as soon elsewhere. It gets the nearest cart that isn't.
   - A cart in the plan sets off once it's due, provided that the round's searches for routes all find one. It's due, at the latest, when it has a second to spare.
 - **"Reachable."** A cart counts as able to reach a combine exactly when there's a way over open ground to the place where it should line up. Its drive is timed by the quickest such way, leaving out turns and traffic (routes.stet). Choosing that place is only tested.
-- **"Soonest."** The forecast stop is the first step of its course that the combine won't have room for. What it cuts before then fits in its tank, and it never stops with 500 kg more room than the next cell needs. A meeting is never planned for after that stop (forecast.stet). Turning that step into a time is only tested.
-- **Rule 5.** When a driver plans again, or its meeting place moves, it gives up the job unless there's a way there (traffic.stet, haulage.stet). That it's made to plan again is only tested.
+- **"Soonest."** The forecast stop is the first step of its course that the combine won't have room for. What it cuts before then fits in its tank, and it never stops with 500 kg more room than the next cell needs. A meeting is never planned for after that stop (forecast.stet). That it keeps no room in hand on the last row, and turning the step into a time, are only tested.
+- **Rule 5.** When a driver plans again, or its meeting place moves, it gives up the job unless there's a way there. In planning again, it only gives up if the search for a route finds none (traffic.stet, haulage.stet). That it's made to plan again is only tested.
+- **"Shut in."** A combine that's idle outside the yard has that label exactly when there's no way to it from the pit (../status.stet).
 
 ### What's checked as it runs
 
-**Rule 4** is checked on every call. The farm refuses to tip unless the machine is at the pit, or to pour unless it's from a combine into a cart within two cells. It's proved that none of the farm's methods gets round those checks, and that a request which meets them is carried out (farm.stet). That the drivers never ask for anything else is only tested, and one that did would panic. So would one that tried to drive a cart into crop.
+**Rule 4** is checked on every call. The farm refuses to tip unless the machine is at the pit, or to pour unless it's from a combine into a cart within two cells. It also refuses to move a machine by more than one cell. It's proved that none of the farm's methods gets round those checks, and that a request to tip or pour which meets them is carried out (farm.stet). The exception is `uproot`, which returns a cell's crop to the silos, and nothing proves that it's only used to clear a field. That the drivers never ask for anything else is only tested, and one that did would panic. So would one that tried to drive a cart into crop.
 
 ### What's only tested
 
 A "drawn farm" here has random fields and tracks. Most tests then change it as a viewer might (drawn_farms.tests).
 
 - **What rule 3's proofs start from:** which combines call for a cart, which ground is open, how long a step takes, where a cart lines up, how much room the forecast is given, and the time of the stop. Surveys and stops are compared with plain versions. On drawn farms with no carts or traffic, each forecast has the right cell and is within a quarter of a second.
-- **Rule 3 from end to end.** On drawn farms, while gates shut and carts go off duty, the carts that are sent are compared with the order in which the combines would really stop. The plan is made each second.
+- **Rule 3 from end to end.** On drawn farms, while gates shut and carts go off duty, the carts that are sent are compared with the order in which the combines would really stop. With one cart, they're also compared with how long each has really stood. The plan is made each second.
 - That a route is found wherever there's a way, and ends at its goal. That drivers plan again after each change to the land.
 - That a cart arrives in time and on the cut side. With four carts on the farm that the page opens with, combines stand still for less than 0.5% of their first 15 minutes of work.
-- That fields are cut completely and sown again, and that machines get home after random changes to the land.
-- The picture: that carts are drawn off the crop with the spout over their trailers, that each kind of thing appears where it should, and what the dashboard says.
-
-Machines give way to each other, but that isn't a rule. One that's held up for four seconds squeezes past, and may then overlap the other.
+- That fields are cut completely and sown again, however many and large they are, and that machines get home after random changes to the land.
+- That a new field cuts no ground off, that a track can be driven in any direction, and that a tap on any piece of a lone field's hedge opens a way in.
+- The picture: that carts are drawn off the crop with the spout over their trailers, that each kind of thing appears where it should, and what the dashboard says. That each tool works by keyboard.
+- That the picture is the same after the browser has taken the GPU away. The latest 100,000 wheel marks are kept for that, which is some 25 minutes' worth, and older ones may be lost.
 
 ## The code
 
@@ -61,6 +71,6 @@ It's all in site/src.
 
 - **rules/** is the simulation, on a grid and in whole numbers. Start with farm.stet, which owns the grain, and world.stet, which runs a tick. haulage.stet and rendezvous.stet are the carts' work, and proofs/ has the lemmas about surveys.
 - **picture/** draws it, starting from scene.stet. There are no images, since every shape is cut out of a quad by its shader.
-- The files beside those are the page. session.stet keeps the world, and controls.stet handles the pointer.
+- The files beside those are the page. session.stet keeps the world, and controls.stet handles the pointer and the keys.
 
 The page uses Stet's look, icons, toasts, tooltips, shortcuts, gestures and zoom buttons. It leaves out extra/zoomable's frame, which would enlarge the canvas's pixels where the camera draws them afresh, and extra/data_table, since the combines are a row of buttons and not a table.
