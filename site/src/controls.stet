@@ -108,7 +108,8 @@ pub fn press_key(event: KeyEvent) {
   if event.ctrl or event.alt or event.meta { return }
   match event.key {
     "Enter" if event.repeat => {}
-    "Enter" if @tool == :look => @flight = :following(((@flight.subject() else -1) + 1) % fleet_size)
+    "Enter" if @tool == :look =>
+      @flight = :following(((@flight.subject() else -1) + 1) % fleet_size)
     "Enter" => press_cursor()
     "Escape" => if edit @key_cursor is some(kept) { kept.drop_sketch() }
     key if @tool != :look and heading_for(key) is some(heading) => move_cursor(heading)
