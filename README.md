@@ -15,13 +15,13 @@ A farm at harvest, seen from the air, written in Stet and drawn by WebGPU. Combi
 
 Fields get combines and drills in the order that they've waited. A drill doesn't start on one if that and the field being sown would need more than all the farm's grain.
 
-## Questions for the owner
+## What's kept
 
-The spec doesn't settle these.
-
-- **Should what you draw be saved?** It isn't, so a reload goes back to the opening farm, and one tap of Clear takes a field away with no undo. The land could be kept in the browser, with a button to start over.
-- **May machines overlap?** They give way to each other, but one that's held up for four seconds squeezes past, so that traffic never locks up. Otherwise they'd have to reverse or book their way ahead.
-- **Which of two stopped combines comes first?** The one that stopped first does, so that none is left for good. Serving the nearest would save driving.
+- Each change to the land is saved in the browser at once, even while paused. The land is every field, with the corner that its combine starts from, and every hedge, gate, track and tree. The page opens on the saved land, or on the opening farm if there's none.
+- The harvest, wheel marks, view and settings aren't saved. Work begins afresh, with empty machines in their bays. Fields are sown oldest first, and one that the silos can't cover starts as stubble and waits for a drill. The page opens with work under way, if any field can be reached.
+- **Start over** asks first. Yes brings back the opening farm and forgets the saved land. There's no undo.
+- If what's saved can't be read, or is land that nobody could have drawn, the opening farm appears, with a message. If the browser won't store anything, drawing still works, and the page says once that it won't be kept.
+- Two tabs each go on with their own farm, and the land that was changed last is saved whole.
 
 ## The rules
 
@@ -30,8 +30,11 @@ The spec doesn't settle these.
 3. **A free cart goes to the reachable combine that will otherwise have to stop soonest.** A cart is free if it's on duty, isn't serving a combine or tipping, and has room for two thirds of a tank. The plan is made afresh each second, and a cart only sets off when it's time to.
 4. **Grain only leaves a machine at the pit, or from a combine into a cart that's beside it.** Apart from clearing a field, the pit is the only way into the silos.
 5. **A cart whose meeting can no longer be reached is free again.**
+6. **Of combines that have stopped, the first to stop comes first,** so that none is left for good.
+7. **Machines give way to each other, but one that's held up for four seconds squeezes past,** so that traffic never locks up.
+8. **A reload gives back exactly the land that was left.** No gate is added, moved or reopened.
 
-The spec leaves parts of rule 3 open, and they're settled like this. A combine only needs one cart, so a cart may pass a more urgent combine if another is kept for it. Combines that have already stopped are taken in the order that they did, and a tie goes to the shorter drive. A combine only counts once it's at work in its field, and a cart that's taken off duty finishes the trip that it's on.
+The spec leaves parts of rule 3 open, and they're settled like this. A combine only needs one cart, so a cart may pass a more urgent combine if another is kept for it. A tie goes to the shorter drive. A combine only counts once it's at work in its field, and a cart that's taken off duty finishes the trip that it's on.
 
 ### What's proved
 
