@@ -53,7 +53,7 @@ The files named here are in rules/. No proof says that a tick ends, or that it n
 
 ### What's checked as it runs
 
-**Rule 4** is checked on every call. The farm refuses to tip unless the machine is at the pit, or to pour unless it's from a combine into a cart within two cells. It also refuses to move a machine by more than one cell. It's proved that none of the farm's methods gets round those checks, and that a request to tip or pour which meets them is carried out (farm.stet). The exception is `uproot`, which returns a cell's crop to the silos, and nothing proves that it's only used to clear a field. That the drivers never ask for anything else is only tested, and one that did would panic. So would one that tried to drive a cart into crop.
+**Rule 4** is checked on every call. The farm refuses to tip unless the machine is at the pit, or to pour unless it's from a combine into a cart within two cells. It also refuses to move a machine by more than one cell. It's proved that none of the farm's methods gets round those checks, and that a request to tip or pour which meets them is carried out (farm.stet). The exception is `uproot`, which returns a cell's crop to the silos. The compiler refuses any call of that in a tick, and anywhere else in the page except to clear a field for the viewer (world.stet, ../app.stet). That the drivers never ask for anything else is only tested, and one that did would panic. So would one that tried to drive a cart into crop.
 
 ### What's only tested
 
@@ -62,6 +62,7 @@ A "drawn farm" here has random fields and tracks. Most tests then change it as a
 - **What rule 3's proofs start from:** which combines call for a cart, which ground is open, how long a step takes, where a cart lines up, how much room the forecast is given, and the time of the stop. Surveys and stops are compared with plain versions. On drawn farms with no carts or traffic, each forecast has the right cell and is within a quarter of a second.
 - **Rule 3 from end to end.** On drawn farms, while gates shut and carts go off duty, the carts that are sent are compared with the order in which the combines would really stop. With one cart, they're also compared with how long each has really stood. The plan is made each second.
 - That a route is found wherever there's a way, and ends at its goal. That drivers plan again after each change to the land.
+- That in each tick of the opening farm's first 15 minutes, with four carts or none, the silos gain just what's tipped less what's sown, and crop only falls under a combine, by what the machines gain.
 - That a cart arrives in time and on the cut side. With four carts on the farm that the page opens with, combines stand still for less than 0.5% of their first 15 minutes of work.
 - That fields are cut completely and sown again, however many and large they are, and that machines get home after random changes to the land.
 - That a new field cuts no ground off, that a track can be driven in any direction, and that a tap on any piece of a lone field's hedge opens a way in.

@@ -9,8 +9,14 @@ import widgets/tooltips
 import ./controls
 import ./dashboard { Dashboard }
 import ./picture/scene { Scene }
+import ./rules/farm { Farm }
+import ./rules/landscaping
 import ./session
 import ./toolbar { Toolbar, tool_keys }
+
+// Crop only goes back to the silos uncut when the viewer clears its field.
+claim never uses Farm.uproot except [landscaping.remove_field]
+claim never uses landscaping.remove_field except [session.apply]
 
 // A hidden tab gets no frames, and the world doesn't try to make up for that time.
 const longest_frame_ms = 100.0

@@ -51,6 +51,10 @@ pub fn World.cart_serving(self, combine: MachineId) -> MachineId? {
 
 // Plans are made once a second, on different ticks so that no one frame has all of the work.
 pub fn World.tick(edit self) {
+  // Without these, a farm's silos can only gain what's tipped at the pit.
+  claim never uses Farm.uproot
+  claim never uses Farm.new
+
   match @now % ticks_per_second {
     0 => fieldwork.assign_fields(edit self)
     20 => {
