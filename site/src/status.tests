@@ -1,5 +1,6 @@
 import ./rules/grid { Cell }
 import ./rules/helpers { await_worker, run_until, with_one_field }
+import ./rules/home_farm
 import ./rules/landscaping
 
 test "a combine counts down to its stop, waits there, and unloads once there's a cart" {
@@ -34,4 +35,30 @@ test "a combine that has finished its field is shut in until the gate is opened"
   expect describe(world, combine) == "Shut in"
   landscaping.change_ground(edit world, gates, :toggle_gate)
   expect describe(world, combine) == "Heading home"
+}
+
+const top_middle_gates = [Cell { x: 30, y: 14 }, Cell { x: 48, y: 11 }]
+const second_combine = 1
+
+fn as_page_opens() -> World {
+  var world = home_farm.new()
+  world.run(home_farm.opening_seconds)
+  world
+}
+
+test "a full combine is shut in while its field's gates are, and is unloaded once one is opened" {
+  var world = as_page_opens()
+  landscaping.change_ground(edit world, top_middle_gates, :toggle_gate)
+  world.run(30)
+  expect describe(world, second_combine) == "Full, shut in"
+
+  landscaping.change_ground(edit world, top_middle_gates[..1], :toggle_gate)
+  expect describe(world, second_combine) == "Full, stopped"
+  run_until(edit world, later => describe(later, second_combine) == "Unloading")
+}
+
+test "a full combine that only lacks a cart isn't shut in" {
+  var world = World { ..as_page_opens(), carts_on_duty: 0 }
+  world.run(40)
+  expect describe(world, second_combine) == "Full, stopped"
 }
