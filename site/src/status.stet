@@ -13,6 +13,15 @@ pub fn describe(world: World, combine: MachineId) -> Text {
     (result == "Shut in") == is_cut_off
   }
 
+  // One that has stopped full says whether there's a way to it. It faces standing crop, so that way
+  // ends at the cell that it has just cut its way through.
+  spec is_waiting = rendezvous.call_from(world, combine) is some(call)
+    and call.has_stopped()
+    and not rendezvous.is_unloading(world, combine)
+  spec is_in_reach = has_way_to(world.farm, Goal { cells: [footprint.last] }, yard.past_pit)
+  claim (result == "Full, stopped") == (is_waiting and is_in_reach)
+  claim (result == "Full, shut in") == (is_waiting and not is_in_reach)
+
   match world.drivers[combine].job {
     :working(_, _) => describe_work(world, combine)
     :to_field(_) => "Off to a field"

@@ -1,7 +1,10 @@
+import random
+import ./rules/drawn_farms { drawn_farm, meddle }
 import ./rules/grid { Cell }
 import ./rules/helpers { await_worker, run_until, with_one_field }
 import ./rules/home_farm
 import ./rules/landscaping
+import ./rules/plain
 
 test "a combine counts down to its stop, waits there, and unloads once there's a cart" {
   var world = World { ..with_one_field(), carts_on_duty: 0 }
@@ -61,4 +64,27 @@ test "a full combine that only lacks a cart isn't shut in" {
   var world = World { ..as_page_opens(), carts_on_duty: 0 }
   world.run(40)
   expect describe(world, second_combine) == "Full, stopped"
+}
+
+test "on a drawn farm, a full combine is called shut in just when no cart could get into its field" (
+  seed: u32,
+) {
+  set_time_limit(600s)
+  var rng = random.new(seed)
+  var world = World { ..drawn_farm(edit rng), carts_on_duty: 0 }
+  world.run(40)
+  for _ in 0..10 {
+    meddle(edit world, edit rng)
+    gate = rng.choice(world.farm.cells_of(:gate)) else return
+    landscaping.change_ground(edit world, [gate], :toggle_gate) catch :machine_in_the_way {}
+    world.run(3)
+
+    times = plain.drive_times(world.farm, [yard.past_pit])
+    for id in world.ids_of(:combine) {
+      :working(field, _) = world.drivers[id].job else continue
+      if world.drivers[id].full_for == 0 or rendezvous.is_unloading(world, id) { continue }
+      is_in_reach = times[field.cell_at(0).index()] is not none
+      expect describe(world, id) == if is_in_reach { "Full, stopped" } else { "Full, shut in" }
+    }
+  }
 }
