@@ -10,7 +10,7 @@ A farm at harvest, seen from the air, written in Stet and drawn by WebGPU. Combi
 
 - **Draw.** Drag out a **Field**, and a combine comes to cut it. Tap a hedge to open or close a **Gate**, draw a **Track** to speed the carts up, or **Clear** any of them. A new field gets the gates that it needs, so that it cuts nothing off from the silos.
 - **Watch.** Drag, scroll or pinch to look around. Tap a machine to follow it, or let the **Drone** follow each load to the silos. **Plans** marks where each tank will fill in white, and each cart's way to its meeting in blue.
-- **Make trouble.** Take carts off duty, or shut a gate, and see which combine the dispatcher saves first. You can also pause, or run at up to eight times the speed.
+- **Make trouble.** Take carts off duty, or shut a gate, and see which combine the dispatcher saves first. A full one that there's no way to from the pit reads "Full, shut in". You can also pause, or run at up to eight times the speed.
 - **Use the keyboard.** Each tool's key is its first letter. Once you've tabbed to the farm, the arrows move a cursor, Enter starts and finishes a drawing, and Escape drops it. With **Look**, the arrows move the view, and Enter follows each machine in turn.
 
 Fields get combines and drills in the order that they've waited. A drill doesn't start on one if that and the field being sown would need more than all the farm's grain.
@@ -49,7 +49,7 @@ The files named here are in rules/. No proof says that a tick ends, or that it n
 - **"Reachable."** A cart counts as able to reach a combine exactly when there's a way over open ground to the place where it should line up. Its drive is timed by the quickest such way, leaving out turns and traffic (routes.stet). Choosing that place is only tested.
 - **"Soonest."** The forecast stop is the first step of its course that the combine won't have room for. What it cuts before then fits in its tank, and it never stops with 500 kg more room than the next cell needs. A meeting is never planned for after that stop (forecast.stet). That it keeps no room in hand on the last row, and turning the step into a time, are only tested.
 - **Rule 5.** When a driver plans again, or its meeting place moves, it gives up the job unless there's a way there. In planning again, it only gives up if the search for a route finds none (traffic.stet, haulage.stet). That it's made to plan again is only tested.
-- **"Shut in."** A combine that's idle outside the yard has that label exactly when there's no way to it from the pit (../status.stet).
+- **"Shut in."** A combine that's idle outside the yard has that label exactly when there's no way to it from the pit. One that's forecast to have stopped, and isn't unloading, reads "Full, shut in" if there's no way from the pit to the cell just behind its nose, and "Full, stopped" if there is (../status.stet). That a cart could then get into its field, or couldn't, is only tested.
 
 ### What's checked as it runs
 

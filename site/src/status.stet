@@ -1,7 +1,8 @@
 // Says in a few words how a combine is getting on.
+import ./rules/grid { Cell }
 import ./rules/machine { MachineId }
 import ./rules/rendezvous
-import ./rules/routes { Goal, Survey, has_way_to }
+import ./rules/routes { Goal, has_way_to }
 import ./rules/world { World, ticks_per_second }
 import ./rules/yard
 
@@ -27,24 +28,22 @@ pub fn describe(world: World, combine: MachineId) -> Text {
     :to_field(_) => "Off to a field"
     :to_silos | :tipping | :parking => "Heading home"
     _ if yard.area.has(world.footprint(combine).cell) => "Parked"
-    else => if is_shut_in(world, combine) { "Shut in" } else { "Heading home" }
+    _ if is_shut_in(world, world.footprint(combine).next) => "Shut in"
+    else => "Heading home"
   }
 }
 
-// This is asked on every frame. It surveys outward from the combine, which is quick if it's shut
-// in.
-fn is_shut_in(world: World, combine: MachineId) -> Bool {
-  Survey(world.farm, Goal { cells: [world.footprint(combine).next] }).ticks_from(yard.past_pit)
-    is none
+fn is_shut_in(world: World, cell: Cell) -> Bool {
+  not routes.can_reach(world.farm, cell, yard.past_pit)
 }
 
 fn describe_work(world: World, combine: MachineId) -> Text {
   if rendezvous.is_unloading(world, combine) { return "Unloading" }
 
   call = rendezvous.call_from(world, combine) else return "Finishing"
-  if call.has_stopped() {
-    "Full, stopped"
-  } else {
-    "Full in {call.stops_in.ceil_div(ticks_per_second)} s"
+  if not call.has_stopped() {
+    return "Full in {call.stops_in.ceil_div(ticks_per_second)} s"
   }
+
+  if is_shut_in(world, world.footprint(combine).last) { "Full, shut in" } else { "Full, stopped" }
 }

@@ -1,6 +1,5 @@
 import random
 import ./rules/drawn_farms { drawn_farm, meddle }
-import ./rules/grid { Cell }
 import ./rules/helpers { await_worker, run_until, with_one_field }
 import ./rules/home_farm
 import ./rules/landscaping

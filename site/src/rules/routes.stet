@@ -146,6 +146,59 @@ pub fn Survey.ticks_from(self, cell: Cell) -> Int? {
   if ticks == unreached { none } else { ticks }
 }
 
+// Whether there's any way to `end`. This spreads from there, makes straight for `from` and stops
+// when it arrives, so unlike a survey it's quick enough to ask on every frame.
+pub fn can_reach(farm: Farm, end: Cell, from: Cell) -> Bool {
+  spec goal = Goal { cells: [end] }
+  claim result == has_way_to(farm, goal, from)
+
+  var found = List.filled(cell_count, false), frontier = Heap<Cell>()
+  if farm.is_open(end) {
+    found[end.index()] = true
+    frontier.push(end, (a, b) => a.steps_to(from) < b.steps_to(from))
+    prove way_time(farm, goal, end, []) == 0
+  }
+
+  while frontier.pop((a, b) => a.steps_to(from) < b.steps_to(from)) is some(cell) {
+    invariant found[end.index()] == farm.is_open(end)
+    invariant every waiting in frontier.items() { found[waiting.index()] }
+    invariant every other: Cell { is_rightly_found(farm, goal, found, other) }
+    invariant every other: Cell {
+      frontier.items().has(other) or is_dead_end(farm, found, from, other)
+    }
+
+    if cell == from { return true }
+    for tried, heading in Heading.all {
+      invariant found[cell.index()] and found[end.index()] == farm.is_open(end)
+      invariant every waiting in frontier.items() { found[waiting.index()] }
+      invariant every other: Cell { is_rightly_found(farm, goal, found, other) }
+      invariant every other: Cell {
+        other == cell or frontier.items().has(other) or is_dead_end(farm, found, from, other)
+      }
+
+      invariant every other: Cell {
+        if Int(cell.heading_to(other)) < tried and step_time(farm, cell, other) is not none {
+          found[other.index()]
+        }
+      }
+
+      proof steps_agree(farm, cell, heading)
+      next = farm.step_from(cell, heading) else continue
+      if found[next.index()] { continue }
+      spec before = found
+      found[next.index()] = true
+      proof finds_rightly(farm, goal, before, found, cell, next)
+      frontier.push(next, (a, b) => a.steps_to(from) < b.steps_to(from))
+    }
+  }
+
+  prove every way: List<Cell> { way_time(farm, goal, from, way) is none } by {
+    every_way_is_found(farm, end, found, from, from, way)
+  }
+
+  false
+}
+
 type Visit { cell: Cell, heading: Heading, earlier: Heading?, ticks: Int, estimate: Int }
 
 fn is_sooner(a: Visit, b: Visit) -> Bool { a.estimate < b.estimate }

@@ -150,3 +150,65 @@ proof fn finished_is_quickest(farm: Farm, goal: Goal, best: [Int], from: Cell) {
     no_way_is_quicker(farm, goal, best, from, way)
   }
 }
+
+// ## Why `can_reach` is right
+// It only finds a cell that's a step from one that has a way, and if it runs out of cells to try,
+// then no way leads out of those that it has found.
+
+spec fn is_rightly_found(farm: Farm, goal: Goal, found: [Bool], cell: Cell) -> Bool {
+  require found.size == cell_count
+
+  if found[cell.index()] {
+    farm.is_open(cell)
+      and has_way_within(farm, goal, cell, longest_step * found.count(is_in => is_in))
+  }
+}
+
+// Nothing more is to be found by way of this cell.
+spec fn is_dead_end(farm: Farm, found: [Bool], wanted: Cell, cell: Cell) -> Bool {
+  require found.size == cell_count
+
+  if found[cell.index()] {
+    cell != wanted and every next: Cell {
+      if step_time(farm, cell, next) is not none { found[next.index()] }
+    }
+  }
+}
+
+proof fn finds_rightly(
+  farm: Farm,
+  goal: Goal,
+  before: [Bool],
+  after: [Bool],
+  cell: Cell,
+  next: Cell,
+) {
+  require before.size == cell_count, after.size == cell_count, before[cell.index()]
+  require every other: Cell { is_rightly_found(farm, goal, before, other) }
+  require every other: Cell {
+    after[other.index()] == (other == next or before[other.index()])
+  }
+
+  require after.count(is_in => is_in) == before.count(is_in => is_in) + 1
+  require step_time(farm, cell, next) is some(time) and time <= longest_step
+  claim every other: Cell { is_rightly_found(farm, goal, after, other) }
+
+  way_extends(farm, goal, next, cell, longest_step * before.count(is_in => is_in))
+}
+
+proof fn every_way_is_found(
+  farm: Farm,
+  end: Cell,
+  found: [Bool],
+  wanted: Cell,
+  from: Cell,
+  way: [Cell],
+) {
+  require found.size == cell_count, found[end.index()] or not farm.is_open(end)
+  require every cell: Cell { is_dead_end(farm, found, wanted, cell) }
+  claim if way_time(farm, Goal { cells: [end] }, from, way) is not none { found[from.index()] }
+
+  if way.size > 0 {
+    every_way_is_found(farm, end, found, wanted, way[way.size - 1], way[..way.size - 1])
+  }
+}
