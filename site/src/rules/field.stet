@@ -36,6 +36,8 @@ pub type Field {
 // The rows run the longer way, and the first is nearest to `corner`. Returns none if it's too
 // small.
 pub fn Field.between(corner: Cell, opposite: Cell) -> Field? {
+  claim if result is some(field) { field.corners() == (corner, opposite) }
+
   (width, height) = ((opposite.x - corner.x).abs() + 1, (opposite.y - corner.y).abs() + 1)
   if max(width, height) < least_length or min(width, height) < least_width { return none }
 
@@ -49,6 +51,12 @@ pub fn Field.between(corner: Cell, opposite: Cell) -> Field? {
     row_count: min(width, height) - 2 * border,
     corner,
   }
+}
+
+// The two corners that it was made between.
+pub fn Field.corners(self) -> (Cell, Cell) {
+  opposite = Cell { x: @area.left + @area.right - @corner.x, y: @area.top + @area.bottom - @corner.y }
+  (@corner, opposite)
 }
 
 // Row -1 and column -1 are on the headland.

@@ -54,6 +54,21 @@ pub fn add_field(edit world: World, corner: Cell, opposite: Cell, ripening: Int 
     world.farm.set_ground(cell, enclosed_ground(world.farm, field.area, cell))
   }
 
+  add_plot(edit world, field, ripening)
+  keep_ways_open(edit world.farm, field.area, before)
+  replan(edit world)
+}
+
+// Puts a field to work, without changing the ground. It's sown at once if the silos can cover it,
+// and otherwise waits for a drill.
+pub fn add_plot(edit world: World, field: Field, ripening: Int = quick_ripening) {
+  claim world.farm.ground == old world.farm.ground
+  claim world.plots.map(plot => plot.field) == old world.plots.map(plot => plot.field) + [field]
+
+  if seed_for(field) > world.farm.silos {
+    return world.plots.push(Plot { field, stage: :stubble(world.now) })
+  }
+
   cells = field.crop_cells()
   for delay, cell in cells {
     world.farm.sow(cell, yield_at(cell))
@@ -63,8 +78,6 @@ pub fn add_field(edit world: World, corner: Cell, opposite: Cell, ripening: Int 
 
   plot = Plot { field, stage: :sown(fieldwork.ready_at(world, field)) }
   world.plots.push(plot)
-  keep_ways_open(edit world.farm, field.area, before)
-  replan(edit world)
 }
 
 // The hedge gets a gate wherever a track runs into it, except at a corner, where one would lead
