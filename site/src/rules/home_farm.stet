@@ -39,6 +39,16 @@ const tracks: List<List<Cell>> = [
 ]
 
 pub fn new() -> World {
+  var world = untilled()
+  add_fields_and_tracks(edit world) catch refusal {
+    panic("the home farm's plan is wrong: {refusal.name}")
+  }
+
+  world
+}
+
+// The yard, the pond and the trees, which are all that a viewer couldn't have drawn.
+pub fn untilled() -> World {
   var world = World()
   for (center, radius) in [(pond, 2), (at(25, 25), 1)] {
     add_patch(edit world, center, radius, :water)
@@ -48,10 +58,6 @@ pub fn new() -> World {
     (at(74, 42), 3), (at(71, 0), 2), (at(27, 27), 1), (at(53, 24), 1), (at(26, 0), 2),
   ] {
     add_patch(edit world, center, radius, :wood)
-  }
-
-  add_fields_and_tracks(edit world) catch refusal {
-    panic("the home farm's plan is wrong: {refusal.name}")
   }
 
   world

@@ -1,7 +1,8 @@
 // The land without the harvest, which is all that the viewer's drawing comes to.
 import ./farm { Ground }
 import ./field { Field }
-import ./grid { Cell, cell_count }
+import ./grid { Area, Cell, cell_count }
+import ./home_farm
 import ./landscaping
 import ./world { World }
 
@@ -20,16 +21,58 @@ fn outline_of(field: Field) -> Outline {
   Outline { corner, opposite }
 }
 
-// A farm on this land where no work has begun. The ground is copied and not drawn again, since
-// drawing a field makes gates. Returns none if a field is too small.
+// A farm on this land where no work has begun, or none if nobody could have drawn it. The ground is
+// copied and not drawn again, since drawing a field makes gates.
 pub fn Land.new_world(self) -> World? {
   claim if result is some(world) { Land.of(world) == self }
 
+  if not @has_possible_ground() { return none }
   var world = World()
-  for index, ground in @ground { world.farm.set_ground(Cell.from_index(index), ground) }
+  for index, ground in @ground {
+    invariant every earlier in 0..index { world.farm.ground[earlier] == @ground[earlier] }
+
+    world.farm.set_ground(Cell.from_index(index), ground)
+  }
+
   for outline in @fields {
+    invariant world.farm.ground == @ground
+
     landscaping.add_plot(edit world, try Field.between(outline.corner, outline.opposite))
   }
 
   world
+}
+
+type Place = between_fields | on_hedge | inside_hedge
+
+fn Land.has_possible_ground(self) -> Bool {
+  var places = List.filled(cell_count, Place.between_fields)
+  for outline in @fields {
+    area = Area.between(outline.corner, outline.opposite)
+    for cell in area.cells() {
+      (earlier, is_inside) = (places[cell.index()], area.surrounds(cell))
+
+      // Two fields may share a hedge, and nothing else.
+      if earlier == :inside_hedge or (earlier == :on_hedge and is_inside) { return false }
+      places[cell.index()] = if is_inside { :inside_hedge } else { :on_hedge }
+    }
+  }
+
+  untilled = home_farm.untilled()
+  for index, ground in @ground {
+    if not could_become(untilled.farm.ground[index], places[index], ground) { return false }
+  }
+
+  true
+}
+
+// The viewer can't change the yard or the pond, or plant a tree.
+table could_become(at_first: Ground, place: Place, ground: Ground) -> Bool {
+  :yard or :building or :water | :between_fields | _                 => ground == at_first
+  :yard or :building or :water | _               | _                 => false
+  :wood                        | :between_fields | :wood             => true
+  _                            | :between_fields | :meadow or :track => true
+  _                            | :on_hedge       | :hedge or :gate   => true
+  _                            | :inside_hedge   | :soil             => true
+  _                            | _               | _                 => false
 }

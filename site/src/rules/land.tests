@@ -1,9 +1,7 @@
 import random
 import ./drawn_farms { corners_beside, meddle }
 import ./farm { total_grain }
-import ./grid { Area }
 import ./helpers { await_worker, run_until }
-import ./home_farm
 import ./yard
 
 fn at(x: Int, y: Int) -> Cell { Cell { x, y } }
@@ -59,15 +57,17 @@ test "fields are sown oldest first, and one that the silos can't cover waits for
 }
 
 test "a small field is sown even if an older one can't be" {
-  var left = World()
+  var left = home_farm.new()
+  for field in fields_of(left) { landscaping.remove_field(edit left, field.cell_at(0)) }
   for (corner, opposite) in [
-    (at(0, 0), at(29, 43)), (at(46, 0), at(75, 43)), (at(31, 0), at(44, 9)),
+    (at(0, 0), at(19, 43)), (at(19, 0), at(46, 16)), (at(46, 0), at(75, 43)),
+    (at(25, 32), at(40, 41)),
   ] {
     landscaping.add_field(edit left, corner, opposite)
     for cell in Area.between(corner, opposite).cells() { left.farm.uproot(cell) }
   }
 
-  expect reloaded(left).plots.map(plot => plot.stage is :sown(_)) == [true, false, true]
+  expect reloaded(left).plots.map(plot => plot.stage is :sown(_)) == [true, true, false, true]
 }
 
 test "a field that was left without a gate has none, and waits for one while the rest are cut" {
@@ -109,4 +109,71 @@ test "whatever is drawn, the same land comes back, with all the grain and every 
     expect world.farm.machines == yard.bare_farm().machines
     expect world.farm.crop.sum() + world.farm.silos == total_grain
   }
+}
+
+// Marks out a field's soil and hedge, whatever is there already.
+fn with_field(take land: Land, corner: Cell, opposite: Cell) -> Land {
+  area = Area.between(corner, opposite)
+  land.fields.push(Outline { corner, opposite })
+  for cell in area.cells() {
+    land.ground[cell.index()] = if area.surrounds(cell) { :soil } else { :hedge }
+  }
+
+  land
+}
+
+test "land is refused if a field is over the yard, the pond or another field, or is too small" {
+  (corner, opposite) = each(
+    (at(28, 15), at(47, 27)),
+    (at(45, 19), at(56, 27)),
+    (at(17, 22), at(28, 28)),
+    (at(54, 30), at(70, 38)),
+    (at(54, 6), at(70, 14)),
+    (at(52, 18), at(74, 4)),
+    (at(60, 30), at(68, 38)),
+    (at(60, 30), at(60, 30)),
+  )
+  expect with_field(Land.of(home_farm.new()), corner, opposite).new_world() is none
+}
+
+test "land with one more field is accepted just if that field could have been drawn" (seed: u32) {
+  set_time_limit(240s)
+  var rng = random.new(seed), world = home_farm.new()
+  landscaping.remove_field(edit world, world.plots[rng.below(6)].field.cell_at(0))
+  for _ in 0..30 {
+    neighbor = rng.choice(world.plots)?.field.area else return
+    (a, b) = corners_beside(neighbor, edit rng) else continue
+    could_draw = landscaping.field_refusal(world.farm, a, b) is none | some(:too_little_grain)
+    expect (with_field(Land.of(world), a, b).new_world() is not none) == could_draw
+  }
+}
+
+test "land with one cell changed is accepted just if a tool could have changed it" (seed: u32) {
+  set_time_limit(240s)
+  var rng = random.new(seed), world = home_farm.new()
+  for (before, after) in Ground.all.map(
+    ground => (ground, Ground.all[rng.below(Ground.all.size)])
+  ) {
+    cell = rng.choice(world.farm.cells_of(before)) else panic("the farm lacks some ground")
+    var land = Land.of(world)
+    land.ground[cell.index()] = after
+    could_draw = before == after
+      or (before is :meadow | :track | :wood and after is :meadow | :track)
+      or (before is :hedge | :gate and after is :hedge | :gate)
+    expect (land.new_world() is not none) == could_draw
+  }
+}
+
+test "land is refused if it has a field's hedge and soil without the field, or the reverse" {
+  home = Land.of(home_farm.new())
+  outline = Outline { corner: at(58, 26), opposite: at(72, 38) }
+  expect Land { ..home, fields: home.fields[1..] }.new_world() is none
+  expect Land { ..home, fields: home.fields + [outline] }.new_world() is none
+}
+
+test "land is refused if it has a tree where the opening farm has none" {
+  expect home_farm.untilled().farm.cells_of(:wood) == home_farm.new().farm.cells_of(:wood)
+  var land = Land.of(home_farm.new())
+  land.ground[at(65, 30).index()] = :wood
+  expect land.new_world() is none
 }
