@@ -7,6 +7,16 @@ import ./world { World, ticks_per_second }
 // The page opens this long after work began, so that there's already plenty to see.
 pub const opening_seconds = 100
 
+// On saved land the fields may be small, so the page opens sooner if the combines would be done by
+// then.
+pub fn is_time_to_open(world: World) -> Bool {
+  jobs =
+    world.ids_of(:combine).map(id => world.drivers[id].job).filter(job => job.field() is not none)
+  is_half_done = not jobs.is_empty()
+    and jobs.all(job => job is :working(field, step) and step >= field.last_step() / 2)
+  is_half_done or world.now >= opening_seconds * ticks_per_second
+}
+
 fn at(x: Int, y: Int) -> Cell { Cell { x, y } }
 
 pub const pond = at(22, 25)

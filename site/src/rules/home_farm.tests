@@ -1,0 +1,74 @@
+import random
+import ./drawn_farms { any_cell }
+import ./helpers { run_until }
+import ./land { Land }
+import ./plain
+import ./yard
+
+// The farm as the page would show it after a reload.
+fn reopened(left: World) -> World {
+  var world = Land.of(left).new_world() else panic("the land was refused")
+  run_until(edit world, is_time_to_open)
+  world
+}
+
+fn shut_gates(edit world: World, plot: Int) {
+  area = copy world.plots[plot].field.area
+  landscaping.change_ground(
+    edit world,
+    world.farm.cells_of(:gate).filter(gate => area.has(gate)),
+    :toggle_gate,
+  )
+}
+
+test "the opening farm is shown 100 seconds after work began" {
+  var world = new()
+  run_until(edit world, is_time_to_open)
+  expect world.now == 100 * ticks_per_second
+}
+
+test "a farm with only the smallest field opens while that's being cut" {
+  var left = untilled()
+  landscaping.add_field(edit left, at(50, 16), at(59, 21))
+  tally = reopened(left).farm.tally()
+  expect tally.standing > 0 and tally.in_tanks > 0
+}
+
+test "a farm with no field to get to opens with every machine in its bay" {
+  var left = untilled()
+  if each(false, true) {
+    landscaping.add_field(edit left, at(50, 16), at(59, 21))
+    shut_gates(edit left, 0)
+  }
+
+  expect reopened(left).farm.machines == yard.bare_farm().machines
+}
+
+test "a farm where only stubble can be reached opens with a drill at work" {
+  var left = untilled()
+  for (corner, opposite) in [
+    (at(46, 0), at(75, 43)), (at(0, 0), at(19, 43)), (at(20, 0), at(45, 15)),
+  ] {
+    landscaping.add_field(edit left, corner, opposite)
+    for cell in grid.whole_map.cells() { left.farm.uproot(cell) }
+  }
+
+  for plot in 0..2 { shut_gates(edit left, plot) }
+  world = reopened(left)
+  expect world.ids_of(:drill).any(id => world.drivers[id].job is :working(_, _))
+}
+
+test "saved land opens with work under way just if a field can be reached" (seed: u32) {
+  set_time_limit(600s)
+  var rng = random.new(seed), left = untilled()
+  for _ in 0..1 + rng.below(6) {
+    corner = any_cell(edit rng)
+    opposite = Cell.at(corner.x + 9 + rng.below(8), corner.y + 5 + rng.below(4)) else continue
+    landscaping.add_field(edit left, corner, opposite) catch _ { continue }
+    if rng.below(3) == 0 { shut_gates(edit left, left.plots.size - 1) }
+  }
+
+  times = plain.drive_times(left.farm, [yard.past_pit])
+  expect reopened(left).drivers.any(driver => driver.job.field() is not none)
+    == left.plots.any(plot => times[plot.field.cell_at(0).index()] is not none)
+}
