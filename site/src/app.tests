@@ -2,6 +2,7 @@
 // the same way, so a second copy of the world says where things ought to be.
 import shading { Vec2, vec2 }
 import test_tabs { BrowserTab, TestColor, css, open_blank_tab, open_tab, wait }
+import ./keys { move_cursor, press_keys }
 import ./picture/animation { Animation }
 import ./picture/machines { combine_pose, spout, trailer_pose }
 import ./picture/plans
@@ -325,16 +326,6 @@ test "a track that's drawn appears, and a field that doesn't fit is refused with
   drag(tab, vec2(50, 25), vec2(70, 35))
   tab.pointer_up()
   expect tab.is_visible("A field can't overlap another field, the yard or the pond.")
-}
-
-fn press_keys(tab: BrowserTab, key: Str, times: Int = 1) {
-  for _ in 0..times { tab.press_in(css("canvas"), key) }
-}
-
-// The cursor starts in the middle of the farm, at (38, 22).
-fn move_cursor(tab: BrowserTab, east: Int, south: Int) {
-  press_keys(tab, if east < 0 { "left" } else { "right" }, times: east.abs())
-  press_keys(tab, if south < 0 { "up" } else { "down" }, times: south.abs())
 }
 
 test "a field can be drawn with only the keyboard, and Escape drops one that's been begun" {

@@ -2,20 +2,27 @@
 import ./picture/animation { Animation }
 import ./picture/marks { Mark }
 import ./rules/home_farm
+import ./rules/land { Land }
 import ./rules/world { World, ticks_per_second }
+import ./saving
 import ./sketch { Sketch }
 
 const tick_ms = 1000.0 / ticks_per_second
 
 const top_speed = 8
 
-pub var world = home_farm.new()
+pub var world = World()
 pub var animation = Animation(@world)
 pub var is_paused = false
 pub var speed = 1
 var unspent_ms = tick_ms / 4.0
 
-task open_mid_harvest { run(home_farm.opening_seconds * ticks_per_second) }
+task open_saved_farm { open_mid_harvest(saving.load()) }
+
+fn open_mid_harvest(take fresh: World) {
+  (@animation, @world) = (Animation(fresh), fresh)
+  while not home_farm.is_time_to_open(@world) { run(1) }
+}
 
 // Ticks are all the same length, so what's left of a frame's time is kept for the next.
 pub fn advance(frame_ms: F64) {
@@ -45,8 +52,11 @@ pub fn change_speed() {
 
 pub fn set_carts_on_duty(count: Int) { @world.carts_on_duty = count }
 
+// A sketch that changes nothing isn't saved, since another tab's land may be newer.
 pub fn apply(sketch: Sketch) {
-  before = copy @world.farm.ground
+  before = Land.of(@world)
   sketch.apply(edit @world)
-  @animation.trail.wipe_changes(before, @world.farm.ground)
+  after = Land.of(@world)
+  @animation.trail.wipe_changes(before.ground, after.ground)
+  if after != before { saving.save(after) }
 }

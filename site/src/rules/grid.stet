@@ -1,4 +1,5 @@
 // The land is a grid of square cells, each as wide as a combine's header. x runs east and y south.
+import json { Json }
 
 pub const columns = 76
 pub const rows = 44
@@ -9,6 +10,7 @@ pub type Row = Int where 0 <= it < rows
 pub type CellIndex = Int where 0 <= it < cell_count
 
 pub data Cell { x: Column, y: Row }
+Cell is Json
 
 // The headings go clockwise, an eighth of a turn apart.
 pub table Heading | dx: Int | dy: Int {

@@ -1,4 +1,5 @@
 // The land without the harvest, which is all that the viewer's drawing comes to.
+import json { Json }
 import ./farm { Ground }
 import ./field { Field }
 import ./grid { Area, Cell, cell_count }
@@ -8,9 +9,11 @@ import ./world { World }
 
 // A field's combine starts from `corner`.
 pub data Outline { corner: Cell, opposite: Cell }
+Outline is Json
 
 // `fields` has the oldest first, and `ground` has an item for each cell.
 pub data Land { fields: List<Outline>, ground: List<Ground> } where ground.size == cell_count
+Land is Json { is_saved = true }
 
 pub fn Land.of(world: World) -> Land {
   Land { fields: world.plots.map(plot => outline_of(plot.field)), ground: world.farm.ground }

@@ -1,0 +1,164 @@
+// These tabs have no GPU, so their farms stand still, and the dashboard tells one from another.
+import test_tabs { BrowserTab, css, open_blank_tab, open_tab, wait }
+import ./keys { move_cursor, press_keys }
+import ./rules/grid { Cell }
+import ./rules/helpers { run_until }
+import ./rules/land { Outline }
+import ./rules/landscaping
+import ./sketch { Tool }
+
+with test_tabs
+
+const unreadable = "Your saved farm couldn't be read, so this is the opening farm."
+const not_kept = "This browser won't store your farm, so what you draw won't be kept."
+
+fn at(x: Int, y: Int) -> Cell { Cell { x, y } }
+
+type Viewer { tab: BrowserTab, cursor: Cell = at(38, 22) }
+
+fn Viewer.go_to(edit self, cell: Cell) {
+  move_cursor(@tab, cell.x - @cursor.x, cell.y - @cursor.y)
+  @cursor = cell
+}
+
+// Presses Enter at each of the cells in turn.
+fn Viewer.draw(edit self, tool: Tool, cells: [Cell]) {
+  @tab.click(tool.label)
+  for cell in cells {
+    @go_to(cell)
+    press_keys(@tab, "enter")
+  }
+}
+
+fn Viewer.reload(edit self) {
+  @tab.reload()
+  @cursor = at(38, 22)
+}
+
+fn Viewer.saved(self) -> Land? { json.try_decode<Land>(try @tab.stored(:local, key)) }
+
+// Whether the dashboard has the figures that it should when the page has opened on a farm.
+fn Viewer.has_opened_on(self, take world: World) -> Bool {
+  run_until(edit world, home_farm.is_time_to_open)
+  tally = world.farm.tally()
+  figures = [tally.standing, tally.in_tanks, tally.in_carts, tally.in_silos, 360_000]
+  @tab.texts(css("dd")) == figures.map(grain => grain.with_commas())
+}
+
+fn afresh(world: World) -> World {
+  Land.of(world).new_world() else panic("the land was refused")
+}
+
+fn with_new_field() -> World {
+  var world = home_farm.new()
+  landscaping.add_field(edit world, at(72, 38), at(58, 26))
+  world
+}
+
+test "each change is saved at once, even while paused, and the page opens on what was left" {
+  set_time_limit(240s)
+  var viewer = Viewer { tab: open_tab("/") }, left = with_new_field()
+  expect viewer.has_opened_on(home_farm.new()) and viewer.tab.stored_keys(:local).is_empty()
+  viewer.tab.click("Pause")
+  viewer.draw(:field, [at(72, 38), at(58, 26)])
+  expect viewer.saved() == Land.of(left)
+
+  viewer.draw(:track, [at(60, 22), at(60, 26)])
+  landscaping.change_ground(edit left, at(60, 22).line_to(at(60, 26)), :lay_track)
+  expect viewer.saved() == Land.of(left)
+
+  viewer.draw(:gate, [at(6, 17)])
+  landscaping.change_ground(edit left, [at(6, 17)], :toggle_gate)
+  expect viewer.saved() == Land.of(left)
+
+  viewer.draw(:clear, [at(49, 35), at(49, 35), at(53, 24), at(53, 24)])
+  landscaping.remove_field(edit left, at(49, 35))
+  landscaping.change_ground(edit left, [at(53, 24)], :clear)
+  expect viewer.saved() == Land.of(left)
+
+  viewer.reload()
+  expect viewer.has_opened_on(afresh(left)) and viewer.tab.count(css(".toast")) == 0
+  expect viewer.tab.attribute("Pause", "aria-pressed") == "false"
+
+  // The next save shows that the page has the same land, cell for cell.
+  viewer.draw(:track, [at(38, 27), at(38, 27)])
+  landscaping.change_ground(edit left, [at(38, 27)], :lay_track)
+  expect viewer.saved() == Land.of(left)
+}
+
+fn with_field_over_yard() -> Text {
+  var land = Land.of(home_farm.new())
+  land.fields.push(Outline { corner: at(30, 17), opposite: at(45, 26) })
+  write(land)
+}
+
+test "if what's saved is no good, the opening farm appears with a message, and can be saved" {
+  set_time_limit(240s)
+  var viewer = Viewer { tab: open_blank_tab() }
+  viewer.tab.store(:local, key, each("oats", with_field_over_yard()))
+  viewer.tab.visit("/")
+  expect viewer.has_opened_on(home_farm.new()) and viewer.tab.is_visible(unreadable)
+
+  viewer.draw(:field, [at(72, 38), at(58, 26)])
+  viewer.reload()
+  expect viewer.has_opened_on(afresh(with_new_field())) and not viewer.tab.is_visible(unreadable)
+}
+
+test "text that's been cut short or tampered with is refused" {
+  text = write(Land.of(home_farm.new()))
+  expect read(text) is not none
+  expect read(
+    each(
+      "",
+      "null",
+      `{"fields":[],"ground":[]}`,
+      text[..text.size / 2],
+      text.replace(`"x":25`, `"x":76`),
+      text.replace(`"y":3}`, `"y":-3}`),
+      text.replace(`"gate"`, `"stile"`),
+      text.replace(`"water"`, `"meadow"`),
+    )
+  ) is none
+}
+
+test "if the browser won't store anything, drawing still works, and the page says so once" {
+  set_time_limit(240s)
+  var viewer = Viewer { tab: open_tab("/") }, left = home_farm.new()
+  viewer.tab.set_storage_full(true)
+  for y in [24, 25] {
+    viewer.draw(:track, [at(58, y), at(62, y)])
+    landscaping.change_ground(edit left, at(58, y).line_to(at(62, y)), :lay_track)
+    expect viewer.tab.count(css(".toast"), showing: not_kept) == 1
+  }
+
+  wait(1m)
+  viewer.draw(:gate, [at(6, 17)])
+  expect viewer.tab.count(css(".toast")) == 0 and viewer.saved() is none
+
+  // Both tracks are there, as a save shows once there's room.
+  viewer.tab.set_storage_full(false)
+  viewer.draw(:gate, [at(6, 17)])
+  expect viewer.saved() == Land.of(left)
+}
+
+test "two tabs each keep their own farm, and the one that was changed last is saved whole" {
+  set_time_limit(240s)
+  var first = Viewer { tab: open_tab("/") }, second = Viewer { tab: open_tab("/") }
+  first.draw(:field, [at(72, 38), at(58, 26)])
+  expect second.has_opened_on(home_farm.new())
+
+  // Neither a refusal nor a tap on nothing is a change.
+  second.draw(:field, [at(60, 30), at(61, 31)])
+  second.draw(:clear, [at(60, 30), at(60, 30)])
+  expect second.saved() == Land.of(with_new_field())
+
+  var firsts = with_new_field(), seconds = home_farm.new()
+  second.draw(:gate, [at(6, 17)])
+  landscaping.change_ground(edit seconds, [at(6, 17)], :toggle_gate)
+  expect first.saved() == Land.of(seconds)
+
+  first.draw(:gate, [at(30, 14)])
+  landscaping.change_ground(edit firsts, [at(30, 14)], :toggle_gate)
+  second.reload()
+  expect second.saved() == Land.of(firsts) and second.has_opened_on(afresh(firsts))
+}
