@@ -51,3 +51,48 @@ test "the page opens with the whole map clear of the bars" {
   tab = open_window(width, height)
   expect has_whole_map_in(tab, clear_strip(tab))
 }
+
+// The ticket's windows, the smallest, long and thin ones, and both sides of each change of layout.
+const windows = [
+  (1280, 760), (1024, 700), (912, 584), (390, 800), (390, 580), (390, 1400), (2400, 580),
+  (640, 580), (641, 580), (899, 580), (900, 580), (1189, 580), (1190, 580),
+]
+
+test "in any window and with any tool, Show all leaves nothing over the map or off the screen" {
+  set_time_limit(720s)
+  tab = open_window(640, 580)
+  for (width, height) in windows {
+    tab.resize(width, height)
+    wait(35ms)
+    tab.click("Zoom in")
+    tab.click("Show all")
+
+    // With the focus on the farm, there's a hint about the keys too.
+    var strip = clear_strip(tab)
+    for tool in Tool.all {
+      tab.press_in(css("canvas"), tool.name.first_bytes(1))
+      wait(17ms)
+      expect tab.count(css(".hint .keys")) == 1
+      (top, bottom) = clear_strip(tab)
+      strip = (max(strip.0, top), min(strip.1, bottom))
+    }
+
+    expect has_whole_map_in(tab, strip)
+    boxes = tab.bounding_boxes(css(".panel, .hint p, .zoom button"))
+    for k, box in boxes {
+      expect 0 <= box.x <= F64(width) - box.width and 0 <= box.y <= F64(height) - box.height
+      expect not boxes[..k].any(other => other.overlaps(box))
+    }
+  }
+}
+
+test "however the view was moved, Show all is only greyed out while the whole map is in sight" {
+  set_time_limit(720s)
+  tab = open_window(912, 584)
+  for keys in ["up", "left", "+ up up 0", "+ down down - - - -"] {
+    tab.press("l")
+    for key in keys.words() { tab.press_in(css("canvas"), key) }
+    if tab.is_enabled("Show all") { tab.click("Show all") }
+    expect has_whole_map_in(tab, clear_strip(tab))
+  }
+}
