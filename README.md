@@ -9,7 +9,7 @@ A farm at harvest, seen from the air, written in Stet and drawn by WebGPU. Combi
 ## What you can do
 
 - **Draw.** Drag out a **Field**, and a combine comes to cut it. Tap a hedge to open or close a **Gate**, draw a **Track** to speed the carts up, or **Clear** any of them. A new field gets the gates that it needs, so that it cuts nothing off from the silos.
-- **Watch.** Drag, scroll or pinch to look around. Tap a machine to follow it, or let the **Drone** follow each load to the silos. **Plans** marks where each tank will fill in white, and each cart's way to its meeting in blue.
+- **Watch.** Drag, scroll or pinch to look around. The page opens on **Show all**, which has the whole map in sight with no bar, hint or button over it, in any window from 390×580 up. Tap a machine to follow it, or let the **Drone** follow each load to the silos. **Plans** marks where each tank will fill in white, and each cart's way to its meeting in blue.
 - **Make trouble.** Take carts off duty, or shut a gate, and see which combine the dispatcher saves first. A full one that there's no way to from the pit reads "Full, shut in". You can also pause, or run at up to eight times the speed.
 - **Use the keyboard.** Each tool's key is its first letter. Once you've tabbed to the farm, the arrows move a cursor, Enter starts and finishes a drawing, and Escape drops it. With **Look**, the arrows move the view, and Enter follows each machine in turn.
 

@@ -3,9 +3,10 @@
 
 html, body { margin: 0; height: 100%; overflow: hidden; background: #22301c; }
 main, canvas { position: fixed; inset: 0; width: 100%; height: 100%; }
+main { display: flex; flex-direction: column; justify-content: space-between; gap: 4px; padding: 8px; }
 canvas { touch-action: none; cursor: grab; outline-offset: -3px; }
 canvas.drawing { cursor: crosshair; }
-.toasts { --toasts-inset: auto 1rem 4rem auto; }
+.toasts { --toasts-inset: auto 8rem 4rem auto; }
 
 .panel {
   display: flex;
@@ -23,9 +24,12 @@ canvas.drawing { cursor: crosshair; }
 .no-gpu { position: fixed; top: 50%; left: 50%; padding: 1rem 1.5rem; translate: -50% -50%; }
 
 /* The bars themselves let the pointer through to the farm. */
-.dashboard, .toolbar { position: fixed; display: flex; flex-wrap: wrap; gap: 6px; pointer-events: none; }
-.dashboard { inset: 8px 8px auto; justify-content: space-between; font-variant-numeric: tabular-nums; line-height: 1.25; }
-.toolbar { inset: auto 8px 8px; justify-content: center; }
+.dashboard, .toolbar { position: relative; display: flex; flex-wrap: wrap; gap: 6px; pointer-events: none; }
+.dashboard { justify-content: space-between; font-variant-numeric: tabular-nums; line-height: 1.25; }
+.toolbar { justify-content: center; }
+
+/* The camera fits the whole map into this. */
+.gap { flex: 1; pointer-events: none; }
 
 h1 { width: 6.2em; margin: 2px 0 2px 10px; font: italic 600 16px/1.15 Georgia, serif; color: #f0c250; }
 dt, .fleet small { font-size: 11px; color: inherit; opacity: 0.75; }
@@ -44,20 +48,35 @@ dt, .fleet small { font-size: 11px; color: inherit; opacity: 0.75; }
 .tank span { display: block; height: 100%; background: #f0c250; }
 [aria-pressed="true"] .tank span { background: white; }
 
-.hint { flex-basis: 100%; }
+.over-tools { display: grid; grid-template: "start hints zoom" / 108px 1fr 108px; align-items: end; gap: 6px; flex-basis: 100%; }
+.hints { display: grid; grid-area: hints; align-items: end; }
+.hint { grid-area: 1 / 1; visibility: hidden; }
 .hint p { width: fit-content; margin: 0 auto; padding: 2px 10px; border-radius: 10px; font-size: 12px; text-align: center; color: #f6efdc; background: rgb(24 28 18 / 0.7); }
-.hint .keys { display: none; margin-top: 4px; }
-canvas:focus-visible ~ .toolbar .keys { display: block; }
+.hint .keys { margin-bottom: 4px; visibility: hidden; }
+.hint.picked, canvas:focus-visible ~ .toolbar .picked .keys { visibility: visible; }
 .carts { display: flex; align-items: center; justify-content: end; gap: 8px; width: 150px; margin-right: 8px; white-space: nowrap; }
 .carts input { width: 84px; }
 
-.zoom { position: fixed; inset: auto 0 4px; }
+.zoom { grid-area: zoom; justify-self: end; pointer-events: auto; }
+.zoom > * { position: static; }
 
-@media (max-width: 1100px) {
-  .zoom { bottom: 150px; }
+/* A second row would leave little of a short window for the map. */
+@media (900px <= width < 1190px) and (height < 760px) {
+  .dashboard { flex-wrap: nowrap; }
+  h1 { display: none; }
+  .ledger { font-size: 12px; }
+  .ledger div { min-width: 4em; }
+  .fleet button { width: 86px; padding-inline: 4px; }
+}
+
+/* Here there's hardly any room between the bars, so the map goes under them. */
+@media (height < 480px) {
+  .gap { position: fixed; inset: 28px 0; }
 }
 
 @media (max-width: 640px) {
+  .over-tools { grid-template: "hints hints" "start zoom" / 1fr 1fr; }
+  .toasts { --toasts-inset: auto 1rem 9rem auto; }
   .carts { width: 132px; font-size: 12px; }
   h1 { display: none; }
   .dashboard .panel:first-child { flex: 1; justify-content: center; font-size: 12px; }

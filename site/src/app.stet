@@ -2,10 +2,10 @@
 import browser
 import gpu
 import graphics
-import extra/zoomable/buttons
 import widgets/shortcuts
 import widgets/toasts
 import widgets/tooltips
+import ./camera { Viewport }
 import ./controls
 import ./dashboard { Dashboard }
 import ./picture/scene { Scene }
@@ -22,6 +22,7 @@ claim never uses landscaping.remove_field except [session.apply]
 const longest_frame_ms = 100.0
 
 var screen: HTMLCanvasElement? = none
+var gap_between_bars: HTMLElement? = none
 var has_gpu: Bool? = none
 
 // A browser may take its GPU away, as after a long sleep, and then have none for a while.
@@ -38,7 +39,7 @@ task find_gpu {
 }
 
 task play {
-  run while @has_gpu == true and @screen is some(canvas)
+  run while @has_gpu == true and @screen is some(canvas) and @gap_between_bars is some(gap)
 
   session.rewind_marks()
   var scene = Scene(session.world.farm), last_frame = await Window.next_frame()
@@ -47,11 +48,21 @@ task play {
     frame_ms = min(now - last_frame, longest_frame_ms)
     last_frame = now
     session.advance(frame_ms)
-    controls.move_camera(canvas.client_width, canvas.client_height, frame_ms)
+    controls.move_camera(measure(canvas, gap), frame_ms)
 
     graphics.resize_to_display(canvas)
     scene.update(session.world.farm, session.take_new_marks())
     scene.draw(canvas, session.world, session.animation, controls.inks(), controls.camera.view())
+  }
+}
+
+fn measure(canvas: HTMLCanvasElement, gap: HTMLElement) -> Viewport {
+  clear = gap.get_bounding_client_rect()
+  Viewport {
+    width: F64(canvas.client_width),
+    height: F64(canvas.client_height),
+    top: clear.top,
+    bottom: clear.bottom,
   }
 }
 
@@ -77,14 +88,8 @@ view Page() {
       on.keydown={controls.press_key(event)}
     ></canvas>
     <Dashboard/>
+    <div class="gap" on.mount={@gap_between_bars = element}></div>
     <Toolbar/>
-    <div class="zoom">
-      <buttons.Buttons
-        can_zoom_in={controls.camera.can_zoom_in()}
-        can_zoom_out={controls.camera.can_zoom_out()}
-        on.zoom={controls.zoom(value)}
-      />
-    </div>
     <tooltips.Tooltips/>
     <toasts.ToastList/>
     if @has_gpu == false { <p class="panel no-gpu">"This page needs WebGPU."</p> }

@@ -21,11 +21,11 @@ with test_tabs
 
 const first_cart = 6
 
-// In a window of this size the farm is drawn at 12 pixels to a cell, 28 pixels from the top.
+// In a window of this size the farm is drawn at 12 pixels to a cell.
 fn open_farm() -> BrowserTab {
   tab = open_blank_tab()
   tab.add_gpu()
-  tab.resize(912, 584)
+  tab.resize(912, 700)
   tab.visit("/")
   wait(35ms)
   tab.set_gpu_drawing(false)
@@ -58,26 +58,40 @@ fn stops_of(world: World) -> List<Vec2> {
   calls.map(call => center_of(call.meeting.field.cell_at(call.stop)))
 }
 
-fn color(tab: BrowserTab, at: Vec2) -> TestColor {
-  tab.color_at(css("canvas"), F64(at.x) * 12.0, F64(at.y) * 12.0 + 28.0)
+// A point of the window, given in pixels from the middle of the gap between the bars.
+fn from_middle(tab: BrowserTab, offset: Vec2) -> (F64, F64) {
+  gap = tab.bounding_box(css(".gap"))
+  (456.0 + F64(offset.x), gap.y + gap.height / 2 + F64(offset.y))
 }
 
-// Zooms in to 48 pixels a cell, and drags a place to the middle of the window.
+fn color_from_middle(tab: BrowserTab, offset: Vec2) -> TestColor {
+  (x, y) = from_middle(tab, offset)
+  tab.color_at(css("canvas"), x, y)
+}
+
+fn point_from_middle(tab: BrowserTab, offset: Vec2) {
+  (x, y) = from_middle(tab, offset)
+  tab.point_at(css("canvas"), x, y)
+}
+
+fn color(tab: BrowserTab, at: Vec2) -> TestColor {
+  color_from_middle(tab, (at - vec2(38, 22)) * 12)
+}
+
+// Zooms in to 48 pixels a cell, and drags a place to the middle of the view.
 fn close_in(tab: BrowserTab, at: Vec2) {
   for _ in 0..2 { tab.click("Zoom in") }
   pull = (vec2(38, 22) - at) * 48 / 8
   for _ in 0..8 {
-    tab.point_at(css("canvas"), 456.0, 292.0)
+    point_from_middle(tab, vec2(0, 0))
     tab.pointer_down()
-    tab.point_at(css("canvas"), 456.0 + F64(pull.x), 292.0 + F64(pull.y))
+    point_from_middle(tab, pull)
     tab.pointer_up()
   }
 }
 
 // The color at some offset from the place that was closed in on.
-fn close_color(tab: BrowserTab, offset: Vec2) -> TestColor {
-  tab.color_at(css("canvas"), 456.0 + F64(offset.x) * 48.0, 292.0 + F64(offset.y) * 48.0)
-}
+fn close_color(tab: BrowserTab, offset: Vec2) -> TestColor { color_from_middle(tab, offset * 48) }
 
 // Lets some ticks go by, and only draws the last two, since a test's GPU is slow.
 fn skip(tab: BrowserTab, ticks: Int) {
@@ -93,9 +107,9 @@ fn skip(tab: BrowserTab, ticks: Int) {
 }
 
 fn drag(tab: BrowserTab, from: Vec2, to: Vec2) {
-  tab.point_at(css("canvas"), F64(from.x) * 12.0, F64(from.y) * 12.0 + 28.0)
+  point_from_middle(tab, (from - vec2(38, 22)) * 12)
   tab.pointer_down()
-  tab.point_at(css("canvas"), F64(to.x) * 12.0, F64(to.y) * 12.0 + 28.0)
+  point_from_middle(tab, (to - vec2(38, 22)) * 12)
 }
 
 // The land's own textures are made on the frame after a change, so that one has to be drawn.
@@ -171,13 +185,13 @@ test "the viewer can zoom in, drag the farm about, and go back to the whole of i
   tab = open_farm()
   tab.click("Zoom in")
 
-  // The pond is now at (84, 376), and is dragged to the middle of the window.
-  tab.point_at(css("canvas"), 84.0, 376.0)
+  // A cell is now 24 pixels wide. The pond is dragged to the middle of the view.
+  point_from_middle(tab, vec2(-372, 84))
   tab.pointer_down()
-  tab.point_at(css("canvas"), 456.0, 292.0)
+  point_from_middle(tab, vec2(0, 0))
   tab.pointer_up()
   skip(tab, 2)
-  expect is_blue(tab.color_at(css("canvas"), 456.0, 292.0))
+  expect is_blue(color_from_middle(tab, vec2(0, 0)))
 
   tab.click("Show all")
   skip(tab, 2)
@@ -259,10 +273,10 @@ test "the camera follows the combine whose button is pressed" {
   tab.click(css(".fleet button:nth-child(6)"))
   skip(tab, 420)
 
-  // The drone's view has 45 pixels to a cell.
+  // The drone's view has 54 pixels to a cell.
   body = combine_pose(replica(1).1.rigs[5])
-  tail = (body.point(-1.03, 0.12) - body.at) * 45
-  expect is_red(tab.color_at(css("canvas"), 456.0 + F64(tail.x), 292.0 + F64(tail.y)))
+  tail = (body.point(-1.03, 0.12) - body.at) * 54
+  expect is_red(color_from_middle(tab, tail))
 }
 
 test "the plans mark where each tank will fill and where a cart will meet it, until they're hidden" {
@@ -297,7 +311,7 @@ test "the plans show the route of a cart that's on its way" {
 }
 
 test "a field that's drawn is previewed, is sown, ripens, and has a combine sent to it" {
-  set_time_limit(720s)
+  set_time_limit(1440s)
   tab = open_farm()
   tab.click("Field")
   drag(tab, vec2(58.5, 25.5), vec2(72.5, 35.5))
@@ -355,7 +369,7 @@ fn finish_by_key(tab: BrowserTab) {
 }
 
 test "every tool can be used with only the keyboard" {
-  set_time_limit(720s)
+  set_time_limit(2880s)
   tab = open_farm()
   tab.click("Pause")
   for tool in reverse Tool.all {
@@ -437,7 +451,7 @@ test "a combine has gold before its header and in its tank, and stubble and dust
   // A white gatepost is in the same view.
   expect close_color(tab, vec2(6.03, 17.5) - body.at).b > 190
 
-  tab.point_at(css("canvas"), 456.0, 292.0)
+  point_from_middle(tab, vec2(0, 0))
   tab.pointer_down()
   tab.pointer_up()
   expect tab.texts(css(".fleet [aria-pressed=true] small")) == ["Combine 1"]

@@ -2,7 +2,7 @@
 import shading { Vec2 }
 import extra/gestures { Motion, Pointers }
 import widgets/toasts
-import ./camera { Camera }
+import ./camera { Camera, Viewport }
 import ./cursor { Cursor, heading_for }
 import ./drone { Flight }
 import ./picture/overlay { Ink }
@@ -12,7 +12,7 @@ import ./rules/machine { MachineId, fleet_size }
 import ./session
 import ./sketch { Sketch, Tool }
 
-pub var camera = Camera(1.0, 1.0)
+pub var camera = Camera(Viewport { width: 1.0, height: 1.0, top: 0.0, bottom: 1.0 })
 pub var flight = Flight.grounded
 pub var shows_plans = true
 pub var tool = Tool.look
@@ -21,8 +21,8 @@ var sketch: Sketch? = none
 var hover: Vec2? = none
 var key_cursor: Cursor? = none
 
-pub fn move_camera(width: Int, height: Int, frame_ms: F64) {
-  @camera.resize(F64(width), F64(height))
+pub fn move_camera(viewport: Viewport, frame_ms: F64) {
+  @camera.resize(viewport)
   @flight = @flight.updated(session.world)
   if @flight.subject() is some(id) {
     @camera.glide(session.animation.rigs[id].nose, frame_ms * F64(session.speed))
@@ -113,7 +113,10 @@ pub fn press_key(event: KeyEvent) {
     "Enter" => press_cursor()
     "Escape" => if edit @key_cursor is some(kept) { kept.drop_sketch() }
     key if @tool != :look and heading_for(key) is some(heading) => move_cursor(heading)
-    else => if gestures.key(event, @camera.width, @camera.height) is some(motion) { steer(motion) }
+    else => if gestures.key(event, @camera.viewport.width, @camera.viewport.height)
+        is some(motion) {
+      steer(motion)
+    }
   }
 }
 
@@ -135,11 +138,9 @@ fn show_cursor(take shown: Cursor) {
   (@key_cursor, @sketch, @flight) = (shown, none, :grounded)
 }
 
-// Zooms about the middle of the window. A scale of 0 goes back to the whole farm.
+// Zooms about the middle of the view. A scale of 0 goes back to the whole farm, and so does zooming
+// out when there's no farther to go.
 pub fn zoom(scale: F64) {
-  if scale == 0 {
-    (@flight, @camera) = (:grounded, Camera(@camera.width, @camera.height))
-  } else {
-    steer(Motion { x: @camera.width / 2, y: @camera.height / 2, scale })
-  }
+  (x, y) = @camera.viewport.middle()
+  steer(Motion { x, y, scale: if scale < 1 and not @camera.can_zoom_out() { 0.0 } else { scale } })
 }

@@ -72,7 +72,7 @@ test "in any window and with any tool, Show all leaves nothing over the map or o
     for tool in Tool.all {
       tab.press_in(css("canvas"), tool.name.first_bytes(1))
       wait(17ms)
-      expect tab.count(css(".hint .keys")) == 1
+      expect tab.texts(css(".hint .keys")).size == 1
       (top, bottom) = clear_strip(tab)
       strip = (max(strip.0, top), min(strip.1, bottom))
     }

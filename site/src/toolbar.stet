@@ -1,5 +1,6 @@
 // The bar along the bottom, which has the viewer's controls.
 import icons { Icon }
+import extra/zoomable/buttons
 import widgets/shortcuts { Command }
 import ./controls
 import ./rules/yard
@@ -26,9 +27,15 @@ table keys_hint(tool: Tool) -> Str {
 
 pub view Toolbar() {
   <footer class="toolbar">
-    <div class="hint">
-      <p>{controls.tool.hint}</p>
-      <p class="keys">{keys_hint(controls.tool)}</p>
+    <div class="over-tools">
+      <Hints/>
+      <div class="zoom">
+        <buttons.Buttons
+          can_zoom_in={controls.camera.can_zoom_in()}
+          can_zoom_out={not controls.camera.shows_all()}
+          on.zoom={controls.zoom(value)}
+        />
+      </div>
     </div>
     <div class="panel" role="group" aria-label="Tools">
       for tool in Tool.all {
@@ -45,6 +52,18 @@ pub view Toolbar() {
     </div>
     <Settings/>
   </footer>
+}
+
+// The hidden hints take up room too, so that the map doesn't move when another one shows.
+view Hints() {
+  <div class="hints">
+    for tool in Tool.all {
+      <div class="hint" class.picked={controls.tool == tool}>
+        <p class="keys">{keys_hint(tool)}</p>
+        <p>{tool.hint}</p>
+      </div>
+    }
+  </div>
 }
 
 view Settings() {

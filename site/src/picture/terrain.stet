@@ -13,6 +13,7 @@ import ./shapes {
   mottle, size_of, unit,
 }
 import ./sky { Sky }
+import ./trees { canopy, wood_depth }
 
 const lush_grass = srgb(0x557b3c)
 const dry_grass = srgb(0x869b50)
@@ -132,7 +133,7 @@ pub fn draw(edit pass: RenderPass, map: Texture, sky: Sky) {
       + noise(at.rotate(vec2(3, 5)))
       - 0.5
     land = with_yard(with_track(grass(at, grit, sky), at, 1 - charted.r, grit), at, grit, sky)
-    if charted.g > 0.1 { with_pond(land, at, charted.g, sky) } else { land }
+    if charted.g > 0.1 { with_pond(land, at, charted.g, sky) } else { with_woods(land, at, sky) }
   })
 }
 
@@ -175,6 +176,13 @@ fn with_yard(under: Rgb, at: Vec2, grit: F32, sky: Sky) -> Rgb {
     smoothstep(0.45, 0.9, mottle(at * 0.5) + smoothstep(-1.2, 0, outside) * 0.3) * 0.7,
   )
   under.mix(paving, smoothstep(0.2, 0.05, outside))
+}
+
+// To show the whole map, a long or a tall window has to look far beyond it.
+fn with_woods(under: Rgb, at: Vec2, sky: Sky) -> Rgb {
+  share =
+    smoothstep(wood_depth - 10, wood_depth - 2, box_distance(at - map_size / 2, map_size / 2, 0))
+  if share > 0 { under.mix(canopy(at, sky), share) } else { under }
 }
 
 fn with_pond(under: Rgb, at: Vec2, charted_depth: F32, sky: Sky) -> Rgb {

@@ -5,15 +5,15 @@ import shading { Quad, Rgb, Rgba, Vec2, noise, random, rgba, smoothstep, srgb, v
 import ../rules/farm { Farm }
 import ../rules/grid { Cell, Heading, columns, rows }
 import ./shapes {
-  between, box_distance, center_of, coverage, detail, line_distance, map_size, scatter,
+  between, box_distance, center_of, coverage, detail, line_distance, map_size, mottle, scatter,
 }
 import ./sky { Sky }
 
 const dark_leaf = srgb(0x2c5530)
 const light_leaf = srgb(0x62843a)
 
-// The woods go on for this many cells beyond the map.
-const wood_depth = 16
+// Trees are planted for this many cells beyond the map.
+pub const wood_depth = 16
 
 pub data Tree { at: Vec2, radius: F32, color: Rgb }
 
@@ -65,6 +65,14 @@ fn woods(farm: Farm) -> List<Tree> {
   }
 
   found
+}
+
+// The treetops where the woods go on beyond the last of those that are planted.
+pub fn canopy(at: Vec2, sky: Sky) -> Rgb {
+  on_crowns = at.rotate(vec2(0.6, 0.35))
+  height = mottle(on_crowns)
+  relief = mottle(on_crowns + sky.shadow.normalize_or_zero().rotate(vec2(0.2, 0.12))) - height
+  dark_leaf.mix(light_leaf, noise(at * 0.5).powi(2)) * (0.3 + height * 0.9 + relief * 1.8)
 }
 
 pub fn draw_shadows(edit pass: RenderPass, trees: gpu.Buffer<Tree>, sky: Sky) {

@@ -55,7 +55,11 @@ pub fn Field.between(corner: Cell, opposite: Cell) -> Field? {
 
 // The two corners that it was made between.
 pub fn Field.corners(self) -> (Cell, Cell) {
-  opposite = Cell { x: @area.left + @area.right - @corner.x, y: @area.top + @area.bottom - @corner.y }
+  opposite = Cell {
+    x: @area.left + @area.right - @corner.x,
+    y: @area.top + @area.bottom - @corner.y,
+  }
+
   (@corner, opposite)
 }
 
