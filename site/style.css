@@ -6,7 +6,7 @@ main, canvas { position: fixed; inset: 0; width: 100%; height: 100%; }
 main { display: flex; flex-direction: column; justify-content: space-between; gap: 4px; padding: 8px; }
 canvas { touch-action: none; cursor: grab; outline-offset: -3px; }
 canvas.drawing { cursor: crosshair; }
-.toasts { --toasts-inset: auto 8rem 4rem auto; }
+.toasts { --toasts-inset: auto 8rem 3rem auto; }
 
 .panel {
   display: flex;
@@ -48,7 +48,7 @@ dt, .fleet small { font-size: 11px; color: inherit; opacity: 0.75; }
 .tank span { display: block; height: 100%; background: #f0c250; }
 [aria-pressed="true"] .tank span { background: white; }
 
-.over-tools { display: grid; grid-template: "start hints zoom" / 108px 1fr 108px; align-items: end; gap: 6px; flex-basis: 100%; }
+.over-tools { display: grid; grid-template: "start hints zoom" / 116px 1fr 116px; align-items: end; gap: 6px; flex-basis: 100%; }
 .hints { display: grid; grid-area: hints; align-items: end; }
 .hint { grid-area: 1 / 1; visibility: hidden; }
 .hint p { width: fit-content; margin: 0 auto; padding: 2px 10px; border-radius: 10px; font-size: 12px; text-align: center; color: #f6efdc; background: rgb(24 28 18 / 0.7); }
@@ -57,6 +57,7 @@ dt, .fleet small { font-size: 11px; color: inherit; opacity: 0.75; }
 .carts { display: flex; align-items: center; justify-content: end; gap: 8px; width: 150px; margin-right: 8px; white-space: nowrap; }
 .carts input { width: 84px; }
 
+.start-over { grid-area: start; justify-self: start; padding: 2px; white-space: nowrap; }
 .zoom { grid-area: zoom; justify-self: end; pointer-events: auto; }
 .zoom > * { position: static; }
 

@@ -2,6 +2,7 @@
 import browser
 import gpu
 import graphics
+import widgets/dialog
 import widgets/shortcuts
 import widgets/toasts
 import widgets/tooltips
@@ -11,12 +12,17 @@ import ./dashboard { Dashboard }
 import ./picture/scene { Scene }
 import ./rules/farm { Farm }
 import ./rules/landscaping
+import ./saving
 import ./session
 import ./toolbar { Toolbar, tool_keys }
 
 // Crop only goes back to the silos uncut when the viewer clears its field.
 claim never uses Farm.uproot except [landscaping.remove_field]
 claim never uses landscaping.remove_field except [session.apply]
+
+// Only a drawing or a yes to starting over can change what's saved.
+claim never uses Storage.set except [session.apply, saving.forget]
+claim before saving.forget() { dialog.confirm returned true }
 
 // A hidden tab gets no frames, and the world doesn't try to make up for that time.
 const longest_frame_ms = 100.0
@@ -40,6 +46,9 @@ task find_gpu {
 
 task play {
   run while @has_gpu == true and @screen is some(canvas) and @gap_between_bars is some(gap)
+
+  // A new scene has none of the old farm's wheel marks.
+  restart on session.times_started_over
 
   session.rewind_marks()
   var scene = Scene(session.world.farm), last_frame = await Window.next_frame()
@@ -92,6 +101,7 @@ view Page() {
     <Toolbar/>
     <tooltips.Tooltips/>
     <toasts.ToastList/>
+    <dialog.ConfirmDialog/>
     if @has_gpu == false { <p class="panel no-gpu">"This page needs WebGPU."</p> }
   </main>
 }

@@ -1,5 +1,6 @@
 // These open the page in a tab that has a GPU, and look at its picture. The simulation always runs
 // the same way, so a second copy of the world says where things ought to be.
+import json
 import shading { Vec2, vec2 }
 import test_tabs { BrowserTab, TestColor, css, open_blank_tab, open_tab, wait }
 import ./keys { move_cursor, press_keys }
@@ -10,7 +11,7 @@ import ./picture/shapes { between, center_of }
 import ./rules/grid { Cell }
 import ./rules/helpers { run_until }
 import ./rules/home_farm
-import ./rules/landscaping
+import ./rules/land { Land }
 import ./rules/machine { fleet_size }
 import ./rules/rendezvous
 import ./rules/world { World, ticks_per_second }
@@ -22,8 +23,9 @@ with test_tabs
 const first_cart = 6
 
 // In a window of this size the farm is drawn at 12 pixels to a cell.
-fn open_farm() -> BrowserTab {
+fn open_farm(saved: Land? = none) -> BrowserTab {
   tab = open_blank_tab()
+  tab.store(:local, "land", saved.map(land => json.encode(land)))
   tab.add_gpu()
   tab.resize(912, 700)
   tab.visit("/")
@@ -495,6 +497,30 @@ test "a paused picture is the same after the GPU has been lost, with what the vi
   let_go(tab)
 
   places = List.filled_by(400, k => vec2(F32(k * 37 % 760) / 10, 8 + F32(k) * 0.07))
+  before = places.map(at => color(tab, at))
+  lose_gpu_for_a_while(tab)
+  for k, at in places { expect color(tab, at) == before[k] }
+}
+
+test "the picture opens on the saved land, and starting over leaves no trace of that" {
+  set_time_limit(1440s)
+  var left = home_farm.new()
+  landscaping.add_field(edit left, Cell { x: 72, y: 38 }, Cell { x: 58, y: 26 })
+  landscaping.remove_field(edit left, Cell { x: 49, y: 35 })
+  tab = open_farm(saved: Land.of(left))
+  tab.click("Pause")
+  expect is_stubble(color(tab, vec2(65, 36.5))) and is_green(color(tab, vec2(49.5, 40.5)))
+
+  tab.click("Start over")
+
+  // The new scene's textures are made at once, so drawing has to be on.
+  tab.set_gpu_drawing(true)
+  tab.click("Yes, start over")
+  skip(tab, 2)
+  expect is_green(color(tab, vec2(65, 36.5))) and is_gold(color(tab, vec2(10, 7)))
+
+  // A new GPU gets only the new farm's wheel marks, so it would show up any that were left over.
+  places = List.filled_by(200, k => vec2(F32(k * 37 % 760) / 10, 8 + F32(k) * 0.16))
   before = places.map(at => color(tab, at))
   lose_gpu_for_a_while(tab)
   for k, at in places { expect color(tab, at) == before[k] }

@@ -1,6 +1,7 @@
 // What the pointer and the keys do to the picture.
 import shading { Vec2 }
 import extra/gestures { Motion, Pointers }
+import widgets/dialog
 import widgets/toasts
 import ./camera { Camera, Viewport }
 import ./cursor { Cursor, heading_for }
@@ -35,6 +36,23 @@ pub fn toggle_plans() { @shows_plans = not @shows_plans }
 pub fn pick(picked: Tool) {
   (@tool, @sketch, @flight) = (picked, none, :grounded)
   if edit @key_cursor is some(kept) { kept.drop_sketch() }
+}
+
+pub action ask_to_start_over() {
+  skip if running
+
+  is_sure = await dialog.confirm(
+    "Start over?",
+    detail: "This brings back the opening farm, and forgets all that you've drawn.",
+    accept: "Yes, start over",
+    decline: "No, keep my farm",
+    is_destructive: true,
+  )
+  if not is_sure { return }
+  session.start_over()
+
+  // This drops any drawing that was begun on the old farm.
+  pick(@tool)
 }
 
 pub fn inks() -> List<Ink> {

@@ -35,6 +35,8 @@ fn write(land: Land) -> Text {
 
 pub fn save(land: Land) { store(write(land)) }
 
+pub fn forget() { store(none) }
+
 fn store(text: Str?) {
   if Storage.set(:local, key, text) or @has_warned { return }
   @has_warned = true

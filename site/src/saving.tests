@@ -162,3 +162,41 @@ test "two tabs each keep their own farm, and the one that was changed last is sa
   second.reload()
   expect second.saved() == Land.of(firsts) and second.has_opened_on(afresh(firsts))
 }
+
+test "Start over asks first, and only a yes brings back the opening farm and forgets the land" {
+  set_time_limit(480s)
+  var viewer = Viewer { tab: open_tab("/") }
+  viewer.draw(:field, [at(72, 38), at(58, 26)])
+  figures = viewer.tab.texts(css("dd"))
+  viewer.tab.click("Start over")
+  viewer.tab.click("No, keep my farm")
+  expect viewer.tab.texts(css("dd")) == figures
+  viewer.reload()
+  expect viewer.has_opened_on(afresh(with_new_field()))
+
+  viewer.tab.type("Carts on duty", "2")
+  viewer.tab.click("Start over")
+  viewer.tab.click("Yes, start over")
+  expect viewer.has_opened_on(home_farm.new()) and viewer.tab.stored_keys(:local).is_empty()
+  expect viewer.tab.value("Carts on duty") == "2"
+  viewer.reload()
+  expect viewer.has_opened_on(home_farm.new())
+}
+
+test "Start over works by keyboard, and drops a drawing that was begun" {
+  set_time_limit(480s)
+  var viewer = Viewer { tab: open_tab("/") }
+  viewer.draw(:track, [at(38, 27), at(38, 28), at(39, 27)])
+  for answer in ["escape", "enter"] {
+    viewer.tab.press_in("Start over", "enter")
+    expect viewer.tab.is_focused("No, keep my farm")
+    viewer.tab.press(answer)
+    expect viewer.saved() is not none and viewer.tab.is_focused("Start over")
+  }
+
+  viewer.tab.press("space")
+  viewer.tab.press("tab")
+  viewer.tab.press("enter")
+  press_keys(viewer.tab, "enter")
+  expect viewer.saved() is none and viewer.has_opened_on(home_farm.new())
+}

@@ -15,6 +15,7 @@ pub var world = World()
 pub var animation = Animation(@world)
 pub var is_paused = false
 pub var speed = 1
+pub var times_started_over = 0
 var unspent_ms = tick_ms / 4.0
 
 task open_saved_farm { open_mid_harvest(saving.load()) }
@@ -22,6 +23,15 @@ task open_saved_farm { open_mid_harvest(saving.load()) }
 fn open_mid_harvest(take fresh: World) {
   (@animation, @world) = (Animation(fresh), fresh)
   while not home_farm.is_time_to_open(@world) { run(1) }
+}
+
+// The viewer's settings stay as they are.
+pub fn start_over() {
+  saving.forget()
+  carts_on_duty = @world.carts_on_duty
+  open_mid_harvest(home_farm.new())
+  @world.carts_on_duty = carts_on_duty
+  @times_started_over += 1
 }
 
 // Ticks are all the same length, so what's left of a frame's time is kept for the next.

@@ -28,6 +28,11 @@ table keys_hint(tool: Tool) -> Str {
 pub view Toolbar() {
   <footer class="toolbar">
     <div class="over-tools">
+      <div class="panel start-over">
+        <button class="ghost small" on.click={controls.ask_to_start_over()}>
+          <Icon name={icons.rotate_ccw}/>"Start over"
+        </button>
+      </div>
       <Hints/>
       <div class="zoom">
         <buttons.Buttons
