@@ -19,16 +19,26 @@ const ripening_ticks = 60 * ticks_per_second
 // Gives each field that's ready for a machine the nearest one that's free, starting with the field
 // that has waited longest.
 pub fn assign_fields(edit world: World) {
+  // Fields that are cut off together need only one survey to show it.
+  var fruitless = List<(Kind, Survey)>()
   for plot in world.plots.sorted_by(waiting => waiting.stage.waits_from()) {
     kind = machine_needed(world, plot) else continue
     if world.drivers.any(driver => driver.job.field() == plot.field) { continue }
     free = world.ids_of(kind).filter(id => can_start_field(world, id))
     if free.is_empty() or (kind == :drill and not has_seed_for(world, plot.field)) { continue }
 
-    survey = Survey(world.farm, Goal { cells: [plot.field.cell_at(0)] })
+    start = plot.field.cell_at(0)
+    if fruitless.any(((sought, tried)) => sought == kind and tried.ticks_from(start) is not none) {
+      continue
+    }
+
+    survey = Survey(world.farm, Goal { cells: [start] })
     drives = free.filter_map(id => some((try survey.ticks_from(world.footprint(id).next), id)))
-    (_, nearest) = drives.min() else continue
-    traffic.send(edit world, nearest, :to_field(plot.field), survey)
+    if drives.min() is some((_, nearest)) {
+      traffic.send(edit world, nearest, :to_field(plot.field), survey)
+    } else {
+      fruitless.push((kind, survey))
+    }
   }
 }
 

@@ -3,6 +3,7 @@ import ./drawn_farms { any_cell }
 import ./helpers { run_until }
 import ./land { Land }
 import ./plain
+import ./routes { Survey }
 import ./yard
 
 // The farm as the page would show it after a reload.
@@ -71,4 +72,46 @@ test "saved land opens with work under way just if a field can be reached" (seed
   times = plain.drive_times(left.farm, [yard.past_pit])
   expect reopened(left).drivers.any(driver => driver.job.field() is not none)
     == left.plots.any(plot => times[plot.field.cell_at(0).index()] is not none)
+}
+
+// As many fields as fit, which are open to each other but have no gate toward the yard.
+fn crowded_and_cut_off() -> World {
+  var world = untilled()
+  for corner in grid.whole_map.cells() {
+    opposite = Cell.at(corner.x + 9, corner.y + 5) else continue
+    landscaping.add_field(edit world, corner, opposite) catch _ { continue }
+  }
+
+  for gate in world.farm.cells_of(:gate) { world.farm.set_ground(gate, :hedge) }
+  to_pit = Survey(world.farm, yard.pit)
+  for hedge in world.farm.cells_of(:hedge) {
+    beside = grid.Heading.all.filter_map(heading => hedge.neighbor(heading))
+    if beside.all(cell => to_pit.ticks_from(cell) is none) { world.farm.set_ground(hedge, :gate) }
+  }
+
+  world
+}
+
+test "on the most crowded land, a field that can be reached gets a combine behind all that can't" {
+  set_time_limit(120s)
+  var world = reopened(crowded_and_cut_off())
+  expect world.plots.size > 50 and world.farm.machines == yard.bare_farm().machines
+
+  // One field is shut off from the rest, and opened to the yard.
+  to_pit = Survey(world.farm, yard.pit)
+  hedges = world.farm.cells_of(:hedge)
+  for index, plot in reverse copy world.plots {
+    area = plot.field.area
+    gate = hedges.first_where(
+      cell => cell.y == area.top
+        and area.left < cell.x < area.right
+        and cell.neighbor(:north) is some(outside)
+        and to_pit.ticks_from(outside) is not none
+    ) else continue
+    shut_gates(edit world, index)
+    landscaping.change_ground(edit world, [gate], :toggle_gate)
+    world.run(1)
+    expect world.drivers.filter_map(driver => driver.job.field()) == [plot.field]
+    break
+  }
 }
