@@ -18,10 +18,10 @@ Fields get combines and drills in the order that they've waited. A drill doesn't
 ## What's kept
 
 - Each change to the land is saved in the browser at once, even while paused. The land is every field, with the corner that its combine starts from, and every hedge, gate, track and tree. The page opens on the saved land, or on the opening farm if there's none.
-- The harvest, wheel marks, view and settings aren't saved. Work begins afresh, with empty machines in their bays. Fields are sown oldest first, and one that the silos can't cover starts as stubble and waits for a drill. The page opens with work under way, if any field can be reached.
-- **Start over** asks first. Yes brings back the opening farm and forgets the saved land. There's no undo.
+- The harvest, wheel marks, view and settings aren't saved. Work begins afresh, with empty machines in their bays. Fields are sown oldest first, and one that the silos can't cover starts as stubble and waits for a drill. The page opens 100 seconds into the work, or sooner if every combine that has a field is halfway through it, so work is under way if any field can be reached.
+- **Start over** asks first. Yes brings back the opening farm and forgets the saved land, and leaves the view and settings as they are. There's no undo.
 - If what's saved can't be read, or is land that nobody could have drawn, the opening farm appears, with a message. If the browser won't store anything, drawing still works, and the page says once that it won't be kept.
-- Two tabs each go on with their own farm, and the land that was changed last is saved whole.
+- Two tabs each go on with their own farm, and the land that was changed last is saved whole. A drawing that changes nothing isn't saved.
 
 ## The rules
 
@@ -40,7 +40,7 @@ The spec leaves parts of rule 3 open, and they're settled like this. A combine o
 
 The files named here are in rules/. No proof says that a tick ends, or that it never panics.
 
-- **Rule 1.** The total never changes, nothing holds less than no grain, and no machine holds more than fits. Each of the four figures that are given to the dashboard is right (farm.stet).
+- **Rule 1,** on any farm, including one that's been reloaded or started over, as with rule 2. The total never changes, nothing holds less than no grain, and no machine holds more than fits. Each of the four figures that are given to the dashboard is right (farm.stet).
 - **Rule 2.** No cell that a cart covers has any crop in it, and driving never changes the crop. That includes the cells under its trailer, the one that it's about to enter, and those that it brushes on a diagonal (farm.stet, machine.stet).
 - **Rule 3,** for each round of dispatching (haulage.stet, dispatch.stet):
   - It only sends carts that are free, as defined above, and only to a combine that they can reach and that has no cart. If one could have reached a combine that's forecast to stop sooner, another cart is sent there or kept free for it.
@@ -49,6 +49,8 @@ The files named here are in rules/. No proof says that a tick ends, or that it n
 - **"Reachable."** A cart counts as able to reach a combine exactly when there's a way over open ground to the place where it should line up. Its drive is timed by the quickest such way, leaving out turns and traffic (routes.stet). Choosing that place is only tested.
 - **"Soonest."** The forecast stop is the first step of its course that the combine won't have room for. What it cuts before then fits in its tank, and it never stops with 500 kg more room than the next cell needs. A meeting is never planned for after that stop (forecast.stet). That it keeps no room in hand on the last row, and turning the step into a time, are only tested.
 - **Rule 5.** When a driver plans again, or its meeting place moves, it gives up the job unless there's a way there. In planning again, it only gives up if the search for a route finds none (traffic.stet, haulage.stet). That it's made to plan again is only tested.
+- **Rule 8.** The text that's saved reads back as the same land (../saving.stet). If that land is accepted, the new farm has the same ground in every cell, and fields between the same corners, in the same order (land.stet). That each change is saved, and that all drawn land is accepted, are only tested.
+- **Start over.** The saved land is only forgotten after a yes, and nothing else but a drawing writes to the browser's storage (../app.stet).
 - **"Shut in."** A combine that's idle outside the yard has that label exactly when there's no way to it from the pit. One that's forecast to have stopped, and isn't unloading, reads "Full, shut in" if there's no way from the pit to the cell just behind its nose, and "Full, stopped" if there is (../status.stet). That a cart could then get into its field, or couldn't, is only tested.
 
 ### What's checked as it runs
@@ -66,6 +68,8 @@ A "drawn farm" here has random fields and tracks. Most tests then change it as a
 - That a cart arrives in time and on the cut side. With four carts on the farm that the page opens with, combines stand still for less than 0.5% of their first 15 minutes of work.
 - That fields are cut completely and sown again, however many and large they are, and that machines get home after random changes to the land.
 - That a new field cuts no ground off, that a track can be driven in any direction, and that a tap on any piece of a lone field's hedge opens a way in.
+- Saving: that land comes back after random drawing, that land which nobody could have drawn is refused, which fields are sown, and that work is under way. The messages, two tabs, and what Start over brings back.
+- That Show all has the whole map clear of everything, with each tool, in 13 windows from 390×580 up. The camera's fit is tested for windows of any size. A message may cover the map for some seconds, and in a window under 480 pixels high the map goes under the bars.
 - The picture: that carts are drawn off the crop with the spout over their trailers, that each kind of thing appears where it should, and what the dashboard says. That each tool works by keyboard.
 - That the picture is the same after the browser has taken the GPU away. The latest 100,000 wheel marks are kept for that, which is some 25 minutes' worth, and older ones may be lost.
 
@@ -73,8 +77,10 @@ A "drawn farm" here has random fields and tracks. Most tests then change it as a
 
 It's all in site/src.
 
-- **rules/** is the simulation, on a grid and in whole numbers. Start with farm.stet, which owns the grain, and world.stet, which runs a tick. haulage.stet and rendezvous.stet are the carts' work, and proofs/ has the lemmas about surveys.
+- **rules/** is the simulation, on a grid and in whole numbers. Start with farm.stet, which owns the grain, and world.stet, which runs a tick. haulage.stet and rendezvous.stet are the carts' work, land.stet is what's saved, and proofs/ has the lemmas about routes.
 - **picture/** draws it, starting from scene.stet. There are no images, since every shape is cut out of a quad by its shader.
-- The files beside those are the page. session.stet keeps the world, and controls.stet handles the pointer and the keys.
+- The files beside those are the page. session.stet keeps the world, saving.stet keeps its land in the browser, and controls.stet handles the pointer and the keys.
 
-The page uses Stet's look, icons, toasts, tooltips, shortcuts, gestures and zoom buttons. It leaves out extra/zoomable's frame, which would enlarge the canvas's pixels where the camera draws them afresh, and extra/data_table, since the combines are a row of buttons and not a table.
+saved/, at the top, records the saved land's type, so that no change can make it unreadable unnoticed. The yard, the pond and the trees in home_farm.stet aren't recorded, and moving one would have saved land refused.
+
+The page uses Stet's look, icons, dialog, toasts, tooltips, shortcuts, gestures and zoom buttons. It leaves out extra/zoomable's frame, which would enlarge the canvas's pixels where the camera draws them afresh, and extra/data_table, since the combines are a row of buttons and not a table. It uses `Storage` and not `storage.slot`, which keeps every tab's value the same and can't forget one.
