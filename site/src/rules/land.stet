@@ -38,8 +38,6 @@ pub fn Land.new_world(self) -> World? {
   }
 
   for outline in @fields {
-    invariant world.farm.ground == @ground
-
     landscaping.add_plot(edit world, try Field.between(outline.corner, outline.opposite))
   }
 

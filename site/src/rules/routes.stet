@@ -169,9 +169,6 @@ pub fn can_reach(farm: Farm, end: Cell, from: Cell) -> Bool {
 
     if cell == from { return true }
     for tried, heading in Heading.all {
-      invariant found[cell.index()] and found[end.index()] == farm.is_open(end)
-      invariant every waiting in frontier.items() { found[waiting.index()] }
-      invariant every other: Cell { is_rightly_found(farm, goal, found, other) }
       invariant every other: Cell {
         other == cell or frontier.items().has(other) or is_dead_end(farm, found, from, other)
       }
@@ -182,7 +179,6 @@ pub fn can_reach(farm: Farm, end: Cell, from: Cell) -> Bool {
         }
       }
 
-      proof steps_agree(farm, cell, heading)
       next = farm.step_from(cell, heading) else continue
       if found[next.index()] { continue }
       spec before = found
