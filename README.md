@@ -19,7 +19,7 @@ Fields get combines and drills in the order that they've waited. A drill doesn't
 
 - Each change to the land is saved in the browser at once, even while paused. The land is every field, with the corner that its combine starts from, and every hedge, gate, track and tree. The page opens on the saved land, or on the opening farm if there's none.
 - The harvest, wheel marks, view and settings aren't saved. Work begins afresh, with empty machines in their bays. Fields are sown oldest first, and one that the silos can't cover starts as stubble and waits for a drill. The page opens 100 seconds into the work, or sooner if every combine that has a field is halfway through it, so work is under way if any field can be reached.
-- **Start over** asks first. Yes brings back the opening farm and forgets the saved land, and leaves the view and settings as they are. There's no undo.
+- **Start over** asks first. Yes brings back the opening farm, forgets the saved land and stops the drone. The view and the other settings stay as they are. There's no undo.
 - If what's saved can't be read, or is land that nobody could have drawn, the opening farm appears, with a message. If the browser won't store anything, drawing still works, and the page says once that it won't be kept.
 - Two tabs each go on with their own farm, and the land that was changed last is saved whole. A drawing that changes nothing isn't saved.
 
@@ -38,9 +38,9 @@ The spec leaves parts of rule 3 open, and they're settled like this. A combine o
 
 ### What's proved
 
-The files named here are in rules/. No proof says that a tick ends, or that it never panics.
+The files named here are in rules/. Rules 1 and 2 hold of any farm, including one that's been reloaded or started over, whatever was saved. No proof says that a tick ends, or that it never panics.
 
-- **Rule 1,** on any farm, including one that's been reloaded or started over, as with rule 2. The total never changes, nothing holds less than no grain, and no machine holds more than fits. Each of the four figures that are given to the dashboard is right (farm.stet).
+- **Rule 1.** The total never changes, nothing holds less than no grain, and no machine holds more than fits. Each of the four figures that are given to the dashboard is right (farm.stet).
 - **Rule 2.** No cell that a cart covers has any crop in it, and driving never changes the crop. That includes the cells under its trailer, the one that it's about to enter, and those that it brushes on a diagonal (farm.stet, machine.stet).
 - **Rule 3,** for each round of dispatching (haulage.stet, dispatch.stet):
   - It only sends carts that are free, as defined above, and only to a combine that they can reach and that has no cart. If one could have reached a combine that's forecast to stop sooner, another cart is sent there or kept free for it.
