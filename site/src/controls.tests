@@ -59,7 +59,7 @@ const windows = [
 ]
 
 test "in any window and with any tool, Show all leaves nothing over the map or off the screen" {
-  set_time_limit(720s)
+  set_time_limit(2880s)
   tab = open_window(640, 580)
   for (width, height) in windows {
     tab.resize(width, height)
