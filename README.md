@@ -8,19 +8,29 @@ A farm at harvest, seen from the air, written in Stet and drawn by WebGPU. Combi
 
 ## What you can do
 
-- **Draw.** Drag out a **Field**, and a combine comes to cut it. Tap a hedge to open or close a **Gate**, draw a **Track** to speed the carts up, or **Clear** any of them. A new field gets the gates that it needs, so that it cuts nothing off from the silos.
+- **Draw.** Drag out a **Field**, and a squad of combines comes to cut it. **Squad** shows each field's size, and a tap changes it. Tap a hedge to open or close a **Gate**, draw a **Track** to speed the carts up, or **Clear** any of them. A new field gets the gates that it needs, so that it cuts nothing off from the silos.
 - **Watch.** Drag, scroll or pinch to look around. The page opens on **Show all**, which has the whole map in sight with no bar, hint or button over it, in any window from 390×580 up. Tap a machine to follow it, or let the **Drone** follow each load to the silos. **Plans** marks where each tank will fill in white, and each cart's way to its meeting in blue.
 - **Make trouble.** Take carts off duty, or shut a gate, and see which combine the dispatcher saves first. A full one that there's no way to from the pit reads "Full, shut in". You can also pause, or run at up to eight times the speed.
 - **Use the keyboard.** Each tool's key is its first letter. Once you've tabbed to the farm, the arrows move a cursor, Enter starts and finishes a drawing, and Escape drops it. With **Look**, the arrows move the view, and Enter follows each machine in turn.
 
 Fields get combines and drills in the order that they've waited. A drill doesn't start on one if that and the field being sown would need more than all the farm's grain.
 
+## Squads
+
+- **Size.** A field's limit is one combine for each full 6 cells of a row, but no more than 4, and no more than it has rows. A new field starts at its limit, and the opening farm's at 1. A tap adds one, or goes from the limit back to 1, even during a harvest.
+- **Who goes.** Free combines go first to ripe fields that have none. The rest fill short squads, longest-waiting field first and nearest combine first. None is called away, and none is sent if there'd be no row left for it.
+- **Joining.** A squad starts with whoever it has. All that are sent before work begins are in the first pass. A latecomer waits by the headland, and goes last in the first pass that starts after it's in the field.
+- **Leaving.** Surplus combines leave at the ends of their rows, hindmost first, and so does one with no row left to take. They let the rest of the squad get off the headland first. A field gets one drill, once its last row is cut.
+- **Mowing.** In each pass the squad takes the next uncut rows, one each, all heading the same way. The next pass runs the other way. The leader has the row beside the cut ground, so it waits at each turn until the last row of the pass before is cut. Each of the others keeps at least 4 cells behind the one in the row before until that row is cut, and within 8 unless it's been delayed.
+- **Waiting.** One that's standing for a mate, and is neither full nor unloading, reads "Held up". A squad can catch up with crop that was sown late, and a combine that's waiting for that reads "Not ripe yet".
+- **Carts.** Each combine gets its own. Plans marks the cell where each will fill if its squad stays as it is, counting a latecomer from the pass that it's due to join. **The forecast time leaves out waits for mates,** and for crop to ripen. To the dispatcher, only a full combine has stopped.
+
 ## What's kept
 
-- Each change to the land is saved in the browser at once, even while paused. The land is every field, with the corner that its combine starts from, and every hedge, gate, track and tree. The page opens on the saved land, or on the opening farm if there's none.
+- Each change to the land is saved in the browser at once, even while paused. The land is every field, with the corner that its combines start from and its squad's size, and every hedge, gate, track and tree. The page opens on the saved land, or on the opening farm if there's none. Land that was saved before there were squads has every size at 1.
 - The harvest, wheel marks, view and settings aren't saved. Work begins afresh, with empty machines in their bays. Fields are sown oldest first, and one that the silos can't cover starts as stubble and waits for a drill. The page opens 100 seconds into the work, or sooner if every combine that has a field is halfway through it, so work is under way if any field can be reached.
 - **Start over** asks first. Yes brings back the opening farm, forgets the saved land and stops the drone. The view and the other settings stay as they are. There's no undo.
-- If what's saved can't be read, or is land that nobody could have drawn, the opening farm appears, with a message. If the browser won't store anything, drawing still works, and the page says once that it won't be kept.
+- If what's saved can't be read, or is land that nobody could have drawn, as with a size outside its limit, the opening farm appears, with a message. If the browser won't store anything, drawing still works, and the page says once that it won't be kept.
 - Two tabs each go on with their own farm, and the land that was changed last is saved whole. A drawing that changes nothing isn't saved.
 
 ## The rules
@@ -31,8 +41,11 @@ Fields get combines and drills in the order that they've waited. A drill doesn't
 4. **Grain only leaves a machine at the pit, or from a combine into a cart that's beside it.** Apart from clearing a field, the pit is the only way into the silos.
 5. **A cart whose meeting can no longer be reached is free again.**
 6. **Of combines that have stopped, the first to stop comes first,** so that none is left for good.
-7. **Machines give way to each other, but one that's held up for four seconds squeezes past,** so that traffic never locks up.
+7. **Machines give way to each other, but one that's held up for four seconds squeezes past,** so that traffic never locks up. Squad mates are the exception: at work, they never drive through each other.
 8. **A reload gives back exactly the land that was left.** No gate is added, moved or reopened.
+9. **A combine never cuts a cell until it's ripe, and the one beside it on the carts' side is bare.**
+10. **With even one cart on duty, every field that can be reached is cut completely,** whatever its squad and whenever that's changed. So a cart doesn't stay with a held-up combine while a full one in its squad has none.
+11. **With every squad at 1, the harvest runs exactly as it did before there were squads.**
 
 The spec leaves parts of rule 3 open, and they're settled like this. A combine only needs one cart, so a cart may pass a more urgent combine if another is kept for it. A tie goes to the shorter drive. A combine only counts once it's at work in its field, and a cart that's taken off duty finishes the trip that it's on.
 
