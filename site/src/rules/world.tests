@@ -1,3 +1,6 @@
+import random
+import ./drawn_farms { drawn_farm, meddle }
+import ./farm { Tally }
 import ./home_farm
 
 test "on the home farm every field is harvested again and again, and the combines hardly ever stop" {
@@ -61,4 +64,47 @@ test "left alone, the silos only gain what's tipped at the pit, and crop only fa
 
 test "the carts are numbered from 1, which is the order that they go on duty in" {
   expect World().ids_of(:cart).map(yard.number_of) == [1, 2, 3, 4, 5, 6]
+}
+
+test "left alone for 1,000 seconds, the opening farm has its grain where it always has" {
+  set_time_limit(120s)
+  var world = home_farm.new()
+  world.run(1_000)
+  expect world.farm.tally()
+    == Tally { standing: 78_205, in_tanks: 6_427, in_carts: 0, in_silos: 275_368 }
+}
+
+// Runs the world, and adds to a digest of where each machine is and what it holds in every tick.
+fn record(edit world: World, seconds: Int, edit digest: Int) {
+  for _ in 0..seconds * ticks_per_second {
+    world.tick()
+    for id, machine in world.farm.machines {
+      for part in [machine.footprint.next.index(), machine.grain, world.drivers[id].remaining] {
+        digest = (digest * 31 + part) % 1_000_000_007
+      }
+    }
+  }
+}
+
+// The digests in these two tests were taken from the program as it was before there were squads.
+test "with one combine to a field, the opening farm runs tick for tick as it always has" {
+  set_time_limit(240s)
+  (carts_on_duty, expected) = each((0, 935_989_260), (1, 295_009_738), (4, 445_144_783))
+  var world = World { ..home_farm.new(), carts_on_duty }, digest = 0
+  record(edit world, 1_000, edit digest)
+  expect digest == expected
+}
+
+test "with one combine to a field, so do drawn farms while the viewer changes them" {
+  set_time_limit(240s)
+  expected = [901_580_877, 867_064_022, 446_335_533, 979_603_757, 446_887_108, 901_096_260]
+  seed = each(0..6)
+  var rng = random.new(seed), digest = 0
+  var world = drawn_farm(edit rng)
+  for _ in 0..15 {
+    record(edit world, 20, edit digest)
+    meddle(edit world, edit rng)
+  }
+
+  expect digest == expected[seed]
 }
