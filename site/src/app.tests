@@ -57,7 +57,7 @@ fn ticks_until(happens: fn(World) -> Bool) -> Int {
 
 fn stops_of(world: World) -> List<Vec2> {
   calls = world.ids_of(:combine).filter_map(id => rendezvous.call_from(world, id))
-  calls.map(call => center_of(call.meeting.field.cell_at(call.stop)))
+  calls.map(call => center_of(call.meeting.course.cell_at(call.stop)))
 }
 
 // A point of the window, given in pixels from the middle of the gap between the bars.

@@ -80,9 +80,9 @@ test "on a drawn farm, a full combine is called shut in just when no cart could 
 
     times = plain.drive_times(world.farm, [yard.past_pit])
     for id in world.ids_of(:combine) {
-      :working(field, _) = world.drivers[id].job else continue
+      :working(course, _) = world.drivers[id].job else continue
       if world.drivers[id].full_for == 0 or rendezvous.is_unloading(world, id) { continue }
-      is_in_reach = times[field.cell_at(0).index()] is not none
+      is_in_reach = times[course.field.cell_at(0).index()] is not none
       expect describe(world, id) == if is_in_reach { "Full, stopped" } else { "Full, shut in" }
     }
   }

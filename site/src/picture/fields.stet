@@ -78,7 +78,7 @@ fn add_crop(edit tiles: List<Tile>, world: World, field: Field) {
     growth = world.growth[index]
     season = F32(growth.ripe_at - growth.sown_at)
     tiles[index] = Tile {
-      heading: unit(field.heading_of(field.row_at(step))),
+      heading: unit(field.heading_of(field.pass_at(step))),
       cut: 0,
       ripeness: F32(world.now - growth.sown_at) / season,
       lag: F32((growth.sown_at - last_sown_at).clamp(0, cell_length / sowing_speed)) / season,

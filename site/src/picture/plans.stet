@@ -27,7 +27,7 @@ pub fn inks(world: World) -> List<Ink> {
 }
 
 pub fn meeting_place(meeting: Meeting) -> Vec2 {
-  center_of(meeting.field.level_with(meeting.step, meeting.row() - 1))
+  center_of(meeting.course.field.level_with(meeting.step, meeting.row() - 1))
 }
 
 fn add_route(edit drawn: List<Ink>, world: World, cart: MachineId) {
@@ -41,7 +41,7 @@ fn add_route(edit drawn: List<Ink>, world: World, cart: MachineId) {
 
 // The mark turns red and sends out ripples once the combine has had to stop there.
 fn add_stop(edit drawn: List<Ink>, call: Call, now: Int) {
-  at = center_of(call.meeting.field.cell_at(call.stop))
+  at = center_of(call.meeting.course.cell_at(call.stop))
   color = if call.has_stopped() { alarm_red } else { white }
   drawn.extend([ring(at, 0.3, color), dot(at, 0.18, color)])
   if call.has_stopped() { drawn.push(ring(at, 0.3 + F32(now % 60) / 50, color)) }

@@ -108,14 +108,15 @@ fn is_passing(world: World, id: MachineId) -> Bool {
 // The auger swings out over the cut side just before a meeting. This is 1 for the right, -1 for the
 // left, and 0 while it's stowed.
 fn auger_side(world: World, id: MachineId) -> F32 {
-  :working(field, step) = world.drivers[id].job else return 0
+  :working(course, step) = world.drivers[id].job else return 0
+  field = course.field
   is_due = world.drivers.any(
     driver => driver.job.meeting() is some(meeting)
       and meeting.combine == id
       and step >= meeting.step - 2
   )
   if is_due {
-    sign(unit(field.heading_of(field.row_at(step))).cross(unit(field.across.reversed())))
+    sign(unit(field.heading_of(field.pass_at(step))).cross(unit(field.across.reversed())))
   } else {
     0
   }

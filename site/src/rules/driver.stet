@@ -1,22 +1,27 @@
 // What the driver of a machine is doing, and how the machine speeds up and slows down.
+import ./course { Course }
 import ./field { Field }
 import ./grid { Heading }
 import ./machine { MachineId }
 import ./routes { Goal }
 
-// The step of a field's course at which a combine is to start unloading.
-pub data Meeting { combine: MachineId, field: Field, step: Int }
+// The step of its course at which a combine is to start unloading.
+pub data Meeting { combine: MachineId, course: Course, step: Int }
 
-pub fn Meeting.row(self) -> Int { @field.row_at(@step) }
+pub fn Meeting.row(self) -> Int { @course.row_at(@step) }
+
+pub fn Meeting.pass(self) -> Int { @course.field.pass_at(@step) }
+
+pub fn Meeting.heading(self) -> Heading { @course.field.heading_of(@pass()) }
 
 // The step onto the headland at the end of the meeting's row.
-pub fn Meeting.row_end(self) -> Int { (@row() + 1) * @field.steps_per_row() - 1 }
+pub fn Meeting.row_end(self) -> Int { (@pass() + 1) * @course.field.steps_per_row() - 1 }
 
 pub type Job =
   | idle
   | parking
   | to_field(Field)
-  | working(Field, step: Int)
+  | working(Course, step: Int)
   | to_meeting(Meeting)
   | alongside(Meeting)
   | to_silos
@@ -31,7 +36,8 @@ pub fn Job.meeting(self) -> Meeting? {
 
 pub fn Job.field(self) -> Field? {
   match self {
-    :to_field(field) | :working(field, _) => field
+    :to_field(field) => field
+    :working(course, _) => course.field
     else => none
   }
 }

@@ -2,7 +2,8 @@
 //
 // From the outside in, a field has a hedge, a bare headland to turn on, and rows of crop. The
 // course is a series of numbered steps, each of which is a cell. It starts on the headland, runs
-// along a row to the far headland, and comes back along the next row.
+// along a row to the far headland, which makes one pass, and comes back along the next row. That's
+// the course of a machine that works alone, and course.stet has those that skip rows.
 import ./grid { Area, Cell, Heading }
 
 // The hedge and the headland are each one cell wide.
@@ -76,13 +77,13 @@ pub fn Field.steps_per_row(self) -> Int { @length + 2 }
 // The course ends with a turn onto the far headland, so that the machine is clear of the last row.
 pub fn Field.last_step(self) -> Int { @row_count * @steps_per_row() + 1 }
 
-pub fn Field.row_at(self, step: Int) -> Int { step / @steps_per_row() }
+pub fn Field.pass_at(self, step: Int) -> Int { step / @steps_per_row() }
 
 // How many cells of its row come before a step. That's -1 on the headland where the row begins.
 pub fn Field.offset_at(self, step: Int) -> Int { step % @steps_per_row() - 1 }
 
 pub fn Field.is_in_row(self, step: Int) -> Bool {
-  0 <= @offset_at(step) < @length and @row_at(step) < @row_count
+  0 <= @offset_at(step) < @length and @pass_at(step) < @row_count
 }
 
 pub fn Field.cell_at(self, step: Int) -> Cell {
@@ -92,17 +93,17 @@ pub fn Field.cell_at(self, step: Int) -> Cell {
   claim @area.surrounds(result)
   claim never panics
 
-  @level_with(step, @row_at(step))
+  @level_with(step, @pass_at(step))
 }
 
 // The cell of another row that's level with a step.
 pub fn Field.level_with(self, step: Int, row: Int) -> Cell {
   offset = @offset_at(step)
-  @cell(row, if @row_at(step) % 2 == 0 { offset } else { @length - 1 - offset })
+  @cell(row, if @pass_at(step) % 2 == 0 { offset } else { @length - 1 - offset })
 }
 
-pub fn Field.heading_of(self, row: Int) -> Heading {
-  if row % 2 == 0 { @along } else { @along.reversed() }
+pub fn Field.heading_of(self, pass: Int) -> Heading {
+  if pass % 2 == 0 { @along } else { @along.reversed() }
 }
 
 // The cells that bear a crop, in the order that they're worked.

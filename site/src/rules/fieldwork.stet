@@ -1,4 +1,5 @@
 // Sends combines to ripe fields and seed drills to bare ones, and drives them up and down the rows.
+import ./course { Course }
 import ./crop { Growth, Plot, Stage, seed_for, yield_at }
 import ./farm { total_grain }
 import ./field { Field }
@@ -67,26 +68,27 @@ fn can_start_field(world: World, id: MachineId) -> Bool {
 
 pub fn drive_to_field(edit world: World, id: MachineId, field: Field) {
   if world.drivers[id].route.is_empty() {
-    (world.drivers[id].job, world.drivers[id].goal) = (:working(field, 0), none)
-    work(edit world, id, field, 0)
+    course = Course.whole(field)
+    (world.drivers[id].job, world.drivers[id].goal) = (:working(course, 0), none)
+    work(edit world, id, course, 0)
   } else {
     traffic.follow_route(edit world, id)
   }
 }
 
-// Works for one tick. `step` is the step of the field's course that the machine is about to take.
-pub fn work(edit world: World, id: MachineId, field: Field, step: Int) {
+// Works for one tick. `step` is the step of its course that the machine is about to take.
+pub fn work(edit world: World, id: MachineId, course: Course, step: Int) {
   if world.farm.machines[id].kind == :drill {
-    sow(edit world, id, field, step)
+    sow(edit world, id, course, step)
   } else {
-    mow(edit world, id, field, step)
+    mow(edit world, id, course, step)
   }
 }
 
 // A drill waits if another machine is on the cell that it's sowing, or if the silos have run out.
-fn sow(edit world: World, id: MachineId, field: Field, step: Int) {
+fn sow(edit world: World, id: MachineId, course: Course, step: Int) {
   cell = world.footprint(id).cell
-  needs_seed = field.is_in_row(step - 1)
+  needs_seed = course.is_in_row(step - 1)
   may_go_on = (not needs_seed or can_sow(world, cell)) and traffic.has_way(edit world, id)
   if not world.drivers[id].roll(sowing_speed, may_go_on) { return }
 
@@ -95,10 +97,10 @@ fn sow(edit world: World, id: MachineId, field: Field, step: Int) {
     world.growth[cell.index()] = Growth { sown_at: world.now, ripe_at: world.now + ripening_ticks }
   }
 
-  take_step(edit world, id, field, step + 1)
-  if step + 1 == field.last_step() {
-    stage = Stage.sown(ready_at(world, field))
-    finish_field(edit world, id, field, stage)
+  take_step(edit world, id, course, step + 1)
+  if step + 1 == course.last_step() {
+    stage = Stage.sown(ready_at(world, course.field))
+    finish_field(edit world, id, course.field, stage)
   }
 }
 
@@ -117,8 +119,8 @@ pub fn ready_at(world: World, field: Field) -> Int {
   latest
 }
 
-fn mow(edit world: World, id: MachineId, field: Field, step: Int) {
-  is_full = not has_room(world, id, field, step)
+fn mow(edit world: World, id: MachineId, course: Course, step: Int) {
+  is_full = not has_room(world, id, course, step)
   may_go_on = not is_full and traffic.has_way(edit world, id)
   edit driver = world.drivers[id]
   has_crossed = driver.roll(mowing_speed, may_go_on)
@@ -128,8 +130,10 @@ fn mow(edit world: World, id: MachineId, field: Field, step: Int) {
   if world.drivers[id].remaining <= 0 { world.farm.cut(id) }
   if not has_crossed { return }
 
-  take_step(edit world, id, field, step + 1)
-  if step + 1 == field.last_step() { finish_field(edit world, id, field, :stubble(world.now)) }
+  take_step(edit world, id, course, step + 1)
+  if step + 1 == course.last_step() {
+    finish_field(edit world, id, course.field, :stubble(world.now))
+  }
 }
 
 // The room that a combine will have left once it has cut the cell that it's in.
@@ -137,14 +141,14 @@ pub fn room_ahead(world: World, id: MachineId) -> Int {
   world.farm.machines[id].room() - world.farm.crop_at(world.footprint(id).cell)
 }
 
-fn has_room(world: World, id: MachineId, field: Field, step: Int) -> Bool {
-  room_ahead(world, id) >= forecast.room_needed(field, world.farm.crop, step)
+fn has_room(world: World, id: MachineId, course: Course, step: Int) -> Bool {
+  room_ahead(world, id) >= forecast.room_needed(course, world.farm.crop, step)
 }
 
-fn take_step(edit world: World, id: MachineId, field: Field, step: Int) {
-  world.farm.drive_in_row(id, field.cell_at(step))
+fn take_step(edit world: World, id: MachineId, course: Course, step: Int) {
+  world.farm.drive_in_row(id, course.cell_at(step))
   world.drivers[id].remaining += traffic.crossing_length(world.footprint(id))
-  world.drivers[id].job = :working(field, step)
+  world.drivers[id].job = :working(course, step)
 }
 
 fn finish_field(edit world: World, id: MachineId, field: Field, stage: Stage) {

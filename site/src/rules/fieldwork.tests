@@ -7,8 +7,8 @@ import ./landscaping
 test "a combine drives out to a ripe field, and cuts all of it in alternating rows" {
   var world = with_one_field(), headings = List<Heading>()
   id = await_worker(edit world, 0)
-  while world.drivers[id].job is :working(field, step) {
-    if field.offset_at(step) == 5 and headings.size == field.row_at(step) {
+  while world.drivers[id].job is :working(course, step) {
+    if course.field.offset_at(step) == 5 and headings.size == course.row_at(step) {
       headings.push(world.footprint(id).heading())
     }
 
@@ -23,11 +23,11 @@ test "a combine drives out to a ripe field, and cuts all of it in alternating ro
 test "a combine that no cart comes to stops just where it was forecast to" {
   var world = World { ..with_one_field(), carts_on_duty: 0 }
   id = await_worker(edit world, 0)
-  field = copy world.plots[0].field
-  stop = forecast.stopping_step(field, world.farm.crop, 0, machine.tank_capacity)
+  course = Course.whole(world.plots[0].field)
+  stop = forecast.stopping_step(course, world.farm.crop, 0, machine.tank_capacity)
     else panic("it won't stop")
   world.run(60)
-  expect world.drivers[id].job == :working(field, stop) and world.drivers[id].speed == 0
+  expect world.drivers[id].job == :working(course, stop) and world.drivers[id].speed == 0
 }
 
 test "a combine with just enough room for its field finishes it without a cart" {
@@ -75,7 +75,7 @@ test "a drill doesn't sow under a machine that's standing on the stubble" {
   while not world.drivers[standing].has_arrived() { traffic.follow_route(edit world, standing) }
 
   for _ in 0..60 * ticks_per_second {
-    if world.drivers[drill].job is :working(field, step) { work(edit world, drill, field, step) }
+    if world.drivers[drill].job is :working(course, step) { work(edit world, drill, course, step) }
   }
 
   expect world.farm.crop_at(cell) == 0

@@ -1,4 +1,5 @@
 // Predicts where a combine's tank will fill, and chooses where a cart should meet it before then.
+import ./course { Course }
 import ./crop { richest_crop }
 import ./field { Field }
 
@@ -14,44 +15,47 @@ const cells_to_spare = 3
 // The room that a combine needs in its tank before it takes a step. To finish any row but the last
 // it needs enough to get well into the next, so that it never stops where a cart couldn't come
 // alongside.
-pub fn room_needed(field: Field, crop: [Int], step: Int) -> Int {
+pub fn room_needed(course: Course, crop: [Int], step: Int) -> Int {
+  field = course.field
   turns_next =
-    field.offset_at(step) == field.length - 1 and field.row_at(step) < field.row_count - 1
-  crop[field.cell_at(step).index()]
+    field.offset_at(step) == field.length - 1 and course.row_at(step) < field.row_count - 1
+  crop[course.cell_at(step).index()]
     + (if turns_next { cells_to_straighten * richest_crop } else { 0 })
 }
 
 // The grain on the steps from `from` up to, but not including, `to`.
-spec fn grain_between(field: Field, crop: [Int], from: Int, to: Int) -> Int {
-  require 0 <= from and to <= max(from, field.last_step())
+spec fn grain_between(course: Course, crop: [Int], from: Int, to: Int) -> Int {
+  require course.first_step() <= from and to <= max(from, course.last_step())
 
   if to <= from { return 0 }
-  grain_between(field, crop, from, to - 1) + (crop.get(field.cell_at(to - 1).index()) else 0)
+  grain_between(course, crop, from, to - 1) + (crop.get(course.cell_at(to - 1).index()) else 0)
 }
 
-// The first step that a combine won't have room for, or none if it can finish the field.
-pub fn stopping_step(field: Field, crop: [Int], next_step: Size, room: Int) -> Int? {
+// The first step that a combine won't have room for, or none if it can finish its course.
+pub fn stopping_step(course: Course, crop: [Int], next_step: Size, room: Int) -> Int? {
+  require course.first_step() <= next_step
+
   claim if result is some(stop) {
-    next_step <= stop < field.last_step()
-      and grain_between(field, crop, next_step, stop) + room_needed(field, crop, stop) > room
+    next_step <= stop < course.last_step()
+      and grain_between(course, crop, next_step, stop) + room_needed(course, crop, stop) > room
   }
 
-  claim every step in next_step..(result else field.last_step()) {
-    grain_between(field, crop, next_step, step) + room_needed(field, crop, step) <= room
+  claim every step in next_step..(result else course.last_step()) {
+    grain_between(course, crop, next_step, step) + room_needed(course, crop, step) <= room
   }
 
   // A combine is never expected to cut more than fits, or to stop while it has plenty of room.
-  claim grain_between(field, crop, next_step, result else field.last_step()) <= max(room, 0)
+  claim grain_between(course, crop, next_step, result else course.last_step()) <= max(room, 0)
   claim if result is some(stop) {
-    grain_between(field, crop, next_step, stop + 1) > room - 2 * richest_crop
+    grain_between(course, crop, next_step, stop + 1) > room - 2 * richest_crop
   }
 
   var room_left = room
-  for step in next_step..field.last_step() {
-    invariant room_left == room - grain_between(field, crop, next_step, step)
+  for step in next_step..course.last_step() {
+    invariant room_left == room - grain_between(course, crop, next_step, step)
 
-    if room_left < room_needed(field, crop, step) { return step }
-    room_left -= crop[field.cell_at(step).index()]
+    if room_left < room_needed(course, crop, step) { return step }
+    room_left -= crop[course.cell_at(step).index()]
   }
 
   none

@@ -9,7 +9,7 @@ fn three_rows() -> Field {
 fn stop_with_room(room: Int) -> Int? {
   var crop = List.filled(cell_count, 0)
   for cell in three_rows().crop_cells() { crop[cell.index()] = 200 }
-  stopping_step(three_rows(), crop, 0, room)
+  stopping_step(Course.whole(three_rows()), crop, 0, room)
 }
 
 test stop_with_room {
@@ -62,9 +62,9 @@ test "in any field the stop is the plain version's, and is never just after a tu
   for cell in cells[already_cut..] { standing[cell.index()] = yield_at(cell) }
 
   next_step = 1 + already_cut + 2 * (already_cut / field.length)
-  stop = stopping_step(field, standing, next_step, room)
+  stop = stopping_step(Course.whole(field), standing, next_step, room)
   expect stop.map(step => field.cell_at(step)) == plain_stop(field, already_cut, room)
-  if stop is some(step) and field.row_at(step) > field.row_at(next_step) {
+  if stop is some(step) and field.pass_at(step) > field.pass_at(next_step) {
     expect field.offset_at(step) >= 2
   }
 }
@@ -83,5 +83,6 @@ test "in any field, a combine is forecast to stop exactly when the rest of the c
     if field.is_in_row(step) { standing[cell.index()] = yield_at(cell) }
   }
 
-  expect (stopping_step(field, standing, next_step, standing.sum() + spare) is none) == (spare >= 0)
+  expect (stopping_step(Course.whole(field), standing, next_step, standing.sum() + spare) is none)
+    == (spare >= 0)
 }

@@ -237,9 +237,9 @@ fn waits_in_field(world: World, id: MachineId) -> Bool {
   world.farm.machines[id].kind == :cart
     and is_free(world, id)
     and world.ids_of(:combine).any(
-      combine => world.drivers[combine].job is :working(field, _)
-        and field.area.surrounds(world.footprint(id).tail)
-        and field.area.surrounds(world.footprint(id).next)
+      combine => world.drivers[combine].job is :working(course, _)
+        and course.field.area.surrounds(world.footprint(id).tail)
+        and course.field.area.surrounds(world.footprint(id).next)
     )
 }
 

@@ -1,4 +1,5 @@
 import random
+import ./course { Course }
 import ./drawn_farms { drawn_farm, meddle }
 import ./driver { Job }
 import ./fieldwork
@@ -154,11 +155,11 @@ test "a cart that swings into its lane at the last moment still unloads a stoppe
   combine = await_worker(edit world, 0)
   world.run(60)
   meeting = rendezvous.call_from(world, combine)?.meeting else panic("no call")
-  (field, lane) = (meeting.field, meeting.row() - 1)
+  (field, lane) = (meeting.course.field, meeting.row() - 1)
 
   turn_in = Goal { cells: [field.level_with(meeting.step - 1, lane)], heading: field.across }
   traffic.send_to(edit world, cart, :parking, turn_in)
-  world.drivers[cart].route.insert(0, field.heading_of(meeting.row()))
+  world.drivers[cart].route.insert(0, meeting.heading())
   run_traffic(edit world, 60 * ticks_per_second)
   world.carts_on_duty = 1
   dispatch_carts(edit world)
@@ -228,7 +229,7 @@ fn is_sent_out(carts_on_duty: Int, job: Job, load: Size) -> Bool {
   }
 
   world.drivers[cart].job = job
-  world.drivers[0].job = :working(world.plots[0].field, 5)
+  world.drivers[0].job = :working(Course.whole(world.plots[0].field), 5)
   fill_tank(edit world, 0, tank_capacity)
   dispatch_carts(edit world)
   world.cart_serving(0) == cart
@@ -308,10 +309,10 @@ test "a cart sets off for a stopped combine within a second of coming on duty" {
 // Lets a combine mow on with no cart, to see how long it lasts. It's none if it needn't stop.
 fn ticks_until_full(take world: World, combine: MachineId) -> Int? {
   var ticks = 0
-  while world.drivers[combine].job is :working(field, step) {
+  while world.drivers[combine].job is :working(course, step) {
     // A driver who has waited this long doesn't stop for traffic.
     world.drivers[combine].waited = 60 * ticks_per_second
-    fieldwork.work(edit world, combine, field, step)
+    fieldwork.work(edit world, combine, course, step)
     if world.drivers[combine].speed == 0 { return ticks }
     ticks += 1
   }
@@ -361,9 +362,9 @@ test "whatever the viewer does, carts go to the reachable combines that would re
     meddle(edit world, edit rng)
     for id in world.ids_of(:cart) {
       :to_meeting(meeting) = world.drivers[id].job else continue
-      expect plain.drive_times(world.farm, [meeting.field.cell_at(0)])[world.footprint(id).next
-          .index()]
-        is not none
+      expect plain.drive_times(world.farm, [meeting.course.field.cell_at(0)])[world.footprint(
+        id
+      ).next.index()] is not none
     }
 
     for _ in 0..6 {

@@ -29,7 +29,7 @@ pub fn await_worker(edit world: World, plot: Int) -> MachineId {
 
 fn worker_in(world: World, field: Field) -> MachineId? {
   MachineId.of(
-    try world.drivers.find_where(driver => driver.job is :working(its, _) and its == field)
+    try world.drivers.find_where(driver => driver.job is :working(its, _) and its.field == field)
   )
 }
 

@@ -13,7 +13,7 @@ pub fn is_time_to_open(world: World) -> Bool {
   jobs =
     world.ids_of(:combine).map(id => world.drivers[id].job).filter(job => job.field() is not none)
   is_half_done = not jobs.is_empty()
-    and jobs.all(job => job is :working(field, step) and step >= field.last_step() / 2)
+    and jobs.all(job => job is :working(course, step) and step >= course.last_step() / 2)
   is_half_done or world.now >= opening_seconds * ticks_per_second
 }
 

@@ -145,7 +145,9 @@ pub fn remove_field(edit world: World, inside: Cell) {
   }
 
   for edit driver in world.drivers {
-    if driver.job.field() == field or driver.job.meeting()?.field == field { driver.stand_down() }
+    if driver.job.field() == field or driver.job.meeting()?.course.field == field {
+      driver.stand_down()
+    }
   }
 
   replan(edit world)

@@ -1,7 +1,7 @@
 // How a cart meets a combine, and runs beside it while it unloads. The cart's lane is always the
 // row before the combine's, since that's the side that has been cut.
+import ./course { Course }
 import ./driver { Meeting }
-import ./field { Field }
 import ./fieldwork { mowing_speed }
 import ./forecast
 import ./grid { Cell }
@@ -34,23 +34,24 @@ pub fn call_from(world: World, combine: MachineId) -> Call? {
   claim if result is some(call) { call.meeting.step <= call.stop }
 
   if world.farm.machines[combine].kind != :combine { return none }
-  :working(field, step) = world.drivers[combine].job else return none
+  :working(course, step) = world.drivers[combine].job else return none
   stop =
-    try forecast.stopping_step(field, world.farm.crop, step, fieldwork.room_ahead(world, combine))
-  meeting = Meeting { combine, field, step: forecast.meeting_step(field, step, stop) }
+    try forecast.stopping_step(course, world.farm.crop, step, fieldwork.room_ahead(world, combine))
+  meeting = Meeting { combine, course, step: forecast.meeting_step(course.field, step, stop) }
   remaining = world.drivers[combine].remaining
   Call {
-    row: field.row_at(step),
+    row: course.row_at(step),
     stop,
-    stops_in: (remaining + distance(field, step, stop)) / mowing_speed
+    stops_in: (remaining + distance(course, step, stop)) / mowing_speed
       - world.drivers[combine].full_for,
     meeting,
-    meets_in: (remaining + distance(field, step, meeting.step)) / mowing_speed,
+    meets_in: (remaining + distance(course, step, meeting.step)) / mowing_speed,
   }
 }
 
-fn distance(field: Field, from: Int, to: Int) -> Int {
-  (to - from) * cell_length - (field.row_at(to) - field.row_at(from)) * saved_by_turn
+fn distance(course: Course, from: Int, to: Int) -> Int {
+  turns = course.field.pass_at(to) - course.field.pass_at(from)
+  (to - from) * cell_length - turns * saved_by_turn
 }
 
 // Where a cart should line up, a little short of the meeting. If its lane hasn't been cut yet, it
@@ -59,23 +60,23 @@ pub fn Call.goal(self, world: World) -> Goal {
   row = @meeting.row()
 
   // A cart needs two cells to straighten in, and early in a row one of those is the lane's first.
-  turn_in = @meeting.step - min(2, @meeting.field.offset_at(@meeting.step))
-  run_up = @lane_cells(row - 1, 5, 0) + [@meeting.field.level_with(turn_in, row - 1)]
+  turn_in = @meeting.step - min(2, @meeting.course.field.offset_at(@meeting.step))
+  run_up = @lane_cells(row - 1, 5, 0) + [@meeting.course.field.level_with(turn_in, row - 1)]
   cells = if run_up.all(cell => world.farm.is_open(cell)) {
     @lane_cells(row - 1, 3, 0)
   } else {
     @lane_cells(@row - 1, 6, 4)
   }
 
-  Goal { cells, heading: @meeting.field.heading_of(row) }
+  Goal { cells, heading: @meeting.heading() }
 }
 
 // The part of a lane that's between two distances short of the meeting, and clear of the headland.
 fn Call.lane_cells(self, lane: Int, from: Int, to: Int) -> List<Cell> {
-  farthest = @meeting.field.offset_at(@meeting.step) - 1
+  farthest = @meeting.course.field.offset_at(@meeting.step) - 1
   List.filled_by(
     from - to + 1,
-    k => @meeting.field.level_with(@meeting.step - min(to + k, farthest), lane),
+    k => @meeting.course.field.level_with(@meeting.step - min(to + k, farthest), lane),
   )
 }
 
@@ -84,7 +85,7 @@ pub fn drive_to_meeting(edit world: World, cart: MachineId, meeting: Meeting) {
       and cells_left_in_lane(meeting, world.footprint(cart).next) is some(left) {
     edit driver = world.drivers[cart]
     (driver.job, driver.goal) = (:alongside(meeting), none)
-    driver.route = List.filled(left, meeting.field.heading_of(meeting.row()))
+    driver.route = List.filled(left, meeting.heading())
   }
 
   traffic.follow_route(edit world, cart)
@@ -93,8 +94,10 @@ pub fn drive_to_meeting(edit world: World, cart: MachineId, meeting: Meeting) {
 // How far a cell is from the headland at the end of the cart's lane, or none if it isn't in that
 // lane.
 fn cells_left_in_lane(meeting: Meeting, cell: Cell) -> Int? {
-  for left in 0..=meeting.field.length {
-    if meeting.field.level_with(meeting.row_end() - left, meeting.row() - 1) == cell { return left }
+  for left in 0..=meeting.course.field.length {
+    if meeting.course.field.level_with(meeting.row_end() - left, meeting.row() - 1) == cell {
+      return left
+    }
   }
 
   none
