@@ -92,10 +92,20 @@ fn with_field_over_yard() -> Text {
   write(land)
 }
 
+fn with_squad(plot: Int, size: Int) -> Text {
+  var land = Land.of(with_new_field())
+  land.fields[plot].squad_size = size
+  write(land)
+}
+
 test "if what's saved is no good, the opening farm appears with a message, and can be saved" {
   set_time_limit(240s)
   var viewer = Viewer { tab: open_blank_tab() }
-  viewer.tab.store(:local, key, each("oats", with_field_over_yard()))
+  viewer.tab.store(
+    :local,
+    key,
+    each("oats", with_field_over_yard(), with_squad(0, 0), with_squad(5, 2)),
+  )
   viewer.tab.visit("/")
   expect viewer.has_opened_on(home_farm.new()) and viewer.tab.is_visible(unreadable)
 
@@ -199,4 +209,18 @@ test "Start over works by keyboard, and drops a drawing that was begun" {
   viewer.tab.press("enter")
   press_keys(viewer.tab, "enter")
   expect viewer.saved() is none and viewer.has_opened_on(home_farm.new())
+}
+
+test "a farm that was saved before there were squads opens cell for cell, with every size at 1" {
+  set_time_limit(240s)
+  var left = home_farm.new()
+  landscaping.add_field(edit left, at(57, 24), at(75, 43), squad_size: 1)
+  text = write(Land.of(left)).replace(`,"squad_size":1`, "")
+  expect text.starts_with(`{"fields":[{"corner":{"x":25,"y":17},"opposite":{"x":2,"y":3}},`)
+  expect not text.contains("squad") and read(text).map(world => Land.of(world)) == Land.of(left)
+
+  var viewer = Viewer { tab: open_blank_tab() }
+  viewer.tab.store(:local, key, text)
+  viewer.tab.visit("/")
+  expect viewer.has_opened_on(afresh(left)) and viewer.tab.count(css(".toast")) == 0
 }

@@ -27,4 +27,5 @@ pub fn Stage.waits_from(self) -> Int {
   }
 }
 
-pub data Plot { field: Field, stage: Stage }
+pub data Plot { field: Field, stage: Stage, squad_size: Int }
+  where 1 <= squad_size <= field.squad_limit()

@@ -30,10 +30,18 @@ pub fn meddle(edit world: World, edit rng: Rng) {
   }
 }
 
-// Tries again if it's refused, and in the end gives up.
+// Tries again if it's refused, and in the end gives up. The field gets one combine.
 pub fn draw_field(edit world: World, edit rng: Rng) {
   for _ in 0..50 {
-    landscaping.add_field(edit world, any_cell(edit rng), any_cell(edit rng)) catch _ { continue }
+    landscaping.add_field(
+      edit world,
+      any_cell(edit rng),
+      any_cell(edit rng),
+      squad_size: 1,
+    ) catch _ {
+      continue
+    }
+
     return
   }
 }

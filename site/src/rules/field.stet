@@ -13,6 +13,9 @@ const border = 2
 const least_length = 10
 const least_width = 6
 
+const largest_squad = 4
+const cells_per_combine = 6
+
 // Each row runs `along` for `length` cells, and the rows follow each other `across`.
 pub type Field {
   pub readonly area: Area,
@@ -62,6 +65,15 @@ pub fn Field.corners(self) -> (Cell, Cell) {
   }
 
   (@corner, opposite)
+}
+
+// The most combines that may cut it together.
+pub fn Field.squad_limit(self) -> Int {
+  claim every size in 1..=5 {
+    (size <= result) == (6 * size <= @length and size <= 4 and size <= @row_count)
+  }
+
+  min(@length / cells_per_combine, min(largest_squad, @row_count))
 }
 
 // Row -1 and column -1 are on the headland.

@@ -29,3 +29,20 @@ test "rows run the longer way, and alternate" {
 expect Field.between(Cell { x: 0, y: 0 }, Cell { x: 9, y: 5 }) is not none
 expect Field.between(Cell { x: 0, y: 0 }, Cell { x: 8, y: 5 }) is none
 expect Field.between(Cell { x: 0, y: 0 }, Cell { x: 9, y: 4 }) is none
+
+fn limit_between(x: Int, y: Int, other_x: Int, other_y: Int) -> Int? {
+  Field.between(Cell { x, y }, Cell { x: other_x, y: other_y }).map(field => field.squad_limit())
+}
+
+test limit_between {
+  0, 0, 9, 5     => 1
+  72, 38, 58, 26 => 1
+  0, 0, 15, 10   => 2
+  57, 24, 75, 43 => 2
+  25, 17, 2, 3   => 3
+  0, 0, 26, 10   => 3
+  0, 0, 27, 10   => 4
+  0, 0, 75, 16   => 4
+  // It has only two rows.
+  0, 0, 75, 5    => 2
+}

@@ -13,10 +13,10 @@ pub fn run_until(edit world: World, is_done: fn(World) -> Bool) {
 }
 
 // The field is east of the yard, and has six rows of 20 cells, which is nearly three tanks of
-// grain.
+// grain. It gets one combine.
 pub fn with_one_field() -> World {
   var world = World()
-  landscaping.add_field(edit world, Cell { x: 50, y: 16 }, Cell { x: 73, y: 25 })
+  landscaping.add_field(edit world, Cell { x: 50, y: 16 }, Cell { x: 73, y: 25 }, squad_size: 1)
   world
 }
 

@@ -82,7 +82,13 @@ fn add_fields_and_tracks(edit world: World) {
   }
 
   for (corner, opposite, seconds) in fields {
-    landscaping.add_field(edit world, corner, opposite, ripening: seconds * ticks_per_second)
+    landscaping.add_field(
+      edit world,
+      corner,
+      opposite,
+      ripening: seconds * ticks_per_second,
+      squad_size: 1,
+    )
   }
 }
 

@@ -1,5 +1,6 @@
 // The land without the harvest, which is all that the viewer's drawing comes to.
 import json { Json }
+import ./crop { Plot }
 import ./farm { Ground }
 import ./field { Field }
 import ./grid { Area, Cell, cell_count }
@@ -7,8 +8,9 @@ import ./home_farm
 import ./landscaping
 import ./world { World }
 
-// A field's combine starts from `corner`.
-pub data Outline { corner: Cell, opposite: Cell }
+// A field's combines start from `corner`. Land that was saved before there were squads has no
+// sizes.
+pub data Outline { corner: Cell, opposite: Cell, squad_size: Int = 1 }
 Outline is Json
 
 // `fields` has the oldest first, and `ground` has an item for each cell.
@@ -16,12 +18,12 @@ pub data Land { fields: List<Outline>, ground: List<Ground> } where ground.size 
 Land is Json { is_saved = true }
 
 pub fn Land.of(world: World) -> Land {
-  Land { fields: world.plots.map(plot => outline_of(plot.field)), ground: world.farm.ground }
+  Land { fields: world.plots.map(outline_of), ground: world.farm.ground }
 }
 
-fn outline_of(field: Field) -> Outline {
-  (corner, opposite) = field.corners()
-  Outline { corner, opposite }
+fn outline_of(plot: Plot) -> Outline {
+  (corner, opposite) = plot.field.corners()
+  Outline { corner, opposite, squad_size: plot.squad_size }
 }
 
 // A farm on this land where no work has begun, or none if nobody could have drawn it. The ground is
@@ -38,7 +40,9 @@ pub fn Land.new_world(self) -> World? {
   }
 
   for outline in @fields {
-    landscaping.add_plot(edit world, try Field.between(outline.corner, outline.opposite))
+    field = try Field.between(outline.corner, outline.opposite)
+    if not (1 <= outline.squad_size <= field.squad_limit()) { return none }
+    landscaping.add_plot(edit world, field, outline.squad_size)
   }
 
   world

@@ -177,3 +177,18 @@ test "land is refused if it has a tree where the opening farm has none" {
   land.ground[at(65, 30).index()] = :wood
   expect land.new_world() is none
 }
+
+test "a new field's squad is at its limit, the opening farm's are 1, and each comes back" {
+  var left = home_farm.new()
+  landscaping.add_field(edit left, at(57, 24), at(75, 43))
+  left.plots[0].squad_size = 3
+  expect reloaded(left).plots.map(plot => plot.squad_size) == [3, 1, 1, 1, 1, 1, 2]
+}
+
+test "land is accepted just if each squad's size is within its field's limit" {
+  (plot, limit) = each((0, 3), (1, 2), (5, 1))
+  size = each(-1..=5)
+  var land = Land.of(home_farm.new())
+  land.fields[plot].squad_size = size
+  expect (land.new_world() is not none) == (1 <= size <= limit)
+}

@@ -45,7 +45,14 @@ fn is_under_machine(farm: Farm, cell: Cell) -> Bool {
   farm.machines.any(machine => machine.footprint.covers(cell))
 }
 
-pub fn add_field(edit world: World, corner: Cell, opposite: Cell, ripening: Int = quick_ripening) {
+// Its squad is as large as it can be, unless a size is given.
+pub fn add_field(
+  edit world: World,
+  corner: Cell,
+  opposite: Cell,
+  ripening: Int = quick_ripening,
+  squad_size: Int? = none,
+) {
   if field_refusal(world.farm, corner, opposite) is some(refusal) { fail refusal }
   field = Field.between(corner, opposite) else fail Refusal.too_small
   before = Survey(world.farm, yard.pit)
@@ -54,19 +61,22 @@ pub fn add_field(edit world: World, corner: Cell, opposite: Cell, ripening: Int 
     world.farm.set_ground(cell, enclosed_ground(world.farm, field.area, cell))
   }
 
-  add_plot(edit world, field, ripening)
+  add_plot(edit world, field, squad_size else field.squad_limit(), ripening)
   keep_ways_open(edit world.farm, field.area, before)
   replan(edit world)
 }
 
 // Puts a field to work, without changing the ground. It's sown at once if the silos can cover it,
 // and otherwise waits for a drill.
-pub fn add_plot(edit world: World, field: Field, ripening: Int = quick_ripening) {
+pub fn add_plot(edit world: World, field: Field, squad_size: Int, ripening: Int = quick_ripening) {
+  require 1 <= squad_size <= field.squad_limit()
+
   claim world.farm.ground == old world.farm.ground
-  claim world.plots.map(plot => plot.field) == old world.plots.map(plot => plot.field) + [field]
+  claim world.plots.map(plot => (plot.field, plot.squad_size))
+    == old world.plots.map(plot => (plot.field, plot.squad_size)) + [(field, squad_size)]
 
   if seed_for(field) > world.farm.silos {
-    return world.plots.push(Plot { field, stage: :stubble(world.now) })
+    return world.plots.push(Plot { field, stage: :stubble(world.now), squad_size })
   }
 
   cells = field.crop_cells()
@@ -76,7 +86,7 @@ pub fn add_plot(edit world: World, field: Field, ripening: Int = quick_ripening)
     world.growth[cell.index()] = Growth { sown_at, ripe_at: sown_at + ripening }
   }
 
-  plot = Plot { field, stage: :sown(fieldwork.ready_at(world, field)) }
+  plot = Plot { field, stage: :sown(fieldwork.ready_at(world, field)), squad_size }
   world.plots.push(plot)
 }
 
