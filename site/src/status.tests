@@ -1,7 +1,6 @@
 import random
 import ./rules/drawn_farms { drawn_farm, meddle }
-import ./rules/helpers { await_worker, run_until, with_one_field }
-import ./rules/home_farm
+import ./rules/helpers { as_page_opens, await_worker, run_until, with_one_field }
 import ./rules/landscaping
 import ./rules/plain
 
@@ -41,12 +40,6 @@ test "a combine that has finished its field is shut in until the gate is opened"
 
 const top_middle_gates = [Cell { x: 30, y: 14 }, Cell { x: 48, y: 11 }]
 const second_combine = 1
-
-fn as_page_opens() -> World {
-  var world = home_farm.new()
-  world.run(home_farm.opening_seconds)
-  world
-}
 
 test "a full combine is shut in while its field's gates are, and is unloaded once one is opened" {
   var world = as_page_opens()

@@ -14,6 +14,11 @@ pub fn Course.whole(field: Field) -> Course {
   Course { field, first_pass: 0, rows: List.filled_by(field.row_count, row => row) }
 }
 
+// Keeps the rows up to and including one pass, and replaces the rest.
+pub fn Course.replan(edit self, pass: Int, later_rows: [Int]) {
+  @rows = @rows[..min(pass - @first_pass + 1, @rows.size)] + later_rows
+}
+
 pub fn Course.row_in(self, pass: Int) -> Int? { @rows.get(pass - @first_pass) }
 
 fn Course.last_row(self) -> Int { @rows[@rows.size - 1] }

@@ -1,12 +1,15 @@
 // Sends combines to ripe fields and seed drills to bare ones, and drives them up and down the rows.
 import ./course { Course }
 import ./crop { Growth, Plot, Stage, seed_for, yield_at }
+import ./driver { Job }
 import ./farm { total_grain }
 import ./field { Field }
 import ./forecast
+import ./formation
 import ./grid { Cell }
 import ./machine { Kind, MachineId, fleet_size }
 import ./routes { Goal, Survey, cell_length }
+import ./squads
 import ./traffic
 import ./world { World, ticks_per_second }
 
@@ -17,16 +20,17 @@ pub const sowing_speed = 50
 const resting_ticks = 40 * ticks_per_second
 const ripening_ticks = 60 * ticks_per_second
 
-// Gives each field that's ready for a machine the nearest one that's free, starting with the field
-// that has waited longest.
+// Gives each field that's ready for a machine the nearest one that's free, and then fills the
+// squads that are short. Both start with the field that has waited longest.
 pub fn assign_fields(edit world: World) {
   // Fields that are cut off together need only one survey to show it.
   var fruitless = List<(Kind, Survey)>()
-  for plot in world.plots.sorted_by(waiting => waiting.stage.waits_from()) {
+  by_wait = world.plots.sorted_by(waiting => waiting.stage.waits_from())
+  for plot in by_wait {
     kind = machine_needed(world, plot) else continue
-    if world.drivers.any(driver => driver.job.field() == plot.field) { continue }
-    free = world.ids_of(kind).filter(id => can_start_field(world, id))
-    if free.is_empty() or (kind == :drill and not has_seed_for(world, plot.field)) { continue }
+    if squads.head_count(world, plot.field) > 0 { continue }
+    if free_machines(world, kind).is_empty() { continue }
+    if kind == :drill and not has_seed_for(world, plot.field) { continue }
 
     start = plot.field.cell_at(0)
     if fruitless.any(((sought, tried)) => sought == kind and tried.ticks_from(start) is not none) {
@@ -34,13 +38,40 @@ pub fn assign_fields(edit world: World) {
     }
 
     survey = Survey(world.farm, Goal { cells: [start] })
-    drives = free.filter_map(id => some((try survey.ticks_from(world.footprint(id).next), id)))
-    if drives.min() is some((_, nearest)) {
-      traffic.send(edit world, nearest, :to_field(plot.field), survey)
-    } else {
+    if not send_nearest(edit world, kind, :to_field(plot.field), survey) {
       fruitless.push((kind, survey))
     }
   }
+
+  for plot in by_wait {
+    if plot.stage is :sown(_) and squads.head_count(world, plot.field) > 0 {
+      fill_squad(edit world, plot)
+    }
+  }
+}
+
+fn fill_squad(edit world: World, plot: Plot) {
+  field = plot.field
+  while squads.head_count(world, field) < plot.squad_size
+      and squads.at_work(world, field).is_empty()
+      and not free_machines(world, :combine).is_empty() {
+    survey = Survey(world.farm, start_of_free_row(world, field))
+    if not send_nearest(edit world, :combine, :to_field(field), survey) { break }
+  }
+
+  squads.regroup(edit world, field)
+}
+
+// Returns false if no machine that's free has a way there.
+fn send_nearest(edit world: World, kind: Kind, job: Job, survey: Survey) -> Bool {
+  drives = free_machines(world, kind)
+    .filter_map(id => some((try survey.ticks_from(world.footprint(id).next), id)))
+  (_, nearest) = drives.min() else return false
+  traffic.send(edit world, nearest, job, survey)
+}
+
+fn free_machines(world: World, kind: Kind) -> List<MachineId> {
+  world.ids_of(kind).filter(id => can_start_field(world, id))
 }
 
 fn machine_needed(world: World, plot: Plot) -> Kind? {
@@ -66,20 +97,43 @@ fn can_start_field(world: World, id: MachineId) -> Bool {
   world.drivers[id].job is :idle | :parking and machine.grain <= machine.room()
 }
 
+fn start_of_free_row(world: World, field: Field) -> Goal {
+  Goal { cells: [field.level_with(0, squads.first_free_row(squads.at_work(world, field)))] }
+}
+
+// Whoever gets there first takes the first free row, and the others then make for the next.
 pub fn drive_to_field(edit world: World, id: MachineId, field: Field) {
-  if world.drivers[id].route.is_empty() {
-    course = Course.whole(field)
-    (world.drivers[id].job, world.drivers[id].goal) = (:working(course, 0), none)
-    work(edit world, id, course, 0)
-  } else {
-    traffic.follow_route(edit world, id)
+  goal = start_of_free_row(world, field)
+  if world.drivers[id].goal != goal and field.area.has(world.footprint(id).next) {
+    if not traffic.send_to(edit world, id, :to_field(field), goal) {
+      return world.drivers[id].stand_down()
+    }
   }
+
+  must_wait = formation.must_wait(world, id)
+  if must_wait or not world.drivers[id].route.is_empty() {
+    return traffic.follow_route(edit world, id, must_wait: must_wait)
+  }
+
+  squads.take_row(edit world, id, field)
+  course = course_of(world, id)
+  work(edit world, id, course, course.first_step())
+}
+
+fn course_of(world: World, id: MachineId) -> Course {
+  :working(course, _) = world.drivers[id].job else panic("the machine isn't at work")
+  course
 }
 
 // Works for one tick. `step` is the step of its course that the machine is about to take.
 pub fn work(edit world: World, id: MachineId, course: Course, step: Int) {
   if world.farm.machines[id].kind == :drill {
     sow(edit world, id, course, step)
+  } else if course.field.offset_at(step) == course.field.length {
+    // Its next row is settled as it turns, so the plan has to be up to date.
+    formation.break_standoff(edit world, course.field)
+    squads.regroup(edit world, course.field)
+    mow(edit world, id, course_of(world, id), step)
   } else {
     mow(edit world, id, course, step)
   }
@@ -97,7 +151,7 @@ fn sow(edit world: World, id: MachineId, course: Course, step: Int) {
     world.growth[cell.index()] = Growth { sown_at: world.now, ripe_at: world.now + ripening_ticks }
   }
 
-  take_step(edit world, id, course, step + 1)
+  take_step(edit world, id, course, step)
   if step + 1 == course.last_step() {
     stage = Stage.sown(ready_at(world, course.field))
     finish_field(edit world, id, course.field, stage)
@@ -121,7 +175,10 @@ pub fn ready_at(world: World, field: Field) -> Int {
 
 fn mow(edit world: World, id: MachineId, course: Course, step: Int) {
   is_full = not has_room(world, id, course, step)
-  may_go_on = not is_full and traffic.has_way(edit world, id)
+  may_go_on = not is_full
+    and is_ripe(world, course, step)
+    and not formation.must_wait(world, id)
+    and traffic.has_way(edit world, id)
   edit driver = world.drivers[id]
   has_crossed = driver.roll(mowing_speed, may_go_on)
   driver.full_for = if is_full and driver.speed == 0 { driver.full_for + 1 } else { 0 }
@@ -130,10 +187,18 @@ fn mow(edit world: World, id: MachineId, course: Course, step: Int) {
   if world.drivers[id].remaining <= 0 { world.farm.cut(id) }
   if not has_crossed { return }
 
-  take_step(edit world, id, course, step + 1)
-  if step + 1 == course.last_step() {
+  take_step(edit world, id, course, step)
+  if world.drivers[id].job is :working(_, next) and next < course.last_step() { return }
+  if course.ends_field() {
     finish_field(edit world, id, course.field, :stubble(world.now))
+  } else {
+    world.drivers[id].stand_down()
   }
+}
+
+// A field is ready once a combine on its own would find each cell ripe, but a squad is quicker.
+pub fn is_ripe(world: World, course: Course, step: Int) -> Bool {
+  not course.is_in_row(step) or world.growth[course.cell_at(step).index()].ripe_at <= world.now
 }
 
 // The room that a combine will have left once it has cut the cell that it's in.
@@ -145,10 +210,14 @@ fn has_room(world: World, id: MachineId, course: Course, step: Int) -> Bool {
   room_ahead(world, id) >= forecast.room_needed(course, world.farm.crop, step)
 }
 
+// A step along the headland isn't over until the machine has come to its row.
 fn take_step(edit world: World, id: MachineId, course: Course, step: Int) {
-  world.farm.drive_in_row(id, course.cell_at(step))
+  from = world.footprint(id).next
+  next = if from == course.cell_at(step) { step + 1 } else { step }
+  to = from.neighbor(from.heading_to(course.cell_at(next))) else panic("a course leaves the map")
+  world.farm.drive_in_row(id, to)
   world.drivers[id].remaining += traffic.crossing_length(world.footprint(id))
-  world.drivers[id].job = :working(course, step)
+  world.drivers[id].job = :working(course, next)
 }
 
 fn finish_field(edit world: World, id: MachineId, field: Field, stage: Stage) {

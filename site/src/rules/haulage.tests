@@ -47,10 +47,10 @@ test "a combine stops within a quarter of a second of when it was forecast to" {
 // A combine in a far field has a head start on one that's next to the yard.
 fn with_far_and_near() -> (World, MachineId, MachineId) {
   var world = World { ..World(), carts_on_duty: 0 }
-  landscaping.add_field(edit world, Cell { x: 0, y: 0 }, Cell { x: 20, y: 9 })
+  landscaping.add_field(edit world, Cell { x: 0, y: 0 }, Cell { x: 20, y: 9 }, squad_size: 1)
   far = await_worker(edit world, 0)
   world.run(10)
-  landscaping.add_field(edit world, Cell { x: 48, y: 16 }, Cell { x: 70, y: 25 })
+  landscaping.add_field(edit world, Cell { x: 48, y: 16 }, Cell { x: 70, y: 25 }, squad_size: 1)
   near = await_worker(edit world, 1)
   world.run(15)
   (World { ..world, carts_on_duty: 1 }, far, near)
@@ -139,6 +139,7 @@ test "a combine that has stopped is unloaded, whatever the shape of its field" {
     edit world,
     Cell { x: 1, y: 10 },
     Cell { x: each(10, 11, 13, 14, 16, 19, 25, 46, 70), y: 1 },
+    squad_size: 1,
   )
   combine = await_worker(edit world, 0)
 
@@ -177,6 +178,7 @@ test "any field is harvested to the end, however its carts are interrupted" (
     edit world,
     Cell { x: corner.x % 29, y: corner.y % 20 },
     Cell { x: 28 - opposite.x % 29, y: 19 - opposite.y % 20 },
+    squad_size: 1,
   ) catch :too_small {
     return
   }
@@ -275,7 +277,7 @@ test "a cart is free again if its combine turns out to have room for the rest of
 // The cart has just set off for a field at the east edge of the map.
 fn with_cart_on_its_way() -> World {
   var world = World { ..World(), carts_on_duty: 1 }
-  landscaping.add_field(edit world, Cell { x: 60, y: 16 }, Cell { x: 75, y: 25 })
+  landscaping.add_field(edit world, Cell { x: 60, y: 16 }, Cell { x: 75, y: 25 }, squad_size: 1)
   run_until(edit world, later => later.drivers[cart].job is :to_meeting(_))
   world
 }

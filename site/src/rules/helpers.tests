@@ -1,9 +1,11 @@
 import ./field { Field }
 import ./grid { Cell }
+import ./home_farm
 import ./landscaping
 import ./machine { MachineId }
 import ./world { World, ticks_per_second }
 import ./traffic
+import ./yard
 
 // Runs the world until something is true of it, which has to happen within ten minutes.
 pub fn run_until(edit world: World, is_done: fn(World) -> Bool) {
@@ -44,4 +46,27 @@ pub fn run_traffic(edit world: World, ticks: Int) {
   for _ in 0..ticks {
     for id in 0..machine.fleet_size { traffic.follow_route(edit world, id) }
   }
+}
+
+// The opening farm as the page shows it.
+pub fn as_page_opens() -> World {
+  var world = home_farm.new()
+  world.run(home_farm.opening_seconds)
+  world
+}
+
+// The same, once all six fields have been cleared and the machines have got home.
+pub fn cleared_farm() -> World {
+  var world = as_page_opens()
+  for plot in copy world.plots { landscaping.remove_field(edit world, plot.field.cell_at(0)) }
+  run_until(edit world, later => later.drivers.all(driver => driver.job == :idle)
+    and later.farm.machines.all(its => its.grain == 0 and yard.area.has(its.footprint.tail)))
+  world
+}
+
+// The field is across the top of the farm, and has 13 rows of 72 cells.
+pub fn with_wide_field(carts_on_duty: Int) -> World {
+  var world = World { ..cleared_farm(), carts_on_duty }
+  landscaping.add_field(edit world, Cell { x: 0, y: 0 }, Cell { x: 75, y: 16 })
+  world
 }

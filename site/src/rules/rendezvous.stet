@@ -108,9 +108,11 @@ fn cart_position(world: World, cart: MachineId, meeting: Meeting) -> Int {
   (meeting.row_end() - world.drivers[cart].route.size) * cell_length - world.drivers[cart].remaining
 }
 
-// Where a cart has to be to catch the grain, or none once the combine has left the row.
+// Where a cart has to be to catch the grain, or none once the combine has left the row, or has been
+// given another in its place.
 fn spout_position(world: World, meeting: Meeting) -> Int? {
-  :working(_, step) = world.drivers[meeting.combine].job else return none
+  :working(course, step) = world.drivers[meeting.combine].job else return none
+  if course.row_in(meeting.pass()) != meeting.row() { return none }
   position = step * cell_length - world.drivers[meeting.combine].remaining + lead
   if position > meeting.row_end() * cell_length + slack { none } else { position }
 }

@@ -36,7 +36,7 @@ test "at every step of a harvest, a cart on the headland has a route to where it
   set_time_limit(300s)
   var world = World { ..World(), carts_on_duty: 0 }
   width = each(10, 11, 12, 13, 14, 16, 25)
-  landscaping.add_field(edit world, Cell { x: 1, y: 10 }, Cell { x: width, y: 1 })
+  landscaping.add_field(edit world, Cell { x: 1, y: 10 }, Cell { x: width, y: 1 }, squad_size: 1)
   combine = await_worker(edit world, 0)
   fill_tank(edit world, combine, 250 * each(0..=18))
 

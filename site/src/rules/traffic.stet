@@ -72,8 +72,8 @@ fn obstacles(world: World, id: MachineId) -> List<Cell> {
 }
 
 // Moves a machine along its route for one tick, as fast as the ground allows unless it has a
-// `pace`.
-pub fn follow_route(edit world: World, id: MachineId, pace: Int? = none) {
+// `pace`. One that `must_wait` doesn't leave its cell.
+pub fn follow_route(edit world: World, id: MachineId, pace: Int? = none, must_wait: Bool = false) {
   footprint = world.footprint(id)
   if world.drivers[id].route.last() is some(heading)
       and world.farm.step_from(footprint.next, heading) is none {
@@ -81,7 +81,7 @@ pub fn follow_route(edit world: World, id: MachineId, pace: Int? = none) {
   }
 
   safe_speed = speed_limit(world, footprint)
-  may_go_on = not world.drivers[id].route.is_empty() and has_way(edit world, id)
+  may_go_on = not must_wait and not world.drivers[id].route.is_empty() and has_way(edit world, id)
   if world.drivers[id].roll(min(pace else safe_speed, safe_speed), may_go_on) {
     heading = world.drivers[id].route.pop() else panic("a machine went on without a route")
     if not world.farm.drive(id, heading) { panic("a machine went on where the way is shut") }

@@ -1,0 +1,58 @@
+import ./fieldwork
+import ./helpers { with_wide_field }
+import ./landscaping
+import ./onlooker { Onlooker }
+import ./world { ticks_per_second }
+
+test "four combines cut the wide field in staggered passes, in half the time that one takes" {
+  set_time_limit(120s)
+  var watch = Onlooker { world: with_wide_field(6) }
+  field = copy watch.world.plots[0].field
+  expect watch.world.farm.tally().standing == 178_401
+  watch.run_until(world => world.plots[0].stage is :stubble(_))
+
+  rows = watch.rows_cut(field)
+  squad = rows[..4].map(row => row.0)
+  expect Set.of(squad).size == 4 and rows.map(row => row.0) == squad + squad + squad + squad[..1]
+  expect rows.map(row => row.1) == [1, 1, 1, 1, -1, -1, -1, -1, 1, 1, 1, 1, -1]
+  expect watch.cuts.size == 936 and watch.cuts[0].cell == Cell { x: 2, y: 2 }
+  expect watch.cuts[935].tick - watch.cuts[0].tick < 400 * ticks_per_second
+
+  // No tank fills in the first 35 cells of the leader's row.
+  early = watch.cuts.filter(cut => cut.cell.y <= 5 and cut.cell.x + 5 * (cut.cell.y - 2) < 37)
+  for cut in early.filter(its => its.combine != squad[0]) {
+    expect cut.gap is some(gap) and 4_000 <= gap <= 8_000
+  }
+}
+
+test "with no carts, the leader stops when it's full, and the rest of its squad stands behind it" {
+  set_time_limit(120s)
+  var watch = Onlooker { world: with_wide_field(0) }
+  watch.run(90)
+  leader = watch.cuts[0].combine
+  expect watch.cuts.filter(cut => cut.combine == leader).map(cut => cut.cell)
+    == Cell { x: 2, y: 2 }.line_to(Cell { x: 43, y: 2 })
+  expect watch.world.farm.machines[leader].grain == 8_896
+  expect watch.world.ids_of(:combine).count(id => must_wait(watch.world, id)) == 3
+
+  before = copy watch.world.farm
+  watch.run(60)
+  expect watch.world.farm == before
+}
+
+test "a squad that comes to crop which was sown late waits for it to ripen" {
+  set_time_limit(120s)
+  var watch = Onlooker { world: World { ..World(), carts_on_duty: 6 } }
+  landscaping.add_field(edit watch.world, Cell { x: 0, y: 9 }, Cell { x: 75, y: 16 })
+  watch.run_until(world => world.plots[0].stage is :stubble(_))
+  watch.run_until(world => world.plots[0].stage is :sown(_))
+
+  // The onlooker would object if it didn't.
+  watch.run_until(
+    world => world.drivers.any(
+      driver => driver.job is :working(course, step) and not fieldwork.is_ripe(world, course, step)
+    )
+  )
+  watch.run_until(world => world.plots[0].stage is :stubble(_))
+  expect watch.cuts.size == 2 * 4 * 72
+}
