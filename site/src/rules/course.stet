@@ -28,11 +28,11 @@ pub fn Course.row_at(self, step: Int) -> Int { @row_in(@field.pass_at(step)) els
 
 pub fn Course.ends_field(self) -> Bool { @last_row() == @field.row_count - 1 }
 
-pub fn Course.first_step(self) -> Int { @first_pass * @field.steps_per_row() }
+pub fn Course.first_step(self) -> Int { @field.first_step_of(@first_pass) }
 
 // After the field's last row there's one more step, so that the machine is clear of it.
 pub fn Course.last_step(self) -> Int {
-  (@first_pass + @rows.size) * @field.steps_per_row() + (if @ends_field() { 1 } else { 0 })
+  @field.first_step_of(@first_pass + @rows.size) + (if @ends_field() { 1 } else { 0 })
 }
 
 pub fn Course.is_in_row(self, step: Int) -> Bool {

@@ -20,7 +20,7 @@ pub fn Meeting.row_end(self) -> Int { (@pass() + 1) * @course.field.steps_per_ro
 pub type Job =
   | idle
   | parking
-  | to_field(Field)
+  | to_field(Field, pass: Int)
   | working(Course, step: Int)
   | to_meeting(Meeting)
   | alongside(Meeting)
@@ -36,7 +36,7 @@ pub fn Job.meeting(self) -> Meeting? {
 
 pub fn Job.field(self) -> Field? {
   match self {
-    :to_field(field) => field
+    :to_field(field, _) => field
     :working(course, _) => course.field
     else => none
   }

@@ -91,6 +91,8 @@ pub fn Field.last_step(self) -> Int { @row_count * @steps_per_row() + 1 }
 
 pub fn Field.pass_at(self, step: Int) -> Int { step / @steps_per_row() }
 
+pub fn Field.first_step_of(self, pass: Int) -> Int { pass * @steps_per_row() }
+
 // How many cells of its row come before a step. That's -1 on the headland where the row begins.
 pub fn Field.offset_at(self, step: Int) -> Int { step % @steps_per_row() - 1 }
 

@@ -7,6 +7,7 @@ import ./field { Field }
 import ./forecast
 import ./formation
 import ./grid { Cell }
+import ./joining
 import ./machine { Kind, MachineId, fleet_size }
 import ./routes { Goal, Survey, cell_length }
 import ./squads
@@ -38,7 +39,7 @@ pub fn assign_fields(edit world: World) {
     }
 
     survey = Survey(world.farm, Goal { cells: [start] })
-    if not send_nearest(edit world, kind, :to_field(plot.field), survey) {
+    if not send_nearest(edit world, kind, :to_field(plot.field, 0), survey) {
       fruitless.push((kind, survey))
     }
   }
@@ -51,15 +52,12 @@ pub fn assign_fields(edit world: World) {
 }
 
 fn fill_squad(edit world: World, plot: Plot) {
-  field = plot.field
-  while squads.head_count(world, field) < plot.squad_size
-      and squads.at_work(world, field).is_empty()
-      and not free_machines(world, :combine).is_empty() {
-    survey = Survey(world.farm, start_of_free_row(world, field))
-    if not send_nearest(edit world, :combine, :to_field(field), survey) { break }
+  while squads.vacancy(world, plot) is some(pass) and not free_machines(world, :combine).is_empty() {
+    survey = Survey(world.farm, joining.goal(world, plot.field, pass))
+    if not send_nearest(edit world, :combine, :to_field(plot.field, pass), survey) { break }
   }
 
-  squads.regroup(edit world, field)
+  squads.regroup(edit world, plot.field)
 }
 
 // Returns false if no machine that's free has a way there.
@@ -97,15 +95,13 @@ fn can_start_field(world: World, id: MachineId) -> Bool {
   world.drivers[id].job is :idle | :parking and machine.grain <= machine.room()
 }
 
-fn start_of_free_row(world: World, field: Field) -> Goal {
-  Goal { cells: [field.level_with(0, squads.first_free_row(squads.at_work(world, field)))] }
-}
-
-// Whoever gets there first takes the first free row, and the others then make for the next.
-pub fn drive_to_field(edit world: World, id: MachineId, field: Field) {
-  goal = start_of_free_row(world, field)
-  if world.drivers[id].goal != goal and field.area.has(world.footprint(id).next) {
-    if not traffic.send_to(edit world, id, :to_field(field), goal) {
+// A squad's turns go from one end of the field to the other, so a latecomer only changes its goal
+// once it's there.
+pub fn drive_to_field(edit world: World, id: MachineId, field: Field, pass: Int) {
+  if field.area.has(world.footprint(id).next) {
+    goal = joining.goal(world, field, pass)
+    if world.drivers[id].goal != goal
+        and not traffic.send_to(edit world, id, :to_field(field, pass), goal) {
       return world.drivers[id].stand_down()
     }
   }
@@ -115,14 +111,9 @@ pub fn drive_to_field(edit world: World, id: MachineId, field: Field) {
     return traffic.follow_route(edit world, id, must_wait: must_wait)
   }
 
-  squads.take_row(edit world, id, field)
-  course = course_of(world, id)
+  squads.take_row(edit world, id, field, pass)
+  course = squads.course_of(world, id)
   work(edit world, id, course, course.first_step())
-}
-
-fn course_of(world: World, id: MachineId) -> Course {
-  :working(course, _) = world.drivers[id].job else panic("the machine isn't at work")
-  course
 }
 
 // Works for one tick. `step` is the step of its course that the machine is about to take.
@@ -133,7 +124,7 @@ pub fn work(edit world: World, id: MachineId, course: Course, step: Int) {
     // Its next row is settled as it turns, so the plan has to be up to date.
     formation.break_standoff(edit world, course.field)
     squads.regroup(edit world, course.field)
-    mow(edit world, id, course_of(world, id), step)
+    mow(edit world, id, squads.course_of(world, id), step)
   } else {
     mow(edit world, id, course, step)
   }

@@ -4,9 +4,9 @@
 // way a combine only ever waits for one that's ahead of it, or for a row to be cut.
 import ./course { Course }
 import ./field { Field }
-import ./grid { Cell }
+import ./grid { Area, Cell }
 import ./machine { Footprint, MachineId }
-import ./squads
+import ./squads { Place }
 import ./world { World }
 
 const least_gap = 4
@@ -18,7 +18,7 @@ pub fn must_wait(world: World, id: MachineId) -> Bool {
   match world.drivers[id].job {
     :working(course, step) =>
       not has_bare_lane(world, course, step) or waits_in_file(world, id, course, step)
-    :to_field(field) => waits_on_the_way(world, id, field)
+    :to_field(field, pass) => waits_on_the_way(world, id, field, pass)
     else => false
   }
 }
@@ -43,37 +43,66 @@ fn waits_in_file(world: World, id: MachineId, course: Course, step: Int) -> Bool
   if field.offset_at(step) < field.length { return false }
 
   // It's at the end of its row. One that's leaving lets the rest get off the headland first, since
-  // its way home may be through them. The leader waits for any that have yet to join this pass.
+  // its way home may be through them.
   is_leaving = course.row_in(field.pass_at(step) + 1) is none
   places.any(mate => mate.row < course.row_at(step))
     or (is_leaving and ahead.any(mate => mate.offset < cells_to_clear_headland))
-    or (ahead.is_empty() and not squads.on_the_way(world, field).is_empty())
+    or (ahead.is_empty() and awaits_newcomer(world, field, field.pass_at(step)))
 }
 
-// If a squad has only a mate to wait for, and that's waiting for the squad, the mate gives up.
+// The leader doesn't turn until all that are due in this pass have joined it, and any others that
+// are in the field have pulled up.
+fn awaits_newcomer(world: World, field: Field, pass: Int) -> Bool {
+  squads.on_the_way(world, field)
+    .any(mate => mate.pass <= pass or (mate.has_arrived and not must_wait(world, mate.id)))
+}
+
+// If a squad has only a newcomer to wait for, and that's waiting for the squad, it gives up.
 pub fn break_standoff(edit world: World, field: Field) {
-  if squads.at_work(world, field).any(place => place.offset != field.length) { return }
-  for id in squads.on_the_way(world, field) {
-    if must_wait(world, id) { world.drivers[id].stand_down() }
+  places = squads.at_work(world, field)
+  if places.any(place => place.offset != field.length) { return }
+  for mate in squads.on_the_way(world, field) {
+    if mate.pass <= places[0].pass and must_wait(world, mate.id) {
+      world.drivers[mate.id].stand_down()
+    }
   }
 }
 
-fn waits_on_the_way(world: World, id: MachineId, field: Field) -> Bool {
-  (places, coming) = (squads.at_work(world, field), squads.on_the_way(world, field))
-  mine = world.footprint(id)
+fn waits_on_the_way(world: World, id: MachineId, field: Field, pass: Int) -> Bool {
+  (places, mine) = (squads.at_work(world, field), world.footprint(id))
+
+  // It may only take a row once it's clear of all those that it will be behind.
   if world.drivers[id].route.is_empty() {
-    return places.any(
-      mate => [mine.tail, mine.last, mine.cell, mine.next].any(
-        cell => world.footprint(mate.id).covers(cell)
+    return not squads.have_turned(places, pass)
+      or places.any(
+        mate => [mine.tail, mine.last, mine.cell, mine.next].any(
+          cell => world.footprint(mate.id).covers(cell)
+        )
       )
-    )
+  }
+
+  if places.any(
+    mate => is_under(world.footprint(mate.id), mine.next)
+      or is_in_turn(world, mate, places[0].pass, mine.next)
+  ) {
+    return true
   }
 
   // Two that are on their way, and are each in the other's, are left to pass as any traffic does.
-  places.any(mate => is_under(world.footprint(mate.id), mine.next))
-    or coming.any(
-      mate => is_behind(world, id, mate) and not is_queued(world, mate, id, coming, coming.size)
-    )
+  coming = squads.on_the_way(world, field).map(mate => mate.id)
+  coming.any(
+    mate => is_behind(world, id, mate) and not is_queued(world, mate, id, coming, coming.size)
+  )
+}
+
+// Whether a cell is on the headland that a combine has still to cross to get into the leader's
+// pass.
+fn is_in_turn(world: World, place: Place, pass: Int, cell: Cell) -> Bool {
+  if place.pass == pass and place.offset >= 0 { return false }
+  course = squads.course_of(world, place.id)
+  step = course.field.first_step_of(pass)
+  from = if place.pass == pass { world.footprint(place.id).next } else { course.cell_at(step - 1) }
+  Area.between(from, course.cell_at(step)).has(cell)
 }
 
 fn is_under(footprint: Footprint, cell: Cell) -> Bool {

@@ -6,6 +6,7 @@ import ./fieldwork
 import ./grid { Area, Cell, Heading, straight_headings, whole_map }
 import ./machine { fleet_size }
 import ./routes { Goal, Survey }
+import ./squads
 import ./traffic
 import ./world { World, ticks_per_second }
 import ./yard
@@ -16,6 +17,8 @@ pub table Refusal    | reason: Str {
   machine_in_the_way | "A machine is in the way. Try again once it has passed."
   too_little_grain   | "The silos don't hold enough grain to sow that yet."
   no_hedge           | "A gate has to go in a hedge."
+  no_field           | "Tap inside a field to change its squad."
+  no_room_for_squad  | "This field's rows are too short for more than one combine."
 }
 
 // A new field ripens in moments, from its first row to its last, so the viewer doesn't have to
@@ -161,6 +164,19 @@ pub fn remove_field(edit world: World, inside: Cell) {
   }
 
   replan(edit world)
+}
+
+// Adds a combine to the squad of the field around a cell, or goes from its limit back to one.
+pub fn change_squad(edit world: World, inside: Cell) {
+  claim world.farm == old world.farm
+  claim if fails { identical(world, old world) }
+
+  index = world.plots.find_where(plot => plot.field.area.surrounds(inside))
+    else fail Refusal.no_field
+  field = copy world.plots[index].field
+  if field.squad_limit() == 1 { fail Refusal.no_room_for_squad }
+  world.plots[index].squad_size = world.plots[index].squad_size % field.squad_limit() + 1
+  squads.regroup(edit world, field)
 }
 
 pub type Change = lay_track | toggle_gate | clear

@@ -3,6 +3,7 @@
 // The rows are taken in order, so a squad is a queue. The combine in the earliest row is the next
 // to turn, and it takes the first row that nobody has.
 import ./course { Course }
+import ./crop { Plot }
 import ./field { Field }
 import ./machine { MachineId }
 import ./world { World }
@@ -24,14 +25,25 @@ pub fn at_work(world: World, field: Field) -> List<Place> {
   places
 }
 
-// The machines that have been sent to a field and have yet to take a row, the nearest first.
-pub fn on_the_way(world: World, field: Field) -> List<MachineId> {
-  var ids = List<MachineId>()
+pub fn course_of(world: World, id: MachineId) -> Course {
+  :working(course, _) = world.drivers[id].job else panic("the machine isn't at work")
+  course
+}
+
+// A machine that has been sent to a field, and has yet to take a row in the pass that it's to join.
+pub data Newcomer { id: MachineId, pass: Int, has_arrived: Bool }
+
+// They're in the order that they're expected to join.
+pub fn on_the_way(world: World, field: Field) -> List<Newcomer> {
+  var coming = List<Newcomer>()
   for id, driver in world.drivers {
-    if driver.job == :to_field(field) { ids.push(id) }
+    if driver.job is :to_field(its, pass) and its == field {
+      coming.push(Newcomer { id, pass, has_arrived: field.area.has(world.footprint(id).next) })
+    }
   }
 
-  ids.sorted_by(id => world.drivers[id].route.size)
+  coming.sort_by(newcomer => (newcomer.pass, world.drivers[newcomer.id].route.size))
+  coming
 }
 
 pub fn head_count(world: World, field: Field) -> Int {
@@ -39,6 +51,14 @@ pub fn head_count(world: World, field: Field) -> Int {
 }
 
 pub fn first_free_row(places: [Place]) -> Int { places.map(place => place.row + 1).max() else 0 }
+
+pub fn have_turned(places: [Place], pass: Int) -> Bool { places.all(place => place.pass == pass) }
+
+// The first pass in which nothing has been cut.
+pub fn next_pass(places: [Place]) -> Int {
+  leader = places.first() else return 0
+  if leader.offset > 1 { leader.pass + 1 } else { leader.pass }
+}
 
 // Shares out the rows from `first_row` on. Each combine takes one in turn, in every pass from the
 // one that `first_passes` has for it.
@@ -58,31 +78,53 @@ fn deal(first_passes: [Int], first_row: Int, row_count: Int) -> List<List<Int>> 
   hands
 }
 
-// Plans the rest of each course for the squad as it is now. The hindmost get no more rows if it's
-// too large, and one that's on its way is free if there's no row for it.
+// The rows to come for each of a squad, which has some at work and others due to join in `passes`.
+// If it's too large, the hindmost get none.
+fn rows_to_come(plot: Plot, places: [Place], passes: [Int]) -> List<List<Int>> {
+  first_passes = places.map(place => place.pass + 1) + passes
+  kept = min(first_passes.size, plot.squad_size)
+  deal(first_passes[..kept], first_free_row(places), plot.field.row_count)
+    + List.filled(first_passes.size - kept, List<Int>())
+}
+
+// The pass that one more combine would join, or none if there's no place or no row for it.
+pub fn vacancy(world: World, plot: Plot) -> Int? {
+  places = at_work(world, plot.field)
+  passes = on_the_way(world, plot.field).map(newcomer => newcomer.pass) + [next_pass(places)]
+  rows = rows_to_come(plot, places, passes)
+  if rows[rows.size - 1].is_empty() { none } else { next_pass(places) }
+}
+
+// Plans the rest of each course for the squad as it is now. One that's on its way is free if
+// there's no row for it.
 pub fn regroup(edit world: World, field: Field) {
   plot = world.plots.first_where(its => its.field == field) else panic("the field is gone")
-  (places, coming) = (at_work(world, field), on_the_way(world, field))
-  var first_passes = places.map(place => place.pass + 1) + coming.map(_ => 0)
-  first_passes.truncate(plot.squad_size)
-  hands = deal(first_passes, first_free_row(places), field.row_count)
+  places = at_work(world, field)
 
-  for k, place in places {
-    if edit world.drivers[place.id].job is :working(course, _) {
-      course.replan(place.pass, if k < hands.size { hands[k] } else { [] })
+  // A latecomer misses a pass that starts before it's through the gate. Those that were sent for
+  // the first pass don't, so that they all start together.
+  for newcomer in on_the_way(world, field) {
+    if not newcomer.has_arrived and 0 < newcomer.pass < next_pass(places) {
+      world.drivers[newcomer.id].job = :to_field(field, next_pass(places))
     }
   }
 
-  for k, id in coming {
-    if places.size + k >= hands.size or hands[places.size + k].is_empty() {
-      world.drivers[id].stand_down()
+  coming = on_the_way(world, field)
+  rows = rows_to_come(plot, places, coming.map(newcomer => newcomer.pass))
+  for k, place in places {
+    if edit world.drivers[place.id].job is :working(course, _) {
+      course.replan(place.pass, rows[k])
     }
+  }
+
+  for k, newcomer in coming {
+    if rows[places.size + k].is_empty() { world.drivers[newcomer.id].stand_down() }
   }
 }
 
 // Sets a machine to work at the start of the first free row, as the hindmost.
-pub fn take_row(edit world: World, id: MachineId, field: Field) {
-  course = Course { field, first_pass: 0, rows: [first_free_row(at_work(world, field))] }
+pub fn take_row(edit world: World, id: MachineId, field: Field, pass: Int) {
+  course = Course { field, first_pass: pass, rows: [first_free_row(at_work(world, field))] }
   (world.drivers[id].job, world.drivers[id].goal) = (:working(course, course.first_step()), none)
   regroup(edit world, field)
 }
