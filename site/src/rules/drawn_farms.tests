@@ -30,6 +30,15 @@ pub fn meddle(edit world: World, edit rng: Rng) {
   }
 }
 
+// Taps some fields with the Squad tool, some of them more than once.
+pub fn change_squads(edit world: World, edit rng: Rng) {
+  for plot in copy world.plots {
+    for _ in 0..rng.below(4) {
+      landscaping.change_squad(edit world, plot.field.cell_at(0)) catch :no_room_for_squad {}
+    }
+  }
+}
+
 // Tries again if it's refused, and in the end gives up. The field gets one combine.
 pub fn draw_field(edit world: World, edit rng: Rng) {
   for _ in 0..50 {

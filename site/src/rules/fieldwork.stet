@@ -52,7 +52,8 @@ pub fn assign_fields(edit world: World) {
 }
 
 fn fill_squad(edit world: World, plot: Plot) {
-  while squads.vacancy(world, plot) is some(pass) and not free_machines(world, :combine).is_empty() {
+  while squads.vacancy(world, plot) is some(pass)
+      and not free_machines(world, :combine).is_empty() {
     survey = Survey(world.farm, joining.goal(world, plot.field, pass))
     if not send_nearest(edit world, :combine, :to_field(plot.field, pass), survey) { break }
   }

@@ -23,6 +23,10 @@ pub fn must_wait(world: World, id: MachineId) -> Bool {
   }
 }
 
+pub fn is_held_up(world: World, id: MachineId) -> Bool {
+  world.drivers[id].speed == 0 and world.drivers[id].full_for == 0 and must_wait(world, id)
+}
+
 // Whether the row before has been cut, from beside a step to `least_gap` cells farther on.
 fn has_bare_lane(world: World, course: Course, step: Int) -> Bool {
   if not course.is_in_row(step) { return true }

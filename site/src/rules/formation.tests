@@ -25,7 +25,7 @@ test "four combines cut the wide field in staggered passes, in half the time tha
   }
 }
 
-test "with no carts, the leader stops when it's full, and the rest of its squad stands behind it" {
+test "with no carts, the leader stops when it's full, and its squad stands until there's a cart" {
   set_time_limit(120s)
   var watch = Onlooker { world: with_wide_field(0) }
   watch.run(90)
@@ -38,6 +38,13 @@ test "with no carts, the leader stops when it's full, and the rest of its squad 
   before = copy watch.world.farm
   watch.run(60)
   expect watch.world.farm == before
+
+  // One cart is enough, and it starts with the leader.
+  watch.world.carts_on_duty = 1
+  watch.run_until(world => world.farm.tally().in_carts > 0)
+  expect watch.world.farm.machines[leader].grain < 8_896
+  watch.run_until(world => world.plots[0].stage is :stubble(_))
+  expect watch.cuts.size == 936
 }
 
 test "a squad that comes to crop which was sown late waits for it to ripen" {

@@ -1,5 +1,6 @@
 // Sends carts out to the combines that need them, and sends the grain home to the silos.
 import ./dispatch { Trip }
+import ./formation
 import ./machine { MachineId, cart_capacity, fleet_size, tank_capacity }
 import ./rendezvous { Call }
 import ./routes { Survey, has_way_to, is_quickest }
@@ -220,6 +221,23 @@ pub fn update_meeting(edit world: World, cart: MachineId) {
   call = rendezvous.call_from(world, meeting.combine) else return world.drivers[cart].stand_down()
   if world.drivers[cart].goal == call.goal(world) and meeting == call.meeting { return }
   if not answer(edit world, cart, call) { world.drivers[cart].stand_down() }
+}
+
+// Frees a cart that would otherwise wait for good. Its combine may be held up while a full mate has
+// no cart, or may have been given other rows, so that it will fill before it gets to the cart.
+pub fn release_cart(edit world: World, cart: MachineId) {
+  meeting = world.drivers[cart].job.meeting() else return
+  if rendezvous.is_pouring(world, cart) { return }
+  is_needed = formation.is_held_up(world, meeting.combine)
+    and world.ids_of(:combine).any(
+      mate => world.drivers[mate].job.field() == meeting.course.field
+        and world.drivers[mate].full_for > 0
+        and world.cart_serving(mate) is none
+    )
+  is_too_far = world.drivers[cart].job is :alongside(_)
+    and rendezvous.call_from(world, meeting.combine) is some(call)
+    and call.stop < meeting.step
+  if is_needed or is_too_far { world.drivers[cart].stand_down() }
 }
 
 // Sends a machine that has no job to the silos if it has any grain, and otherwise to its bay.

@@ -1,15 +1,19 @@
 import random
 import ./course { Course }
-import ./drawn_farms { drawn_farm, meddle }
+import ./drawn_farms { change_squads, drawn_farm, meddle }
 import ./driver { Job }
 import ./fieldwork
 import ./grid { Cell }
-import ./helpers { await_worker, fill_tank, run_traffic, run_until, with_one_field }
+import ./helpers {
+  await_worker, fill_tank, run_traffic, run_until, with_one_field, with_wide_field,
+}
 import ./home_farm
 import ./landscaping
+import ./onlooker { Onlooker }
 import ./plain
 import ./routes { Goal }
 import ./farm
+import ./squads
 
 const cart = 6
 
@@ -399,4 +403,67 @@ test "on a drawn farm with one cart, no combine is served ahead of one that has 
       expect stood_for.all(ticks => ticks <= stood_for[meeting.combine] + ticks_per_second / 2)
     }
   }
+}
+
+// Whether a cart is waiting on a combine that has room but is standing, while a full one in the
+// same field has no cart.
+fn is_tied_in_vain(world: World, id: MachineId) -> Bool {
+  combine = world.drivers[id].job.meeting()?.combine else return false
+  driver = world.drivers[combine]
+  driver.speed == 0
+    and driver.full_for == 0
+    and driver.waited == 0
+    and not rendezvous.is_pouring(world, id)
+    and world.ids_of(:combine).any(
+      mate => world.drivers[mate].job.field() == driver.job.field()
+        and world.drivers[mate].full_for > 0
+        and world.cart_serving(mate) is none
+    )
+}
+
+test "a cart leaves a follower that's held up, and goes to the full leader that's holding it" {
+  set_time_limit(120s)
+  var world = with_wide_field(0)
+  run_until(edit world, later => later.farm.crop_at(Cell { x: 10, y: 5 }) == 0)
+  [leader, follower, ..] = squads.at_work(world, world.plots[0].field).map(place => place.id)
+    else panic("there's no squad")
+
+  // The follower is due to fill first, until the leader is topped up.
+  fill_tank(edit world, follower, world.farm.machines[follower].room() - 2_500)
+  world.carts_on_duty = 1
+  run_until(edit world, later => later.cart_serving(follower) == cart)
+  fill_tank(edit world, leader, world.farm.machines[leader].room() - 300)
+
+  run_until(edit world, later => is_tied_in_vain(later, cart))
+  expect rendezvous.call_from(world, follower)?.has_stopped() == false
+  world.run(1)
+  expect world.cart_serving(leader) == cart
+}
+
+test "with one cart, any field is cut completely, whatever its squad and whenever that changes" (
+  seed: u32,
+) {
+  set_time_limit(900s)
+  var rng = random.new(seed), tied_for = 0
+  var watch = Onlooker { world: World { ..World(), carts_on_duty: 1 } }
+  (length, row_count) = (12 + rng.below(15), 2 + rng.below(9))
+  (left, top) = (26 - length, rng.below(25))
+  (xs, ys) = ([left, left + length + 3], [top, top + row_count + 3])
+  (x, y) = (rng.below(2), rng.below(2))
+  landscaping.add_field(
+    edit watch.world,
+    Cell { x: xs[x], y: ys[y] },
+    Cell { x: xs[1 - x], y: ys[1 - y] },
+  )
+
+  haste = 1 + rng.below(30)
+  while watch.world.plots[0].stage is :sown(_) {
+    expect watch.world.now < 900 * ticks_per_second
+    if rng.below(haste * ticks_per_second) == 0 { change_squads(edit watch.world, edit rng) }
+    watch.tick()
+    tied_for = if is_tied_in_vain(watch.world, cart) { tied_for + 1 } else { 0 }
+    expect tied_for <= ticks_per_second
+  }
+
+  expect watch.cuts.size == length * row_count and watch.world.farm.tally().standing == 0
 }

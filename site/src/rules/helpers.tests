@@ -59,8 +59,11 @@ pub fn as_page_opens() -> World {
 pub fn cleared_farm() -> World {
   var world = as_page_opens()
   for plot in copy world.plots { landscaping.remove_field(edit world, plot.field.cell_at(0)) }
-  run_until(edit world, later => later.drivers.all(driver => driver.job == :idle)
-    and later.farm.machines.all(its => its.grain == 0 and yard.area.has(its.footprint.tail)))
+  run_until(
+    edit world,
+    later => later.drivers.all(driver => driver.job == :idle)
+      and later.farm.machines.all(its => its.grain == 0 and yard.area.has(its.footprint.tail)),
+  )
   world
 }
 

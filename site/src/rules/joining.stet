@@ -22,7 +22,9 @@ pub fn goal(world: World, field: Field, pass: Int) -> Goal {
 
   // The ones that come from a gate within the turn need room to line up beyond it.
   margin = 1 + cells_in_line * max(squads.on_the_way(world, field).size, 1)
-  Goal { cells: [on_headland(field, pass, first - margin), on_headland(field, pass, last + margin)] }
+  Goal {
+    cells: [on_headland(field, pass, first - margin), on_headland(field, pass, last + margin)],
+  }
 }
 
 // The cell where a row begins in some pass. Beyond the field's rows, this goes on round the corner.

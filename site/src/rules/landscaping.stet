@@ -171,8 +171,8 @@ pub fn change_squad(edit world: World, inside: Cell) {
   claim world.farm == old world.farm
   claim if fails { identical(world, old world) }
 
-  index = world.plots.find_where(plot => plot.field.area.surrounds(inside))
-    else fail Refusal.no_field
+  index =
+    world.plots.find_where(plot => plot.field.area.surrounds(inside)) else fail Refusal.no_field
   field = copy world.plots[index].field
   if field.squad_limit() == 1 { fail Refusal.no_room_for_squad }
   world.plots[index].squad_size = world.plots[index].squad_size % field.squad_limit() + 1

@@ -19,8 +19,12 @@ const grain_per_tick = 34
 // The two headland cells of a turn are this much shorter than two straight ones.
 const saved_by_turn = 380
 
+// In cells, rounded up.
+const combine_length = 2
+
 // A combine's need for a cart. It's in `row` now, and `stop` is the step that it won't have room
-// for. The times are in ticks from now, so `stops_in` is negative once it has stopped.
+// for. The times are in ticks from now, so `stops_in` is negative once it has stopped. They leave
+// out any waits for its squad mates, so only a full combine has stopped.
 pub data Call { row: Int, stop: Int, stops_in: Int, meeting: Meeting, meets_in: Int }
 
 pub fn Call.has_stopped(self) -> Bool { @stops_in <= 0 }
@@ -38,7 +42,15 @@ pub fn call_from(world: World, combine: MachineId) -> Call? {
   stop =
     try forecast.stopping_step(course, world.farm.crop, step, fieldwork.room_ahead(world, combine))
   meeting = Meeting { combine, course, step: forecast.meeting_step(course.field, step, stop) }
+
+  // If it's on the headland, it may still have some way to go to its row.
   remaining = world.drivers[combine].remaining
+    + (if course.field.offset_at(step) < 0 {
+      world.footprint(combine).next.steps_to(course.cell_at(step)) * cell_length
+    } else {
+      0
+    })
+
   Call {
     row: course.row_at(step),
     stop,
@@ -51,33 +63,42 @@ pub fn call_from(world: World, combine: MachineId) -> Call? {
 
 fn distance(course: Course, from: Int, to: Int) -> Int {
   turns = course.field.pass_at(to) - course.field.pass_at(from)
-  (to - from) * cell_length - turns * saved_by_turn
+  rows_skipped = course.row_at(to) - course.row_at(from) - turns
+  (to - from + rows_skipped) * cell_length - turns * saved_by_turn
 }
 
 // Where a cart should line up, a little short of the meeting. If its lane hasn't been cut yet, it
 // waits farther back in the nearest one that has.
 pub fn Call.goal(self, world: World) -> Goal {
-  row = @meeting.row()
-
-  // A cart needs two cells to straighten in, and early in a row one of those is the lane's first.
-  turn_in = @meeting.step - min(2, @meeting.course.field.offset_at(@meeting.step))
-  run_up = @lane_cells(row - 1, 5, 0) + [@meeting.course.field.level_with(turn_in, row - 1)]
-  cells = if run_up.all(cell => world.farm.is_open(cell)) {
-    @lane_cells(row - 1, 3, 0)
-  } else {
-    @lane_cells(@row - 1, 6, 4)
+  heading = @meeting.heading()
+  if can_line_up(world, @meeting) {
+    return Goal { cells: lane_cells(@meeting, @meeting.row() - 1, 3, 0), heading }
   }
 
-  Goal { cells, heading: @meeting.heading() }
+  var lane = @row - 1
+  while lane >= 0 and not is_clear(world, @meeting, lane, 6, 4) { lane -= 1 }
+  Goal { cells: lane_cells(@meeting, lane, 6, 4), heading }
+}
+
+fn can_line_up(world: World, meeting: Meeting) -> Bool {
+  // A cart needs two cells to straighten in, and early in a row one of those is the lane's first.
+  (field, lane) = (meeting.course.field, meeting.row() - 1)
+  turn_in = meeting.step - min(2, field.offset_at(meeting.step))
+  world.farm.is_open(field.level_with(turn_in, lane)) and is_clear(world, meeting, lane, 5, 0)
+}
+
+// Whether part of a lane has been cut, and the combine that cut it is out of the way.
+fn is_clear(world: World, meeting: Meeting, lane: Int, from: Int, to: Int) -> Bool {
+  beyond = min(meeting.step - to + combine_length, meeting.row_end())
+  world.farm.is_open(meeting.course.field.level_with(beyond, lane))
+    and lane_cells(meeting, lane, from, to).all(cell => world.farm.is_open(cell))
 }
 
 // The part of a lane that's between two distances short of the meeting, and clear of the headland.
-fn Call.lane_cells(self, lane: Int, from: Int, to: Int) -> List<Cell> {
-  farthest = @meeting.course.field.offset_at(@meeting.step) - 1
-  List.filled_by(
-    from - to + 1,
-    k => @meeting.course.field.level_with(@meeting.step - min(to + k, farthest), lane),
-  )
+fn lane_cells(meeting: Meeting, lane: Int, from: Int, to: Int) -> List<Cell> {
+  field = meeting.course.field
+  farthest = field.offset_at(meeting.step) - 1
+  List.filled_by(from - to + 1, k => field.level_with(meeting.step - min(to + k, farthest), lane))
 }
 
 pub fn drive_to_meeting(edit world: World, cart: MachineId, meeting: Meeting) {
@@ -137,7 +158,9 @@ pub fn is_unloading(world: World, combine: MachineId) -> Bool {
 // Waits at the meeting place or chases the combine, and then keeps pace with it.
 pub fn run_alongside(edit world: World, cart: MachineId, meeting: Meeting) {
   spout = spout_position(world, meeting) else return world.drivers[cart].stand_down()
-  target = max(spout, meeting.step * cell_length)
+
+  // It can't go on ahead to the meeting place while one of the combine's mates is cutting its lane.
+  target = if can_line_up(world, meeting) { max(spout, meeting.step * cell_length) } else { spout }
   target_speed = if target == spout { world.drivers[meeting.combine].speed } else { 0 }
   pace = max(target_speed + (target - cart_position(world, cart, meeting)) / 14, 0)
   traffic.follow_route(edit world, cart, pace: pace)

@@ -58,7 +58,11 @@ pub fn World.tick(edit self) {
   match @now % ticks_per_second {
     0 => fieldwork.assign_fields(edit self)
     20 => {
-      for cart in @ids_of(:cart) { haulage.update_meeting(edit self, cart) }
+      for cart in @ids_of(:cart) {
+        haulage.release_cart(edit self, cart)
+        haulage.update_meeting(edit self, cart)
+      }
+
       haulage.dispatch_carts(edit self)
     }
     40 => for id in 0..fleet_size { haulage.head_home(edit self, id) }
