@@ -25,7 +25,7 @@ pub fn describe(world: World, combine: MachineId) -> Text {
 
   match world.drivers[combine].job {
     :working(_, _) => describe_work(world, combine)
-    :to_field(_, _) => "Off to a field"
+    :to_field(_) => "Off to a field"
     :to_silos | :tipping | :parking => "Heading home"
     _ if yard.area.has(world.footprint(combine).cell) => "Parked"
     _ if is_shut_in(world, world.footprint(combine).next) => "Shut in"

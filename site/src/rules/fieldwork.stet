@@ -1,7 +1,7 @@
 // Sends combines to ripe fields and seed drills to bare ones, and drives them up and down the rows.
 import ./course { Course }
 import ./crop { Growth, Plot, Stage, seed_for, yield_at }
-import ./driver { Job }
+import ./driver { Job, Posting }
 import ./farm { total_grain }
 import ./field { Field }
 import ./forecast
@@ -39,7 +39,7 @@ pub fn assign_fields(edit world: World) {
     }
 
     survey = Survey(world.farm, Goal { cells: [start] })
-    if not send_nearest(edit world, kind, :to_field(plot.field, 0), survey) {
+    if not send_nearest(edit world, kind, Posting { field: plot.field }, survey) {
       fruitless.push((kind, survey))
     }
   }
@@ -55,18 +55,18 @@ fn fill_squad(edit world: World, plot: Plot) {
   while squads.vacancy(world, plot) is some(pass)
       and not free_machines(world, :combine).is_empty() {
     survey = Survey(world.farm, joining.goal(world, plot.field, pass))
-    if not send_nearest(edit world, :combine, :to_field(plot.field, pass), survey) { break }
+    if not send_nearest(edit world, :combine, Posting { field: plot.field, pass }, survey) { break }
   }
 
   squads.regroup(edit world, plot.field)
 }
 
 // Returns false if no machine that's free has a way there.
-fn send_nearest(edit world: World, kind: Kind, job: Job, survey: Survey) -> Bool {
+fn send_nearest(edit world: World, kind: Kind, posting: Posting, survey: Survey) -> Bool {
   drives = free_machines(world, kind)
     .filter_map(id => some((try survey.ticks_from(world.footprint(id).next), id)))
   (_, nearest) = drives.min() else return false
-  traffic.send(edit world, nearest, job, survey)
+  traffic.send(edit world, nearest, :to_field(posting), survey)
 }
 
 fn free_machines(world: World, kind: Kind) -> List<MachineId> {
@@ -98,11 +98,12 @@ fn can_start_field(world: World, id: MachineId) -> Bool {
 
 // A squad's turns go from one end of the field to the other, so a latecomer only changes its goal
 // once it's there.
-pub fn drive_to_field(edit world: World, id: MachineId, field: Field, pass: Int) {
-  if field.area.has(world.footprint(id).next) {
-    goal = joining.goal(world, field, pass)
-    if world.drivers[id].goal != goal
-        and not traffic.send_to(edit world, id, :to_field(field, pass), goal) {
+pub fn drive_to_field(edit world: World, id: MachineId, posting: Posting) {
+  (field, pass) = (posting.field, posting.pass)
+  if posting.has_arrived or field.area.has(world.footprint(id).next) {
+    (job, goal) = (Job.to_field(Posting { ..posting, has_arrived: true }), joining.goal(world, field, pass))
+    world.drivers[id].job = job
+    if world.drivers[id].goal != goal and not traffic.send_to(edit world, id, job, goal) {
       return world.drivers[id].stand_down()
     }
   }

@@ -18,13 +18,25 @@ pub fn must_wait(world: World, id: MachineId) -> Bool {
   match world.drivers[id].job {
     :working(course, step) =>
       not has_bare_lane(world, course, step) or waits_in_file(world, id, course, step)
-    :to_field(field, pass) => waits_on_the_way(world, id, field, pass)
+    :to_field(posting) => waits_on_the_way(world, id, posting.field, posting.pass)
     else => false
   }
 }
 
 pub fn is_held_up(world: World, id: MachineId) -> Bool {
   world.drivers[id].speed == 0 and world.drivers[id].full_for == 0 and must_wait(world, id)
+}
+
+// Whether a combine should wait in line for another, and not look for a way round. That's a squad
+// mate that has yet to get into its row.
+pub fn lines_up_with(world: World, id: MachineId, other: MachineId) -> Bool {
+  field = world.drivers[id].job.field() else return false
+  match world.drivers[other].job {
+    :to_field(posting) => posting.field == field
+    :working(course, step) =>
+      course.field == field and field.offset_at(step) < cells_to_clear_headland
+    else => false
+  }
 }
 
 // Whether the row before has been cut, from beside a step to `least_gap` cells farther on.

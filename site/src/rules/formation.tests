@@ -1,7 +1,11 @@
+import ./driver { Posting }
 import ./fieldwork
-import ./helpers { with_wide_field }
+import ./helpers { await_worker, run_until, with_wide_field }
+import ./joining
 import ./landscaping
 import ./onlooker { Onlooker }
+import ./routes { Goal }
+import ./traffic
 import ./world { ticks_per_second }
 
 test "four combines cut the wide field in staggered passes, in half the time that one takes" {
@@ -62,4 +66,26 @@ test "a squad that comes to crop which was sown late waits for it to ripen" {
   )
   watch.run_until(world => world.plots[0].stage is :stubble(_))
   expect watch.cuts.size == 2 * 4 * 72
+}
+
+test "a leader doesn't wait forever for a newcomer that's stuck behind it" {
+  var world = World()
+  landscaping.add_field(edit world, Cell { x: 50, y: 16 }, Cell { x: 65, y: 21 }, squad_size: 1)
+  (leader, field) = (await_worker(edit world, 0), copy world.plots[0].field)
+  run_until(edit world, later => later.footprint(leader).next == field.cell(0, field.length))
+
+  // The newcomer is due in this pass, and has somehow come to be following the leader's row.
+  traffic.send_to(edit world, 0, :parking, Goal { cells: [field.cell(0, 5)], heading: :east })
+  while not world.drivers[0].has_arrived() { traffic.follow_route(edit world, 0) }
+  world.plots[0].squad_size = 2
+  goal = joining.goal(world, field, 0)
+  edit driver = world.drivers[0]
+  (driver.job, driver.goal) = (:to_field(Posting { field }), goal)
+  driver.route = List.filled(field.length - 5, field.along)
+
+  var watch = Onlooker { world }
+  watch.run(1)
+  expect is_held_up(watch.world, leader)
+  watch.run(10)
+  expect watch.cuts.any(cut => cut.combine == leader and cut.cell.y == 19)
 }

@@ -4,6 +4,7 @@
 // to turn, and it takes the first row that nobody has.
 import ./course { Course }
 import ./crop { Plot }
+import ./driver { Posting }
 import ./field { Field }
 import ./machine { MachineId }
 import ./world { World }
@@ -37,8 +38,8 @@ pub data Newcomer { id: MachineId, pass: Int, has_arrived: Bool }
 pub fn on_the_way(world: World, field: Field) -> List<Newcomer> {
   var coming = List<Newcomer>()
   for id, driver in world.drivers {
-    if driver.job is :to_field(its, pass) and its == field {
-      coming.push(Newcomer { id, pass, has_arrived: field.area.has(world.footprint(id).next) })
+    if driver.job is :to_field(posting) and posting.field == field {
+      coming.push(Newcomer { id, pass: posting.pass, has_arrived: posting.has_arrived })
     }
   }
 
@@ -105,7 +106,7 @@ pub fn regroup(edit world: World, field: Field) {
   // the first pass don't, so that they all start together.
   for newcomer in on_the_way(world, field) {
     if not newcomer.has_arrived and 0 < newcomer.pass < next_pass(places) {
-      world.drivers[newcomer.id].job = :to_field(field, next_pass(places))
+      world.drivers[newcomer.id].job = :to_field(Posting { field, pass: next_pass(places) })
     }
   }
 

@@ -1,5 +1,6 @@
 // Drives machines along their routes, and has them give way to each other.
 import ./driver { Job }
+import ./formation
 import ./grid { Cell }
 import ./machine { Footprint, MachineId, fleet_size }
 import ./routes { Goal, Survey, has_way_to, step_length }
@@ -63,7 +64,7 @@ fn obstacles(world: World, id: MachineId) -> List<Cell> {
   for other, driver in world.drivers {
     if other == id { continue }
     cells.extend([yard.parked(other).cell, yard.parked(other).last])
-    if not driver.is_traveling() {
+    if not driver.is_traveling() and not formation.lines_up_with(world, id, other) {
       cells.extend([world.footprint(other).cell, world.footprint(other).last])
     }
   }

@@ -82,7 +82,7 @@ fn World.do_job(edit self, id: MachineId) {
   match @drivers[id].job {
     :idle => traffic.follow_route(edit self, id)
     :parking => haulage.park(edit self, id)
-    :to_field(field, pass) => fieldwork.drive_to_field(edit self, id, field, pass)
+    :to_field(posting) => fieldwork.drive_to_field(edit self, id, posting)
     :working(course, step) => fieldwork.work(edit self, id, course, step)
     :to_meeting(meeting) => rendezvous.drive_to_meeting(edit self, id, meeting)
     :alongside(meeting) => rendezvous.run_alongside(edit self, id, meeting)
