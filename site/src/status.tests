@@ -1,6 +1,9 @@
 import random
-import ./rules/drawn_farms { drawn_farm, meddle }
-import ./rules/helpers { as_page_opens, await_worker, run_until, with_one_field }
+import shading
+import ./picture/plans
+import ./picture/shapes { center_of }
+import ./rules/drawn_farms { change_squads, drawn_farm, meddle }
+import ./rules/helpers { as_page_opens, await_worker, run_until, with_one_field, with_wide_field }
 import ./rules/landscaping
 import ./rules/plain
 
@@ -60,10 +63,12 @@ test "a full combine that only lacks a cart isn't shut in" {
 
 test "on a drawn farm, a full combine is called shut in just when no cart could get into its field" (
   seed: u32,
+  has_squads: Bool,
 ) {
   set_time_limit(600s)
   var rng = random.new(seed)
   var world = World { ..drawn_farm(edit rng), carts_on_duty: 0 }
+  if has_squads { change_squads(edit world, edit rng) }
   world.run(40)
   for _ in 0..10 {
     meddle(edit world, edit rng)
@@ -79,4 +84,46 @@ test "on a drawn farm, a full combine is called shut in just when no cart could 
       expect describe(world, id) == if is_in_reach { "Full, stopped" } else { "Full, shut in" }
     }
   }
+}
+
+fn labels(world: World) -> List<Text> {
+  world.ids_of(:combine).map(id => describe(world, id)).sorted()
+}
+
+test "behind a leader that's full, the rest of its squad is held up, and hasn't stopped" {
+  set_time_limit(120s)
+  var world = with_wide_field(0)
+  world.run(55)
+  mark = center_of(Cell { x: 44, y: 2 })
+  expect plans.inks(world).any(ink => ink.from == mark and ink.color == shading.white)
+  expect not labels(world).has("Held up")
+
+  world.run(30)
+  expect labels(world) == ["Full, stopped", "Held up", "Held up", "Held up", "Parked", "Parked"]
+  calls = world.ids_of(:combine).filter_map(id => rendezvous.call_from(world, id))
+  expect calls
+      .filter(call => call.has_stopped())
+      .map(call => call.meeting.course.cell_at(call.stop))
+    == [Cell { x: 44, y: 2 }]
+}
+
+test "a latecomer that's waiting for its squad to turn is held up" {
+  var world = World { ..with_one_field(), carts_on_duty: 0 }
+  _ = await_worker(edit world, 0)
+  world.run(40)
+  landscaping.change_squad(edit world, Cell { x: 60, y: 20 })
+  world.run(2)
+  expect labels(world)[..2] == ["Full, stopped", "Off to a field"]
+  world.run(30)
+  expect labels(world)[..2] == ["Full, stopped", "Held up"]
+}
+
+test "a combine that's waiting for its crop says so" {
+  var world = with_one_field()
+  combine = await_worker(edit world, 0)
+  world.growth[world.plots[0].field.cell(0, 3).index()].ripe_at = world.now + 10 * ticks_per_second
+  world.run(9)
+  expect describe(world, combine) == "Not ripe yet"
+  world.run(2)
+  expect describe(world, combine).starts_with("Full in")
 }

@@ -63,6 +63,8 @@ fn tiles_of(world: World) -> List<Tile> {
   for id in world.ids_of(:combine) {
     edit tile = tiles[world.footprint(id).cell.index()]
     if world.drivers[id].job is :working(_, _) {
+      // A squad doesn't always cut a row the way that it was sown.
+      tile.heading = unit(world.footprint(id).heading())
       tile.cut = max(tile.cut, 1 - F32(world.drivers[id].remaining) / cell_length)
     }
   }
