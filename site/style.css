@@ -28,6 +28,9 @@ canvas.drawing { cursor: crosshair; }
 .dashboard { justify-content: space-between; font-variant-numeric: tabular-nums; line-height: 1.25; }
 .toolbar { justify-content: center; }
 
+.squad-sizes { position: fixed; inset: 0; margin: 0; padding: 0; list-style: none; pointer-events: none; user-select: none; }
+.squad-sizes li { position: absolute; width: 22px; margin: 0; border-radius: 50%; font-size: 14px; font-weight: 700; line-height: 22px; text-align: center; color: #f6efdc; background: rgb(24 28 18 / 0.88); translate: -50% -50%; }
+
 /* The camera fits the whole map into this. */
 .gap { flex: 1; pointer-events: none; }
 
@@ -70,6 +73,11 @@ dt, .fleet small { font-size: 11px; color: inherit; opacity: 0.75; }
   .fleet button { width: 86px; padding-inline: 4px; }
 }
 
+/* This keeps the tools and the settings in one row for longer. */
+@media (width < 960px) {
+  .toolbar > .panel button { padding-inline: 7px; }
+}
+
 /* Here there's hardly any room between the bars, so the map goes under them. */
 @media (height < 480px) {
   .gap { position: fixed; inset: 28px 0; }
@@ -82,4 +90,5 @@ dt, .fleet small { font-size: 11px; color: inherit; opacity: 0.75; }
   h1 { display: none; }
   .dashboard .panel:first-child { flex: 1; justify-content: center; font-size: 12px; }
   .toolbar button { padding-inline: 8px; font-size: 12px; }
+  .toolbar > .panel button { padding-inline: 6px; }
 }

@@ -14,6 +14,7 @@ import ./rules/farm { Farm }
 import ./rules/landscaping
 import ./saving
 import ./session
+import ./squad_sizes { SquadSizes }
 import ./toolbar { Toolbar, tool_keys }
 
 // Crop only goes back to the silos uncut when the viewer clears its field.
@@ -96,6 +97,7 @@ view Page() {
       on.wheel.prevent={controls.turn_wheel(event)}
       on.keydown={controls.press_key(event)}
     ></canvas>
+    if controls.tool == :squad { <SquadSizes/> }
     <Dashboard/>
     <div class="gap" on.mount={@gap_between_bars = element}></div>
     <Toolbar/>

@@ -377,8 +377,13 @@ test "every tool can be used with only the keyboard" {
   for tool in reverse Tool.all {
     tab.press(tool.name.first_bytes(1))
     match tool {
+      :squad => {
+        move_cursor(tab, 0, 10)
+        press_keys(tab, "enter")
+        expect tab.texts(css(".squad-sizes li")) == ["1", "1", "1", "1", "2", "1"]
+      }
       :clear => {
-        move_cursor(tab, 12, 12)
+        move_cursor(tab, 12, 2)
         press_keys(tab, "enter")
         before = tab.texts(css("dd"))
         finish_by_key(tab)

@@ -1,7 +1,7 @@
 // Which part of the farm the window shows.
 import shading { Camera2d, Vec2, vec2 }
 import extra/gestures { Motion, Placement }
-import ./rules/grid { columns, rows }
+import ./rules/grid { Area, columns, rows }
 
 // The view can go this many cells past the map, or more if the whole map doesn't fill it.
 const overhang = 8.0
@@ -116,6 +116,29 @@ pub fn Camera.center(self) -> Vec2 {
 pub fn Camera.point_under(self, x: F64, y: F64) -> Vec2 {
   (east, south) = @placement.point_under(x, y)
   vec2(F32(east), F32(south))
+}
+
+// Where in the window an area's label goes, which is in the middle of what's in sight of it.
+pub fn Camera.label_place(self, area: Area) -> (F64, F64) {
+  (x, y, scale) = (@placement.x, @placement.y, @placement.scale)
+  (
+    middle_in_sight(
+      x + F64(area.left) * scale,
+      x + F64(area.right + 1) * scale,
+      0.0,
+      @viewport.width,
+    ),
+    middle_in_sight(
+      y + F64(area.top) * scale,
+      y + F64(area.bottom + 1) * scale,
+      @viewport.top,
+      @viewport.bottom,
+    ),
+  )
+}
+
+fn middle_in_sight(from: F64, to: F64, first_seen: F64, last_seen: F64) -> F64 {
+  (first_seen.clamp(from, to) + last_seen.clamp(from, to)) / 2
 }
 
 pub fn Camera.view(self) -> Camera2d {

@@ -57,3 +57,12 @@ test "in any window, showing all fits the map between the bars, as large as it c
   expect camera.shows_all()
   expect max(from.x, from.y).abs() < 0.001 and min(to.x - 76, to.y - 44).abs() < 0.001
 }
+
+test "a label is in the middle of its area, or of as much of that as is in sight" {
+  var camera = Camera(between_bars(760.0, 640.0))
+  area = Area { left: 0, top: 0, right: 75, bottom: 16 }
+  expect camera.label_place(area) == (380.0, 145.0)
+
+  camera.follow(Motion { x: 0.0, y: 60.0, scale: 4.0 })
+  expect camera.label_place(area) == (380.0, 280.0)
+}

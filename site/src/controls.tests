@@ -96,3 +96,30 @@ test "however the view was moved, Show all is only greyed out while the whole ma
     expect has_whole_map_in(tab, clear_strip(tab))
   }
 }
+
+test "on a phone and on a laptop, all six tools fit, and a tap on a field's size changes that size" {
+  set_time_limit(720s)
+  (width, height) = each((390, 580), (1280, 760))
+  tab = open_window(width, height)
+  tools = tab.bounding_boxes(css("[aria-label=Tools] button"))
+  expect tools.size == 6 and tools.all(box => 8 <= box.x <= F64(width) - 8 - box.width)
+  expect tools.all(box => box.y + box.height <= F64(height))
+
+  tab.click("Squad")
+  (top, bottom) = clear_strip(tab)
+  labels = tab.bounding_boxes(css(".squad-sizes li"))
+  for k, box in labels {
+    expect box.height >= 20 and top <= box.y <= bottom - box.height
+    expect 0 <= box.x <= F64(width) - box.width
+      and not labels[..k].any(other => other.overlaps(box))
+  }
+
+  // The last field is too small for a squad.
+  for k, box in labels[..5] {
+    tab.point_at(css("canvas"), box.x + box.width / 2, box.y + box.height / 2)
+    tab.pointer_down()
+    tab.pointer_up()
+    expect tab.texts(css(".squad-sizes li"))
+      == List<Text>.filled_by(6, other => if other <= k { "2" } else { "1" })
+  }
+}

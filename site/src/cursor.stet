@@ -26,10 +26,10 @@ pub fn Cursor.step(edit self, heading: Heading) {
   if edit @begun is some(sketch) { sketch.extend(at) }
 }
 
-// Returns the sketch that this finishes, if any. A gate takes only one press.
+// Returns the sketch that this finishes, if any. A gate or a squad takes only one press.
 pub fn Cursor.press(edit self, tool: Tool) -> Sketch? {
   if @begun.take() is some(finished) { return finished }
-  if tool == :gate { return Sketch(tool, @place()) }
+  if tool is :gate | :squad { return Sketch(tool, @place()) }
   @begun = Sketch(tool, @place())
   none
 }

@@ -14,6 +14,7 @@ pub table Tool | label: Str | hint: Str {
   gate         | "Gate"     | "Tap a hedge to make a gate, or a gate to close it."
   track        | "Track"    | "Draw a track. Machines go three times as fast on it as on grass."
   clear        | "Clear"    | "Drag over tracks, gates or trees to remove them, or tap a field."
+  squad        | "Squad"    | "Tap a field to add a combine to its squad, or to go from its limit back to one."
 }
 
 const allowed_color = srgb(0xffdc6a)
@@ -56,6 +57,7 @@ pub fn Sketch.apply(self, edit world: World) {
       landscaping.change_ground(edit world, @cells(), :clear)
       if @cells().size == 1 { landscaping.remove_field(edit world, @pointer) }
     }
+    :squad => landscaping.change_squad(edit world, @pointer)
   }
 }
 
@@ -90,6 +92,7 @@ pub fn Sketch.inks(self, farm: Farm) -> List<Ink> {
     :field if @start != @pointer => @field_inks(farm)
     :field | :track => @line_inks(allowed_color)
     :clear => @line_inks(refused_color)
+    :squad => [ring(center_of(@pointer), 0.6, allowed_color)]
   }
 }
 

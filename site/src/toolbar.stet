@@ -17,11 +17,12 @@ table icon_of(tool: Tool) -> icons.Drawing {
   :gate  => icons.fence
   :track => icons.route
   :clear => icons.eraser
+  :squad => icons.users
 }
 
 table keys_hint(tool: Tool) -> Str {
   :look => "The arrow keys look around, and Enter follows each machine in turn."
-  :gate => "The arrow keys move the cursor, and Enter taps."
+  :gate or :squad => "The arrow keys move the cursor, and Enter taps."
   else  => "The arrow keys move the cursor. Enter starts, Enter again finishes, and Escape cancels."
 }
 

@@ -17,7 +17,7 @@ pub table Refusal    | reason: Str {
   machine_in_the_way | "A machine is in the way. Try again once it has passed."
   too_little_grain   | "The silos don't hold enough grain to sow that yet."
   no_hedge           | "A gate has to go in a hedge."
-  no_field           | "Tap inside a field to change its squad."
+  no_field           | "There's no field there. Tap inside one to change its squad."
   no_room_for_squad  | "This field's rows are too short for more than one combine."
 }
 
