@@ -21,9 +21,9 @@ table icon_of(tool: Tool) -> icons.Drawing {
 }
 
 table keys_hint(tool: Tool) -> Str {
-  :look => "The arrow keys look around, and Enter follows each machine in turn."
+  :look           => "The arrow keys look around, and Enter follows each machine in turn."
   :gate or :squad => "The arrow keys move the cursor, and Enter taps."
-  else  => "The arrow keys move the cursor. Enter starts, Enter again finishes, and Escape cancels."
+  else            => "The arrow keys move the cursor. Enter starts, Enter again finishes, and Escape cancels."
 }
 
 pub view Toolbar() {

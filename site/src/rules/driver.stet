@@ -17,8 +17,8 @@ pub fn Meeting.heading(self) -> Heading { @course.field.heading_of(@pass()) }
 // The step onto the headland at the end of the meeting's row.
 pub fn Meeting.row_end(self) -> Int { (@pass() + 1) * @course.field.steps_per_row() - 1 }
 
-// A machine has been sent to work a field from some pass on. It has arrived once it's been through a
-// gate, even if its quickest way then leads out again.
+// A machine has been sent to work a field from some pass on. It has arrived once it's been through
+// a gate, even if its quickest way then leads out again.
 pub data Posting { field: Field, pass: Int = 0, has_arrived: Bool = false }
 
 pub type Job =

@@ -101,7 +101,8 @@ fn can_start_field(world: World, id: MachineId) -> Bool {
 pub fn drive_to_field(edit world: World, id: MachineId, posting: Posting) {
   (field, pass) = (posting.field, posting.pass)
   if posting.has_arrived or field.area.has(world.footprint(id).next) {
-    (job, goal) = (Job.to_field(Posting { ..posting, has_arrived: true }), joining.goal(world, field, pass))
+    (job, goal) =
+      (Job.to_field(Posting { ..posting, has_arrived: true }), joining.goal(world, field, pass))
     world.drivers[id].job = job
     if world.drivers[id].goal != goal and not traffic.send_to(edit world, id, job, goal) {
       return world.drivers[id].stand_down()
@@ -167,6 +168,20 @@ pub fn ready_at(world: World, field: Field) -> Int {
 }
 
 fn mow(edit world: World, id: MachineId, course: Course, step: Int) {
+  // Rule 9. It doesn't go on into a cell of its row until that's ripe, and the row before is bare
+  // from beside it to four cells farther on.
+  claim if world.footprint(id) != old world.footprint(id)
+      and old world.drivers[id].job == :working(course, step)
+      and course.is_in_row(step) {
+    (old world).growth[course.cell_at(step).index()].ripe_at <= old world.now
+      and every ahead in 0..=4 {
+        course.field.offset_at(step) + ahead >= course.field.length
+          or (old world.farm).crop_at(
+            course.field.level_with(step + ahead, course.row_at(step) - 1)
+          ) == 0
+      }
+  }
+
   is_full = not has_room(world, id, course, step)
   may_go_on = not is_full
     and is_ripe(world, course, step)

@@ -226,6 +226,20 @@ pub fn update_meeting(edit world: World, cart: MachineId) {
 // Frees a cart that would otherwise wait for good. Its combine may be held up while a full mate has
 // no cart, or may have been given other rows, so that it will fill before it gets to the cart.
 pub fn release_cart(edit world: World, cart: MachineId) {
+  // It only stays with a held-up combine to finish unloading it, or if every full mate has a cart.
+  claim if world.drivers[cart].job.meeting() is some(kept)
+      and formation.is_held_up(old world, kept.combine)
+      and not rendezvous.is_pouring(old world, cart) {
+    every mate: MachineId {
+      driver = old world.drivers[mate]
+      if world.farm.machines[mate].kind == :combine
+          and driver.job.field() == kept.course.field
+          and driver.full_for > 0 {
+        any other in old world.drivers { other.job.meeting()?.combine == mate }
+      }
+    }
+  }
+
   meeting = world.drivers[cart].job.meeting() else return
   if rendezvous.is_pouring(world, cart) { return }
   is_needed = formation.is_held_up(world, meeting.combine)

@@ -168,8 +168,20 @@ pub fn remove_field(edit world: World, inside: Cell) {
 
 // Adds a combine to the squad of the field around a cell, or goes from its limit back to one.
 pub fn change_squad(edit world: World, inside: Cell) {
-  claim world.farm == old world.farm
+  spec tapped = (old world.plots).find_where(plot => plot.field.area.surrounds(inside))
+  claim succeeds == (tapped is some(k) and (old world.plots)[k].field.squad_limit() > 1)
   claim if fails { identical(world, old world) }
+  claim world.farm == old world.farm and world.plots.size == old world.plots.size
+  claim every k, was in old world.plots {
+    world.plots[k].squad_size
+      == if tapped != k {
+        was.squad_size
+      } else if was.squad_size == was.field.squad_limit() {
+        1
+      } else {
+        was.squad_size + 1
+      }
+  }
 
   index =
     world.plots.find_where(plot => plot.field.area.surrounds(inside)) else fail Refusal.no_field

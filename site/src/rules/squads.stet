@@ -61,13 +61,26 @@ pub fn next_pass(places: [Place]) -> Int {
   if leader.offset > 1 { leader.pass + 1 } else { leader.pass }
 }
 
+spec fn has_each_once(hands: [List<Int>], from: Int, to: Int) -> Bool {
+  every row: Int {
+    hands.sum(hand => hand.count(given => given == row)) == if from <= row < to { 1 } else { 0 }
+  }
+}
+
 // Shares out the rows from `first_row` on. Each combine takes one in turn, in every pass from the
 // one that `first_passes` has for it.
 fn deal(first_passes: [Int], first_row: Int, row_count: Int) -> List<List<Int>> {
+  // No row is left out, and none is given twice.
+  claim first_passes.is_empty() or has_each_once(result, first_row, row_count)
+
   var hands = List.filled(first_passes.size, List<Int>()), row = first_row
   var pass = first_passes.min() else return hands
   while row < row_count {
+    invariant first_row <= row <= max(first_row, row_count) and has_each_once(hands, first_row, row)
+
     for k, first_pass in first_passes {
+      invariant first_row <= row <= row_count and has_each_once(hands, first_row, row)
+
       if first_pass > pass or row == row_count { continue }
       hands[k].push(row)
       row += 1
@@ -99,6 +112,8 @@ pub fn vacancy(world: World, plot: Plot) -> Int? {
 // Plans the rest of each course for the squad as it is now. One that's on its way is free if
 // there's no row for it.
 pub fn regroup(edit world: World, field: Field) {
+  claim world.farm == old world.farm and world.plots == old world.plots
+
   plot = world.plots.first_where(its => its.field == field) else panic("the field is gone")
   places = at_work(world, field)
 
