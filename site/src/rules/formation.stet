@@ -73,14 +73,14 @@ fn awaits_newcomer(world: World, field: Field, pass: Int) -> Bool {
     .any(mate => mate.pass <= pass or (mate.has_arrived and not must_wait(world, mate.id)))
 }
 
-// If a squad has only a newcomer to wait for, and that's waiting for the squad, it gives up.
+// If a squad has only newcomers to wait for, and they're all waiting for the squad, those that were
+// due in this pass give up.
 pub fn break_standoff(edit world: World, field: Field) {
-  places = squads.at_work(world, field)
+  (places, coming) = (squads.at_work(world, field), squads.on_the_way(world, field))
   if places.any(place => place.offset != field.length) { return }
-  for mate in squads.on_the_way(world, field) {
-    if mate.pass <= places[0].pass and must_wait(world, mate.id) {
-      world.drivers[mate.id].stand_down()
-    }
+  if not coming.all(mate => must_wait(world, mate.id)) { return }
+  for mate in coming {
+    if mate.pass <= places[0].pass { world.drivers[mate.id].stand_down() }
   }
 }
 

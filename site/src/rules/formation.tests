@@ -89,3 +89,28 @@ test "a leader doesn't wait forever for a newcomer that's stuck behind it" {
   watch.run(10)
   expect watch.cuts.any(cut => cut.combine == leader and cut.cell.y == 19)
 }
+
+test "a leader waits at the first turn for those that were sent with it, however late they are" {
+  set_time_limit(120s)
+  var world = World()
+  landscaping.add_field(edit world, Cell { x: 0, y: 0 }, Cell { x: 21, y: 9 })
+  field = copy world.plots[0].field
+  run_until(edit world, later => squads.head_count(later, field) == 3)
+
+  // Only the nearest gets to move, until it has cut its row. The others then set off nose to tail.
+  leader = squads.on_the_way(world, field)[0].id
+  while world.farm.crop_at(field.cell(0, field.length - 1)) > 0 {
+    match world.drivers[leader].job {
+      :to_field(posting) => fieldwork.drive_to_field(edit world, leader, posting)
+      :working(course, step) => fieldwork.work(edit world, leader, course, step)
+      else => panic("it has lost its field")
+    }
+
+    world.now += 1
+  }
+
+  var watch = Onlooker { world }
+  watch.run_until(later => later.plots[0].stage is :stubble(_))
+  rows = [1, 2, 3].map(row => watch.cuts.first_where(cut => cut.cell.y == 2 + row)?.forward)
+  expect rows == [some(1), some(1), some(-1)]
+}

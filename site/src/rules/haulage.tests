@@ -1,7 +1,7 @@
 import random
 import ./course { Course }
 import ./drawn_farms { change_squads, drawn_farm, meddle }
-import ./driver { Job }
+import ./driver { Job, Meeting }
 import ./fieldwork
 import ./grid { Cell }
 import ./helpers {
@@ -466,4 +466,51 @@ test "with one cart, any field is cut completely, whatever its squad and wheneve
   }
 
   expect watch.cuts.size == length * row_count and watch.world.farm.tally().standing == 0
+}
+
+test "a cart that's waiting beyond where its combine will now fill comes back for it" {
+  var world = World { ..with_one_field(), carts_on_duty: 1 }
+  combine = await_worker(edit world, 0)
+  run_until(edit world, later => later.drivers[cart].job is :alongside(_))
+  fill_tank(edit world, combine, world.farm.machines[combine].room() - 250)
+  run_until(edit world, later => later.drivers[combine].full_for > 0)
+  run_until(edit world, later => rendezvous.is_pouring(later, cart))
+}
+
+test "a cart that's lined up for a row which its combine is no longer to cut is free again" {
+  set_time_limit(120s)
+  var world = World { ..World(), carts_on_duty: 1 }
+  landscaping.add_field(edit world, Cell { x: 50, y: 10 }, Cell { x: 73, y: 25 }, squad_size: 1)
+  combine = await_worker(edit world, 0)
+  :working(course, _) = world.drivers[combine].job else panic("it isn't at work")
+  meeting = Meeting { combine, course, step: course.field.first_step_of(2) + 8 }
+  world.drivers[cart].job = :alongside(meeting)
+  landscaping.change_squad(edit world, Cell { x: 60, y: 20 })
+  world.run(1)
+  expect world.drivers[cart].job.meeting() != meeting
+}
+
+test "with squads and one cart, a full combine comes before any that's held up or filled later" (
+  seed: u32,
+) {
+  set_time_limit(600s)
+  var rng = random.new(seed), stood_for = List.filled(yard.combine_count, 0)
+  var world = World { ..drawn_farm(edit rng), carts_on_duty: 0 }
+  change_squads(edit world, edit rng)
+  for tick in 0..120 * ticks_per_second {
+    if tick == 60 * ticks_per_second { world.carts_on_duty = 1 }
+    served = world.drivers[cart].job.meeting()?.combine
+    world.tick()
+    for id, ticks in copy stood_for {
+      is_standing = world.drivers[id].job is :working(_, _) and world.drivers[id].speed == 0
+      has_no_room = world.farm.machines[id].room() < world.farm.crop_at(world.footprint(id).next)
+      stood_for[id] = if is_standing and has_no_room { ticks + 1 } else { 0 }
+    }
+
+    // One may also be full at the end of a row, for want of the room that it keeps in hand.
+    if world.drivers[cart].job.meeting() is some(meeting) and meeting.combine != served {
+      stood = max(stood_for[meeting.combine], world.drivers[meeting.combine].full_for)
+      expect stood_for.all(ticks => ticks <= stood + ticks_per_second / 2)
+    }
+  }
 }
