@@ -5,6 +5,7 @@ import ./field { Field }
 
 // A cart can't get alongside until the combine is this many cells out of its turn.
 const cells_to_straighten = 2
+pub const room_to_turn = cells_to_straighten * richest_crop
 
 // A good meeting leaves the cart room to line up, and enough of the row to unload in. It's also a
 // little early, in case the cart is held up.
@@ -12,15 +13,14 @@ const cells_to_line_up = 4
 const cells_to_unload = 6
 const cells_to_spare = 3
 
-// The room that a combine needs in its tank before it takes a step. To finish any row but the last
+// The room that a combine needs in its tank before it takes a step. To finish any row but its last
 // it needs enough to get well into the next, so that it never stops where a cart couldn't come
 // alongside.
 pub fn room_needed(course: Course, crop: [Int], step: Int) -> Int {
   field = course.field
   turns_next =
-    field.offset_at(step) == field.length - 1 and course.row_at(step) < field.row_count - 1
-  crop[course.cell_at(step).index()]
-    + (if turns_next { cells_to_straighten * richest_crop } else { 0 })
+    field.offset_at(step) == field.length - 1 and course.row_in(field.pass_at(step) + 1) is not none
+  crop[course.cell_at(step).index()] + (if turns_next { room_to_turn } else { 0 })
 }
 
 // The grain on the steps from `from` up to, but not including, `to`.

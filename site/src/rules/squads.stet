@@ -6,6 +6,8 @@ import ./course { Course }
 import ./crop { Plot }
 import ./driver { Posting }
 import ./field { Field }
+import ./fieldwork
+import ./forecast
 import ./machine { MachineId }
 import ./world { World }
 
@@ -92,21 +94,34 @@ fn deal(first_passes: [Int], first_row: Int, row_count: Int) -> List<List<Int>> 
   hands
 }
 
-// The rows to come for each of a squad, which has some at work and others due to join in `passes`.
-// If it's too large, the hindmost get none.
-fn rows_to_come(plot: Plot, places: [Place], passes: [Int]) -> List<List<Int>> {
-  first_passes = places.map(place => place.pass + 1) + passes
+// Those that could take another row. One that finished its row with no room to turn, since it was
+// to be its last, still leaves if that has changed, unless there's nobody else to carry on.
+fn able_to_stay(world: World, field: Field, places: [Place]) -> List<Place> {
+  places.filter(
+    place => place.offset < field.length
+      or fieldwork.room_ahead(world, place.id) >= forecast.room_to_turn
+      or places.size == 1
+  )
+}
+
+// The rows to come for each of a squad, given the passes in which they could next take one. If it's
+// too large, the hindmost get none.
+fn rows_to_come(plot: Plot, places: [Place], first_passes: [Int]) -> List<List<Int>> {
   kept = min(first_passes.size, plot.squad_size)
   deal(first_passes[..kept], first_free_row(places), plot.field.row_count)
     + List.filled(first_passes.size - kept, List<Int>())
 }
 
+fn first_passes_of(staying: [Place], coming: [Newcomer]) -> List<Int> {
+  staying.map(place => place.pass + 1) + coming.map(newcomer => newcomer.pass)
+}
+
 // The pass that one more combine would join, or none if there's no place or no row for it.
 pub fn vacancy(world: World, plot: Plot) -> Int? {
   places = at_work(world, plot.field)
-  passes = on_the_way(world, plot.field).map(newcomer => newcomer.pass) + [next_pass(places)]
-  rows = rows_to_come(plot, places, passes)
-  if rows[rows.size - 1].is_empty() { none } else { next_pass(places) }
+  passes = first_passes_of(able_to_stay(world, plot.field, places), on_the_way(world, plot.field))
+  rows = rows_to_come(plot, places, passes + [next_pass(places)])
+  if rows[passes.size].is_empty() { none } else { next_pass(places) }
 }
 
 // Plans the rest of each course for the squad as it is now. One that's on its way is free if
@@ -125,16 +140,16 @@ pub fn regroup(edit world: World, field: Field) {
     }
   }
 
-  coming = on_the_way(world, field)
-  rows = rows_to_come(plot, places, coming.map(newcomer => newcomer.pass))
-  for k, place in places {
+  (staying, coming) = (able_to_stay(world, field, places), on_the_way(world, field))
+  rows = rows_to_come(plot, places, first_passes_of(staying, coming))
+  for place in places {
     if edit world.drivers[place.id].job is :working(course, _) {
-      course.replan(place.pass, rows[k])
+      course.replan(place.pass, if staying.find(place) is some(k) { rows[k] } else { [] })
     }
   }
 
   for k, newcomer in coming {
-    if rows[places.size + k].is_empty() { world.drivers[newcomer.id].stand_down() }
+    if rows[staying.size + k].is_empty() { world.drivers[newcomer.id].stand_down() }
   }
 }
 

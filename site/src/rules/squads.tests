@@ -1,5 +1,5 @@
 import ./grid { Cell }
-import ./helpers { as_page_opens, cleared_farm }
+import ./helpers { as_page_opens, cleared_farm, fill_tank }
 import ./landscaping
 import ./onlooker { Onlooker }
 import ./rendezvous
@@ -143,4 +143,57 @@ test "when a squad loses one, it's the hindmost that goes" {
   for _ in 0..2 { landscaping.change_squad(edit watch.world, at(60, 10)) }
   watch.run_until(world => squad_of(world, field).size < 3)
   expect squad_of(watch.world, field) == [pass[0].id, pass[1].id].sorted()
+}
+
+// Fills a combine's tank so that the rest of its row will leave it with just some room to spare.
+fn top_up(edit world: World, field: Field, place: Place, spare: Int) {
+  left = List.filled_by(field.length, column => world.farm.crop_at(field.cell(place.row, column)))
+  fill_tank(edit world, place.id, world.farm.machines[place.id].room() - left.sum() - spare)
+}
+
+test "a squad with just enough room for its rows finishes them without a cart" {
+  var watch = Onlooker { world: World { ..World(), carts_on_duty: 0 } }
+  landscaping.add_field(edit watch.world, at(50, 16), at(73, 22))
+  field = copy watch.world.plots[0].field
+  watch.run_until(world => at_work(world, field).size == 3)
+  for place in at_work(watch.world, field) { top_up(edit watch.world, field, place, 0) }
+  watch.run(40)
+  expect watch.world.plots[0].stage is :stubble(_)
+}
+
+test "one that has no room to turn still leaves, if its squad grows again as it ends its row" {
+  set_time_limit(120s)
+  var watch = Onlooker { world: World { ..World(), carts_on_duty: 0 } }
+  landscaping.add_field(edit watch.world, at(50, 16), at(65, 25))
+  field = copy watch.world.plots[0].field
+  watch.run_until(world => at_work(world, field).size == 2)
+  follower = at_work(watch.world, field)[1]
+  top_up(edit watch.world, field, follower, 100)
+  landscaping.change_squad(edit watch.world, at(55, 20))
+  watch.run_until(world => world.footprint(follower.id).next == field.cell(1, field.length))
+  landscaping.change_squad(edit watch.world, at(55, 20))
+  watch.run(10)
+  expect watch.world.drivers[follower.id].job == :to_silos
+}
+
+test "a leader that has no room to turn carries on, if the one who was to cut the rest is let go" {
+  set_time_limit(120s)
+  var world = World { ..World(), carts_on_duty: 0 }
+  landscaping.add_field(edit world, at(0, 0), at(15, 5))
+  field = copy world.plots[0].field
+  helpers.run_until(edit world, later => at_work(later, field).size == 1)
+  leader = at_work(world, field)[0]
+  top_up(edit world, field, leader, each(0, 100, 300))
+  while world.drivers[leader.id].job is :working(course, step) and step <= field.length {
+    fieldwork.work(edit world, leader.id, course, step)
+    world.now += 1
+  }
+
+  landscaping.change_squad(edit world, at(5, 2))
+  var watch = Onlooker { world }
+  watch.run(10)
+  expect watch.world.drivers[leader.id].full_for > 0
+  watch.world.carts_on_duty = 1
+  watch.run_until(later => later.plots[0].stage is :stubble(_))
+  expect watch.world.farm.tally().standing == 0
 }
