@@ -1,6 +1,6 @@
 # Carts for the Combines
 
-A farm at harvest, seen from the air, written in Stet and drawn by WebGPU. Combines mow in alternating rows. A dispatcher predicts where each tank will fill, and sends a cart along the cut ground to unload it on the move. Gold turns to striped stubble, wheel marks build up, and grain runs up a conveyor into the silos. Seed drills sow the stubble again, with gulls behind them, and at night the work goes on by headlights.
+A farm at harvest, seen from the air, written in Stet and drawn by WebGPU. Combines mow in alternating rows, alone or in staggered squads. A dispatcher predicts where each tank will fill, and sends a cart along the cut ground to unload it on the move. Gold turns to striped stubble, wheel marks build up, and grain runs up a conveyor into the silos. Seed drills sow the stubble again, with gulls behind them, and at night the work goes on by headlights.
 
     stet run      # serves it at http://127.0.0.1:8080, for a browser that has WebGPU
     stet test
@@ -11,7 +11,7 @@ A farm at harvest, seen from the air, written in Stet and drawn by WebGPU. Combi
 - **Draw.** Drag out a **Field**, and a squad of combines comes to cut it. **Squad** shows each field's size, and a tap changes it. Tap a hedge to open or close a **Gate**, draw a **Track** to speed the carts up, or **Clear** any of them. A new field gets the gates that it needs, so that it cuts nothing off from the silos.
 - **Watch.** Drag, scroll or pinch to look around. The page opens on **Show all**, which has the whole map in sight with no bar, hint or button over it, in any window from 390×580 up. Tap a machine to follow it, or let the **Drone** follow each load to the silos. **Plans** marks where each tank will fill in white, and each cart's way to its meeting in blue.
 - **Make trouble.** Take carts off duty, or shut a gate, and see which combine the dispatcher saves first. A full one that there's no way to from the pit reads "Full, shut in". You can also pause, or run at up to eight times the speed.
-- **Use the keyboard.** Each tool's key is its first letter. Once you've tabbed to the farm, the arrows move a cursor, Enter starts and finishes a drawing, and Escape drops it. With **Look**, the arrows move the view, and Enter follows each machine in turn.
+- **Use the keyboard.** Each tool's key is its first letter. Once you've tabbed to the farm, the arrows move a cursor, Enter starts and finishes a drawing, and Escape drops it. With **Gate** or **Squad**, Enter taps. With **Look**, the arrows move the view, and Enter follows each machine in turn.
 
 Fields get combines and drills in the order that they've waited. A drill doesn't start on one if that and the field being sown would need more than all the farm's grain.
 
@@ -19,8 +19,8 @@ Fields get combines and drills in the order that they've waited. A drill doesn't
 
 - **Size.** A field's limit is one combine for each full 6 cells of a row, but no more than 4, and no more than it has rows. A new field starts at its limit, and the opening farm's at 1. A tap adds one, or goes from the limit back to 1, even during a harvest.
 - **Who goes.** Free combines go first to ripe fields that have none. The rest fill short squads, longest-waiting field first and nearest combine first. None is called away, and none is sent if there'd be no row left for it.
-- **Joining.** A squad starts with whoever it has. All that are sent before work begins are in the first pass. A latecomer waits by the headland, and goes last in the first pass that starts after it's in the field.
-- **Leaving.** Surplus combines leave at the ends of their rows, hindmost first, and so does one with no row left to take. They let the rest of the squad get off the headland first. A field gets one drill, once its last row is cut.
+- **Joining.** A squad starts with whoever it has. All that are sent before its first cut are in the first pass. A latecomer waits by the headland, and goes last in the first pass that starts after it's through the gate. The leader doesn't turn until those that are due have joined, and any others in the field have pulled up. If they're all stuck behind the squad, those that were due give up and are free.
+- **Leaving.** Surplus combines leave at the ends of their rows, hindmost first, and so does one with no row left to take. They let the rest of the squad get off the headland first. One that has turned toward a new row still cuts it. A field gets one drill, once its last row is cut.
 - **Mowing.** In each pass the squad takes the next uncut rows, one each, all heading the same way. The next pass runs the other way. The leader has the row beside the cut ground, so it waits at each turn until the last row of the pass before is cut. Each of the others keeps at least 4 cells behind the one in the row before until that row is cut, and within 8 unless it's been delayed.
 - **Waiting.** One that's standing for a mate, and is neither full nor unloading, reads "Held up". A squad can catch up with crop that was sown late, and a combine that's waiting for that reads "Not ripe yet".
 - **Carts.** Each combine gets its own. Plans marks the cell where each will fill if its squad stays as it is, counting a latecomer from the pass that it's due to join. **The forecast time leaves out waits for mates,** and for crop to ripen. To the dispatcher, only a full combine has stopped.
@@ -41,7 +41,7 @@ Fields get combines and drills in the order that they've waited. A drill doesn't
 4. **Grain only leaves a machine at the pit, or from a combine into a cart that's beside it.** Apart from clearing a field, the pit is the only way into the silos.
 5. **A cart whose meeting can no longer be reached is free again.**
 6. **Of combines that have stopped, the first to stop comes first,** so that none is left for good.
-7. **Machines give way to each other, but one that's held up for four seconds squeezes past,** so that traffic never locks up. Squad mates are the exception: at work, they never drive through each other.
+7. **Machines give way to each other, but one that's held up for four seconds squeezes past,** so that traffic never locks up. Squad mates are the exception: at work, they never drive through each other. One that's on its way waits behind its mates too, and rule 7 only applies to it where two would otherwise wait for each other.
 8. **A reload gives back exactly the land that was left.** No gate is added, moved or reopened.
 9. **A combine never cuts a cell until it's ripe, and the one beside it on the carts' side is bare.**
 10. **With even one cart on duty, every field that can be reached is cut completely,** whatever its squad and whenever that's changed. So a cart doesn't stay with a held-up combine while a full one in its squad has none.
@@ -60,10 +60,14 @@ The files named here are in rules/. Rules 1 and 2 hold of any farm, including on
   - No cart or combine is in the plan twice. A combine is only left out if every free cart that could reach it is needed at least as soon elsewhere. It gets the nearest cart that isn't.
   - A cart in the plan sets off once it's due, provided that the round's searches for routes all find one. It's due, at the latest, when it has a second to spare.
 - **"Reachable."** A cart counts as able to reach a combine exactly when there's a way over open ground to the place where it should line up. Its drive is timed by the quickest such way, leaving out turns and traffic (routes.stet). Choosing that place is only tested.
-- **"Soonest."** The forecast stop is the first step of its course that the combine won't have room for. What it cuts before then fits in its tank, and it never stops with 500 kg more room than the next cell needs. A meeting is never planned for after that stop (forecast.stet). That it keeps no room in hand on the last row, and turning the step into a time, are only tested.
+- **"Soonest."** The forecast stop is the first step of its course that the combine won't have room for. What it cuts before then fits in its tank, and it never stops with 500 kg more room than the next cell needs. A meeting is never planned for after that stop (forecast.stet). That it keeps no room in hand on its last row, and turning the step into a time, are only tested.
 - **Rule 5.** When a driver plans again, or its meeting place moves, it gives up the job unless there's a way there. In planning again, it only gives up if the search for a route finds none (traffic.stet, haulage.stet). That it's made to plan again is only tested.
-- **Rule 8.** The text that's saved reads back as the same land (../saving.stet). If that land is accepted, the new farm has the same ground in every cell, and fields between the same corners, in the same order (land.stet). That each change is saved, and that all drawn land is accepted, are only tested.
-- **Start over.** The saved land is only forgotten after a yes, and nothing else but a drawing writes to the browser's storage (../app.stet).
+- **Rule 8.** The text that's saved reads back as the same land (../saving.stet). If that land is accepted, the new farm has the same ground in every cell, and fields between the same corners, in the same order and with the same squad sizes (land.stet). That each change is saved, and that all drawn land is accepted, are only tested.
+- **Squad sizes.** A field's limit is as given above (field.stet). A tap changes just the size of the field that it's in, by adding one or going back to 1, and is refused exactly when there's no field or the limit is 1 (landscaping.stet).
+- **Rule 9,** for each tick of mowing. A combine doesn't go on into a cell of its row unless that's ripe, and the row before is bare from beside it to 4 cells farther on, or to its end (fieldwork.stet). That it cuts no other cells, and that nothing is sown there meanwhile, are only tested.
+- **Parts of rule 10.** When the rows that are left are shared out, each goes to exactly one combine (squads.stet). When a cart is reconsidered, it only stays with a held-up combine to finish unloading it, or if every full mate has a cart (haulage.stet). That this happens each second, and rule 10 itself, are only tested.
+- **"Held up."** A combine has that label exactly when it's standing, has to wait for a mate, and is neither full nor unloading (../status.stet). When it has to wait is only tested, apart from rule 9.
+- **Start over.** The saved land is only forgotten after a yes, and nothing else but a drawing or a tap with a tool writes to the browser's storage (../app.stet).
 - **"Shut in."** A combine that's idle outside the yard has that label exactly when there's no way to it from the pit. One that's forecast to have stopped, and isn't unloading, reads "Full, shut in" if there's no way from the pit to the cell just behind its nose, and "Full, stopped" if there is (../status.stet). That a cart could then get into its field, or couldn't, is only tested.
 
 ### What's checked as it runs
@@ -74,8 +78,11 @@ The files named here are in rules/. Rules 1 and 2 hold of any farm, including on
 
 A "drawn farm" here has random fields and tracks. Most tests then change it as a viewer might (drawn_farms.tests).
 
-- **What rule 3's proofs start from:** which combines call for a cart, which ground is open, how long a step takes, where a cart lines up, how much room the forecast is given, and the time of the stop. Surveys and stops are compared with plain versions. On drawn farms with no carts or traffic, each forecast has the right cell and is within a quarter of a second.
-- **Rule 3 from end to end.** On drawn farms, while gates shut and carts go off duty, the carts that are sent are compared with the order in which the combines would really stop. With one cart, they're also compared with how long each has really stood. The plan is made each second.
+- **What rule 3's proofs start from:** which combines call for a cart, which ground is open, how long a step takes, where a cart lines up, how much room the forecast is given, and the time of the stop. Surveys and stops are compared with plain versions. On drawn farms with no carts or traffic, each lone combine's forecast has the right cell and is within a quarter of a second. In a squad that has formed, it has the right cell, and is at most that late.
+- **Rule 3 from end to end.** On drawn farms with lone combines, while gates shut and carts go off duty, the carts that are sent are compared with the order in which the combines would really stop. With one cart, they're also compared with how long each has really stood full, in squads too. The plan is made each second.
+- **Squads.** An onlooker checks every tick of their tests for rule 9, for the gap of 4 cells, and that no two mates at work overlap (onlooker.tests). Other tests cover who is sent, joining wherever the gates are, leaving, the gap of 8, and that each combine is unloaded on the move.
+- **Rule 10,** with one cart, on random fields whose size is changed at random times.
+- **Rule 11.** Every machine's place and load, in every tick, is compared with a record of the earlier program, on the opening farm and on six drawn ones.
 - That a route is found wherever there's a way, and ends at its goal. That drivers plan again after each change to the land.
 - That in each tick of the opening farm's first 15 minutes, with four carts or none, the silos gain just what's tipped less what's sown, and crop only falls under a combine, by what the machines gain.
 - That a cart arrives in time and on the cut side. With four carts on the farm that the page opens with, combines stand still for less than 0.5% of their first 15 minutes of work.
@@ -83,14 +90,14 @@ A "drawn farm" here has random fields and tracks. Most tests then change it as a
 - That a new field cuts no ground off, that a track can be driven in any direction, and that a tap on any piece of a lone field's hedge opens a way in.
 - Saving: that land comes back after random drawing, that land which nobody could have drawn is refused, which fields are sown, and that work is under way. The messages, two tabs, and what Start over brings back.
 - That Show all has the whole map clear of everything, with each tool, in 13 windows from 390×580 up. The camera's fit is tested for windows of any size. A message may cover the map for some seconds, and in a window under 480 pixels high the map goes under the bars.
-- The picture: that carts are drawn off the crop with the spout over their trailers, that each kind of thing appears where it should, and what the dashboard says. That each tool works by keyboard.
+- The picture: that carts are drawn off the crop with the spout over their trailers, that each kind of thing appears where it should, and what the dashboard says. That each tool works by keyboard, and that each field's size is shown on it.
 - That the picture is the same after the browser has taken the GPU away. The latest 100,000 wheel marks are kept for that, which is some 25 minutes' worth, and older ones may be lost.
 
 ## The code
 
 It's all in site/src.
 
-- **rules/** is the simulation, on a grid and in whole numbers. Start with farm.stet, which owns the grain, and world.stet, which runs a tick. haulage.stet and rendezvous.stet are the carts' work, land.stet is what's saved, and proofs/ has the lemmas about routes.
+- **rules/** is the simulation, on a grid and in whole numbers. Start with farm.stet, which owns the grain, and world.stet, which runs a tick. haulage.stet and rendezvous.stet are the carts' work. squads.stet gives each combine its course, formation.stet says when it waits for a mate, and joining.stet where a newcomer goes. land.stet is what's saved, and proofs/ has the lemmas about routes.
 - **picture/** draws it, starting from scene.stet. There are no images, since every shape is cut out of a quad by its shader.
 - The files beside those are the page. session.stet keeps the world, saving.stet keeps its land in the browser, and controls.stet handles the pointer and the keys.
 
