@@ -41,7 +41,7 @@ Fields get combines and drills in the order that they've waited. A drill doesn't
 4. **Grain only leaves a machine at the pit, or from a combine into a cart that's beside it.** Apart from clearing a field, the pit is the only way into the silos.
 5. **A cart whose meeting can no longer be reached is free again.**
 6. **Of combines that have stopped, the first to stop comes first,** so that none is left for good.
-7. **Machines give way to each other, but one that's held up for four seconds squeezes past,** so that traffic never locks up. Squad mates are the exception: at work, they never drive through each other. One that's on its way waits behind its mates too, and rule 7 only applies to it where two would otherwise wait for each other.
+7. **Machines give way to each other, but one that's held up for four seconds squeezes past,** so that traffic never locks up. Squad mates are the exception: at work, they never drive through each other. One that's still on its way waits behind its mates too, unless they'd then be waiting for each other.
 8. **A reload gives back exactly the land that was left.** No gate is added, moved or reopened.
 9. **A combine never cuts a cell until it's ripe, and the one beside it on the carts' side is bare.**
 10. **With even one cart on duty, every field that can be reached is cut completely,** whatever its squad and whenever that's changed. So a cart doesn't stay with a held-up combine while a full one in its squad has none.
@@ -63,7 +63,7 @@ The files named here are in rules/. Rules 1 and 2 hold of any farm, including on
 - **"Soonest."** The forecast stop is the first step of its course that the combine won't have room for. What it cuts before then fits in its tank, and it never stops with 500 kg more room than the next cell needs. A meeting is never planned for after that stop (forecast.stet). That it keeps no room in hand on its last row, and turning the step into a time, are only tested.
 - **Rule 5.** When a driver plans again, or its meeting place moves, it gives up the job unless there's a way there. In planning again, it only gives up if the search for a route finds none (traffic.stet, haulage.stet). That it's made to plan again is only tested.
 - **Rule 8.** The text that's saved reads back as the same land (../saving.stet). If that land is accepted, the new farm has the same ground in every cell, and fields between the same corners, in the same order and with the same squad sizes (land.stet). That each change is saved, and that all drawn land is accepted, are only tested.
-- **Squad sizes.** A field's limit is as given above (field.stet). A tap changes just the size of the field that it's in, by adding one or going back to 1, and is refused exactly when there's no field or the limit is 1 (landscaping.stet).
+- **Squad sizes.** A field's limit is as given above (field.stet). A tap adds one to the size of the field that it's in, or goes from the limit back to 1, and changes no other size. It's refused exactly when there's no field or the limit is 1 (landscaping.stet).
 - **Rule 9,** for each tick of mowing. A combine doesn't go on into a cell of its row unless that's ripe, and the row before is bare from beside it to 4 cells farther on, or to its end (fieldwork.stet). That it cuts no other cells, and that nothing is sown there meanwhile, are only tested.
 - **Parts of rule 10.** When the rows that are left are shared out, each goes to exactly one combine (squads.stet). When a cart is reconsidered, it only stays with a held-up combine to finish unloading it, or if every full mate has a cart (haulage.stet). That this happens each second, and rule 10 itself, are only tested.
 - **"Held up."** A combine has that label exactly when it's standing, has to wait for a mate, and is neither full nor unloading (../status.stet). When it has to wait is only tested, apart from rule 9.
@@ -80,7 +80,7 @@ A "drawn farm" here has random fields and tracks. Most tests then change it as a
 
 - **What rule 3's proofs start from:** which combines call for a cart, which ground is open, how long a step takes, where a cart lines up, how much room the forecast is given, and the time of the stop. Surveys and stops are compared with plain versions. On drawn farms with no carts or traffic, each lone combine's forecast has the right cell and is within a quarter of a second. In a squad that has formed, it has the right cell, and is at most that late.
 - **Rule 3 from end to end.** On drawn farms with lone combines, while gates shut and carts go off duty, the carts that are sent are compared with the order in which the combines would really stop. With one cart, they're also compared with how long each has really stood full, in squads too. The plan is made each second.
-- **Squads.** An onlooker checks every tick of their tests for rule 9, for the gap of 4 cells, and that no two mates at work overlap (onlooker.tests). Other tests cover who is sent, joining wherever the gates are, leaving, the gap of 8, and that each combine is unloaded on the move.
+- **Squads.** An onlooker checks every tick of most of their tests for rule 9, for the gap of 4 cells, and that no two mates at work overlap (onlooker.tests). Other tests cover who is sent, joining wherever the gates are, leaving, the gap of 8, and that each combine is unloaded on the move.
 - **Rule 10,** with one cart, on random fields whose size is changed at random times.
 - **Rule 11.** Every machine's place and load, in every tick, is compared with a record of the earlier program, on the opening farm and on six drawn ones.
 - That a route is found wherever there's a way, and ends at its goal. That drivers plan again after each change to the land.
