@@ -120,6 +120,19 @@ pub fn dispatch_carts(edit world: World) {
     world.drivers[trip.cart] == old world.drivers[trip.cart]
       or is_sent_by_rule(old world, world, trip.cart, trip.combine)
   }
+
+  // Only the carts in the plan have been touched.
+  prove every id: MachineId {
+    world.drivers[id] == old world.drivers[id] or any trip in plan { trip.cart == id }
+  }
+
+  prove every id: MachineId {
+    every trip in plan {
+      if trip.cart == id and world.drivers[id] != old world.drivers[id] {
+        is_sent_by_rule(old world, world, id, trip.combine)
+      }
+    }
+  }
 }
 
 // Which cart is to go to which combine, now or later.
