@@ -8,10 +8,10 @@ A farm at harvest, seen from the air, written in Stet and drawn by WebGPU. Combi
 
 ## What you can do
 
-- **Draw.** Drag out a **Field**, and a squad of combines comes to cut it. **Squad** shows each field's size, and a tap changes it. Tap a hedge to open or close a **Gate**, draw a **Track** to speed the carts up, or **Clear** any of them. A new field gets the gates that it needs, so that it cuts nothing off from the silos.
+- **Draw.** Drag out a **Field**, and a squad of combines comes to cut it. **Squad** shows each field's size, and a tap changes it. Tap a hedge to open or close a **Gate**, draw a **Track** to speed the carts up, or **Clear** any of them. **Undo clear** takes back a slip. A new field gets the gates that it needs, so that it cuts nothing off from the silos.
 - **Watch.** Drag, scroll or pinch to look around. The page opens on **Show all**, which has the whole map in sight with no bar, hint or button over it, in any window from 390×580 up. Tap a machine to follow it, or let the **Drone** follow each load to the silos. **Plans** marks where each tank will fill in white, and each cart's way to its meeting in blue.
 - **Make trouble.** Take carts off duty, or shut a gate, and see which combine the dispatcher saves first. A full one that there's no way to from the pit reads "Full, shut in". You can also pause, or run at up to eight times the speed.
-- **Use the keyboard.** Each tool's key is its first letter. Once you've tabbed to the farm, the arrows move a cursor, Enter starts and finishes a drawing, and Escape drops it. With **Gate** or **Squad**, Enter taps. With **Look**, the arrows move the view, and Enter follows each machine in turn.
+- **Use the keyboard.** Each tool's key is its first letter, and Ctrl+Z or Cmd+Z is Undo clear. Once you've tabbed to the farm, the arrows move a cursor, Enter starts and finishes a drawing, and Escape drops it. With **Gate** or **Squad**, Enter taps. With **Look**, the arrows move the view, and Enter follows each machine in turn.
 
 Fields get combines and drills in the order that they've waited. A drill doesn't start on one if that and the field being sown would need more than all the farm's grain.
 
@@ -25,17 +25,27 @@ Fields get combines and drills in the order that they've waited. A drill doesn't
 - **Waiting.** One that's standing for a mate, and is neither full nor unloading, reads "Held up". A squad can catch up with crop that was sown late, and a combine that's waiting for that reads "Not ripe yet".
 - **Carts.** Each combine gets its own. Plans marks the cell where each will fill if its squad stays as it is, counting a latecomer from the pass that it's due to join. **The forecast time leaves out waits for mates,** and for crop to ripen. To the dispatcher, only a full combine has stopped.
 
+## Undo clear
+
+- **The offer.** It takes back the last tap or drag with Clear that changed something, with any tool picked and while paused. There's one step, and no redo. Any other change to the land ends the offer, including a squad's size, and so do Start over and a reload. A drawing that's refused or changes nothing doesn't.
+- **What comes back.** Tracks, gates and trees do, and so does a field with its hedge, gates, starting corner, squad size and place among the others. Its crop is as it stood, cell for cell, and ripens when it would have. Wheel marks don't return.
+- **Work goes on.** The field gets its combines or its drill as any other does. They start again from the first row, and pass over what's done. No cell is sown twice. A combine or a drill that the crop has come back under drives out by a short way, without cutting or sowing. One that's now behind shut gates stays there until a gate is opened.
+- **It can be refused for now,** with a message, though never if the farm has been paused since the Clear. Nothing changes then, and the offer stands. The ticket leaves these cases out:
+  - A cart is where crop would come back (rule 2), or any machine is where a hedge or a tree would, and couldn't drive on.
+  - Drills have used so much grain since then that the silos can't cover the crop (rule 1).
+- **A part-sown field** counts as being sown while it waits for its drill. If drills have meanwhile started on so much that the farm's grain can't cover it too, they could wait for each other forever. So then it's harvested as it stands, and sown afresh after that.
+
 ## What's kept
 
 - Each change to the land is saved in the browser at once, even while paused. The land is every field, with the corner that its combines start from and its squad's size, and every hedge, gate, track and tree. The page opens on the saved land, or on the opening farm if there's none. Land that was saved before there were squads has every size at 1.
 - The harvest, wheel marks, view and settings aren't saved. Work begins afresh, with empty machines in their bays. Fields are sown oldest first, and one that the silos can't cover starts as stubble and waits for a drill. The page opens 100 seconds into the work, or sooner if every combine that has a field is halfway through it, so work is under way if any field can be reached.
-- **Start over** asks first. Yes brings back the opening farm, forgets the saved land and stops the drone. The view and the other settings stay as they are. There's no undo.
+- **Start over** asks first. Yes brings back the opening farm, forgets the saved land and stops the drone. The view and the other settings stay as they are. It can't be undone.
 - If what's saved can't be read, or is land that nobody could have drawn, as with a size outside its limit, the opening farm appears, with a message. If the browser won't store anything, drawing still works, and the page says once that it won't be kept.
 - Two tabs each go on with their own farm, and the land that was changed last is saved whole. A drawing that changes nothing isn't saved.
 
 ## The rules
 
-1. **Grain standing, in tanks, in carts and in silos always totals 360,000 kg.** So a new crop takes all of its grain out of the silos, and clearing a field puts it back.
+1. **Grain standing, in tanks, in carts and in silos always totals 360,000 kg.** So a new crop takes all of its grain out of the silos, clearing a field puts it back, and undoing that takes it out again.
 2. **Carts never drive over standing crop.**
 3. **A free cart goes to the reachable combine that will otherwise have to stop soonest.** A cart is free if it's on duty, isn't serving a combine or tipping, and has room for two thirds of a tank. The plan is made afresh each second, and a cart only sets off when it's time to.
 4. **Grain only leaves a machine at the pit, or from a combine into a cart that's beside it.** Apart from clearing a field, the pit is the only way into the silos.
@@ -46,6 +56,8 @@ Fields get combines and drills in the order that they've waited. A drill doesn't
 9. **A combine never cuts a cell until it's ripe, and the one beside it on the carts' side is bare.**
 10. **With even one cart on duty, every field that can be reached is cut completely,** whatever its squad and whenever that's changed. So a cart doesn't stay with a held-up combine while a full one in its squad has none.
 11. **With every squad at 1, the harvest runs exactly as it did before there were squads.**
+12. **After an undo, the land is exactly what it was before that Clear.**
+13. **A field that's brought back is harvested to the end, and sown again, like any other.**
 
 The spec leaves parts of rule 3 open, and they're settled like this. A combine only needs one cart, so a cart may pass a more urgent combine if another is kept for it. A tie goes to the shorter drive. A combine only counts once it's at work in its field, and a cart that's taken off duty finishes the trip that it's on.
 
