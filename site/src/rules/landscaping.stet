@@ -236,6 +236,6 @@ fn corners_needed(farm: Farm, line: [Cell]) -> List<Cell> {
 }
 
 // Any change may have opened a quicker way for a driver, or shut the one that they were taking.
-fn replan(edit world: World) {
+pub fn replan(edit world: World) {
   for id in 0..fleet_size { traffic.reroute(edit world, id) }
 }

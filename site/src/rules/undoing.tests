@@ -1,0 +1,156 @@
+import ./helpers { as_page_opens, await_worker, run_until, with_one_field }
+import ./land { Land }
+import ./routes { Goal }
+import ./world { ticks_per_second }
+import ./squads
+import ./home_farm
+import ./traffic
+
+const cart = 6
+
+fn at(x: Int, y: Int) -> Cell { Cell { x, y } }
+
+// Returns the world as it was.
+fn clear_field(edit world: World, inside: Cell) -> World {
+  before = copy world
+  landscaping.remove_field(edit world, inside)
+  expect world.plots.size == before.plots.size - 1
+  before
+}
+
+fn clear_line(edit world: World, from: Cell, to: Cell) -> World {
+  before = copy world
+  landscaping.change_ground(edit world, from.line_to(to), :clear)
+  expect world.farm.ground != before.farm.ground
+  before
+}
+
+fn crop_in(world: World, plot: Int) -> List<Int> {
+  world.plots[plot].field.area.cells().map(cell => world.farm.crop_at(cell))
+}
+
+fn gates_of(world: World, plot: Int) -> List<Cell> {
+  world.farm.cells_of(:gate).filter(gate => world.plots[plot].field.area.has(gate))
+}
+
+// The tick at which a machine first sets off for a field.
+fn sets_off_at(take world: World, plot: Int) -> Int {
+  run_until(edit world, later => squads.head_count(later, later.plots[plot].field) > 0)
+  world.now
+}
+
+test "a green field comes back with its gates and its crop, and gets a combine when it would have" {
+  var world = as_page_opens()
+  before = clear_field(edit world, at(8, 32))
+  expect before.farm.tally().standing - world.farm.tally().standing == 24_367
+
+  undo_clear(edit world, before)
+  expect world.farm == before.farm and world.plots == before.plots
+  expect gates_of(world, 3) == [at(12, 24), at(14, 36)]
+  expect sets_off_at(world, 3) == sets_off_at(before, 3)
+  expect 49 <= (sets_off_at(world, 3) - world.now) / ticks_per_second <= 51
+}
+
+test "a half-cut field comes back as it stood, with its squad, and is cut and sown again" {
+  set_time_limit(120s)
+  var world = as_page_opens()
+  for _ in 0..2 { landscaping.change_squad(edit world, at(10, 10)) }
+  before = clear_field(edit world, at(10, 10))
+  world.run(30)
+  meanwhile = copy world
+  undo_clear(edit world, before)
+  expect Land.of(world) == Land.of(before) and world.plots[0].squad_size == 3
+  expect crop_in(world, 0) == crop_in(before, 0)
+  standing = world.plots[0].field.area.cells().filter(cell => world.farm.crop_at(cell) > 0)
+  expect standing.count(cell => 5 <= cell.y <= 10) == 6 * 20
+  expect standing.has(at(4, 11)) and not standing.has(at(23, 11)) and standing.last()?.y == 11
+
+  // Time doesn't go back, for the machines or for the other fields.
+  expect world.now == meanwhile.now and world.farm.machines == meanwhile.farm.machines
+  expect world.plots[1..] == meanwhile.plots
+  for plot in 1..6 { expect crop_in(world, plot) == crop_in(meanwhile, plot - 1) }
+
+  run_until(edit world, later => later.plots[0].stage is :stubble(_))
+  expect crop_in(world, 0).sum() == 0
+  run_until(edit world, later => later.plots[0].stage is :sown(_))
+  expect crop_in(world, 0) == crop_in(home_farm.new(), 0)
+}
+
+test "tracks, gates and trees come back where they were" {
+  var world = as_page_opens()
+  (from, to) = each((at(6, 19), at(6, 17)), (at(50, 24), at(56, 24)))
+  before = clear_line(edit world, from, to)
+  undo_clear(edit world, before)
+  expect world.farm == before.farm and world.plots == before.plots
+}
+
+test "a field that shares a hedge comes back with no gate added or moved, and is still the older" {
+  var world = as_page_opens()
+  landscaping.add_field(edit world, at(58, 25), at(73, 31))
+  landscaping.add_field(edit world, at(58, 31), at(73, 37))
+  before = clear_field(edit world, at(65, 28))
+  undo_clear(edit world, before)
+  expect gates_of(world, 6) == [at(60, 25), at(59, 31)] and gates_of(world, 7) == [at(59, 31)]
+  expect Land.of(world) == Land.of(before)
+}
+
+// Drives a machine until its nose is at a cell, while all the others stand still.
+fn drive_to(edit world: World, id: Int, cell: Cell) {
+  expect traffic.send_to(edit world, id, :parking, Goal { cells: [cell] })
+  while not world.drivers[id].has_arrived() { traffic.follow_route(edit world, id) }
+}
+
+fn expect_refusal(edit world: World, before: World, refusal: Refusal) {
+  untouched = copy world
+  undo_clear(edit world, before) catch given {
+    expect given == refusal and world == untouched
+    return
+  }
+
+  expect false
+}
+
+test "an undo waits for a cart that's where the crop was, or for any machine where the hedge was" {
+  var world = with_one_field()
+  before = clear_field(edit world, at(60, 20))
+  (id, cell) = each((cart, at(60, 20)), (cart, at(50, 22)), (0, at(50, 22)), (12, at(50, 22)))
+  drive_to(edit world, id, cell)
+  expect_refusal(edit world, before, :machine_in_the_way)
+
+  world.run(15)
+  undo_clear(edit world, before)
+  expect world.farm.ground == before.farm.ground and world.farm.crop == before.farm.crop
+}
+
+test "a tree doesn't come back under a machine, but a track does" {
+  var world = as_page_opens()
+  with_trees = clear_line(edit world, at(50, 24), at(56, 24))
+  drive_to(edit world, 11, at(53, 24))
+  expect_refusal(edit world, with_trees, :machine_in_the_way)
+
+  with_track = clear_line(edit world, at(50, 21), at(55, 21))
+  drive_to(edit world, 11, at(53, 21))
+  undo_clear(edit world, with_track)
+  expect Land.of(world) == Land.of(with_track)
+}
+
+test "a driver whose way is shut by what comes back goes round" {
+  var world = with_one_field()
+  before = clear_field(edit world, at(60, 20))
+  traffic.send_to(edit world, cart, :parking, Goal { cells: [at(75, 20)] })
+  straight = world.drivers[cart].route.size
+  undo_clear(edit world, before)
+  expect world.drivers[cart].route.size > straight
+}
+
+test "an undo is refused while the silos can't cover the crop, and not once they just can" {
+  var world = with_one_field()
+  before = clear_field(edit world, at(60, 20))
+  world.farm.sow(at(0, 0), world.farm.silos - before.farm.tally().standing)
+  world.farm.sow(at(1, 0), 1)
+  expect_refusal(edit world, before, :too_little_grain)
+
+  world.farm.uproot(at(1, 0))
+  undo_clear(edit world, before)
+  expect world.farm.silos == 0 and crop_in(world, 0) == crop_in(before, 0)
+}
