@@ -85,9 +85,16 @@ fn machine_needed(world: World, plot: Plot) -> Kind? {
 
 // Seed only comes back once its whole field has been sown and cut. So if the drills started on more
 // than the farm's grain would cover, they could wait for each other forever.
-fn has_seed_for(world: World, field: Field) -> Bool {
-  being_sown = world.ids_of(:drill).filter_map(id => world.drivers[id].job.field())
-  being_sown.sum(seed_for) + seed_for(field) <= total_grain
+pub fn has_seed_for(world: World, field: Field) -> Bool {
+  drilled = world.ids_of(:drill).filter_map(id => world.drivers[id].job.field())
+  being_sown = world.plots.filter(plot => drilled.has(plot.field) or is_part_sown(world, plot))
+  being_sown.filter(plot => plot.field != field).sum(plot => seed_for(plot.field)) + seed_for(field)
+    <= total_grain
+}
+
+// A drill always begins with the first cell. Only an undo leaves such a field without its drill.
+pub fn is_part_sown(world: World, plot: Plot) -> Bool {
+  plot.stage is :stubble(_) and world.farm.crop_at(plot.field.cell(0, 0)) > 0
 }
 
 // A combine that's more than half full from its last field goes to the silos first.
@@ -134,9 +141,10 @@ pub fn work(edit world: World, id: MachineId, course: Course, step: Int) {
 }
 
 // A drill waits if another machine is on the cell that it's sowing, or if the silos have run out.
+// It passes over any cell that's sown already.
 fn sow(edit world: World, id: MachineId, course: Course, step: Int) {
   cell = world.footprint(id).cell
-  needs_seed = course.is_in_row(step - 1)
+  needs_seed = course.is_in_row(step - 1) and world.farm.crop_at(cell) == 0
   may_go_on = (not needs_seed or can_sow(world, cell)) and traffic.has_way(edit world, id)
   if not world.drivers[id].roll(sowing_speed, may_go_on) { return }
 

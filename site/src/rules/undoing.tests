@@ -154,3 +154,71 @@ test "an undo is refused while the silos can't cover the crop, and not once they
   undo_clear(edit world, before)
   expect world.farm.silos == 0 and crop_in(world, 0) == crop_in(before, 0)
 }
+
+test "a part-sown field comes back so, and a drill sows just the rest" {
+  set_time_limit(120s)
+  var world = as_page_opens()
+  world.run(130)
+  before = clear_field(edit world, at(30, 35))
+  sown = before.plots[4].field.crop_cells().filter(cell => before.farm.crop_at(cell) > 0)
+  expect 50 <= sown.size <= 65
+  world.run(20)
+  undo_clear(edit world, before)
+  expect crop_in(world, 4) == crop_in(before, 4)
+
+  run_until(edit world, later => later.plots[4].stage is :sown(_))
+  expect crop_in(world, 4) == crop_in(home_farm.new(), 4)
+  expect crop_in(world, 4).count(grain => grain > 0) == 171
+  expect sown.all(cell => world.growth[cell.index()] == before.growth[cell.index()])
+}
+
+// Takes a crop straight to the silos, as if it had just been harvested.
+fn reap(edit world: World, plot: Int) {
+  for cell in world.plots[plot].field.crop_cells() { world.farm.uproot(cell) }
+  world.plots[plot].stage = :stubble(world.now)
+}
+
+// The two need more seed than the farm has. A drill has sown most of the first, so that the silos
+// couldn't cover the second.
+fn with_two_huge_fields() -> World {
+  var world = World { ..World(), carts_on_duty: 6 }
+  for plot, x in [0, 46] {
+    landscaping.add_field(edit world, at(x, 0), at(x + 29, 43))
+    reap(edit world, plot)
+  }
+
+  seed = crop.seed_for(world.plots[1].field)
+  run_until(edit world, later => later.farm.silos < seed - 5_000)
+  world
+}
+
+test "a part-sown field keeps a drill off another that would need its grain, even while it's shut" {
+  set_time_limit(240s)
+  var world = with_two_huge_fields()
+  before = clear_field(edit world, at(10, 10))
+  undo_clear(edit world, before)
+  gates = gates_of(world, 0)
+  landscaping.change_ground(edit world, gates, :toggle_gate)
+  world.run(10)
+  landscaping.change_ground(edit world, gates, :toggle_gate)
+  run_until(edit world, later => later.plots[0].stage is :sown(_))
+  expect crop_in(world, 0).sum() == crop.seed_for(world.plots[0].field)
+  expect crop_in(world, 1).sum() == 0
+}
+
+test "if a drill has started on that other already, the part-sown field is cut, and both are sown" {
+  set_time_limit(240s)
+  var world = with_two_huge_fields()
+  before = clear_field(edit world, at(10, 10))
+  run_until(edit world, later => later.farm.tally().standing > 1_000)
+  run_until(edit world, later => not later.farm.machines.any(its => its.footprint.tail.x < 30))
+  undo_clear(edit world, before)
+  expect crop_in(world, 0) == crop_in(before, 0)
+
+  run_until(edit world, later => crop_in(later, 0).sum() == 0)
+  run_until(edit world, later => later.plots[1].stage is :sown(_))
+  expect crop_in(world, 1).sum() == crop.seed_for(world.plots[1].field)
+  run_until(edit world, later => later.plots[1].stage is :stubble(_))
+  run_until(edit world, later => later.plots[0].stage is :sown(_))
+  expect crop_in(world, 0).sum() == crop.seed_for(world.plots[0].field)
+}
