@@ -38,7 +38,7 @@ fn interest(job: Job) -> Int {
   match job {
     :to_meeting(_) | :alongside(_) => 3
     :working(_, _) => 2
-    :to_field(_) | :to_silos | :tipping => 1
+    :to_field(_) | :to_silos | :tipping | :leaving_crop => 1
     :idle | :parking => 0
   }
 }

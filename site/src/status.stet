@@ -34,7 +34,7 @@ pub fn describe(world: World, combine: MachineId) -> Text {
     :working(course, step) => describe_work(world, combine, course, step)
     :to_field(_) if formation.is_held_up(world, combine) => "Held up"
     :to_field(_) => "Off to a field"
-    :to_silos | :tipping | :parking => "Heading home"
+    :to_silos | :tipping | :parking | :leaving_crop => "Heading home"
     _ if yard.area.has(world.footprint(combine).cell) => "Parked"
     _ if is_shut_in(world, world.footprint(combine).next) => "Shut in"
     else => "Heading home"

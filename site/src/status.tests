@@ -6,6 +6,7 @@ import ./rules/drawn_farms { change_squads, drawn_farm, meddle }
 import ./rules/helpers { as_page_opens, await_worker, run_until, with_one_field, with_wide_field }
 import ./rules/landscaping
 import ./rules/plain
+import ./rules/undoing
 
 test "a combine counts down to its stop, waits there, and unloads once there's a cart" {
   var world = World { ..with_one_field(), carts_on_duty: 0 }
@@ -27,6 +28,20 @@ test "a combine whose field has just been cleared is heading home, and isn't shu
   combine = await_worker(edit world, 0)
   landscaping.remove_field(edit world, world.footprint(combine).next)
   expect describe(world, combine) == "Heading home"
+}
+
+test "nor is one that's in the crop when its field is brought back" {
+  var world = with_one_field()
+  combine = await_worker(edit world, 0)
+  world.run(5)
+  before = copy world
+  landscaping.remove_field(edit world, world.footprint(combine).next)
+  undoing.undo_clear(edit world, before)
+  expect world.farm.crop_at(world.footprint(combine).next) > 0
+  for _ in 0..2 * ticks_per_second {
+    expect describe(world, combine) == "Heading home"
+    world.tick()
+  }
 }
 
 test "a combine that has finished its field is shut in until the gate is opened" {

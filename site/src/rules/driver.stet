@@ -30,6 +30,7 @@ pub type Job =
   | alongside(Meeting)
   | to_silos
   | tipping
+  | leaving_crop
 
 pub fn Job.meeting(self) -> Meeting? {
   match self {

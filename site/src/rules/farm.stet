@@ -150,7 +150,7 @@ pub fn Farm.drive(edit self, id: MachineId, heading: Heading) -> Bool {
   true
 }
 
-// Moves a combine or a drill along its row, where there may be crop.
+// Moves a combine or a drill along its row or out of it, where there may be crop.
 pub fn Farm.drive_in_row(edit self, id: MachineId, to: Cell) {
   require @machines[id].kind != :cart
   require @machines[id].footprint.next.steps_to(to) == 1

@@ -6,7 +6,7 @@ import ./farm { total_grain }
 import ./field { Field }
 import ./forecast
 import ./formation
-import ./grid { Cell }
+import ./grid { Cell, Heading }
 import ./joining
 import ./machine { Kind, MachineId, fleet_size }
 import ./routes { Goal, Survey, cell_length }
@@ -230,10 +230,39 @@ fn has_room(world: World, id: MachineId, course: Course, step: Int) -> Bool {
 fn take_step(edit world: World, id: MachineId, course: Course, step: Int) {
   from = world.footprint(id).next
   next = if from == course.cell_at(step) { step + 1 } else { step }
-  to = from.neighbor(from.heading_to(course.cell_at(next))) else panic("a course leaves the map")
+  drive_in_field(edit world, id, from.heading_to(course.cell_at(next)))
+  world.drivers[id].job = :working(course, next)
+}
+
+fn drive_in_field(edit world: World, id: MachineId, heading: Heading) {
+  to = world.footprint(id).next.neighbor(heading) else panic("a machine drove off the map")
   world.farm.drive_in_row(id, to)
   world.drivers[id].remaining += traffic.crossing_length(world.footprint(id))
-  world.drivers[id].job = :working(course, next)
+}
+
+// No route starts in standing crop, so a combine or a drill that an undo has left there first drives
+// over it to bare ground.
+pub fn leave_crop(edit world: World, id: MachineId) {
+  footprint = world.footprint(id)
+  if world.farm.crop_at(footprint.next) == 0 { return world.drivers[id].stand_down() }
+  may_go_on = traffic.has_way(edit world, id)
+  if not world.drivers[id].roll(mowing_speed, may_go_on) { return }
+
+  way_out = Heading.all.min_by(
+    heading => crop_ahead(world, footprint.next, heading) + footprint.heading().turn_to(heading)
+  )
+  drive_in_field(edit world, id, way_out else panic("there are no headings"))
+}
+
+// How many cells of crop there are in a line, before the first that's bare.
+fn crop_ahead(world: World, from: Cell, heading: Heading) -> Int {
+  var count = 0, cell = from
+  while world.farm.crop_at(cell) > 0 {
+    cell = cell.neighbor(heading) else panic("a field has no headland")
+    count += 1
+  }
+
+  count
 }
 
 fn finish_field(edit world: World, id: MachineId, field: Field, stage: Stage) {

@@ -13,12 +13,12 @@ const grain_tipped_per_tick = 120
 // A cart sets off this much sooner than it strictly has to, for corners and traffic.
 const spare_ticks = 4 * ticks_per_second
 
-// README.md's meaning of "free". No cart is ever given a field to work.
+// README.md's meaning of "free". No cart is ever given a field to work, or is in the crop.
 spec fn is_free_cart(world: World, id: MachineId) -> Bool {
   machine = world.farm.machines[id]
   job = world.drivers[id].job
   is_on_duty = yard.number_of(id) <= world.carts_on_duty
-  is_busy = job.meeting() is not none or job == :tipping or job.field() is not none
+  is_busy = job.meeting() is not none or job is :tipping | :leaving_crop or job.field() is not none
   machine.kind == :cart
     and is_on_duty
     and not is_busy

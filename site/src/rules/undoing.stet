@@ -5,7 +5,7 @@ import ./farm { Farm }
 import ./fieldwork
 import ./grid { Cell, whole_map }
 import ./landscaping { Refusal }
-import ./machine { Machine }
+import ./machine { Machine, fleet_size }
 import ./world { World }
 
 // Clearing leaves `growth` alone, so the crop ripens when it would have.
@@ -13,6 +13,11 @@ pub fn undo_clear(edit world: World, before: World) {
   restore_cells(edit world.farm, before.farm)
   world.plots = before.plots.map(was => restored_plot(world, was))
   landscaping.replan(edit world)
+  for id in 0..fleet_size {
+    if world.farm.crop_at(world.footprint(id).next) > 0 and world.drivers[id].job == :idle {
+      world.drivers[id].job = :leaving_crop
+    }
+  }
 }
 
 fn restore_cells(edit farm: Farm, before: Farm) {

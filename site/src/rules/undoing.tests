@@ -222,3 +222,34 @@ test "if a drill has started on that other already, the part-sown field is cut, 
   run_until(edit world, later => later.plots[0].stage is :sown(_))
   expect crop_in(world, 0).sum() == crop.seed_for(world.plots[0].field)
 }
+
+test "a combine or a drill that the crop comes back under drives out, and leaves the crop alone" {
+  var world = World { ..with_one_field(), carts_on_duty: 0 }
+  before = clear_field(edit world, at(60, 20))
+  (id, cell) = (each(0, 12), each(at(55, 18), at(54, 20), at(61, 21), at(71, 23)))
+  drive_to(edit world, id, cell)
+  undo_clear(edit world, before)
+  expect world.farm.crop == before.farm.crop
+
+  // The crop isn't ripe until then, so no other machine comes.
+  world.run(4)
+  expect world.farm.is_open(world.footprint(id).next)
+  run_until(edit world, later => later.farm.is_open(later.footprint(id).tail))
+  expect world.farm.crop == before.farm.crop and world.farm.machines[id].grain == 0
+}
+
+test "a field that's cleared under its combine comes back at once, and is cut and sown again" {
+  set_time_limit(240s)
+  var world = as_page_opens()
+  before = clear_field(edit world, at(10, 10))
+  undo_clear(edit world, before)
+  expect world.farm == before.farm and world.drivers[0].job == :leaving_crop
+
+  // The row beside it is bare, so it needn't go far.
+  world.run(2)
+  expect world.drivers[0].job != :leaving_crop and crop_in(world, 0) == crop_in(before, 0)
+  run_until(edit world, later => later.plots[0].stage is :stubble(_))
+  expect crop_in(world, 0).sum() == 0
+  run_until(edit world, later => later.plots[0].stage is :sown(_))
+  expect crop_in(world, 0) == crop_in(home_farm.new(), 0)
+}

@@ -88,6 +88,7 @@ fn World.do_job(edit self, id: MachineId) {
     :alongside(meeting) => rendezvous.run_alongside(edit self, id, meeting)
     :to_silos => haulage.drive_to_silos(edit self, id)
     :tipping => haulage.tip(edit self, id)
+    :leaving_crop => fieldwork.leave_crop(edit self, id)
   }
 }
 
