@@ -16,8 +16,9 @@ const cells_to_clear_headland = 3
 
 pub fn must_wait(world: World, id: MachineId) -> Bool {
   match world.drivers[id].job {
-    :working(course, step) =>
-      not has_bare_lane(world, course, step) or waits_in_file(world, id, course, step)
+    :working(course, step) => not has_bare_lane(world, course, step)
+      or is_too_near_mate(world, course, step)
+      or waits_in_file(world, id, course, step)
     :to_field(posting) => waits_on_the_way(world, id, posting.field, posting.pass)
     else => false
   }
@@ -48,6 +49,23 @@ fn has_bare_lane(world: World, course: Course, step: Int) -> Bool {
   }
 
   true
+}
+
+// After an undo, a mate may be passing over a row that's bare already. It gets the same room as if
+// it were cutting.
+fn is_too_near_mate(world: World, course: Course, step: Int) -> Bool {
+  if not course.is_in_row(step) { return false }
+  field = course.field
+  for mate in world.drivers {
+    :working(theirs, their_step) = mate.job else continue
+    if theirs.field != field or theirs.row_at(their_step) != course.row_at(step) - 1 { continue }
+    cells_done = field.offset_at(their_step) - (if mate.remaining > 0 { 1 } else { 0 })
+    is_same_pass = field.pass_at(their_step) == field.pass_at(step)
+    return cells_done < field.length
+      and (not is_same_pass or cells_done <= field.offset_at(step) + least_gap)
+  }
+
+  false
 }
 
 fn waits_in_file(world: World, id: MachineId, course: Course, step: Int) -> Bool {

@@ -3,6 +3,7 @@
 import ./field { Field }
 import ./grid { Cell }
 import ./machine { MachineId }
+import ./undoing
 import ./world { World, ticks_per_second }
 import ./yard
 
@@ -10,10 +11,21 @@ import ./yard
 // being cut.
 pub data Cut { combine: MachineId, cell: Cell, forward: Int, tick: Int, gap: Int? }
 
-pub data Onlooker { world: World, cuts: List<Cut> = [] }
+// `stranded` has the combines that an undo left in the crop, until they're out of it.
+pub data Onlooker { world: World, cuts: List<Cut> = [], stranded: List<MachineId> = [] }
 
 fn field_of(world: World, id: MachineId) -> Field? {
   if world.drivers[id].job is :working(course, _) { course.field } else { none }
+}
+
+fn is_in_crop(world: World, id: MachineId) -> Bool {
+  [world.footprint(id).cell, world.footprint(id).next].any(cell => world.farm.crop_at(cell) > 0)
+}
+
+pub fn Onlooker.undo_clear(edit self, before: World) {
+  undoing.undo_clear(edit @world, before)
+  @stranded =
+    @world.ids_of(:combine).filter(id => field_of(@world, id) is none and is_in_crop(@world, id))
 }
 
 pub fn Onlooker.tick(edit self) {
@@ -21,11 +33,13 @@ pub fn Onlooker.tick(edit self) {
   for id in 0..yard.combine_count {
     cell = @world.footprint(id).cell
     if @world.farm.crop_at(cell) == 0 { continue }
+    if @stranded.has(id) and field_of(@world, id) is none { continue }
     field = field_of(@world, id) else panic("an idle combine is in the crop")
     due.push((field, @coming_cut(id, field)))
   }
 
   @world.tick()
+  @stranded = @stranded.filter(id => is_in_crop(@world, id))
   for (field, cut) in due {
     if @world.farm.crop_at(cut.cell) > 0 { continue }
     expect @world.growth[cut.cell.index()].ripe_at <= cut.tick

@@ -1,5 +1,8 @@
+import random { Rng }
+import ./drawn_farms { any_cell, change_squads, drawn_farm, meddle }
 import ./helpers { as_page_opens, await_worker, run_until, with_one_field }
 import ./land { Land }
+import ./onlooker { Onlooker }
 import ./routes { Goal }
 import ./world { ticks_per_second }
 import ./squads
@@ -252,4 +255,89 @@ test "a field that's cleared under its combine comes back at once, and is cut an
   expect crop_in(world, 0).sum() == 0
   run_until(edit world, later => later.plots[0].stage is :sown(_))
   expect crop_in(world, 0) == crop_in(home_farm.new(), 0)
+}
+
+// Clears the only field, and undoes that some moments later, or as soon after as it's allowed.
+fn slip_and_undo(edit watch: Onlooker, edit rng: Rng) {
+  inside = watch.world.plots[0].field.cell_at(0)
+  before = clear_field(edit watch.world, inside)
+  for _ in 0..rng.below(2) * rng.below(8 * ticks_per_second) { watch.tick() }
+  loop {
+    watch.undo_clear(before) catch refusal {
+      expect refusal == :machine_in_the_way
+      expect before.now < watch.world.now < before.now + 60 * ticks_per_second
+      watch.tick()
+      continue
+    }
+
+    expect Land.of(watch.world) == Land.of(before) and watch.world.farm.crop == before.farm.crop
+    return
+  }
+}
+
+// It has from 2 to 10 rows, starts from any corner, and has gates here and there.
+fn with_any_field(edit rng: Rng) -> World {
+  var world = World { ..World(), carts_on_duty: 1 + rng.below(2) * rng.below(6) }
+  (length, row_count) = (12 + rng.below(15), 2 + rng.below(9))
+  (left, top) = (26 - length, rng.below(25))
+  (xs, ys) = ([left, left + length + 3], [top, top + row_count + 3])
+  (x, y) = (rng.below(2), rng.below(2))
+  landscaping.add_field(edit world, at(xs[x], ys[y]), at(xs[1 - x], ys[1 - y]))
+  hedges = world.farm.cells_of(:hedge)
+  for _ in 0..rng.below(4) { world.farm.set_ground(hedges[rng.below(hedges.size)], :gate) }
+  world
+}
+
+test "whenever and however often a field is brought back, it's all cut, and then all sown once" (
+  seed: u32,
+) {
+  set_time_limit(1800s)
+  var rng = random.new(seed)
+  var watch = Onlooker { world: with_any_field(edit rng) }
+  whole_crop = copy watch.world.farm.crop
+  for is_harvest in [true, false] {
+    var slips = 1 + rng.below(4)
+    deadline = watch.world.now + 1_800 * ticks_per_second
+    while (watch.world.plots[0].stage is :sown(_)) == is_harvest {
+      expect watch.world.now < deadline
+      watch.tick()
+      is_at_work = watch.world.drivers.any(driver => driver.job is :working(_, _))
+      if slips > 0 and is_at_work and rng.below(20 * ticks_per_second) == 0 {
+        if rng.below(2) == 0 { change_squads(edit watch.world, edit rng) }
+        slip_and_undo(edit watch, edit rng)
+        slips -= 1
+      }
+    }
+
+    expect watch.cuts.size == whole_crop.count(grain => grain > 0)
+    expect if is_harvest {
+      watch.world.farm.tally().standing == 0
+    } else {
+      watch.world.farm.crop == whole_crop
+    }
+  }
+}
+
+test "on a drawn farm, an undo before time has moved on always puts back all land and grain" (
+  seed: u32,
+) {
+  set_time_limit(900s)
+  var rng = random.new(seed)
+  var world = drawn_farm(edit rng)
+  change_squads(edit world, edit rng)
+  for _ in 0..6 {
+    world.run(rng.below(20))
+    meddle(edit world, edit rng)
+    before = copy world
+    if rng.below(2) == 0 and rng.choice(before.plots) is some(plot) {
+      landscaping.remove_field(edit world, plot.field.cell_at(0))
+    } else {
+      line = any_cell(edit rng).line_to(any_cell(edit rng))
+      landscaping.change_ground(edit world, line, :clear) catch :machine_in_the_way {}
+    }
+
+    undo_clear(edit world, before)
+    expect world.farm == before.farm and world.plots == before.plots
+    expect world.growth == before.growth
+  }
 }
