@@ -51,7 +51,7 @@ dt, .fleet small { font-size: 11px; color: inherit; opacity: 0.75; }
 .tank span { display: block; height: 100%; background: #f0c250; }
 [aria-pressed="true"] .tank span { background: white; }
 
-.over-tools { display: grid; grid-template: "start hints zoom" / 116px 1fr 116px; align-items: end; gap: 6px; flex-basis: 100%; }
+.over-tools { display: grid; grid-template: "start hints zoom" / 1fr auto 1fr; align-items: end; gap: 6px; flex-basis: 100%; }
 .hints { display: grid; grid-area: hints; align-items: end; }
 .hint { grid-area: 1 / 1; visibility: hidden; }
 .hint p { width: fit-content; margin: 0 auto; padding: 2px 10px; border-radius: 10px; font-size: 12px; text-align: center; color: #f6efdc; background: rgb(24 28 18 / 0.7); }
@@ -60,7 +60,7 @@ dt, .fleet small { font-size: 11px; color: inherit; opacity: 0.75; }
 .carts { display: flex; align-items: center; justify-content: end; gap: 8px; width: 150px; margin-right: 8px; white-space: nowrap; }
 .carts input { width: 84px; }
 
-.start-over { grid-area: start; justify-self: start; padding: 2px; white-space: nowrap; }
+.going-back { grid-area: start; justify-self: start; padding: 2px; white-space: nowrap; }
 .zoom { grid-area: zoom; justify-self: end; pointer-events: auto; }
 .zoom > * { position: static; }
 
@@ -84,7 +84,7 @@ dt, .fleet small { font-size: 11px; color: inherit; opacity: 0.75; }
 }
 
 @media (max-width: 640px) {
-  .over-tools { grid-template: "hints hints" "start zoom" / 1fr 1fr; }
+  .over-tools { grid-template: "hints hints" "start zoom" / 1fr auto; }
   .toasts { --toasts-inset: auto 1rem 9rem auto; }
   .carts { width: 132px; font-size: 12px; }
   h1 { display: none; }

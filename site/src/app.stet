@@ -15,14 +15,14 @@ import ./rules/landscaping
 import ./saving
 import ./session
 import ./squad_sizes { SquadSizes }
-import ./toolbar { Toolbar, tool_keys }
+import ./toolbar { Toolbar, commands }
 
 // Crop only goes back to the silos uncut when the viewer clears its field.
 claim never uses Farm.uproot except [landscaping.remove_field]
 claim never uses landscaping.remove_field except [session.apply]
 
-// Only a drawing or a yes to starting over can change what's saved.
-claim never uses Storage.set except [session.apply, saving.forget]
+// Only a drawing, an undo or a yes to starting over can change what's saved.
+claim never uses Storage.set except [session.apply, session.undo_clear, saving.forget]
 claim before saving.forget() { dialog.confirm returned true }
 
 // A hidden tab gets no frames, and the world doesn't try to make up for that time.
@@ -81,7 +81,11 @@ view Page() {
 
   <main
     class="dark"
-    on.keydown={if @keys.press(event, tool_keys) is some(tool) { controls.pick(tool) }}
+    on.keydown={match @keys.press(event, commands) {
+      some(:pick(tool)) => controls.pick(tool)
+      some(:undo_clear) => controls.undo_clear()
+      none => {}
+    }}
   >
     <canvas
       role="img"

@@ -111,6 +111,10 @@ fn finish(finished: Sketch) {
   session.apply(finished) catch refusal { toasts.show(refusal.reason, kind: :warning) }
 }
 
+pub fn undo_clear() {
+  session.undo_clear() catch refusal { toasts.show(refusal.reason, kind: :warning) }
+}
+
 pub fn cancel(event: PointerEvent) {
   @pointers.cancel(event)
   @sketch = none

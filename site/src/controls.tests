@@ -123,3 +123,24 @@ test "on a phone and on a laptop, all six tools fit, and a tap on a field's size
       == List<Text>.filled_by(6, other => if other <= k { "2" } else { "1" })
   }
 }
+
+test "on a phone and on a laptop, Undo clear is beside Start over, and can be reached by keyboard" {
+  set_time_limit(720s)
+  (width, height) = each((390, 580), (1280, 760))
+  tab = open_window(width, height)
+  (start_over, undo) = (tab.bounding_box("Start over"), tab.bounding_box("Undo clear"))
+  expect undo.y == start_over.y and 0 <= undo.x - start_over.x - start_over.width < 10
+  expect undo.x + undo.width <= F64(width) and undo.y + undo.height <= F64(height)
+
+  // The two corners get a piece of track each, and the second is the last to be cleared.
+  expect has_whole_map_in(tab, clear_strip(tab))
+  tab.press_in("Start over", "tab")
+  expect tab.is_focused("Undo clear")
+  tab.press("enter")
+  land = json.try_decode<Land>(tab.stored(:local, "land") else "") else panic("nothing is saved")
+  expect land.ground.first() == :meadow and land.ground.last() == :track
+
+  // The keys still work, though the button that had the focus is greyed out.
+  tab.press("g")
+  expect tab.is_disabled("Undo clear") and tab.attribute("Gate", "aria-pressed") == "true"
+}

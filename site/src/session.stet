@@ -1,8 +1,10 @@
 // The world that the page is showing, and the clock that drives it.
 import ./picture/animation { Animation }
 import ./picture/marks { Mark }
+import ./rules/farm { Ground }
 import ./rules/home_farm
 import ./rules/land { Land }
+import ./rules/undoing
 import ./rules/world { World, ticks_per_second }
 import ./saving
 import ./sketch { Sketch }
@@ -18,6 +20,10 @@ pub var speed = 1
 pub var times_started_over = 0
 var unspent_ms = tick_ms / 4.0
 
+// The world just before the last change to the land, if that was a Clear.
+var before_clear: World? = none
+pub live can_undo_clear = @before_clear is not none
+
 task open_saved_farm { open_mid_harvest(saving.load()) }
 
 fn open_mid_harvest(take fresh: World) {
@@ -31,6 +37,7 @@ pub fn start_over() {
   carts_on_duty = @world.carts_on_duty
   open_mid_harvest(home_farm.new())
   @world.carts_on_duty = carts_on_duty
+  @before_clear = none
   @times_started_over += 1
 }
 
@@ -64,9 +71,23 @@ pub fn set_carts_on_duty(count: Int) { @world.carts_on_duty = count }
 
 // A sketch that changes nothing isn't saved, since another tab's land may be newer.
 pub fn apply(sketch: Sketch) {
-  before = Land.of(@world)
+  before = copy @world
   sketch.apply(edit @world)
-  after = Land.of(@world)
-  @animation.trail.wipe_changes(before.ground, after.ground)
-  if after != before { saving.save(after) }
+  if Land.of(@world) == Land.of(before) { return }
+  keep_change(before.farm.ground)
+  @before_clear = if sketch.tool == :clear { before } else { none }
+}
+
+// If this is refused, it's still on offer.
+pub fn undo_clear() {
+  before = @before_clear else return
+  cleared_ground = copy @world.farm.ground
+  undoing.undo_clear(edit @world, before)
+  keep_change(cleared_ground)
+  @before_clear = none
+}
+
+fn keep_change(old_ground: [Ground]) {
+  @animation.trail.wipe_changes(old_ground, @world.farm.ground)
+  saving.save(Land.of(@world))
 }

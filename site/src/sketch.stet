@@ -24,7 +24,7 @@ const refused_color = srgb(0xff5a48)
 const stride: F32 = 1.9
 
 // `path` is the line that has been drawn from `start`, and `pointer` is the cell under the pointer.
-pub type Sketch { tool: Tool, start: Cell, path: List<Cell>, pointer: Cell }
+pub type Sketch { pub readonly tool: Tool, start: Cell, path: List<Cell>, pointer: Cell }
 
 pub fn Sketch.new(tool: Tool, at: Vec2) -> Sketch {
   start = cell_under(at)

@@ -7,9 +7,15 @@ import ./rules/yard
 import ./session
 import ./sketch { Tool }
 
+pub type Shortcut = pick(Tool) | undo_clear
+
+pub const commands: List<Command<Shortcut>> =
+  Tool.all.map(command_for) + [Command { id: Shortcut.undo_clear, label: "Undo clear", keys: "mod+z" }]
+
 // Each tool's key is its first letter.
-pub const tool_keys: List<Command<Tool>> =
-  Tool.all.map(tool => Command { id: tool, label: tool.label, keys: tool.name.first_bytes(1) })
+fn command_for(tool: Tool) -> Command<Shortcut> {
+  Command { id: :pick(tool), label: tool.label, keys: tool.name.first_bytes(1) }
+}
 
 table icon_of(tool: Tool) -> icons.Drawing {
   :look  => icons.hand
@@ -29,9 +35,18 @@ table keys_hint(tool: Tool) -> Str {
 pub view Toolbar() {
   <footer class="toolbar">
     <div class="over-tools">
-      <div class="panel start-over">
+      <div class="panel going-back">
         <button class="ghost small" on.click={controls.ask_to_start_over()}>
           <Icon name={icons.rotate_ccw}/>"Start over"
+        </button>
+        <button
+          class="ghost small"
+          disabled={not session.can_undo_clear}
+          data-tip="Take back the last Clear"
+          data-tip-keys="Ctrl+Z"
+          on.click={controls.undo_clear()}
+        >
+          <Icon name={icons.undo_2}/>"Undo clear"
         </button>
       </div>
       <Hints/>

@@ -36,8 +36,9 @@ pub fn Mote.is_over(self, now: Int) -> Bool { now >= @born + @life }
 pub fn emit(edit motes: List<Mote>, world: World, rigs: [Rig], id: MachineId) {
   (driver, now) = (world.drivers[id], world.now)
   seed = (now * fleet_size + id) * 8
-  is_cutting =
-    world.farm.machines[id].kind == :combine and driver.job != :leaving_crop and world.farm.crop_at(world.footprint(id).cell) > 0
+  is_cutting = world.farm.machines[id].kind == :combine
+    and driver.job != :leaving_crop
+    and world.farm.crop_at(world.footprint(id).cell) > 0
   if is_cutting and driver.speed > 0 {
     motes.push(chaff(rigs[id], now, seed))
     if now % 5 == 0 {

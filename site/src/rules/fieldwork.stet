@@ -240,8 +240,8 @@ fn drive_in_field(edit world: World, id: MachineId, heading: Heading) {
   world.drivers[id].remaining += traffic.crossing_length(world.footprint(id))
 }
 
-// No route starts in standing crop, so a combine or a drill that an undo has left there first drives
-// over it to bare ground.
+// No route starts in standing crop, so a combine or a drill that an undo has left there first
+// drives over it to bare ground.
 pub fn leave_crop(edit world: World, id: MachineId) {
   footprint = world.footprint(id)
   if world.farm.crop_at(footprint.next) == 0 { return world.drivers[id].stand_down() }
