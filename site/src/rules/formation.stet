@@ -110,7 +110,7 @@ fn waits_on_the_way(world: World, id: MachineId, field: Field, pass: Int) -> Boo
     return not squads.have_turned(places, pass)
       or places.any(
         mate => [mine.tail, mine.last, mine.cell, mine.next].any(
-          cell => world.footprint(mate.id).covers(cell)
+          cell => world.footprint(mate.id).covers(cell) or is_still_to_pass(field, mate, cell)
         )
       )
   }
@@ -137,6 +137,15 @@ fn is_in_turn(world: World, place: Place, pass: Int, cell: Cell) -> Bool {
   step = course.field.first_step_of(pass)
   from = if place.pass == pass { world.footprint(place.id).next } else { course.cell_at(step - 1) }
   Area.between(from, course.cell_at(step)).has(cell)
+}
+
+// Whether a cell is in the part of its row that a combine has yet to come to. A newcomer can only
+// be there after an undo, when that may be bare.
+fn is_still_to_pass(field: Field, place: Place, cell: Cell) -> Bool {
+  start = field.first_step_of(place.pass) + 1
+  (from, to) = (start + max(place.offset, 0), start + field.length - 1)
+  from <= to
+    and Area.between(field.level_with(from, place.row), field.level_with(to, place.row)).has(cell)
 }
 
 fn is_under(footprint: Footprint, cell: Cell) -> Bool {

@@ -73,6 +73,12 @@ fn Onlooker.gap(self, id: MachineId, mate: MachineId, field: Field) -> Int? {
   ((column, row), (their_column, their_row)) =
     (place_in(field, mine.cell), place_in(field, theirs.cell))
   is_cutting = [theirs.cell, theirs.next].any(cell => @world.farm.crop_at(cell) > 0)
+
+  // One that has come over bare rows to join may still be making for the headland.
+  if @world.drivers[id].job is :working(course, step) and step == course.first_step() {
+    return none
+  }
+
   if their_row != row - 1 or not (0 <= column < field.length) or not is_cutting { return none }
   (their_column - column) * @forward(id, field) * 1_000
     + @world.drivers[id].remaining

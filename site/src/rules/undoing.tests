@@ -257,9 +257,9 @@ test "a field that's cleared under its combine comes back at once, and is cut an
   expect crop_in(world, 0) == crop_in(home_farm.new(), 0)
 }
 
-// Clears the only field, and undoes that some moments later, or as soon after as it's allowed.
-fn slip_and_undo(edit watch: Onlooker, edit rng: Rng) {
-  inside = watch.world.plots[0].field.cell_at(0)
+// Clears a field, and undoes that some moments later, or as soon after as it's allowed.
+fn slip_and_undo(edit watch: Onlooker, edit rng: Rng, plot: Int = 0) {
+  inside = watch.world.plots[plot].field.cell_at(0)
   before = clear_field(edit watch.world, inside)
   for _ in 0..rng.below(2) * rng.below(8 * ticks_per_second) { watch.tick() }
   loop {
@@ -270,7 +270,8 @@ fn slip_and_undo(edit watch: Onlooker, edit rng: Rng) {
       continue
     }
 
-    expect Land.of(watch.world) == Land.of(before) and watch.world.farm.crop == before.farm.crop
+    expect Land.of(watch.world) == Land.of(before)
+    expect crop_in(watch.world, plot) == crop_in(before, plot)
     return
   }
 }
@@ -288,10 +289,7 @@ fn with_any_field(edit rng: Rng) -> World {
   world
 }
 
-test "whenever and however often a field is brought back, it's all cut, and then all sown once" (
-  seed: u32,
-) {
-  set_time_limit(1800s)
+fn expect_cut_and_sown_despite_slips(seed: Int) {
   var rng = random.new(seed)
   var watch = Onlooker { world: with_any_field(edit rng) }
   whole_crop = copy watch.world.farm.crop
@@ -314,6 +312,43 @@ test "whenever and however often a field is brought back, it's all cut, and then
       watch.world.farm.tally().standing == 0
     } else {
       watch.world.farm.crop == whole_crop
+    }
+  }
+}
+
+test "whenever and however often a field is brought back, it's all cut, and then all sown once" (
+  seed: u32,
+) {
+  set_time_limit(1800s)
+  expect_cut_and_sown_despite_slips(seed)
+}
+
+test "mates that come over bare rows to join don't end up in each other's way" {
+  set_time_limit(120s)
+  expect_cut_and_sown_despite_slips(each(5, 1_014, 1_724, 3_520, 4_149))
+}
+
+test "on a drawn farm, every field is still cut and sown again after many slips" {
+  set_time_limit(900s)
+  var rng = random.new(each(0..6))
+  var watch = Onlooker { world: World { ..drawn_farm(edit rng), carts_on_duty: 1 + rng.below(6) } }
+  for _ in 0..8 {
+    change_squads(edit watch.world, edit rng)
+    watch.run(rng.below(60))
+    plot = rng.below(watch.world.plots.size)
+    slip_and_undo(edit watch, edit rng, plot: plot)
+  }
+
+  var turns = watch.world.plots.map(_ => 0)
+  while turns.any(count => count < 2) {
+    expect watch.world.now < 7_200 * ticks_per_second
+    stages = watch.world.plots.map(plot => plot.stage)
+    watch.run(1)
+    for k, plot in watch.world.plots {
+      if plot.stage == stages[k] { continue }
+      turns[k] += 1
+      expect crop_in(watch.world, k).sum()
+        == if plot.stage is :sown(_) { crop.seed_for(plot.field) } else { 0 }
     }
   }
 }
