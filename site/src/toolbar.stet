@@ -9,8 +9,8 @@ import ./sketch { Tool }
 
 pub type Shortcut = pick(Tool) | undo_clear
 
-pub const commands: List<Command<Shortcut>> =
-  Tool.all.map(command_for) + [Command { id: Shortcut.undo_clear, label: "Undo clear", keys: "mod+z" }]
+pub const commands: List<Command<Shortcut>> = Tool.all.map(command_for)
+  + [Command { id: Shortcut.undo_clear, label: "Undo clear", keys: "mod+z" }]
 
 // Each tool's key is its first letter.
 fn command_for(tool: Tool) -> Command<Shortcut> {

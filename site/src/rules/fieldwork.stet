@@ -143,6 +143,14 @@ pub fn work(edit world: World, id: MachineId, course: Course, step: Int) {
 // A drill waits if another machine is on the cell that it's sowing, or if the silos have run out.
 // It passes over any cell that's sown already.
 fn sow(edit world: World, id: MachineId, course: Course, step: Int) {
+  // No cell is sown twice, and so none has its ripening put off.
+  claim every sown: Cell {
+    if (old world.farm).crop_at(sown) > 0 {
+      world.farm.crop_at(sown) == (old world.farm).crop_at(sown)
+        and world.growth.get(sown.index()) == (old world.growth).get(sown.index())
+    }
+  }
+
   cell = world.footprint(id).cell
   needs_seed = course.is_in_row(step - 1) and world.farm.crop_at(cell) == 0
   may_go_on = (not needs_seed or can_sow(world, cell)) and traffic.has_way(edit world, id)
@@ -243,6 +251,8 @@ fn drive_in_field(edit world: World, id: MachineId, heading: Heading) {
 // No route starts in standing crop, so a combine or a drill that an undo has left there first
 // drives over it to bare ground.
 pub fn leave_crop(edit world: World, id: MachineId) {
+  claim world.farm.crop == old world.farm.crop
+
   footprint = world.footprint(id)
   if world.farm.crop_at(footprint.next) == 0 { return world.drivers[id].stand_down() }
   may_go_on = traffic.has_way(edit world, id)
