@@ -87,7 +87,6 @@ fn restore_cells(edit farm: Farm, before: Farm) {
 
   if refusal_for(farm, before) is some(refusal) { fail refusal }
   for index, ground in before.ground {
-    invariant farm.machines == old farm.machines
     invariant farm.silos == old farm.silos - crop_due(old farm, before, index)
     invariant every k in 0..cell_count {
       farm.ground[k] == if k < index { before.ground[k] } else { (old farm).ground[k] }
@@ -110,7 +109,6 @@ fn refusal_for(farm: Farm, before: Farm) -> Refusal? {
 
   var grain_needed = 0
   for index, ground in before.ground {
-    invariant grain_needed == crop_due(farm, before, index)
     invariant every cell: Cell {
       if cell.index() < index { not is_blocked(farm, before, cell) }
     }
