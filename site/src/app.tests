@@ -530,3 +530,26 @@ test "the picture opens on the saved land, and starting over leaves no trace of 
   lose_gpu_for_a_while(tab)
   for k, at in places { expect color(tab, at) == before[k] }
 }
+
+test "an undo says when a machine is in the way, and later brings back the field as it looked" {
+  set_time_limit(1440s)
+  tab = open_farm()
+  tab.press("c")
+  drag(tab, vec2(10.5, 10.5), vec2(10.5, 10.5))
+  let_go(tab)
+  expect is_green(color(tab, vec2(10, 7))) and is_green(color(tab, vec2(10, 15.1)))
+
+  // The machines are now crossing the line of the hedge, on their way home.
+  skip(tab, 5 * ticks_per_second)
+  saved = tab.stored(:local, "land")
+  tab.click("Undo clear")
+  expect tab.is_visible("A machine is in the way. Try again once it has passed.")
+  expect tab.is_enabled("Undo clear") and tab.stored(:local, "land") == saved
+
+  skip(tab, 5 * ticks_per_second)
+  tab.set_gpu_drawing(true)
+  tab.press("ctrl+z")
+  skip(tab, 2)
+  expect is_gold(color(tab, vec2(10, 7))) and is_stubble(color(tab, vec2(10, 15.1)))
+  expect tab.is_disabled("Undo clear")
+}
