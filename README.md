@@ -29,8 +29,8 @@ Fields get combines and drills in the order that they've waited. A drill doesn't
 
 - **The offer.** It takes back the last tap or drag with Clear that changed something, with any tool picked and while paused. There's one step, and no redo. Any other change to the land ends the offer, including a squad's size, and so do Start over and a reload. A drawing that's refused or changes nothing doesn't.
 - **What comes back.** Tracks, gates and trees do, and so does a field with its hedge, gates, starting corner, squad size and place among the others. Its crop is as it stood, cell for cell, and ripens when it would have. Wheel marks don't return.
-- **Work goes on.** The field gets its combines or its drill as any other does. They start again from the first row, and pass over what's done. No cell is sown twice. A combine or a drill that the crop has come back under drives out by a short way, without cutting or sowing. One that's now behind shut gates stays there until a gate is opened.
-- **It can be refused for now,** with a message, though never if the farm has been paused since the Clear. Nothing changes then, and the offer stands. The ticket leaves these cases out:
+- **Work goes on.** The field gets its combines or its drill as any other does. They start again from the first row, and pass over what's done, where a squad keeps its usual gaps. No cell is sown twice. A combine or a drill that the crop has come back under drives out by a short way, without cutting or sowing. Any machine that's now behind shut gates stays there until a gate is opened.
+- **It can be refused for now,** with a message, though never if the farm has stayed paused since the Clear. Nothing changes then, and the offer stands. The ticket leaves these cases out:
   - A cart is where crop would come back (rule 2), or any machine is where a hedge or a tree would, and couldn't drive on.
   - Drills have used so much grain since then that the silos can't cover the crop (rule 1).
 - **A part-sown field** counts as being sown while it waits for its drill. If drills have meanwhile started on so much that the farm's grain can't cover it too, they could wait for each other forever. So then it's harvested as it stands, and sown afresh after that.
@@ -79,7 +79,9 @@ The files named here are in rules/. Rules 1 and 2 hold of any farm, including on
 - **Rule 9,** for each tick of mowing. A combine doesn't go on into a cell of its row unless that's ripe, and the row before is bare from beside it to 4 cells farther on, or to its end (fieldwork.stet). That it cuts no other cells, and that nothing is sown there meanwhile, are only tested.
 - **Parts of rule 10.** When the rows that are left are shared out, each goes to exactly one combine (squads.stet). When a cart is reconsidered, it only stays with a held-up combine to finish unloading it, or if every full mate has a cart (haulage.stet). That this happens each second, and rule 10 itself, are only tested.
 - **"Held up."** A combine has that label exactly when it's standing, has to wait for a mate, and is neither full nor unloading (../status.stet). When it has to wait is only tested, apart from rule 9.
-- **Start over.** The saved land is only forgotten after a yes, and nothing else but a drawing or a tap with a tool writes to the browser's storage (../app.stet).
+- **Rule 12.** Given the farm as it was before the Clear, an undo makes the land the same as that. Each cell whose ground comes back gains just the crop that it had, and no other cell's crop changes. Nor do the clock, any time of ripening, or any machine's place or load. It's refused exactly in the cases given above, and then nothing changes (undoing.stet). That the page keeps the right farm to go back to, and when the offer ends, are only tested.
+- **"No cell is sown twice."** A drill never changes the crop of a cell that has one, or when that ripens. A machine that's driving out of the crop doesn't change any either (fieldwork.stet).
+- **Start over.** The saved land is only forgotten after a yes, and nothing else but a drawing, a tap with a tool or an undo writes to the browser's storage (../app.stet).
 - **"Shut in."** A combine that's idle outside the yard has that label exactly when there's no way to it from the pit. One that's forecast to have stopped, and isn't unloading, reads "Full, shut in" if there's no way from the pit to the cell just behind its nose, and "Full, stopped" if there is (../status.stet). That a cart could then get into its field, or couldn't, is only tested.
 
 ### What's checked as it runs
@@ -95,6 +97,7 @@ A "drawn farm" here has random fields and tracks. Most tests then change it as a
 - **Squads.** An onlooker checks every tick of most of their tests for rule 9, for the gap of 4 cells, and that no two mates at work overlap (onlooker.tests). Other tests cover who is sent, joining wherever the gates are, leaving, the gap of 8, and that each combine is unloaded on the move.
 - **Rule 10,** with one cart, on random fields whose size is changed at random times.
 - **Rule 11.** Every machine's place and load, in every tick, is compared with a record of the earlier program, on the opening farm and on six drawn ones.
+- **Rule 13,** on random fields and drawn farms that are cleared and brought back several times, with the onlooker watching, and on two fields that need more seed than the farm has. That an undo is never refused before time has moved on, and that machines get out of the crop.
 - That a route is found wherever there's a way, and ends at its goal. That drivers plan again after each change to the land.
 - That in each tick of the opening farm's first 15 minutes, with four carts or none, the silos gain just what's tipped less what's sown, and crop only falls under a combine, by what the machines gain.
 - That a cart arrives in time and on the cut side. With four carts on the farm that the page opens with, combines stand still for less than 0.5% of their first 15 minutes of work.
@@ -109,9 +112,9 @@ A "drawn farm" here has random fields and tracks. Most tests then change it as a
 
 It's all in site/src.
 
-- **rules/** is the simulation, on a grid and in whole numbers. Start with farm.stet, which owns the grain, and world.stet, which runs a tick. haulage.stet and rendezvous.stet are the carts' work. squads.stet gives each combine its course, formation.stet says when it waits for a mate, and joining.stet where a newcomer goes. land.stet is what's saved, and proofs/ has the lemmas about routes.
+- **rules/** is the simulation, on a grid and in whole numbers. Start with farm.stet, which owns the grain, and world.stet, which runs a tick. haulage.stet and rendezvous.stet are the carts' work. squads.stet gives each combine its course, formation.stet says when it waits for a mate, and joining.stet where a newcomer goes. land.stet is what's saved, undoing.stet takes back a Clear, and proofs/ has the lemmas about routes.
 - **picture/** draws it, starting from scene.stet. There are no images, since every shape is cut out of a quad by its shader.
-- The files beside those are the page. session.stet keeps the world, saving.stet keeps its land in the browser, and controls.stet handles the pointer and the keys.
+- The files beside those are the page. session.stet keeps the world and the offer to undo, saving.stet keeps its land in the browser, and controls.stet handles the pointer and the keys.
 
 saved/, at the top, records the saved land's type, so that no change can make it unreadable unnoticed. The yard, the pond and the trees in home_farm.stet aren't recorded, and moving one would have saved land refused.
 
