@@ -69,18 +69,18 @@ The files named here are in rules/. Rules 1 and 2 hold of any farm, including on
 - **Rule 2.** No cell that a cart covers has any crop in it, and driving never changes the crop. That includes the cells under its trailer, the one that it's about to enter, and those that it brushes on a diagonal (farm.stet, machine.stet).
 - **Rule 3,** for each round of dispatching (haulage.stet, dispatch.stet):
   - It only sends carts that are free, as defined above, and only to a combine that they can reach and that has no cart. If one could have reached a combine that's forecast to stop sooner, another cart is sent there or kept free for it.
-  - No cart or combine is in the plan twice. A combine is only left out if every free cart that could reach it is needed at least as soon elsewhere. It gets the nearest cart that isn't.
-  - A cart in the plan sets off once it's due, provided that the round's searches for routes all find one. It's due, at the latest, when it has a second to spare.
+  - No cart or combine is in the plan twice. A combine is only left out if every free cart that could reach it is needed at least as soon elsewhere. Otherwise it gets the nearest cart that can be spared.
+  - A cart in the plan sets off by the time that it has only a second to spare, as long as every search for a route in that round finds one.
 - **"Reachable."** A cart counts as able to reach a combine exactly when there's a way over open ground to the place where it should line up. Its drive is timed by the quickest such way, leaving out turns and traffic (routes.stet). Choosing that place is only tested.
-- **"Soonest."** The forecast stop is the first step of its course that the combine won't have room for. What it cuts before then fits in its tank, and it never stops with 500 kg more room than the next cell needs. A meeting is never planned for after that stop (forecast.stet). That it keeps no room in hand on its last row, and turning the step into a time, are only tested.
+- **"Soonest."** A combine is forecast to stop at the first cell that it won't have room for, allowing up to 500 kg for a turn. All the crop before that fits in its tank, and a meeting is never planned for after it (forecast.stet). That it really stops there, when it does, and that it allows nothing for a turn on its last row, are only tested.
 - **Rule 5.** When a driver plans again, or its meeting place moves, it gives up the job unless there's a way there. In planning again, it only gives up if the search for a route finds none (traffic.stet, haulage.stet). That it's made to plan again is only tested.
 - **Rule 8.** The text that's saved reads back as the same land (../saving.stet). If that land is accepted, the new farm has the same ground in every cell, and fields between the same corners, in the same order and with the same squad sizes (land.stet). That each change is saved, and that all drawn land is accepted, are only tested.
 - **Squad sizes.** A field's limit is as given above (field.stet). A tap adds one to the size of the field that it's in, or goes from the limit back to 1, and changes no other size. It's refused exactly when there's no field or the limit is 1 (landscaping.stet).
 - **Rule 9,** for each tick of mowing. A combine doesn't go on into a cell of its row unless that's ripe, and the row before is bare from beside it to 4 cells farther on, or to its end (fieldwork.stet). That it cuts no other cells, and that nothing is sown there meanwhile, are only tested.
-- **Parts of rule 10.** When the rows that are left are shared out, each goes to exactly one combine (squads.stet). When a cart is reconsidered, it only stays with a held-up combine to finish unloading it, or if every full mate has a cart (haulage.stet). That this happens each second, and rule 10 itself, are only tested.
-- **"Held up."** A combine has that label exactly when it's standing, has to wait for a mate, and is neither full nor unloading (../status.stet). When it has to wait is only tested, apart from rule 9.
-- **Rule 12.** Given the farm as it was before the Clear, an undo makes the land the same as that. Each cell whose ground comes back gains just the crop that it had, and no other cell's crop changes. Nor do the clock, any time of ripening, or any machine's place or load. It's refused exactly in the cases given above, and then nothing changes (undoing.stet). That the page keeps the right farm to go back to, and when the offer ends, are only tested.
-- **"No cell is sown twice."** A drill never changes the crop of a cell that has one, or when that ripens. A machine that's driving out of the crop doesn't change any either (fieldwork.stet).
+- **Parts of rule 10.** When rows are shared out, each goes to exactly one combine (squads.stet). When a cart is reconsidered, it only stays with a held-up combine to finish unloading it, or if every full mate has a cart (haulage.stet). Which rows are left to share, that carts are reconsidered each second, and rule 10 itself, are only tested.
+- **"Held up."** A combine has that label exactly when the farm counts it as standing for a mate, and as neither full nor unloading (../status.stet). That it's counted rightly is only tested, and one case is wrong: a combine that was full when its field was cleared reads "Off to a field" while it waits to join its next squad (REVIEWS.md).
+- **Rule 12.** An undo makes the land the same as on the farm that the page kept from before the Clear. Each cell that comes back gains just the crop that it had. The undo changes no other crop, no time of ripening and no machine's place or load, and doesn't move the clock. It's refused exactly in the cases given above, and then nothing changes (undoing.stet). Nothing is proved about the Clear itself, so it's only tested that the crop ends up as it stood and ripens when it would have. So are which farm the page keeps, and when the offer ends.
+- **"No cell is sown twice."** A drill that's sowing never changes a crop that's already there, or when it ripens. A machine that's driving out of the crop neither cuts nor sows (fieldwork.stet). That a drill sows all the other cells is only tested.
 - **Start over.** The saved land is only forgotten after a yes, and nothing else but a drawing, a tap with a tool or an undo writes to the browser's storage (../app.stet).
 - **"Shut in."** A combine that's idle outside the yard has that label exactly when there's no way to it from the pit. One that's forecast to have stopped, and isn't unloading, reads "Full, shut in" if there's no way from the pit to the cell just behind its nose, and "Full, stopped" if there is (../status.stet). That a cart could then get into its field, or couldn't, is only tested.
 
