@@ -33,3 +33,31 @@ All but the last are gaps that README.md names or implies.
 - **An undo can be refused for minutes on a farm that's nearly all fields.** Clear the six fields. Draw (46,16)–(75,43), (0,16)–(19,43), (19,28)–(46,43) and, once the silos allow, (0,0)–(75,16). Clear that last one, and let time run. The undo works for 5 minutes, and is then refused for spells of up to 164 seconds. Any drawing meanwhile loses the field for good.
 - **One change in an old tab replaces all that was drawn in a newer one,** with no warning and no way back once that's closed. saving.tests shows it.
 - **A tap in the woods beyond the map counts as a tap on the nearest cell of its edge.** Tap (10,10) with Clear, and then (60,45) with Track. The land changes, and Undo clear is greyed out, so the field is gone.
+
+## 2027-01-08, at b9147d6
+
+A second look at the same code, where the review above didn't go. Cells and cases are as they are there.
+
+### What I tried
+
+- Gates that stay shut, on farms that need more seed than there is, for an hour of the farm's time and after a reload.
+- In Chromium: scribbles and bends with Clear, a pinch and an interrupted touch with Clear picked, the keyboard's cursor after the view has moved, keys under the Start over question, a browser with no WebGPU, and 20 more window sizes. The fingers were simulated, and the GPU was software.
+- The drawn carts and spouts on 120 random farms with squads. No part of a cart was centered more than 0.02 of a cell into crop.
+- 57 smallest fields, two very large ones, and track on every meadow. Each opened in under a second, and at 8× a typical frame took under 4 ms, leaving out the GPU. Five minutes with the clock set 480 days ahead didn't panic.
+
+### Bugs
+
+1. **Shutting one large field can stop the harvest for good in all the fields that are open.**
+   - **Input:** Clear the six fields, and wait a minute. Draw a field from (0,0) to (75,16), and at once shut its gate at (50,16). Draw another from (46,16) to (75,43). Wait three minutes for the silos, and draw a third from (0,16) to (19,43). Go on for 15 minutes, with four carts.
+   - **Right:** The two open fields go on being cut and sown. Rule 10 says that "every field that can be reached is cut completely", and README.md invites the viewer to shut a gate. The 181,599 kg outside the shut field would cover either of them.
+   - **Seen:** Both drills stop partway through sowing, one in each open field, and the 181,491 kg that they've sown is never cut. All six combines read "Parked", the silos hold 108 kg, and there's no message. Half an hour later nothing had changed. Opening (50,16) starts the farm again. After a reload it works for a while, and then stops in the same way.
+   - **How often:** In the simulation it stopped within 14 minutes for each of 25 timings of the third field, and for none of them with the gate left open.
+2. **Clear leaves trees that it was dragged right over.** This one is small.
+   - **Input:** Pick Clear. In one drag, go through the middle of all nine trees of the copse east of the yard: from (53,24) to (52,24), (52,23), (54,23), (54,25) and (52,25).
+   - **Right:** All nine go. The hint says "Drag over tracks, gates or trees to remove them".
+   - **Seen:** Only (53,24) and (52,25) go, and seven stay. Going back and forth, by (52,23), (54,23), (54,24), (52,24), (52,25) and (54,25), leaves (54,24) and (52,25). A small scribble can also count as a tap: one from (8,32), round the cells next to it and back, clears that whole field.
+
+### For the owner to decide
+
+- **Enter can change land that's out of sight.** Press S, and move the cursor to (10,10) with the arrows. Press L, click Zoom in three times, press the right arrow six times, and then S and Enter. The window shows the yard and no cursor, but the squad at (10,10) goes to 2, and that's saved. Like any change, it would end the offer to undo.
+- **The Drone follows about half of the loads that it watches.** README.md says that it follows "each load to the silos". In the opening farm's first 15 minutes it watched 46 unloadings, and went straight on to the silos with 22 of them.
