@@ -1,12 +1,18 @@
 // Farms that have more fields than seed, and some of their grain behind shut gates. These tests go
 // by the crop that's standing, and not by the drivers' plans.
+import random { Rng }
 import ./crop { seed_for }
-import ./farm { total_grain }
+import ./drawn_farms { change_squads, draw_field }
+import ./farm { Ground, total_grain }
 import ./grid { Cell }
 import ./helpers { as_page_opens }
+import ./home_farm
 import ./land { Land }
 import ./landscaping
+import ./machine { Kind }
+import ./plain
 import ./world { World }
+import ./yard
 
 const hour = 3_600
 
@@ -50,6 +56,10 @@ fn expect_to_go_round(edit world: World, plots: [Int], within: Int = hour) {
   expect plots.filter(plot => not seen[plot].has_gone_round()) == []
 }
 
+fn reloaded(world: World) -> World {
+  Land.of(world).new_world() else panic("the land was refused")
+}
+
 fn a_minute_after_clearing() -> World {
   var world = as_page_opens()
   for plot in copy world.plots { landscaping.remove_field(edit world, plot.field.cell_at(0)) }
@@ -66,10 +76,7 @@ test "with the largest of three fields shut, the others go on, and all three do 
   world.run(180)
   landscaping.add_field(edit world, at(0, 16), at(19, 43))
   expect world.plots.map(plot => seed_for(plot.field)) == [178_401, 129_308, 73_644]
-  is_reloaded = each(false, true)
-  if is_reloaded {
-    world = Land.of(world).new_world() else panic("the land was refused")
-  }
+  if each(false, true) { world = reloaded(world) }
 
   seen = watch_an_hour(edit world)
   expect seen[0].least == 178_401 and seen[1].cut_bare >= 2 and seen[2].cut_bare >= 2
@@ -98,4 +105,103 @@ test "a field that the grain outside can't cover doesn't hold up one that it can
     seen = watch_an_hour(edit world)
     expect seen[3].has_gone_round() and seen[0].least == 0
   }
+}
+
+// Five large fields surround the yard, and a few more fill the gaps. There are many gates, so that
+// shutting one field seldom cuts off another. It has just been reloaded.
+fn crowded_farm(edit rng: Rng) -> World {
+  var world = home_farm.untilled()
+  (west, east, split) = (14 + rng.below(6), 46 + rng.below(4), 6 + rng.below(32))
+  var outlines = [
+    (at(0, 0), at(west, 43)),
+    (at(75, 0), at(east, split)),
+    (at(75, 43), at(east, split)),
+    (at(west, 0), at(east, 12 + rng.below(5))),
+    (at(west, 43), at(east, 28 + rng.below(5))),
+  ]
+  rng.shuffle(edit outlines)
+  for (corner, opposite) in outlines {
+    landscaping.add_field(edit world, corner, opposite)
+    for cell in world.farm.cells_of(:soil) { world.farm.uproot(cell) }
+  }
+
+  for _ in 0..rng.below(4) { draw_field(edit world, edit rng) }
+  hedges = world.farm.cells_of(:hedge)
+  for _ in 0..40 { world.farm.set_ground(hedges[rng.below(hedges.size)], :gate) }
+  change_squads(edit world, edit rng)
+  World { ..reloaded(world), carts_on_duty: 1 + rng.below(6) }
+}
+
+// Turns some gates into hedge, or back into gates.
+fn set_gates(edit world: World, gates: [Cell], ground: Ground) {
+  swung = gates.filter(gate => world.farm.ground_at(gate) != ground)
+  landscaping.change_ground(edit world, swung, :toggle_gate) catch :machine_in_the_way {}
+}
+
+// What there's a way to from the pit.
+data Outside { plots: List<Int> = [], grain: Int, kinds_on_duty: Set<Kind> = Set() }
+
+fn outside_the_gates(world: World) -> Outside {
+  var bare = copy world.farm
+  for cell in world.farm.cells_of(:soil) { bare.uproot(cell) }
+  times = plain.drive_times(bare, [yard.past_pit])
+
+  var outside = Outside { grain: world.farm.silos }
+  for k, plot in world.plots {
+    if times[plot.field.cell(0, 0).index()] is none { continue }
+    outside.plots.push(k)
+    outside.grain += standing_in(world, k)
+  }
+
+  for id, machine in world.farm.machines {
+    if times[machine.footprint.cell.index()] is none { continue }
+    outside.grain += machine.grain
+    if machine.kind != :cart or yard.number_of(id) <= world.carts_on_duty {
+      outside.kinds_on_duty.add(machine.kind)
+    }
+  }
+
+  outside
+}
+
+// It's mostly done when the field has just been sown, which shuts in the most grain. It isn't done
+// unless that leaves two fields open, and a machine of each kind that can get about.
+fn shut_a_field(edit world: World, edit rng: Rng) {
+  plot = rng.choice(outside_the_gates(world).plots) else panic("no field is open")
+  seconds = if rng.below(3) == 0 { rng.below(300) } else { hour }
+  _ = watch_until(edit world, seconds, so_far => so_far[plot].sown_whole > 0)
+  world.run(rng.below(45))
+
+  var shut = copy world
+  gates = world.farm.cells_of(:gate).filter(gate => world.plots[plot].field.area.has(gate))
+  set_gates(edit shut, gates, :hedge)
+  left = outside_the_gates(shut)
+  if left.plots.size >= 2 and left.kinds_on_duty.size == Kind.all.size { world = shut }
+}
+
+fn expect_work_despite_gates(seed: Int) {
+  var rng = random.new(seed)
+  var world = crowded_farm(edit rng)
+  gates = world.farm.cells_of(:gate)
+  short_of_grain = 80_000 + rng.below(100_000)
+  for _ in 0..12 {
+    if outside_the_gates(world).grain < short_of_grain { break }
+    if rng.below(12) == 0 { set_gates(edit world, gates, :gate) }
+    shut_a_field(edit world, edit rng)
+  }
+
+  outside = outside_the_gates(world)
+  seen = watch_until(edit world, 2 * hour, so_far => outside.plots.all(k => so_far[k].least == 0))
+  expect outside.plots.filter(plot => seen[plot].least > 0) == []
+  covered = outside.plots.filter(plot => seed_for(world.plots[plot].field) <= outside.grain)
+  for _ in 0..2 { expect_to_go_round(edit world, covered, within: 2 * hour) }
+
+  set_gates(edit world, gates, :gate)
+  all_plots = List.filled_by(world.plots.size, plot => plot)
+  expect_to_go_round(edit world, all_plots, within: 2 * hour)
+}
+
+test "whenever gates are shut, all open crop is cut, and each field that can be covered goes on" {
+  set_time_limit(1800s)
+  expect_work_despite_gates(each(0..16))
 }
