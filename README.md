@@ -13,7 +13,14 @@ A farm at harvest, seen from the air, written in Stet and drawn by WebGPU. Combi
 - **Make trouble.** Take carts off duty, or shut a gate, and see which combine the dispatcher saves first. A full one that there's no way to from the pit reads "Full, shut in". You can also pause, or run at up to eight times the speed.
 - **Use the keyboard.** Each tool's key is its first letter, and Ctrl+Z or Cmd+Z is Undo clear. Once you've tabbed to the farm, the arrows move a cursor, Enter starts and finishes a drawing, and Escape drops it. With **Gate** or **Squad**, Enter taps. With **Look**, the arrows move the view, and Enter follows each machine in turn.
 
-Fields get combines and drills in the order that they've waited. A drill doesn't start on one if that and the field being sown would need more than all the farm's grain.
+## Seed and shut gates
+
+Fields get combines and drills in the order that they've waited. A field is shut if there's no way into it from the pit. The grain in reach is all that isn't in a shut field or a machine that's shut in.
+
+- **Taking turns.** A drill doesn't start on a field if that and those being sown would need more than the grain in reach. A field only goes ahead of the first that's waiting for its turn if there's enough for both.
+- **A field that the grain in reach can't cover** waits as stubble, and holds up no other.
+- **If a gate or an undo leaves too little for the sowing that has begun,** some of it stops within a second. Fields that have a drill are kept first, and then those that have waited longest. An open field that's stopped is harvested as it stands, and sown afresh in its turn. A shut one stays part-sown.
+- **A drill that's shut in** only sows if that leaves enough for the largest open field that can be covered.
 
 ## Squads
 
@@ -33,12 +40,12 @@ Fields get combines and drills in the order that they've waited. A drill doesn't
 - **It can be refused for now,** with a message, though never if the farm has stayed paused since the Clear. Nothing changes then, and the offer stands. The ticket leaves these cases out:
   - A cart is where crop would come back (rule 2), or any machine is where a hedge or a tree would, and couldn't drive on.
   - Drills have used so much grain since then that the silos can't cover the crop (rule 1).
-- **A part-sown field** counts as being sown while it waits for its drill. If drills have meanwhile started on so much that the farm's grain can't cover it too, they could wait for each other forever. So then it's harvested as it stands, and sown afresh after that.
+- **A part-sown field** counts as being sown while it waits for its drill. If drills have meanwhile started on so much that the grain in reach can't cover it too, it's harvested as it stands.
 
 ## What's kept
 
 - Each change to the land is saved in the browser at once, even while paused. The land is every field, with the corner that its combines start from and its squad's size, and every hedge, gate, track and tree. The page opens on the saved land, or on the opening farm if there's none. Land that was saved before there were squads has every size at 1.
-- The harvest, wheel marks, view and settings aren't saved. Work begins afresh, with empty machines in their bays. Fields are sown oldest first, and one that the silos can't cover starts as stubble and waits for a drill. The page opens 100 seconds into the work, or sooner if every combine that has a field is halfway through it, so work is under way if any field can be reached.
+- The harvest, wheel marks, view and settings aren't saved. Work begins afresh, with empty machines in their bays. Fields are sown oldest first, and one that the silos can't cover starts as stubble and waits for a drill. The page opens 100 seconds into the work, or sooner if every combine that has a field is halfway through it, so work is under way if any field can be reached and covered.
 - **Start over** asks first. Yes brings back the opening farm, forgets the saved land and stops the drone. The view and the other settings stay as they are. It can't be undone.
 - If what's saved can't be read, or is land that nobody could have drawn, as with a size outside its limit, the opening farm appears, with a message. If the browser won't store anything, drawing still works, and the page says once that it won't be kept.
 - Two tabs each go on with their own farm, and the land that was changed last is saved whole. A drawing that changes nothing isn't saved.
@@ -58,6 +65,7 @@ Fields get combines and drills in the order that they've waited. A drill doesn't
 11. **With every squad at 1, the harvest runs exactly as it did before there were squads.**
 12. **After an undo, the land is exactly what it was before that Clear.**
 13. **A field that's brought back is harvested to the end, and sown again, like any other.**
+14. **While a combine, a drill and a cart on duty can get about, shut gates never stop an open field that the grain outside them can cover.** No crop that can be reached is left standing for good, and once the gates are open, every field is sown whole again.
 
 The spec leaves parts of rule 3 open, and they're settled like this. A combine only needs one cart, so a cart may pass a more urgent combine if another is kept for it. A tie goes to the shorter drive. A combine only counts once it's at work in its field, and a cart that's taken off duty finishes the trip that it's on.
 
@@ -81,6 +89,7 @@ The files named here are in rules/. Rules 1 and 2 hold of any farm, including on
 - **"Held up."** A combine has that label exactly when the farm counts it as standing for a mate, and as neither full nor unloading (../status.stet). That it's counted rightly is only tested, and one case is wrong: a combine that was full when its field was cleared reads "Off to a field" while it waits to join its next squad (REVIEWS.md).
 - **Rule 12.** An undo makes the land the same as on the farm that the page kept from before the Clear. Each cell that comes back gains just the crop that it had. The undo changes no other crop, no time of ripening and no machine's place or load, and doesn't move the clock. It's refused exactly in the cases given above, and then nothing changes (undoing.stet). Nothing is proved about the Clear itself, so it's only tested that the crop ends up as it stood and ripens when it would have. So are which farm the page keeps, and when the offer ends.
 - **"No cell is sown twice."** A drill that's sowing never changes a crop that's already there, or when it ripens. A machine that's driving out of the crop neither cuts nor sows (fieldwork.stet). That a drill sows all the other cells is only tested.
+- **Parts of rule 14,** for each round of sharing out seed (seed.stet). No more is promised than the grain in reach. An open field that this covers is only refused if another open field has a promise or is in line, so never for shut ones alone. A field that's shut or can't be covered takes no place in line. Counting the grain in reach, keeping the drills to what's promised, and rule 14 itself are only tested.
 - **Start over.** The saved land is only forgotten after a yes, and nothing else but a drawing, a tap with a tool or an undo writes to the browser's storage (../app.stet).
 - **"Shut in."** A combine that's idle outside the yard has that label exactly when there's no way to it from the pit. One that's forecast to have stopped, and isn't unloading, reads "Full, shut in" if there's no way from the pit to the cell just behind its nose, and "Full, stopped" if there is (../status.stet). That a cart could then get into its field, or couldn't, is only tested.
 
@@ -98,6 +107,7 @@ A "drawn farm" here has random fields and tracks. Most tests then change it as a
 - **Rule 10,** with one cart, on random fields whose size is changed at random times.
 - **Rule 11.** Every machine's place and load, in every tick, is compared with a record of the earlier program, on the opening farm and on six drawn ones.
 - **Rule 13,** on random fields and drawn farms that are cleared and brought back several times, with the onlooker watching, and on two fields that need more seed than the farm has. That an undo is never refused before time has moved on, and that machines get out of the crop.
+- **Rule 14,** on random farms that need more seed than there is, with fields shut at random times. Other tests cover taking turns, a drill or a tank that's shut in, and squads on a part-sown field (shut_fields.tests).
 - That a route is found wherever there's a way, and ends at its goal. That drivers plan again after each change to the land.
 - That in each tick of the opening farm's first 15 minutes, with four carts or none, the silos gain just what's tipped less what's sown, and crop only falls under a combine, by what the machines gain.
 - That a cart arrives in time and on the cut side. With four carts on the farm that the page opens with, combines stand still for less than 0.5% of their first 15 minutes of work.

@@ -1,8 +1,7 @@
 // Sends combines to ripe fields and seed drills to bare ones, and drives them up and down the rows.
 import ./course { Course }
-import ./crop { Growth, Plot, Stage, seed_for, yield_at }
+import ./crop { Growth, Plot, Stage, yield_at }
 import ./driver { Job, Posting }
-import ./farm { total_grain }
 import ./field { Field }
 import ./forecast
 import ./formation
@@ -10,6 +9,7 @@ import ./grid { Cell, Heading }
 import ./joining
 import ./machine { Kind, MachineId, fleet_size }
 import ./routes { Goal, Survey, cell_length }
+import ./seed { Budget, Need }
 import ./squads
 import ./traffic
 import ./world { World, ticks_per_second }
@@ -24,6 +24,9 @@ const ripening_ticks = 60 * ticks_per_second
 // Gives each field that's ready for a machine the nearest one that's free, and then fills the
 // squads that are short. Both start with the field that has waited longest.
 pub fn assign_fields(edit world: World) {
+  var budget = Budget.of(world)
+  review_sowing(edit world, edit budget)
+
   // Fields that are cut off together need only one survey to show it.
   var fruitless = List<(Kind, Survey)>()
   by_wait = world.plots.sorted_by(waiting => waiting.stage.waits_from())
@@ -31,7 +34,11 @@ pub fn assign_fields(edit world: World) {
     kind = machine_needed(world, plot) else continue
     if squads.head_count(world, plot.field) > 0 { continue }
     if free_machines(world, kind).is_empty() { continue }
-    if kind == :drill and not has_seed_for(world, plot.field) { continue }
+    need = budget.need_of(plot.field)
+    if kind == :drill and not budget.allows(need) {
+      budget.put_in_line(need)
+      continue
+    }
 
     start = plot.field.cell_at(0)
     if fruitless.any(((sought, tried)) => sought == kind and tried.ticks_from(start) is not none) {
@@ -41,6 +48,8 @@ pub fn assign_fields(edit world: World) {
     survey = Survey(world.farm, Goal { cells: [start] })
     if not send_nearest(edit world, kind, Posting { field: plot.field }, survey) {
       fruitless.push((kind, survey))
+    } else if kind == :drill {
+      budget.promise(need)
     }
   }
 
@@ -83,17 +92,41 @@ fn machine_needed(world: World, plot: Plot) -> Kind? {
   }
 }
 
-// Seed only comes back once its whole field has been sown and cut. So if the drills started on more
-// than the farm's grain would cover, they could wait for each other forever.
-pub fn has_seed_for(world: World, field: Field) -> Bool {
-  drilled = world.ids_of(:drill).filter_map(id => world.drivers[id].job.field())
-  being_sown = world.plots.filter(plot => drilled.has(plot.field) or is_part_sown(world, plot))
-  being_sown.filter(plot => plot.field != field).sum(plot => seed_for(plot.field)) + seed_for(field)
-    <= total_grain
+// Sowing that has begun has the first call on the seed, starting with the fields that have a drill.
+// A gate or an undo may have left too little for it all, and then some is stopped.
+fn review_sowing(edit world: World, edit budget: Budget) {
+  begun = world.plots
+    .filter(
+      plot => drill_for(world, plot.field) is not none
+        or (is_part_sown(world, plot) and not budget.need_of(plot.field).is_shut)
+    )
+    .sorted_by(plot => (drill_for(world, plot.field) is none, plot.stage.waits_from()))
+  for plot in begun {
+    need = budget.need_of(plot.field)
+    if budget.allows(need) { budget.promise(need) } else { stop_sowing(edit world, plot, need) }
+  }
 }
 
-// A drill always begins with the first cell. Only an undo leaves such a field without its drill.
-pub fn is_part_sown(world: World, plot: Plot) -> Bool {
+// An open field is cut as it stands, so that its grain comes back. A shut one can be finished
+// later.
+fn stop_sowing(edit world: World, plot: Plot, need: Need) {
+  if drill_for(world, plot.field) is some(drill) {
+    world.drivers[drill].stand_down()
+    world.drivers[drill].job = :leaving_crop
+  }
+
+  if is_part_sown(world, plot) and not need.is_shut {
+    stage = Stage.sown(ready_at(world, plot.field))
+    set_stage(edit world, plot.field, stage)
+  }
+}
+
+fn drill_for(world: World, field: Field) -> MachineId? {
+  world.ids_of(:drill).first_where(id => world.drivers[id].job.field() == field)
+}
+
+// A drill always begins with the first cell.
+fn is_part_sown(world: World, plot: Plot) -> Bool {
   plot.stage is :stubble(_) and world.farm.crop_at(plot.field.cell(0, 0)) > 0
 }
 
@@ -248,7 +281,7 @@ fn drive_in_field(edit world: World, id: MachineId, heading: Heading) {
   world.drivers[id].remaining += traffic.crossing_length(world.footprint(id))
 }
 
-// No route starts in standing crop, so a combine or a drill that an undo has left there first
+// No route starts in standing crop, so a combine or a drill that has lost its job there first
 // drives over it to bare ground.
 pub fn leave_crop(edit world: World, id: MachineId) {
   claim world.farm.crop == old world.farm.crop
@@ -277,6 +310,10 @@ fn crop_ahead(world: World, from: Cell, heading: Heading) -> Int {
 
 fn finish_field(edit world: World, id: MachineId, field: Field, stage: Stage) {
   world.drivers[id].stand_down()
+  set_stage(edit world, field, stage)
+}
+
+fn set_stage(edit world: World, field: Field, stage: Stage) {
   for edit plot in world.plots {
     if plot.field == field { plot.stage = stage }
   }

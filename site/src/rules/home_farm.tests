@@ -1,4 +1,5 @@
 import random
+import ./crop
 import ./drawn_farms { any_cell }
 import ./helpers { run_until }
 import ./land { Land }
@@ -45,7 +46,7 @@ test "a farm with no field to get to opens with every machine in its bay" {
   expect reopened(left).farm.machines == yard.bare_farm().machines
 }
 
-test "a farm where only stubble can be reached opens with a drill at work" {
+test "stubble that a reload leaves too little grain for gets a drill once a gate is opened" {
   var left = untilled()
   for (corner, opposite) in [
     (at(46, 0), at(75, 43)), (at(0, 0), at(19, 43)), (at(20, 0), at(45, 15)),
@@ -54,8 +55,14 @@ test "a farm where only stubble can be reached opens with a drill at work" {
     for cell in grid.whole_map.cells() { left.farm.uproot(cell) }
   }
 
+  gates = left.farm.cells_of(:gate).filter(gate => left.plots[1].field.area.has(gate))
   for plot in 0..2 { shut_gates(edit left, plot) }
-  world = reopened(left)
+  var world = reopened(left)
+  expect world.farm.silos == 30_849 and crop.seed_for(world.plots[2].field) > 30_849
+  expect world.farm.machines == yard.bare_farm().machines
+
+  landscaping.change_ground(edit world, gates, :toggle_gate)
+  world.run(30)
   expect world.ids_of(:drill).any(id => world.drivers[id].job is :working(_, _))
 }
 

@@ -5,13 +5,14 @@ import ./crop { seed_for }
 import ./drawn_farms { change_squads, draw_field }
 import ./farm { Ground, total_grain }
 import ./grid { Cell }
-import ./helpers { as_page_opens }
+import ./helpers { as_page_opens, run_until }
 import ./home_farm
 import ./land { Land }
 import ./landscaping
 import ./machine { Kind }
+import ./onlooker { Onlooker }
 import ./plain
-import ./world { World }
+import ./world { World, ticks_per_second }
 import ./yard
 
 const hour = 3_600
@@ -107,6 +108,87 @@ test "a field that the grain outside can't cover doesn't hold up one that it can
   }
 }
 
+fn with_stubble(outlines: [(Cell, Cell)]) -> World {
+  var world = World()
+  for plot, (corner, opposite) in outlines {
+    landscaping.add_field(edit world, corner, opposite)
+    for cell in world.farm.cells_of(:soil) { world.farm.uproot(cell) }
+    world.plots[plot].stage = :stubble(0)
+  }
+
+  world
+}
+
+// Moves grain from the silos to where no machine will get it, as shut fields would.
+fn leave_only(edit world: World, grain: Int) { world.farm.sow(at(75, 43), total_grain - grain) }
+
+// Turns some gates into hedge, or back into gates.
+fn set_gates(edit world: World, gates: [Cell], ground: Ground) {
+  swung = gates.filter(gate => world.farm.ground_at(gate) != ground)
+  landscaping.change_ground(edit world, swung, :toggle_gate) catch :machine_in_the_way {}
+}
+
+fn shut_gates_of(edit world: World, plot: Int) {
+  gates = world.farm.cells_of(:gate).filter(gate => world.plots[plot].field.area.has(gate))
+  set_gates(edit world, gates, :hedge)
+}
+
+const east_field = (at(50, 10), at(73, 25))
+const west_field = (at(25, 10), at(2, 25))
+
+test "a field that needs every last kilogram gets its turn among small ones" {
+  set_time_limit(240s)
+  small = List.filled_by(5, k => (at(14 * k, 30), at(14 * k + 12, 35 + k)))
+  var world = with_stubble(small + [east_field])
+  leave_only(edit world, seed_for(world.plots[5].field))
+  for _ in 0..2 { expect_to_go_round(edit world, [0, 1, 2, 3, 4, 5]) }
+}
+
+test "a drill that's shut in only goes on sowing if that leaves enough for the open field" {
+  set_time_limit(240s)
+  var world = with_stubble([east_field, west_field])
+  (east, west) = (seed_for(world.plots[0].field), seed_for(world.plots[1].field))
+  run_until(edit world, later => standing_in(later, 0) > 10_000)
+  shut_gates_of(edit world, 0)
+  lacking = each(0, 1)
+  leave_only(edit world, east + west - lacking)
+  for _ in 0..2 { expect_to_go_round(edit world, [1]) }
+  expect (standing_in(world, 0) == east) == (lacking == 0)
+}
+
+test "grain in a tank that's shut in isn't counted on for seed" {
+  set_time_limit(240s)
+  var world = World { ..with_stubble([west_field]), carts_on_duty: 0 }
+  landscaping.add_field(edit world, east_field.0, east_field.1, squad_size: 1)
+  run_until(edit world, later => later.farm.tally().in_tanks > 2_000)
+  shut_gates_of(edit world, 1)
+  world.carts_on_duty = 1
+  lacking = each(0, 1)
+  leave_only(edit world, world.plots.sum(plot => seed_for(plot.field)) - lacking)
+  world.run(120)
+  expect (standing_in(world, 0) > 0) == (lacking == 0)
+}
+
+fn expect_cut_part_sown(seed: Int) {
+  var rng = random.new(seed)
+  var world = with_stubble([(at(28, 10), at(rng.below(15), 15 + rng.below(8)))])
+  world.carts_on_duty = 1 + rng.below(6)
+  whole = seed_for(world.plots[0].field)
+  part = rng.below(whole - 2_000)
+  run_until(edit world, later => standing_in(later, 0) > part)
+  leave_only(edit world, whole - 1)
+
+  var watch = Onlooker { world }
+  watch.run_until(later => later.farm.silos == whole - 1)
+  watch.world.farm.uproot(at(75, 43))
+  expect_to_go_round(edit watch.world, [0])
+}
+
+test "wherever its drill had got to, a field that can't be covered is cut by the rules for squads" {
+  set_time_limit(600s)
+  expect_cut_part_sown(each(0..16))
+}
+
 // Five large fields surround the yard, and a few more fill the gaps. There are many gates, so that
 // shutting one field seldom cuts off another. It has just been reloaded.
 fn crowded_farm(edit rng: Rng) -> World {
@@ -130,12 +212,6 @@ fn crowded_farm(edit rng: Rng) -> World {
   for _ in 0..40 { world.farm.set_ground(hedges[rng.below(hedges.size)], :gate) }
   change_squads(edit world, edit rng)
   World { ..reloaded(world), carts_on_duty: 1 + rng.below(6) }
-}
-
-// Turns some gates into hedge, or back into gates.
-fn set_gates(edit world: World, gates: [Cell], ground: Ground) {
-  swung = gates.filter(gate => world.farm.ground_at(gate) != ground)
-  landscaping.change_ground(edit world, swung, :toggle_gate) catch :machine_in_the_way {}
 }
 
 // What there's a way to from the pit.
@@ -173,8 +249,7 @@ fn shut_a_field(edit world: World, edit rng: Rng) {
   world.run(rng.below(45))
 
   var shut = copy world
-  gates = world.farm.cells_of(:gate).filter(gate => world.plots[plot].field.area.has(gate))
-  set_gates(edit shut, gates, :hedge)
+  shut_gates_of(edit shut, plot)
   left = outside_the_gates(shut)
   if left.plots.size >= 2 and left.kinds_on_duty.size == Kind.all.size { world = shut }
 }

@@ -1,8 +1,7 @@
 // Takes back a Clear, given the world as it was just before. Nothing else may have changed the land
 // since, so wherever the ground differs, that Clear is why.
-import ./crop { Plot, Stage }
+import ./crop { Plot }
 import ./farm { Farm }
-import ./fieldwork
 import ./grid { Cell, cell_count }
 import ./land { Land }
 import ./landscaping { Refusal }
@@ -131,18 +130,8 @@ fn is_in_the_way(machine: Machine, before: Farm, cell: Cell) -> Bool {
       or (machine.kind == :cart and before.crop_at(cell) > 0))
 }
 
+// The fields that weren't cleared have moved on since.
 fn restored_plot(world: World, was: Plot) -> Plot {
-  Plot { ..was, stage: restored_stage(world, was) }
-}
-
-fn restored_stage(world: World, was: Plot) -> Stage {
-  // The fields that weren't cleared have moved on since.
-  if world.plots.first_where(plot => plot.field == was.field) is some(kept) { return kept.stage }
-
-  // The drills may have started on others that now need this one's grain, so it's cut as it stands.
-  if fieldwork.is_part_sown(world, was) and not fieldwork.has_seed_for(world, was.field) {
-    return :sown(fieldwork.ready_at(world, was.field))
-  }
-
-  was.stage
+  kept = world.plots.first_where(plot => plot.field == was.field)
+  Plot { ..was, stage: kept?.stage else was.stage }
 }
