@@ -11,6 +11,7 @@ with test_tabs
 
 const unreadable = "Your saved farm couldn't be read, so this is the opening farm."
 const not_kept = "This browser won't store your farm, so what you draw won't be kept."
+const out_of_date = "Your farm was changed in another tab. Reload to carry on with it."
 
 fn at(x: Int, y: Int) -> Cell { Cell { x, y } }
 
@@ -151,26 +152,70 @@ test "if the browser won't store anything, drawing still works, and the page say
   expect viewer.saved() == Land.of(left)
 }
 
-test "two tabs each keep their own farm, and the one that was changed last is saved whole" {
-  set_time_limit(240s)
+// Whether the page says that this tab is out of date. This also waits for the message to go.
+fn Viewer.was_turned_away(self) -> Bool {
+  is_shown = @tab.is_visible(out_of_date)
+  wait(1m)
+  expect not @tab.is_visible(out_of_date)
+  is_shown
+}
+
+fn Viewer.start_over(self) {
+  @tab.click("Start over")
+  @tab.click("Yes, start over")
+}
+
+test "a tab can't change the land once another has, until it's reloaded or starts over" {
+  set_time_limit(480s)
   var first = Viewer { tab: open_tab("/") }, second = Viewer { tab: open_tab("/") }
-  first.draw(:field, [at(72, 38), at(58, 26)])
-  expect second.has_opened_on(home_farm.new())
+  var left = with_new_field()
+  second.draw(:field, [at(72, 38), at(58, 26)])
+  first.draw(:gate, [at(6, 17)])
+  expect first.was_turned_away()
+  first.draw(:squad, [at(10, 10)])
+  expect first.was_turned_away() and first.squad_sizes() == "1 1 1 1 1 1"
 
-  // Neither a refusal nor a tap on nothing is a change.
-  second.draw(:field, [at(60, 30), at(61, 31)])
-  second.draw(:clear, [at(60, 30), at(60, 30)])
-  expect second.saved() == Land.of(with_new_field())
+  // Nor is anything saved by a field that's too small, or a tap on nothing.
+  first.draw(:field, [at(60, 30), at(61, 31)])
+  first.tap_clear(at(60, 30))
+  expect first.saved() == Land.of(left) and first.has_opened_on(home_farm.new())
 
-  var firsts = with_new_field(), seconds = home_farm.new()
-  second.draw(:gate, [at(6, 17)])
-  landscaping.change_ground(edit seconds, [at(6, 17)], :toggle_gate)
-  expect first.saved() == Land.of(seconds)
+  first.reload()
+  expect first.has_opened_on(afresh(left)) and first.squad_sizes() == "1 1 1 1 1 1 1"
+  first.draw(:gate, [at(6, 17)])
+  landscaping.change_ground(edit left, [at(6, 17)], :toggle_gate)
+  expect not first.was_turned_away() and first.saved() == Land.of(left)
 
-  first.draw(:gate, [at(30, 14)])
-  landscaping.change_ground(edit firsts, [at(30, 14)], :toggle_gate)
-  second.reload()
-  expect second.saved() == Land.of(firsts) and second.has_opened_on(afresh(firsts))
+  second.draw(:gate, [at(30, 14)])
+  expect second.was_turned_away()
+  second.tab.click("Start over")
+  second.tab.click("No, keep my farm")
+  expect second.saved() == Land.of(left)
+
+  second.start_over()
+  second.draw(:field, [at(72, 38), at(58, 26)])
+  expect not second.was_turned_away() and second.saved() == Land.of(with_new_field())
+}
+
+test "a tab that's out of date can't undo, even while paused, but its settings still work" {
+  set_time_limit(240s)
+  var viewer = Viewer { tab: open_tab("/") }
+  viewer.tab.click("Pause")
+  viewer.tap_clear(at(49, 35))
+  figures = viewer.tab.texts(css("dd"))
+  viewer.tab.store(:local, key, write(Land.of(with_new_field())), is_heard: false)
+  viewer.tab.click("Undo clear")
+  expect viewer.was_turned_away() and viewer.tab.texts(css("dd")) == figures
+  expect viewer.saved() == Land.of(with_new_field())
+
+  viewer.tab.type("Carts on duty", "2")
+  viewer.tab.click("Speed 1×")
+  expect viewer.tab.has_text(css(".carts"), "2 carts") and viewer.tab.is_visible("Speed 2×")
+
+  // The other tab starts over, so there's nothing left to lose.
+  viewer.tab.store(:local, key, none)
+  viewer.tab.click("Undo clear")
+  expect not viewer.was_turned_away() and viewer.saved() == Land.of(home_farm.new())
 }
 
 test "Start over asks first, and only a yes brings back the opening farm and forgets the land" {
