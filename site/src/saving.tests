@@ -1,4 +1,5 @@
 // These tabs have no GPU, so their farms stand still, and the dashboard tells one from another.
+import random
 import test_tabs { BrowserTab, css, open_blank_tab, open_tab, wait }
 import ./keys { move_cursor, press_keys }
 import ./rules/grid { Cell }
@@ -216,6 +217,56 @@ test "a tab that's out of date can't undo, even while paused, but its settings s
   viewer.tab.store(:local, key, none)
   viewer.tab.click("Undo clear")
   expect not viewer.was_turned_away() and viewer.saved() == Land.of(home_farm.new())
+}
+
+// A tab, with the land that it should be showing, and the land that it last loaded or saved.
+data TabModel { viewer: Viewer, shown: Land, known: Land }
+
+// The cursor starts above this strip of meadow, so there are few keys to press.
+const spare_cells = at(30, 27).line_to(at(40, 27)) + at(30, 28).line_to(at(40, 28))
+
+test "whatever three tabs do, only a yes to Start over discards land that a tab hasn't seen" {
+  set_time_limit(1800s)
+  opening = Land.of(home_farm.new())
+  var rng = random.new(each(0..6)), saved: Land? = none, is_full = false
+  var tabs = List.filled_by(3, _ => TabModel {
+    viewer: Viewer { tab: open_tab("/") },
+    shown: opening,
+    known: opening,
+  })
+
+  for cell in spare_cells {
+    edit it = tabs[rng.below(3)]
+    match rng.below(12) {
+      0 | 1 => {
+        it.viewer.reload()
+        (it.shown, it.known) = (saved else opening, saved else opening)
+      }
+      2 => {
+        it.viewer.start_over()
+        (it.shown, it.known, saved) = (opening, opening, none)
+      }
+      3 if not is_full => {
+        it.viewer.tab.store(:local, key, "oats")
+        saved = none
+      }
+      4 => {
+        is_full = not is_full
+        it.viewer.tab.set_storage_full(is_full)
+      }
+      else => {
+        it.viewer.draw(:track, [cell, cell])
+        is_out_of_date = saved is some(land) and land != it.known
+        expect it.viewer.was_turned_away() == is_out_of_date
+        if not is_out_of_date {
+          it.shown.ground[cell.index()] = :track
+          if not is_full { (it.known, saved) = (it.shown, it.shown) }
+        }
+      }
+    }
+
+    expect it.viewer.saved() == saved
+  }
 }
 
 test "Start over asks first, and only a yes brings back the opening farm and forgets the land" {
