@@ -48,7 +48,10 @@ Fields get combines and drills in the order that they've waited. A field is shut
 - The harvest, wheel marks, view and settings aren't saved. Work begins afresh, with empty machines in their bays. Fields are sown oldest first, and one that the silos can't cover starts as stubble and waits for a drill. The page opens 100 seconds into the work, or sooner if every combine that has a field is halfway through it, so work is under way if any field can be reached and covered.
 - **Start over** asks first. Yes brings back the opening farm, forgets the saved land and stops the drone. The view and the other settings stay as they are. It can't be undone.
 - If what's saved can't be read, or is land that nobody could have drawn, as with a size outside its limit, the opening farm appears, with a message. If the browser won't store anything, drawing still works, and the page says once that it won't be kept.
-- Two tabs each go on with their own farm, and the land that was changed last is saved whole. A drawing that changes nothing isn't saved.
+- A drawing that changes nothing isn't saved.
+- **A tab is out of date** while land is saved that isn't what it last loaded or saved. Every drawing, tap with a tool and undo is then refused with "Your farm was changed in another tab. Reload to carry on with it." The harvest, view, settings and Start over still work. When nothing is saved, any tab may draw. The ticket leaves these cases open:
+  - That message comes before any other, and even if the drawing would have changed nothing.
+  - What can't be read counts as nothing saved, whenever it was written.
 
 ## The rules
 
@@ -66,6 +69,7 @@ Fields get combines and drills in the order that they've waited. A field is shut
 12. **After an undo, the land is exactly what it was before that Clear.**
 13. **A field that's brought back is harvested to the end, and sown again, like any other.**
 14. **While a combine, a drill and a cart on duty can get about, shut gates never stop an open field that the grain outside them can cover.** No crop that can be reached is left standing for good, and once the gates are open, every field is sown whole again.
+15. **Only a yes to Start over discards land that this tab hasn't seen.**
 
 The spec leaves parts of rule 3 open, and they're settled like this. A combine only needs one cart, so a cart may pass a more urgent combine if another is kept for it. A tie goes to the shorter drive. A combine only counts once it's at work in its field, and a cart that's taken off duty finishes the trip that it's on.
 
@@ -90,7 +94,7 @@ The files named here are in rules/. Rules 1 and 2 hold of any farm, including on
 - **Rule 12.** An undo makes the land the same as on the farm that the page kept from before the Clear. Each cell that comes back gains just the crop that it had. The undo changes no other crop, no time of ripening and no machine's place or load, and doesn't move the clock. It's refused exactly in the cases given above, and then nothing changes (undoing.stet). Nothing is proved about the Clear itself, so it's only tested that the crop ends up as it stood and ripens when it would have. So are which farm the page keeps, and when the offer ends.
 - **"No cell is sown twice."** A drill that's sowing never changes a crop that's already there, or when it ripens. A machine that's driving out of the crop neither cuts nor sows (fieldwork.stet). That a drill sows all the other cells is only tested.
 - **Parts of rule 14,** for each round of sharing out seed (seed.stet). No more is promised than the grain in reach. An open field that this covers is only refused if another open field has a promise or is in line, so never for shut ones alone. A field that's shut or can't be covered takes no place in line. Counting the grain in reach, keeping the drills to what's promised, and rule 14 itself are only tested.
-- **Start over.** The saved land is only forgotten after a yes, and nothing else but a drawing, a tap with a tool or an undo writes to the browser's storage (../app.stet).
+- **Start over, and part of rule 15.** The saved land is only forgotten after a yes, and nothing else but a drawing, a tap with a tool or an undo writes to the browser's storage. Those only save once they've asked whether the tab is out of date, and been told no (../app.stet). That the answer is right is only tested.
 - **"Shut in."** A combine that's idle outside the yard has that label exactly when there's no way to it from the pit. One that's forecast to have stopped, and isn't unloading, reads "Full, shut in" if there's no way from the pit to the cell just behind its nose, and "Full, stopped" if there is (../status.stet). That a cart could then get into its field, or couldn't, is only tested.
 
 ### What's checked as it runs
@@ -113,7 +117,7 @@ A "drawn farm" here has random fields and tracks. Most tests then change it as a
 - That a cart arrives in time and on the cut side. With four carts on the farm that the page opens with, combines stand still for less than 0.5% of their first 15 minutes of work.
 - That fields are cut completely and sown again, however many and large they are, and that machines get home after random changes to the land.
 - That a new field cuts no ground off, that a track can be driven in any direction, and that a tap on any piece of a lone field's hedge opens a way in.
-- Saving: that land comes back after random drawing, that land which nobody could have drawn is refused, which fields are sown, and that work is under way. The messages, two tabs, and what Start over brings back.
+- Saving: that land comes back after random drawing, that land which nobody could have drawn is refused, which fields are sown, and that work is under way. The messages, what Start over brings back, and three tabs that draw, reload and start over at random.
 - That Show all has the whole map clear of everything, with each tool, in 13 windows from 390×580 up. The camera's fit is tested for windows of any size. A message may cover the map for some seconds, and in a window under 480 pixels high the map goes under the bars.
 - The picture: that carts are drawn off the crop with the spout over their trailers, that each kind of thing appears where it should, and what the dashboard says. That each tool works by keyboard, and that each field's size is shown on it.
 - That the picture is the same after the browser has taken the GPU away. The latest 100,000 wheel marks are kept for that, which is some 25 minutes' worth, and older ones may be lost.

@@ -23,6 +23,7 @@ claim never uses landscaping.remove_field except [session.apply]
 
 // Only a drawing, an undo or a yes to starting over can change what's saved.
 claim never uses Storage.set except [session.apply, session.undo_clear, saving.forget]
+claim never uses Storage.set except [saving.save, saving.forget]
 claim before saving.forget() { dialog.confirm returned true }
 
 // A hidden tab gets no frames, and the world doesn't try to make up for that time.

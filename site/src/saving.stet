@@ -1,5 +1,5 @@
-// Keeps the land in the browser. It's all under one key and is only read as the page opens, so each
-// tab goes on with its own farm, and two can never be mixed.
+// Keeps the land in the browser. It's all under one key and is only loaded as the page opens, so
+// two tabs' farms can never be mixed.
 import json
 import widgets/toasts
 import ./rules/home_farm
@@ -13,8 +13,17 @@ const message_time = 12s
 
 var has_warned = false
 
+// The land that this tab last loaded or saved, which is the only land that it may save over.
+var known: Land? = none
+
 // The farm that the page is to open with, before any work has begun.
 pub fn load() -> World {
+  world = saved_or_opening_farm()
+  @known = Land.of(world)
+  world
+}
+
+fn saved_or_opening_farm() -> World {
   text = Storage.get(:local, key) else return home_farm.new()
   if read(text) is some(world) { return world }
   toasts.show(
@@ -33,12 +42,25 @@ fn write(land: Land) -> Text {
   json.encode(land)
 }
 
-pub fn save(land: Land) { store(write(land)) }
+// Text that can't be read counts as no land, since a reload wouldn't bring any back.
+fn saved_land() -> Land? { Land.of(try read(try Storage.get(:local, key))) }
 
-pub fn forget() { store(none) }
+pub fn is_out_of_date() -> Bool { saved_land() is some(land) and land != @known }
 
-fn store(text: Str?) {
-  if Storage.set(:local, key, text) or @has_warned { return }
+pub fn save(land: Land) {
+  if Storage.set(:local, key, write(land)) { @known = land } else { warn_once() }
+}
+
+// Returns the opening farm. If the browser holds on to the land, this tab may still save over it.
+pub fn forget() -> World {
+  if not Storage.set(:local, key, none) { warn_once() }
+  opening = home_farm.new()
+  @known = saved_land() else Land.of(opening)
+  opening
+}
+
+fn warn_once() {
+  if @has_warned { return }
   @has_warned = true
   toasts.show(
     "This browser won't store your farm, so what you draw won't be kept.",

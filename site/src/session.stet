@@ -4,6 +4,7 @@ import ./picture/marks { Mark }
 import ./rules/farm { Ground }
 import ./rules/home_farm
 import ./rules/land { Land }
+import ./rules/landscaping { Refusal }
 import ./rules/undoing
 import ./rules/world { World, ticks_per_second }
 import ./saving
@@ -33,9 +34,8 @@ fn open_mid_harvest(take fresh: World) {
 
 // The viewer's settings stay as they are.
 pub fn start_over() {
-  saving.forget()
   carts_on_duty = @world.carts_on_duty
-  open_mid_harvest(home_farm.new())
+  open_mid_harvest(saving.forget())
   @world.carts_on_duty = carts_on_duty
   @before_clear = none
   @times_started_over += 1
@@ -69,8 +69,11 @@ pub fn change_speed() {
 
 pub fn set_carts_on_duty(count: Int) { @world.carts_on_duty = count }
 
-// A sketch that changes nothing isn't saved, since another tab's land may be newer.
+// A sketch that changes nothing isn't saved, and leaves any undo on offer.
 pub fn apply(sketch: Sketch) {
+  claim before saving.save(_) { last saving.is_out_of_date() returned false }
+
+  if saving.is_out_of_date() { fail Refusal.out_of_date }
   before = copy @world
   sketch.apply(edit @world)
   if Land.of(@world) == Land.of(before) { return }
@@ -80,7 +83,10 @@ pub fn apply(sketch: Sketch) {
 
 // If this is refused, it's still on offer.
 pub fn undo_clear() {
+  claim before saving.save(_) { last saving.is_out_of_date() returned false }
+
   before = @before_clear else return
+  if saving.is_out_of_date() { fail Refusal.out_of_date }
   cleared_ground = copy @world.farm.ground
   undoing.undo_clear(edit @world, before)
   keep_change(cleared_ground)
