@@ -2,6 +2,8 @@
 // map is by laying track at points of the window, and seeing which cells are saved.
 import json
 import test_tabs { BrowserTab, css, open_blank_tab, wait }
+import ./rules/grid { Area, Cell }
+import ./rules/home_farm
 import ./rules/land { Land }
 
 with test_tabs
@@ -143,4 +145,51 @@ test "on a phone and on a laptop, Undo clear is beside Start over, and can be re
   // The keys still work, though the button that had the focus is greyed out.
   tab.press("g")
   expect tab.is_disabled("Undo clear") and tab.attribute("Gate", "aria-pressed") == "true"
+}
+
+// A cell is 12 pixels wide in this window.
+fn paused_with_clear() -> BrowserTab {
+  tab = open_window(912, 700)
+  tab.click("Pause")
+  tab.click("Clear")
+  tab
+}
+
+// Presses at the first place, moves through the rest and lets go. They're in pixels from the middle
+// of the view.
+fn stroke(tab: BrowserTab, places: [(F64, F64)]) {
+  gap = tab.bounding_box(css(".gap"))
+  for k, (x, y) in places {
+    tab.point_at(css("canvas"), 456 + x, gap.y + gap.height / 2 + y)
+    if k == 0 { tab.pointer_down() }
+  }
+
+  tab.pointer_up()
+}
+
+fn middle_of(cell: (Int, Int)) -> (F64, F64) {
+  (F64((cell.0 - 38) * 12 + 6), F64((cell.1 - 22) * 12 + 6))
+}
+
+fn saved_in(tab: BrowserTab) -> Land? { json.try_decode<Land>(try tab.stored(:local, "land")) }
+
+test "a scribble with Clear leaves a field alone, and a drag through a copse takes every tree" {
+  set_time_limit(720s)
+  tab = paused_with_clear()
+  stroke(tab, [(8, 32), (7, 32), (7, 31), (9, 31), (9, 33), (7, 33), (8, 32)].map(middle_of))
+  expect saved_in(tab) is none and tab.is_disabled("Undo clear")
+
+  var felled = Land.of(home_farm.new())
+  copse = Area { left: 52, top: 23, right: 54, bottom: 25 }
+  for cell in copse.cells() { felled.ground[cell.index()] = :meadow }
+  ways: List<List<(Int, Int)>> = [
+    [(53, 24), (52, 24), (52, 23), (54, 23), (54, 25), (52, 25)],
+    [(52, 23), (54, 23), (54, 24), (52, 24), (52, 25), (54, 25)],
+  ]
+  for way in ways {
+    stroke(tab, way.map(middle_of))
+    expect saved_in(tab) == felled
+    tab.click("Undo clear")
+    expect saved_in(tab) == Land.of(home_farm.new())
+  }
 }

@@ -2,7 +2,7 @@
 import random
 import test_tabs { BrowserTab, css, open_blank_tab, open_tab, wait }
 import ./keys { move_cursor, press_keys }
-import ./rules/grid { Cell }
+import ./rules/grid { Area, Cell }
 import ./rules/helpers { as_page_opens, run_until }
 import ./rules/land { Outline }
 import ./rules/landscaping
@@ -467,4 +467,34 @@ test "any other change to the land ends the offer, and so do Start over and a re
   viewer.tab.press("ctrl+z")
   expect not viewer.can_undo() and viewer.saved() == saved
   expect viewer.tab.texts(css("dd")) == figures
+}
+
+fn Viewer.drag_clear(edit self, way: [Cell]) {
+  @draw(:clear, way[..1])
+  for cell in way { @go_to(cell) }
+  press_keys(@tab, "enter")
+}
+
+test "by keyboard, a drag through a copse takes every tree, and one undo brings them all back" {
+  set_time_limit(240s)
+  var viewer = Viewer { tab: open_tab("/") }, felled = Land.of(home_farm.new())
+  for cell in Area.between(at(52, 23), at(54, 25)).cells() { felled.ground[cell.index()] = :meadow }
+  for way in [
+    [at(53, 24), at(52, 24), at(52, 23), at(54, 23), at(54, 25), at(52, 25)],
+    [at(52, 23), at(54, 23), at(54, 24), at(52, 24), at(52, 25), at(54, 25)],
+  ] {
+    viewer.drag_clear(way)
+    expect viewer.saved() == felled
+    viewer.tab.click("Undo clear")
+    expect viewer.saved() == Land.of(home_farm.new())
+  }
+}
+
+test "by keyboard, Clear only takes a field if the cursor hasn't moved" {
+  set_time_limit(240s)
+  var viewer = Viewer { tab: open_tab("/") }
+  viewer.drag_clear([at(8, 32), at(7, 32), at(8, 32)])
+  expect viewer.saved() is none
+  viewer.tap_clear(at(8, 32))
+  expect viewer.saved()?.fields.size == 5
 }
