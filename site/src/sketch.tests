@@ -1,4 +1,8 @@
+import random
+import ./rules/farm { Ground }
+import ./rules/grid { whole_map }
 import ./rules/helpers { with_one_field }
+import ./rules/home_farm
 import ./rules/routes { Survey }
 import ./rules/yard
 
@@ -53,4 +57,67 @@ test "a field is cleared by a tap, and not by a drag that strays into it" {
   expect world.plots.size == 1
   draw(edit world, :clear, [vec2(60, 20)])
   expect world.plots.is_empty()
+}
+
+// The cells that a line through some points comes within `margin` of, found in tiny steps. If the
+// margin is negative, the line has to get that far inside them.
+fn cells_near(points: [Vec2], margin: F32) -> Set<Cell> {
+  var cells = Set<Cell>()
+  for k in 1..points.size {
+    for step in 0..=1_000 {
+      at = points[k - 1].mix(points[k], F32(step) / 1_000)
+      for cell in Area.between(cell_under(at - margin), cell_under(at + margin)).cells() {
+        offset = at - center_of(cell)
+        if max(offset.x.abs(), offset.y.abs()) <= 0.5 + margin { cells.add(cell) }
+      }
+    }
+  }
+
+  cells
+}
+
+table cleared(ground: Ground) -> Ground {
+  :track or :wood => :meadow
+  :gate           => :hedge
+  else            => ground
+}
+
+test "any drag with Clear marks and clears just the cells that it went through, and no field" (
+  seed: u32,
+  ends_where_it_began: Bool,
+) {
+  set_time_limit(240s)
+  var rng = random.new(seed), world = home_farm.new()
+  for cell in world.farm.cells_of(:meadow) { world.farm.set_ground(cell, :wood) }
+  before = copy world
+
+  // It may be a small scribble, and it may go beyond the map.
+  start = vec2(F32(rng.float()) * 82 - 3, F32(rng.float()) * 50 - 3)
+  reach = F32(2 + rng.below(12))
+  var points: List<Vec2> = [start, start + vec2(1, 0)]
+  for _ in 0..rng.below(8) {
+    points.push(start + (vec2(F32(rng.float()), F32(rng.float())) - 0.5) * reach)
+  }
+
+  if ends_where_it_began { points.push(start) }
+  var sketch = Sketch(:clear, start)
+  for point in points[1..] { sketch.extend(point) }
+  marked = sketch.inks(world.farm).map(ink => cell_under(ink.from))
+  sketch.apply(edit world)
+
+  expect world.plots == before.plots and world.farm.crop == before.farm.crop
+  (entered, brushed) = (cells_near(points, -0.02), cells_near(points, 0.02))
+  for cell in whole_map.cells() {
+    was = before.farm.ground_at(cell)
+    expect if marked.has(cell) { brushed.has(cell) } else { not entered.has(cell) }
+    expect world.farm.ground_at(cell) == if marked.has(cell) { cleared(was) } else { was }
+  }
+}
+
+test "a drag with Clear from corner to corner leaves the cells on either side" {
+  var world = home_farm.new()
+  trees = world.farm.cells_of(:wood)
+  draw(edit world, :clear, [vec2(52.5, 25.5), vec2(54.5, 23.5)])
+  expect trees.filter(cell => world.farm.ground_at(cell) != :wood)
+    == Cell { x: 54, y: 23 }.line_to(Cell { x: 52, y: 25 })
 }
