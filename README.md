@@ -32,6 +32,10 @@ Fields get combines and drills in the order that they've waited. A field is shut
 - **Waiting.** One that's standing for a mate, and is neither full nor unloading, reads "Held up". A squad can catch up with crop that was sown late, and a combine that's waiting for that reads "Not ripe yet".
 - **Carts.** Each combine gets its own. Plans marks the cell where each will fill if its squad stays as it is, counting a latecomer from the pass that it's due to join. **The forecast time leaves out waits for mates,** and for crop to ripen. To the dispatcher, only a full combine has stopped.
 
+## Clear
+
+- **A drag** removes the tracks, gates and trees in just the cells that the pointer went through, and its preview marks those. It never clears a field, even if it ends where it began, and it clears nothing while it's beyond the map. By keyboard, it's a drag once the cursor has moved.
+
 ## Undo clear
 
 - **The offer.** It takes back the last tap or drag with Clear that changed something, with any tool picked and while paused. There's one step, and no redo. Any other change to the land ends the offer, including a squad's size, and so do Start over and a reload. A drawing that's refused or changes nothing doesn't.
@@ -70,6 +74,7 @@ Fields get combines and drills in the order that they've waited. A field is shut
 13. **A field that's brought back is harvested to the end, and sown again, like any other.**
 14. **While a combine, a drill and a cart on duty can get about, shut gates never stop an open field that the grain outside them can cover.** No crop that can be reached is left standing for good, and once the gates are open, every field is sown whole again.
 15. **Only a yes to Start over discards land that this tab hasn't seen.**
+16. **Clear removes just what was tapped or dragged over.**
 
 The spec leaves parts of rule 3 open, and they're settled like this. A combine only needs one cart, so a cart may pass a more urgent combine if another is kept for it. A tie goes to the shorter drive. A combine only counts once it's at work in its field, and a cart that's taken off duty finishes the trip that it's on.
 
@@ -112,6 +117,7 @@ A "drawn farm" here has random fields and tracks. Most tests then change it as a
 - **Rule 11.** Every machine's place and load, in every tick, is compared with a record of the earlier program, on the opening farm and on six drawn ones.
 - **Rule 13,** on random fields and drawn farms that are cleared and brought back several times, with the onlooker watching, and on two fields that need more seed than the farm has. That an undo is never refused before time has moved on, and that machines get out of the crop.
 - **Rule 14,** on random farms that need more seed than there is, with fields shut at random times. Other tests cover taking turns, a drill or a tank that's shut in, and squads on a part-sown field (shut_fields.tests).
+- **Rule 16.** Random drags, and their previews, are compared with a slow walk along the pointer's way.
 - That a route is found wherever there's a way, and ends at its goal. That drivers plan again after each change to the land.
 - That in each tick of the opening farm's first 15 minutes, with four carts or none, the silos gain just what's tipped less what's sown, and crop only falls under a combine, by what the machines gain.
 - That a cart arrives in time and on the cut side. With four carts on the farm that the page opens with, combines stand still for less than 0.5% of their first 15 minutes of work.

@@ -7,6 +7,7 @@ import ./rules/field { Field }
 import ./rules/grid { Area, Cell, columns, rows, straight_headings }
 import ./rules/landscaping { Refusal }
 import ./rules/world { World }
+import ./sweep { Sweep }
 
 pub table Tool | label: Str | hint: Str {
   look         | "Look"     | "Drag to look around, or tap a machine to follow it. There's room for a field of your own."
@@ -20,15 +21,24 @@ pub table Tool | label: Str | hint: Str {
 const allowed_color = srgb(0xffdc6a)
 const refused_color = srgb(0xff5a48)
 
-// A line isn't extended until the pointer is this far from its end, which keeps it from zigzagging.
+// A track isn't extended until the pointer is this far from its end, which keeps it from
+// zigzagging.
 const stride: F32 = 1.9
 
-// `path` is the line that has been drawn from `start`, and `pointer` is the cell under the pointer.
-pub type Sketch { pub readonly tool: Tool, start: Cell, path: List<Cell>, pointer: Cell }
+// `path` is the track that has been drawn from `start`, which is smoother than the `sweep` that the
+// pointer really made. `pointer` is the cell that it's over now.
+pub type Sketch {
+  pub readonly tool: Tool,
+  start: Cell,
+  path: List<Cell>,
+  sweep: Sweep,
+  pointer: Cell,
+  is_drag: Bool = false,
+}
 
 pub fn Sketch.new(tool: Tool, at: Vec2) -> Sketch {
   start = cell_under(at)
-  Sketch { tool, start, path: [start], pointer: start }
+  Sketch { tool, start, path: [start], sweep: Sweep(at), pointer: start }
 }
 
 pub fn cell_under(at: Vec2) -> Cell {
@@ -37,12 +47,18 @@ pub fn cell_under(at: Vec2) -> Cell {
 
 pub fn Sketch.extend(edit self, at: Vec2) {
   @pointer = cell_under(at)
-  if (center_of(@pointer) - center_of(@end())).length() >= stride { @path = @cells() }
+  @sweep.extend(at)
+  if @sweep.cells() != [@start] { @is_drag = true }
+  if (center_of(@pointer) - center_of(@end())).length() >= stride { @path = @track() }
 }
 
 fn Sketch.end(self) -> Cell { @path.last() else @start }
 
-fn Sketch.cells(self) -> List<Cell> { @path + @end().line_to(@pointer)[1..] }
+fn Sketch.track(self) -> List<Cell> { @path + @end().line_to(@pointer)[1..] }
+
+fn Sketch.cells_to_clear(self) -> List<Cell> {
+  if @is_drag { @sweep.cells() } else { [@start] }
+}
 
 pub fn Sketch.apply(self, edit world: World) {
   match @tool {
@@ -52,10 +68,10 @@ pub fn Sketch.apply(self, edit world: World) {
       hedge = @nearest_hedge(world.farm) else fail Refusal.no_hedge
       landscaping.change_ground(edit world, [hedge], :toggle_gate)
     }
-    :track => landscaping.change_ground(edit world, @cells(), :lay_track)
+    :track => landscaping.change_ground(edit world, @track(), :lay_track)
     :clear => {
-      landscaping.change_ground(edit world, @cells(), :clear)
-      if @cells().size == 1 { landscaping.remove_field(edit world, @pointer) }
+      landscaping.change_ground(edit world, @cells_to_clear(), :clear)
+      if not @is_drag { landscaping.remove_field(edit world, @start) }
     }
     :squad => landscaping.change_squad(edit world, @pointer)
   }
@@ -90,14 +106,14 @@ pub fn Sketch.inks(self, farm: Farm) -> List<Ink> {
     :look => []
     :gate => [ring(center_of(@nearest_hedge(farm) else return []), 0.6, allowed_color)]
     :field if @start != @pointer => @field_inks(farm)
-    :field | :track => @line_inks(allowed_color)
-    :clear => @line_inks(refused_color)
+    :field | :track => rings_on(@track(), allowed_color)
+    :clear => rings_on(@cells_to_clear(), refused_color)
     :squad => [ring(center_of(@pointer), 0.6, allowed_color)]
   }
 }
 
-fn Sketch.line_inks(self, color: Rgb) -> List<Ink> {
-  @cells().map(cell => ring(center_of(cell), 0.3, color))
+fn rings_on(cells: [Cell], color: Rgb) -> List<Ink> {
+  cells.map(cell => ring(center_of(cell), 0.3, color))
 }
 
 fn Sketch.field_inks(self, farm: Farm) -> List<Ink> {
