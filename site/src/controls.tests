@@ -193,3 +193,24 @@ test "a scribble with Clear leaves a field alone, and a drag through a copse tak
     expect saved_in(tab) == Land.of(home_farm.new())
   }
 }
+
+test "a tap with Clear that slips into the next cell acts on the one where it went down" {
+  set_time_limit(720s)
+  tab = paused_with_clear()
+  (x, y) = middle_of((10, 10))
+  expect tab.texts(css("dd"))[0] == "134,658"
+  stroke(tab, [(x + 5, y), (x + 6, y)])
+  expect tab.texts(css("dd"))[0] == "113,211"
+  tab.click("Undo clear")
+
+  var shut = Land.of(home_farm.new())
+  shut.ground[Cell { x: 6, y: 17 }.index()] = :hedge
+  (gate_x, gate_y) = middle_of((6, 17))
+
+  // There's a field to the north of the gate, and a track to the south.
+  for (down, up) in [(-6.0, -7.0), (5.0, 6.0)] {
+    stroke(tab, [(gate_x, gate_y + down), (gate_x, gate_y + up)])
+    expect saved_in(tab) == shut
+    tab.click("Undo clear")
+  }
+}
