@@ -214,3 +214,44 @@ test "a tap with Clear that slips into the next cell acts on the one where it we
     tab.click("Undo clear")
   }
 }
+
+// Presses just west of the middle of the view, or `south` pixels below that, and goes east by each
+// of some distances in turn.
+fn stray(tab: BrowserTab, is_finger: Bool, south: F64, distances: [F64]) {
+  if not is_finger {
+    return stroke(tab, ([0.0] + distances).map(east => (east - 1, south)))
+  }
+
+  gap = tab.bounding_box(css(".gap"))
+  y = gap.y + gap.height / 2 + south
+  tab.finger_down(css("canvas"), 455.0, y)
+  for east in distances { tab.finger_move(css("canvas"), 455 + east, y) }
+  tab.finger_up()
+}
+
+test "at any zoom, a press with Clear is a tap just if it would be one with Look" {
+  set_time_limit(1440s)
+  (tab, is_finger) = (paused_with_clear(), each(false, true))
+  distances = [1.0, 3.0, 4.0, 5.0, 6.0, 8.0, 10.0, 11.0, 20.0]
+  var is_tap = List<Bool>()
+  tab.click("Look")
+  for distance in distances {
+    stray(tab, is_finger, 0.0, [distance])
+    is_tap.push(tab.is_disabled("Show all"))
+    tab.press_in(css("canvas"), "0")
+  }
+
+  expect is_tap.first() == true and is_tap.last() == false
+
+  // Each press is in the field that's south of the yard.
+  for (keys, south) in [("c", 126.0), ("l + + down down down down down down down + c", 0.0)] {
+    for key in keys.words() { tab.press_in(css("canvas"), key) }
+    for k, distance in distances {
+      for end in [distance, 0.0] {
+        stray(tab, is_finger, south, [distance, end])
+        expect tab.is_enabled("Undo clear") == is_tap[k]
+        tab.press("ctrl+z")
+      }
+    }
+  }
+}
