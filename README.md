@@ -35,6 +35,7 @@ Fields get combines and drills in the order that they've waited. A field is shut
 ## Clear
 
 - **A drag** removes the tracks, gates and trees in just the cells that the pointer went through, and its preview marks those. It never clears a field, even if it ends where it began, and it clears nothing while it's beyond the map. By keyboard, it's a drag once the cursor has moved.
+- **A tap** is a press that never strays farther than a tap with Look may, at any zoom. It acts on the cell where it went down, and no other.
 
 ## Undo clear
 
@@ -117,7 +118,7 @@ A "drawn farm" here has random fields and tracks. Most tests then change it as a
 - **Rule 11.** Every machine's place and load, in every tick, is compared with a record of the earlier program, on the opening farm and on six drawn ones.
 - **Rule 13,** on random fields and drawn farms that are cleared and brought back several times, with the onlooker watching, and on two fields that need more seed than the farm has. That an undo is never refused before time has moved on, and that machines get out of the crop.
 - **Rule 14,** on random farms that need more seed than there is, with fields shut at random times. Other tests cover taking turns, a drill or a tank that's shut in, and squads on a part-sown field (shut_fields.tests).
-- **Rule 16.** Random drags, and their previews, are compared with a slow walk along the pointer's way.
+- **Rule 16.** Random drags, and their previews, are compared with a slow walk along the pointer's way. Taps are compared with Look's, by mouse and by finger, at two zooms.
 - That a route is found wherever there's a way, and ends at its goal. That drivers plan again after each change to the land.
 - That in each tick of the opening farm's first 15 minutes, with four carts or none, the silos gain just what's tipped less what's sown, and crop only falls under a combine, by what the machines gain.
 - That a cart arrives in time and on the cut side. With four carts on the farm that the page opens with, combines stand still for less than 0.5% of their first 15 minutes of work.

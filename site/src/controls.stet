@@ -92,7 +92,7 @@ pub fn move(event: PointerEvent) {
   (at, moved) = (place_of(event), @pointers.move(event))
   @hover = if @pointers.count() == 0 { at } else { none }
   if edit @sketch is some(sketch) {
-    sketch.extend(at)
+    sketch.extend(at, is_slip: moved is none)
   } else if moved is some(motion) {
     steer(motion)
   }

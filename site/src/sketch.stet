@@ -45,10 +45,11 @@ pub fn cell_under(at: Vec2) -> Cell {
   Cell { x: at.x.to_int_clamped(0, columns - 1), y: at.y.to_int_clamped(0, rows - 1) }
 }
 
-pub fn Sketch.extend(edit self, at: Vec2) {
+// A slip is a move that's too small to turn a tap into a drag.
+pub fn Sketch.extend(edit self, at: Vec2, is_slip: Bool = false) {
   @pointer = cell_under(at)
   @sweep.extend(at)
-  if @sweep.cells() != [@start] { @is_drag = true }
+  if not is_slip { @is_drag = true }
   if (center_of(@pointer) - center_of(@end())).length() >= stride { @path = @track() }
 }
 

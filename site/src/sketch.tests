@@ -8,7 +8,7 @@ import ./rules/yard
 
 fn draw(edit world: World, tool: Tool, points: [Vec2]) {
   var sketch = Sketch(tool, points[0])
-  for point in points { sketch.extend(point) }
+  for point in points[1..] { sketch.extend(point) }
   sketch.apply(edit world)
 }
 
