@@ -255,3 +255,19 @@ test "at any zoom, a press with Clear is a tap just if it would be one with Look
     }
   }
 }
+
+test "a mouse that moves while a finger is dragging Clear adds nothing to the drag" {
+  set_time_limit(720s)
+  tab = paused_with_clear()
+  gap = tab.bounding_box(css(".gap"))
+  (east, south) = middle_of((52, 24))
+  (x, y) = (456 + east, gap.y + gap.height / 2 + south)
+  tab.finger_down(css("canvas"), x, y)
+  tab.finger_move(css("canvas"), x + 24, y)
+  tab.point_at(css("canvas"), x, y - 48)
+  tab.finger_up()
+
+  var felled = Land.of(home_farm.new())
+  for column in 52..=54 { felled.ground[Cell { x: column, y: 24 }.index()] = :meadow }
+  expect saved_in(tab) == felled
+}
