@@ -19,6 +19,7 @@ pub var shows_plans = true
 pub var tool = Tool.look
 var pointers = Pointers()
 var sketch: Sketch? = none
+var sketching_pointer = 0
 var hover: Vec2? = none
 var key_cursor: Cursor? = none
 
@@ -86,13 +87,14 @@ pub fn press(event: PointerEvent) {
   @key_cursor = none
   is_drawing = @tool != :look and @pointers.count() == 1 and event.button == 0
   @sketch = if is_drawing { Sketch(@tool, place_of(event)) } else { none }
+  @sketching_pointer = event.id
 }
 
 pub fn move(event: PointerEvent) {
   (at, moved) = (place_of(event), @pointers.move(event))
   @hover = if @pointers.count() == 0 { at } else { none }
   if edit @sketch is some(sketch) {
-    sketch.extend(at, is_slip: moved is none)
+    if event.id == @sketching_pointer { sketch.extend(at, is_slip: moved is none) }
   } else if moved is some(motion) {
     steer(motion)
   }
