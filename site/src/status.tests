@@ -133,6 +133,22 @@ test "a latecomer that's waiting for its squad to turn is held up" {
   expect labels(world)[..2] == ["Full, stopped", "Held up"]
 }
 
+test "so is one that was full when its last field was cleared" {
+  set_time_limit(120s)
+  var world = World { ..as_page_opens(), carts_on_duty: 0 }
+  world.run(70)
+  landscaping.remove_field(edit world, Cell { x: 38, y: 8 })
+  for _ in 0..2 { landscaping.change_squad(edit world, Cell { x: 10, y: 10 }) }
+  for seconds in [60, 120] {
+    world.run(seconds)
+    expect describe(world, 0) == "Full, stopped"
+    for id in [1, 3] {
+      expect world.plots[0].field.area.has(world.footprint(id).cell)
+      expect world.farm.machines[id].grain == 0 and describe(world, id) == "Held up"
+    }
+  }
+}
+
 test "a combine that's waiting for its crop says so" {
   var world = with_one_field()
   combine = await_worker(edit world, 0)
