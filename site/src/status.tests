@@ -149,6 +149,30 @@ test "so is one that was full when its last field was cleared" {
   }
 }
 
+test "whatever it did before, a combine with room in its tank that stands for a mate is held up" {
+  set_time_limit(600s)
+  var rng = random.new(each(0..12)), world = as_page_opens()
+  for _ in 0..5 {
+    world.carts_on_duty = rng.below(2) * rng.below(3)
+    change_squads(edit world, edit rng)
+    for _ in 0..100 {
+      world.run(1)
+      for id in world.ids_of(:combine) {
+        if world.farm.machines[id].room() < 1_000 or rendezvous.is_unloading(world, id) { continue }
+        stands_for_mate = world.drivers[id].speed == 0 and formation.must_wait(world, id)
+        expect (describe(world, id) == "Held up") == stands_for_mate
+      }
+    }
+
+    before = copy world
+    landscaping.remove_field(
+      edit world,
+      before.plots[rng.below(before.plots.size)].field.cell_at(0),
+    )
+    if rng.below(2) == 0 { undoing.undo_clear(edit world, before) }
+  }
+}
+
 test "a combine that's waiting for its crop says so" {
   var world = with_one_field()
   combine = await_worker(edit world, 0)
