@@ -96,7 +96,7 @@ The files named here are in rules/. Rules 1 and 2 hold of any farm, including on
 - **Squad sizes.** A field's limit is as given above (field.stet). A tap adds one to the size of the field that it's in, or goes from the limit back to 1, and changes no other size. It's refused exactly when there's no field or the limit is 1 (landscaping.stet).
 - **Rule 9,** for each tick of mowing. A combine doesn't go on into a cell of its row unless that's ripe, and the row before is bare from beside it to 4 cells farther on, or to its end (fieldwork.stet). That it cuts no other cells, and that nothing is sown there meanwhile, are only tested.
 - **Parts of rule 10.** When rows are shared out, each goes to exactly one combine (squads.stet). When a cart is reconsidered, it only stays with a held-up combine to finish unloading it, or if every full mate has a cart (haulage.stet). Which rows are left to share, that carts are reconsidered each second, and rule 10 itself, are only tested.
-- **"Held up."** A combine has that label exactly when the farm counts it as standing for a mate, and as neither full nor unloading (../status.stet). That it's counted rightly is only tested, and one case is wrong: a combine that was full when its field was cleared reads "Off to a field" while it waits to join its next squad (REVIEWS.md).
+- **"Held up."** A combine has that label exactly when the farm counts it as standing for a mate, and as neither full nor unloading (../status.stet). That it's counted rightly is only tested, on farms whose fields are cleared and brought back at random.
 - **Rule 12.** An undo makes the land the same as on the farm that the page kept from before the Clear. Each cell that comes back gains just the crop that it had. The undo changes no other crop, no time of ripening and no machine's place or load, and doesn't move the clock. It's refused exactly in the cases given above, and then nothing changes (undoing.stet). Nothing is proved about the Clear itself, so it's only tested that the crop ends up as it stood and ripens when it would have. So are which farm the page keeps, and when the offer ends.
 - **"No cell is sown twice."** A drill that's sowing never changes a crop that's already there, or when it ripens. A machine that's driving out of the crop neither cuts nor sows (fieldwork.stet). That a drill sows all the other cells is only tested.
 - **Parts of rule 14,** for each round of sharing out seed (seed.stet). No more is promised than the grain in reach. An open field that this covers is only refused if another open field has a promise or is in line, so never for shut ones alone. A field that's shut or can't be covered takes no place in line. Counting the grain in reach, keeping the drills to what's promised, and rule 14 itself are only tested.

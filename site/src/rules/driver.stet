@@ -49,7 +49,7 @@ pub fn Job.field(self) -> Field? {
 
 // `route` has the steps that are left, with the first step last. `remaining` is how far the nose
 // still has to go through its cell. `waited` is how long it has been held up by traffic, and
-// `full_for` is how long a combine has stood for want of room.
+// `full_for` is how long a combine at work has stood for want of room.
 pub data Driver {
   job: Job = :idle,
   goal: Goal? = none,
@@ -63,7 +63,7 @@ pub data Driver {
 const acceleration = 2
 const deceleration = 4
 
-pub fn Driver.stand_down(edit self) { (@job, @goal, @route) = (:idle, none, []) }
+pub fn Driver.stand_down(edit self) { (@job, @goal, @route, @full_for) = (:idle, none, [], 0) }
 
 pub fn Driver.is_traveling(self) -> Bool { @goal is not none and not @route.is_empty() }
 
