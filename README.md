@@ -9,7 +9,7 @@ A farm at harvest, seen from the air, written in Stet and drawn by WebGPU. Combi
 ## What you can do
 
 - **Draw.** Drag out a **Field**, and a squad of combines comes to cut it. **Squad** shows each field's size, and a tap changes it. Tap a hedge to open or close a **Gate**, draw a **Track** to speed the carts up, or **Clear** any of them. **Undo clear** takes back a slip. A new field gets the gates that it needs, so that it cuts nothing off from the silos.
-- **Watch.** Drag, scroll or pinch to look around. The page opens on **Show all**, which has the whole map in sight with no bar, hint or button over it, in any window from 390×580 up. Tap a machine to follow it, or let the **Drone** follow each load to the silos. **Plans** marks where each tank will fill in white, and each cart's way to its meeting in blue.
+- **Watch.** Drag, scroll or pinch to look around. The page opens on **Show all**, which has the whole map in sight with no bar, hint or button over it, in any window from 390×580 up. Tap a machine to follow it, or let the **Drone** follow the loads. **Plans** marks where each tank will fill in white, and each cart's way to its meeting in blue.
 - **Make trouble.** Take carts off duty, or shut a gate, and see which combine the dispatcher saves first. A full one that there's no way to from the pit reads "Full, shut in". You can also pause, or run at up to eight times the speed.
 - **Use the keyboard.** Each tool's key is its first letter, and Ctrl+Z or Cmd+Z is Undo clear. Once you've tabbed to the farm, the arrows move a cursor, Enter starts and finishes a drawing, and Escape drops it. With **Gate** or **Squad**, Enter taps. With **Look**, the arrows move the view, and Enter follows each machine in turn.
 
@@ -42,7 +42,7 @@ Fields get combines and drills in the order that they've waited. A field is shut
 - **The offer.** It takes back the last tap or drag with Clear that changed something, with any tool picked and while paused. There's one step, and no redo. Any other change to the land ends the offer, including a squad's size, and so do Start over and a reload. A drawing that's refused or changes nothing doesn't.
 - **What comes back.** Tracks, gates and trees do, and so does a field with its hedge, gates, starting corner, squad size and place among the others. Its crop is as it stood, cell for cell, and ripens when it would have. Wheel marks don't return.
 - **Work goes on.** The field gets its combines or its drill as any other does. They start again from the first row, and pass over what's done, where a squad keeps its usual gaps. No cell is sown twice. A combine or a drill that the crop has come back under drives out by a short way, without cutting or sowing. Any machine that's now behind shut gates stays there until a gate is opened.
-- **It can be refused for now,** with a message, though never if the farm has stayed paused since the Clear. Nothing changes then, and the offer stands. The ticket leaves these cases out:
+- **It can be refused for now,** with a message, though never if the farm has stayed paused since the Clear, unless the tab is out of date. Nothing changes then, and the offer stands. The ticket leaves these cases out:
   - A cart is where crop would come back (rule 2), or any machine is where a hedge or a tree would, and couldn't drive on.
   - Drills have used so much grain since then that the silos can't cover the crop (rule 1).
 - **A part-sown field** counts as being sown while it waits for its drill. If drills have meanwhile started on so much that the grain in reach can't cover it too, it's harvested as it stands.
@@ -70,7 +70,7 @@ Fields get combines and drills in the order that they've waited. A field is shut
 8. **A reload gives back exactly the land that was left.** No gate is added, moved or reopened.
 9. **A combine never cuts a cell until it's ripe, and the one beside it on the carts' side is bare.**
 10. **With even one cart on duty, every field that can be reached is cut completely,** whatever its squad and whenever that's changed. So a cart doesn't stay with a held-up combine while a full one in its squad has none.
-11. **With every squad at 1, the harvest runs exactly as it did before there were squads.**
+11. **With every squad at 1, the harvest runs exactly as it did before there were squads.** Only where shut gates leave too little seed does rule 14 change that.
 12. **After an undo, the land is exactly what it was before that Clear.**
 13. **A field that's brought back is harvested to the end, and sown again, like any other.**
 14. **While a combine, a drill and a cart on duty can get about, shut gates never stop an open field that the grain outside them can cover.** No crop that can be reached is left standing for good, and once the gates are open, every field is sown whole again.
@@ -78,6 +78,16 @@ Fields get combines and drills in the order that they've waited. A field is shut
 16. **Clear removes just what was tapped or dragged over.**
 
 The spec leaves parts of rule 3 open, and they're settled like this. A combine only needs one cart, so a cart may pass a more urgent combine if another is kept for it. A tie goes to the shorter drive. A combine only counts once it's at work in its field, and a cart that's taken off duty finishes the trip that it's on.
+
+### Limits
+
+- A cart that's shut in isn't replaced, so rule 10 needs one that can get about.
+- The forecast leaves out waits for mates, so in a squad a cart can go to a combine that won't really stop soonest.
+- An undo can be refused for minutes when grain is short.
+- A tap beyond the map goes to its nearest cell.
+- Enter acts at the cursor, even out of sight.
+- The Drone follows only some loads to the silos.
+- A browser has no lock on its storage, so rule 15 can miss a save that another tab made in the last few milliseconds.
 
 ### What's proved
 
@@ -133,9 +143,9 @@ A "drawn farm" here has random fields and tracks. Most tests then change it as a
 
 It's all in site/src.
 
-- **rules/** is the simulation, on a grid and in whole numbers. Start with farm.stet, which owns the grain, and world.stet, which runs a tick. haulage.stet and rendezvous.stet are the carts' work. squads.stet gives each combine its course, formation.stet says when it waits for a mate, and joining.stet where a newcomer goes. land.stet is what's saved, undoing.stet takes back a Clear, and proofs/ has the lemmas about routes.
+- **rules/** is the simulation, on a grid and in whole numbers. Start with farm.stet, which owns the grain, and world.stet, which runs a tick. haulage.stet and rendezvous.stet are the carts' work. squads.stet gives each combine its course, formation.stet says when it waits for a mate, and joining.stet where a newcomer goes. seed.stet says which fields may be sown. land.stet is what's saved, undoing.stet takes back a Clear, and proofs/ has the lemmas about routes.
 - **picture/** draws it, starting from scene.stet. There are no images, since every shape is cut out of a quad by its shader.
-- The files beside those are the page. session.stet keeps the world and the offer to undo, saving.stet keeps its land in the browser, and controls.stet handles the pointer and the keys.
+- The files beside those are the page. session.stet keeps the world and the offer to undo, saving.stet keeps its land in the browser, controls.stet handles the pointer and the keys, and sweep.stet finds the cells that a drag went through.
 
 saved/, at the top, records the saved land's type, so that no change can make it unreadable unnoticed. The yard, the pond and the trees in home_farm.stet aren't recorded, and moving one would have saved land refused.
 
