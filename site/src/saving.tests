@@ -3,7 +3,7 @@ import random
 import test_tabs { BrowserTab, css, open_blank_tab, open_tab, wait }
 import ./keys { move_cursor, press_keys }
 import ./rules/grid { Area, Cell }
-import ./rules/helpers { as_page_opens, run_until }
+import ./rules/helpers { as_page_opens, at, reloaded, run_until }
 import ./rules/land { Outline }
 import ./rules/landscaping
 import ./sketch { Tool }
@@ -13,8 +13,6 @@ with test_tabs
 const unreadable = "Your saved farm couldn't be read, so this is the opening farm."
 const not_kept = "This browser won't store your farm, so what you draw won't be kept."
 const out_of_date = "Your farm was changed in another tab. Reload to carry on with it."
-
-fn at(x: Int, y: Int) -> Cell { Cell { x, y } }
 
 type Viewer { tab: BrowserTab, cursor: Cell = at(38, 22) }
 
@@ -47,10 +45,6 @@ fn Viewer.has_opened_on(self, take world: World) -> Bool {
   @tab.texts(css("dd")) == figures.map(grain => grain.with_commas())
 }
 
-fn afresh(world: World) -> World {
-  Land.of(world).new_world() else panic("the land was refused")
-}
-
 fn with_new_field() -> World {
   var world = home_farm.new()
   landscaping.add_field(edit world, at(72, 38), at(58, 26))
@@ -79,7 +73,7 @@ test "each change is saved at once, even while paused, and the page opens on wha
   expect viewer.saved() == Land.of(left)
 
   viewer.reload()
-  expect viewer.has_opened_on(afresh(left)) and viewer.tab.count(css(".toast")) == 0
+  expect viewer.has_opened_on(reloaded(left)) and viewer.tab.count(css(".toast")) == 0
   expect viewer.tab.attribute("Pause", "aria-pressed") == "false"
 
   // The next save shows that the page has the same land, cell for cell.
@@ -113,7 +107,7 @@ test "if what's saved is no good, the opening farm appears with a message, and c
 
   viewer.draw(:field, [at(72, 38), at(58, 26)])
   viewer.reload()
-  expect viewer.has_opened_on(afresh(with_new_field())) and not viewer.tab.is_visible(unreadable)
+  expect viewer.has_opened_on(reloaded(with_new_field())) and not viewer.tab.is_visible(unreadable)
 }
 
 test "text that's been cut short or tampered with is refused" {
@@ -182,7 +176,7 @@ test "a tab can't change the land once another has, until it's reloaded or start
   expect first.saved() == Land.of(left) and first.has_opened_on(home_farm.new())
 
   first.reload()
-  expect first.has_opened_on(afresh(left)) and first.squad_sizes() == "1 1 1 1 1 1 1"
+  expect first.has_opened_on(reloaded(left)) and first.squad_sizes() == "1 1 1 1 1 1 1"
   first.draw(:gate, [at(6, 17)])
   landscaping.change_ground(edit left, [at(6, 17)], :toggle_gate)
   expect not first.was_turned_away() and first.saved() == Land.of(left)
@@ -278,7 +272,7 @@ test "Start over asks first, and only a yes brings back the opening farm and for
   viewer.tab.click("No, keep my farm")
   expect viewer.tab.texts(css("dd")) == figures
   viewer.reload()
-  expect viewer.has_opened_on(afresh(with_new_field()))
+  expect viewer.has_opened_on(reloaded(with_new_field()))
 
   viewer.tab.type("Carts on duty", "2")
   viewer.tab.click("Start over")
@@ -318,7 +312,7 @@ test "a farm that was saved before there were squads opens cell for cell, with e
   var viewer = Viewer { tab: open_blank_tab() }
   viewer.tab.store(:local, key, text)
   viewer.tab.visit("/")
-  expect viewer.has_opened_on(afresh(left)) and viewer.tab.count(css(".toast")) == 0
+  expect viewer.has_opened_on(reloaded(left)) and viewer.tab.count(css(".toast")) == 0
   expect viewer.squad_sizes() == "1 1 1 1 1 1 1"
 }
 

@@ -1,7 +1,7 @@
 import random
 import ./rules/farm { Ground }
 import ./rules/grid { whole_map }
-import ./rules/helpers { with_one_field }
+import ./rules/helpers { shut_gates, with_one_field }
 import ./rules/home_farm
 import ./rules/routes { Survey }
 import ./rules/yard
@@ -28,7 +28,7 @@ test "a tap beside a hedge makes a gate, and one that's far from any is refused"
 // Whether a machine could get in, after the field's gate has been shut and the Gate tool is tapped.
 fn is_opened_by_tap(cell: Cell) -> Bool {
   var world = with_one_field()
-  landscaping.change_ground(edit world, world.farm.cells_of(:gate), :toggle_gate)
+  shut_gates(edit world, 0)
   draw(edit world, :gate, [center_of(cell)])
   Survey(world.farm, yard.pit).ticks_from(world.plots[0].field.cell_at(0)) is not none
 }

@@ -2,6 +2,7 @@
 // directly seldom make a field that fits.
 import random { Rng }
 import ./grid { Area, Cell, columns, rows }
+import ./helpers { at, shut_gates }
 import ./landscaping { Change }
 import ./world { World }
 import ./yard
@@ -55,6 +56,17 @@ pub fn draw_field(edit world: World, edit rng: Rng) {
   }
 }
 
+// Draws a field west of the yard, which has from 2 to 10 rows and starts from any corner. Returns
+// how many cells of crop it should have.
+pub fn draw_west_field(edit world: World, edit rng: Rng) -> ignorable Int {
+  (length, row_count) = (12 + rng.below(15), 2 + rng.below(9))
+  (left, top) = (26 - length, rng.below(25))
+  (xs, ys) = ([left, left + length + 3], [top, top + row_count + 3])
+  (x, y) = (rng.below(2), rng.below(2))
+  landscaping.add_field(edit world, at(xs[x], ys[y]), at(xs[1 - x], ys[1 - y]))
+  length * row_count
+}
+
 // Two corners for a field whose hedge is in line with another's, or right beside that line.
 pub fn corners_beside(area: Area, edit rng: Rng) -> (Cell, Cell)? {
   x = if rng.below(2) == 0 { area.left - rng.below(2) } else { area.right + rng.below(2) }
@@ -78,8 +90,7 @@ fn shut_gate(edit world: World, edit rng: Rng) {
 
 fn shut_in_a_cart(edit world: World) {
   cells = world.ids_of(:cart).map(cart => world.footprint(cart).tail)
-  areas = world.plots.map(plot => plot.field.area)
-  pen = areas.first_where(area => cells.any(cell => area.surrounds(cell))) else return
-  gates = world.farm.cells_of(:gate).filter(gate => pen.has(gate))
-  landscaping.change_ground(edit world, gates, :toggle_gate) catch :machine_in_the_way {}
+  pen = world.plots.find_where(plot => cells.any(cell => plot.field.area.surrounds(cell)))
+    else return
+  shut_gates(edit world, pen) catch :machine_in_the_way {}
 }

@@ -1,7 +1,9 @@
 import random
 import ./drawn_farms { draw_field }
 import ./grid { Heading }
-import ./helpers { await_worker, fill_tank, run_until, with_one_field }
+import ./helpers {
+  add_stubble, at, await_worker, drive_to, fill_tank, gates_of, reap, run_until, with_one_field,
+}
 import ./landscaping
 
 test "a combine drives out to a ripe field, and cuts all of it in alternating rows" {
@@ -41,7 +43,7 @@ test "a combine with just enough room for its field finishes it without a cart" 
 
 test "no combine sets out for a field until it has a gate" {
   var world = with_one_field()
-  gates = world.plots[0].field.area.cells().filter(cell => world.farm.ground_at(cell) == :gate)
+  gates = gates_of(world, 0)
   landscaping.change_ground(edit world, gates, :toggle_gate)
   world.run(15)
   expect world.drivers.all(driver => driver.job.field() is none)
@@ -71,8 +73,7 @@ test "a drill doesn't sow under a machine that's standing on the stubble" {
   run_until(edit world, later => later.plots[0].stage is :stubble(_))
   (drill, standing) = (await_worker(edit world, 0), each(0, 6))
   cell = world.plots[0].field.cell(1, 10)
-  traffic.send_to(edit world, standing, :parking, Goal { cells: [cell] })
-  while not world.drivers[standing].has_arrived() { traffic.follow_route(edit world, standing) }
+  drive_to(edit world, standing, Goal { cells: [cell] })
 
   for _ in 0..60 * ticks_per_second {
     if world.drivers[drill].job is :working(course, step) { work(edit world, drill, course, step) }
@@ -125,23 +126,10 @@ test "no field gets a combine or a drill while one that has waited longer for it
   }
 }
 
-// Takes each crop straight to the silos, as if it had just been harvested.
-fn reap(edit world: World) {
-  for k, plot in copy world.plots {
-    if plot.stage is not :sown(_) { continue }
-    for cell in plot.field.crop_cells() { world.farm.uproot(cell) }
-    world.plots[k].stage = :stubble(world.now)
-  }
-}
-
 test "two bare fields that need more seed than the farm has don't bring it to a standstill" {
   set_time_limit(120s)
   var world = World()
-  for x in [0, 46] {
-    landscaping.add_field(edit world, Cell { x, y: 0 }, Cell { x: x + 29, y: 43 })
-    reap(edit world)
-  }
-
+  for x in [0, 46] { add_stubble(edit world, at(x, 0), at(x + 29, 43)) }
   run_until(edit world, later => later.plots.any(plot => plot.stage is :sown(_)))
 }
 
@@ -152,29 +140,24 @@ test "however much of the map is fields, each gets sown as long as the crops are
   // Two fields take up nearly all the room on each side of the yard, and others fill the gaps.
   (width, height) = if rng.below(2) == 0 { (29, 43) } else { (75, 16) }
   (dx, dy) = (width - rng.below(2), height - rng.below(2))
-  for (corner, opposite) in [
-    (Cell { x: 0, y: 0 }, Cell { x: dx, y: dy }),
-    (Cell { x: 75, y: 43 }, Cell { x: 75 - dx, y: 43 - dy }),
-  ] {
-    landscaping.add_field(edit world, corner, opposite)
-    reap(edit world)
-  }
-
+  add_stubble(edit world, at(0, 0), at(dx, dy))
+  add_stubble(edit world, at(75, 43), at(75 - dx, 43 - dy))
   for _ in 0..rng.below(8) {
     draw_field(edit world, edit rng)
-    reap(edit world)
+    reap(edit world, world.plots.size - 1)
   }
 
   // One drill alone could do it in this many seconds, with a minute to drive to each field.
   var is_sown = world.plots.map(_ => false)
   for _ in 0..40 + world.plots.sum(plot => 60 + plot.field.last_step() / 3) {
     world.run(1)
-    for k, plot in world.plots {
-      if plot.stage is :sown(_) { is_sown[k] = true }
+    for k, plot in copy world.plots {
+      if plot.stage is not :sown(_) { continue }
+      is_sown[k] = true
+      reap(edit world, k)
     }
 
     if not is_sown.has(false) { break }
-    reap(edit world)
   }
 
   expect not is_sown.has(false)

@@ -1,11 +1,10 @@
 import ./driver { Posting }
 import ./fieldwork
-import ./helpers { await_worker, run_until, with_wide_field }
+import ./helpers { await_worker, drive_to, run_until, with_wide_field }
 import ./joining
 import ./landscaping
 import ./onlooker { Onlooker }
 import ./routes { Goal }
-import ./traffic
 import ./world { ticks_per_second }
 
 test "four combines cut the wide field in staggered passes, in half the time that one takes" {
@@ -75,8 +74,7 @@ test "a leader doesn't wait forever for a newcomer that's stuck behind it" {
   run_until(edit world, later => later.footprint(leader).next == field.cell(0, field.length))
 
   // The newcomer is due in this pass, and has somehow come to be following the leader's row.
-  traffic.send_to(edit world, 0, :parking, Goal { cells: [field.cell(0, 5)], heading: :east })
-  while not world.drivers[0].has_arrived() { traffic.follow_route(edit world, 0) }
+  drive_to(edit world, 0, Goal { cells: [field.cell(0, 5)], heading: :east })
   world.plots[0].squad_size = 2
   goal = joining.goal(world, field, 0)
   edit driver = world.drivers[0]

@@ -1,11 +1,12 @@
 import random
 import ./course { Course }
-import ./drawn_farms { change_squads, drawn_farm, meddle }
+import ./drawn_farms { change_squads, draw_west_field, drawn_farm, meddle }
 import ./driver { Job, Meeting }
 import ./fieldwork
 import ./grid { Cell }
 import ./helpers {
-  await_worker, fill_tank, run_traffic, run_until, with_one_field, with_wide_field,
+  await_worker, cart, fill_tank, run_traffic, run_until, shut_gates, with_one_field,
+  with_wide_field,
 }
 import ./home_farm
 import ./landscaping
@@ -14,8 +15,6 @@ import ./plain
 import ./routes { Goal }
 import ./farm
 import ./squads
-
-const cart = 6
 
 test "one cart keeps one combine moving, and all the grain ends up back in the silos" {
   var world = World { ..with_one_field(), carts_on_duty: 1 }
@@ -82,8 +81,7 @@ test "of two combines that have stopped, a free cart goes to the one that stoppe
 test "a free cart passes over a combine that it can't reach" {
   (both_open, _, near) = with_far_and_near()
   var world = both_open
-  gates = world.plots[0].field.area.cells().filter(cell => world.farm.ground_at(cell) == :gate)
-  landscaping.change_ground(edit world, gates, :toggle_gate)
+  shut_gates(edit world, 0)
   expect first_served(world) == near
 }
 
@@ -98,8 +96,7 @@ test "a cart that's shut in doesn't hide the next one from the dispatcher" {
   pen = copy world.plots[1].field
   traffic.send_to(edit world, cart, :idle, Goal { cells: [pen.cell_at(0)] })
   run_traffic(edit world, 30 * ticks_per_second)
-  gates = world.farm.cells_of(:gate).filter(gate => pen.area.has(gate))
-  landscaping.change_ground(edit world, gates, :toggle_gate)
+  shut_gates(edit world, 1)
 
   run_until(edit world, later => rendezvous.is_pouring(later, cart + 1))
   expect pen.area.surrounds(world.footprint(cart).next)
@@ -265,7 +262,7 @@ test "a cart whose meeting has moved out of its reach is free again" {
 test "a cart is free again as soon as the viewer shuts its way to a meeting" {
   var world = World { ..with_one_field(), carts_on_duty: 1 }
   run_until(edit world, later => later.drivers[cart].job is :to_meeting(_))
-  landscaping.change_ground(edit world, world.farm.cells_of(:gate), :toggle_gate)
+  shut_gates(edit world, 0)
   expect world.drivers[cart].job == :idle and is_free(world, cart)
 }
 
@@ -446,16 +443,7 @@ test "with one cart, any field is cut completely, whatever its squad and wheneve
   set_time_limit(900s)
   var rng = random.new(seed), tied_for = 0
   var watch = Onlooker { world: World { ..World(), carts_on_duty: 1 } }
-  (length, row_count) = (12 + rng.below(15), 2 + rng.below(9))
-  (left, top) = (26 - length, rng.below(25))
-  (xs, ys) = ([left, left + length + 3], [top, top + row_count + 3])
-  (x, y) = (rng.below(2), rng.below(2))
-  landscaping.add_field(
-    edit watch.world,
-    Cell { x: xs[x], y: ys[y] },
-    Cell { x: xs[1 - x], y: ys[1 - y] },
-  )
-
+  cells_to_cut = draw_west_field(edit watch.world, edit rng)
   haste = 1 + rng.below(30)
   while watch.world.plots[0].stage is :sown(_) {
     expect watch.world.now < 900 * ticks_per_second
@@ -465,7 +453,7 @@ test "with one cart, any field is cut completely, whatever its squad and wheneve
     expect tied_for <= ticks_per_second
   }
 
-  expect watch.cuts.size == length * row_count and watch.world.farm.tally().standing == 0
+  expect watch.cuts.size == cells_to_cut and watch.world.farm.tally().standing == 0
 }
 
 test "a cart that's waiting beyond where its combine will now fill comes back for it" {

@@ -1,11 +1,19 @@
+// What the tests of the rules share. A field is given by its place in `world.plots`.
 import ./field { Field }
 import ./grid { Cell }
 import ./home_farm
+import ./land { Land }
 import ./landscaping
 import ./machine { MachineId }
+import ./routes { Goal }
 import ./world { World, ticks_per_second }
 import ./traffic
 import ./yard
+
+// The first cart to go on duty.
+pub const cart = 6
+
+pub fn at(x: Int, y: Int) -> Cell { Cell { x, y } }
 
 // Runs the world until something is true of it, which has to happen within ten minutes.
 pub fn run_until(edit world: World, is_done: fn(World) -> Bool) {
@@ -18,7 +26,7 @@ pub fn run_until(edit world: World, is_done: fn(World) -> Bool) {
 // grain. It gets one combine.
 pub fn with_one_field() -> World {
   var world = World()
-  landscaping.add_field(edit world, Cell { x: 50, y: 16 }, Cell { x: 73, y: 25 }, squad_size: 1)
+  landscaping.add_field(edit world, at(50, 16), at(73, 25), squad_size: 1)
   world
 }
 
@@ -48,6 +56,42 @@ pub fn run_traffic(edit world: World, ticks: Int) {
   }
 }
 
+// Drives a machine until it has got to a goal, while all the others stand still.
+pub fn drive_to(edit world: World, id: MachineId, goal: Goal) {
+  expect traffic.send_to(edit world, id, :parking, goal)
+  while not world.drivers[id].has_arrived() { traffic.follow_route(edit world, id) }
+}
+
+pub fn gates_of(world: World, plot: Int) -> List<Cell> {
+  world.farm.cells_of(:gate).filter(gate => world.plots[plot].field.area.has(gate))
+}
+
+// This is refused if a machine is in one of them.
+pub fn shut_gates(edit world: World, plot: Int) {
+  gates = gates_of(world, plot)
+  landscaping.change_ground(edit world, gates, :toggle_gate)
+}
+
+// Takes a field's crop straight to the silos, as if it had just been harvested.
+pub fn reap(edit world: World, plot: Int) {
+  for cell in world.plots[plot].field.crop_cells() { world.farm.uproot(cell) }
+  world.plots[plot].stage = :stubble(world.now)
+}
+
+pub fn add_stubble(edit world: World, corner: Cell, opposite: Cell) {
+  landscaping.add_field(edit world, corner, opposite)
+  reap(edit world, world.plots.size - 1)
+}
+
+pub fn clear_all_fields(edit world: World) {
+  for plot in copy world.plots { landscaping.remove_field(edit world, plot.field.cell_at(0)) }
+}
+
+// The farm that a reload makes of a world's land, before any work has begun.
+pub fn reloaded(world: World) -> World {
+  Land.of(world).new_world() else panic("the land was refused")
+}
+
 // The opening farm as the page shows it.
 pub fn as_page_opens() -> World {
   var world = home_farm.new()
@@ -58,7 +102,7 @@ pub fn as_page_opens() -> World {
 // The same, once all six fields have been cleared and the machines have got home.
 pub fn cleared_farm() -> World {
   var world = as_page_opens()
-  for plot in copy world.plots { landscaping.remove_field(edit world, plot.field.cell_at(0)) }
+  clear_all_fields(edit world)
   run_until(
     edit world,
     later => later.drivers.all(driver => driver.job == :idle)
@@ -70,6 +114,6 @@ pub fn cleared_farm() -> World {
 // The field is across the top of the farm, and has 13 rows of 72 cells.
 pub fn with_wide_field(carts_on_duty: Int) -> World {
   var world = World { ..cleared_farm(), carts_on_duty }
-  landscaping.add_field(edit world, Cell { x: 0, y: 0 }, Cell { x: 75, y: 16 })
+  landscaping.add_field(edit world, at(0, 0), at(75, 16))
   world
 }

@@ -1,26 +1,16 @@
 import random
 import ./crop
 import ./drawn_farms { any_cell }
-import ./helpers { run_until }
-import ./land { Land }
+import ./helpers { add_stubble, gates_of, reloaded, run_until, shut_gates }
 import ./plain
 import ./routes { Survey }
 import ./yard
 
 // The farm as the page would show it after a reload.
 fn reopened(left: World) -> World {
-  var world = Land.of(left).new_world() else panic("the land was refused")
+  var world = reloaded(left)
   run_until(edit world, is_time_to_open)
   world
-}
-
-fn shut_gates(edit world: World, plot: Int) {
-  area = copy world.plots[plot].field.area
-  landscaping.change_ground(
-    edit world,
-    world.farm.cells_of(:gate).filter(gate => area.has(gate)),
-    :toggle_gate,
-  )
 }
 
 test "the opening farm is shown 100 seconds after work began" {
@@ -51,11 +41,10 @@ test "stubble that a reload leaves too little grain for gets a drill once a gate
   for (corner, opposite) in [
     (at(46, 0), at(75, 43)), (at(0, 0), at(19, 43)), (at(20, 0), at(45, 15)),
   ] {
-    landscaping.add_field(edit left, corner, opposite)
-    for cell in grid.whole_map.cells() { left.farm.uproot(cell) }
+    add_stubble(edit left, corner, opposite)
   }
 
-  gates = left.farm.cells_of(:gate).filter(gate => left.plots[1].field.area.has(gate))
+  gates = gates_of(left, 1)
   for plot in 0..2 { shut_gates(edit left, plot) }
   var world = reopened(left)
   expect world.farm.silos == 30_849 and crop.seed_for(world.plots[2].field) > 30_849

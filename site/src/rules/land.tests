@@ -1,20 +1,10 @@
 import random
 import ./drawn_farms { corners_beside, meddle }
 import ./farm { total_grain }
-import ./helpers { await_worker, run_until }
+import ./helpers { add_stubble, at, await_worker, clear_all_fields, gates_of, reloaded, run_until }
 import ./yard
 
-fn at(x: Int, y: Int) -> Cell { Cell { x, y } }
-
-fn reloaded(world: World) -> World {
-  Land.of(world).new_world() else panic("the land was refused")
-}
-
 fn fields_of(world: World) -> List<Field> { world.plots.map(plot => plot.field) }
-
-fn gates_in(world: World, area: Area) -> List<Cell> {
-  world.farm.cells_of(:gate).filter(gate => area.has(gate))
-}
 
 test "a field, a track, a shut gate and what was cleared all come back as they were left" {
   var left = home_farm.new()
@@ -28,7 +18,7 @@ test "a field, a track, a shut gate and what was cleared all come back as they w
   world = reloaded(left)
   field = world.plots[5].field
   expect world.farm.ground == left.farm.ground and fields_of(world) == fields_of(left)
-  expect gates_in(world, field.area) == [at(60, 26)]
+  expect gates_of(world, 5) == [at(60, 26)]
   expect [at(6, 17), at(49, 35), at(53, 24)].map(cell => world.farm.ground_at(cell))
     == [Ground.hedge, :meadow, :meadow]
   expect field.cell(0, 0) == at(70, 36) and field.heading_of(0) == :west
@@ -39,7 +29,7 @@ test "fields are sown oldest first, and one that the silos can't cover waits for
   set_time_limit(240s)
   var left = home_farm.new()
   left.run(home_farm.opening_seconds)
-  for field in fields_of(left) { landscaping.remove_field(edit left, field.cell_at(0)) }
+  clear_all_fields(edit left)
   left.run(90)
   landscaping.add_field(edit left, at(46, 0), at(75, 43))
   landscaping.add_field(edit left, at(0, 0), at(19, 43))
@@ -58,13 +48,12 @@ test "fields are sown oldest first, and one that the silos can't cover waits for
 
 test "a small field is sown even if an older one can't be" {
   var left = home_farm.new()
-  for field in fields_of(left) { landscaping.remove_field(edit left, field.cell_at(0)) }
+  clear_all_fields(edit left)
   for (corner, opposite) in [
     (at(0, 0), at(19, 43)), (at(19, 0), at(46, 16)), (at(46, 0), at(75, 43)),
     (at(25, 32), at(40, 41)),
   ] {
-    landscaping.add_field(edit left, corner, opposite)
-    for cell in Area.between(corner, opposite).cells() { left.farm.uproot(cell) }
+    add_stubble(edit left, corner, opposite)
   }
 
   expect reloaded(left).plots.map(plot => plot.stage is :sown(_)) == [true, true, false, true]
@@ -77,7 +66,7 @@ test "a field that was left without a gate has none, and waits for one while the
 
   var world = reloaded(left), is_cut = List.filled(6, false)
   area = copy world.plots[1].field.area
-  expect gates_in(world, area).is_empty()
+  expect gates_of(world, 1).is_empty()
   for _ in 0..400 {
     world.run(1)
     expect not world.farm.machines.any(machine => area.has(machine.footprint.next))

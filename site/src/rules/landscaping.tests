@@ -1,22 +1,18 @@
 import random
 import ./drawn_farms { any_cell, corners_beside, drawn_farm }
-import ./helpers { run_traffic }
+import ./helpers { clear_all_fields, gates_of, run_traffic }
 import ./home_farm
 import ./plain
 
 const corner = Cell { x: 50, y: 16 }
 const opposite = Cell { x: 65, y: 24 }
 
-fn gates(world: World) -> List<Cell> {
-  Area.between(corner, opposite).cells().filter(cell => world.farm.ground_at(cell) == :gate)
-}
-
 test "a new field is sown from the silos, and has a gate on the side toward them" {
   var world = World()
   add_field(edit world, corner, opposite)
   expect world.farm.crop.count(grain => grain > 0) == 12 * 5
   expect world.farm.silos == farm.total_grain - world.farm.tally().standing
-  expect gates(world).map(gate => gate.x) == [50]
+  expect gates_of(world, 0).map(gate => gate.x) == [50]
 }
 
 test "a track makes a gate where it meets a hedge, whichever came first" {
@@ -24,11 +20,11 @@ test "a track makes a gate where it meets a hedge, whichever came first" {
   change_ground(edit world, Cell { x: 55, y: 10 }.line_to(Cell { x: 55, y: 18 }), :lay_track)
   add_field(edit world, corner, opposite)
   change_ground(edit world, Cell { x: 60, y: 30 }.line_to(Cell { x: 60, y: 20 }), :lay_track)
-  expect gates(world) == [Cell { x: 55, y: 16 }, Cell { x: 60, y: 24 }]
+  expect gates_of(world, 0) == [Cell { x: 55, y: 16 }, Cell { x: 60, y: 24 }]
   expect world.farm.ground_at(Cell { x: 60, y: 20 }) == :soil
 
   change_ground(edit world, [Cell { x: 55, y: 16 }], :toggle_gate)
-  expect gates(world) == [Cell { x: 60, y: 24 }]
+  expect gates_of(world, 0) == [Cell { x: 60, y: 24 }]
 }
 
 test "a diagonal track can be driven through a copse" {
@@ -42,7 +38,7 @@ test "a field that's drawn over a diagonal track gets a gate for it" {
   var world = World()
   change_ground(edit world, Cell { x: 52, y: 10 }.line_to(Cell { x: 62, y: 20 }), :lay_track)
   add_field(edit world, corner, opposite)
-  expect gates(world) == [Cell { x: 58, y: 16 }]
+  expect gates_of(world, 0) == [Cell { x: 58, y: 16 }]
 }
 
 // Whether a machine can get from one cell to the next, straight or round a corner.
@@ -87,7 +83,7 @@ test "a track in any direction has a gate where it enters a field's side, whiche
     if area.has(line[k - 1]) == area.has(line[k]) { continue }
     entry = if area.has(line[k]) { line[k] } else { line[k - 1] }
     is_corner = [corner.x, opposite.x].has(entry.x) and [corner.y, opposite.y].has(entry.y)
-    expect is_corner or gates(world).has(entry)
+    expect is_corner or gates_of(world, 0).has(entry)
   }
 }
 
@@ -110,9 +106,13 @@ test "fields may share a hedge, but not overlap each other or the yard" {
 test "no hedge is planted on a machine" {
   var world = World()
   add_field(edit world, corner, opposite)
-  traffic.send_to(edit world, 6, :parking, routes.Goal { cells: gates(world) })
+  traffic.send_to(edit world, 6, :parking, routes.Goal { cells: gates_of(world, 0) })
   run_traffic(edit world, 60 * ticks_per_second)
-  expect change_ground(edit world, gates(world), :toggle_gate) fails Refusal.machine_in_the_way
+  expect change_ground(
+    edit world,
+    gates_of(world, 0),
+    :toggle_gate,
+  ) fails Refusal.machine_in_the_way
 
   traffic.send_to(edit world, 6, :parking, routes.Goal { cells: [Cell { x: 5, y: 5 }] })
   run_traffic(edit world, 60 * ticks_per_second)
@@ -135,7 +135,7 @@ test "a field whose only gate leads into another field gets one of its own" {
   var world = World()
   add_field(edit world, Cell { x: 60, y: 16 }, Cell { x: 75, y: 24 })
   add_field(edit world, corner, Cell { x: 60, y: 24 })
-  expect gates(world).map(gate => gate.x).sorted() == [50, 60]
+  expect world.farm.cells_of(:gate).map(gate => gate.x).sorted() == [50, 60]
 }
 
 test "a field that's drawn across another's only gate doesn't shut that one in" {
@@ -211,7 +211,7 @@ test "whatever is drawn during a harvest, every machine and all the grain can st
     world.run(2)
   }
 
-  for plot in copy world.plots { remove_field(edit world, plot.field.cell_at(0)) }
+  clear_all_fields(edit world)
   helpers.run_until(
     edit world,
     later => later.farm.silos == farm.total_grain

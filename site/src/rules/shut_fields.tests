@@ -3,11 +3,12 @@
 import random { Rng }
 import ./crop { seed_for }
 import ./drawn_farms { change_squads, draw_field }
-import ./farm { Ground, total_grain }
+import ./farm { total_grain }
 import ./grid { Cell }
-import ./helpers { as_page_opens, run_until }
+import ./helpers {
+  add_stubble, as_page_opens, at, clear_all_fields, reloaded, run_until, shut_gates,
+}
 import ./home_farm
-import ./land { Land }
 import ./landscaping
 import ./machine { Kind }
 import ./onlooker { Onlooker }
@@ -16,8 +17,6 @@ import ./world { World, ticks_per_second }
 import ./yard
 
 const hour = 3_600
-
-fn at(x: Int, y: Int) -> Cell { Cell { x, y } }
 
 fn standing_in(world: World, plot: Int) -> Int {
   world.plots[plot].field.area.cells().sum(cell => world.farm.crop_at(cell))
@@ -57,13 +56,9 @@ fn expect_to_go_round(edit world: World, plots: [Int], within: Int = hour) {
   expect plots.filter(plot => not seen[plot].has_gone_round()) == []
 }
 
-fn reloaded(world: World) -> World {
-  Land.of(world).new_world() else panic("the land was refused")
-}
-
 fn a_minute_after_clearing() -> World {
   var world = as_page_opens()
-  for plot in copy world.plots { landscaping.remove_field(edit world, plot.field.cell_at(0)) }
+  clear_all_fields(edit world)
   world.run(60)
   world
 }
@@ -110,28 +105,12 @@ test "a field that the grain outside can't cover doesn't hold up one that it can
 
 fn with_stubble(outlines: [(Cell, Cell)]) -> World {
   var world = World()
-  for plot, (corner, opposite) in outlines {
-    landscaping.add_field(edit world, corner, opposite)
-    for cell in world.farm.cells_of(:soil) { world.farm.uproot(cell) }
-    world.plots[plot].stage = :stubble(0)
-  }
-
+  for (corner, opposite) in outlines { add_stubble(edit world, corner, opposite) }
   world
 }
 
 // Moves grain from the silos to where no machine will get it, as shut fields would.
 fn leave_only(edit world: World, grain: Int) { world.farm.sow(at(75, 43), total_grain - grain) }
-
-// Turns some gates into hedge, or back into gates.
-fn set_gates(edit world: World, gates: [Cell], ground: Ground) {
-  swung = gates.filter(gate => world.farm.ground_at(gate) != ground)
-  landscaping.change_ground(edit world, swung, :toggle_gate) catch :machine_in_the_way {}
-}
-
-fn shut_gates_of(edit world: World, plot: Int) {
-  gates = world.farm.cells_of(:gate).filter(gate => world.plots[plot].field.area.has(gate))
-  set_gates(edit world, gates, :hedge)
-}
 
 const east_field = (at(50, 10), at(73, 25))
 const west_field = (at(25, 10), at(2, 25))
@@ -149,7 +128,7 @@ test "a drill that's shut in only goes on sowing if that leaves enough for the o
   var world = with_stubble([east_field, west_field])
   (east, west) = (seed_for(world.plots[0].field), seed_for(world.plots[1].field))
   run_until(edit world, later => standing_in(later, 0) > 10_000)
-  shut_gates_of(edit world, 0)
+  shut_gates(edit world, 0)
   lacking = each(0, 1)
   leave_only(edit world, east + west - lacking)
   for _ in 0..2 { expect_to_go_round(edit world, [1]) }
@@ -161,7 +140,7 @@ test "grain in a tank that's shut in isn't counted on for seed" {
   var world = World { ..with_stubble([west_field]), carts_on_duty: 0 }
   landscaping.add_field(edit world, east_field.0, east_field.1, squad_size: 1)
   run_until(edit world, later => later.farm.tally().in_tanks > 2_000)
-  shut_gates_of(edit world, 1)
+  shut_gates(edit world, 1)
   world.carts_on_duty = 1
   lacking = each(0, 1)
   leave_only(edit world, world.plots.sum(plot => seed_for(plot.field)) - lacking)
@@ -202,11 +181,7 @@ fn crowded_farm(edit rng: Rng) -> World {
     (at(west, 43), at(east, 28 + rng.below(5))),
   ]
   rng.shuffle(edit outlines)
-  for (corner, opposite) in outlines {
-    landscaping.add_field(edit world, corner, opposite)
-    for cell in world.farm.cells_of(:soil) { world.farm.uproot(cell) }
-  }
-
+  for (corner, opposite) in outlines { add_stubble(edit world, corner, opposite) }
   for _ in 0..rng.below(4) { draw_field(edit world, edit rng) }
   hedges = world.farm.cells_of(:hedge)
   for _ in 0..40 { world.farm.set_ground(hedges[rng.below(hedges.size)], :gate) }
@@ -249,9 +224,14 @@ fn shut_a_field(edit world: World, edit rng: Rng) {
   world.run(rng.below(45))
 
   var shut = copy world
-  shut_gates_of(edit shut, plot)
+  shut_gates(edit shut, plot) catch :machine_in_the_way {}
   left = outside_the_gates(shut)
   if left.plots.size >= 2 and left.kinds_on_duty.size == Kind.all.size { world = shut }
+}
+
+fn reopen(edit world: World, gates: [Cell]) {
+  shut = gates.filter(gate => world.farm.ground_at(gate) != :gate)
+  landscaping.change_ground(edit world, shut, :toggle_gate)
 }
 
 fn expect_work_despite_gates(seed: Int) {
@@ -261,7 +241,7 @@ fn expect_work_despite_gates(seed: Int) {
   short_of_grain = 80_000 + rng.below(100_000)
   for _ in 0..12 {
     if outside_the_gates(world).grain < short_of_grain { break }
-    if rng.below(12) == 0 { set_gates(edit world, gates, :gate) }
+    if rng.below(12) == 0 { reopen(edit world, gates) }
     shut_a_field(edit world, edit rng)
   }
 
@@ -271,7 +251,7 @@ fn expect_work_despite_gates(seed: Int) {
   covered = outside.plots.filter(plot => seed_for(world.plots[plot].field) <= outside.grain)
   for _ in 0..2 { expect_to_go_round(edit world, covered, within: 2 * hour) }
 
-  set_gates(edit world, gates, :gate)
+  reopen(edit world, gates)
   all_plots = List.filled_by(world.plots.size, plot => plot)
   expect_to_go_round(edit world, all_plots, within: 2 * hour)
 }

@@ -1,10 +1,7 @@
-import ./grid { Cell }
-import ./helpers { as_page_opens, cleared_farm, fill_tank }
+import ./helpers { as_page_opens, at, cleared_farm, fill_tank }
 import ./landscaping
 import ./onlooker { Onlooker }
 import ./rendezvous
-
-fn at(x: Int, y: Int) -> Cell { Cell { x, y } }
 
 fn squad_of(world: World, field: Field) -> List<MachineId> {
   world.ids_of(:combine).filter(id => world.drivers[id].job.field() == field)

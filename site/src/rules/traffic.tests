@@ -1,6 +1,6 @@
 import ./helpers { run_traffic }
 
-fn drive_to(edit world: World, id: MachineId, x: Int, y: Int) {
+fn send_off(edit world: World, id: MachineId, x: Int, y: Int) {
   expect send_to(edit world, id, :parking, Goal { cells: [Cell { x, y }] })
 }
 
@@ -18,7 +18,7 @@ fn with_lane() -> World {
 
 test "a machine drives to its goal, and stops there" {
   var world = World()
-  drive_to(edit world, 6, 55, 30)
+  send_off(edit world, 6, 55, 30)
   run_traffic(edit world, 20 * ticks_per_second)
   expect world.footprint(6).next == Cell { x: 55, y: 30 }
   expect world.drivers[6].has_arrived() and world.drivers[6].speed == 0
@@ -26,7 +26,7 @@ test "a machine drives to its goal, and stops there" {
 
 test "a driver whose way is shut gives up" {
   var world = with_lane()
-  drive_to(edit world, 6, 70, 10)
+  send_off(edit world, 6, 70, 10)
   world.farm.set_ground(Cell { x: 60, y: 10 }, :hedge)
   run_traffic(edit world, 30 * ticks_per_second)
   expect world.footprint(6).next.x < 60
@@ -35,9 +35,9 @@ test "a driver whose way is shut gives up" {
 
 test "a driver waits behind a machine that blocks the lane, and in the end squeezes past" {
   var world = with_lane()
-  drive_to(edit world, 6, 60, 10)
+  send_off(edit world, 6, 60, 10)
   run_traffic(edit world, 30 * ticks_per_second)
-  drive_to(edit world, 7, 70, 10)
+  send_off(edit world, 7, 70, 10)
   while world.drivers[7].waited < 3 * ticks_per_second and not world.drivers[7].has_arrived() {
     run_traffic(edit world, 1)
   }
@@ -49,11 +49,11 @@ test "a driver waits behind a machine that blocks the lane, and in the end squee
 
 test "two machines that meet in a lane pass without stopping" {
   var world = with_lane()
-  drive_to(edit world, 6, 70, 10)
-  drive_to(edit world, 7, 47, 10)
+  send_off(edit world, 6, 70, 10)
+  send_off(edit world, 7, 47, 10)
   run_traffic(edit world, 30 * ticks_per_second)
-  drive_to(edit world, 6, 47, 5)
-  drive_to(edit world, 7, 70, 10)
+  send_off(edit world, 6, 47, 5)
+  send_off(edit world, 7, 70, 10)
   for _ in 0..20 * ticks_per_second {
     run_traffic(edit world, 1)
     expect world.drivers.all(driver => driver.waited == 0)

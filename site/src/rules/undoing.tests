@@ -1,6 +1,8 @@
 import random { Rng }
-import ./drawn_farms { any_cell, change_squads, drawn_farm, meddle }
-import ./helpers { as_page_opens, await_worker, run_until, with_one_field }
+import ./drawn_farms { any_cell, change_squads, draw_west_field, drawn_farm, meddle }
+import ./helpers {
+  add_stubble, as_page_opens, at, cart, drive_to, gates_of, run_until, with_one_field,
+}
 import ./land { Land }
 import ./onlooker { Onlooker }
 import ./routes { Goal }
@@ -8,10 +10,6 @@ import ./world { ticks_per_second }
 import ./squads
 import ./home_farm
 import ./traffic
-
-const cart = 6
-
-fn at(x: Int, y: Int) -> Cell { Cell { x, y } }
 
 // Returns the world as it was.
 fn clear_field(edit world: World, inside: Cell) -> World {
@@ -30,10 +28,6 @@ fn clear_line(edit world: World, from: Cell, to: Cell) -> World {
 
 fn crop_in(world: World, plot: Int) -> List<Int> {
   world.plots[plot].field.area.cells().map(cell => world.farm.crop_at(cell))
-}
-
-fn gates_of(world: World, plot: Int) -> List<Cell> {
-  world.farm.cells_of(:gate).filter(gate => world.plots[plot].field.area.has(gate))
 }
 
 // The tick at which a machine first sets off for a field.
@@ -97,12 +91,6 @@ test "a field that shares a hedge comes back with no gate added or moved, and is
   expect Land.of(world) == Land.of(before)
 }
 
-// Drives a machine until its nose is at a cell, while all the others stand still.
-fn drive_to(edit world: World, id: Int, cell: Cell) {
-  expect traffic.send_to(edit world, id, :parking, Goal { cells: [cell] })
-  while not world.drivers[id].has_arrived() { traffic.follow_route(edit world, id) }
-}
-
 fn expect_refusal(edit world: World, before: World, refusal: Refusal) {
   untouched = copy world
   undo_clear(edit world, before) catch given {
@@ -117,7 +105,7 @@ test "an undo waits for a cart that's where the crop was, or for any machine whe
   var world = with_one_field()
   before = clear_field(edit world, at(60, 20))
   (id, cell) = each((cart, at(60, 20)), (cart, at(50, 22)), (0, at(50, 22)), (12, at(50, 22)))
-  drive_to(edit world, id, cell)
+  drive_to(edit world, id, Goal { cells: [cell] })
   expect_refusal(edit world, before, :machine_in_the_way)
 
   world.run(15)
@@ -128,11 +116,11 @@ test "an undo waits for a cart that's where the crop was, or for any machine whe
 test "a tree doesn't come back under a machine, but a track does" {
   var world = as_page_opens()
   with_trees = clear_line(edit world, at(50, 24), at(56, 24))
-  drive_to(edit world, 11, at(53, 24))
+  drive_to(edit world, 11, Goal { cells: [at(53, 24)] })
   expect_refusal(edit world, with_trees, :machine_in_the_way)
 
   with_track = clear_line(edit world, at(50, 21), at(55, 21))
-  drive_to(edit world, 11, at(53, 21))
+  drive_to(edit world, 11, Goal { cells: [at(53, 21)] })
   undo_clear(edit world, with_track)
   expect Land.of(world) == Land.of(with_track)
 }
@@ -175,21 +163,11 @@ test "a part-sown field comes back so, and a drill sows just the rest" {
   expect sown.all(cell => world.growth[cell.index()] == before.growth[cell.index()])
 }
 
-// Takes a crop straight to the silos, as if it had just been harvested.
-fn reap(edit world: World, plot: Int) {
-  for cell in world.plots[plot].field.crop_cells() { world.farm.uproot(cell) }
-  world.plots[plot].stage = :stubble(world.now)
-}
-
 // The two need more seed than the farm has. A drill has sown most of the first, so that the silos
 // couldn't cover the second.
 fn with_two_huge_fields() -> World {
   var world = World { ..World(), carts_on_duty: 6 }
-  for plot, x in [0, 46] {
-    landscaping.add_field(edit world, at(x, 0), at(x + 29, 43))
-    reap(edit world, plot)
-  }
-
+  for x in [0, 46] { add_stubble(edit world, at(x, 0), at(x + 29, 43)) }
   seed = crop.seed_for(world.plots[1].field)
   run_until(edit world, later => later.farm.silos < seed - 5_000)
   world
@@ -230,7 +208,7 @@ test "a combine or a drill that the crop comes back under drives out, and leaves
   var world = World { ..with_one_field(), carts_on_duty: 0 }
   before = clear_field(edit world, at(60, 20))
   (id, cell) = (each(0, 12), each(at(55, 18), at(54, 20), at(61, 21), at(71, 23)))
-  drive_to(edit world, id, cell)
+  drive_to(edit world, id, Goal { cells: [cell] })
   undo_clear(edit world, before)
   expect world.farm.crop == before.farm.crop
 
@@ -276,14 +254,10 @@ fn slip_and_undo(edit watch: Onlooker, edit rng: Rng, plot: Int = 0) {
   }
 }
 
-// It has from 2 to 10 rows, starts from any corner, and has gates here and there.
+// The field has gates here and there.
 fn with_any_field(edit rng: Rng) -> World {
   var world = World { ..World(), carts_on_duty: 1 + rng.below(2) * rng.below(6) }
-  (length, row_count) = (12 + rng.below(15), 2 + rng.below(9))
-  (left, top) = (26 - length, rng.below(25))
-  (xs, ys) = ([left, left + length + 3], [top, top + row_count + 3])
-  (x, y) = (rng.below(2), rng.below(2))
-  landscaping.add_field(edit world, at(xs[x], ys[y]), at(xs[1 - x], ys[1 - y]))
+  draw_west_field(edit world, edit rng)
   hedges = world.farm.cells_of(:hedge)
   for _ in 0..rng.below(4) { world.farm.set_ground(hedges[rng.below(hedges.size)], :gate) }
   world
