@@ -1,9 +1,7 @@
 // These open the page in a tab that has a GPU, and look at its picture. The simulation always runs
 // the same way, so a second copy of the world says where things ought to be.
-import json
 import shading { Vec2, vec2 }
-import test_tabs { BrowserTab, TestColor, css, open_blank_tab, open_tab, wait }
-import ./keys { move_cursor, press_keys }
+import test_tabs { BrowserTab, TestColor, css, open_tab, wait }
 import ./picture/animation { Animation }
 import ./picture/machines { combine_pose, spout, trailer_pose }
 import ./picture/plans
@@ -17,22 +15,12 @@ import ./rules/rendezvous
 import ./rules/world { World, ticks_per_second }
 import ./sketch { Tool }
 import ./status
+import ./viewer { move_cursor, press_keys }
+import ./window { from_middle, offset_of, open_farm, press_along, stroke }
 
 with test_tabs
 
 const first_cart = 6
-
-// In a window of this size the farm is drawn at 12 pixels to a cell.
-fn open_farm(saved: Land? = none) -> BrowserTab {
-  tab = open_blank_tab()
-  tab.store(:local, "land", saved.map(land => json.encode(land)))
-  tab.add_gpu()
-  tab.resize(912, 700)
-  tab.visit("/")
-  wait(35ms)
-  tab.set_gpu_drawing(false)
-  tab
-}
 
 // The world as it is some ticks after the page has opened.
 fn replica(ticks: Int) -> (World, Animation) {
@@ -60,36 +48,18 @@ fn stops_of(world: World) -> List<Vec2> {
   calls.map(call => center_of(call.meeting.course.cell_at(call.stop)))
 }
 
-// A point of the window, given in pixels from the middle of the gap between the bars.
-fn from_middle(tab: BrowserTab, offset: Vec2) -> (F64, F64) {
-  gap = tab.bounding_box(css(".gap"))
-  (456.0 + F64(offset.x), gap.y + gap.height / 2 + F64(offset.y))
-}
-
 fn color_from_middle(tab: BrowserTab, offset: Vec2) -> TestColor {
   (x, y) = from_middle(tab, offset)
   tab.color_at(css("canvas"), x, y)
 }
 
-fn point_from_middle(tab: BrowserTab, offset: Vec2) {
-  (x, y) = from_middle(tab, offset)
-  tab.point_at(css("canvas"), x, y)
-}
-
-fn color(tab: BrowserTab, at: Vec2) -> TestColor {
-  color_from_middle(tab, (at - vec2(38, 22)) * 12)
-}
+fn color(tab: BrowserTab, at: Vec2) -> TestColor { color_from_middle(tab, offset_of(at)) }
 
 // Zooms in to 48 pixels a cell, and drags a place to the middle of the view.
 fn close_in(tab: BrowserTab, at: Vec2) {
   for _ in 0..2 { tab.click("Zoom in") }
   pull = (vec2(38, 22) - at) * 48 / 8
-  for _ in 0..8 {
-    point_from_middle(tab, vec2(0, 0))
-    tab.pointer_down()
-    point_from_middle(tab, pull)
-    tab.pointer_up()
-  }
+  for _ in 0..8 { stroke(tab, [vec2(0, 0), pull]) }
 }
 
 // The color at some offset from the place that was closed in on.
@@ -108,11 +78,7 @@ fn skip(tab: BrowserTab, ticks: Int) {
   tab.set_gpu_drawing(false)
 }
 
-fn drag(tab: BrowserTab, from: Vec2, to: Vec2) {
-  point_from_middle(tab, (from - vec2(38, 22)) * 12)
-  tab.pointer_down()
-  point_from_middle(tab, (to - vec2(38, 22)) * 12)
-}
+fn drag(tab: BrowserTab, from: Vec2, to: Vec2) { press_along(tab, [from, to].map(offset_of)) }
 
 // The land's own textures are made on the frame after a change, so that one has to be drawn.
 fn let_go(tab: BrowserTab) {
@@ -188,10 +154,7 @@ test "the viewer can zoom in, drag the farm about, and go back to the whole of i
   tab.click("Zoom in")
 
   // A cell is now 24 pixels wide. The pond is dragged to the middle of the view.
-  point_from_middle(tab, vec2(-372, 84))
-  tab.pointer_down()
-  point_from_middle(tab, vec2(0, 0))
-  tab.pointer_up()
+  stroke(tab, [vec2(-372, 84), vec2(0, 0)])
   skip(tab, 2)
   expect is_blue(color_from_middle(tab, vec2(0, 0)))
 
@@ -458,9 +421,7 @@ test "a combine has gold before its header and in its tank, and stubble and dust
   // A white gatepost is in the same view.
   expect close_color(tab, vec2(6.03, 17.5) - body.at).b > 190
 
-  point_from_middle(tab, vec2(0, 0))
-  tab.pointer_down()
-  tab.pointer_up()
+  stroke(tab, [vec2(0, 0)])
   expect tab.texts(css(".fleet [aria-pressed=true] small")) == ["Combine 1"]
 }
 

@@ -1,24 +1,17 @@
 // These tabs have a GPU, so that the camera runs, but they draw nothing. They find out where the
 // map is by laying track at points of the window, and seeing which cells are saved.
-import json
-import test_tabs { BrowserTab, css, open_blank_tab, wait }
+import shading { vec2 }
+import test_tabs { BrowserTab, css, wait }
 import ./rules/grid { Area, Cell }
+import ./rules/helpers { at }
 import ./rules/home_farm
 import ./rules/land { Land }
+import ./viewer { saved_in }
+import ./window { from_middle, middle_of, open_farm, stroke }
 
 with test_tabs
 
 const overlays = ".panel, .hint p, button"
-
-fn open_window(width: Int, height: Int) -> BrowserTab {
-  tab = open_blank_tab()
-  tab.add_gpu()
-  tab.resize(width, height)
-  tab.visit("/")
-  tab.set_gpu_drawing(false)
-  wait(35ms)
-  tab
-}
 
 // The top and bottom of the strip of the window that's between the dashboard and all the rest.
 fn clear_strip(tab: BrowserTab) -> (F64, F64) {
@@ -42,7 +35,7 @@ fn tap_corners(tab: BrowserTab, strip: (F64, F64), tool_key: Str) {
 // strip's corners reach the first cell and the last.
 fn has_whole_map_in(tab: BrowserTab, strip: (F64, F64)) -> Bool {
   tap_corners(tab, strip, "t")
-  land = json.try_decode<Land>(tab.stored(:local, "land") else "") else return false
+  land = saved_in(tab) else return false
   tap_corners(tab, strip, "c")
   land.ground.first() == :track and land.ground.last() == :track
 }
@@ -50,7 +43,7 @@ fn has_whole_map_in(tab: BrowserTab, strip: (F64, F64)) -> Bool {
 test "the page opens with the whole map clear of the bars" {
   set_time_limit(720s)
   (width, height) = each((912, 584), (390, 800))
-  tab = open_window(width, height)
+  tab = open_farm(size: (width, height), is_drawn: false)
   expect has_whole_map_in(tab, clear_strip(tab))
 }
 
@@ -62,7 +55,7 @@ const windows = [
 
 test "in any window and with any tool, Show all leaves nothing over the map or off the screen" {
   set_time_limit(2880s)
-  tab = open_window(640, 580)
+  tab = open_farm(size: (640, 580), is_drawn: false)
   for (width, height) in windows {
     tab.resize(width, height)
     wait(35ms)
@@ -90,7 +83,7 @@ test "in any window and with any tool, Show all leaves nothing over the map or o
 
 test "however the view was moved, Show all is only greyed out while the whole map is in sight" {
   set_time_limit(720s)
-  tab = open_window(912, 584)
+  tab = open_farm(size: (912, 584), is_drawn: false)
   for keys in ["up", "left", "+ up up 0", "+ down down - - - -"] {
     tab.press("l")
     for key in keys.words() { tab.press_in(css("canvas"), key) }
@@ -102,7 +95,7 @@ test "however the view was moved, Show all is only greyed out while the whole ma
 test "on a phone and on a laptop, all six tools fit, and a tap on a field's size changes that size" {
   set_time_limit(720s)
   (width, height) = each((390, 580), (1280, 760))
-  tab = open_window(width, height)
+  tab = open_farm(size: (width, height), is_drawn: false)
   tools = tab.bounding_boxes(css("[aria-label=Tools] button"))
   expect tools.size == 6 and tools.all(box => 8 <= box.x <= F64(width) - 8 - box.width)
   expect tools.all(box => box.y + box.height <= F64(height))
@@ -129,7 +122,7 @@ test "on a phone and on a laptop, all six tools fit, and a tap on a field's size
 test "on a phone and on a laptop, Undo clear is beside Start over, and can be reached by keyboard" {
   set_time_limit(720s)
   (width, height) = each((390, 580), (1280, 760))
-  tab = open_window(width, height)
+  tab = open_farm(size: (width, height), is_drawn: false)
   (start_over, undo) = (tab.bounding_box("Start over"), tab.bounding_box("Undo clear"))
   expect undo.y == start_over.y and 0 <= undo.x - start_over.x - start_over.width < 10
   expect undo.x + undo.width <= F64(width) and undo.y + undo.height <= F64(height)
@@ -139,7 +132,7 @@ test "on a phone and on a laptop, Undo clear is beside Start over, and can be re
   tab.press_in("Start over", "tab")
   expect tab.is_focused("Undo clear")
   tab.press("enter")
-  land = json.try_decode<Land>(tab.stored(:local, "land") else "") else panic("nothing is saved")
+  land = saved_in(tab) else panic("nothing is saved")
   expect land.ground.first() == :meadow and land.ground.last() == :track
 
   // The keys still work, though the button that had the focus is greyed out.
@@ -147,44 +140,28 @@ test "on a phone and on a laptop, Undo clear is beside Start over, and can be re
   expect tab.is_disabled("Undo clear") and tab.attribute("Gate", "aria-pressed") == "true"
 }
 
-// A cell is 12 pixels wide in this window.
 fn paused_with_clear() -> BrowserTab {
-  tab = open_window(912, 700)
+  tab = open_farm(is_drawn: false)
   tab.click("Pause")
   tab.click("Clear")
   tab
 }
 
-// Presses at the first place, moves through the rest and lets go. They're in pixels from the middle
-// of the view.
-fn stroke(tab: BrowserTab, places: [(F64, F64)]) {
-  gap = tab.bounding_box(css(".gap"))
-  for k, (x, y) in places {
-    tab.point_at(css("canvas"), 456 + x, gap.y + gap.height / 2 + y)
-    if k == 0 { tab.pointer_down() }
-  }
-
-  tab.pointer_up()
-}
-
-fn middle_of(cell: (Int, Int)) -> (F64, F64) {
-  (F64((cell.0 - 38) * 12 + 6), F64((cell.1 - 22) * 12 + 6))
-}
-
-fn saved_in(tab: BrowserTab) -> Land? { json.try_decode<Land>(try tab.stored(:local, "land")) }
-
 test "a scribble with Clear leaves a field alone, and a drag through a copse takes every tree" {
   set_time_limit(720s)
   tab = paused_with_clear()
-  stroke(tab, [(8, 32), (7, 32), (7, 31), (9, 31), (9, 33), (7, 33), (8, 32)].map(middle_of))
+  stroke(
+    tab,
+    [at(8, 32), at(7, 32), at(7, 31), at(9, 31), at(9, 33), at(7, 33), at(8, 32)].map(middle_of),
+  )
   expect saved_in(tab) is none and tab.is_disabled("Undo clear")
 
   var felled = Land.of(home_farm.new())
   copse = Area { left: 52, top: 23, right: 54, bottom: 25 }
   for cell in copse.cells() { felled.ground[cell.index()] = :meadow }
-  ways: List<List<(Int, Int)>> = [
-    [(53, 24), (52, 24), (52, 23), (54, 23), (54, 25), (52, 25)],
-    [(52, 23), (54, 23), (54, 24), (52, 24), (52, 25), (54, 25)],
+  ways: List<List<Cell>> = [
+    [at(53, 24), at(52, 24), at(52, 23), at(54, 23), at(54, 25), at(52, 25)],
+    [at(52, 23), at(54, 23), at(54, 24), at(52, 24), at(52, 25), at(54, 25)],
   ]
   for way in ways {
     stroke(tab, way.map(middle_of))
@@ -197,19 +174,19 @@ test "a scribble with Clear leaves a field alone, and a drag through a copse tak
 test "a tap with Clear that slips into the next cell acts on the one where it went down" {
   set_time_limit(720s)
   tab = paused_with_clear()
-  (x, y) = middle_of((10, 10))
+  middle = middle_of(at(10, 10))
   expect tab.texts(css("dd"))[0] == "134,658"
-  stroke(tab, [(x + 5, y), (x + 6, y)])
+  stroke(tab, [middle + vec2(5, 0), middle + vec2(6, 0)])
   expect tab.texts(css("dd"))[0] == "113,211"
   tab.click("Undo clear")
 
   var shut = Land.of(home_farm.new())
   shut.ground[Cell { x: 6, y: 17 }.index()] = :hedge
-  (gate_x, gate_y) = middle_of((6, 17))
+  gate = middle_of(at(6, 17))
 
   // There's a field to the north of the gate, and a track to the south.
-  for (down, up) in [(-6.0, -7.0), (5.0, 6.0)] {
-    stroke(tab, [(gate_x, gate_y + down), (gate_x, gate_y + up)])
+  for (down, up) in [(vec2(0, -6), vec2(0, -7)), (vec2(0, 5), vec2(0, 6))] {
+    stroke(tab, [gate + down, gate + up])
     expect saved_in(tab) == shut
     tab.click("Undo clear")
   }
@@ -219,13 +196,12 @@ test "a tap with Clear that slips into the next cell acts on the one where it we
 // of some distances in turn.
 fn stray(tab: BrowserTab, is_finger: Bool, south: F64, distances: [F64]) {
   if not is_finger {
-    return stroke(tab, ([0.0] + distances).map(east => (east - 1, south)))
+    return stroke(tab, ([0.0] + distances).map(east => vec2(F32(east - 1), F32(south))))
   }
 
-  gap = tab.bounding_box(css(".gap"))
-  y = gap.y + gap.height / 2 + south
-  tab.finger_down(css("canvas"), 455.0, y)
-  for east in distances { tab.finger_move(css("canvas"), 455 + east, y) }
+  (x, y) = from_middle(tab, vec2(-1, F32(south)))
+  tab.finger_down(css("canvas"), x, y)
+  for east in distances { tab.finger_move(css("canvas"), x + east, y) }
   tab.finger_up()
 }
 
@@ -259,9 +235,7 @@ test "at any zoom, a press with Clear is a tap just if it would be one with Look
 test "a mouse that moves while a finger is dragging Clear adds nothing to the drag" {
   set_time_limit(720s)
   tab = paused_with_clear()
-  gap = tab.bounding_box(css(".gap"))
-  (east, south) = middle_of((52, 24))
-  (x, y) = (456 + east, gap.y + gap.height / 2 + south)
+  (x, y) = from_middle(tab, middle_of(at(52, 24)))
   tab.finger_down(css("canvas"), x, y)
   tab.finger_move(css("canvas"), x + 24, y)
   tab.point_at(css("canvas"), x, y - 48)

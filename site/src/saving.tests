@@ -1,49 +1,18 @@
 // These tabs have no GPU, so their farms stand still, and the dashboard tells one from another.
 import random
 import test_tabs { BrowserTab, css, open_blank_tab, open_tab, wait }
-import ./keys { move_cursor, press_keys }
 import ./rules/grid { Area, Cell }
-import ./rules/helpers { as_page_opens, at, reloaded, run_until }
+import ./rules/helpers { as_page_opens, at, reloaded }
 import ./rules/land { Outline }
 import ./rules/landscaping
 import ./sketch { Tool }
+import ./viewer { Viewer, press_keys, saved_in }
 
 with test_tabs
 
 const unreadable = "Your saved farm couldn't be read, so this is the opening farm."
 const not_kept = "This browser won't store your farm, so what you draw won't be kept."
 const out_of_date = "Your farm was changed in another tab. Reload to carry on with it."
-
-type Viewer { tab: BrowserTab, cursor: Cell = at(38, 22) }
-
-fn Viewer.go_to(edit self, cell: Cell) {
-  move_cursor(@tab, cell.x - @cursor.x, cell.y - @cursor.y)
-  @cursor = cell
-}
-
-// Presses Enter at each of the cells in turn.
-fn Viewer.draw(edit self, tool: Tool, cells: [Cell]) {
-  @tab.click(tool.label)
-  for cell in cells {
-    @go_to(cell)
-    press_keys(@tab, "enter")
-  }
-}
-
-fn Viewer.reload(edit self) {
-  @tab.reload()
-  @cursor = at(38, 22)
-}
-
-fn Viewer.saved(self) -> Land? { json.try_decode<Land>(try @tab.stored(:local, key)) }
-
-// Whether the dashboard has the figures that it should when the page has opened on a farm.
-fn Viewer.has_opened_on(self, take world: World) -> Bool {
-  run_until(edit world, home_farm.is_time_to_open)
-  tally = world.farm.tally()
-  figures = [tally.standing, tally.in_tanks, tally.in_carts, tally.in_silos, 360_000]
-  @tab.texts(css("dd")) == figures.map(grain => grain.with_commas())
-}
 
 fn with_new_field() -> World {
   var world = home_farm.new()
@@ -57,20 +26,20 @@ test "each change is saved at once, even while paused, and the page opens on wha
   expect viewer.has_opened_on(home_farm.new()) and viewer.tab.stored_keys(:local).is_empty()
   viewer.tab.click("Pause")
   viewer.draw(:field, [at(72, 38), at(58, 26)])
-  expect viewer.saved() == Land.of(left)
+  expect saved_in(viewer.tab) == Land.of(left)
 
   viewer.draw(:track, [at(60, 22), at(60, 26)])
   landscaping.change_ground(edit left, at(60, 22).line_to(at(60, 26)), :lay_track)
-  expect viewer.saved() == Land.of(left)
+  expect saved_in(viewer.tab) == Land.of(left)
 
   viewer.draw(:gate, [at(6, 17)])
   landscaping.change_ground(edit left, [at(6, 17)], :toggle_gate)
-  expect viewer.saved() == Land.of(left)
+  expect saved_in(viewer.tab) == Land.of(left)
 
   viewer.draw(:clear, [at(49, 35), at(49, 35), at(53, 24), at(53, 24)])
   landscaping.remove_field(edit left, at(49, 35))
   landscaping.change_ground(edit left, [at(53, 24)], :clear)
-  expect viewer.saved() == Land.of(left)
+  expect saved_in(viewer.tab) == Land.of(left)
 
   viewer.reload()
   expect viewer.has_opened_on(reloaded(left)) and viewer.tab.count(css(".toast")) == 0
@@ -79,7 +48,7 @@ test "each change is saved at once, even while paused, and the page opens on wha
   // The next save shows that the page has the same land, cell for cell.
   viewer.draw(:track, [at(38, 27), at(38, 27)])
   landscaping.change_ground(edit left, [at(38, 27)], :lay_track)
-  expect viewer.saved() == Land.of(left)
+  expect saved_in(viewer.tab) == Land.of(left)
 }
 
 fn with_field_over_yard() -> Text {
@@ -139,12 +108,12 @@ test "if the browser won't store anything, drawing still works, and the page say
 
   wait(1m)
   viewer.draw(:gate, [at(6, 17)])
-  expect viewer.tab.count(css(".toast")) == 0 and viewer.saved() is none
+  expect viewer.tab.count(css(".toast")) == 0 and saved_in(viewer.tab) is none
 
   // Both tracks are there, as a save shows once there's room.
   viewer.tab.set_storage_full(false)
   viewer.draw(:gate, [at(6, 17)])
-  expect viewer.saved() == Land.of(left)
+  expect saved_in(viewer.tab) == Land.of(left)
 }
 
 // Whether the page says that this tab is out of date. This also waits for the message to go.
@@ -153,11 +122,6 @@ fn Viewer.was_turned_away(self) -> Bool {
   wait(1m)
   expect not @tab.is_visible(out_of_date)
   is_shown
-}
-
-fn Viewer.start_over(self) {
-  @tab.click("Start over")
-  @tab.click("Yes, start over")
 }
 
 test "a tab can't change the land once another has, until it's reloaded or starts over" {
@@ -173,23 +137,23 @@ test "a tab can't change the land once another has, until it's reloaded or start
   // Nor is anything saved by a field that's too small, or a tap on nothing.
   first.draw(:field, [at(60, 30), at(61, 31)])
   first.tap_clear(at(60, 30))
-  expect first.saved() == Land.of(left) and first.has_opened_on(home_farm.new())
+  expect saved_in(first.tab) == Land.of(left) and first.has_opened_on(home_farm.new())
 
   first.reload()
   expect first.has_opened_on(reloaded(left)) and first.squad_sizes() == "1 1 1 1 1 1 1"
   first.draw(:gate, [at(6, 17)])
   landscaping.change_ground(edit left, [at(6, 17)], :toggle_gate)
-  expect not first.was_turned_away() and first.saved() == Land.of(left)
+  expect not first.was_turned_away() and saved_in(first.tab) == Land.of(left)
 
   second.draw(:gate, [at(30, 14)])
   expect second.was_turned_away()
   second.tab.click("Start over")
   second.tab.click("No, keep my farm")
-  expect second.saved() == Land.of(left)
+  expect saved_in(second.tab) == Land.of(left)
 
   second.start_over()
   second.draw(:field, [at(72, 38), at(58, 26)])
-  expect not second.was_turned_away() and second.saved() == Land.of(with_new_field())
+  expect not second.was_turned_away() and saved_in(second.tab) == Land.of(with_new_field())
 }
 
 test "a tab that's out of date can't undo, even while paused, but its settings still work" {
@@ -201,7 +165,7 @@ test "a tab that's out of date can't undo, even while paused, but its settings s
   viewer.tab.store(:local, key, write(Land.of(with_new_field())), is_heard: false)
   viewer.tab.click("Undo clear")
   expect viewer.was_turned_away() and viewer.tab.texts(css("dd")) == figures
-  expect viewer.saved() == Land.of(with_new_field())
+  expect saved_in(viewer.tab) == Land.of(with_new_field())
 
   viewer.tab.type("Carts on duty", "2")
   viewer.tab.click("Speed 1×")
@@ -210,7 +174,7 @@ test "a tab that's out of date can't undo, even while paused, but its settings s
   // The other tab starts over, so there's nothing left to lose.
   viewer.tab.store(:local, key, none)
   viewer.tab.click("Undo clear")
-  expect not viewer.was_turned_away() and viewer.saved() == Land.of(home_farm.new())
+  expect not viewer.was_turned_away() and saved_in(viewer.tab) == Land.of(home_farm.new())
 }
 
 // A tab, with the land that it should be showing, and the land that it last loaded or saved.
@@ -259,7 +223,7 @@ test "whatever three tabs do, only a yes to Start over discards land that a tab 
       }
     }
 
-    expect it.viewer.saved() == saved
+    expect saved_in(it.viewer.tab) == saved
   }
 }
 
@@ -275,8 +239,7 @@ test "Start over asks first, and only a yes brings back the opening farm and for
   expect viewer.has_opened_on(reloaded(with_new_field()))
 
   viewer.tab.type("Carts on duty", "2")
-  viewer.tab.click("Start over")
-  viewer.tab.click("Yes, start over")
+  viewer.start_over()
   expect viewer.has_opened_on(home_farm.new()) and viewer.tab.stored_keys(:local).is_empty()
   expect viewer.tab.value("Carts on duty") == "2"
   viewer.reload()
@@ -291,14 +254,14 @@ test "Start over works by keyboard, and drops a drawing that was begun" {
     viewer.tab.press_in("Start over", "enter")
     expect viewer.tab.is_focused("No, keep my farm")
     viewer.tab.press(answer)
-    expect viewer.saved() is not none and viewer.tab.is_focused("Start over")
+    expect saved_in(viewer.tab) is not none and viewer.tab.is_focused("Start over")
   }
 
   viewer.tab.press("space")
   viewer.tab.press("tab")
   viewer.tab.press("enter")
   press_keys(viewer.tab, "enter")
-  expect viewer.saved() is none and viewer.has_opened_on(home_farm.new())
+  expect saved_in(viewer.tab) is none and viewer.has_opened_on(home_farm.new())
 }
 
 test "a farm that was saved before there were squads opens cell for cell, with every size at 1" {
@@ -314,11 +277,6 @@ test "a farm that was saved before there were squads opens cell for cell, with e
   viewer.tab.visit("/")
   expect viewer.has_opened_on(reloaded(left)) and viewer.tab.count(css(".toast")) == 0
   expect viewer.squad_sizes() == "1 1 1 1 1 1 1"
-}
-
-fn Viewer.squad_sizes(self) -> Text {
-  @tab.click("Squad")
-  @tab.texts(css(".squad-sizes li")).join(" ")
 }
 
 test "the Squad tool shows each field's size, and a tap adds one or goes back to 1" {
@@ -346,7 +304,7 @@ test "a tap where no squad can change gives a message, and nothing is saved" {
   var viewer = Viewer { tab: open_tab("/") }
   viewer.draw(:squad, [cell])
   expect viewer.tab.is_visible(message)
-  expect viewer.squad_sizes() == "1 1 1 1 1 1" and viewer.saved() is none
+  expect viewer.squad_sizes() == "1 1 1 1 1 1" and saved_in(viewer.tab) is none
 }
 
 test "a squad's size comes back after a reload, and Start over puts it back to 1" {
@@ -355,12 +313,9 @@ test "a squad's size comes back after a reload, and Start over puts it back to 1
   viewer.draw(:squad, [at(10, 10), at(10, 10)])
   viewer.reload()
   expect viewer.squad_sizes() == "3 1 1 1 1 1"
-  viewer.tab.click("Start over")
-  viewer.tab.click("Yes, start over")
+  viewer.start_over()
   expect viewer.squad_sizes() == "1 1 1 1 1 1"
 }
-
-fn Viewer.tap_clear(edit self, cell: Cell) { @draw(:clear, [cell, cell]) }
 
 fn Viewer.can_undo(self) -> Bool { @tab.is_enabled("Undo clear") }
 
@@ -376,7 +331,7 @@ test "Undo clear brings back a field and its grain, saves that at once, and is t
 
   viewer.tab.click("Undo clear")
   expect viewer.tab.texts(css("dd")) == figures and viewer.tab.is_disabled("Undo clear")
-  expect viewer.saved() == Land.of(home_farm.new())
+  expect saved_in(viewer.tab) == Land.of(home_farm.new())
 }
 
 test "Ctrl+Z or Cmd+Z undoes with any tool picked, wherever the focus is" {
@@ -391,7 +346,7 @@ test "Ctrl+Z or Cmd+Z undoes with any tool picked, wherever the focus is" {
     expect viewer.can_undo()
 
     viewer.tab.press(if k % 2 == 0 { "ctrl+z" } else { "meta+z" })
-    expect viewer.saved() == Land.of(home_farm.new()) and not viewer.can_undo()
+    expect saved_in(viewer.tab) == Land.of(home_farm.new()) and not viewer.can_undo()
     expect viewer.tab.attribute(tool.label, "aria-pressed") == "true"
   }
 }
@@ -400,16 +355,16 @@ test "only the last drag with Clear is taken back, and only once" {
   set_time_limit(240s)
   var viewer = Viewer { tab: open_tab("/") }, left = home_farm.new()
   viewer.draw(:clear, [at(6, 19), at(6, 17)])
-  expect viewer.saved() != Land.of(left)
+  expect saved_in(viewer.tab) != Land.of(left)
   viewer.tab.click("Undo clear")
-  expect viewer.saved() == Land.of(left)
+  expect saved_in(viewer.tab) == Land.of(left)
 
   viewer.draw(:clear, [at(6, 19), at(6, 17), at(50, 24), at(56, 24)])
   landscaping.change_ground(edit left, at(6, 19).line_to(at(6, 17)), :clear)
-  expect viewer.saved() != Land.of(left) and left.farm.ground_at(at(6, 17)) == :hedge
+  expect saved_in(viewer.tab) != Land.of(left) and left.farm.ground_at(at(6, 17)) == :hedge
   for _ in 0..2 {
     viewer.tab.press("ctrl+z")
-    expect viewer.saved() == Land.of(left) and viewer.tab.count(css(".toast")) == 0
+    expect saved_in(viewer.tab) == Land.of(left) and viewer.tab.count(css(".toast")) == 0
   }
 }
 
@@ -437,7 +392,7 @@ test "a drawing that's refused or changes nothing leaves Undo clear on offer, an
   viewer.tab.press("ctrl+z")
   viewer.tab.click("No, keep my farm")
   viewer.tab.click("Undo clear")
-  expect viewer.saved() == Land.of(home_farm.new())
+  expect saved_in(viewer.tab) == Land.of(home_farm.new())
 }
 
 test "any other change to the land ends the offer, and so do Start over and a reload" {
@@ -450,16 +405,13 @@ test "any other change to the land ends the offer, and so do Start over and a re
     "track" => viewer.draw(:track, [at(60, 30), at(62, 30)])
     "gate" => viewer.draw(:gate, [at(6, 17)])
     "field" => viewer.draw(:field, [at(58, 25), at(73, 31)])
-    "start over" => {
-      viewer.tab.click("Start over")
-      viewer.tab.click("Yes, start over")
-    }
+    "start over" => viewer.start_over()
     else => viewer.reload()
   }
 
-  (saved, figures) = (viewer.saved(), viewer.tab.texts(css("dd")))
+  (saved, figures) = (saved_in(viewer.tab), viewer.tab.texts(css("dd")))
   viewer.tab.press("ctrl+z")
-  expect not viewer.can_undo() and viewer.saved() == saved
+  expect not viewer.can_undo() and saved_in(viewer.tab) == saved
   expect viewer.tab.texts(css("dd")) == figures
 }
 
@@ -478,9 +430,9 @@ test "by keyboard, a drag through a copse takes every tree, and one undo brings 
     [at(52, 23), at(54, 23), at(54, 24), at(52, 24), at(52, 25), at(54, 25)],
   ] {
     viewer.drag_clear(way)
-    expect viewer.saved() == felled
+    expect saved_in(viewer.tab) == felled
     viewer.tab.click("Undo clear")
-    expect viewer.saved() == Land.of(home_farm.new())
+    expect saved_in(viewer.tab) == Land.of(home_farm.new())
   }
 }
 
@@ -488,7 +440,7 @@ test "by keyboard, Clear only takes a field if the cursor hasn't moved" {
   set_time_limit(240s)
   var viewer = Viewer { tab: open_tab("/") }
   viewer.drag_clear([at(8, 32), at(7, 32), at(8, 32)])
-  expect viewer.saved() is none
+  expect saved_in(viewer.tab) is none
   viewer.tap_clear(at(8, 32))
-  expect viewer.saved()?.fields.size == 5
+  expect saved_in(viewer.tab)?.fields.size == 5
 }
