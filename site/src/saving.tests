@@ -1,11 +1,9 @@
 // These tabs have no GPU, so their farms stand still, and the dashboard tells one from another.
 import random
-import test_tabs { BrowserTab, css, open_blank_tab, open_tab, wait }
-import ./rules/grid { Area, Cell }
-import ./rules/helpers { as_page_opens, at, reloaded }
+import test_tabs { css, open_blank_tab, open_tab, wait }
+import ./rules/helpers { at, reloaded }
 import ./rules/land { Outline }
 import ./rules/landscaping
-import ./sketch { Tool }
 import ./viewer { Viewer, press_keys, saved_in }
 
 with test_tabs
@@ -277,170 +275,4 @@ test "a farm that was saved before there were squads opens cell for cell, with e
   viewer.tab.visit("/")
   expect viewer.has_opened_on(reloaded(left)) and viewer.tab.count(css(".toast")) == 0
   expect viewer.squad_sizes() == "1 1 1 1 1 1 1"
-}
-
-test "the Squad tool shows each field's size, and a tap adds one or goes back to 1" {
-  set_time_limit(240s)
-  var viewer = Viewer { tab: open_tab("/") }
-  expect viewer.tab.count(css(".squad-sizes li")) == 0 and viewer.squad_sizes() == "1 1 1 1 1 1"
-  for (cell, sizes) in [
-    (at(10, 10), "2 1 1 1 1 1"), (at(10, 10), "3 1 1 1 1 1"), (at(10, 10), "1 1 1 1 1 1"),
-    (at(38, 8), "1 2 1 1 1 1"), (at(38, 8), "1 1 1 1 1 1"),
-  ] {
-    viewer.draw(:squad, [cell])
-    expect viewer.squad_sizes() == sizes and viewer.tab.count(css(".toast")) == 0
-  }
-
-  viewer.draw(:field, [at(57, 24), at(75, 43)])
-  expect viewer.squad_sizes() == "1 1 1 1 1 1 2"
-}
-
-test "a tap where no squad can change gives a message, and nothing is saved" {
-  set_time_limit(240s)
-  (cell, message) = each(
-    (at(49, 35), "This field's rows are too short for more than one combine."),
-    (at(60, 30), "There's no field there. Tap inside one to change its squad."),
-  )
-  var viewer = Viewer { tab: open_tab("/") }
-  viewer.draw(:squad, [cell])
-  expect viewer.tab.is_visible(message)
-  expect viewer.squad_sizes() == "1 1 1 1 1 1" and saved_in(viewer.tab) is none
-}
-
-test "a squad's size comes back after a reload, and Start over puts it back to 1" {
-  set_time_limit(240s)
-  var viewer = Viewer { tab: open_tab("/") }
-  viewer.draw(:squad, [at(10, 10), at(10, 10)])
-  viewer.reload()
-  expect viewer.squad_sizes() == "3 1 1 1 1 1"
-  viewer.start_over()
-  expect viewer.squad_sizes() == "1 1 1 1 1 1"
-}
-
-fn Viewer.can_undo(self) -> Bool { @tab.is_enabled("Undo clear") }
-
-test "Undo clear brings back a field and its grain, saves that at once, and is then greyed out" {
-  set_time_limit(240s)
-  var viewer = Viewer { tab: open_tab("/") }
-  expect viewer.tab.is_disabled("Undo clear")
-  viewer.tab.click("Pause")
-  figures = viewer.tab.texts(css("dd"))
-  viewer.tap_clear(at(8, 32))
-  standing = as_page_opens().farm.tally().standing
-  expect viewer.tab.texts(css("dd"))[0] == (standing - 24_367).with_commas()
-
-  viewer.tab.click("Undo clear")
-  expect viewer.tab.texts(css("dd")) == figures and viewer.tab.is_disabled("Undo clear")
-  expect saved_in(viewer.tab) == Land.of(home_farm.new())
-}
-
-test "Ctrl+Z or Cmd+Z undoes with any tool picked, wherever the focus is" {
-  set_time_limit(480s)
-  var viewer = Viewer { tab: open_tab("/") }
-  for k, tool in Tool.all {
-    viewer.tap_clear(at(49, 35))
-    viewer.tab.click(tool.label)
-    if k == 0 { viewer.tab.focus("Carts on duty") }
-    if k == 1 { viewer.tab.focus(css("canvas")) }
-    for other in ["z", "ctrl+shift+z"] { viewer.tab.press(other) }
-    expect viewer.can_undo()
-
-    viewer.tab.press(if k % 2 == 0 { "ctrl+z" } else { "meta+z" })
-    expect saved_in(viewer.tab) == Land.of(home_farm.new()) and not viewer.can_undo()
-    expect viewer.tab.attribute(tool.label, "aria-pressed") == "true"
-  }
-}
-
-test "only the last drag with Clear is taken back, and only once" {
-  set_time_limit(240s)
-  var viewer = Viewer { tab: open_tab("/") }, left = home_farm.new()
-  viewer.draw(:clear, [at(6, 19), at(6, 17)])
-  expect saved_in(viewer.tab) != Land.of(left)
-  viewer.tab.click("Undo clear")
-  expect saved_in(viewer.tab) == Land.of(left)
-
-  viewer.draw(:clear, [at(6, 19), at(6, 17), at(50, 24), at(56, 24)])
-  landscaping.change_ground(edit left, at(6, 19).line_to(at(6, 17)), :clear)
-  expect saved_in(viewer.tab) != Land.of(left) and left.farm.ground_at(at(6, 17)) == :hedge
-  for _ in 0..2 {
-    viewer.tab.press("ctrl+z")
-    expect saved_in(viewer.tab) == Land.of(left) and viewer.tab.count(css(".toast")) == 0
-  }
-}
-
-test "after an undo, what's saved is what was before the Clear, and a reload shows it" {
-  set_time_limit(240s)
-  var viewer = Viewer { tab: open_tab("/") }
-  viewer.draw(:field, [at(58, 25), at(73, 31), at(58, 31), at(73, 37)])
-  text = viewer.tab.stored(:local, key)
-  viewer.tap_clear(at(65, 28))
-  expect viewer.tab.stored(:local, key) != text
-  viewer.tab.click("Undo clear")
-  expect viewer.tab.stored(:local, key) == text
-  viewer.reload()
-  expect viewer.squad_sizes() == "1 1 1 1 1 1 2 2"
-}
-
-test "a drawing that's refused or changes nothing leaves Undo clear on offer, and so does a no" {
-  set_time_limit(240s)
-  var viewer = Viewer { tab: open_tab("/") }
-  viewer.tap_clear(at(49, 35))
-  viewer.tap_clear(at(60, 30))
-  viewer.draw(:field, [at(58, 25), at(60, 27)])
-  viewer.draw(:squad, [at(60, 27)])
-  viewer.tab.click("Start over")
-  viewer.tab.press("ctrl+z")
-  viewer.tab.click("No, keep my farm")
-  viewer.tab.click("Undo clear")
-  expect saved_in(viewer.tab) == Land.of(home_farm.new())
-}
-
-test "any other change to the land ends the offer, and so do Start over and a reload" {
-  set_time_limit(480s)
-  var viewer = Viewer { tab: open_tab("/") }
-  viewer.tap_clear(at(49, 35))
-  expect viewer.can_undo()
-  match each("squad", "track", "gate", "field", "start over", "reload") {
-    "squad" => viewer.draw(:squad, [at(10, 10)])
-    "track" => viewer.draw(:track, [at(60, 30), at(62, 30)])
-    "gate" => viewer.draw(:gate, [at(6, 17)])
-    "field" => viewer.draw(:field, [at(58, 25), at(73, 31)])
-    "start over" => viewer.start_over()
-    else => viewer.reload()
-  }
-
-  (saved, figures) = (saved_in(viewer.tab), viewer.tab.texts(css("dd")))
-  viewer.tab.press("ctrl+z")
-  expect not viewer.can_undo() and saved_in(viewer.tab) == saved
-  expect viewer.tab.texts(css("dd")) == figures
-}
-
-fn Viewer.drag_clear(edit self, way: [Cell]) {
-  @draw(:clear, way[..1])
-  for cell in way { @go_to(cell) }
-  press_keys(@tab, "enter")
-}
-
-test "by keyboard, a drag through a copse takes every tree, and one undo brings them all back" {
-  set_time_limit(240s)
-  var viewer = Viewer { tab: open_tab("/") }, felled = Land.of(home_farm.new())
-  for cell in Area.between(at(52, 23), at(54, 25)).cells() { felled.ground[cell.index()] = :meadow }
-  for way in [
-    [at(53, 24), at(52, 24), at(52, 23), at(54, 23), at(54, 25), at(52, 25)],
-    [at(52, 23), at(54, 23), at(54, 24), at(52, 24), at(52, 25), at(54, 25)],
-  ] {
-    viewer.drag_clear(way)
-    expect saved_in(viewer.tab) == felled
-    viewer.tab.click("Undo clear")
-    expect saved_in(viewer.tab) == Land.of(home_farm.new())
-  }
-}
-
-test "by keyboard, Clear only takes a field if the cursor hasn't moved" {
-  set_time_limit(240s)
-  var viewer = Viewer { tab: open_tab("/") }
-  viewer.drag_clear([at(8, 32), at(7, 32), at(8, 32)])
-  expect saved_in(viewer.tab) is none
-  viewer.tap_clear(at(8, 32))
-  expect saved_in(viewer.tab)?.fields.size == 5
 }

@@ -62,3 +62,11 @@ pub fn Viewer.squad_sizes(self) -> Text {
 }
 
 pub fn Viewer.tap_clear(edit self, cell: Cell) { @draw(:clear, [cell, cell]) }
+
+pub fn Viewer.drag_clear(edit self, way: [Cell]) {
+  @draw(:clear, way[..1])
+  for cell in way { @go_to(cell) }
+  press_keys(@tab, "enter")
+}
+
+pub fn Viewer.can_undo(self) -> Bool { @tab.is_enabled("Undo clear") }
