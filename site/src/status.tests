@@ -3,7 +3,9 @@ import shading
 import ./picture/plans
 import ./picture/shapes { center_of }
 import ./rules/drawn_farms { change_squads, drawn_farm, meddle }
-import ./rules/helpers { as_page_opens, await_worker, run_until, with_one_field, with_wide_field }
+import ./rules/helpers {
+  as_page_opens, at, await_worker, run_until, with_one_field, with_wide_field,
+}
 import ./rules/landscaping
 import ./rules/plain
 import ./rules/undoing
@@ -68,6 +70,23 @@ test "a full combine is shut in while its field's gates are, and is unloaded onc
   landscaping.change_ground(edit world, top_middle_gates[..1], :toggle_gate)
   expect describe(world, second_combine) == "Full, stopped"
   run_until(edit world, later => describe(later, second_combine) == "Unloading")
+}
+
+test "if the only cart on duty is shut in, no other takes its place until the gate is opened" {
+  set_time_limit(240s)
+  var world = World { ..as_page_opens(), carts_on_duty: 1 }
+  landscaping.change_ground(edit world, [at(6, 17), at(22, 17)], :toggle_gate)
+  world.run(600)
+  expect describe(world, 0) == "Full, shut in"
+  for id in 1..6 { expect describe(world, id) == "Full, stopped" }
+  for id in world.ids_of(:cart)[1..] { expect world.footprint(id).next == yard.parked(id).next }
+  expect world.farm.tally().standing == 83_552
+  world.run(60)
+  expect world.farm.tally().standing == 83_552
+
+  landscaping.change_ground(edit world, [at(22, 17)], :toggle_gate)
+  world.run(60)
+  expect world.farm.tally().standing == 72_972
 }
 
 test "a full combine that only lacks a cart isn't shut in" {

@@ -123,6 +123,76 @@ test "a field that needs every last kilogram gets its turn among small ones" {
   for _ in 0..2 { expect_to_go_round(edit world, [0, 1, 2, 3, 4, 5]) }
 }
 
+test "a field doesn't go ahead of the first in line unless there's enough for both" {
+  set_time_limit(120s)
+  var world = with_stubble([(at(0, 30), at(20, 38)), east_field, (at(50, 30), at(62, 36))])
+  expect world.plots.map(plot => seed_for(plot.field)) == [15_722, 49_919, 5_383]
+  leave_only(edit world, 49_919)
+
+  var drill_after = List<Int?>.filled(3, none)
+  for second in 1..=178 {
+    world.run(1)
+    sent_to = world.ids_of(:drill).filter_map(id => world.drivers[id].job.field())
+    if second < 50 { expect sent_to.size <= 1 }
+    for k, plot in world.plots {
+      if drill_after[k] is none and sent_to.has(plot.field) { drill_after[k] = second }
+    }
+  }
+
+  expect drill_after == [some(1), some(50), some(178)]
+}
+
+// A drill has sown 22,712 kg of the first field. Two more have just taken most of the grain, and
+// the larger of those is shut.
+fn with_part_sown_field() -> World {
+  var world = a_minute_after_clearing()
+  landscaping.add_field(edit world, at(0, 16), at(19, 43))
+  world.run(240)
+  expect standing_in(world, 0) == 22_712
+  landscaping.add_field(edit world, at(0, 0), at(75, 16))
+  landscaping.change_ground(edit world, [at(50, 16)], :toggle_gate)
+  landscaping.add_field(edit world, at(46, 16), at(75, 43))
+  world
+}
+
+test "a shut field whose sowing is stopped stays part-sown, and is finished once it's opened" {
+  set_time_limit(240s)
+  var world = with_part_sown_field()
+  landscaping.change_ground(edit world, [at(19, 20)], :toggle_gate)
+  world.run(60)
+  expect standing_in(world, 0) == 22_712
+
+  landscaping.change_ground(edit world, [at(50, 16), at(19, 20)], :toggle_gate)
+  deadline = world.now + 150 * ticks_per_second
+  while standing_in(world, 0) < 73_644 {
+    sown = standing_in(world, 0)
+    world.tick()
+    expect standing_in(world, 0) >= sown and world.now <= deadline
+  }
+
+  expect standing_in(world, 0) == 73_644
+}
+
+test "an open field whose sowing is stopped is cut as it stands, even if the gates soon reopen" {
+  set_time_limit(240s)
+  var world = with_part_sown_field()
+  landscaping.change_ground(edit world, [at(46, 20)], :toggle_gate)
+  world.run(2)
+  landscaping.change_ground(edit world, [at(50, 16), at(46, 20)], :toggle_gate)
+  expect standing_in(world, 0) == 22_712
+
+  deadline = world.now + 600 * ticks_per_second
+  while standing_in(world, 0) > 0 {
+    left = standing_in(world, 0)
+    world.tick()
+    expect standing_in(world, 0) <= left and world.now <= deadline
+  }
+
+  run_until(edit world, later => standing_in(later, 0) > 0)
+  field = world.plots[0].field
+  expect field.crop_cells().filter(cell => world.farm.crop_at(cell) > 0) == [field.cell(0, 0)]
+}
+
 test "a drill that's shut in only goes on sowing if that leaves enough for the open field" {
   set_time_limit(240s)
   var world = with_stubble([east_field, west_field])

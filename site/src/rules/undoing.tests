@@ -30,6 +30,10 @@ fn crop_in(world: World, plot: Int) -> List<Int> {
   world.plots[plot].field.area.cells().map(cell => world.farm.crop_at(cell))
 }
 
+fn plot_around(world: World, cell: Cell) -> Int {
+  world.plots.find_where(plot => plot.field.area.surrounds(cell)) else panic("there's no field")
+}
+
 // The tick at which a machine first sets off for a field.
 fn sets_off_at(take world: World, plot: Int) -> Int {
   run_until(edit world, later => squads.head_count(later, later.plots[plot].field) > 0)
@@ -71,6 +75,30 @@ test "a half-cut field comes back as it stood, with its squad, and is cut and so
   expect crop_in(world, 0).sum() == 0
   run_until(edit world, later => later.plots[0].stage is :sown(_))
   expect crop_in(world, 0) == crop_in(home_farm.new(), 0)
+}
+
+test "fields that were finished while another was cleared are still stubble after the undo" {
+  set_time_limit(120s)
+  var world = as_page_opens(), never_cleared = as_page_opens()
+  finished = [at(30, 35), at(38, 8)].map(cell => plot_around(world, cell))
+  before = clear_field(edit world, at(49, 35))
+  world.run(90)
+  standing = world.farm.tally().standing
+  undo_clear(edit world, before)
+  expect world.farm.tally().standing - standing == 18_248
+  for plot in finished {
+    expect before.plots[plot].stage is :sown(_) and world.plots[plot].stage is :stubble(_)
+  }
+
+  for _ in 0..25 * ticks_per_second {
+    world.tick()
+    sent_to = world.ids_of(:combine).filter_map(id => world.drivers[id].job.field())
+    expect not finished.any(plot => sent_to.has(world.plots[plot].field))
+  }
+
+  expect crop_in(world, finished[0]).sum() == 2_047
+  never_cleared.run(90 + 25)
+  expect world.farm.tally().standing == 43_343 and never_cleared.farm.tally().standing == 43_343
 }
 
 test "tracks, gates and trees come back where they were" {
