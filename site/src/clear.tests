@@ -6,7 +6,7 @@ import ./rules/helpers { at }
 import ./rules/home_farm
 import ./rules/land { Land }
 import ./viewer { Viewer, saved_in }
-import ./window { from_middle, middle_of, open_farm, stroke }
+import ./window { from_middle, is_zoomed_in, middle_of, offset_of, open_farm, stroke }
 
 with test_tabs
 
@@ -113,6 +113,33 @@ test "a mouse that moves while a finger is dragging Clear adds nothing to the dr
 
   var felled = Land.of(home_farm.new())
   for column in 52..=54 { felled.ground[Cell { x: column, y: 24 }.index()] = :meadow }
+  expect saved_in(tab) == felled
+}
+
+test "a pinch with Clear only zooms, and beyond the map only a tap clears anything" {
+  set_time_limit(720s)
+  tab = paused_with_clear()
+  for k, cell in [at(10, 10), at(20, 10)] {
+    (x, y) = from_middle(tab, middle_of(cell))
+    tab.finger_down(css("canvas"), x, y, finger: k + 1)
+  }
+
+  (east, south) = from_middle(tab, middle_of(at(20, 10)) + vec2(120, 0))
+  tab.finger_move(css("canvas"), east, south, finger: 2)
+  for finger in 1..=2 { tab.finger_up(finger: finger) }
+  expect saved_in(tab) is none and tab.texts(css("dd"))[0] == "134,658"
+  expect is_zoomed_in(tab)
+  tab.click("Show all")
+  expect not is_zoomed_in(tab)
+
+  tab.click("Clear")
+  stroke(tab, [vec2(73.5, 45.5), vec2(70.5, 45.5)].map(offset_of))
+  expect saved_in(tab) is none
+
+  var felled = Land.of(home_farm.new())
+  expect felled.ground[at(73, 43).index()] == :wood
+  felled.ground[at(73, 43).index()] = :meadow
+  stroke(tab, [offset_of(vec2(73.5, 45.5))])
   expect saved_in(tab) == felled
 }
 

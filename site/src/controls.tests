@@ -1,8 +1,8 @@
 // These tabs have a GPU, so that the camera runs, but they draw nothing. They find out where the
 // map is by laying track at points of the window, and seeing which cells are saved.
 import test_tabs { BrowserTab, css, wait }
-import ./viewer { saved_in }
-import ./window { open_farm }
+import ./viewer { Viewer, saved_in }
+import ./window { is_zoomed_in, open_farm }
 
 with test_tabs
 
@@ -133,4 +133,20 @@ test "on a phone and on a laptop, Undo clear is beside Start over, and can be re
   // The keys still work, though the button that had the focus is greyed out.
   tab.press("g")
   expect tab.is_disabled("Undo clear") and tab.attribute("Gate", "aria-pressed") == "true"
+}
+
+test "Start over stops the drone, and leaves the view and the other settings as they are" {
+  set_time_limit(720s)
+  tab = open_farm(is_drawn: false)
+  for button in ["Pause", "Plans", "Speed 1×", "Speed 2×", "Zoom in", "Drone"] { tab.click(button) }
+  expect tab.attribute("Drone", "aria-pressed") == "true"
+  Viewer { tab }.start_over()
+  wait(35ms)
+  expect ["Drone", "Plans", "Pause"].map(button => tab.attribute(button, "aria-pressed"))
+    == [some("false"), some("false"), some("true")]
+  expect tab.is_visible("Speed 4×") and is_zoomed_in(tab)
+
+  tab.click("Speed 4×")
+  tab.click("Speed 8×")
+  expect tab.is_visible("Speed 1×")
 }

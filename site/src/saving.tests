@@ -1,10 +1,12 @@
-// These tabs have no GPU, so their farms stand still, and the dashboard tells one from another.
+// What the browser keeps of the land, in one tab or several, and Start over.
 import random
 import test_tabs { css, open_blank_tab, open_tab, wait }
+import ./rules/grid { Cell }
 import ./rules/helpers { at, reloaded }
 import ./rules/land { Outline }
 import ./rules/landscaping
 import ./viewer { Viewer, press_keys, saved_in }
+import ./window { middle_of, open_farm, stroke }
 
 with test_tabs
 
@@ -152,6 +154,29 @@ test "a tab can't change the land once another has, until it's reloaded or start
   second.start_over()
   second.draw(:field, [at(72, 38), at(58, 26)])
   expect not second.was_turned_away() and saved_in(second.tab) == Land.of(with_new_field())
+}
+
+test "a tab that's out of date says only that, even of a drawing that it would refuse or ignore" {
+  set_time_limit(720s)
+  first = open_farm(is_drawn: false)
+  var second = Viewer { tab: open_tab("/") }
+  second.draw(:field, [at(72, 38), at(58, 26)])
+
+  // The farm needn't move while each message fades.
+  first.click("Pause")
+  first.set_frame_rate(1)
+  drawings: List<(Text, List<Cell>)> = [
+    ("Field", [at(60, 30), at(62, 32)]),
+    ("Clear", [at(60, 30)]),
+    ("Squad", [at(60, 30)]),
+  ]
+  for (tool, cells) in drawings {
+    first.click(tool)
+    stroke(first, cells.map(middle_of))
+    expect first.is_visible(out_of_date) and first.count(css(".toast")) == 1
+    wait(20s)
+    expect first.count(css(".toast")) == 0 and saved_in(first) == Land.of(with_new_field())
+  }
 }
 
 test "a tab that's out of date can't undo, even while paused, but its settings still work" {

@@ -49,3 +49,11 @@ pub fn stroke(tab: BrowserTab, offsets: [Vec2]) {
   press_along(tab, offsets)
   tab.pointer_up()
 }
+
+// This picks Squad, and goes by the labels of two of the opening farm's fields, whose middles are
+// 41.5 cells apart.
+pub fn is_zoomed_in(tab: BrowserTab) -> Bool {
+  tab.click("Squad")
+  labels = tab.bounding_boxes(css(".squad-sizes li"))
+  labels[5].x - labels[3].x > 42 * 12
+}
