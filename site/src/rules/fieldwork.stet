@@ -9,7 +9,7 @@ import ./grid { Cell, Heading }
 import ./joining
 import ./machine { Kind, MachineId, fleet_size }
 import ./routes { Goal, Survey, cell_length }
-import ./seed { Budget, Need }
+import ./seed
 import ./squads
 import ./traffic
 import ./world { World, ticks_per_second }
@@ -24,32 +24,16 @@ const ripening_ticks = 60 * ticks_per_second
 // Gives each field that's ready for a machine the nearest one that's free, and then fills the
 // squads that are short. Both start with the field that has waited longest.
 pub fn assign_fields(edit world: World) {
-  var budget = Budget.of(world)
-  review_sowing(edit world, edit budget)
-
-  // Fields that are cut off together need only one survey to show it.
-  var fruitless = List<(Kind, Survey)>()
+  var budget = seed.review_sowing(edit world), fruitless = List<(Kind, Survey)>()
   by_wait = world.plots.sorted_by(waiting => waiting.stage.waits_from())
   for plot in by_wait {
     kind = machine_needed(world, plot) else continue
     if squads.head_count(world, plot.field) > 0 { continue }
     if free_machines(world, kind).is_empty() { continue }
-    need = budget.need_of(plot.field)
-    if kind == :drill and not budget.allows(need) {
-      budget.put_in_line(need)
-      continue
-    }
-
-    start = plot.field.cell_at(0)
-    if fruitless.any(((sought, tried)) => sought == kind and tried.ticks_from(start) is not none) {
-      continue
-    }
-
-    survey = Survey(world.farm, Goal { cells: [start] })
-    if not send_nearest(edit world, kind, Posting { field: plot.field }, survey) {
-      fruitless.push((kind, survey))
-    } else if kind == :drill {
-      budget.promise(need)
+    if kind == :drill {
+      budget.offer_seed(plot.field, () => send_first(edit world, kind, plot.field, edit fruitless))
+    } else {
+      send_first(edit world, kind, plot.field, edit fruitless)
     }
   }
 
@@ -58,6 +42,25 @@ pub fn assign_fields(edit world: World) {
       fill_squad(edit world, plot)
     }
   }
+}
+
+// Sends a machine to a field that has none, and returns false if none that's free has a way there.
+// Fields that are cut off together need only one survey to show it, which is kept in `fruitless`.
+fn send_first(
+  edit world: World,
+  kind: Kind,
+  field: Field,
+  edit fruitless: List<(Kind, Survey)>,
+) -> ignorable Bool {
+  start = field.cell_at(0)
+  if fruitless.any(((sought, tried)) => sought == kind and tried.ticks_from(start) is not none) {
+    return false
+  }
+
+  survey = Survey(world.farm, Goal { cells: [start] })
+  if send_nearest(edit world, kind, Posting { field }, survey) { return true }
+  fruitless.push((kind, survey))
+  false
 }
 
 fn fill_squad(edit world: World, plot: Plot) {
@@ -90,44 +93,6 @@ fn machine_needed(world: World, plot: Plot) -> Kind? {
     :stubble(since) if is_behind or world.now >= since + resting_ticks => :drill
     else => none
   }
-}
-
-// Sowing that has begun has the first call on the seed, starting with the fields that have a drill.
-// A gate or an undo may have left too little for it all, and then some is stopped.
-fn review_sowing(edit world: World, edit budget: Budget) {
-  begun = world.plots
-    .filter(
-      plot => drill_for(world, plot.field) is not none
-        or (is_part_sown(world, plot) and not budget.need_of(plot.field).is_shut)
-    )
-    .sorted_by(plot => (drill_for(world, plot.field) is none, plot.stage.waits_from()))
-  for plot in begun {
-    need = budget.need_of(plot.field)
-    if budget.allows(need) { budget.promise(need) } else { stop_sowing(edit world, plot, need) }
-  }
-}
-
-// An open field is cut as it stands, so that its grain comes back. A shut one can be finished
-// later.
-fn stop_sowing(edit world: World, plot: Plot, need: Need) {
-  if drill_for(world, plot.field) is some(drill) {
-    world.drivers[drill].stand_down()
-    world.drivers[drill].job = :leaving_crop
-  }
-
-  if is_part_sown(world, plot) and not need.is_shut {
-    stage = Stage.sown(ready_at(world, plot.field))
-    set_stage(edit world, plot.field, stage)
-  }
-}
-
-fn drill_for(world: World, field: Field) -> MachineId? {
-  world.ids_of(:drill).first_where(id => world.drivers[id].job.field() == field)
-}
-
-// A drill always begins with the first cell.
-fn is_part_sown(world: World, plot: Plot) -> Bool {
-  plot.stage is :stubble(_) and world.farm.crop_at(plot.field.cell(0, 0)) > 0
 }
 
 // A combine that's more than half full from its last field goes to the silos first.
@@ -196,14 +161,20 @@ fn sow(edit world: World, id: MachineId, course: Course, step: Int) {
 
   take_step(edit world, id, course, step)
   if step + 1 == course.last_step() {
-    stage = Stage.sown(ready_at(world, course.field))
-    finish_field(edit world, id, course.field, stage)
+    world.drivers[id].stand_down()
+    end_sowing(edit world, course.field)
   }
 }
 
 fn can_sow(world: World, cell: Cell) -> Bool {
   world.farm.can_sow(cell, yield_at(cell))
     and world.farm.machines.count(machine => machine.footprint.covers(cell)) == 1
+}
+
+// The field is now left to ripen, and then cut.
+pub fn end_sowing(edit world: World, field: Field) {
+  stage = Stage.sown(ready_at(world, field))
+  world.set_stage(field, stage)
 }
 
 // The first tick at which a combine could start a field, and find each cell ripe when it got there.
@@ -246,11 +217,8 @@ fn mow(edit world: World, id: MachineId, course: Course, step: Int) {
 
   take_step(edit world, id, course, step)
   if world.drivers[id].job is :working(_, next) and next < course.last_step() { return }
-  if course.ends_field() {
-    finish_field(edit world, id, course.field, :stubble(world.now))
-  } else {
-    world.drivers[id].stand_down()
-  }
+  world.drivers[id].stand_down()
+  if course.ends_field() { world.set_stage(course.field, :stubble(world.now)) }
 }
 
 // A field is ready once a combine on its own would find each cell ripe, but a squad is quicker.
@@ -306,15 +274,4 @@ fn crop_ahead(world: World, from: Cell, heading: Heading) -> Int {
   }
 
   count
-}
-
-fn finish_field(edit world: World, id: MachineId, field: Field, stage: Stage) {
-  world.drivers[id].stand_down()
-  set_stage(edit world, field, stage)
-}
-
-fn set_stage(edit world: World, field: Field, stage: Stage) {
-  for edit plot in world.plots {
-    if plot.field == field { plot.stage = stage }
-  }
 }

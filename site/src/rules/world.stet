@@ -1,8 +1,9 @@
 // Everything that the simulation knows. It's all in whole numbers, so a run can be repeated
 // exactly.
-import ./crop { Growth, Plot }
+import ./crop { Growth, Plot, Stage }
 import ./driver { Driver }
 import ./farm { Farm }
+import ./field { Field }
 import ./fieldwork
 import ./grid { cell_count }
 import ./haulage
@@ -47,6 +48,12 @@ pub fn World.ids_of(self, kind: Kind) -> List<MachineId> {
 
 pub fn World.cart_serving(self, combine: MachineId) -> MachineId? {
   MachineId.of(try @drivers.find_where(driver => driver.job.meeting()?.combine == combine))
+}
+
+pub fn World.set_stage(edit self, field: Field, stage: Stage) {
+  for edit plot in @plots {
+    if plot.field == field { plot.stage = stage }
+  }
 }
 
 // Plans are made once a second, on different ticks so that no one frame has all of the work.
