@@ -1,9 +1,9 @@
 // Says in a few words how a combine is getting on.
 import ./rules/course { Course }
-import ./rules/fieldwork
 import ./rules/formation
 import ./rules/grid { Cell }
 import ./rules/machine { MachineId }
+import ./rules/mowing
 import ./rules/rendezvous
 import ./rules/routes { Goal, has_way_to }
 import ./rules/world { World, ticks_per_second }
@@ -58,7 +58,7 @@ fn describe_work(world: World, combine: MachineId, course: Course, step: Int) ->
   }
 
   if formation.is_held_up(world, combine) { return "Held up" }
-  if world.drivers[combine].speed == 0 and not fieldwork.is_ripe(world, course, step) {
+  if world.drivers[combine].speed == 0 and not mowing.is_ripe(world, course, step) {
     return "Not ripe yet"
   }
 

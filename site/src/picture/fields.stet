@@ -7,11 +7,11 @@ import shading {
   white,
 }
 import ../rules/field { Field }
-import ../rules/fieldwork { sowing_speed }
 import ../rules/grid { cell_count, columns, rows }
 import ../rules/routes { cell_length }
+import ../rules/sowing { sowing_speed }
 import ../rules/world { World }
-import ./shapes { box_distance, center_of, detail, middle_of, mottle, unit }
+import ./shapes { box_distance, detail, middle_of, mottle, unit }
 import ./sky { Sky, shade }
 
 const deep_gold = srgb(0xcf982a)

@@ -3,6 +3,7 @@ import ./fieldwork
 import ./helpers { await_worker, drive_to, run_until, with_wide_field }
 import ./joining
 import ./landscaping
+import ./mowing
 import ./onlooker { Onlooker }
 import ./routes { Goal }
 import ./world { ticks_per_second }
@@ -60,7 +61,7 @@ test "a squad that comes to crop which was sown late waits for it to ripen" {
   // The onlooker would object if it didn't.
   watch.run_until(
     world => world.drivers.any(
-      driver => driver.job is :working(course, step) and not fieldwork.is_ripe(world, course, step)
+      driver => driver.job is :working(course, step) and not mowing.is_ripe(world, course, step)
     )
   )
   watch.run_until(world => world.plots[0].stage is :stubble(_))

@@ -2,10 +2,10 @@
 import ./crop { Growth, Plot, seed_for, yield_at }
 import ./farm { Farm, Ground }
 import ./field { Field }
-import ./fieldwork
 import ./grid { Area, Cell, Heading, straight_headings, whole_map }
 import ./machine { fleet_size }
 import ./routes { Goal, Survey }
+import ./sowing
 import ./squads
 import ./traffic
 import ./world { World, ticks_per_second }
@@ -90,7 +90,7 @@ pub fn add_plot(edit world: World, field: Field, squad_size: Int, ripening: Int 
     world.growth[cell.index()] = Growth { sown_at, ripe_at: sown_at + ripening }
   }
 
-  plot = Plot { field, stage: :sown(fieldwork.ready_at(world, field)), squad_size }
+  plot = Plot { field, stage: :sown(sowing.ready_at(world, field)), squad_size }
   world.plots.push(plot)
 }
 

@@ -2,10 +2,10 @@
 // row before the combine's, since that's the side that has been cut.
 import ./course { Course }
 import ./driver { Meeting }
-import ./fieldwork { mowing_speed }
 import ./forecast
 import ./grid { Cell }
 import ./machine { MachineId }
+import ./mowing { mowing_speed }
 import ./routes { Goal, cell_length }
 import ./traffic
 import ./world { World }
@@ -40,7 +40,7 @@ pub fn call_from(world: World, combine: MachineId) -> Call? {
   if world.farm.machines[combine].kind != :combine { return none }
   :working(course, step) = world.drivers[combine].job else return none
   stop =
-    try forecast.stopping_step(course, world.farm.crop, step, fieldwork.room_ahead(world, combine))
+    try forecast.stopping_step(course, world.farm.crop, step, mowing.room_ahead(world, combine))
   meeting = Meeting { combine, course, step: forecast.meeting_step(course.field, step, stop) }
 
   // If it's on the headland, it may still have some way to go to its row.

@@ -3,6 +3,7 @@ import ./drawn_farms { change_squads, drawn_farm }
 import ./helpers { await_worker, fill_tank, run_until, with_wide_field }
 import ./landscaping
 import ./machine { tank_capacity }
+import ./mowing { mowing_speed }
 import ./squads
 import ./world { ticks_per_second }
 

@@ -7,9 +7,9 @@
 import ./crop { Plot, seed_for }
 import ./farm { Farm }
 import ./field { Field }
-import ./fieldwork
 import ./grid { Cell, cell_count, straight_headings }
 import ./machine { MachineId }
+import ./sowing
 import ./world { World }
 import ./yard
 
@@ -90,9 +90,7 @@ fn stop_sowing(edit world: World, plot: Plot, need: Need) {
     world.drivers[drill].job = :leaving_crop
   }
 
-  if is_part_sown(world, plot) and need is :open(_, _) {
-    fieldwork.end_sowing(edit world, plot.field)
-  }
+  if is_part_sown(world, plot) and need is :open(_, _) { sowing.end_sowing(edit world, plot.field) }
 }
 
 fn drill_for(world: World, field: Field) -> MachineId? {

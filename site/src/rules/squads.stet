@@ -6,9 +6,9 @@ import ./course { Course }
 import ./crop { Plot }
 import ./driver { Posting }
 import ./field { Field }
-import ./fieldwork
 import ./forecast
 import ./machine { MachineId }
+import ./mowing
 import ./world { World }
 
 // Where a machine is on its course. `offset` is as in Field.offset_at.
@@ -99,7 +99,7 @@ fn deal(first_passes: [Int], first_row: Int, row_count: Int) -> List<List<Int>> 
 fn able_to_stay(world: World, field: Field, places: [Place]) -> List<Place> {
   places.filter(
     place => place.offset < field.length
-      or fieldwork.room_ahead(world, place.id) >= forecast.room_to_turn
+      or mowing.room_ahead(world, place.id) >= forecast.room_to_turn
       or places.size == 1
   )
 }

@@ -1,3 +1,4 @@
+import ./fieldwork
 import ./helpers { as_page_opens, at, cleared_farm, fill_tank }
 import ./landscaping
 import ./onlooker { Onlooker }

@@ -1,5 +1,6 @@
 // Everything that the simulation knows. It's all in whole numbers, so a run can be repeated
 // exactly.
+import ./assignment
 import ./crop { Growth, Plot, Stage }
 import ./driver { Driver }
 import ./farm { Farm }
@@ -9,6 +10,7 @@ import ./grid { cell_count }
 import ./haulage
 import ./machine { Footprint, Kind, MachineId, fleet_size }
 import ./rendezvous
+import ./stranded
 import ./traffic
 import ./yard
 
@@ -63,7 +65,7 @@ pub fn World.tick(edit self) {
   claim never uses Farm.new
 
   match @now % ticks_per_second {
-    0 => fieldwork.assign_fields(edit self)
+    0 => assignment.assign_fields(edit self)
     20 => {
       for cart in @ids_of(:cart) {
         haulage.release_cart(edit self, cart)
@@ -95,7 +97,7 @@ fn World.do_job(edit self, id: MachineId) {
     :alongside(meeting) => rendezvous.run_alongside(edit self, id, meeting)
     :to_silos => haulage.drive_to_silos(edit self, id)
     :tipping => haulage.tip(edit self, id)
-    :leaving_crop => fieldwork.leave_crop(edit self, id)
+    :leaving_crop => stranded.leave_crop(edit self, id)
   }
 }
 
