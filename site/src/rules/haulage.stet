@@ -1,4 +1,5 @@
-// Sends carts out to the combines that need them, and sends the grain home to the silos.
+// Sends carts out to the combines that need them, and frees those that are no use there. The way
+// back is in homeward.stet.
 import ./dispatch { Trip }
 import ./formation
 import ./machine { MachineId, cart_capacity, fleet_size, tank_capacity }
@@ -7,8 +8,6 @@ import ./routes { Survey, has_way_to, is_quickest }
 import ./traffic
 import ./world { World, ticks_per_second }
 import ./yard
-
-const grain_tipped_per_tick = 120
 
 // A cart sets off this much sooner than it strictly has to, for corners and traffic.
 const spare_ticks = 4 * ticks_per_second
@@ -25,7 +24,7 @@ spec fn is_free_cart(world: World, id: MachineId) -> Bool {
     and 3 * (cart_capacity - machine.grain) >= 2 * tank_capacity
 }
 
-fn is_free(world: World, cart: MachineId) -> Bool {
+pub fn is_free(world: World, cart: MachineId) -> Bool {
   claim if world.farm.machines[cart].kind == :cart { result == is_free_cart(world, cart) }
 
   yard.number_of(cart) <= world.carts_on_duty
@@ -265,43 +264,4 @@ pub fn release_cart(edit world: World, cart: MachineId) {
     and rendezvous.call_from(world, meeting.combine) is some(call)
     and call.stop < meeting.step
   if is_needed or is_too_far { world.drivers[cart].stand_down() }
-}
-
-// Sends a machine that has no job to the silos if it has any grain, and otherwise to its bay.
-pub fn head_home(edit world: World, id: MachineId) {
-  if world.drivers[id].job != :idle or waits_in_field(world, id) { return }
-  if world.farm.machines[id].grain > 0 {
-    traffic.send_to(edit world, id, :to_silos, yard.pit)
-  } else if not yard.bay(id).is_met(world.footprint(id).next, world.footprint(id).heading()) {
-    traffic.send_to(edit world, id, :parking, yard.bay(id))
-  }
-}
-
-// A free cart stays on the stubble for as long as a combine is at work there.
-fn waits_in_field(world: World, id: MachineId) -> Bool {
-  world.farm.machines[id].kind == :cart
-    and is_free(world, id)
-    and world.ids_of(:combine).any(
-      combine => world.drivers[combine].job is :working(course, _)
-        and course.field.area.surrounds(world.footprint(id).tail)
-        and course.field.area.surrounds(world.footprint(id).next)
-    )
-}
-
-pub fn drive_to_silos(edit world: World, id: MachineId) {
-  traffic.follow_route(edit world, id)
-  if world.drivers[id].job == :to_silos and world.drivers[id].has_arrived() {
-    world.drivers[id].job = :tipping
-  }
-}
-
-pub fn tip(edit world: World, id: MachineId) {
-  world.drivers[id].speed = 0
-  if not world.farm.tip(id, grain_tipped_per_tick) { panic("a machine tipped away from the pit") }
-  if world.farm.machines[id].grain == 0 { world.drivers[id].stand_down() }
-}
-
-pub fn park(edit world: World, id: MachineId) {
-  traffic.follow_route(edit world, id)
-  if world.drivers[id].has_arrived() { world.drivers[id].stand_down() }
 }

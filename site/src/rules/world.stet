@@ -8,6 +8,7 @@ import ./field { Field }
 import ./fieldwork
 import ./grid { cell_count }
 import ./haulage
+import ./homeward
 import ./machine { Footprint, Kind, MachineId, fleet_size }
 import ./rendezvous
 import ./stranded
@@ -74,14 +75,14 @@ pub fn World.tick(edit self) {
 
       haulage.dispatch_carts(edit self)
     }
-    40 => for id in 0..fleet_size { haulage.head_home(edit self, id) }
+    40 => for id in 0..fleet_size { homeward.head_home(edit self, id) }
     else => {}
   }
 
   for id in 0..fleet_size {
     was_busy = @drivers[id].job != :idle
     @do_job(id)
-    if was_busy { haulage.head_home(edit self, id) }
+    if was_busy { homeward.head_home(edit self, id) }
   }
 
   @now += 1
@@ -90,13 +91,13 @@ pub fn World.tick(edit self) {
 fn World.do_job(edit self, id: MachineId) {
   match @drivers[id].job {
     :idle => traffic.follow_route(edit self, id)
-    :parking => haulage.park(edit self, id)
+    :parking => homeward.park(edit self, id)
     :to_field(posting) => fieldwork.drive_to_field(edit self, id, posting)
     :working(course, step) => fieldwork.work(edit self, id, course, step)
     :to_meeting(meeting) => rendezvous.drive_to_meeting(edit self, id, meeting)
     :alongside(meeting) => rendezvous.run_alongside(edit self, id, meeting)
-    :to_silos => haulage.drive_to_silos(edit self, id)
-    :tipping => haulage.tip(edit self, id)
+    :to_silos => homeward.drive_to_silos(edit self, id)
+    :tipping => homeward.tip(edit self, id)
     :leaving_crop => stranded.leave_crop(edit self, id)
   }
 }
