@@ -30,7 +30,7 @@ fn is_opened_by_tap(cell: Cell) -> Bool {
   var world = with_one_field()
   shut_gates(edit world, 0)
   draw(edit world, :gate, [center_of(cell)])
-  Survey(world.farm, yard.pit).ticks_from(world.plots[0].field.cell_at(0)) is not none
+  Survey(world.farm, yard.pit).ticks_from(world.plots[0].field.way_in()) is not none
 }
 
 test "a tap on the corner of a hedge makes a gate that leads into the field" {

@@ -4,7 +4,7 @@ import ./picture/plans
 import ./picture/shapes { center_of }
 import ./rules/drawn_farms { change_squads, drawn_farm, meddle }
 import ./rules/helpers {
-  as_page_opens, at, await_worker, run_until, with_one_field, with_wide_field,
+  as_page_opens, at, await_worker, inside, run_until, with_one_field, with_wide_field,
 }
 import ./rules/landscaping
 import ./rules/plain
@@ -114,7 +114,7 @@ test "on a drawn farm, a full combine is called shut in just when no cart could 
     for id in world.ids_of(:combine) {
       :working(course, _) = world.drivers[id].job else continue
       if world.drivers[id].full_for == 0 or rendezvous.is_unloading(world, id) { continue }
-      is_in_reach = times[course.field.cell_at(0).index()] is not none
+      is_in_reach = times[course.field.way_in().index()] is not none
       expect describe(world, id) == if is_in_reach { "Full, stopped" } else { "Full, shut in" }
     }
   }
@@ -184,10 +184,7 @@ test "whatever it did before, a combine with room in its tank that stands for a 
     }
 
     before = copy world
-    landscaping.remove_field(
-      edit world,
-      before.plots[rng.below(before.plots.size)].field.cell_at(0),
-    )
+    landscaping.remove_field(edit world, inside(before.plots[rng.below(before.plots.size)]))
     if rng.below(2) == 0 { undoing.undo_clear(edit world, before) }
   }
 }

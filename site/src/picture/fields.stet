@@ -53,7 +53,8 @@ fn Patch.new(field: Field) -> Patch {
     along: unit(field.along),
     across: unit(field.across),
     half_size: vec2(F32(field.length), F32(field.row_count)) / 2,
-    redness: random(field.cell_at(0).index()).powi(2),
+    // No two fields have the same way in, so each gets a shade of its own.
+    redness: random(field.way_in().index()).powi(2),
   }
 }
 
@@ -74,19 +75,21 @@ fn tiles_of(world: World) -> List<Tile> {
 
 fn add_crop(edit tiles: List<Tile>, world: World, field: Field) {
   var last_sown_at = 0
-  for step in 0..field.last_step() {
-    index = field.cell_at(step).index()
-    if world.farm.crop[index] == 0 { continue }
-    growth = world.growth[index]
-    season = F32(growth.ripe_at - growth.sown_at)
-    tiles[index] = Tile {
-      heading: unit(field.heading_of(field.pass_at(step))),
-      cut: 0,
-      ripeness: F32(world.now - growth.sown_at) / season,
-      lag: F32((growth.sown_at - last_sown_at).clamp(0, cell_length / sowing_speed)) / season,
-    }
+  for row in 0..field.row_count {
+    for offset in 0..field.length {
+      index = field.crop_cell(row, offset).index()
+      if world.farm.crop[index] == 0 { continue }
+      growth = world.growth[index]
+      season = F32(growth.ripe_at - growth.sown_at)
+      tiles[index] = Tile {
+        heading: unit(field.heading_of(row)),
+        cut: 0,
+        ripeness: F32(world.now - growth.sown_at) / season,
+        lag: F32((growth.sown_at - last_sown_at).clamp(0, cell_length / sowing_speed)) / season,
+      }
 
-    last_sown_at = growth.sown_at
+      last_sown_at = growth.sown_at
+    }
   }
 }
 

@@ -44,12 +44,12 @@ fn send_first(
   field: Field,
   edit fruitless: List<(Kind, Survey)>,
 ) -> ignorable Bool {
-  start = field.cell_at(0)
-  if fruitless.any(((sought, tried)) => sought == kind and tried.ticks_from(start) is not none) {
+  way_in = field.way_in()
+  if fruitless.any(((sought, tried)) => sought == kind and tried.ticks_from(way_in) is not none) {
     return false
   }
 
-  survey = Survey(world.farm, Goal { cells: [start] })
+  survey = Survey(world.farm, Goal { cells: [way_in] })
   if send_nearest(edit world, kind, Posting { field }, survey) { return true }
   fruitless.push((kind, survey))
   false

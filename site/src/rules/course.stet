@@ -9,11 +9,6 @@ import ./grid { Cell }
 pub data Course { field: Field, first_pass: Size, rows: List<Int> }
   where rows.size > 0 and rows.all(row => 0 <= row < field.row_count)
 
-// The course of a machine that has the field to itself.
-pub fn Course.whole(field: Field) -> Course {
-  Course { field, first_pass: 0, rows: List.filled_by(field.row_count, row => row) }
-}
-
 // Keeps the rows up to and including one pass, and replaces the rest.
 pub fn Course.replan(edit self, pass: Int, later_rows: [Int]) {
   @rows = @rows[..min(pass - @first_pass + 1, @rows.size)] + later_rows

@@ -1,15 +1,26 @@
+import ./helpers { whole_course }
+
 fn seven_rows() -> Field {
   Field.between(Cell { x: 0, y: 0 }, Cell { x: 15, y: 10 }) else panic("too small")
 }
 
-test "a machine that has a field to itself takes the field's own steps" (a: Cell, b: Cell) {
+test "a lone machine goes from the way in, a cell at a time, over the crop as it was sown" (
+  a: Cell,
+  b: Cell,
+) {
   field = Field.between(a, b) else return
-  course = Course.whole(field)
-  expect course.first_step() == 0 and course.last_step() == field.last_step()
-  for step in 0..=field.last_step() {
-    expect course.cell_at(step) == field.cell_at(step)
-    expect course.is_in_row(step) == field.is_in_row(step)
+  course = whole_course(field)
+  expect course.first_step() == 0 and course.cell_at(0) == field.way_in()
+  expect course.last_step() == field.row_count * (field.length + 2) + 1
+  for step in 0..course.last_step() {
+    (from, to) = (course.cell_at(step), course.cell_at(step + 1))
+    expect (from.x - to.x).abs() + (from.y - to.y).abs() == 1
+    expect field.area.surrounds(to)
   }
+
+  steps = List.filled_by(course.last_step() + 1, step => step)
+  in_rows = steps.filter(step => course.is_in_row(step))
+  expect in_rows.map(step => course.cell_at(step)) == field.crop_cells()
 }
 
 test "a row is driven the way that its pass runs, whichever row it is" {

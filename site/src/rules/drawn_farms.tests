@@ -2,7 +2,7 @@
 // directly seldom make a field that fits.
 import random { Rng }
 import ./grid { Area, Cell, columns, rows }
-import ./helpers { at, shut_gates }
+import ./helpers { at, inside, shut_gates }
 import ./landscaping { Change }
 import ./world { World }
 import ./yard
@@ -35,7 +35,7 @@ pub fn meddle(edit world: World, edit rng: Rng) {
 pub fn change_squads(edit world: World, edit rng: Rng) {
   for plot in copy world.plots {
     for _ in 0..rng.below(4) {
-      landscaping.change_squad(edit world, plot.field.cell_at(0)) catch :no_room_for_squad {}
+      landscaping.change_squad(edit world, inside(plot)) catch :no_room_for_squad {}
     }
   }
 }

@@ -1,9 +1,9 @@
-// A field's shape, and the course that's driven to work it.
+// A field's shape, and how the steps through it are numbered.
 //
-// From the outside in, a field has a hedge, a bare headland to turn on, and rows of crop. The
-// course is a series of numbered steps, each of which is a cell. It starts on the headland, runs
-// along a row to the far headland, which makes one pass, and comes back along the next row. That's
-// the course of a machine that works alone, and course.stet has those that skip rows.
+// From the outside in, a field has a hedge, a bare headland to turn on, and rows of crop. A pass
+// starts on the headland and runs along a row to the far headland, a cell at each step, and the
+// next pass comes back. So a step says how far along a machine is, but not which row it's in.
+// That's up to its course, in course.stet.
 import ./grid { Area, Cell, Heading }
 
 // The hedge and the headland are each one cell wide.
@@ -84,10 +84,16 @@ pub fn Field.cell(self, row: Int, column: Int) -> Cell {
   }
 }
 
-pub fn Field.steps_per_row(self) -> Int { @length + 2 }
+// The cell of headland where the first row begins. The headland is bare and goes all the way round,
+// so there's a way into the field just if there's a way to here.
+pub fn Field.way_in(self) -> Cell {
+  claim @area.surrounds(result)
+  claim never panics
 
-// The course ends with a turn onto the far headland, so that the machine is clear of the last row.
-pub fn Field.last_step(self) -> Int { @row_count * @steps_per_row() + 1 }
+  @cell(0, -1)
+}
+
+pub fn Field.steps_per_row(self) -> Int { @length + 2 }
 
 pub fn Field.pass_at(self, step: Int) -> Int { step / @steps_per_row() }
 
@@ -96,35 +102,35 @@ pub fn Field.first_step_of(self, pass: Int) -> Int { pass * @steps_per_row() }
 // How many cells of its row come before a step. That's -1 on the headland where the row begins.
 pub fn Field.offset_at(self, step: Int) -> Int { step % @steps_per_row() - 1 }
 
-pub fn Field.is_in_row(self, step: Int) -> Bool {
-  0 <= @offset_at(step) < @length and @pass_at(step) < @row_count
-}
-
-pub fn Field.cell_at(self, step: Int) -> Cell {
-  require 0 <= step <= @last_step()
-
-  // The course never leaves the field or touches its hedge.
-  claim @area.surrounds(result)
-  claim never panics
-
-  @level_with(step, @pass_at(step))
-}
-
-// The cell of another row that's level with a step.
+// The cell of a row that's level with a step.
 pub fn Field.level_with(self, step: Int, row: Int) -> Cell {
-  offset = @offset_at(step)
-  @cell(row, if @pass_at(step) % 2 == 0 { offset } else { @length - 1 - offset })
+  @cell(row, @column_at(@pass_at(step), @offset_at(step)))
+}
+
+fn Field.column_at(self, pass: Int, offset: Int) -> Int {
+  if pass % 2 == 0 { offset } else { @length - 1 - offset }
 }
 
 pub fn Field.heading_of(self, pass: Int) -> Heading {
   if pass % 2 == 0 { @along } else { @along.reversed() }
 }
 
-// The cells that bear a crop, in the order that they're worked.
+// The cell that's sown after `offset` others in its row. A drill takes one row in each pass.
+pub fn Field.crop_cell(self, row: Int, offset: Int) -> Cell {
+  require 0 <= row < @row_count and 0 <= offset < @length
+
+  // The crop never leaves the field or touches its hedge.
+  claim @area.surrounds(result)
+  claim never panics
+
+  @cell(row, @column_at(row, offset))
+}
+
+// The cells that bear a crop, in the order that they're sown.
 pub fn Field.crop_cells(self) -> List<Cell> {
   var cells = List<Cell>()
-  for step in 0..@last_step() {
-    if @is_in_row(step) { cells.push(@cell_at(step)) }
+  for row in 0..@row_count {
+    for offset in 0..@length { cells.push(@crop_cell(row, offset)) }
   }
 
   cells

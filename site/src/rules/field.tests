@@ -1,14 +1,5 @@
-test "the course moves a cell at a time, and works every cell inside the headland once" (
-  a: Cell,
-  b: Cell,
-) {
+test "the crop has every cell inside the headland once" (a: Cell, b: Cell) {
   field = Field.between(a, b) else return
-  for step in 0..field.last_step() {
-    (from, to) = (field.cell_at(step), field.cell_at(step + 1))
-    expect (from.x - to.x).abs() + (from.y - to.y).abs() == 1
-    expect field.area.surrounds(to)
-  }
-
   area = field.area
   inner = Area {
     left: area.left + 2,
@@ -23,7 +14,7 @@ test "the course moves a cell at a time, and works every cell inside the headlan
 test "rows run the longer way, and alternate" {
   field = Field.between(Cell { x: 20, y: 20 }, Cell { x: 26, y: 5 }) else panic("too small")
   expect [0, 1, 2].map(row => field.heading_of(row)) == [:north, :south, :north]
-  expect field.cell_at(1) == Cell { x: 22, y: 18 }
+  expect field.way_in() == Cell { x: 22, y: 19 } and field.crop_cells()[0] == Cell { x: 22, y: 18 }
 }
 
 expect Field.between(Cell { x: 0, y: 0 }, Cell { x: 9, y: 5 }) is not none

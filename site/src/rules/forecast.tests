@@ -1,5 +1,6 @@
 import ./crop { yield_at }
 import ./grid { Cell, cell_count }
+import ./helpers { whole_course }
 
 // It has three rows of 20 cells, which are steps 1 to 20, 23 to 42 and 45 to 64.
 fn three_rows() -> Field {
@@ -9,7 +10,7 @@ fn three_rows() -> Field {
 fn stop_with_room(room: Int) -> Int? {
   var crop = List.filled(cell_count, 0)
   for cell in three_rows().crop_cells() { crop[cell.index()] = 200 }
-  stopping_step(Course.whole(three_rows()), crop, 0, room)
+  stopping_step(whole_course(three_rows()), crop, 0, room)
 }
 
 test stop_with_room {
@@ -62,8 +63,9 @@ test "in any field the stop is the plain version's, and is never just after a tu
   for cell in cells[already_cut..] { standing[cell.index()] = yield_at(cell) }
 
   next_step = 1 + already_cut + 2 * (already_cut / field.length)
-  stop = stopping_step(Course.whole(field), standing, next_step, room)
-  expect stop.map(step => field.cell_at(step)) == plain_stop(field, already_cut, room)
+  course = whole_course(field)
+  stop = stopping_step(course, standing, next_step, room)
+  expect stop.map(step => course.cell_at(step)) == plain_stop(field, already_cut, room)
   if stop is some(step) and field.pass_at(step) > field.pass_at(next_step) {
     expect field.offset_at(step) >= 2
   }
@@ -76,13 +78,14 @@ test "in any field, a combine is forecast to stop exactly when the rest of the c
   spare: i8,
 ) {
   field = Field.between(a, b) else return
-  next_step = Int(progress) % field.last_step()
+  course = whole_course(field)
+  next_step = Int(progress) % course.last_step()
   var standing = List.filled(cell_count, 0)
-  for step in next_step..field.last_step() {
-    cell = field.cell_at(step)
-    if field.is_in_row(step) { standing[cell.index()] = yield_at(cell) }
+  for step in next_step..course.last_step() {
+    cell = course.cell_at(step)
+    if course.is_in_row(step) { standing[cell.index()] = yield_at(cell) }
   }
 
-  expect (stopping_step(Course.whole(field), standing, next_step, standing.sum() + spare) is none)
+  expect (stopping_step(course, standing, next_step, standing.sum() + spare) is none)
     == (spare >= 0)
 }

@@ -1,11 +1,11 @@
 import random
-import ./course { Course }
 import ./drawn_farms { change_squads, draw_west_field, drawn_farm, meddle }
 import ./driver { Job, Meeting }
+import ./farm
 import ./fieldwork
 import ./grid { Cell }
 import ./helpers {
-  await_worker, cart, fill_tank, run_traffic, run_until, shut_gates, with_one_field,
+  await_worker, cart, fill_tank, run_traffic, run_until, shut_gates, whole_course, with_one_field,
   with_wide_field,
 }
 import ./home_farm
@@ -13,7 +13,6 @@ import ./landscaping
 import ./onlooker { Onlooker }
 import ./plain
 import ./routes { Goal }
-import ./farm
 import ./squads
 
 test "one cart keeps one combine moving, and all the grain ends up back in the silos" {
@@ -94,7 +93,7 @@ test "a cart that's shut in doesn't hide the next one from the dispatcher" {
     ripening: 1_000_000,
   )
   pen = copy world.plots[1].field
-  traffic.send_to(edit world, cart, :idle, Goal { cells: [pen.cell_at(0)] })
+  traffic.send_to(edit world, cart, :idle, Goal { cells: [pen.way_in()] })
   run_traffic(edit world, 30 * ticks_per_second)
   shut_gates(edit world, 1)
 
@@ -212,7 +211,7 @@ fn is_sent_out(carts_on_duty: Int, job: Job, load: Size) -> Bool {
   }
 
   world.drivers[cart].job = job
-  world.drivers[0].job = :working(Course.whole(world.plots[0].field), 5)
+  world.drivers[0].job = :working(whole_course(world.plots[0].field), 5)
   fill_tank(edit world, 0, tank_capacity)
   dispatch_carts(edit world)
   world.cart_serving(0) == cart
@@ -345,9 +344,8 @@ test "whatever the viewer does, carts go to the reachable combines that would re
     meddle(edit world, edit rng)
     for id in world.ids_of(:cart) {
       :to_meeting(meeting) = world.drivers[id].job else continue
-      expect plain.drive_times(world.farm, [meeting.course.field.cell_at(0)])[world.footprint(
-        id
-      ).next.index()] is not none
+      times = plain.drive_times(world.farm, [meeting.course.field.way_in()])
+      expect times[world.footprint(id).next.index()] is not none
     }
 
     for _ in 0..6 {

@@ -1,4 +1,6 @@
 // What the tests of the rules share. A field is given by its place in `world.plots`.
+import ./course { Course }
+import ./crop { Plot }
 import ./field { Field }
 import ./grid { Cell }
 import ./home_farm
@@ -62,6 +64,14 @@ pub fn drive_to(edit world: World, id: MachineId, goal: Goal) {
   while not world.drivers[id].has_arrived() { traffic.follow_route(edit world, id) }
 }
 
+// The course of a machine that has the field to itself.
+pub fn whole_course(field: Field) -> Course {
+  Course { field, first_pass: 0, rows: List.filled_by(field.row_count, row => row) }
+}
+
+// For a tap with Clear or Squad, any cell that's inside the hedge will do.
+pub fn inside(plot: Plot) -> Cell { plot.field.cell(0, 0) }
+
 pub fn gates_of(world: World, plot: Int) -> List<Cell> {
   world.farm.cells_of(:gate).filter(gate => world.plots[plot].field.area.has(gate))
 }
@@ -84,7 +94,7 @@ pub fn add_stubble(edit world: World, corner: Cell, opposite: Cell) {
 }
 
 pub fn clear_all_fields(edit world: World) {
-  for plot in copy world.plots { landscaping.remove_field(edit world, plot.field.cell_at(0)) }
+  for plot in copy world.plots { landscaping.remove_field(edit world, inside(plot)) }
 }
 
 // The farm that a reload makes of a world's land, before any work has begun.

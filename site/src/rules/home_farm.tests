@@ -67,7 +67,7 @@ test "saved land opens with work under way just if a field can be reached" (seed
 
   times = plain.drive_times(left.farm, [yard.past_pit])
   expect reopened(left).drivers.any(driver => driver.job.field() is not none)
-    == left.plots.any(plot => times[plot.field.cell_at(0).index()] is not none)
+    == left.plots.any(plot => times[plot.field.way_in().index()] is not none)
 }
 
 // As many fields as fit, which are open to each other but have no gate toward the yard.

@@ -1,7 +1,9 @@
 import random
 import ./drawn_farms { corners_beside, meddle }
 import ./farm { total_grain }
-import ./helpers { add_stubble, at, await_worker, clear_all_fields, gates_of, reloaded, run_until }
+import ./helpers {
+  add_stubble, at, await_worker, clear_all_fields, gates_of, inside, reloaded, run_until,
+}
 import ./yard
 
 fn fields_of(world: World) -> List<Field> { world.plots.map(plot => plot.field) }
@@ -128,7 +130,7 @@ test "land is refused if a field is over the yard, the pond or another field, or
 test "land with one more field is accepted just if that field could have been drawn" (seed: u32) {
   set_time_limit(240s)
   var rng = random.new(seed), world = home_farm.new()
-  landscaping.remove_field(edit world, world.plots[rng.below(6)].field.cell_at(0))
+  landscaping.remove_field(edit world, inside(world.plots[rng.below(6)]))
   for _ in 0..30 {
     neighbor = rng.choice(world.plots)?.field.area else return
     (a, b) = corners_beside(neighbor, edit rng) else continue

@@ -128,7 +128,7 @@ test "a field isn't made without the grain to sow it" {
 test "every field of the home farm can be reached from the yard" {
   world = home_farm.new()
   to_silos = Survey(world.farm, yard.pit)
-  expect world.plots.count(plot => to_silos.ticks_from(plot.field.cell_at(0)) is not none) == 6
+  expect world.plots.count(plot => to_silos.ticks_from(plot.field.way_in()) is not none) == 6
 }
 
 test "a field whose only gate leads into another field gets one of its own" {
@@ -142,7 +142,7 @@ test "a field that's drawn across another's only gate doesn't shut that one in" 
   var world = World()
   add_field(edit world, Cell { x: 60, y: 16 }, Cell { x: 75, y: 25 })
   add_field(edit world, Cell { x: 54, y: 10 }, Cell { x: 59, y: 30 })
-  expect Survey(world.farm, yard.pit).ticks_from(world.plots[0].field.cell_at(0)) is not none
+  expect Survey(world.farm, yard.pit).ticks_from(world.plots[0].field.way_in()) is not none
 }
 
 test "ground that can only be reached at a new field's corner gets a gate there" {

@@ -1,12 +1,12 @@
 import ./grid { Cell }
-import ./helpers { await_worker, fill_tank, with_one_field }
+import ./helpers { await_worker, fill_tank, whole_course, with_one_field }
 import ./landscaping
 import ./machine { tank_capacity }
 
 test "a combine that no cart comes to stops just where it was forecast to" {
   var world = World { ..with_one_field(), carts_on_duty: 0 }
   id = await_worker(edit world, 0)
-  course = Course.whole(world.plots[0].field)
+  course = whole_course(world.plots[0].field)
   stop =
     forecast.stopping_step(course, world.farm.crop, 0, tank_capacity) else panic("it won't stop")
   world.run(60)

@@ -61,6 +61,7 @@ pub fn free_carts(world: World) -> List<MachineId> {
 pub fn in_reach(world: World, combine: MachineId, carts: [MachineId]) -> List<MachineId> {
   if carts.is_empty() { return [] }
   field = world.drivers[combine].job.field() else return []
-  times = drive_times(world.farm, [field.cell_at(0)])
+  headland = field.cell(0, -1)
+  times = drive_times(world.farm, [headland])
   carts.filter(cart => times[world.footprint(cart).next.index()] is not none)
 }

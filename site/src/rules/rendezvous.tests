@@ -53,7 +53,7 @@ test "at every step of a harvest, a cart on the headland has a route to where it
 
     // Cutting only opens more ways, so each goal is tried once, when it's first named.
     if not goals.has(goal) {
-      headland = call.meeting.course.field.cell_at(0)
+      headland = call.meeting.course.field.way_in()
       expect routes.Survey(world.farm, goal).route(world.farm, headland, :east, []) is not none
       goals.push(goal)
     }

@@ -119,7 +119,7 @@ fn Budget.of(world: World) -> Budget {
   for plot in world.plots {
     field = plot.field
     standing = field.area.cells().sum(cell => world.farm.crop_at(cell))
-    if is_outside[field.cell_at(0).index()] {
+    if is_outside[field.way_in().index()] {
       needs.push(:open(field, seed_for(field)))
       in_reach += standing
     } else {

@@ -1,7 +1,7 @@
 // Farms that need more seed than there is. Those with shut gates are in shut_fields.tests.
 import random
 import ./drawn_farms { draw_field }
-import ./helpers { add_stubble, at, reap, run_until }
+import ./helpers { add_stubble, at, reap, run_until, whole_course }
 
 test "two bare fields that need more seed than the farm has don't bring it to a standstill" {
   set_time_limit(120s)
@@ -26,7 +26,7 @@ test "however much of the map is fields, each gets sown as long as the crops are
 
   // One drill alone could do it in this many seconds, with a minute to drive to each field.
   var is_sown = world.plots.map(_ => false)
-  for _ in 0..40 + world.plots.sum(plot => 60 + plot.field.last_step() / 3) {
+  for _ in 0..40 + world.plots.sum(plot => 60 + whole_course(plot.field).last_step() / 3) {
     world.run(1)
     for k, plot in copy world.plots {
       if plot.stage is not :sown(_) { continue }

@@ -1,7 +1,7 @@
 import random { Rng }
 import ./drawn_farms { any_cell, change_squads, draw_west_field, drawn_farm, meddle }
 import ./helpers {
-  add_stubble, as_page_opens, at, cart, drive_to, gates_of, run_until, with_one_field,
+  add_stubble, as_page_opens, at, cart, drive_to, gates_of, inside, run_until, with_one_field,
 }
 import ./land { Land }
 import ./onlooker { Onlooker }
@@ -12,9 +12,9 @@ import ./home_farm
 import ./traffic
 
 // Returns the world as it was.
-fn clear_field(edit world: World, inside: Cell) -> World {
+fn clear_field(edit world: World, tapped: Cell) -> World {
   before = copy world
-  landscaping.remove_field(edit world, inside)
+  landscaping.remove_field(edit world, tapped)
   expect world.plots.size == before.plots.size - 1
   before
 }
@@ -265,8 +265,7 @@ test "a field that's cleared under its combine comes back at once, and is cut an
 
 // Clears a field, and undoes that some moments later, or as soon after as it's allowed.
 fn slip_and_undo(edit watch: Onlooker, edit rng: Rng, plot: Int = 0) {
-  inside = watch.world.plots[plot].field.cell_at(0)
-  before = clear_field(edit watch.world, inside)
+  before = clear_field(edit watch.world, inside(watch.world.plots[plot]))
   for _ in 0..rng.below(2) * rng.below(8 * ticks_per_second) { watch.tick() }
   loop {
     watch.undo_clear(before) catch refusal {
@@ -367,7 +366,7 @@ test "on a drawn farm, an undo before time has moved on always puts back all lan
     meddle(edit world, edit rng)
     before = copy world
     if rng.below(2) == 0 and rng.choice(before.plots) is some(plot) {
-      landscaping.remove_field(edit world, plot.field.cell_at(0))
+      landscaping.remove_field(edit world, inside(plot))
     } else {
       line = any_cell(edit rng).line_to(any_cell(edit rng))
       landscaping.change_ground(edit world, line, :clear) catch :machine_in_the_way {}
