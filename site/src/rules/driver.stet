@@ -17,9 +17,9 @@ pub fn Meeting.heading(self) -> Heading { @course.field.heading_of(@pass()) }
 // The step onto the headland at the end of the meeting's row.
 pub fn Meeting.row_end(self) -> Int { (@pass() + 1) * @course.field.steps_per_row() - 1 }
 
-// A machine has been sent to work a field from some pass on. It has arrived once it's been through
-// a gate, even if its quickest way then leads out again.
-pub data Posting { field: Field, pass: Int = 0, has_arrived: Bool = false }
+// A machine has been sent to work a field from some pass on. Once it's through the gate it stays
+// so, even if its quickest way then leads out again.
+pub data Posting { field: Field, pass: Int = 0, is_through_gate: Bool = false }
 
 pub type Job =
   | idle
@@ -48,7 +48,7 @@ pub fn Job.field(self) -> Field? {
 }
 
 // `route` has the steps that are left, with the first step last. `remaining` is how far the nose
-// still has to go through its cell. `waited` is how long it has been held up by traffic, and
+// still has to go through its cell. `waited` is how long it has been blocked by traffic, and
 // `full_for` is how long a combine at work has stood for want of room.
 pub data Driver {
   job: Job = :idle,

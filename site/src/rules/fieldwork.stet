@@ -16,9 +16,9 @@ import ./world { World }
 // once it's there.
 pub fn drive_to_field(edit world: World, id: MachineId, posting: Posting) {
   (field, pass) = (posting.field, posting.pass)
-  if posting.has_arrived or field.area.has(world.footprint(id).next) {
-    (job, goal) =
-      (Job.to_field(Posting { ..posting, has_arrived: true }), joining.goal(world, field, pass))
+  if posting.is_through_gate or field.area.has(world.footprint(id).next) {
+    job = Job.to_field(Posting { ..posting, is_through_gate: true })
+    goal = joining.goal(world, field, pass)
     world.drivers[id].job = job
     if world.drivers[id].goal != goal and not traffic.send_to(edit world, id, job, goal) {
       return world.drivers[id].stand_down()

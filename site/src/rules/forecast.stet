@@ -8,7 +8,7 @@ const cells_to_straighten = 2
 pub const room_to_turn = cells_to_straighten * richest_crop
 
 // A good meeting leaves the cart room to line up, and enough of the row to unload in. It's also a
-// little early, in case the cart is held up.
+// little early, in case the cart is delayed.
 const cells_to_line_up = 4
 const cells_to_unload = 6
 const cells_to_spare = 3

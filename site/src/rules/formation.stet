@@ -3,6 +3,7 @@
 // The headland is one cell wide, so a squad goes round each turn in single file and in order. That
 // way a combine only ever waits for one that's ahead of it, or for a row to be cut.
 import ./course { Course }
+import ./driver { Posting }
 import ./field { Field }
 import ./grid { Area, Cell }
 import ./machine { Footprint, MachineId }
@@ -16,79 +17,83 @@ const cells_to_clear_headland = 3
 
 pub fn must_wait(world: World, id: MachineId) -> Bool {
   match world.drivers[id].job {
-    :working(course, step) => not has_bare_lane(world, course, step)
-      or is_too_near_mate(world, course, step)
-      or waits_in_file(world, id, course, step)
-    :to_field(posting) => waits_on_the_way(world, id, posting.field, posting.pass)
+    :working(course, step) if course.is_in_row(step) => not has_gap(world, course, step)
+    :working(course, step) => waits_in_file(world, id, course, step)
+    :to_field(posting) if world.drivers[id].route.is_empty() => not may_take_row(world, id, posting)
+    :to_field(posting) =>
+      gives_way_to_squad(world, id, posting.field) or waits_in_line(world, id, posting.field)
     else => false
   }
 }
 
+// Whether a combine is standing for a mate, and not for want of room. The dashboard calls that
+// "Held up".
 pub fn is_held_up(world: World, id: MachineId) -> Bool {
   world.drivers[id].speed == 0 and world.drivers[id].full_for == 0 and must_wait(world, id)
 }
 
-// Whether a combine should wait in line for another, and not look for a way round. That's a squad
-// mate that has yet to get into its row.
-pub fn lines_up_with(world: World, id: MachineId, other: MachineId) -> Bool {
-  field = world.drivers[id].job.field() else return false
-  match world.drivers[other].job {
-    :to_field(posting) => posting.field == field
-    :working(course, step) =>
-      course.field == field and field.offset_at(step) < cells_to_clear_headland
-    else => false
-  }
-}
+// ## In a row
 
-// Whether the row before has been cut, from beside a step to `least_gap` cells farther on.
-fn has_bare_lane(world: World, course: Course, step: Int) -> Bool {
-  if not course.is_in_row(step) { return true }
+// Whether the row before is clear, from beside a step to `least_gap` cells farther on. It has to be
+// bare, and any mate in it has to have gone by, since that may be passing over what's cut already.
+fn has_gap(world: World, course: Course, step: Int) -> Bool {
   (field, lane) = (course.field, course.row_at(step) - 1)
-  for ahead in 0..=min(least_gap, field.length - 1 - field.offset_at(step)) {
+  gap = min(least_gap, field.length - 1 - field.offset_at(step))
+  for ahead in 0..=gap {
     if world.farm.crop_at(field.level_with(step + ahead, lane)) > 0 { return false }
   }
 
-  true
+  field.offset_at(step) + gap < cells_gone_by(world, field, lane, field.pass_at(step))
 }
 
-// After an undo, a mate may be passing over a row that's bare already. It gets the same room as if
-// it were cutting.
-fn is_too_near_mate(world: World, course: Course, step: Int) -> Bool {
-  if not course.is_in_row(step) { return false }
-  field = course.field
+// How many cells of a row no mate has still to go through, counted the way that a pass runs. A mate
+// that's in another pass has to finish the row before any of it counts.
+fn cells_gone_by(world: World, field: Field, row: Int, pass: Int) -> Int {
   for mate in world.drivers {
-    :working(theirs, their_step) = mate.job else continue
-    if theirs.field != field or theirs.row_at(their_step) != course.row_at(step) - 1 { continue }
-    cells_done = field.offset_at(their_step) - (if mate.remaining > 0 { 1 } else { 0 })
-    is_same_pass = field.pass_at(their_step) == field.pass_at(step)
-    return cells_done < field.length
-      and (not is_same_pass or cells_done <= field.offset_at(step) + least_gap)
+    :working(course, step) = mate.job else continue
+    if course.field != field or course.row_at(step) != row { continue }
+    done = field.offset_at(step) - (if mate.remaining > 0 { 1 } else { 0 })
+    return if field.pass_at(step) == pass or done >= field.length { done } else { 0 }
   }
 
-  false
+  field.length
 }
 
+// ## On the headland
+
 fn waits_in_file(world: World, id: MachineId, course: Course, step: Int) -> Bool {
-  if course.is_in_row(step) { return false }
   field = course.field
   places = squads.at_work(world, field)
   ahead = places[..places.find_where(place => place.id == id) else panic("it isn't at work")]
-  if ahead.any(mate => world.footprint(mate.id).covers(world.footprint(id).next)) { return true }
-  if field.offset_at(step) < field.length { return false }
+  is_close_behind = ahead.any(mate => world.footprint(mate.id).covers(world.footprint(id).next))
+  is_at_row_end = field.offset_at(step) == field.length
+  is_close_behind or (is_at_row_end and waits_to_turn(world, course, step, places, ahead))
+}
 
-  // It's at the end of its row. One that's leaving lets the rest get off the headland first, since
-  // its way home may be through them.
-  is_leaving = course.row_in(field.pass_at(step) + 1) is none
-  places.any(mate => mate.row < course.row_at(step))
-    or (is_leaving and ahead.any(mate => mate.offset < cells_to_clear_headland))
-    or (ahead.is_empty() and awaits_newcomer(world, field, field.pass_at(step)))
+// `places` is the whole squad, and `ahead` is those of it that come before this combine.
+fn waits_to_turn(world: World, course: Course, step: Int, places: [Place], ahead: [Place]) -> Bool {
+  pass = course.field.pass_at(step)
+  is_next_to_turn = places.all(mate => mate.row >= course.row_at(step))
+  if not is_next_to_turn { return true }
+
+  is_leader = ahead.is_empty()
+  if is_leader { return awaits_newcomer(world, course.field, pass) }
+
+  // One that's leaving lets the rest get off the headland first, since its way home may be through
+  // them.
+  is_leaving = course.row_in(pass + 1) is none
+  is_leaving and ahead.any(mate => mate.offset < cells_to_clear_headland)
 }
 
 // The leader doesn't turn until all that are due in this pass have joined it, and any others that
 // are in the field have pulled up.
 fn awaits_newcomer(world: World, field: Field, pass: Int) -> Bool {
-  squads.on_the_way(world, field)
-    .any(mate => mate.pass <= pass or (mate.has_arrived and not must_wait(world, mate.id)))
+  for mate in squads.on_the_way(world, field) {
+    is_due = mate.posting.pass <= pass
+    if is_due or (mate.posting.is_through_gate and not must_wait(world, mate.id)) { return true }
+  }
+
+  false
 }
 
 // If a squad has only newcomers to wait for, and they're all waiting for the squad, those that were
@@ -98,35 +103,47 @@ pub fn break_standoff(edit world: World, field: Field) {
   if places.any(place => place.offset != field.length) { return }
   if not coming.all(mate => must_wait(world, mate.id)) { return }
   for mate in coming {
-    if mate.pass <= places[0].pass { world.drivers[mate.id].stand_down() }
+    if mate.posting.pass <= places[0].pass { world.drivers[mate.id].stand_down() }
   }
 }
 
-fn waits_on_the_way(world: World, id: MachineId, field: Field, pass: Int) -> Bool {
-  (places, mine) = (squads.at_work(world, field), world.footprint(id))
+// ## On the way
 
-  // It may only take a row once it's clear of all those that it will be behind.
-  if world.drivers[id].route.is_empty() {
-    return not squads.have_turned(places, pass)
-      or places.any(
-        mate => [mine.tail, mine.last, mine.cell, mine.next].any(
-          cell => world.footprint(mate.id).covers(cell) or is_still_to_pass(field, mate, cell)
-        )
-      )
-  }
+// A newcomer only takes a row once the squad has turned into its pass, and it's clear of all those
+// that it will be behind.
+fn may_take_row(world: World, id: MachineId, posting: Posting) -> Bool {
+  places = squads.at_work(world, posting.field)
+  squads.have_turned(places, posting.pass)
+    and not places.any(mate => is_in_path(world, posting.field, mate, world.footprint(id)))
+}
 
-  if places.any(
-    mate => is_under(world.footprint(mate.id), mine.next)
-      or is_in_turn(world, mate, places[0].pass, mine.next)
-  ) {
-    return true
-  }
-
-  // Two that are on their way, and are each in the other's, are left to pass as any traffic does.
-  coming = squads.on_the_way(world, field).map(mate => mate.id)
-  coming.any(
-    mate => is_behind(world, id, mate) and not is_queued(world, mate, id, coming, coming.size)
+// Whether any part of a newcomer is where a mate is, or where that has still to go in its row.
+fn is_in_path(world: World, field: Field, mate: Place, newcomer: Footprint) -> Bool {
+  [newcomer.tail, newcomer.last, newcomer.cell, newcomer.next].any(
+    cell => world.footprint(mate.id).covers(cell) or is_still_to_pass(field, mate, cell)
   )
+}
+
+// Whether a cell is in the part of its row that a combine has yet to come to. A newcomer can only
+// be there after an undo, when that may be bare.
+fn is_still_to_pass(field: Field, place: Place, cell: Cell) -> Bool {
+  start = field.first_step_of(place.pass) + 1
+  (from, to) = (start + max(place.offset, 0), start + field.length - 1)
+  from <= to
+    and Area.between(field.level_with(from, place.row), field.level_with(to, place.row)).has(cell)
+}
+
+// A newcomer doesn't drive into a mate that's at work, or into the turn that one has still to make.
+fn gives_way_to_squad(world: World, id: MachineId, field: Field) -> Bool {
+  (places, next) = (squads.at_work(world, field), world.footprint(id).next)
+  places.any(
+    mate => is_under(world.footprint(mate.id), next)
+      or is_in_turn(world, mate, places[0].pass, next)
+  )
+}
+
+fn is_under(footprint: Footprint, cell: Cell) -> Bool {
+  cell == footprint.cell or cell == footprint.last or cell == footprint.tail
 }
 
 // Whether a cell is on the headland that a combine has still to cross to get into the leader's
@@ -139,17 +156,13 @@ fn is_in_turn(world: World, place: Place, pass: Int, cell: Cell) -> Bool {
   Area.between(from, course.cell_at(step)).has(cell)
 }
 
-// Whether a cell is in the part of its row that a combine has yet to come to. A newcomer can only
-// be there after an undo, when that may be bare.
-fn is_still_to_pass(field: Field, place: Place, cell: Cell) -> Bool {
-  start = field.first_step_of(place.pass) + 1
-  (from, to) = (start + max(place.offset, 0), start + field.length - 1)
-  from <= to
-    and Area.between(field.level_with(from, place.row), field.level_with(to, place.row)).has(cell)
-}
-
-fn is_under(footprint: Footprint, cell: Cell) -> Bool {
-  cell == footprint.cell or cell == footprint.last or cell == footprint.tail
+// A newcomer waits behind another, unless that one is waiting behind it too, as in a ring. Those
+// are left to pass as any traffic does.
+fn waits_in_line(world: World, id: MachineId, field: Field) -> Bool {
+  coming = squads.on_the_way(world, field).map(mate => mate.id)
+  coming.any(
+    mate => is_behind(world, id, mate) and not is_queued(world, mate, id, coming, coming.size)
+  )
 }
 
 fn is_behind(world: World, id: MachineId, other: MachineId) -> Bool {
@@ -164,4 +177,16 @@ fn is_queued(world: World, id: MachineId, front: MachineId, mates: [MachineId], 
       mate => is_behind(world, id, mate)
         and (mate == front or is_queued(world, mate, front, mates, most - 1))
     )
+}
+
+// Whether a combine should wait in line for another, and not look for a way round. That's a squad
+// mate that has yet to get into its row.
+pub fn lines_up_with(world: World, id: MachineId, other: MachineId) -> Bool {
+  field = world.drivers[id].job.field() else return false
+  match world.drivers[other].job {
+    :to_field(posting) => posting.field == field
+    :working(course, step) =>
+      course.field == field and field.offset_at(step) < cells_to_clear_headland
+    else => false
+  }
 }

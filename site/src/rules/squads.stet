@@ -34,18 +34,18 @@ pub fn course_of(world: World, id: MachineId) -> Course {
 }
 
 // A machine that has been sent to a field, and has yet to take a row in the pass that it's to join.
-pub data Newcomer { id: MachineId, pass: Int, has_arrived: Bool }
+pub data Newcomer { id: MachineId, posting: Posting }
 
 // They're in the order that they're expected to join.
 pub fn on_the_way(world: World, field: Field) -> List<Newcomer> {
   var coming = List<Newcomer>()
   for id, driver in world.drivers {
     if driver.job is :to_field(posting) and posting.field == field {
-      coming.push(Newcomer { id, pass: posting.pass, has_arrived: posting.has_arrived })
+      coming.push(Newcomer { id, posting })
     }
   }
 
-  coming.sort_by(newcomer => (newcomer.pass, world.drivers[newcomer.id].route.size))
+  coming.sort_by(newcomer => (newcomer.posting.pass, world.drivers[newcomer.id].route.size))
   coming
 }
 
@@ -113,7 +113,7 @@ fn rows_to_come(plot: Plot, places: [Place], first_passes: [Int]) -> List<List<I
 }
 
 fn first_passes_of(staying: [Place], coming: [Newcomer]) -> List<Int> {
-  staying.map(place => place.pass + 1) + coming.map(newcomer => newcomer.pass)
+  staying.map(place => place.pass + 1) + coming.map(newcomer => newcomer.posting.pass)
 }
 
 // The pass that one more combine would join, or none if there's no place or no row for it.
@@ -135,7 +135,7 @@ pub fn regroup(edit world: World, field: Field) {
   // A latecomer misses a pass that starts before it's through the gate. Those that were sent for
   // the first pass don't, so that they all start together.
   for newcomer in on_the_way(world, field) {
-    if not newcomer.has_arrived and 0 < newcomer.pass < next_pass(places) {
+    if not newcomer.posting.is_through_gate and 0 < newcomer.posting.pass < next_pass(places) {
       world.drivers[newcomer.id].job = :to_field(Posting { field, pass: next_pass(places) })
     }
   }

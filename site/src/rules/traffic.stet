@@ -9,7 +9,7 @@ import ./yard
 
 const cornering_speed = 44
 
-// A driver who is held up soon looks for a way round. If there's none, they squeeze past in the
+// A driver who is blocked soon looks for a way round. If there's none, they squeeze past in the
 // end, so traffic can't lock up.
 const ticks_before_detour = ticks_per_second / 2
 const ticks_before_squeezing = 4 * ticks_per_second
@@ -117,7 +117,7 @@ table curve_percent(eighths: Int) -> Int {
 // Whether traffic lets a machine into its next cell. This also keeps count of how long it has
 // waited.
 pub fn has_way(edit world: World, id: MachineId) -> Bool {
-  if not is_held_up(world, id) {
+  if not is_blocked(world, id) {
     world.drivers[id].waited = 0
     return true
   }
@@ -133,7 +133,8 @@ pub fn has_way(edit world: World, id: MachineId) -> Bool {
   world.drivers[id].waited > ticks_before_squeezing
 }
 
-fn is_held_up(world: World, id: MachineId) -> Bool {
+// Whether another machine is in the cell that this one is about to enter.
+fn is_blocked(world: World, id: MachineId) -> Bool {
   mine = world.farm.machines[id].footprint
   for other in 0..fleet_size {
     theirs = world.farm.machines[other].footprint
