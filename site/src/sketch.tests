@@ -18,6 +18,18 @@ test "a shaky diagonal makes a clean diagonal track, right up to the pointer" {
   expect world.farm.cells_of(:track) == Cell { x: 1, y: 1 }.line_to(Cell { x: 4, y: 4 })
 }
 
+test "a drag with Field that's back in its first cell shows the way that it took, as a track would" {
+  (farm, start) = (World().farm, vec2(60.5, 30.5))
+  var field = Sketch(:field, start), track = Sketch(:track, start)
+  expect field.inks(farm).map(ink => ink.from) == [start]
+  for point in [vec2(64.5, 30.5), vec2(64.5, 34.5), start] {
+    field.extend(point)
+    track.extend(point)
+  }
+
+  expect field.inks(farm).size == 13 and field.inks(farm) == track.inks(farm)
+}
+
 test "a tap beside a hedge makes a gate, and one that's far from any is refused" {
   var world = with_one_field()
   draw(edit world, :gate, [vec2(60.5, 15.5)])
