@@ -13,13 +13,15 @@ import ./rules/machine { MachineId, fleet_size }
 import ./session
 import ./sketch { Sketch, Tool }
 
+// A sketch belongs to the pointer that began it, and no other extends it.
+data Drawing { sketch: Sketch, pointer_id: Int }
+
 pub var camera = Camera(Viewport { width: 1.0, height: 1.0, top: 0.0, bottom: 1.0 })
 pub var flight = Flight.grounded
 pub var shows_plans = true
 pub var tool = Tool.look
 var pointers = Pointers()
-var sketch: Sketch? = none
-var sketching_pointer = 0
+var drawing: Drawing? = none
 var hover: Vec2? = none
 var key_cursor: Cursor? = none
 
@@ -35,7 +37,7 @@ pub fn toggle_plans() { @shows_plans = not @shows_plans }
 
 // It's hard to draw on ground that's moving, so picking a tool also stops the drone.
 pub fn pick(picked: Tool) {
-  (@tool, @sketch, @flight) = (picked, none, :grounded)
+  (@tool, @drawing, @flight) = (picked, none, :grounded)
   if edit @key_cursor is some(kept) { kept.drop_sketch() }
 }
 
@@ -62,7 +64,7 @@ pub fn inks() -> List<Ink> {
     return drawn + shown.inks(@tool, session.world.farm)
   }
 
-  preview = if @sketch is none { @hover.map(at => Sketch(@tool, at)) } else { @sketch }
+  preview = if @drawing is none { @hover.map(at => Sketch(@tool, at)) } else { @drawing?.sketch }
   if preview is some(shown) { drawn.append(shown.inks(session.world.farm)) }
   drawn
 }
@@ -86,15 +88,21 @@ pub fn press(event: PointerEvent) {
   @pointers.press(event)
   @key_cursor = none
   is_drawing = @tool != :look and @pointers.count() == 1 and event.button == 0
-  @sketch = if is_drawing { Sketch(@tool, place_of(event)) } else { none }
-  @sketching_pointer = event.id
+  @drawing = if is_drawing {
+    Drawing { sketch: Sketch(@tool, place_of(event)), pointer_id: event.id }
+  } else {
+    none
+  }
 }
 
 pub fn move(event: PointerEvent) {
   (at, moved) = (place_of(event), @pointers.move(event))
   @hover = if @pointers.count() == 0 { at } else { none }
-  if edit @sketch is some(sketch) {
-    if event.id == @sketching_pointer { sketch.extend(at, is_slip: moved is none) }
+  if edit @drawing is some(drawing) {
+    // Pointers gives no motion until a press has gone too far to be a tap. It goes by pixels and
+    // not by cells, so a tap with a tool may slip as far as one with Look, at any zoom.
+    may_be_tap = moved is none
+    if event.id == drawing.pointer_id { drawing.sketch.extend(at, may_be_tap: may_be_tap) }
   } else if moved is some(motion) {
     steer(motion)
   }
@@ -102,8 +110,8 @@ pub fn move(event: PointerEvent) {
 
 pub fn lift(event: PointerEvent) {
   is_tap = @pointers.lift(event)
-  if @sketch.take() is some(finished) {
-    finish(finished)
+  if @drawing.take() is some(finished) {
+    finish(finished.sketch)
   } else if is_tap and session.animation.machine_at(place_of(event)) is some(id) {
     @flight = :following(id)
   }
@@ -119,7 +127,7 @@ pub fn undo_clear() {
 
 pub fn cancel(event: PointerEvent) {
   @pointers.cancel(event)
-  @sketch = none
+  @drawing = none
 }
 
 pub fn leave() { @hover = none }
@@ -159,7 +167,7 @@ fn move_cursor(heading: Heading) {
 
 fn show_cursor(take shown: Cursor) {
   @camera.bring_into_view(shown.place())
-  (@key_cursor, @sketch, @flight) = (shown, none, :grounded)
+  (@key_cursor, @drawing, @flight) = (shown, none, :grounded)
 }
 
 // Zooms about the middle of the view. A scale of 0 goes back to the whole farm, and so does zooming

@@ -78,7 +78,7 @@ pub fn apply(sketch: Sketch) {
   sketch.apply(edit @world)
   if Land.of(@world) == Land.of(before) { return }
   keep_change(before.farm.ground)
-  @before_clear = if sketch.tool == :clear { before } else { none }
+  @before_clear = if sketch is :clear(_, _) { before } else { none }
 }
 
 // If this is refused, it's still on offer.

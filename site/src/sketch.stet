@@ -7,6 +7,7 @@ import ./rules/field { Field }
 import ./rules/grid { Area, Cell, columns, rows, straight_headings }
 import ./rules/landscaping { Refusal }
 import ./rules/world { World }
+import ./stroke { Stroke }
 import ./sweep { Sweep }
 
 pub table Tool | label: Str | hint: Str {
@@ -21,67 +22,67 @@ pub table Tool | label: Str | hint: Str {
 const allowed_color = srgb(0xffdc6a)
 const refused_color = srgb(0xff5a48)
 
-// A track isn't extended until the pointer is this far from its end, which keeps it from
-// zigzagging.
-const stride: F32 = 1.9
-
-// `path` is the track that has been drawn from `start`, which is smoother than the `sweep` that the
-// pointer really made. `pointer` is the cell that it's over now.
-pub type Sketch {
-  pub readonly tool: Tool,
-  start: Cell,
-  path: List<Cell>,
-  sweep: Sweep,
-  pointer: Cell,
-  is_drag: Bool = false,
-}
+// Each tool keeps only what it uses. Gate and Squad act on the cell that the pointer is over. Clear
+// has a `tapped` cell, which is where it went down, until it has become a drag.
+pub type Sketch =
+  | look
+  | field(Stroke)
+  | gate(Cell)
+  | track(Stroke)
+  | clear(Sweep, tapped: Cell?)
+  | squad(Cell)
 
 pub fn Sketch.new(tool: Tool, at: Vec2) -> Sketch {
-  start = cell_under(at)
-  Sketch { tool, start, path: [start], sweep: Sweep(at), pointer: start }
+  cell = cell_under(at)
+  match tool {
+    :look => :look
+    :field => :field(Stroke(cell))
+    :gate => :gate(cell)
+    :track => :track(Stroke(cell))
+    :clear => :clear(Sweep(at), cell)
+    :squad => :squad(cell)
+  }
 }
 
 pub fn cell_under(at: Vec2) -> Cell {
   Cell { x: at.x.to_int_clamped(0, columns - 1), y: at.y.to_int_clamped(0, rows - 1) }
 }
 
-// A slip is a move that's too small to turn a tap into a drag.
-pub fn Sketch.extend(edit self, at: Vec2, is_slip: Bool = false) {
-  @pointer = cell_under(at)
-  @sweep.extend(at)
-  if not is_slip { @is_drag = true }
-  if (center_of(@pointer) - center_of(@end())).length() >= stride { @path = @track() }
-}
-
-fn Sketch.end(self) -> Cell { @path.last() else @start }
-
-fn Sketch.track(self) -> List<Cell> { @path + @end().line_to(@pointer)[1..] }
-
-fn Sketch.cells_to_clear(self) -> List<Cell> {
-  if @is_drag { @sweep.cells() } else { [@start] }
+// A move that `may_be_tap` is too small to turn a tap into a drag, but is part of one that follows.
+pub fn Sketch.extend(edit self, at: Vec2, may_be_tap: Bool = false) {
+  match edit self {
+    :look => {}
+    :field(stroke) | :track(stroke) => stroke.extend(cell_under(at))
+    :gate(cell) | :squad(cell) => cell = cell_under(at)
+    :clear(sweep, tapped) => {
+      sweep.extend(at)
+      if not may_be_tap { tapped = none }
+    }
+  }
 }
 
 pub fn Sketch.apply(self, edit world: World) {
-  match @tool {
+  match self {
     :look => {}
-    :field => landscaping.add_field(edit world, @start, @pointer)
-    :gate => {
-      hedge = @nearest_hedge(world.farm) else fail Refusal.no_hedge
+    :field(stroke) => landscaping.add_field(edit world, stroke.start(), stroke.end)
+    :gate(cell) => {
+      hedge = nearest_hedge(world.farm, cell) else fail Refusal.no_hedge
       landscaping.change_ground(edit world, [hedge], :toggle_gate)
     }
-    :track => landscaping.change_ground(edit world, @track(), :lay_track)
-    :clear => {
-      landscaping.change_ground(edit world, @cells_to_clear(), :clear)
-      if not @is_drag { landscaping.remove_field(edit world, @start) }
+    :track(stroke) => landscaping.change_ground(edit world, stroke.cells(), :lay_track)
+    :clear(_, some(tapped)) => {
+      landscaping.change_ground(edit world, [tapped], :clear)
+      landscaping.remove_field(edit world, tapped)
     }
-    :squad => landscaping.change_squad(edit world, @pointer)
+    :clear(sweep, none) => landscaping.change_ground(edit world, sweep.cells(), :clear)
+    :squad(cell) => landscaping.change_squad(edit world, cell)
   }
 }
 
 // A hedge is thin, so a tap just beside one will do. A gate in its very corner would lead nowhere,
 // so that goes in the next piece.
-fn Sketch.nearest_hedge(self, farm: Farm) -> Cell? {
-  hedge = try nearest_to(@pointer, cell => farm.ground_at(cell) is :hedge | :gate)
+fn nearest_hedge(farm: Farm, tapped: Cell) -> Cell? {
+  hedge = try nearest_to(tapped, cell => farm.ground_at(cell) is :hedge | :gate)
   if farm.ground_at(hedge) == :gate { return hedge }
   nearest_to(hedge, cell => farm.ground_at(cell) is :hedge | :gate and borders_soil(farm, cell))
 }
@@ -101,15 +102,17 @@ fn borders_soil(farm: Farm, cell: Cell) -> Bool {
   )
 }
 
-// A preview of what letting go would do.
+// A preview of what letting go would do. A field has no outline while the pointer is in its first
+// cell, so then its stroke is shown.
 pub fn Sketch.inks(self, farm: Farm) -> List<Ink> {
-  match @tool {
+  match self {
     :look => []
-    :gate => [ring(center_of(@nearest_hedge(farm) else return []), 0.6, allowed_color)]
-    :field if @start != @pointer => @field_inks(farm)
-    :field | :track => rings_on(@track(), allowed_color)
-    :clear => rings_on(@cells_to_clear(), refused_color)
-    :squad => [ring(center_of(@pointer), 0.6, allowed_color)]
+    :field(stroke) if stroke.start() != stroke.end => field_inks(farm, stroke.start(), stroke.end)
+    :field(stroke) | :track(stroke) => rings_on(stroke.cells(), allowed_color)
+    :gate(cell) => [ring(center_of(nearest_hedge(farm, cell) else return []), 0.6, allowed_color)]
+    :clear(_, some(tapped)) => rings_on([tapped], refused_color)
+    :clear(sweep, none) => rings_on(sweep.cells(), refused_color)
+    :squad(cell) => [ring(center_of(cell), 0.6, allowed_color)]
   }
 }
 
@@ -117,15 +120,15 @@ fn rings_on(cells: [Cell], color: Rgb) -> List<Ink> {
   cells.map(cell => ring(center_of(cell), 0.3, color))
 }
 
-fn Sketch.field_inks(self, farm: Farm) -> List<Ink> {
-  is_allowed = landscaping.field_refusal(farm, @start, @pointer) is none
-  (from, to) = (center_of(@start), center_of(@pointer))
+fn field_inks(farm: Farm, corner: Cell, opposite: Cell) -> List<Ink> {
+  is_allowed = landscaping.field_refusal(farm, corner, opposite) is none
+  (from, to) = (center_of(corner), center_of(opposite))
   corners = [from, vec2(to.x, from.y), to, vec2(from.x, to.y), from]
   var inks = List.filled_by(
     4,
     k => line(corners[k], corners[k + 1], 0.1, if is_allowed { white } else { refused_color }),
   )
-  if is_allowed and Field.between(@start, @pointer) is some(field) {
+  if is_allowed and Field.between(corner, opposite) is some(field) {
     for row in 0..field.row_count {
       inks.push(
         line(
