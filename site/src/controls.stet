@@ -9,7 +9,9 @@ import ./drone { Flight }
 import ./picture/overlay { Ink }
 import ./picture/plans
 import ./rules/grid { Heading }
+import ./rules/landscaping { Refusal }
 import ./rules/machine { MachineId, fleet_size }
+import ./saving { OutOfDate }
 import ./session
 import ./sketch { Sketch, Tool }
 
@@ -117,12 +119,20 @@ pub fn lift(event: PointerEvent) {
   }
 }
 
-fn finish(finished: Sketch) {
-  session.apply(finished) catch refusal { toasts.show(refusal.reason, kind: :warning) }
-}
+fn finish(finished: Sketch) { explain_refusal(() => session.apply(finished)) }
 
-pub fn undo_clear() {
-  session.undo_clear() catch refusal { toasts.show(refusal.reason, kind: :warning) }
+pub fn undo_clear() { explain_refusal(() => session.undo_clear()) }
+
+// Tries a change to the land, and says why if it's refused.
+fn explain_refusal(change: fn() fails Refusal | OutOfDate) {
+  change() catch refused {
+    reason = match refused {
+      Refusal(refusal) => refusal.reason
+      OutOfDate(_) => saving.out_of_date_reason
+    }
+
+    toasts.show(reason, kind: :warning)
+  }
 }
 
 pub fn cancel(event: PointerEvent) {

@@ -11,6 +11,11 @@ const key = "land"
 // These messages are easy to miss, since they don't follow from anything that the viewer did wrong.
 const message_time = 12s
 
+// A change to the land is refused with this once another tab has saved some that this hasn't seen.
+pub data OutOfDate {}
+
+pub const out_of_date_reason = "Your farm was changed in another tab. Reload to carry on with it."
+
 var has_warned = false
 
 // The land that this tab last loaded or saved, which is the only land that it may save over.

@@ -4,10 +4,9 @@ import ./picture/marks { Mark }
 import ./rules/farm { Ground }
 import ./rules/home_farm
 import ./rules/land { Land }
-import ./rules/landscaping { Refusal }
 import ./rules/undoing
 import ./rules/world { World, ticks_per_second }
-import ./saving
+import ./saving { OutOfDate }
 import ./sketch { Sketch }
 
 const tick_ms = 1000.0 / ticks_per_second
@@ -73,7 +72,7 @@ pub fn set_carts_on_duty(count: Int) { @world.carts_on_duty = count }
 pub fn apply(sketch: Sketch) {
   claim before saving.save(_) { last saving.is_out_of_date() returned false }
 
-  if saving.is_out_of_date() { fail Refusal.out_of_date }
+  if saving.is_out_of_date() { fail OutOfDate {} }
   before = copy @world
   sketch.apply(edit @world)
   if Land.of(@world) == Land.of(before) { return }
@@ -86,7 +85,7 @@ pub fn undo_clear() {
   claim before saving.save(_) { last saving.is_out_of_date() returned false }
 
   before = @before_clear else return
-  if saving.is_out_of_date() { fail Refusal.out_of_date }
+  if saving.is_out_of_date() { fail OutOfDate {} }
   cleared_ground = copy @world.farm.ground
   undoing.undo_clear(edit @world, before)
   keep_change(cleared_ground)

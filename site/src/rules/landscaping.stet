@@ -19,7 +19,6 @@ pub table Refusal    | reason: Str {
   no_hedge           | "A gate has to go in a hedge."
   no_field           | "There's no field there. Tap inside one to change its squad."
   no_room_for_squad  | "This field's rows are too short for more than one combine."
-  out_of_date        | "Your farm was changed in another tab. Reload to carry on with it."
 }
 
 // A new field ripens in moments, from its first row to its last, so the viewer doesn't have to
