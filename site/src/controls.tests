@@ -42,7 +42,7 @@ test "the page opens with the whole map clear of the bars" {
   expect has_whole_map_in(tab, clear_strip(tab))
 }
 
-// The ticket's windows, the smallest, long and thin ones, and both sides of each change of layout.
+// Common windows, the smallest, long and thin ones, and both sides of each change of layout.
 const windows = [
   (1280, 760), (1024, 700), (912, 584), (390, 800), (390, 580), (390, 1400), (2400, 580),
   (640, 580), (641, 580), (899, 580), (900, 580), (1189, 580), (1190, 580),

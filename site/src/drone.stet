@@ -15,7 +15,8 @@ pub fn Flight.subject(self) -> MachineId? {
 
 pub fn start_tour(world: World) -> Flight { :touring(best_subject(world, 0)) }
 
-// Once it has picked up a cart, it stays with that grain all the way to the silos.
+// A tour stays with a machine that's driving to the silos or tipping. It leaves any other for one
+// that's more worth watching, so it doesn't follow a cart that waits in the field with its load.
 pub fn Flight.updated(self, world: World) -> Flight {
   :touring(id) = self else return self
   if world.drivers[id].job is :to_silos | :tipping {

@@ -32,7 +32,7 @@ test "a combine whose field has just been cleared is heading home, and isn't shu
   expect describe(world, combine) == "Heading home"
 }
 
-test "nor is one that's in the crop when its field is brought back" {
+test "a combine that's in the crop when its field is brought back is heading home" {
   var world = with_one_field()
   combine = await_worker(edit world, 0)
   world.run(5)
@@ -152,7 +152,7 @@ test "a latecomer that's waiting for its squad to turn is held up" {
   expect labels(world)[..2] == ["Full, stopped", "Held up"]
 }
 
-test "so is one that was full when its last field was cleared" {
+test "a latecomer is held up even if it was full when its last field was cleared" {
   set_time_limit(120s)
   var world = World { ..as_page_opens(), carts_on_duty: 0 }
   world.run(70)

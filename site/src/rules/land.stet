@@ -48,31 +48,32 @@ pub fn Land.new_world(self) -> World? {
   world
 }
 
-type Place = between_fields | on_hedge | inside_hedge
+// Where a cell is among the fields.
+type Zone = between_fields | on_hedge | inside_hedge
 
 fn Land.has_possible_ground(self) -> Bool {
-  var places = List.filled(cell_count, Place.between_fields)
+  var zones = List.filled(cell_count, Zone.between_fields)
   for outline in @fields {
     area = Area.between(outline.corner, outline.opposite)
     for cell in area.cells() {
-      (earlier, is_inside) = (places[cell.index()], area.surrounds(cell))
+      (earlier, is_inside) = (zones[cell.index()], area.surrounds(cell))
 
       // Two fields may share a hedge, and nothing else.
       if earlier == :inside_hedge or (earlier == :on_hedge and is_inside) { return false }
-      places[cell.index()] = if is_inside { :inside_hedge } else { :on_hedge }
+      zones[cell.index()] = if is_inside { :inside_hedge } else { :on_hedge }
     }
   }
 
   untilled = home_farm.untilled()
   for index, ground in @ground {
-    if not could_become(untilled.farm.ground[index], places[index], ground) { return false }
+    if not could_become(untilled.farm.ground[index], zones[index], ground) { return false }
   }
 
   true
 }
 
 // The viewer can't change the yard or the pond, or plant a tree.
-table could_become(at_first: Ground, place: Place, ground: Ground) -> Bool {
+table could_become(at_first: Ground, zone: Zone, ground: Ground) -> Bool {
   :yard or :building or :water | :between_fields | _                 => ground == at_first
   :yard or :building or :water | _               | _                 => false
   :wood                        | :between_fields | :wood             => true

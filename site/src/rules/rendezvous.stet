@@ -29,7 +29,7 @@ pub data Call { row: Int, stop: Int, stops_in: Int, meeting: Meeting, meets_in: 
 
 pub fn Call.has_stopped(self) -> Bool { @stops_in <= 0 }
 
-// Returns none unless the machine is a combine that will fill before it finishes its field.
+// Returns none unless the machine is a combine that will fill before it finishes its course.
 pub fn call_from(world: World, combine: MachineId) -> Call? {
   claim if result is some(call) {
     call.meeting.combine == combine and world.farm.machines[combine].kind == :combine

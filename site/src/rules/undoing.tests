@@ -215,7 +215,7 @@ test "a part-sown field keeps a drill off another that would need its grain, eve
   expect crop_in(world, 1).sum() == 0
 }
 
-test "if a drill has started on that other already, the part-sown field is cut, and both are sown" {
+test "a part-sown field is cut if another has started on its seed, and both are then sown" {
   set_time_limit(240s)
   var world = with_two_huge_fields()
   before = clear_field(edit world, at(10, 10))

@@ -95,7 +95,7 @@ test "with one combine to a field, the opening farm runs tick for tick as it alw
   expect digest == expected
 }
 
-test "with one combine to a field, so do drawn farms while the viewer changes them" {
+test "with one combine to a field, drawn farms that the viewer changes run as they always have" {
   set_time_limit(240s)
   expected = [901_580_877, 867_064_022, 446_335_533, 979_603_757, 446_887_108, 901_096_260]
   seed = each(0..6)
