@@ -37,6 +37,13 @@ pub fn is_held_up(world: World, id: MachineId) -> Bool {
 // Whether the row before is clear, from beside a step to `least_gap` cells farther on. It has to be
 // bare, and any mate in it has to have gone by, since that may be passing over what's cut already.
 fn has_gap(world: World, course: Course, step: Int) -> Bool {
+  claim if result {
+    every ahead in 0..=least_gap {
+      course.field.offset_at(step) + ahead >= course.field.length
+        or world.farm.crop_at(course.field.level_with(step + ahead, course.row_at(step) - 1)) == 0
+    }
+  }
+
   (field, lane) = (course.field, course.row_at(step) - 1)
   gap = min(least_gap, field.length - 1 - field.offset_at(step))
   for ahead in 0..=gap {
