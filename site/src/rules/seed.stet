@@ -26,6 +26,8 @@ fn Need.field(self) -> Field {
 
 // How much of the grain in reach a promise sets aside.
 fn Need.set_aside(self) -> Int {
+  claim self is :open(_, grain) | :shut(_, grain) and result == grain
+
   match self {
     :open(_, whole) => whole
     :shut(_, rest) => rest
