@@ -25,6 +25,27 @@ test "a combine counts down to its stop, waits there, and unloads once there's a
   expect describe(world, combine) == "Unloading"
 }
 
+test "README.md's first field gets a combine, and a cart unloads that before it has to stop" {
+  set_time_limit(120s)
+  var world = as_page_opens()
+  world.run(each(0, 15, 60))
+  (corner, opposite) = each((at(58, 25), at(72, 37)), (at(57, 24), at(74, 38)))
+  landscaping.add_field(edit world, corner, opposite)
+  (field, drawn_at) = (copy world.plots[6].field, world.now)
+  world.run(6)
+  squad = world.ids_of(:combine).filter(id => world.drivers[id].job.field() == field)
+  expect squad.any(id => describe(world, id) == "Off to a field")
+
+  run_until(edit world, later => squad.any(id => describe(later, id).starts_with("Full in")))
+  run_until(edit world, later => squad.any(id => later.cart_serving(id) is not none))
+  expect world.now - drawn_at < 60 * ticks_per_second
+  while not squad.any(id => describe(world, id) == "Unloading") {
+    expect squad.all(id => world.drivers[id].full_for == 0)
+    expect world.now - drawn_at < 80 * ticks_per_second
+    world.tick()
+  }
+}
+
 test "a combine whose field has just been cleared is heading home, and isn't shut in" {
   var world = with_one_field()
   combine = await_worker(edit world, 0)

@@ -10,7 +10,7 @@ import ./world { World }
 pub const mowing_speed = 20
 
 pub fn mow(edit world: World, id: MachineId, course: Course, step: Int) {
-  // Rule 9. It doesn't go on into a cell of its row until that's ripe, and the row before is bare
+  // Rule 5. It doesn't go on into a cell of its row until that's ripe, and the row before is bare
   // from beside it to four cells farther on.
   claim if world.footprint(id) != old world.footprint(id)
       and old world.drivers[id].job == :working(course, step)

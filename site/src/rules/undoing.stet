@@ -51,7 +51,7 @@ spec fn must_refuse(farm: Farm, before: Farm) -> Bool {
 
 // Clearing leaves `growth` alone, so the crop ripens when it would have.
 pub fn undo_clear(edit world: World, before: World) {
-  // Rule 12.
+  // Rule 9.
   claim if succeeds { Land.of(world) == Land.of(before) }
 
   // Only the ground that comes back gains crop, and it gains just what it had.
