@@ -4,7 +4,7 @@ import ./picture/plans
 import ./picture/shapes { center_of }
 import ./rules/drawn_farms { change_squads, drawn_farm, meddle }
 import ./rules/helpers {
-  as_page_opens, at, await_worker, inside, run_until, with_one_field, with_wide_field,
+  as_page_opens, at, await_worker, gates_of, inside, run_until, with_one_field, with_wide_field,
 }
 import ./rules/landscaping
 import ./rules/plain
@@ -70,7 +70,7 @@ test "a combine that's in the crop when its field is brought back is heading hom
 test "a combine that has finished its field is shut in until the gate is opened" {
   var world = World { ..World(), carts_on_duty: 0 }
   landscaping.add_field(edit world, Cell { x: 50, y: 16 }, Cell { x: 59, y: 21 })
-  (combine, gates) = (await_worker(edit world, 0), world.farm.cells_of(:gate))
+  (combine, gates) = (await_worker(edit world, 0), gates_of(world, 0))
   world.run(5)
   landscaping.change_ground(edit world, gates, :toggle_gate)
   world.run(20)

@@ -5,8 +5,8 @@ import ./farm
 import ./fieldwork
 import ./grid { Cell }
 import ./helpers {
-  await_worker, cart, fill_tank, run_traffic, run_until, shut_gates, whole_course, with_one_field,
-  with_wide_field,
+  await_worker, cart, fill_tank, gates_of, run_traffic, run_until, shut_gates, whole_course,
+  with_one_field, with_wide_field,
 }
 import ./home_farm
 import ./landscaping
@@ -186,7 +186,7 @@ test "any field is harvested to the end, however its carts are interrupted" (
   _ = await_worker(edit world, 0)
 
   // The gate is shut for a while, unless there's a cart in it.
-  gates = world.farm.cells_of(:gate)
+  gates = gates_of(world, 0)
   for pause in pauses {
     world.run(pause % 16)
     landscaping.change_ground(edit world, gates, :toggle_gate) catch :machine_in_the_way {
@@ -232,7 +232,7 @@ test "a cart whose meeting has moved out of its reach is free again" {
   run_until(edit world, later => later.cart_serving(combine) == cart)
 
   // The meeting moves because the tank will now fill sooner.
-  world.farm.set_ground(world.farm.cells_of(:gate)[0], :hedge)
+  world.farm.set_ground(gates_of(world, 0)[0], :hedge)
   fill_tank(edit world, combine, 3_000)
   world.run(1)
   expect is_free(world, cart)

@@ -1,5 +1,5 @@
 import ./grid { Cell }
-import ./helpers { cart, run_until, with_one_field }
+import ./helpers { cart, gates_of, run_until, with_one_field }
 import ./routes { Goal }
 
 test "a cart that finds its way home shut keeps its load until the gate is open again" {
@@ -8,7 +8,7 @@ test "a cart that finds its way home shut keeps its load until the gate is open 
   load = world.farm.machines[cart].grain
 
   // It's standing at the gate when that shuts, and nobody tells it to plan again.
-  gate = world.farm.cells_of(:gate)[0]
+  gate = gates_of(world, 0)[0]
   traffic.send_to(edit world, cart, :idle, Goal { cells: [Cell { ..gate, x: gate.x + 1 }] })
   while not world.drivers[cart].has_arrived() { traffic.follow_route(edit world, cart) }
   head_home(edit world, cart)
